@@ -1,0 +1,74 @@
+// A matrix that owns its entries.
+
+import ./layout { Layout }
+import ./views { ShapeError, View }
+
+// The entries are stored one row after another.
+pub type Matrix { height: Size, width: Size, entries: List<F64> }
+  where entries.size == height * width
+
+pub Matrix is Equal
+
+// What a call accepts as a matrix, which is a Matrix or a View.
+pub trait Dense {
+  type Entry: Float + Ordered
+  view(self) -> View<Self.Entry>
+}
+
+pub View<T: Float + Ordered> is Dense {
+  fn view(self) -> View<T> { self }
+}
+
+pub Matrix is Dense {
+  fn view(self) -> View<F64> { View.over(@entries, @layout()) }
+}
+
+pub fn Matrix.zeros(rows: Size, columns: Size) -> Matrix {
+  Matrix { height: rows, width: columns, entries: List.filled(rows * columns, 0.0) }
+}
+
+// `entry` is called with each row and column, one row after another.
+pub fn Matrix.filled_by(rows: Size, columns: Size, entry: fn(Size, Size) -> F64) -> Matrix {
+  entries = List.filled_by(rows * columns, at => entry(at / columns, at % columns))
+  Matrix { height: rows, width: columns, entries }
+}
+
+pub fn Matrix.identity(size: Size) -> Matrix {
+  Matrix.filled_by(size, size, (row, column) => if row == column { 1.0 } else { 0.0 })
+}
+
+pub fn Matrix.of_rows(rows: [List<F64>]) -> Matrix fails ShapeError {
+  width = rows.first()?.size else 0
+  if rows.find_where(row => row.size != width) is some(row) { fail :ragged_row(row) }
+  Matrix { height: rows.size, width, entries: rows.flatten() }
+}
+
+// Copies a view, or another matrix.
+pub fn Matrix.of(source: any Dense of F64) -> Matrix {
+  view = source.view()
+  Matrix { height: view.rows(), width: view.columns(), entries: view.list() }
+}
+
+pub fn Matrix.rows(self) -> Size { @height }
+pub fn Matrix.columns(self) -> Size { @width }
+
+// The entry itself, so that `matrix.at(0, 1) = 2.0` changes it.
+pub fn Matrix.at(self, row: Size, column: Size) -> edit F64 {
+  require row < @height, column < @width
+
+  @entries[row * @width + column]
+}
+
+// A view of `rows` by `columns` entries, whose first is at `row` and `column`.
+pub fn Matrix.block(self, row: Size, column: Size, rows: Size, columns: Size) -> View<F64> {
+  require row + rows <= @height, column + columns <= @width
+
+  @view().block(row, column, rows, columns)
+}
+
+pub fn Matrix.transposed(self) -> View<F64> { @view().transposed() }
+
+// Copies the entries, one row after another.
+pub fn Matrix.list(self) -> List<F64> { @entries }
+
+fn Matrix.layout(self) -> Layout { Layout.row_major(@height, @width) }

@@ -1,0 +1,109 @@
+// A matrix that borrows its entries.
+
+import ./layout { Layout }
+
+// Callers only see views of F64. The solver also uses F32.
+pub type View<T: Float + Ordered> { entries: [T], pub readonly layout: Layout }
+  where layout.fits(entries.size)
+
+pub data Shape { rows: Size, columns: Size }
+
+Shape is Shown {
+  fn text(self) -> Text { "{@rows} by {@columns}" }
+}
+
+// The sizes of a call's arguments don't go together.
+pub type ShapeError = too_few_entries(Shape, Size) | ragged_row(Size)
+
+ShapeError is Shown {
+  fn text(self) -> Text {
+    match self {
+      :too_few_entries(shape, size) => "this layout of {shape} doesn't fit in {size} entries"
+      :ragged_row(row) => "row {row} isn't as long as row 0"
+    }
+  }
+}
+
+// Sees a list of the caller's as a matrix, without copying it.
+pub fn View.of(entries: [T], layout: Layout) -> View<T> fails ShapeError {
+  if not layout.fits(entries.size) {
+    fail :too_few_entries(Shape { rows: layout.rows, columns: layout.columns }, entries.size)
+  }
+
+  View { entries, layout }
+}
+
+// For a layout that's known to fit.
+internal fn View.over(entries: [T], layout: Layout) -> View<T> {
+  require layout.fits(entries.size)
+
+  View { entries, layout }
+}
+
+pub fn View.rows(self) -> Size { @layout.rows }
+pub fn View.columns(self) -> Size { @layout.columns }
+pub fn View.shape(self) -> Shape { Shape { rows: @rows(), columns: @columns() } }
+
+pub fn View.at(self, row: Size, column: Size) -> T {
+  require row < @rows(), column < @columns()
+
+  @entries[@layout.index(row, column)]
+}
+
+pub fn View.transposed(self) -> View<T> { View { entries: @entries, layout: @layout.transposed() } }
+
+// The block of `rows` by `columns` entries whose first is at `row` and `column`.
+pub fn View.block(self, row: Size, column: Size, rows: Size, columns: Size) -> View<T> {
+  require row + rows <= @rows(), column + columns <= @columns()
+
+  View { entries: @entries, layout: @layout.block(row, column, rows, columns) }
+}
+
+// One row if the order is by rows, and otherwise one column. Other modules can read entries only
+// through this and `at`, so they can't see outside the view.
+internal inline fn View.line(self, number: Size) -> [T] {
+  require number < @layout.line_count(), not @layout.is_empty()
+  claim result.size == @layout.line_size()
+
+  first = @layout.start + number * @layout.stride
+  @entries[first..first + @layout.line_size()]
+}
+
+// Copies the entries, one row after another.
+pub fn View.list(self) -> List<T> {
+  if @layout.is_empty() { return [] }
+
+  var out = List<T>.filled(@rows() * @columns(), 0)
+  @copy_rows(edit out, (_, _, entry) => entry)
+  out
+}
+
+// How many rows are copied together from a view that's stored by columns, so that each cache line
+// is fetched once.
+const rows_at_once = 16
+
+// Fills `out` with the rows, one after another. `convert` gets each entry's row, column and value.
+internal inline fn View.copy_rows<T: Float + Ordered, U: Plain>(
+  self,
+  edit out: [U],
+  convert: fn(Size, Size, T) -> U,
+) {
+  require out.size == @rows() * @columns()
+
+  if @layout.is_empty() { return }
+
+  width = @columns()
+  match @layout.order {
+    :by_rows => for row in 0..@rows() {
+      edit target = out.chunk(row, width)
+      for column, entry in @line(row) { target[column] = convert(row, column, entry) }
+    }
+    :by_columns => for top in 0..@rows() by rows_at_once {
+      for column in 0..width {
+        for i, entry in @line(column)[top..min(top + rows_at_once, @rows())] {
+          out[(top + i) * width + column] = convert(top + i, column, entry)
+        }
+      }
+    }
+  }
+}
