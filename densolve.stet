@@ -4,6 +4,7 @@ pub module
 
 import ./dense/layout
 import ./dense/matrices
+import ./dense/product
 import ./dense/views
 
 pub trait Dense = matrices.Dense
@@ -14,3 +15,26 @@ pub type Layout = layout.Layout
 pub type Order = layout.Order
 pub type Shape = views.Shape
 pub type ShapeError = views.ShapeError
+
+// Returns `left * right`.
+pub fn multiply(left: any Dense of F64, right: any Dense of F64) -> Matrix fails ShapeError {
+  shape = product.shape(left.view(), right.view())
+  var out = Matrix.zeros(shape.rows, shape.columns)
+  out.add_product(left, right)
+  out
+}
+
+// Adds `scale * left * right` to a matrix that lies in a list of the caller's. Entries that the
+// layout doesn't cover are left alone, and a failure changes nothing.
+pub fn add_product(
+  edit entries: [F64],
+  target: Layout,
+  left: any Dense of F64,
+  right: any Dense of F64,
+  scale: F64 = 1.0,
+) fails ShapeError {
+  shape = product.shape(left.view(), right.view())
+  room = View.of(entries, target).shape()
+  if shape != room { fail :wrong_target(shape, room) }
+  product.add(edit entries, target, left.view(), right.view(), scale)
+}

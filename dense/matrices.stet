@@ -1,7 +1,8 @@
 // A matrix that owns its entries.
 
 import ./layout { Layout }
-import ./views { ShapeError, View }
+import ./product
+import ./views { Shape, ShapeError, View }
 
 // The entries are stored one row after another.
 pub type Matrix { height: Size, width: Size, entries: List<F64> }
@@ -70,5 +71,25 @@ pub fn Matrix.transposed(self) -> View<F64> { @view().transposed() }
 
 // Copies the entries, one row after another.
 pub fn Matrix.list(self) -> List<F64> { @entries }
+
+// Adds `scale * left * right` to the block of this matrix whose first entry is at `row` and
+// `column`. A failure changes nothing.
+pub fn Matrix.add_product(
+  edit self,
+  left: any Dense of F64,
+  right: any Dense of F64,
+  scale: F64 = 1.0,
+  row: Size = 0,
+  column: Size = 0,
+) fails ShapeError {
+  require row <= @height, column <= @width
+
+  shape = product.shape(left.view(), right.view())
+  room = Shape { rows: @height - row, columns: @width - column }
+  if shape.rows > room.rows or shape.columns > room.columns { fail :wrong_target(shape, room) }
+
+  block = @layout().block(row, column, shape.rows, shape.columns)
+  product.add(edit @entries, block, left.view(), right.view(), scale)
+}
 
 fn Matrix.layout(self) -> Layout { Layout.row_major(@height, @width) }

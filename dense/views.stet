@@ -13,13 +13,19 @@ Shape is Shown {
 }
 
 // The sizes of a call's arguments don't go together.
-pub type ShapeError = too_few_entries(Shape, Size) | ragged_row(Size)
+pub type ShapeError =
+  | too_few_entries(Shape, Size)
+  | ragged_row(Size)
+  | cannot_multiply(Shape, Shape)
+  | wrong_target(Shape, Shape)
 
 ShapeError is Shown {
   fn text(self) -> Text {
     match self {
       :too_few_entries(shape, size) => "this layout of {shape} doesn't fit in {size} entries"
       :ragged_row(row) => "row {row} isn't as long as row 0"
+      :cannot_multiply(left, right) => "a matrix of {left} can't be multiplied by one of {right}"
+      :wrong_target(product, target) => "a product of {product} can't be added to {target}"
     }
   }
 }

@@ -1,0 +1,58 @@
+// Inputs and plain versions that the tests share. They use nothing of the package's arithmetic.
+
+import densolve { Layout, Matrix, Order, View }
+import random
+
+pub fn random_matrix(edit rng: random.Rng, rows: Size, columns: Size) -> Matrix {
+  Matrix.filled_by(rows, columns, (_, _) => 2.0 * rng.float() - 1.0)
+}
+
+// A matrix in the middle of a larger list.
+pub data Embedded { entries: List<F64>, layout: Layout }
+
+pub fn Embedded.view(self) -> View {
+  View.of(@entries, @layout) catch _ { panic("it fits") }
+}
+
+// Surrounds a matrix with `filler`, which also lies between its lines. A filler of NaN spoils any
+// answer that reads it.
+pub fn embedded(edit rng: random.Rng, matrix: Matrix, order: Order, filler: F64) -> Embedded {
+  (rows, columns) = (matrix.rows(), matrix.columns())
+  (lines, line_size) = if order == :by_rows { (rows, columns) } else { (columns, rows) }
+  (start, stride) = (rng.below(20), line_size + rng.below(20))
+  var entries = List.filled(start + (lines + 6) * stride + 20, filler)
+  for row in 0..rows {
+    for column in 0..columns {
+      at = if order == :by_rows { row * stride + column } else { column * stride + row }
+      entries[start + at] = matrix.at(row, column)
+    }
+  }
+
+  Embedded { entries, layout: Layout { rows, columns, stride, start, order } }
+}
+
+pub fn triple_loop(left: Matrix, right: Matrix) -> Matrix {
+  Matrix.filled_by(left.rows(), right.columns(), (row, column) => {
+    var sum = 0.0
+    for step in 0..left.columns() { sum += left.at(row, step) * right.at(step, column) }
+    sum
+  })
+}
+
+pub fn magnitudes(matrix: Matrix) -> Matrix {
+  Matrix.filled_by(matrix.rows(), matrix.columns(), (row, column) => matrix.at(row, column).abs())
+}
+
+// Whether `actual` is `left * right`, within what rounding could do to two sums of that length.
+pub fn is_product(actual: Matrix, left: Matrix, right: Matrix) -> Bool {
+  if actual.rows() != left.rows() or actual.columns() != right.columns() { return false }
+
+  expected = triple_loop(left, right).list()
+  sizes = triple_loop(magnitudes(left), magnitudes(right)).list()
+  rounding = F64(left.columns()) * F64.epsilon()
+  for at, entry in actual.list() {
+    if not ((entry - expected[at]).abs() <= rounding * sizes[at]) { return false }
+  }
+
+  true
+}
