@@ -1,6 +1,7 @@
 // The matrix product, cut into blocks that fit the caches.
 
 import ./layout { Layout }
+import ./thin
 import ./tiles { add_tiles, pack_strip, tile_rows }
 import ./views { Shape, ShapeError, View }
 
@@ -15,6 +16,9 @@ const block_columns = 4096
 
 // A core takes a band of this many rows of the result at a time.
 const band_rows = 16 * tile_rows
+
+// A result with at most this many rows or columns is computed a vector at a time.
+const most_thin_lines = 2
 
 pub fn shape(left: View<F64>, right: View<F64>) -> Shape fails ShapeError {
   if left.columns() != right.rows() { fail :cannot_multiply(left.shape(), right.shape()) }
@@ -51,10 +55,42 @@ fn add_to_rows<T: Float + Ordered>(
   right: View<T>,
   scale: T,
 ) {
-  if T.float_bits() == 32 {
+  if left.rows() <= most_thin_lines and left.rows() <= right.columns() {
+    add_each_row(edit target, stride, left, right, scale)
+  } else if right.columns() <= most_thin_lines {
+    add_each_column(edit target, stride, left, right, scale)
+  } else if T.float_bits() == 32 {
     add_blocks<T, 16>(edit target, stride, left, right, scale)
   } else {
     add_blocks<T, 8>(edit target, stride, left, right, scale)
+  }
+}
+
+fn add_each_row<T: Float + Ordered>(
+  edit target: [T],
+  stride: Size,
+  left: View<T>,
+  right: View<T>,
+  scale: T,
+) {
+  for row in 0..left.rows() {
+    weights = left.block(row, 0, 1, left.columns()).list()
+    thin.add(edit target[row * stride..][..right.columns()], weights, right, scale)
+  }
+}
+
+fn add_each_column<T: Float + Ordered>(
+  edit target: [T],
+  stride: Size,
+  left: View<T>,
+  right: View<T>,
+  scale: T,
+) {
+  for column in 0..right.columns() {
+    weights = right.block(0, column, right.rows(), 1).list()
+    var gathered = List.filled_by(left.rows(), row => target[row * stride + column])
+    thin.add(edit gathered, weights, left.transposed(), scale)
+    for row, entry in gathered { target[row * stride + column] = entry }
   }
 }
 

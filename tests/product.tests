@@ -35,7 +35,7 @@ test "a product matches a triple loop, and stays inside its views" (
 
 test "shapes on each side of a tile's edge" {
   orders = [each(Order.all), each(Order.all), each(Order.all)]
-  expect_product(each(0, 1, 5, 6, 7), each(0, 1, 9), each(0, 1, 7, 8, 9, 33), orders, 1)
+  expect_product(each(0, 1, 2, 3, 5, 6, 7), each(0, 1, 9), each(0, 1, 2, 3, 7, 8, 9, 33), orders, 1)
 }
 
 test "shapes on each side of a block's edge" {
@@ -43,6 +43,12 @@ test "shapes on each side of a block's edge" {
     each((96, 3, 9), (97, 3, 9), (200, 2, 130), (7, 256, 9), (7, 520, 9), (7, 2, 4100))
   order = each(Order.all)
   expect_product(rows, depth, columns, [order, order, :by_rows], 2)
+}
+
+test "a vector times a matrix that's large enough to share among cores" {
+  (rows, columns) = each((1, 1030), (1030, 1), (2, 1030), (1030, 2))
+  order = each(Order.all)
+  expect_product(rows, 131, columns, [order, order, :by_rows], 3)
 }
 
 test "a small product" {
@@ -56,6 +62,16 @@ test "a scaled product is added to a block of a matrix" {
   left = Matrix.of_rows([[1.0], [2.0]])
   target.add_product(left, left.transposed(), scale: -2.0, row: 1, column: 1)
   expect target.list() == [1.0, 1.0, 1.0, 1.0, -1.0, -3.0, 1.0, -3.0, -7.0]
+}
+
+test "each kind of product is scaled, and added to what was there" {
+  (rows, columns) = each((1, 9), (9, 1), (9, 9))
+  var rng = random.new(4)
+  left = embedded(edit rng, Matrix.filled_by(rows, 5, (_, _) => 2.0), each(Order.all), 0.0)
+  right = embedded(edit rng, Matrix.filled_by(5, columns, (_, _) => 3.0), each(Order.all), 0.0)
+  var target = Matrix.filled_by(rows, columns, (row, column) => F64(row + column))
+  target.add_product(left.view(), right.view(), scale: -0.5)
+  expect target == Matrix.filled_by(rows, columns, (row, column) => F64(row + column - 15))
 }
 
 test "an infinite entry spoils only its own row" {
