@@ -2,8 +2,11 @@
 
 pub module
 
+import ./dense/failures
 import ./dense/layout
+import ./dense/lu
 import ./dense/matrices
+import ./dense/permutations
 import ./dense/product
 import ./dense/views
 
@@ -15,6 +18,9 @@ pub type Layout = layout.Layout
 pub type Order = layout.Order
 pub type Shape = views.Shape
 pub type ShapeError = views.ShapeError
+pub type NumericError = failures.NumericError
+pub type Permutation = permutations.Permutation
+pub type Lu = lu.Lu
 
 // Returns `left * right`.
 pub fn multiply(left: any Dense of F64, right: any Dense of F64) -> Matrix fails ShapeError {
@@ -38,3 +44,6 @@ pub fn add_product(
   if shape != room { fail :wrong_target(shape, room) }
   product.add(edit entries, target, left.view(), right.view(), scale)
 }
+
+// Factors a matrix of any shape, with partial pivoting. A singular one is factored too.
+pub fn factor(matrix: any Dense of F64) -> Lu fails NumericError { lu.factor(matrix.view()) }

@@ -1,0 +1,25 @@
+// The sizes of lists of floats.
+
+const lanes = 16
+
+// Passes over NaNs, and returns 0 if there's nothing else.
+pub simd fn largest_magnitude<T: Float + Ordered>(numbers: [T]) -> T {
+  var best: [T; lanes] = [0; lanes]
+  for block in 0..numbers.size / lanes {
+    group = numbers.chunk(block, lanes)
+    for k in 0..lanes { best[k] = larger(best[k], group[k].abs()) }
+  }
+
+  var largest: T = 0
+  for number in best { largest = larger(largest, number) }
+  for number in numbers.last_items(numbers.size % lanes) { largest = larger(largest, number.abs()) }
+  largest
+}
+
+inline fn larger<T: Float + Ordered>(best: T, number: T) -> T {
+  if number > best { number } else { best }
+}
+
+pub simd fn all_finite<T: Float + Ordered>(numbers: [T]) -> Bool {
+  numbers.all(number => number.is_finite())
+}
