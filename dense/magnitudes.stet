@@ -23,3 +23,8 @@ inline fn larger<T: Float + Ordered>(best: T, number: T) -> T {
 pub simd fn all_finite<T: Float + Ordered>(numbers: [T]) -> Bool {
   numbers.all(number => number.is_finite())
 }
+
+// The `e` for which the magnitude is at least 2^(e - 1) and below 2^e, or none for zero.
+pub fn exponent_of(number: F64) -> Int? {
+  if number == 0.0 { none } else { number.frexp().1 }
+}
