@@ -1,0 +1,45 @@
+import math
+import random
+import ./layout { Layout }
+import ./views { View }
+
+type Side = Int where 1 <= it <= 70
+
+fn backward_error(entries: [F64], x: Vector, b: Vector) -> F64 {
+  matrix = ScaledMatrix.of(View.over(entries, Layout.row_major(x.size, x.size)))
+  measure(matrix, [x], [b])[0].backward_error
+}
+
+// b is the rounded product, so the whole residual is below what a plain sum could see.
+test "the backward error is just above the exact one" (size: Side, seed: Int) {
+  var rng = random.new(seed)
+  entries = List.filled_by(size * size, at => rng.normal().ldexp(7 * (at / size)))
+  x = List.filled_by(size, _ => rng.normal())
+  b = List.filled_by(size, row => math.exact_dot(entries.chunk(row, size), x))
+  var exact = 0.0
+  for row in 0..size {
+    line = entries.chunk(row, size)
+    difference = math.exact_dot(line.list() + [-1.0], x + [b[row]])
+    largest = x.map(entry => entry.abs()).max() else 0.0
+    exact = max(exact, difference.abs() / (line.sum(entry => entry.abs()) * largest + b[row].abs()))
+  }
+
+  expect exact <= backward_error(entries, x, b) <= exact * 1.000001 + 1e-26
+}
+
+test "a large row doesn't hide a small row's error" {
+  expect backward_error([1e200, 0.0, 0.0, 1e-200], [1.0, 1.0], [1e200, 3e-200]).is_near(0.5, 1e-9)
+}
+
+test "products that would overflow or underflow are still judged" {
+  expect backward_error([1e300, -1e300, 0.0, 1.0], [1e300, 1e300], [0.0, 1e300]) < 1e-25
+  expect backward_error([1e-300], [1e-300], [0.0]) >= 1.0
+  expect backward_error([1e300], [0.0], [1e-300]) >= 1.0
+}
+
+test "zero solves zero exactly" { expect backward_error([2.0], [0.0], [0.0]) == 0.0 }
+
+test "an answer that isn't finite is infinitely wrong" {
+  x: Vector = [each(F64.nan(), F64.infinity()), 0.0]
+  expect backward_error([1.0, 0.0, 0.0, 1.0], x, [0.0, 0.0]) == F64.infinity()
+}
