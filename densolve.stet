@@ -6,8 +6,10 @@ import ./dense/failures
 import ./dense/layout
 import ./dense/lu
 import ./dense/matrices
+import ./dense/methods
 import ./dense/permutations
 import ./dense/product
+import ./dense/solvers
 import ./dense/views
 
 pub trait Dense = matrices.Dense
@@ -21,6 +23,13 @@ pub type ShapeError = views.ShapeError
 pub type NumericError = failures.NumericError
 pub type Permutation = permutations.Permutation
 pub type Lu = lu.Lu
+pub type Solver = solvers.Solver
+pub type Solution<X> = solvers.Solution<X>
+pub type Method = methods.Method
+pub type Precision = methods.Precision
+pub type Fallback = methods.Fallback
+
+pub const default_tolerance = solvers.default_tolerance
 
 // Returns `left * right`.
 pub fn multiply(left: any Dense of F64, right: any Dense of F64) -> Matrix fails ShapeError {
@@ -47,3 +56,13 @@ pub fn add_product(
 
 // Factors a matrix of any shape, with partial pivoting. A singular one is factored too.
 pub fn factor(matrix: any Dense of F64) -> Lu fails NumericError { lu.factor(matrix.view()) }
+
+// Returns the x with `matrix * x = b`, if it finds one whose backward error meets the tolerance.
+pub fn solve(
+  matrix: any Dense of F64,
+  b: [F64],
+  tolerance: F64 = default_tolerance,
+) -> Solution<List<F64>> fails ShapeError | NumericError {
+  var solver = Solver.new(matrix)
+  solver.solve(b, tolerance)
+}

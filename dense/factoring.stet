@@ -49,6 +49,24 @@ pub fn Factors.has_zero_pivot(self) -> Bool {
   false
 }
 
+// Returns the x with `A x = b` for each b, as nearly as these factors can. Nothing checks it here.
+pub fn Factors.solve(self, bs: [List<F64>]) -> List<List<F64>> {
+  size = @pivots.order.size
+  var columns = List<T>()
+  for b in bs { columns.extend(@pivots.apply(b).map(entry => T(entry))) }
+  @lower().solve(edit columns, size, 0)
+  @upper().solve(edit columns, size, 0)
+  List.filled_by(bs.size, k => columns.chunk(k, size).map(entry => F64(entry)))
+}
+
+fn Factors.lower(self) -> Triangle<T> {
+  Triangle { square: @view(), half: :lower, diagonal: :ones }
+}
+
+fn Factors.upper(self) -> Triangle<T> {
+  Triangle { square: @view(), half: :upper, diagonal: :stored }
+}
+
 // Factors the rows from `top` on. There's a swap for each column: row `top + i` was exchanged with
 // row `swaps[i]`.
 fn factor_columns<T: Float + Ordered>(
@@ -58,6 +76,7 @@ fn factor_columns<T: Float + Ordered>(
   edit swaps: [Size],
 ) {
   require columns.size == swaps.size * height, top + swaps.size <= height
+  decreases swaps.size
 
   if swaps.size <= panel_columns {
     factor_panel(edit columns, height, top, edit swaps)

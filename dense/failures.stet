@@ -1,12 +1,21 @@
 // Why a factoring or a solve has no answer, when its arguments have the right shapes.
 
-pub type NumericError = not_finite | overflow
+pub type NumericError =
+  | not_finite
+  | bad_tolerance
+  | overflow
+  | singular
+  // Even with factors in double precision, refinement ended at this backward error.
+  | stalled(F64)
 
 NumericError is Shown {
   fn text(self) -> Text {
     match self {
       :not_finite => "an input is infinite or not a number"
+      :bad_tolerance => "the tolerance has to be above 0 and below 1"
       :overflow => "a result is too large for a double"
+      :singular => "the matrix is singular, or too near it for double precision"
+      :stalled(error) => "refinement stalled at a backward error of {error}, above the tolerance"
     }
   }
 }

@@ -38,6 +38,7 @@ pub fn split_point(size: Size, unit: Size) -> Size {
 // `triangle * x` is those rows.
 pub fn Triangle.solve(self, edit columns: [T], height: Size, top: Size) {
   require top + @square.rows() <= height
+  decreases @square.rows()
 
   size = @square.rows()
   if size == 0 { return }

@@ -18,6 +18,8 @@ pub type ShapeError =
   | ragged_row(Size)
   | cannot_multiply(Shape, Shape)
   | wrong_target(Shape, Shape)
+  | not_square(Shape)
+  | wrong_right_side(Size, Size)
 
 ShapeError is Shown {
   fn text(self) -> Text {
@@ -26,6 +28,8 @@ ShapeError is Shown {
       :ragged_row(row) => "row {row} isn't as long as row 0"
       :cannot_multiply(left, right) => "a matrix of {left} can't be multiplied by one of {right}"
       :wrong_target(product, target) => "a product of {product} can't be added to {target}"
+      :not_square(shape) => "a matrix of {shape} isn't square"
+      :wrong_right_side(needed, given) => "the right-hand side needs {needed} rows, and has {given}"
     }
   }
 }

@@ -1,6 +1,7 @@
 // Inputs and plain versions that the tests share. They use nothing of the package's arithmetic.
 
 import densolve { Layout, Matrix, Order, View }
+import math
 import random
 
 pub fn random_matrix(edit rng: random.Rng, rows: Size, columns: Size) -> Matrix {
@@ -55,4 +56,27 @@ pub fn is_product(actual: Matrix, left: Matrix, right: Matrix) -> Bool {
   }
 
   true
+}
+
+pub fn random_vector(edit rng: random.Rng, size: Size) -> List<F64> {
+  random_matrix(edit rng, 1, size).list()
+}
+
+// Its condition grows about thirtyfold with each row, and passes 1e7 at 6 rows and 1e16 at 12.
+pub fn hilbert(size: Size) -> Matrix {
+  Matrix.filled_by(size, size, (row, column) => 1.0 / F64(row + column + 1))
+}
+
+// The largest ratio that the tolerance limits, with each residual summed exactly.
+pub fn exact_backward_error(matrix: Matrix, x: [F64], b: [F64]) -> F64 {
+  largest = x.map(entry => entry.abs()).max() else 0.0
+  var worst = 0.0
+  for row in 0..b.size {
+    line = matrix.block(row, 0, 1, x.size).list()
+    residual = math.exact_dot(line + [-1.0], x.list() + [b[row]]).abs()
+    size = line.sum(entry => entry.abs()) * largest + b[row].abs()
+    if residual != 0.0 { worst = max(worst, residual / size) }
+  }
+
+  worst
 }

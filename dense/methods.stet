@@ -1,0 +1,43 @@
+// The account of how an answer was found.
+
+pub type Precision = single | double
+
+// Why the factors in single precision were given up.
+pub type Fallback =
+  // A pivot was zero, so refinement couldn't start.
+  | zero_pivot
+  // Refinement stalled at this backward error, after this many corrections.
+  | stalled(F64, Int)
+
+pub data Method {
+  // Whether the rows were badly balanced, and so were each scaled before pivoting.
+  has_scaled_rows: Bool,
+  // This is none if the answer came from the factors in single precision.
+  fallback: Fallback?,
+  // How often the first answer from those factors was corrected.
+  corrections: Int,
+}
+
+// The precision of the factors that gave the answer.
+pub fn Method.precision(self) -> Precision {
+  if @fallback is none { :single } else { :double }
+}
+
+Fallback is Shown {
+  fn text(self) -> Text {
+    match self {
+      :zero_pivot => "met a zero pivot"
+      :stalled(_, corrections) => "stalled after {counted(corrections)}"
+    }
+  }
+}
+
+Method is Shown {
+  fn text(self) -> Text {
+    scaling = if @has_scaled_rows { "scaled rows, " } else { "" }
+    reason = if @fallback is some(fallback) { " (single {fallback})" } else { "" }
+    "{scaling}factors in {@precision()} precision{reason}, {counted(@corrections)}"
+  }
+}
+
+fn counted(corrections: Int) -> Text { corrections.with_noun("correction", "corrections") }

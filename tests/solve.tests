@@ -1,0 +1,94 @@
+import densolve { Matrix, NumericError, Order, ShapeError, Solver, solve }
+import random
+import ./samples { embedded, exact_backward_error, hilbert, random_matrix, random_vector }
+
+type Side = Int where 0 <= it <= 50
+type Digits = Int where 1 <= it <= 15
+
+test "a small system" {
+  solution = solve(Matrix.of_rows([[0.0, 2.0], [4.0, 1.0]]), [6.0, 7.0])
+  expect solution.x == [1.0, 3.0]
+  expect "{solution.method}" == "factors in single precision, 0 corrections"
+}
+
+test "a view's solution meets the tolerance, by an exact residual" (
+  size: Side,
+  digits: Digits,
+  order: Order,
+  seed: Int,
+) {
+  var rng = random.new(seed)
+  matrix = random_matrix(edit rng, size, size)
+  part = embedded(edit rng, matrix, order, F64.nan())
+  b = random_vector(edit rng, size)
+  tolerance = F64(10).powi(-digits)
+  solution = solve(part.view(), b, tolerance)
+  expect exact_backward_error(matrix, solution.x, b) <= solution.backward_error <= tolerance
+}
+
+test "a well conditioned system stays in single precision, and a looser tolerance takes less work" {
+  var rng = random.new(1)
+  matrix = random_matrix(edit rng, 150, 150)
+  b = random_vector(edit rng, 150)
+  (tight, loose) = (solve(matrix, b).method, solve(matrix, b, tolerance: 1e-5).method)
+  expect tight.precision() == :single and 1 <= tight.corrections <= 3 and not tight.has_scaled_rows
+  expect loose.precision() == :single and loose.corrections == 0
+}
+
+test "rows far outside the range of single precision are scaled, and each is solved" {
+  var rng = random.new(2)
+  balanced = random_matrix(edit rng, 21, 21)
+  matrix = Matrix.filled_by(21, 21, (row, column) => {
+    balanced.at(row, column) * F64(10).powi(30 * (row - 10))
+  })
+
+  b = List.filled_by(21, row => F64(10).powi(30 * (row - 10)))
+  solution = solve(matrix, b)
+  expect solution.method.has_scaled_rows and solution.method.precision() == :single
+  expect exact_backward_error(balanced, solution.x, [1.0; 21]) <= 2e-15
+}
+
+test "an ill conditioned system moves to double precision" {
+  solution = solve(hilbert(10), [1.0; 10])
+  expect solution.method.precision() == :double
+  expect exact_backward_error(hilbert(10), solution.x, [1.0; 10]) <= 1e-15
+}
+
+test "a matrix that's singular only in single precision is solved" {
+  solution = solve(Matrix.of_rows([[1.0, 1.0], [1.0, 1.0 + F64(1).ldexp(-40)]]), [0.0, -1.0])
+  expect solution.x == [F64(1).ldexp(40), -F64(1).ldexp(40)]
+  expect "{solution.method}"
+    == "factors in double precision (single met a zero pivot), 0 corrections"
+}
+
+test "a tolerance that doubles can't meet fails, and the solver can still be used" {
+  matrix = Matrix.of_rows([[3.0]])
+  var solver = Solver.new(matrix)
+  expect solver.solve([1.0]).method.precision() == :single
+  expect solver.solve([1.0], tolerance: 1e-20) fails NumericError.stalled(_)
+
+  solution = solver.solve([1.0])
+  expect solution.x == [1.0 / 3.0] and solution.method.fallback is some(:stalled(_, _))
+}
+
+test "answers at the ends of a double's range" {
+  expect solve(Matrix.of_rows([[5e-324]]), [1e-323]).x == [2.0]
+  expect solve(Matrix.of_rows([[0.5]]), [8e307]).x[0].is_near(1.6e308, 2e-15 * 1.6e308)
+  expect solve(Matrix.of_rows([[1e-300]]), [1e300]) fails NumericError.overflow
+  expect solve(Matrix.of_rows([[1e300]]), [1e-300]) fails NumericError.stalled(_)
+}
+
+test "nothing to solve" {
+  expect solve(Matrix.zeros(0, 0), []).x.is_empty()
+  expect solve(hilbert(3), [0.0; 3]).x == [0.0, 0.0, 0.0]
+}
+
+test "bad arguments are refused" {
+  one = Matrix.identity(1)
+  expect solve(Matrix.zeros(2, 3), [1.0, 1.0]) fails ShapeError.not_square(_)
+  expect solve(one, [1.0, 1.0]) fails ShapeError.wrong_right_side(1, 2)
+  expect solve(one, [F64.nan()]) fails NumericError.not_finite
+  expect solve(Matrix.of_rows([[F64.infinity()]]), [1.0]) fails NumericError.not_finite
+  expect solve(one, [1.0], each(0.0, -1.0, 1.0, F64.nan())) fails NumericError.bad_tolerance
+  expect solve(Matrix.zeros(2, 2), [0.0, 0.0]) fails NumericError.singular
+}
