@@ -2,7 +2,7 @@
 // its work is large products.
 
 import ./layout { Layout }
-import ./magnitudes { all_finite, largest_magnitude }
+import ./magnitudes { all_finite, find_largest, largest_magnitude }
 import ./permutations { Permutation }
 import ./triangles { Triangle, eliminate, split_point }
 import ./views { View }
@@ -41,6 +41,8 @@ pub fn Factors.view(self) -> View<T> { View.over(@entries, @layout) }
 
 pub fn Factors.is_finite(self) -> Bool { all_finite(@entries) }
 
+pub fn Factors.largest_entry(self) -> T { largest_magnitude(@entries) }
+
 pub fn Factors.has_zero_pivot(self) -> Bool {
   for i in 0..min(@layout.rows, @layout.columns) {
     if @entries[@layout.index(i, i)] == 0 { return true }
@@ -57,6 +59,16 @@ pub fn Factors.solve(self, bs: [List<F64>]) -> List<List<F64>> {
   @lower().solve(edit columns, size, 0)
   @upper().solve(edit columns, size, 0)
   List.filled_by(bs.size, k => columns.chunk(k, size).map(entry => F64(entry)))
+}
+
+// One row of A's inverse, as nearly as these factors can find it.
+pub fn Factors.inverse_row(self, row: Size) -> List<F64> {
+  size = @pivots.order.size
+  var column = List<T>.filled(size, 0)
+  column[row] = T(1.0)
+  @upper().transposed().solve(edit column, size, 0)
+  @lower().transposed().solve(edit column, size, 0)
+  @pivots.undo(column.map(entry => F64(entry)))
 }
 
 fn Factors.lower(self) -> Triangle<T> {
@@ -161,13 +173,4 @@ inline fn update_column<T: Float + Ordered>(
     multipliers = factored.chunk(number, height)[row + 1..]
     for i, edit entry in rest[row + 1..height] { entry = weight.mul_add(multipliers[i], entry) }
   }
-}
-
-// The position of the first number whose magnitude is the largest. NaNs are passed over.
-inline fn find_largest<T: Float + Ordered>(numbers: [T]) -> Size {
-  require numbers.size > 0
-  claim result < numbers.size
-
-  largest = largest_magnitude(numbers)
-  numbers.find_where(number => number.abs() == largest) else 0  // There are only NaNs.
 }

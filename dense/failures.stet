@@ -5,6 +5,8 @@ pub type NumericError =
   | bad_tolerance
   | overflow
   | singular
+  // Partial pivoting let the factors grow until they were useless. The matrix may well be regular.
+  | pivot_growth
   // Even with factors in double precision, refinement ended at this backward error.
   | stalled(F64)
 
@@ -15,6 +17,7 @@ NumericError is Shown {
       :bad_tolerance => "the tolerance has to be above 0 and below 1"
       :overflow => "a result is too large for a double"
       :singular => "the matrix is singular, or too near it for double precision"
+      :pivot_growth => "the factors grew too large to give an answer"
       :stalled(error) => "refinement stalled at a backward error of {error}, above the tolerance"
     }
   }

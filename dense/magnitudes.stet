@@ -16,6 +16,15 @@ pub simd fn largest_magnitude<T: Float + Ordered>(numbers: [T]) -> T {
   largest
 }
 
+// The position of the first number whose magnitude is the largest. NaNs are passed over.
+pub inline fn find_largest<T: Float + Ordered>(numbers: [T]) -> Size {
+  require numbers.size > 0
+  claim result < numbers.size
+
+  largest = largest_magnitude(numbers)
+  numbers.find_where(number => number.abs() == largest) else 0  // There are only NaNs.
+}
+
 inline fn larger<T: Float + Ordered>(best: T, number: T) -> T {
   if number > best { number } else { best }
 }

@@ -6,6 +6,8 @@ pub type Precision = single | double
 pub type Fallback =
   // A pivot was zero, so refinement couldn't start.
   | zero_pivot
+  // Refinement stalled on one of the right-hand sides that are used to estimate the error.
+  | probe_stalled
   // Refinement stalled at this backward error, after this many corrections.
   | stalled(F64, Int)
 
@@ -27,6 +29,7 @@ Fallback is Shown {
   fn text(self) -> Text {
     match self {
       :zero_pivot => "met a zero pivot"
+      :probe_stalled => "stalled on a probe"
       :stalled(_, corrections) => "stalled after {counted(corrections)}"
     }
   }

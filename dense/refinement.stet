@@ -2,6 +2,7 @@
 
 import parallel
 import ./factoring { Factors }
+import ./magnitudes { largest_magnitude }
 import ./residuals { Residual, Vector, measure }
 import ./scaling { ScaledMatrix }
 
@@ -15,6 +16,8 @@ pub data Attempt {
   residuals: List<Residual>,
   // How often the first answers were corrected.
   corrections: Int,
+  // The largest correction that would have come next, as a part of its answer.
+  next_change: F64,
 }
 
 pub fn Attempt.meets(self, tolerance: F64) -> Bool {
@@ -23,6 +26,17 @@ pub fn Attempt.meets(self, tolerance: F64) -> Bool {
 
 pub fn Attempt.backward_error(self) -> F64 {
   @residuals.map(residual => residual.backward_error).max() else 0.0
+}
+
+// Estimates the largest `max |x - exact x| / max |x|`, for answers that meet some tolerance.
+//
+// No row's residual is more than `2 e / (1 - e)` of its row sum times `max |x|`, where e is the
+// backward error, and the condition bounds what that can do to x. But the condition is estimated
+// from below. The next correction is at least half of the real error, if refinement is converging,
+// so it serves as a second opinion.
+pub fn Attempt.error_estimate(self, condition: F64) -> F64 {
+  error = @backward_error()
+  max(condition * 2.0 * error / (1.0 - error), @next_change / (1.0 - least_progress))
 }
 
 // Corrects the answers together, until they all meet the tolerance or the worst of them stalls.
@@ -36,28 +50,40 @@ pub fn refine<T: Float + Ordered>(
   claim identical(result.residuals, measure(matrix, result.xs, bs))
 
   zeros = List.filled(bs.size, List.filled(matrix.size(), 0.0))
-  var xs = corrected(factors, zeros, measure(matrix, zeros, bs))
+  var xs = steps_for(factors, measure(matrix, zeros, bs))
   var corrections = 0, previous = F64.infinity()
   loop {
-    attempt = Attempt { residuals: measure(matrix, xs, bs), xs, corrections }
+    invariant xs.size == bs.size
+
+    residuals = measure(matrix, xs, bs)
+    steps = steps_for(factors, residuals)
+    attempt = Attempt { next_change: largest_change(xs, steps), xs, residuals, corrections }
     error = attempt.backward_error()
     if attempt.meets(tolerance) or not (error < least_progress * previous) { return attempt }
 
-    xs = corrected(factors, attempt.xs, attempt.residuals)
+    xs = List.filled_by(
+      bs.size,
+      k => List.filled_by(matrix.size(), i => attempt.xs[k][i] + steps[k][i]),
+    )
     corrections += 1
     previous = error
   }
 }
 
-fn corrected<T: Float + Ordered>(
-  factors: Factors<T>,
-  xs: [Vector],
-  residuals: [Residual],
-) -> List<Vector> {
-  claim result.size == xs.size
+// What the factors say should be added to each answer.
+fn steps_for<T: Float + Ordered>(factors: Factors<T>, residuals: [Residual]) -> List<Vector> {
+  claim result.size == residuals.size
 
-  steps = factors.solve(residuals.map(residual => residual.scaled))
-  parallel.filled_by(xs.size, k => {
-    List.filled_by(xs[k].size, i => xs[k][i] + steps[k][i].ldexp(-residuals[k].shift))
-  })
+  scaled = factors.solve(residuals.map(residual => residual.scaled))
+  parallel.filled_by(residuals.size, k => scaled[k].map(entry => entry.ldexp(-residuals[k].shift)))
+}
+
+fn largest_change(xs: [Vector], steps: [Vector]) -> F64 {
+  var change = 0.0
+  for k, step in steps {
+    size = largest_magnitude(step)
+    if size > 0.0 { change = max(change, size / largest_magnitude(xs[k])) }
+  }
+
+  change
 }

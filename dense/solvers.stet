@@ -1,5 +1,6 @@
 // Solves square systems, starting in single precision and moving to double only if it must.
 
+import ./condition { estimate }
 import ./factoring { Factors }
 import ./failures { NumericError }
 import ./magnitudes { all_finite }
@@ -13,14 +14,24 @@ import ./views { Shape, ShapeError }
 // The exact answer, rounded to doubles, has a backward error of at most about 1.1e-16.
 pub const default_tolerance = 1e-15
 
+// The scaled entries are about 1 at most, so factors this large have lost half of their digits.
+const harmful_growth = 1e8
+
 pub data Solution<X> {
   x: X,
   // No row's residual is more than this part of `sum of |A[i, j]| * max |x[j]| + |b[i]|`.
   backward_error: F64,
+  // An estimate of `max |x - exact x| / max |x|`, which is meant to be too high and not too low.
+  error_estimate: F64,
+  // An estimate of how much the matrix can magnify a backward error.
+  condition: F64,
   method: Method,
 }
 
-type Stage = single(Factors<F32>) | double(Factors<F64>, Fallback)
+type Tier = single(Factors<F32>) | double(Factors<F64>, Fallback)
+
+// Factors with which refinement has been seen to converge, and the condition that they gave.
+data Stage { tier: Tier, condition: F64 }
 
 // Keeps a matrix's factors, to solve for one right-hand side after another. It borrows the matrix,
 // which therefore can't change under them.
@@ -31,11 +42,9 @@ pub fn Solver.new(matrix: any Dense of F64) -> Solver fails ShapeError | Numeric
   if view.rows() != view.columns() { fail ShapeError.not_square(view.shape()) }
 
   scaled = ScaledMatrix.of(view)
-  factors = factor<F32>(scaled)
-  stage = if factors.has_zero_pivot() {
-    double_stage(scaled, :zero_pivot)
-  } else {
-    :single(factors)
+  stage = match single_stage(scaled) {
+    :ready(single) => single
+    :given_up(reason) => double_stage(scaled, reason)
   }
 
   Solver { matrix: scaled, stage }
@@ -47,7 +56,17 @@ pub fn Solver.solve(edit self, b: [F64], tolerance: F64 = default_tolerance) -> 
     fails ShapeError | NumericError {
   @check_rows(b.size)
   solution = @solve_vectors([b.list()], tolerance)
-  Solution { x: solution.x[0], backward_error: solution.backward_error, method: solution.method }
+  solution.with_x(solution.x[0])
+}
+
+fn Solution.with_x<X, Y>(self, take x: Y) -> Solution<Y> {
+  Solution {
+    x,
+    backward_error: @backward_error,
+    error_estimate: @error_estimate,
+    condition: @condition,
+    method: @method,
+  }
 }
 
 fn Solver.check_rows(self, rows: Size) fails ShapeError {
@@ -67,7 +86,7 @@ fn Solver.solve_vectors(edit self, bs: [Vector], tolerance: F64) -> Solution<Lis
   if not bs.all(b => all_finite(b)) { fail :not_finite }
 
   var attempt = @attempt(bs, tolerance)
-  if not attempt.meets(tolerance) and @stage is :single(_) {
+  if not attempt.meets(tolerance) and @stage.tier is :single(_) {
     @stage = double_stage(@matrix, :stalled(attempt.backward_error(), attempt.corrections))
     attempt = @attempt(bs, tolerance)
   }
@@ -77,27 +96,42 @@ fn Solver.solve_vectors(edit self, bs: [Vector], tolerance: F64) -> Solution<Lis
     fail if backward_error.is_finite() { :stalled(backward_error) } else { :overflow }
   }
 
-  fallback = if @stage is :double(_, reason) { some(reason) } else { none }
+  fallback = if @stage.tier is :double(_, reason) { some(reason) } else { none }
   method = Method {
     has_scaled_rows: @matrix.is_badly_balanced,
     fallback,
     corrections: attempt.corrections,
   }
 
-  Solution { x: attempt.xs, backward_error, method }
+  condition = @stage.condition
+  error_estimate = attempt.error_estimate(condition)
+  Solution { x: attempt.xs, backward_error, error_estimate, condition, method }
 }
 
 fn Solver.attempt(self, bs: [Vector], tolerance: F64) -> Attempt {
-  match @stage {
+  match @stage.tier {
     :single(factors) => refine(@matrix, factors, bs, tolerance)
     :double(factors, _) => refine(@matrix, factors, bs, tolerance)
   }
 }
 
+type SingleOutcome = ready(Stage) | given_up(Fallback)
+
+fn single_stage(matrix: ScaledMatrix) -> SingleOutcome {
+  factors = factor<F32>(matrix)
+  if factors.has_zero_pivot() { return :given_up(:zero_pivot) }
+
+  condition = estimate(matrix, factors) else return :given_up(:probe_stalled)
+  :ready(Stage { tier: :single(factors), condition })
+}
+
 fn double_stage(matrix: ScaledMatrix, reason: Fallback) -> Stage fails NumericError {
   factors = factor<F64>(matrix)
-  if factors.has_zero_pivot() { fail :singular }
-  :double(factors, reason)
+  if not factors.has_zero_pivot() and estimate(matrix, factors) is some(condition) {
+    return Stage { tier: :double(factors, reason), condition }
+  }
+
+  fail if factors.largest_entry() > harmful_growth { :pivot_growth } else { :singular }
 }
 
 fn factor<T: Float + Ordered>(matrix: ScaledMatrix) -> Factors<T> {

@@ -1,0 +1,78 @@
+// Estimates how much a matrix can magnify a residual, and finds out whether its factors are good
+// enough to say.
+//
+// The condition here is Skeel's: the largest row sum of `|inverse of A| * |A|`. Scaling the rows
+// doesn't change it. It's the largest entry of any y for which `A y` is within A's row sums, so
+// each such y that's found gives a lower bound.
+
+import random
+import ./factoring { Factors }
+import ./magnitudes { all_finite, find_largest, largest_magnitude }
+import ./refinement { least_progress }
+import ./residuals { Vector, subtract_products }
+import ./scaling { ScaledMatrix }
+
+// The search nearly always settles in two or three rounds. This is LAPACK's limit too.
+const most_rounds = 5
+
+// A probe has converged when a correction is this small a part of its answer.
+const probe_accuracy = 1e-11
+
+// Returns none if refinement stalls on a probe.
+//
+// The caller's own right-hand side can't show that. Rounding makes the factors of a singular matrix
+// look like those of a regular one, and if b happens to be in its range, refinement converges to
+// one of many answers, which those factors would call accurate.
+pub fn estimate<T: Float + Ordered>(matrix: ScaledMatrix, factors: Factors<T>) -> F64? {
+  if matrix.size() == 0 { return 1.0 }
+
+  // The seed is fixed, so that results repeat. No pattern in a real matrix matches these numbers.
+  var rng = random.new(0)
+  irregular = matrix.row_sums.map(sum => sum * (2.0 * rng.float() - 1.0))
+  ys = try solve_probes(matrix, factors, [irregular, worst_probe(matrix, factors, irregular)])
+  max(largest_magnitude(ys[0]), largest_magnitude(ys[1]))
+}
+
+// Hager's search. It finds the largest entry of an answer, and then chooses the signs that make
+// that entry as large as it can be.
+fn worst_probe<T: Float + Ordered>(
+  matrix: ScaledMatrix,
+  factors: Factors<T>,
+  start: Vector,
+) -> Vector {
+  var probe = start, tried = List<Size>()
+  for _ in 0..most_rounds {
+    at = find_largest(factors.solve([copy probe])[0])
+    if tried.has(at) { break }
+    tried.push(at)
+
+    inverse_row = factors.inverse_row(at)
+    probe = List.filled_by(matrix.size(), i => matrix.row_sums[i].copysign(inverse_row[i]))
+  }
+
+  probe
+}
+
+// Progress is judged by the corrections and not by the residuals, since a huge answer has a small
+// backward error even if the matrix is singular.
+fn solve_probes<T: Float + Ordered>(
+  matrix: ScaledMatrix,
+  factors: Factors<T>,
+  probes: [Vector],
+) -> List<Vector>? {
+  var ys = factors.solve(probes), previous = 1.0
+  loop {
+    steps = factors.solve(subtract_products(matrix, ys, probes))
+    var change = 0.0
+    for k, edit y in ys {
+      size = largest_magnitude(y)
+      for i, edit entry in y { entry += steps[k][i] }
+      if not all_finite(y) or size == 0.0 { return none }
+      change = max(change, largest_magnitude(steps[k]) / size)
+    }
+
+    if change <= probe_accuracy { return ys }
+    if not (change < least_progress * previous) { return none }
+    previous = change
+  }
+}

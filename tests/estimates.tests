@@ -1,0 +1,114 @@
+import densolve { Matrix, NumericError, Solution, solve }
+import random
+import ./samples { hilbert, triple_loop }
+
+type Side = Int where 2 <= it <= 24
+type Bits = Int where 0 <= it <= 40
+
+// These systems have integer entries, so the true answer is known exactly.
+fn integers(edit rng: random.Rng, rows: Size, columns: Size, largest: Int) -> Matrix {
+  Matrix.filled_by(rows, columns, (_, _) => F64(rng.between(-largest, largest)))
+}
+
+fn singular_matrix(edit rng: random.Rng, size: Size, rank: Size) -> Matrix {
+  triple_loop(integers(edit rng, size, rank, 3), integers(edit rng, rank, size, 3))
+}
+
+fn true_error(solution: Solution<List<F64>>, exact: [F64]) -> F64 {
+  var error = 0.0, largest = 0.0
+  for i, entry in solution.x {
+    error = max(error, (entry - exact[i]).abs())
+    largest = max(largest, entry.abs())
+  }
+
+  if error == 0.0 { 0.0 } else { error / largest }
+}
+
+test "the estimate covers the true error, from well conditioned to nearly singular" (
+  size: Side,
+  bits: Bits,
+  is_loose: Bool,
+  seed: Int,
+) {
+  // This is 2^bits times a singular matrix, plus 1.5 on the diagonal. It's never quite singular,
+  // since an integer matrix's rational eigenvalues are integers.
+  var rng = random.new(seed)
+  base = singular_matrix(edit rng, size, size - 1)
+  matrix = Matrix.filled_by(size, size, (row, column) => {
+    base.at(row, column).ldexp(bits) + if row == column { 1.5 } else { 0.0 }
+  })
+
+  exact = integers(edit rng, size, 1, 3)
+  b = triple_loop(matrix, exact).list()
+  solution = solve(matrix, b, if is_loose { 1e-6 } else { 1e-15 }) catch NumericError.singular {
+    expect bits > 20
+    return
+  }
+
+  expect true_error(solution, exact.list()) <= solution.error_estimate
+}
+
+test "the estimate is small for a well conditioned system" {
+  solution = solve(Matrix.of_rows([[4.0, 1.0], [1.0, 3.0]]), [1.0, 2.0])
+  expect solution.error_estimate < 1e-14
+}
+
+test "the condition of a matrix whose inverse is known" {
+  // The inverse is [[9, -36, 30], [-36, 192, -180], [30, -180, 180]].
+  expect solve(hilbert(3), [1.0; 3]).condition.is_near(415.0, 1e-6)
+
+  // The inverse is [[0, 0, 1], [1, 0, -5], [-2, 1, 10]].
+  unsymmetric = Matrix.of_rows([[5.0, 1.0, 0.0], [0.0, 2.0, 1.0], [1.0, 0.0, 0.0]])
+  expect solve(unsymmetric, [1.0; 3]).condition.is_near(25.0, 1e-6)
+}
+
+test "a singular matrix is refused, even if b is in its range" (
+  size: Side,
+  is_in_range: Bool,
+  seed: Int,
+) {
+  var rng = random.new(seed)
+  matrix = singular_matrix(edit rng, size, rng.between(max(1, size - 3), size - 1))
+  column = integers(edit rng, size, 1, 3)
+  b = if is_in_range { triple_loop(matrix, column).list() } else { column.list() }
+  expect solve(matrix, b) fails NumericError.singular
+}
+
+test "a singular block isn't hidden by a tiny column elsewhere" {
+  matrix = Matrix.of_rows([
+    [1.0, 2.0, 3.0, 0.0, 0.0],
+    [4.0, 5.0, 6.0, 0.0, 0.0],
+    [7.0, 8.0, 9.0, 0.0, 0.0],
+    [0.0, 0.0, 0.0, 1.0, 1e-12],
+    [0.0, 0.0, 0.0, 1.0, -1e-12],
+  ])
+
+  expect solve(matrix, [6.0, 15.0, 24.0, 1.0, 1.0]) fails NumericError.singular
+}
+
+test "a tiny column isn't mistaken for a singular matrix" {
+  tiny = F64(1).ldexp(-each(70, 200))
+  solution = solve(Matrix.of_rows([[1.0, tiny], [1.0, -tiny]]), [2.0, 0.0])
+  expect solution.x == [1.0, 1.0 / tiny]
+}
+
+test "Hilbert matrices go from single precision, to double, to being refused" {
+  expect solve(hilbert(5), [1.0; 5]).method.precision() == :single
+  expect solve(hilbert(11), [1.0; 11]).method.fallback == :probe_stalled
+  expect solve(hilbert(20), [1.0; 20]) fails NumericError.singular
+}
+
+// Partial pivoting doubles this well conditioned matrix's last column at each step.
+fn wilkinson(size: Size) -> Matrix {
+  Matrix.filled_by(size, size, (row, column) => {
+    if row == column or column == size - 1 { 1.0 } else if row > column { -1.0 } else { 0.0 }
+  })
+}
+
+test "growth in the factors is mended by refinement, or else reported as what it is" {
+  expect solve(wilkinson(60), List.filled_by(60, i => F64(i).sin())).error_estimate < 1e-12
+  expect solve(
+    wilkinson(150),
+    List.filled_by(150, i => F64(i).sin()),
+  ) fails NumericError.pivot_growth
+}
