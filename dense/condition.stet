@@ -15,8 +15,12 @@ import ./scaling { ScaledMatrix }
 // The search nearly always settles in two or three rounds. This is LAPACK's limit too.
 const most_rounds = 5
 
-// A probe has converged when a correction is this small a part of its answer.
-const probe_accuracy = 1e-11
+// A probe is solved when its residual is this small a part of the row sums. A singular matrix has
+// almost no chance of coming that near an irregular probe.
+const probe_accuracy = 1e-9
+
+// Rounding a first residual that's larger than this could wipe out what's left of the probe.
+const largest_first_residual = 1e5
 
 // Returns none if refinement stalls on a probe.
 //
@@ -53,26 +57,28 @@ fn worst_probe<T: Float + Ordered>(
   probe
 }
 
-// Progress is judged by the corrections and not by the residuals, since a huge answer has a small
-// backward error even if the matrix is singular.
+// Progress is judged by the residual alone. A backward error or a correction is relative to the
+// answer, and so looks small beside the huge answer that a singular matrix gives. Each residual
+// comes from the one before it, so the rounding of the answer doesn't limit how small it gets.
 fn solve_probes<T: Float + Ordered>(
   matrix: ScaledMatrix,
   factors: Factors<T>,
   probes: [Vector],
 ) -> List<Vector>? {
-  var ys = factors.solve(probes), previous = 1.0
+  var ys = List.filled(probes.size, List.filled(matrix.size(), 0.0))
+  var residuals = probes.list(), limit = largest_first_residual
   loop {
-    steps = factors.solve(subtract_products(matrix, ys, probes))
-    var change = 0.0
+    steps = factors.solve(residuals)
+    residuals = subtract_products(matrix, steps, residuals)
+    var worst = 0.0
     for k, edit y in ys {
-      size = largest_magnitude(y)
       for i, edit entry in y { entry += steps[k][i] }
-      if not all_finite(y) or size == 0.0 { return none }
-      change = max(change, largest_magnitude(steps[k]) / size)
+      if not all_finite(y) or not all_finite(residuals[k]) { return none }
+      for i, entry in residuals[k] { worst = max(worst, entry.abs() / matrix.row_sums[i]) }
     }
 
-    if change <= probe_accuracy { return ys }
-    if not (change < least_progress * previous) { return none }
-    previous = change
+    if worst <= probe_accuracy { return ys }
+    if not (worst < limit) { return none }
+    limit = least_progress * worst
   }
 }

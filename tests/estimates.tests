@@ -86,6 +86,25 @@ test "a singular block isn't hidden by a tiny column elsewhere" {
   expect solve(matrix, [6.0, 15.0, 24.0, 1.0, 1.0]) fails NumericError.singular
 }
 
+test "singular matrices whose corrections look tiny beside their answers" {
+  // Its last pivot in double precision is about 1e-34, and not the usual 1e-16.
+  cancelling = Matrix.of_rows([
+    [-8.0, 8.0, 5.0, -7.0],
+    [-4.0, -2.0, 4.0, 4.0],
+    [-8.0, 4.0, 6.0, -2.0],
+    [-2.0, 11.0, -1.0, -13.0],
+  ])
+
+  expect solve(cancelling, [-2.0, 2.0, 0.0, -5.0]) fails NumericError.singular
+
+  entries = [1, -1, 3, 3, -4, -8, 3, -6, 1, -9, 13, 7, -1, -3, 2, -1]
+  uneven = Matrix.filled_by(4, 4, (row, column) => {
+    F64(entries[4 * row + column]).ldexp([1, 23, -22, 26][column])
+  })
+
+  expect solve(uneven, [1.0, -4.0, 1.0, -1.0]) fails NumericError.singular
+}
+
 test "a tiny column isn't mistaken for a singular matrix" {
   tiny = F64(1).ldexp(-each(70, 200))
   solution = solve(Matrix.of_rows([[1.0, tiny], [1.0, -tiny]]), [2.0, 0.0])
