@@ -66,3 +66,13 @@ pub fn solve(
   var solver = Solver.new(matrix)
   solver.solve(b, tolerance)
 }
+
+// The same for each column of `b`, with one factoring.
+pub fn solve_many(
+  matrix: any Dense of F64,
+  b: any Dense of F64,
+  tolerance: F64 = default_tolerance,
+) -> Solution<Matrix> fails ShapeError | NumericError {
+  var solver = Solver.new(matrix)
+  solver.solve_many(b, tolerance)
+}

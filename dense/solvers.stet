@@ -4,7 +4,7 @@ import ./condition { estimate }
 import ./factoring { Factors }
 import ./failures { NumericError }
 import ./magnitudes { all_finite }
-import ./matrices { Dense }
+import ./matrices { Dense, Matrix }
 import ./methods { Fallback, Method }
 import ./refinement { Attempt, refine }
 import ./residuals { Vector, measure }
@@ -57,6 +57,20 @@ pub fn Solver.solve(edit self, b: [F64], tolerance: F64 = default_tolerance) -> 
   @check_rows(b.size)
   solution = @solve_vectors([b.list()], tolerance)
   solution.with_x(solution.x[0])
+}
+
+// Returns the X with `A X = B`. Each column has to meet the tolerance, and the solution's errors
+// are those of the worst columns.
+pub fn Solver.solve_many(
+  edit self,
+  b: any Dense of F64,
+  tolerance: F64 = default_tolerance,
+) -> Solution<Matrix> fails ShapeError | NumericError {
+  view = b.view()
+  @check_rows(view.rows())
+  columns = List.filled_by(view.columns(), k => view.block(0, k, view.rows(), 1).list())
+  solution = @solve_vectors(columns, tolerance)
+  solution.with_x(Matrix.filled_by(view.rows(), view.columns(), (row, k) => solution.x[k][row]))
 }
 
 fn Solution.with_x<X, Y>(self, take x: Y) -> Solution<Y> {

@@ -1,4 +1,4 @@
-import densolve { Matrix, NumericError, Order, ShapeError, Solver, solve }
+import densolve { Matrix, NumericError, Order, ShapeError, Solver, solve, solve_many }
 import random
 import ./samples { embedded, exact_backward_error, hilbert, random_matrix, random_vector }
 
@@ -91,4 +91,33 @@ test "bad arguments are refused" {
   expect solve(Matrix.of_rows([[F64.infinity()]]), [1.0]) fails NumericError.not_finite
   expect solve(one, [1.0], each(0.0, -1.0, 1.0, F64.nan())) fails NumericError.bad_tolerance
   expect solve(Matrix.zeros(2, 2), [0.0, 0.0]) fails NumericError.singular
+}
+
+type Count = Int where 0 <= it <= 20
+
+test "each column meets the tolerance, however their sizes differ" (
+  size: Side,
+  count: Count,
+  order: Order,
+  seed: Int,
+) {
+  var rng = random.new(seed)
+  matrix = random_matrix(edit rng, size, size)
+  sizes = List.filled_by(count, _ => [0.0, 1e-200, 1.0, 1e200][rng.below(4)])
+  b = Matrix.filled_by(size, count, (_, column) => rng.normal() * sizes[column])
+  part = embedded(edit rng, b, order, F64.nan())
+  solution = solve_many(matrix, part.view())
+  expect solution.x.rows() == size and solution.x.columns() == count
+  expect solution.backward_error <= 1e-15
+  for column in 0..count {
+    x = solution.x.block(0, column, size, 1).list()
+    error = exact_backward_error(matrix, x, b.block(0, column, size, 1).list())
+    expect error <= solution.backward_error
+  }
+}
+
+test "one column that can't be solved fails the whole call" {
+  matrix = Matrix.of_rows([[1e-300]])
+  expect solve_many(matrix, Matrix.of_rows([[1.0, 1e300, 1.0]])) fails NumericError.overflow
+  expect solve_many(matrix, Matrix.zeros(2, 0)) fails ShapeError.wrong_right_side(1, 2)
 }
