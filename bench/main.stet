@@ -1,0 +1,50 @@
+// Times the package on random square matrices, of each size that's given as an argument.
+
+import densolve { Matrix, factor, multiply, solve, solve_many }
+import random
+
+type NotASize { argument: Text }
+
+NotASize is Shown {
+  fn text(self) -> Text { "{@argument} isn't a size of 2 or more" }
+}
+
+// Prints the best of three times, beside what the work says about itself.
+fn time<E>(name: Str, work: fn() -> Text fails E) fails E {
+  var best = F64.infinity(), remark = ""
+  for _ in 0..3 {
+    start = Clock.monotonic()
+    remark = work()
+    best = min(best, (Clock.monotonic() - start).float_seconds())
+  }
+
+  Console.print("  {name.pad_end(24)}{(best * 1e3).to_fixed(2).pad_start(9)} ms  {remark}")
+}
+
+fn time_size(size: Size) {
+  var rng = random.new(1)
+  matrix = Matrix.filled_by(size, size, (_, _) => rng.normal())
+  b = List.filled_by(size, _ => rng.normal())
+
+  // With two rows that nearly match, single precision can't tell it from a singular matrix.
+  var hard = copy matrix
+  for column in 0..size {
+    hard.at(1, column) = hard.at(0, column) + 1e-9 * rng.normal()
+  }
+
+  Console.print("{size} by {size}")
+  time("multiply", () => "{multiply(matrix, matrix).rows()} rows")
+  time("factor", () => "first pivot in row {factor(matrix).pivots().order[0]}")
+  time("solve", () => "{solve(matrix, b).method}")
+  time("solve, transposed", () => "{solve(matrix.transposed(), b).method}")
+  time("solve, ill conditioned", () => "{solve(hard, b).method}")
+  time("invert", () => "{solve_many(matrix, Matrix.identity(size)).method}")
+}
+
+fn main() {
+  for argument in Env.args() {
+    size = argument.to_int() else fail NotASize { argument: "{argument}" }
+    if size < 2 { fail NotASize { argument: "{argument}" } }
+    time_size(size)
+  }
+}
