@@ -8,7 +8,7 @@
 import random
 import ./factoring { Factors }
 import ./magnitudes { all_finite, find_largest, largest_magnitude }
-import ./refinement { least_progress }
+import ./refinement { add_steps, least_progress }
 import ./residuals { Vector, subtract_products }
 import ./scaling { ScaledMatrix }
 
@@ -67,12 +67,14 @@ fn solve_probes<T: Float + Ordered>(
 ) -> List<Vector>? {
   var ys = List.filled(probes.size, List.filled(matrix.size(), 0.0))
   var residuals = probes.list(), limit = largest_first_residual
+
+  // allow(may-not-terminate): Each pass halves the limit, so it soon falls below the accuracy.
   loop {
     steps = factors.solve(residuals)
     residuals = subtract_products(matrix, steps, residuals)
+    add_steps(edit ys, steps)
     var worst = 0.0
-    for k, edit y in ys {
-      for i, edit entry in y { entry += steps[k][i] }
+    for k, y in ys {
       if not all_finite(y) or not all_finite(residuals[k]) { return none }
       for i, entry in residuals[k] { worst = max(worst, entry.abs() / matrix.row_sums[i]) }
     }

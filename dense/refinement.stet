@@ -3,12 +3,15 @@
 import parallel
 import ./factoring { Factors }
 import ./magnitudes { largest_magnitude }
-import ./residuals { Residual, Vector, measure }
+import ./residuals { Residual, Vector, measure, measure_roughly }
 import ./scaling { ScaledMatrix }
 
 // Refinement has stalled if a step doesn't shrink the error to this part of what it was. That also
 // ends it with no limit on the steps, since an error can only be halved so often.
 pub const least_progress = 0.5
+
+// With this many right-hand sides, it pays to start with rough residuals.
+const least_for_rough_start = 16
 
 // The last answers that refinement tried, whether or not they're good enough.
 pub data Attempt {
@@ -24,9 +27,7 @@ pub fn Attempt.meets(self, tolerance: F64) -> Bool {
   @residuals.all(residual => residual.backward_error <= tolerance)
 }
 
-pub fn Attempt.backward_error(self) -> F64 {
-  @residuals.map(residual => residual.backward_error).max() else 0.0
-}
+pub fn Attempt.backward_error(self) -> F64 { worst_error(@residuals) }
 
 // Estimates the largest `max |x - exact x| / max |x|`, for answers that meet some tolerance.
 //
@@ -52,21 +53,39 @@ pub fn refine<T: Float + Ordered>(
   zeros = List.filled(bs.size, List.filled(matrix.size(), 0.0))
   var xs = steps_for(factors, measure(matrix, zeros, bs))
   var corrections = 0, previous = F64.infinity()
+  var is_rough = bs.size >= least_for_rough_start
+
+  // allow(may-not-terminate): Each pass ends the rough start or halves an error that has a floor.
   loop {
     invariant xs.size == bs.size
 
-    residuals = measure(matrix, xs, bs)
-    steps = steps_for(factors, residuals)
-    attempt = Attempt { next_change: largest_change(xs, steps), xs, residuals, corrections }
-    error = attempt.backward_error()
-    if attempt.meets(tolerance) or not (error < least_progress * previous) { return attempt }
+    residuals = if is_rough { measure_roughly(matrix, xs, bs) } else { measure(matrix, xs, bs) }
+    error = worst_error(residuals)
+    is_over = error <= tolerance or not (error < least_progress * previous)
+    if is_over and is_rough {
+      is_rough = false
+      previous = F64.infinity()
+      continue
+    }
 
-    xs = List.filled_by(
-      bs.size,
-      k => List.filled_by(matrix.size(), i => attempt.xs[k][i] + steps[k][i]),
-    )
+    steps = steps_for(factors, residuals)
+    if is_over {
+      return Attempt { next_change: largest_change(xs, steps), xs, residuals, corrections }
+    }
+
+    add_steps(edit xs, steps)
     corrections += 1
     previous = error
+  }
+}
+
+fn worst_error(residuals: [Residual]) -> F64 {
+  residuals.map(residual => residual.backward_error).max() else 0.0
+}
+
+pub fn add_steps(edit xs: [Vector], steps: [Vector]) {
+  for k, edit x in xs {
+    for i, edit entry in x { entry += steps[k][i] }
   }
 }
 

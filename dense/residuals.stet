@@ -5,8 +5,11 @@
 // could pass an answer that doesn't meet it.
 
 import parallel
+import ./layout { Layout }
 import ./magnitudes { all_finite, exponent_of, largest_magnitude }
+import ./product
 import ./scaling { ScaledMatrix, band_rows, map_bands }
+import ./views { View }
 
 const lanes = 16
 
@@ -21,6 +24,21 @@ pub data Residual { scaled: Vector, shift: Int, backward_error: F64 }
 //
 // plus a margin for the rounding here. It's infinite if x isn't finite.
 pub fn measure(matrix: ScaledMatrix, xs: [Vector], bs: [Vector]) -> List<Residual> {
+  measure_by(matrix, xs, bs, subtract_products)
+}
+
+// The same with plain sums, which the tiled product does about ten times as fast for many vectors.
+// They're good enough to correct an answer, but not to accept one.
+pub fn measure_roughly(matrix: ScaledMatrix, xs: [Vector], bs: [Vector]) -> List<Residual> {
+  measure_by(matrix, xs, bs, subtract_products_roughly)
+}
+
+fn measure_by(
+  matrix: ScaledMatrix,
+  xs: [Vector],
+  bs: [Vector],
+  subtract: pure fn(ScaledMatrix, [Vector], [Vector]) -> List<Vector>,
+) -> List<Residual> {
   require xs.size == bs.size
 
   // With x and b brought near 1, no product overflows, and any that underflows is too small to
@@ -31,7 +49,7 @@ pub fn measure(matrix: ScaledMatrix, xs: [Vector], bs: [Vector]) -> List<Residua
     List.filled_by(matrix.size(), row => bs[k][row].ldexp(matrix.shifts[row] + shifts[k]))
   })
 
-  differences = subtract_products(matrix, scaled_xs, scaled_bs)
+  differences = subtract(matrix, scaled_xs, scaled_bs)
   parallel.filled_by(xs.size, k => {
     backward_error = if all_finite(xs[k]) {
       worst_ratio(matrix, scaled_xs[k], scaled_bs[k], differences[k])
@@ -92,6 +110,16 @@ pub fn subtract_products(matrix: ScaledMatrix, xs: [Vector], bs: [Vector]) -> Li
   parallel.filled_by(xs.size, k => {
     List.filled_by(size, row => bands[row / band_rows][k][row % band_rows])
   })
+}
+
+fn subtract_products_roughly(matrix: ScaledMatrix, xs: [Vector], bs: [Vector]) -> List<Vector> {
+  size = matrix.size()
+  (entries, columns) = (matrix.by_columns<F64>(), xs.flatten())
+  layout = Layout.column_major(size, xs.size)
+  var differences = bs.flatten()
+  left = View.over(entries, Layout.column_major(size, size))
+  product.add(edit differences, layout, left, View.over(columns, layout), -1.0)
+  List.filled_by(xs.size, k => differences.chunk(k, size).list())
 }
 
 // Returns `start - row * x`, as if it were computed in twice the precision and then rounded.

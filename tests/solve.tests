@@ -1,4 +1,4 @@
-import densolve { Matrix, NumericError, Order, ShapeError, Solver, solve, solve_many }
+import densolve { Matrix, NumericError, Order, Precision, ShapeError, Solver, solve, solve_many }
 import random
 import ./samples { embedded, exact_backward_error, hilbert, random_matrix, random_vector }
 
@@ -120,4 +120,18 @@ test "one column that can't be solved fails the whole call" {
   matrix = Matrix.of_rows([[1e-300]])
   expect solve_many(matrix, Matrix.of_rows([[1.0, 1e300, 1.0]])) fails NumericError.overflow
   expect solve_many(matrix, Matrix.zeros(2, 0)) fails ShapeError.wrong_right_side(1, 2)
+}
+
+test "many columns get the same care when the tolerance is near rounding, or single stalls" {
+  (matrix, precision) = each((hilbert(4), Precision.single), (hilbert(10), Precision.double))
+  var rng = random.new(3)
+  size = matrix.rows()
+  b = random_matrix(edit rng, size, 30)
+  solution = solve_many(matrix, b, tolerance: 1.2e-16)
+  expect solution.method.precision() == precision
+  for column in 0..30 {
+    x = solution.x.block(0, column, size, 1).list()
+    error = exact_backward_error(matrix, x, b.block(0, column, size, 1).list())
+    expect error <= solution.backward_error <= 1.2e-16
+  }
 }
