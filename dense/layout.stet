@@ -82,3 +82,10 @@ pub spec fn Layout.position(self, row: Int, column: Int) -> Int {
   (down, across) = if @order == :by_rows { (@stride, 1) } else { (1, @stride) }
   @start + row * down + column * across
 }
+
+// Whether this place in the list is one of the layout's entries.
+pub spec fn Layout.covers(self, at: Int) -> Bool {
+  offset = at - @start
+  (lines, line_size) = if @order == :by_rows { (@rows, @columns) } else { (@columns, @rows) }
+  offset >= 0 and @stride > 0 and offset / @stride < lines and offset % @stride < line_size
+}

@@ -35,6 +35,9 @@ pub fn add<T: Float + Ordered>(
 ) {
   require layout.fits(target.size), left.columns() == right.rows()
   require layout.rows == left.rows(), layout.columns == right.columns()
+  tested claim every at in 0..target.size {
+    layout.covers(at) or identical(target[at], (old target)[at])
+  }
 
   if layout.is_empty() or left.columns() == 0 { return }
 

@@ -54,6 +54,9 @@ pub fn Solver.new(matrix: any Dense of F64) -> Solver fails ShapeError | Numeric
 // double.
 pub fn Solver.solve(edit self, b: [F64], tolerance: F64 = default_tolerance) -> Solution<List<F64>>
     fails ShapeError | NumericError {
+  claim if succeeds { all_within(@matrix, [result.x], [b.list()], tolerance) }
+  claim if succeeds { result.backward_error <= tolerance }
+
   @check_rows(b.size)
   solution = @solve_vectors([b.list()], tolerance)
   solution.with_x(solution.x[0])
@@ -94,7 +97,15 @@ fn Solver.solve_vectors(edit self, bs: [Vector], tolerance: F64) -> Solution<Lis
     result.x.size == bs.size and all_within(@matrix, result.x, bs, tolerance)
   }
 
+  claim if succeeds { result.backward_error <= tolerance }
   claim identical(@matrix, old @matrix)
+
+  // The factors are replaced only if refinement fell short with them, and the account names the
+  // ones that were used.
+  claim if (old self).attempt(bs, tolerance).meets(tolerance) { identical(@stage, old @stage) }
+  claim if succeeds {
+    (result.method.precision() == :single) == (@stage.tier is :single(_))
+  }
 
   if not (0.0 < tolerance < 1.0) { fail :bad_tolerance }
   if not bs.all(b => all_finite(b)) { fail :not_finite }

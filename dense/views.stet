@@ -69,11 +69,14 @@ pub fn View.block(self, row: Size, column: Size, rows: Size, columns: Size) -> V
   View { entries: @entries, layout: @layout.block(row, column, rows, columns) }
 }
 
-// One row if the order is by rows, and otherwise one column. Other modules can read entries only
-// through this and `at`, so they can't see outside the view.
+// One row if the order is by rows, and otherwise one column. Entries are only ever read
+// through this and `at`, so nothing sees outside the view.
 internal inline fn View.line(self, number: Size) -> [T] {
   require number < @layout.line_count(), not @layout.is_empty()
   claim result.size == @layout.line_size()
+  claim every i, entry in result {
+    identical(entry, if @layout.order == :by_rows { @at(number, i) } else { @at(i, number) })
+  }
 
   first = @layout.start + number * @layout.stride
   @entries[first..first + @layout.line_size()]
