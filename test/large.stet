@@ -1,0 +1,73 @@
+// Runs large inputs through a built program, since ordinary tests use one core and no vector
+// instructions.
+
+import densolve { Layout, Matrix, View, add_product, solve, solve_many }
+import math
+import random
+
+const size = 1500
+
+data Wrong { what: Text }
+
+fn check(is_right: Bool, what: Str) {
+  if not is_right { fail Wrong { what } }
+}
+
+// Small integers make every product exact, so the true answers are known.
+fn integers(edit rng: random.Rng, rows: Size, columns: Size) -> Matrix {
+  Matrix.filled_by(rows, columns, (_, _) => F64(rng.between(-9, 9)))
+}
+
+fn times(matrix: Matrix, x: [F64]) -> List<F64> {
+  List.filled_by(matrix.rows(), row => math.exact_dot(matrix.block(row, 0, 1, x.size).list(), x))
+}
+
+fn check_product(edit rng: random.Rng) {
+  (rows, depth, columns) = (1001, 515, 4203)
+  (left, right) = (integers(edit rng, rows, depth), integers(edit rng, depth, columns))
+  layout = Layout { rows, columns, stride: columns + 3, start: 5 }
+  var entries = List.filled(5 + (rows + 6) * layout.stride, -0.0)
+  add_product(edit entries, layout, left, right)
+
+  weights = integers(edit rng, columns, 1).list()
+  product = Matrix.of(View.of(entries, layout))
+  check(times(product, weights) == times(left, times(right, weights)), "the product")
+  for at, entry in entries {
+    is_inside = at >= 5 and (at - 5) / layout.stride < rows and (at - 5) % layout.stride < columns
+    check(is_inside or entry.bits() == (-0.0).bits(), "an entry outside the view")
+  }
+}
+
+fn check_solve(edit rng: random.Rng, is_hard: Bool) {
+  var matrix = integers(edit rng, size, size)
+  if is_hard {
+    for column in 0..size { matrix.at(1, column) += matrix.at(0, column).ldexp(28) }
+  }
+
+  exact = integers(edit rng, size, 1).list()
+  solution = solve(matrix, times(matrix, exact))
+  check(solution.method.precision() == if is_hard { :double } else { :single }, "the precision")
+  largest = solution.x.map(entry => entry.abs()).max() else panic("x isn't empty")
+  for i, entry in solution.x {
+    check(entry.is_near(exact[i], solution.error_estimate * largest), "the error estimate")
+  }
+
+  check(solution.error_estimate < if is_hard { 1e-1 } else { 1e-8 }, "the estimate's size")
+}
+
+fn check_many(edit rng: random.Rng) {
+  matrix = integers(edit rng, 400, 400)
+  solution = solve_many(matrix, matrix)
+  identity = Matrix.identity(400).list()
+  for at, entry in solution.x.list() {
+    check(entry.is_near(identity[at], 2.0 * solution.error_estimate), "many right-hand sides")
+  }
+}
+
+fn main() {
+  var rng = random.new(1)
+  check_product(edit rng)
+  check_solve(edit rng, is_hard: false)
+  check_solve(edit rng, is_hard: true)
+  check_many(edit rng)
+}
