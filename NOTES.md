@@ -3,6 +3,7 @@
 ## Open questions about the spec
 - **What does the tolerance measure?** The spec says "the residual against the original matrix", and gives no norm. Here every row has to pass by itself: `|b[i] - (A x)[i]| <= tolerance * (sum of |A[i, j]| * max |x[j]| + |b[i]|)`. One norm over all rows would let a large row hide a small row's error, and the spec cares about badly balanced rows.
 - **Is a small residual enough for success?** The spec makes it necessary. Here it isn't sufficient: a matrix that's singular to double precision is refused, since a huge and meaningless answer can have a small residual.
+- **Whose refinement has to stall?** The spec moves to double "only when refinement stalls". Here that includes refinement on two probe right-hand sides, which are solved once for each factoring, and a zero pivot, with which it can't start. Factors that fail the probes can't give an honest error estimate, so double is used even if the caller's own b would have passed. The account says which it was.
 
 ## Rules that must always hold
 1. A pivot record names every row exactly once.
@@ -11,3 +12,14 @@
 4. I'm told that a solve succeeded only if its residual, against the matrix that I gave, meets my tolerance.
 5. I pay for a factoring in double precision only if single precision got nowhere, and the account says which one I got.
 6. The error estimate doesn't tell me that a bad answer is good.
+
+## Other rules
+- Rows are badly balanced if the binary exponents of their largest entries differ by more than 3. They're scaled by powers of two.
+- Refinement has stalled when a step fails to halve the error. It stops as soon as the tolerance is met, and has no limit on its steps.
+- A tolerance has to be above 0 and below 1. One that doubles can't meet fails with `:stalled`, which holds the backward error that was reached.
+- Once a Solver has moved to double precision it stays there, even if the solve that moved it failed.
+- `solve_many` succeeds only if every column does, and reports the errors of the worst.
+- A singular matrix is refused even if b is zero or in its range. `factor` accepts one, and leaves a zero or tiny pivot.
+- Of equally large pivots, the first is chosen. There's no complete pivoting, so the rare matrix whose factors blow up fails with `:pivot_growth`.
+- Solves and factorings refuse infinities and NaNs. Products pass them on, as a triple loop would.
+- Empty matrices are allowed everywhere.
