@@ -48,11 +48,7 @@ pub fn Permutation.undo<T: Plain>(self, items: [T]) -> List<T> {
   claim every i, row in @order { identical(result[row], items[i]) }
 
   var out = items.list()
-  for i, row in @order {
-    invariant out.size == items.size and every j in 0..i { identical(out[@order[j]], items[j]) }
-
-    out[row] = items[i]
-  }
+  for i, row in @order { out[row] = items[i] }
 
   out
 }

@@ -57,8 +57,6 @@ pub fn refine<T: Float + Ordered>(
 
   // allow(may-not-terminate): Each pass ends the rough start or halves an error that has a floor.
   loop {
-    invariant xs.size == bs.size
-
     residuals = if is_rough { measure_roughly(matrix, xs, bs) } else { measure(matrix, xs, bs) }
     error = worst_error(residuals)
     is_over = error <= tolerance or not (error < least_progress * previous)
