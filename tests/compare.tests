@@ -1,0 +1,79 @@
+import densolve { Matrix, Order, factor, solve }
+import random
+import ./plain { largest }
+import ./samples { embedded, hilbert, random_matrix, random_vector }
+
+type Side = Int where 1 <= it <= 70
+type Kind = ordinary | uneven_rows | nearly_singular
+
+fn expect_same_factors(matrix: Matrix) {
+  (lu, expected) = (factor(matrix), plain.factor<F64>(matrix))
+  expect lu.pivots().order == expected.order
+
+  (lower, upper) = (lu.lower(), lu.upper())
+  for row, line in expected.rows {
+    for column, entry in line {
+      actual = if row > column { lower.at(row, column) } else { upper.at(row, column) }
+      expect actual.is_near(entry, 1e-10)
+    }
+  }
+}
+
+test "the factors are the plain version's" (rows: Side, columns: Side, seed: Int) {
+  var rng = random.new(seed)
+  expect_same_factors(random_matrix(edit rng, rows, columns))
+}
+
+// Each column has one or two entries, of 1 or -1, so all of the arithmetic is exact.
+test "ties are broken as the plain version breaks them" (rows: Side, columns: Side, seed: Int) {
+  var rng = random.new(seed)
+  var matrix = Matrix.zeros(rows, columns)
+  for column in 0..columns {
+    for entry in [1.0, -1.0] { matrix.at(rng.below(rows), column) = entry }
+  }
+
+  expect_same_factors(matrix)
+}
+
+fn expect_same_solution(matrix: Matrix, order: Order, b: [F64]) {
+  var rng = random.new(0)
+  part = embedded(edit rng, matrix, order, F64.nan())
+  solution = solve(part.view(), b)
+  expected = plain.solve(matrix, b, 1e-15) else panic("the plain version has an answer")
+  expect solution.method.has_scaled_rows == expected.has_scaled_rows
+
+  // The plain version's error can be as large as its tolerance allows.
+  allowed = (solution.error_estimate + 2e-15 * expected.condition) * largest(expected.x)
+  for i, entry in solution.x { expect entry.is_near(expected.x[i], allowed) }
+
+  // Between these, rounding decides whether single precision is enough.
+  if 1e5 < expected.condition < 1e10 { return }
+  expect solution.method.precision() == expected.precision
+  expect (solution.method.corrections - expected.corrections).abs() <= 1
+  expect solution.condition.is_near(expected.condition, 0.01 * expected.condition)
+}
+
+fn sample(edit rng: random.Rng, size: Size, kind: Kind) -> Matrix {
+  var matrix = random_matrix(edit rng, size, size)
+  for row in 0..size {
+    unit = F64(10).pow(12.0 * rng.float())
+    for column in 0..size {
+      if kind == :uneven_rows { matrix.at(row, column) *= unit }
+      if kind == :nearly_singular and row == 1 {
+        matrix.at(1, column) = matrix.at(0, column) + 1e-9 * matrix.at(1, column)
+      }
+    }
+  }
+
+  matrix
+}
+
+test "a solution is the plain version's" (size: Side, kind: Kind, order: Order, seed: Int) {
+  var rng = random.new(seed)
+  expect_same_solution(sample(edit rng, size, kind), order, random_vector(edit rng, size))
+}
+
+test "Hilbert matrices are solved as the plain version solves them" {
+  size = each(1..11)
+  expect_same_solution(hilbert(size), :by_rows, List.filled(size, 1.0))
+}
