@@ -27,7 +27,10 @@ const largest_first_residual = 1e5
 // The caller's own right-hand side can't show that. Rounding makes the factors of a singular matrix
 // look like those of a regular one, and if b happens to be in its range, refinement converges to
 // one of many answers, which those factors would call accurate.
-pub fn estimate<T: Float + Ordered>(matrix: ScaledMatrix, factors: Factors<T>) -> F64? {
+pub fn estimate<T: Float + Ordered, lanes>(
+  matrix: ScaledMatrix,
+  factors: Factors<T, lanes>,
+) -> F64? {
   if matrix.size() == 0 { return 1.0 }
 
   // The seed is fixed, so that results repeat. No pattern in a real matrix matches these numbers.
@@ -39,19 +42,19 @@ pub fn estimate<T: Float + Ordered>(matrix: ScaledMatrix, factors: Factors<T>) -
 
 // Hager's search. It finds the largest entry of an answer, and then chooses the signs that make
 // that entry as large as it can be.
-fn worst_probe<T: Float + Ordered>(
+fn worst_probe<T: Float + Ordered, lanes>(
   matrix: ScaledMatrix,
-  factors: Factors<T>,
+  factors: Factors<T, lanes>,
   start: Vector,
 ) -> Vector {
   var probe = start, tried = List<Size>()
   for _ in 0..most_rounds {
-    at = find_largest(factors.solve([copy probe])[0])
+    at = find_largest(factors.solve_lists([copy probe])[0])
     if tried.has(at) { break }
     tried.push(at)
 
-    inverse_row = factors.inverse_row(at)
-    probe = List.filled_by(matrix.size(), i => matrix.row_sums[i].copysign(inverse_row[i]))
+    probe = matrix.row_sums
+    factors.copy_signs(at, edit probe)
   }
 
   probe
@@ -60,9 +63,9 @@ fn worst_probe<T: Float + Ordered>(
 // Progress is judged by the residual alone. A backward error or a correction is relative to the
 // answer, and so looks small beside the huge answer that a singular matrix gives. Each residual
 // comes from the one before it, so the rounding of the answer doesn't limit how small it gets.
-fn solve_probes<T: Float + Ordered>(
+fn solve_probes<T: Float + Ordered, lanes>(
   matrix: ScaledMatrix,
-  factors: Factors<T>,
+  factors: Factors<T, lanes>,
   probes: [Vector],
 ) -> List<Vector>? {
   var ys = List.filled(probes.size, List.filled(matrix.size(), 0.0))
@@ -70,7 +73,7 @@ fn solve_probes<T: Float + Ordered>(
 
   // allow(may-not-terminate): Each pass halves the limit, so it soon falls below the accuracy.
   loop {
-    steps = factors.solve(residuals)
+    steps = factors.solve_lists(residuals)
     residuals = subtract_products(matrix, steps, residuals)
     add_steps(edit ys, steps)
     var worst = 0.0

@@ -25,7 +25,7 @@ pub inline fn find_largest<T: Float + Ordered>(numbers: [T]) -> Size {
   numbers.find_where(number => number.abs() == largest) else 0  // There are only NaNs.
 }
 
-inline fn larger<T: Float + Ordered>(best: T, number: T) -> T {
+pub inline fn larger<T: Float + Ordered>(best: T, number: T) -> T {
   if number > best { number } else { best }
 }
 

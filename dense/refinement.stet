@@ -41,9 +41,9 @@ pub fn Attempt.error_estimate(self, condition: F64) -> F64 {
 }
 
 // Corrects the answers together, until they all meet the tolerance or the worst of them stalls.
-pub fn refine<T: Float + Ordered>(
+pub fn refine<T: Float + Ordered, lanes>(
   matrix: ScaledMatrix,
-  factors: Factors<T>,
+  factors: Factors<T, lanes>,
   bs: [Vector],
   tolerance: F64,
 ) -> Attempt {
@@ -88,10 +88,13 @@ pub fn add_steps(edit xs: [Vector], steps: [Vector]) {
 }
 
 // What the factors say should be added to each answer.
-fn steps_for<T: Float + Ordered>(factors: Factors<T>, residuals: [Residual]) -> List<Vector> {
+fn steps_for<T: Float + Ordered, lanes>(
+  factors: Factors<T, lanes>,
+  residuals: [Residual],
+) -> List<Vector> {
   claim result.size == residuals.size
 
-  scaled = factors.solve(residuals.map(residual => residual.scaled))
+  scaled = factors.solve_lists(residuals.map(residual => residual.scaled))
   parallel.filled_by(residuals.size, k => scaled[k].map(entry => entry.ldexp(-residuals[k].shift)))
 }
 

@@ -19,10 +19,10 @@ pub const band_rows = 16
 
 // It borrows the caller's matrix, and scales the entries each time that they're read.
 pub type ScaledMatrix {
-  original: View<F64>,
+  pub readonly original: View<F64>,
   // Row `i` is multiplied by 2 to the power of `shifts[i]`, which is `factors[i]`.
   pub readonly shifts: List<Int>,
-  factors: List<F64>,
+  pub readonly factors: List<F64>,
   // The sum of the magnitudes in each scaled row.
   pub readonly row_sums: List<F64>,
   pub readonly is_badly_balanced: Bool,

@@ -28,7 +28,7 @@ pub data Solution<X> {
   method: Method,
 }
 
-type Tier = single(Factors<F32>) | double(Factors<F64>, Fallback)
+type Tier = single(Factors<F32, 16>) | double(Factors<F64, 8>, Fallback)
 
 // Factors with which refinement has been seen to converge, and the condition that they gave.
 data Stage { tier: Tier, condition: F64 }
@@ -143,7 +143,7 @@ fn Solver.attempt(self, bs: [Vector], tolerance: F64) -> Attempt {
 type SingleOutcome = ready(Stage) | given_up(Fallback)
 
 fn single_stage(matrix: ScaledMatrix) -> SingleOutcome {
-  factors = factor<F32>(matrix)
+  factors = factor<F32, 16>(matrix)
   if factors.has_zero_pivot() { return :given_up(:zero_pivot) }
 
   condition = estimate(matrix, factors) else return :given_up(:probe_stalled)
@@ -151,7 +151,7 @@ fn single_stage(matrix: ScaledMatrix) -> SingleOutcome {
 }
 
 fn double_stage(matrix: ScaledMatrix, reason: Fallback) -> Stage fails NumericError {
-  factors = factor<F64>(matrix)
+  factors = factor<F64, 8>(matrix)
   if not factors.has_zero_pivot() and estimate(matrix, factors) is some(condition) {
     return Stage { tier: :double(factors, reason), condition }
   }
@@ -159,8 +159,8 @@ fn double_stage(matrix: ScaledMatrix, reason: Fallback) -> Stage fails NumericEr
   fail if factors.largest_entry() > harmful_growth { :pivot_growth } else { :singular }
 }
 
-fn factor<T: Float + Ordered>(matrix: ScaledMatrix) -> Factors<T> {
-  Factors.of(matrix.by_columns<T>(), matrix.size(), matrix.size())
+fn factor<T: Float + Ordered, lanes>(matrix: ScaledMatrix) -> Factors<T, lanes> {
+  Factors.of(matrix.original, matrix.factors)
 }
 
 // Whether each x, measured afresh against the matrix and its b, meets the tolerance.

@@ -1,7 +1,7 @@
 // Runs large inputs through a built program, since ordinary tests use one core and no vector
 // instructions.
 
-import densolve { Layout, Matrix, View, add_product, solve, solve_many }
+import densolve { Layout, Matrix, View, add_product, factor, solve, solve_many }
 import math
 import random
 
@@ -38,6 +38,19 @@ fn check_product(edit rng: random.Rng) {
   }
 }
 
+fn check_factors(edit rng: random.Rng, rows: Size, columns: Size) {
+  matrix = integers(edit rng, rows, columns)
+  lu = factor(matrix)
+  lower = lu.lower()
+  check(lower.list().all(entry => entry.abs() <= 1.0), "the choice of pivots")
+
+  weights = integers(edit rng, columns, 1).list()
+  expected = lu.pivots().apply(times(matrix, weights))
+  for row, entry in times(lower, times(lu.upper(), weights)) {
+    check(entry.is_near(expected[row], 1e-7), "the factors")
+  }
+}
+
 fn check_solve(edit rng: random.Rng, is_hard: Bool) {
   var matrix = integers(edit rng, size, size)
   if is_hard {
@@ -67,6 +80,10 @@ fn check_many(edit rng: random.Rng) {
 fn main() {
   var rng = random.new(1)
   check_product(edit rng)
+  for (rows, columns) in [(size, size), (2001, 903), (903, 2001), (20_000, 17), (17, 20_000)] {
+    check_factors(edit rng, rows, columns)
+  }
+
   check_solve(edit rng, is_hard: false)
   check_solve(edit rng, is_hard: true)
   check_many(edit rng)

@@ -30,9 +30,16 @@ test "the factors multiply back to the pivoted rows" (
 }
 
 test "shapes that are split several times" {
-  (rows, columns) = each((16, 16), (17, 17), (130, 130), (140, 35), (35, 140))
+  (rows, columns) = each((16, 16), (17, 17), (130, 130), (140, 35), (35, 140), (300, 3), (3, 300))
   var rng = random.new(1)
   expect_factors(random_matrix(edit rng, rows, columns), :by_rows)
+}
+
+test "shapes that take several blocks" {
+  set_time_limit(120s)
+  (rows, columns) = each((270, 270), (420, 70), (70, 300), (40, 700))
+  var rng = random.new(2)
+  expect_factors(random_matrix(edit rng, rows, columns), each(Order.all))
 }
 
 test "matrices full of ties and zeros" (size: Side, seed: Int) {
