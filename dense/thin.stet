@@ -11,7 +11,7 @@ const part_size = 512
 const least_shared_entries = 1 << 17
 
 // Adds `weights * matrix` times `scale` to `target`.
-pub fn add<T: Float + Ordered>(edit target: [T], weights: [T], matrix: View<T>, scale: T) {
+pub fn add(edit target: [F64], weights: [F64], matrix: View<F64>, scale: F64) {
   require weights.size == matrix.rows() > 0, target.size == matrix.columns()
 
   if weights.size * target.size < least_shared_entries {
@@ -24,7 +24,7 @@ pub fn add<T: Float + Ordered>(edit target: [T], weights: [T], matrix: View<T>, 
   })
 }
 
-simd fn add_part<T: Float + Ordered>(edit target: [T], weights: [T], matrix: View<T>, scale: T) {
+simd fn add_part(edit target: [F64], weights: [F64], matrix: View<F64>, scale: F64) {
   require weights.size == matrix.rows() > 0, target.size == matrix.columns()
 
   if target.is_empty() { return }
@@ -34,7 +34,7 @@ simd fn add_part<T: Float + Ordered>(edit target: [T], weights: [T], matrix: Vie
       entry = scale.mul_add(math.dot(weights, matrix.line(column)), entry)
     }
     :by_rows => {
-      var sums = List<T>.filled(target.size, 0)
+      var sums = List.filled(target.size, 0.0)
       add_rows(edit sums, weights, matrix)
       for column, edit entry in target { entry = scale.mul_add(sums[column], entry) }
     }
@@ -42,7 +42,7 @@ simd fn add_part<T: Float + Ordered>(edit target: [T], weights: [T], matrix: Vie
 }
 
 // Takes four rows at a time, so that each sum is loaded and stored a quarter as often.
-inline fn add_rows<T: Float + Ordered>(edit sums: [T], weights: [T], matrix: View<T>) {
+inline fn add_rows(edit sums: [F64], weights: [F64], matrix: View<F64>) {
   require weights.size == matrix.rows(), sums.size == matrix.columns() > 0
   require matrix.layout.order == :by_rows
 

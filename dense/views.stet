@@ -1,8 +1,10 @@
 // A matrix that borrows its entries.
 
+import cpu/simd512
 import ./layout { Layout }
+import ./squares { load_square, store_square, transposed }
 
-// Callers only see views of F64. The solver also uses F32.
+// There are only views of F64, but the trait `Dense` names the type of their entries.
 pub type View<T: Float + Ordered> { entries: [T], pub readonly layout: Layout }
   where layout.fits(entries.size)
 
@@ -69,8 +71,7 @@ pub fn View.block(self, row: Size, column: Size, rows: Size, columns: Size) -> V
   View { entries: @entries, layout: @layout.block(row, column, rows, columns) }
 }
 
-// One row if the order is by rows, and otherwise one column. Entries are only ever read
-// through this and `at`, so nothing sees outside the view.
+// One row if the order is by rows, and otherwise one column.
 internal inline fn View.line(self, number: Size) -> [T] {
   require number < @layout.line_count(), not @layout.is_empty()
   claim result.size == @layout.line_size()
@@ -87,8 +88,51 @@ pub fn View.list(self) -> List<T> {
   if @layout.is_empty() { return [] }
 
   var out = List<T>.filled(@rows() * @columns(), 0)
-  @copy_rows(edit out, (_, _, entry) => entry)
+  @copy_to(edit out, @columns())
   out
+}
+
+// The list from the view's first entry to its last, with whatever lies between its lines.
+internal inline fn View.extent(self) -> [T] {
+  require not @layout.is_empty()
+
+  @entries[@layout.start..@layout.index(@rows() - 1, @columns() - 1) + 1]
+}
+
+// A view that's stored by columns is copied in squares of this side.
+const side = 8
+
+// It's read this many columns at a time, which the processor can fetch ahead.
+const columns_at_once = 2 * side
+
+// Copies the rows to places in `out` that begin `stride` apart.
+internal simd fn View.copy_to(self, edit out: [T], stride: Size) {
+  require not @layout.is_empty()
+
+  simd512.enable()
+  (rows, columns) = (@rows(), @columns())
+  if @layout.order == :by_rows {
+    for row in 0..rows {
+      edit target = out[row * stride..][..columns]
+      for k, entry in @line(row) { target[k] = entry }
+    }
+  } else if rows < side or columns < side {
+    for column in 0..columns {
+      for row, entry in @line(column) { out[row * stride + column] = entry }
+    }
+  } else {
+    // At an edge, the last square overlaps the one before it.
+    source = @extent()
+    for first in 0..columns by columns_at_once {
+      for row in 0..rows by side {
+        for column in first..min(first + columns_at_once, columns) by side {
+          (top, left) = (min(row, rows - side), min(column, columns - side))
+          square = load_square<T, side>(source, left * @layout.stride + top, @layout.stride)
+          store_square(edit out, top * stride + left, stride, transposed(square))
+        }
+      }
+    }
+  }
 }
 
 // How many rows are copied together from a view that's stored by columns, so that each cache line

@@ -45,6 +45,13 @@ test "shapes on each side of a block's edge" {
   expect_product(rows, depth, columns, [order, order, :by_rows], 2)
 }
 
+test "a deep product is summed in parts, and a wide one in bands" {
+  set_time_limit(120s)
+  (rows, depth, columns) = each((7, 385, 9), (7, 1025, 16), (3, 2100, 35), (50, 300, 136))
+  order = each(Order.all)
+  expect_product(rows, depth, columns, [order, order, each(Order.all)], 2)
+}
+
 test "a vector times a matrix that's large enough to share among cores" {
   (rows, columns) = each((1, 1030), (1030, 1), (2, 1030), (1030, 2))
   order = each(Order.all)
@@ -65,13 +72,13 @@ test "a scaled product is added to a block of a matrix" {
 }
 
 test "each kind of product is scaled, and added to what was there" {
-  (rows, columns) = each((1, 9), (9, 1), (9, 9))
+  (rows, depth, columns) = each((1, 5, 9), (9, 5, 1), (9, 5, 9), (9, 1100, 9))
   var rng = random.new(4)
-  left = embedded(edit rng, Matrix.filled_by(rows, 5, (_, _) => 2.0), each(Order.all), 0.0)
-  right = embedded(edit rng, Matrix.filled_by(5, columns, (_, _) => 3.0), each(Order.all), 0.0)
+  left = embedded(edit rng, Matrix.filled_by(rows, depth, (_, _) => 2.0), each(Order.all), 0.0)
+  right = embedded(edit rng, Matrix.filled_by(depth, columns, (_, _) => 3.0), each(Order.all), 0.0)
   var target = Matrix.filled_by(rows, columns, (row, column) => F64(row + column))
   target.add_product(left.view(), right.view(), scale: -0.5)
-  expect target == Matrix.filled_by(rows, columns, (row, column) => F64(row + column - 15))
+  expect target == Matrix.filled_by(rows, columns, (row, column) => F64(row + column - 3 * depth))
 }
 
 test "an infinite entry spoils only its own row" {
