@@ -35,7 +35,7 @@ pub fn estimate<T: Float + Ordered, lanes>(
 
   // The seed is fixed, so that results repeat. No pattern in a real matrix matches these numbers.
   var rng = random.new(0)
-  irregular = matrix.row_sums.map(sum => sum * (2.0 * rng.float() - 1.0))
+  irregular = matrix.row_sums[..matrix.size()].map(sum => sum * (2.0 * rng.float() - 1.0))
   ys = try solve_probes(matrix, factors, [irregular, worst_probe(matrix, factors, irregular)])
   max(largest_magnitude(ys[0]), largest_magnitude(ys[1]))
 }
@@ -53,7 +53,7 @@ fn worst_probe<T: Float + Ordered, lanes>(
     if tried.has(at) { break }
     tried.push(at)
 
-    probe = matrix.row_sums
+    probe = matrix.row_sums[..matrix.size()].list()
     factors.copy_signs(at, edit probe)
   }
 

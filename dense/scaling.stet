@@ -3,97 +3,227 @@
 
 import math
 import parallel
+import cpu/simd512
 import ./failures { NumericError }
-import ./magnitudes { all_finite, exponent_of, largest_magnitude }
+import ./magnitudes { all_finite, larger }
+import ./squares { join_lanes, store, store_square, transposed }
+import ./vectors { Lanes, largest, padded, part, vector_lanes }
 import ./views { View }
 
-// Rows whose largest entries have exponents this close are well balanced. They're all multiplied by
-// the same number, so they get the pivots that they would have had.
-const balanced_spread = 3
+// Rows whose largest entries have exponents no more than 3 apart are well balanced. They're all
+// multiplied by the same number, so they get the pivots that they would have had.
+const balanced_ratio = 8.0
 
-// Both 2 to this power and its reciprocal are normal doubles.
-const largest_shift = 1022
+// Both this and its reciprocal are normal doubles.
+const largest_scale = F64(1).ldexp(1022)
 
-// Rows are read this many at a time, whichever order they're stored in.
-pub const band_rows = 16
+// A matrix of up to this size is copied, in the order that its residuals are quickest to sum in.
+const largest_copied = 256
 
-// It borrows the caller's matrix, and scales the entries each time that they're read.
+// A core measures this many rows at a time.
+const band_rows = 512
+
+// It borrows the caller's matrix. `scales` and `row_sums` are padded vectors.
 pub type ScaledMatrix {
   pub readonly original: View<F64>,
-  // Row `i` is multiplied by 2 to the power of `shifts[i]`, which is `factors[i]`.
-  pub readonly shifts: List<Int>,
-  pub readonly factors: List<F64>,
+  pub readonly scales: List<F64>,
   // The sum of the magnitudes in each scaled row.
   pub readonly row_sums: List<F64>,
+  // A small matrix's scaled entries, padded. Each panel is `vector_lanes` rows, stored by columns.
+  pub readonly panels: List<F64>,
   pub readonly is_badly_balanced: Bool,
 }
 
-// A row's own exponent, and the sum of its magnitudes once it's been shifted by that.
-data RowSize { exponent: Int?, sum: F64 }
-
-pub fn ScaledMatrix.of(original: View<F64>) -> ScaledMatrix fails NumericError {
+pub simd fn ScaledMatrix.of(original: View<F64>) -> ScaledMatrix fails NumericError {
   require original.rows() == original.columns()
 
-  sizes = map_bands(original.rows(), (top, count) => {
-    measure_rows(original.block(top, 0, count, original.columns()))
-  }).flatten()
+  simd512.enable()
+  size = original.rows()
+  stride = padded(size)
+  var scales = List.filled(stride, 0.0), row_sums = List.filled(stride, 0.0)
+  var panels = List.filled(if size <= largest_copied { stride * stride } else { 0 }, 0.0)
+  if size <= largest_copied {
+    copy_panels(original, edit panels, edit scales, edit row_sums)
+  } else {
+    measure_bands(original, edit scales[..size], edit row_sums[..size])
+  }
 
-  exponents = sizes.filter_map(size => size.exponent)
-  highest = exponents.max() else 0
-  is_badly_balanced = exponents.any(exponent => highest - exponent > balanced_spread)
-  shifts = sizes.map(size => shift_for(if is_badly_balanced { size.exponent } else { highest }))
-  row_sums = List.filled_by(sizes.size, row => {
-    sizes[row].sum.ldexp(shifts[row] - shift_for(sizes[row].exponent))
-  })
+  is_badly_balanced = choose_scales(edit scales)
+  for top in 0..stride by vector_lanes {
+    for k in 0..vector_lanes { row_sums[top + k] *= scales[top + k] }
+  }
 
-  factors = shifts.map(shift => F64(1).ldexp(shift))
-  ScaledMatrix { original, shifts, factors, row_sums, is_badly_balanced }
+  // A sum that isn't finite may only have overflowed before it was scaled.
+  for row, edit sum in row_sums[..size] {
+    if not sum.is_finite() {
+      sum = scaled_sum(original.block(row, 0, 1, size), scales[row])
+    }
+  }
+
+  if not panels.is_empty() {
+    for top in 0..stride by vector_lanes {
+      factors = part(scales, top)
+      edit panel = panels[top * stride..][..size * vector_lanes]
+      for column in 0..size {
+        for k in 0..vector_lanes { panel[column * vector_lanes + k] *= factors[k] }
+      }
+    }
+  }
+
+  ScaledMatrix { original, scales, row_sums, panels, is_badly_balanced }
 }
 
 pub fn ScaledMatrix.size(self) -> Size { @original.rows() }
 
-// The scaled rows from `top` on, one after another.
-pub simd fn ScaledMatrix.rows(self, top: Size, count: Size) -> List<F64> {
-  factors = @factors[top..top + count]
-  var out = List.filled(count * @size(), 0.0)
-  band = @original.block(top, 0, count, @size())
-  band.copy_rows(edit out, (row, _, entry) => entry * factors[row])
-  out
-}
+// How far apart its vectors begin.
+pub fn ScaledMatrix.stride(self) -> Size { @scales.size }
 
-// The whole scaled matrix, rounded to T and stored by columns.
-pub fn ScaledMatrix.by_columns<T: Float + Ordered>(self) -> List<T> {
-  size = @size()
-  if size == 0 { return [] }
-
-  var out = List<T>.filled(size * size, 0)
-  out.parallel_chunks(4 * band_rows * size, (at, edit part) => {
-    columns = @original.transposed().block(at / size, 0, part.size / size, size)
-    columns.copy_rows(edit part, (_, row, entry) => T(entry * @factors[row]))
-  })
-
-  out
-}
-
-// Calls `visit` with the first row and the number of rows of each band, on all cores.
-pub fn map_bands<R, E>(rows: Size, visit: pure fn(Size, Size) -> R fails E) -> List<R> fails E {
-  parallel.filled_by(rows.ceil_div(band_rows), band => {
-    top = band * band_rows
-    visit(top, min(band_rows, rows - top))
-  })
-}
-
-// The shift that brings a row's largest entry just under 1, or as near as a double's range allows.
-fn shift_for(exponent: Int?) -> Int { (-(exponent else 0)).clamp(-largest_shift, largest_shift) }
-
-simd fn measure_rows(band: View<F64>) -> List<RowSize> fails NumericError {
-  entries = band.list()
+fn scaled_sum(row: View<F64>, scale: F64) -> F64 fails NumericError {
+  entries = row.list()
   if not all_finite(entries) { fail :not_finite }
+  math.sum_of(entries, entry => entry.abs() * scale)
+}
 
-  List.filled_by(band.rows(), number => {
-    row = entries.chunk(number, band.columns())
-    exponent = exponent_of(largest_magnitude(row))
-    factor = F64(1).ldexp(shift_for(exponent))
-    RowSize { exponent, sum: math.sum_of(row, entry => entry.abs() * factor) }
+// Replaces each row's largest magnitude with the scale that brings it just under 1, or as near as a
+// double's range allows. Returns whether the rows are badly balanced, and so each have their own.
+inline fn choose_scales(edit magnitudes: [F64]) -> Bool {
+  var lowest = [F64.infinity(); vector_lanes]
+  for top in 0..magnitudes.size by vector_lanes {
+    var powers = part(magnitudes, top)
+    for k in 0..vector_lanes { powers[k] = power_below(powers[k]) }
+    for k in 0..vector_lanes {
+      lowest[k] = smaller(lowest[k], if powers[k] == 0.0 { F64.infinity() } else { powers[k] })
+    }
+
+    store(edit magnitudes, top, powers)
+  }
+
+  highest = largest(magnitudes)
+  is_badly_balanced = join_lanes(lowest, smaller)[0] * balanced_ratio < highest
+  least = if is_badly_balanced { 0.0 } else { highest }
+  for top in 0..magnitudes.size by vector_lanes {
+    for k in 0..vector_lanes {
+      scale = 0.5 / larger(magnitudes[top + k], least)
+      magnitudes[top + k] = smaller(larger(scale, 1.0 / largest_scale), largest_scale)
+    }
+  }
+
+  is_badly_balanced
+}
+
+inline fn smaller(a: F64, b: F64) -> F64 {
+  if b < a { b } else { a }
+}
+
+// The largest power of two that's no more than the magnitude. A subnormal one is lifted first.
+inline fn power_below(magnitude: F64) -> F64 {
+  is_tiny = magnitude < F64.smallest_normal()
+  lifted = magnitude * if is_tiny { largest_scale } else { 1.0 }
+  F64.from_bits(lifted.bits() & 0x7ff0_0000_0000_0000)
+    * if is_tiny { 1.0 / largest_scale } else { 1.0 }
+}
+
+// Copies the matrix into panels, and finds each row's largest magnitude and sum of magnitudes.
+inline fn copy_panels(
+  original: View<F64>,
+  edit panels: [F64],
+  edit peaks: [F64],
+  edit sums: [F64],
+) {
+  size = original.rows()
+  for top in 0..size by vector_lanes {
+    edit panel = panels[top * peaks.size..][..vector_lanes * peaks.size]
+    rows = min(vector_lanes, size - top)
+    if original.layout.order == :by_rows and size >= vector_lanes {
+      // At the right edge, the last square overlaps the one before it.
+      for column in 0..size by vector_lanes {
+        left = min(column, size - vector_lanes)
+        var square = [[0.0; vector_lanes]; vector_lanes]
+        for i in 0..vector_lanes {
+          if i < rows { square[i] = part(original.line(top + i), left) }
+        }
+
+        store_square(edit panel, left * vector_lanes, vector_lanes, transposed(square))
+      }
+    } else {
+      original.block(top, 0, rows, size).transposed().copy_to(edit panel, vector_lanes)
+    }
+
+    var sizes = [Sizes {}; 2]
+    for pair in 0..panel.size / (2 * vector_lanes) {
+      columns = panel.chunk(pair, 2 * vector_lanes)
+      for j in 0..2 { sizes[j].add(part(columns, j * vector_lanes)) }
+    }
+
+    for k in 0..vector_lanes {
+      peaks[top + k] = larger(sizes[0].peaks[k], sizes[1].peaks[k])
+    }
+
+    for k in 0..vector_lanes { sums[top + k] = sizes[0].sums[k] + sizes[1].sums[k] }
+  }
+}
+
+// The largest magnitude and the sum of magnitudes, in each lane.
+data Sizes { peaks: Lanes = [0.0; vector_lanes], sums: Lanes = [0.0; vector_lanes] }
+
+inline fn Sizes.add(edit self, entries: Lanes) {
+  for k in 0..vector_lanes {
+    @peaks[k] = larger(@peaks[k], entries[k].abs())
+    @sums[k] += entries[k].abs()
+  }
+}
+
+fn measure_bands(original: View<F64>, edit peaks: [F64], edit sums: [F64]) {
+  size = original.rows()
+  parallel.each_index(size.ceil_div(band_rows), band => {
+    top = band * band_rows
+    rows = original.block(top, 0, min(band_rows, size - top), size)
+    measure_rows(
+      rows,
+      edit peaks.chunk_up_to(band, band_rows),
+      edit sums.chunk_up_to(band, band_rows),
+    )
   })
 }
+
+simd fn measure_rows(rows: View<F64>, edit peaks: [F64], edit sums: [F64]) {
+  require peaks.size == sums.size == rows.rows()
+
+  simd512.enable()
+  match rows.layout.order {
+    :by_rows => for row in 0..rows.rows() {
+      line = rows.line(row)
+      var sizes = Sizes {}
+      for at in 0..line.size / vector_lanes { sizes.add(part(line, at * vector_lanes)) }
+      var peak = join_lanes(sizes.peaks, larger)[0]
+      var sum = join_lanes(sizes.sums, (a, b) => a + b)[0]
+      for entry in line.last_items(line.size % vector_lanes) {
+        (peak, sum) = (larger(peak, entry.abs()), sum + entry.abs())
+      }
+
+      (peaks[row], sums[row]) = (peak, sum)
+    }
+    // Four columns are read side by side, so that more of them is on its way from memory.
+    :by_columns => for column in 0..rows.columns() by 4 {
+      count = min(4, rows.columns() - column)
+      if count == 4 {
+        (a, b) = (rows.line(column), rows.line(column + 1))
+        (c, d) = (rows.line(column + 2), rows.line(column + 3))
+        for i in 0..peaks.size {
+          peaks[i] = larger(larger(peaks[i], a[i].abs()), b[i].abs())
+          peaks[i] = larger(larger(peaks[i], c[i].abs()), d[i].abs())
+          sums[i] += (a[i].abs() + b[i].abs()) + (c[i].abs() + d[i].abs())
+        }
+      } else {
+        for j in column..rows.columns() {
+          for i, entry in rows.line(j) {
+            (peaks[i], sums[i]) = (larger(peaks[i], entry.abs()), sums[i] + entry.abs())
+          }
+        }
+      }
+    }
+  }
+}
+
+// Row `row` is multiplied by 2 to this power.
+pub fn ScaledMatrix.shift(self, row: Size) -> Int { @scales[row].frexp().1 - 1 }

@@ -1,28 +1,32 @@
-import ./layout { Layout }
+import random
+import ./layout { Layout, Order }
 
 fn square(entries: [F64]) -> View<F64> { View.over(entries, Layout.row_major(2, 2)) }
+
+fn ScaledMatrix.entries(self) -> List<F64> {
+  List.filled_by(4, at => @panels[at % 2 * vector_lanes + at / 2])
+}
 
 test "well balanced rows share one factor" {
   entries = [8.0, -4.0, 1.0, 0.5]
   scaled = ScaledMatrix.of(square(entries))
   expect not scaled.is_badly_balanced
-  expect scaled.rows(0, 2) == [0.5, -0.25, 0.0625, 0.03125]
-  expect scaled.row_sums == [0.75, 0.09375]
+  expect scaled.entries() == [0.5, -0.25, 0.0625, 0.03125]
+  expect scaled.row_sums[..2] == [0.75, 0.09375]
 }
 
 test "badly balanced rows each get their own" {
   entries = [16.0, -4.0, 1.0, 0.5]
   scaled = ScaledMatrix.of(square(entries))
   expect scaled.is_badly_balanced
-  expect scaled.rows(1, 1) == [0.5, 0.25]
-  expect scaled.by_columns<F32>() == [0.5, 0.5, -0.125, 0.25]
-  expect scaled.row_sums == [0.625, 0.75]
+  expect scaled.entries() == [0.5, -0.125, 0.5, 0.25]
+  expect scaled.row_sums[..2] == [0.625, 0.75]
 }
 
 test "the largest and smallest doubles come into the range of single precision" {
   entries = [F64.max_value(), -F64.max_value(), 5e-324, 1e-323]
   scaled = ScaledMatrix.of(square(entries))
-  expect scaled.by_columns<F32>().all(entry => 1e-20 < entry.abs() <= 4.0)
+  expect scaled.entries().all(entry => 1e-20 < F32(entry).abs() <= 4.0)
   expect all_finite(scaled.row_sums)
 }
 
@@ -34,4 +38,22 @@ test "a row of zeros doesn't count as badly balanced" {
 test "an entry that isn't finite is refused" {
   entries = [1.0, 2.0, each(F64.nan(), -F64.infinity()), 4.0]
   expect ScaledMatrix.of(square(entries)) fails :not_finite
+}
+
+test "every row is measured, in a matrix that's copied and in one that isn't" {
+  (size, order) = (each(7, 8, 21, largest_copied + 3), each(Order.all))
+  var rng = random.new(size)
+  var entries = List.filled_by(size * size, _ => F64(rng.between(-9, 9)))
+  layout = Layout { rows: size, columns: size, stride: size, order }
+  for row in 0..size { entries[layout.index(row, row)] = F64(24).ldexp(row % 9) }
+  view = View.over(entries, layout)
+  scaled = ScaledMatrix.of(view)
+  for row in 0..size {
+    expect scaled.scales[row] * view.at(row, row) == 0.75
+    sum = view.block(row, 0, 1, size).list().sum(entry => entry.abs())
+    expect scaled.row_sums[row] == sum * scaled.scales[row]
+  }
+
+  entries[each(0, size * size - 1)] = F64.nan()
+  expect ScaledMatrix.of(View.over(entries, layout)) fails :not_finite
 }

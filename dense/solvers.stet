@@ -160,7 +160,7 @@ fn double_stage(matrix: ScaledMatrix, reason: Fallback) -> Stage fails NumericEr
 }
 
 fn factor<T: Float + Ordered, lanes>(matrix: ScaledMatrix) -> Factors<T, lanes> {
-  Factors.of(matrix.original, matrix.factors)
+  Factors.of(matrix.original, matrix.scales[..matrix.size()])
 }
 
 // Whether each x, measured afresh against the matrix and its b, meets the tolerance.

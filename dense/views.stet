@@ -134,33 +134,3 @@ internal simd fn View.copy_to(self, edit out: [T], stride: Size) {
     }
   }
 }
-
-// How many rows are copied together from a view that's stored by columns, so that each cache line
-// is fetched once.
-const rows_at_once = 16
-
-// Fills `out` with the rows, one after another. `convert` gets each entry's row, column and value.
-internal inline fn View.copy_rows<T: Float + Ordered, U: Plain>(
-  self,
-  edit out: [U],
-  convert: fn(Size, Size, T) -> U,
-) {
-  require out.size == @rows() * @columns()
-
-  if @layout.is_empty() { return }
-
-  width = @columns()
-  match @layout.order {
-    :by_rows => for row in 0..@rows() {
-      edit target = out.chunk(row, width)
-      for column, entry in @line(row) { target[column] = convert(row, column, entry) }
-    }
-    :by_columns => for top in 0..@rows() by rows_at_once {
-      for column in 0..width {
-        for i, entry in @line(column)[top..min(top + rows_at_once, @rows())] {
-          out[(top + i) * width + column] = convert(top + i, column, entry)
-        }
-      }
-    }
-  }
-}
