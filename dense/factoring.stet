@@ -32,29 +32,34 @@ pub fn Factors.largest_entry(self) -> T { largest_magnitude(@triangles.blocked.e
 
 pub fn Factors.has_zero_pivot(self) -> Bool { @triangles.has_zero_pivot() }
 
-// Replaces each b with the x for which `A x = b`, as nearly as these factors can. The vectors are
-// padded, and follow each other.
-pub fn Factors.solve(self, edit vectors: [F64]) {
-  if vectors.is_empty() { return }
+// Finds the x with `A x = b` for each b, as nearly as these factors can. The vectors are padded,
+// and follow each other.
+pub inline fn Factors.solve(self, bs: [F64], edit xs: [F64]) {
+  require xs.size == bs.size
+
+  if bs.is_empty() { return }
 
   stride = padded(@pivots.order.size)
-  if vectors.size < least_for_tiles * stride {
-    @solve_few(edit vectors)
+  if bs.size < least_for_tiles * stride {
+    @solve_few(bs, edit xs)
   } else {
-    vectors.parallel_chunks(strip_vectors * lanes * stride, (_, edit part) => {
-      @solve_strip(edit part)
-    })
+    @solve_many(bs, edit xs)
   }
 }
 
-simd fn Factors.solve_few(self, edit vectors: [F64]) {
+fn Factors.solve_many(self, bs: [F64], edit xs: [F64]) {
+  strip_size = strip_vectors * lanes * padded(@pivots.order.size)
+  xs.parallel_chunks(strip_size, (at, edit part) => @solve_strip(bs[at..at + part.size], edit part))
+}
+
+simd fn Factors.solve_few(self, bs: [F64], edit xs: [F64]) {
   simd512.enable()
   order = @pivots.order
   stride = padded(order.size)
-  count = vectors.size / stride
+  count = bs.size / stride
   var work = List<T>.filled(order.size.round_up(lanes) * count, 0)
   for vector in 0..count {
-    b = vectors.chunk(vector, stride)
+    b = bs.chunk(vector, stride)
     for top in 0..order.size by lanes {
       edit part = work[top * count + vector * lanes..][..lanes]
       for k, row in order[top..].first_items(lanes) { part[k] = T(b[row]) }
@@ -63,7 +68,7 @@ simd fn Factors.solve_few(self, edit vectors: [F64]) {
 
   @triangles.solve(edit work, count)
   for vector in 0..count {
-    edit x = vectors.chunk(vector, stride)
+    edit x = xs.chunk(vector, stride)
     for top in 0..stride by vector_lanes {
       part = work[(top / lanes * count + vector) * lanes + top % lanes..][..vector_lanes]
       edit target = x[top..top + vector_lanes]
@@ -73,12 +78,11 @@ simd fn Factors.solve_few(self, edit vectors: [F64]) {
 }
 
 // The vectors become the columns of one more strip, which the tiled product eliminates from.
-fn Factors.solve_strip(self, edit vectors: [F64]) {
+fn Factors.solve_strip(self, bs: [F64], edit xs: [F64]) {
   size = @pivots.order.size
-  count = vectors.size / padded(size)
+  count = bs.size / padded(size)
   layout = Layout { rows: size, columns: count, stride: padded(size), order: :by_columns }
-  var strip =
-    Blocked<T, lanes>.of(View.over(vectors, layout), List.filled(size, 1.0)).into_entries()
+  var strip = Blocked<T, lanes>.of(View.over(bs, layout), List.filled(size, 1.0)).into_entries()
   swap_rows<T, lanes>(edit strip, 0, @swaps)
 
   factored = @triangles.blocked.factored()
@@ -95,7 +99,7 @@ fn Factors.solve_strip(self, edit vectors: [F64]) {
     eliminate_up(factored.from(span.first), span, edit strip, used)
   }
 
-  copy_columns<T, lanes>(strip, padded(size), edit vectors)
+  copy_columns<T, lanes>(strip, padded(size), edit xs)
 }
 
 simd fn copy_columns<T: Float + Ordered, lanes>(strip: [T], stride: Size, edit vectors: [F64]) {
@@ -122,13 +126,4 @@ simd fn copy_columns<T: Float + Ordered, lanes>(strip: [T], stride: Size, edit v
 pub fn Factors.copy_signs(self, row: Size, edit signed: [F64]) {
   entries = @triangles.inverse_row(row)
   for i, column in @pivots.order { signed[column] = signed[column].copysign(F64(entries[i])) }
-}
-
-// The same for vectors that each have a list.
-pub fn Factors.solve_lists(self, bs: [List<F64>]) -> List<List<F64>> {
-  size = @pivots.order.size
-  var vectors = List.filled(bs.size * padded(size), 0.0)
-  for k, b in bs { vectors[k * padded(size)..][..size].copy_from(b) }
-  @solve(edit vectors)
-  List.filled_by(bs.size, k => vectors[k * padded(size)..][..size].list())
 }

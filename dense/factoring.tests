@@ -36,8 +36,9 @@ fn expect_exact<T: Float + Ordered, lanes>(size: Size, count: Size) {
     }
   }
 
-  factors.solve(edit vectors)
-  expect vectors == expected
+  var xs = List.filled(vectors.size, F64.nan())
+  factors.solve(vectors, edit xs)
+  expect xs == expected
 }
 
 test "triangles are solved exactly, for a few vectors or for many" {
@@ -61,8 +62,9 @@ test "the signs of a row of the inverse are those that solving finds" (size: Sid
   factors = Factors<F64, 8>.of(view, List.filled(size, 1.0))
 
   stride = padded(size)
-  var inverse = List.filled_by(size * stride, at => F64(Int(at / stride == at % stride)))
-  factors.solve(edit inverse)
+  identity = List.filled_by(size * stride, at => F64(Int(at / stride == at % stride)))
+  var inverse = List.filled(identity.size, 0.0)
+  factors.solve(identity, edit inverse)
   row = rng.below(size)
   var signed = List.filled(size, -2.0)
   factors.copy_signs(row, edit signed)

@@ -44,6 +44,13 @@ pub fn Matrix.of_rows(rows: [List<F64>]) -> Matrix fails ShapeError {
   Matrix { height: rows.size, width, entries: rows.flatten() }
 }
 
+// The entries are one row after another.
+internal fn Matrix.over(rows: Size, columns: Size, take entries: List<F64>) -> Matrix {
+  require entries.size == rows * columns
+
+  Matrix { height: rows, width: columns, entries }
+}
+
 // Copies a view, or another matrix.
 pub fn Matrix.of(source: any Dense of F64) -> Matrix {
   view = source.view()

@@ -1,33 +1,30 @@
 // Iterative refinement. The factors propose a correction, and the residual decides.
 
-import parallel
+import cpu/simd512
+import ./differences { subtract_products }
 import ./factoring { Factors }
-import ./magnitudes { largest_magnitude }
-import ./residuals { Residual, Vector, measure, measure_roughly }
+import ./residuals { RightSides }
 import ./scaling { ScaledMatrix }
+import ./vectors { largest }
+import ./views { View }
 
 // Refinement has stalled if a step doesn't shrink the error to this part of what it was. That also
 // ends it with no limit on the steps, since an error can only be halved so often.
 pub const least_progress = 0.5
 
-// With this many right-hand sides, it pays to start with rough residuals.
-const least_for_rough_start = 16
-
-// The last answers that refinement tried, whether or not they're good enough.
-pub data Attempt {
-  xs: List<Vector>,
-  residuals: List<Residual>,
+// How far refinement got, whether or not that's good enough.
+pub data Outcome {
+  backward_error: F64 = 0.0,
   // How often the first answers were corrected.
-  corrections: Int,
+  corrections: Int = 0,
   // The largest correction that would have come next, as a part of its answer.
-  next_change: F64,
+  next_change: F64 = 0.0,
 }
 
-pub fn Attempt.meets(self, tolerance: F64) -> Bool {
-  @residuals.all(residual => residual.backward_error <= tolerance)
-}
+// The last answers that refinement tried.
+pub data Attempt { xs: List<F64>, outcome: Outcome }
 
-pub fn Attempt.backward_error(self) -> F64 { worst_error(@residuals) }
+pub fn Outcome.meets(self, tolerance: F64) -> Bool { @backward_error <= tolerance }
 
 // Estimates the largest `max |x - exact x| / max |x|`, for answers that meet some tolerance.
 //
@@ -35,75 +32,107 @@ pub fn Attempt.backward_error(self) -> F64 { worst_error(@residuals) }
 // backward error, and the condition bounds what that can do to x. But the condition is estimated
 // from below. The next correction is at least half of the real error, if refinement is converging,
 // so it serves as a second opinion.
-pub fn Attempt.error_estimate(self, condition: F64) -> F64 {
-  error = @backward_error()
+pub fn Outcome.error_estimate(self, condition: F64) -> F64 {
+  error = @backward_error
   max(condition * 2.0 * error / (1.0 - error), @next_change / (1.0 - least_progress))
 }
 
-// Corrects the answers together, until they all meet the tolerance or the worst of them stalls.
-pub fn refine<T: Float + Ordered, lanes>(
+// Answers that are corrected together, until they all meet the tolerance or the worst one stalls.
+// Its caller holds their residuals, and solves for their steps.
+pub type Refinement {
+  bs: RightSides,
+  xs: List<F64>,
+  tolerance: F64,
+  steps_taken: Int = 0,
+  error: F64 = F64.infinity(),
+}
+
+// Starts from answers of zero, whose residuals it puts in `rests`.
+pub inline fn Refinement.start(
+  matrix: ScaledMatrix,
+  bs: View<F64>,
+  tolerance: F64,
+  edit rests: [F64],
+) -> Refinement {
+  Refinement {
+    bs: RightSides.of(matrix, bs, edit rests),
+    xs: List.filled(rests.size, 0.0),
+    tolerance,
+  }
+}
+
+// Adds the steps to the answers. Then `rests - A steps` will be their new residuals.
+pub inline fn Refinement.advance(edit self, stride: Size, edit steps: [F64], edit rests: [F64]) {
+  for number in 0..@bs.count() {
+    edit change = rests.chunk(number, stride)
+    @bs.unshift(number, steps.chunk(number, stride), edit change)
+    for i, edit entry in @xs.chunk(number, stride) { entry += change[i] }
+  }
+
+  @steps_taken += 1
+  @bs.prepare(@xs, stride, edit steps, edit rests)
+}
+
+// Takes note of the new residuals, and returns whether refinement is over.
+pub inline fn Refinement.judge(edit self, matrix: ScaledMatrix, rests: [F64]) -> Bool {
+  previous = replace(edit @error, @bs.backward_error(matrix, rests))
+  @error <= @tolerance or not (@error < least_progress * previous)
+}
+
+// `steps` is only room to work in.
+pub inline fn Refinement.finish<T: Float + Ordered, lanes>(
+  take self,
+  factors: Factors<T, lanes>,
+  stride: Size,
+  edit steps: [F64],
+  edit rests: [F64],
+) -> Attempt {
+  factors.solve(rests, edit steps)
+  var next_change = 0.0
+  for number in 0..@bs.count() {
+    edit change = rests.chunk(number, stride)
+    @bs.unshift(number, steps.chunk(number, stride), edit change)
+    size = largest(change)
+    if size > 0.0 {
+      next_change = max(next_change, size / largest(@xs.chunk(number, stride)))
+    }
+  }
+
+  outcome = Outcome { backward_error: @error, corrections: @steps_taken - 1, next_change }
+  Attempt { xs: take @xs, outcome }
+}
+
+// Solves for the view's columns. The attempt has the answers as padded vectors.
+pub simd fn refine<T: Float + Ordered, lanes>(
   matrix: ScaledMatrix,
   factors: Factors<T, lanes>,
-  bs: [Vector],
+  bs: View<F64>,
   tolerance: F64,
 ) -> Attempt {
-  claim result.xs.size == bs.size
-  claim identical(result.residuals, measure(matrix, result.xs, bs))
+  simd512.enable()
+  stride = matrix.stride()
+  var rests = List.filled(bs.columns() * stride, 0.0), steps = List.filled(rests.size, 0.0)
+  var refinement = Refinement.start(matrix, bs, tolerance, edit rests)
 
-  zeros = List.filled(bs.size, List.filled(matrix.size(), 0.0))
-  var xs = steps_for(factors, measure(matrix, zeros, bs))
-  var corrections = 0, previous = F64.infinity()
-  var is_rough = bs.size >= least_for_rough_start
-
-  // allow(may-not-terminate): Each pass ends the rough start or halves an error that has a floor.
+  // allow(may-not-terminate): Each pass halves an error that has a floor.
   loop {
-    residuals = if is_rough { measure_roughly(matrix, xs, bs) } else { measure(matrix, xs, bs) }
-    error = worst_error(residuals)
-    is_over = error <= tolerance or not (error < least_progress * previous)
-    if is_over and is_rough {
-      is_rough = false
-      previous = F64.infinity()
-      continue
-    }
-
-    steps = steps_for(factors, residuals)
-    if is_over {
-      return Attempt { next_change: largest_change(xs, steps), xs, residuals, corrections }
-    }
-
-    add_steps(edit xs, steps)
-    corrections += 1
-    previous = error
-  }
-}
-
-fn worst_error(residuals: [Residual]) -> F64 {
-  residuals.map(residual => residual.backward_error).max() else 0.0
-}
-
-pub fn add_steps(edit xs: [Vector], steps: [Vector]) {
-  for k, edit x in xs {
-    for i, edit entry in x { entry += steps[k][i] }
-  }
-}
-
-// What the factors say should be added to each answer.
-fn steps_for<T: Float + Ordered, lanes>(
-  factors: Factors<T, lanes>,
-  residuals: [Residual],
-) -> List<Vector> {
-  claim result.size == residuals.size
-
-  scaled = factors.solve_lists(residuals.map(residual => residual.scaled))
-  parallel.filled_by(residuals.size, k => scaled[k].map(entry => entry.ldexp(-residuals[k].shift)))
-}
-
-fn largest_change(xs: [Vector], steps: [Vector]) -> F64 {
-  var change = 0.0
-  for k, step in steps {
-    size = largest_magnitude(step)
-    if size > 0.0 { change = max(change, size / largest_magnitude(xs[k])) }
+    factors.solve(rests, edit steps)
+    refinement.advance(stride, edit steps, edit rests)
+    subtract_products(matrix, steps, edit rests)
+    if refinement.judge(matrix, rests) { break }
   }
 
-  change
+  refinement.finish(factors, stride, edit steps, edit rests)
+}
+
+// The backward error of answers that are the columns of `xs`, measured afresh.
+pub fn measure(matrix: ScaledMatrix, xs: View<F64>, bs: View<F64>) -> F64 {
+  stride = matrix.stride()
+  var rests = List.filled(bs.columns() * stride, 0.0), shifted = List.filled(rests.size, 0.0)
+  var vectors = List.filled(rests.size, 0.0)
+  if not xs.layout.is_empty() { xs.transposed().copy_to(edit vectors, stride) }
+  var sides = RightSides.of(matrix, bs, edit rests)
+  sides.prepare(vectors, stride, edit shifted, edit rests)
+  subtract_products(matrix, shifted, edit rests)
+  sides.backward_error(matrix, rests)
 }

@@ -1,109 +1,150 @@
-// Measures how well an answer satisfies the caller's own matrix.
+// Judges how well answers satisfy the caller's own matrix.
 
-import parallel
-import ./differences
-import ./layout { Layout }
-import ./magnitudes { all_finite, exponent_of, largest_magnitude }
-import ./product
+import ./magnitudes { exponent_of, larger }
 import ./scaling { ScaledMatrix }
+import ./squares { join_lanes }
+import ./vectors { largest, vector_lanes }
 import ./views { View }
 
-const lanes = 16
+// A scaled b whose largest entry is within this factor of 1 lost nothing that counts to underflow.
+const safe_range = 1e200
 
-pub type Vector = List<F64>
+// An answer is judged in its own units, unless its b is more than 2 to this power times as large.
+const widest_gap = 60
 
-// `scaled` is `b - A x`, with its rows scaled as the matrix's are, and then by 2^shift.
-pub data Residual { scaled: Vector, shift: Int, backward_error: F64 }
+// An answer and its b are both multiplied by `2^shift` to be judged. That brings x's largest entry
+// just under 1, so no product overflows, and any that underflows is too small to count.
+data Units {
+  // The scaled b is stored divided by 2 to this power. A b of zeros has none.
+  b_exponent: Int?,
+  shift: Int = 0,
+  // What the stored b is multiplied by, and the largest entry of the shifted x.
+  b_factor: F64 = 0.0,
+  x_size: F64 = 0.0,
+}
 
-// Judges each x against its b. The backward error is the largest, over the rows, of
+// Right-hand sides as padded vectors, with their rows scaled as the matrix's are.
+pub type RightSides { entries: List<F64>, units: List<Units> }
+
+// Takes the view's columns, which have to be finite. `rests` gets the residuals of answers of zero.
+pub inline fn RightSides.of(matrix: ScaledMatrix, bs: View<F64>, edit rests: [F64]) -> RightSides {
+  require rests.size == bs.columns() * matrix.stride(), bs.rows() == matrix.size()
+
+  stride = matrix.stride()
+  var entries = List.filled(rests.size, 0.0)
+  if not bs.layout.is_empty() { bs.transposed().copy_to(edit entries, stride) }
+  units = List.filled_by(bs.columns(), number => {
+    edit b = entries.chunk(number, stride)
+    edit rest = rests.chunk(number, stride)
+    scales = matrix.scales[..stride]
+    for i in 0..stride { rest[i] = b[i] * scales[i] }
+
+    size = largest(rest)
+    var b_exponent = exponent_of(size)
+    if 1.0 / safe_range < size < safe_range {
+      shift_by(rest, -(b_exponent else 0), edit b)
+    } else {
+      b_exponent = scale_carefully(matrix, edit b)
+    }
+
+    for i in 0..stride { rest[i] = b[i] }
+    Units { b_exponent, shift: -(b_exponent else 0) }
+  })
+
+  RightSides { entries, units }
+}
+
+// Scales b's rows and brings the largest just under 1 in one step, and returns its exponent.
+fn scale_carefully(matrix: ScaledMatrix, edit b: [F64]) -> Int? {
+  shifts = matrix.scales.map(scale => scale.frexp().1 - 1)
+  var exponents = List<Int>()
+  for row, entry in b {
+    if exponent_of(entry) is some(exponent) { exponents.push(exponent + shifts[row]) }
+  }
+
+  highest = try exponents.max()
+  for row, edit entry in b { entry = entry.ldexp(shifts[row] - highest) }
+  highest
+}
+
+// Multiplies by `2^shift`, with one rounding.
+inline fn shift_by(entries: [F64], shift: Int, edit out: [F64]) {
+  require out.size == entries.size
+
+  if -1022 <= shift <= 1022 {
+    factor = F64(1).ldexp(shift)
+    for i, entry in entries { out[i] = entry * factor }
+  } else {
+    shift_far(entries, shift, edit out)
+  }
+}
+
+fn shift_far(entries: [F64], shift: Int, edit out: [F64]) {
+  for i, entry in entries { out[i] = entry.ldexp(shift) }
+}
+
+pub inline fn RightSides.count(self) -> Size { @units.size }
+
+// Turns steps that were solved for from the residuals into the answers' own units.
+pub inline fn RightSides.unshift(self, number: Size, step: [F64], edit out: [F64]) {
+  shift_by(step, -@units[number].shift, edit out)
+}
+
+// Sets `shifted` and `rests` to the x and b for which `b - A x` is each answer's residual.
+pub inline fn RightSides.prepare(
+  edit self,
+  xs: [F64],
+  stride: Size,
+  edit shifted: [F64],
+  edit rests: [F64],
+) {
+  for number, edit units in @units {
+    x = xs.chunk(number, stride)
+    size = largest(x)
+    units.shift = match (exponent_of(size), units.b_exponent) {
+      (some(of_x), some(of_b)) => -max(of_x, of_b - widest_gap)
+      (some(exponent), none) | (none, some(exponent)) => -exponent
+      (none, none) => 0
+    }
+
+    units.x_size = size.ldexp(units.shift)
+    units.b_factor = if units.b_exponent is some(of_b) {
+      F64(1).ldexp(of_b + units.shift)
+    } else {
+      0.0
+    }
+
+    shift_by(x, units.shift, edit shifted.chunk(number, stride))
+    edit rest = rests.chunk(number, stride)
+    for i, entry in @entries.chunk(number, stride) { rest[i] = entry * units.b_factor }
+  }
+}
+
+// The largest, over the answers and their rows, of
 //
 //     |b[i] - (A x)[i]| / (sum of |A[i, j]| * max |x[j]| + |b[i]|)
 //
-// plus a margin for the rounding here. It's infinite if x isn't finite.
-pub fn measure(matrix: ScaledMatrix, xs: [Vector], bs: [Vector]) -> List<Residual> {
-  measure_by(matrix, xs, bs, subtract_products)
-}
-
-// The same with plain sums, which the tiled product does about ten times as fast for many vectors.
-// They're good enough to correct an answer, but not to accept one.
-pub fn measure_roughly(matrix: ScaledMatrix, xs: [Vector], bs: [Vector]) -> List<Residual> {
-  measure_by(matrix, xs, bs, subtract_products_roughly)
-}
-
-fn measure_by(
-  matrix: ScaledMatrix,
-  xs: [Vector],
-  bs: [Vector],
-  subtract: pure fn(ScaledMatrix, [Vector], [Vector]) -> List<Vector>,
-) -> List<Residual> {
-  require xs.size == bs.size
-
-  // With x and b brought near 1, no product overflows, and any that underflows is too small to
-  // count.
-  shifts = parallel.filled_by(xs.size, k => common_shift(matrix, xs[k], bs[k]))
-  scaled_xs = parallel.filled_by(xs.size, k => xs[k].map(entry => entry.ldexp(shifts[k])))
-  scaled_bs = parallel.filled_by(xs.size, k => {
-    List.filled_by(matrix.size(), row => bs[k][row].ldexp(matrix.shift(row) + shifts[k]))
-  })
-
-  rests = subtract(matrix, scaled_xs, scaled_bs)
-  parallel.filled_by(xs.size, k => {
-    backward_error = if all_finite(xs[k]) {
-      worst_ratio(matrix, scaled_xs[k], scaled_bs[k], rests[k])
-    } else {
-      F64.infinity()
-    }
-
-    Residual { scaled: rests[k], shift: shifts[k], backward_error }
-  })
-}
-
-fn common_shift(matrix: ScaledMatrix, x: [F64], b: [F64]) -> Int {
-  var exponents = List<Int>()
-  if exponent_of(largest_magnitude(x)) is some(exponent) { exponents.push(exponent) }
-  for row, entry in b {
-    if exponent_of(entry) is some(exponent) { exponents.push(exponent + matrix.shift(row)) }
-  }
-
-  -(exponents.max() else 0)
-}
-
-fn worst_ratio(matrix: ScaledMatrix, x: [F64], b: [F64], rests: [F64]) -> F64 {
-  largest = largest_magnitude(x)
-  if largest == 0.0 and largest_magnitude(b) == 0.0 { return 0.0 }
-
-  var worst = 0.0
-  for row, difference in rests {
-    if difference != 0.0 {
-      worst = max(worst, difference.abs() / (matrix.row_sums[row] * largest + b[row].abs()))
+// plus a margin for the rounding here. It's infinite if an answer isn't finite.
+pub inline fn RightSides.backward_error(self, matrix: ScaledMatrix, rests: [F64]) -> F64 {
+  stride = matrix.stride()
+  var worst = [0.0; vector_lanes], is_trivial = true
+  for number, units in @units {
+    if units.x_size != 0.0 or units.b_exponent is not none { is_trivial = false }
+    for top in 0..stride by vector_lanes {
+      rest = rests[number * stride + top..][..vector_lanes]
+      b = @entries[number * stride + top..][..vector_lanes]
+      sums = matrix.row_sums[top..top + vector_lanes]
+      for k in 0..vector_lanes {
+        // Zero over zero is passed over. An answer that isn't finite leaves NaNs in its residual.
+        ratio = rest[k].abs() / (sums[k] * units.x_size + b[k].abs() * units.b_factor)
+        worst[k] = larger(worst[k], if rest[k].is_nan() { F64.infinity() } else { ratio })
+      }
     }
   }
 
   // The divisor is off by less than `rounding` of itself, and a sum by its square times the
   // divisor.
-  rounding = F64(matrix.size() + 2 * lanes) * F64.epsilon()
-  worst * (1.0 + rounding) + rounding * rounding
-}
-
-// Returns `b - A x` for each pair, where A is the scaled matrix.
-pub fn subtract_products(matrix: ScaledMatrix, xs: [Vector], bs: [Vector]) -> List<Vector> {
-  require xs.size == bs.size
-
-  // Refinement starts from zero, and that first residual needs no pass over the matrix.
-  if xs.all(x => x.all(entry => entry == 0.0)) { return bs.list() }
-
-  padding = List.filled(matrix.stride() - matrix.size(), 0.0)
-  var rests = bs.flat_map(b => b + padding)
-  differences.subtract_products(matrix, xs.flat_map(x => x + padding), edit rests)
-  rests.chunks(matrix.stride()).map(rest => rest[..matrix.size()].list())
-}
-
-fn subtract_products_roughly(matrix: ScaledMatrix, xs: [Vector], bs: [Vector]) -> List<Vector> {
-  (size, columns) = (matrix.size(), xs.flatten())
-  layout = Layout.column_major(size, xs.size)
-  var products = List.filled(columns.size, 0.0)
-  product.add(edit products, layout, matrix.original, View.over(columns, layout), 1.0)
-  List.filled_by(xs.size, k => {
-    List.filled_by(size, row => bs[k][row] - products[k * size + row] * matrix.scales[row])
-  })
+  rounding = F64(matrix.size() + 32) * F64.epsilon()
+  margin = if is_trivial { 0.0 } else { rounding * rounding }
+  join_lanes(worst, larger)[0] * (1.0 + rounding) + margin
 }

@@ -1,13 +1,14 @@
 import math
 import random
 import ./layout { Layout }
-import ./views { View }
+import ./refinement { measure }
 
 type Side = Int where 1 <= it <= 70
 
-fn backward_error(entries: [F64], x: Vector, b: Vector) -> F64 {
+fn backward_error(entries: [F64], x: [F64], b: [F64]) -> F64 {
   matrix = ScaledMatrix.of(View.over(entries, Layout.row_major(x.size, x.size)))
-  measure(matrix, [x], [b])[0].backward_error
+  layout = Layout.column_major(x.size, 1)
+  measure(matrix, View.over(x, layout), View.over(b, layout))
 }
 
 // b is the rounded product, so the whole residual is below what a plain sum could see.
@@ -40,6 +41,6 @@ test "products that would overflow or underflow are still judged" {
 test "zero solves zero exactly" { expect backward_error([2.0], [0.0], [0.0]) == 0.0 }
 
 test "an answer that isn't finite is infinitely wrong" {
-  x: Vector = [each(F64.nan(), F64.infinity()), 0.0]
+  x: List<F64> = [each(F64.nan(), F64.infinity()), 0.0]
   expect backward_error([1.0, 0.0, 0.0, 1.0], x, [0.0, 0.0]) == F64.infinity()
 }

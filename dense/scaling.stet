@@ -224,6 +224,3 @@ simd fn measure_rows(rows: View<F64>, edit peaks: [F64], edit sums: [F64]) {
     }
   }
 }
-
-// Row `row` is multiplied by 2 to this power.
-pub fn ScaledMatrix.shift(self, row: Size) -> Int { @scales[row].frexp().1 - 1 }

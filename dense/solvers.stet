@@ -1,15 +1,16 @@
 // Solves square systems, starting in single precision and moving to double only if it must.
 
+import ./batches { refine_columns }
 import ./condition { estimate }
 import ./factoring { Factors }
 import ./failures { NumericError }
+import ./layout { Layout }
 import ./magnitudes { all_finite }
 import ./matrices { Dense, Matrix }
 import ./methods { Fallback, Method }
-import ./refinement { Attempt, refine }
-import ./residuals { Vector, measure }
+import ./refinement { Attempt, measure }
 import ./scaling { ScaledMatrix }
-import ./views { Shape, ShapeError }
+import ./views { Shape, ShapeError, View }
 
 // The exact answer, rounded to doubles, has a backward error of at most about 1.1e-16.
 pub const default_tolerance = 1e-15
@@ -54,12 +55,11 @@ pub fn Solver.new(matrix: any Dense of F64) -> Solver fails ShapeError | Numeric
 // double.
 pub fn Solver.solve(edit self, b: [F64], tolerance: F64 = default_tolerance) -> Solution<List<F64>>
     fails ShapeError | NumericError {
-  claim if succeeds { all_within(@matrix, [result.x], [b.list()], tolerance) }
-  claim if succeeds { result.backward_error <= tolerance }
+  tested claim if succeeds { all_within(@matrix, result.x, column(b), tolerance) }
+  tested claim if succeeds { result.backward_error <= tolerance }
 
   @check_rows(b.size)
-  solution = @solve_vectors([b.list()], tolerance)
-  solution.with_x(solution.x[0])
+  @solve_columns(column(b), tolerance)
 }
 
 // Returns the X with `A X = B`. Each column has to meet the tolerance, and the solution's errors
@@ -71,53 +71,48 @@ pub fn Solver.solve_many(
 ) -> Solution<Matrix> fails ShapeError | NumericError {
   view = b.view()
   @check_rows(view.rows())
-  columns = List.filled_by(view.columns(), k => view.block(0, k, view.rows(), 1).list())
-  solution = @solve_vectors(columns, tolerance)
-  solution.with_x(Matrix.filled_by(view.rows(), view.columns(), (row, k) => solution.x[k][row]))
+  Solution { x, backward_error, error_estimate, condition, method } =
+    @solve_columns(view, tolerance)
+  columns = Matrix.over(view.rows(), view.columns(), x)
+  Solution { x: columns, backward_error, error_estimate, condition, method }
 }
 
-fn Solution.with_x<X, Y>(self, take x: Y) -> Solution<Y> {
-  Solution {
-    x,
-    backward_error: @backward_error,
-    error_estimate: @error_estimate,
-    condition: @condition,
-    method: @method,
-  }
-}
+fn column(b: [F64]) -> View<F64> { View.over(b, Layout.column_major(b.size, 1)) }
 
 fn Solver.check_rows(self, rows: Size) fails ShapeError {
   if rows != @matrix.size() { fail :wrong_right_side(@matrix.size(), rows) }
 }
 
-// This is the only way to an answer.
-fn Solver.solve_vectors(edit self, bs: [Vector], tolerance: F64) -> Solution<List<Vector>>
+// This is the only way to an answer. Its entries are one row after another.
+fn Solver.solve_columns(edit self, bs: View<F64>, tolerance: F64) -> Solution<List<F64>>
     fails NumericError {
-  claim if succeeds {
-    result.x.size == bs.size and all_within(@matrix, result.x, bs, tolerance)
-  }
-
-  claim if succeeds { result.backward_error <= tolerance }
-  claim identical(@matrix, old @matrix)
+  tested claim if succeeds { all_within(@matrix, result.x, bs, tolerance) }
+  tested claim if succeeds { result.backward_error <= tolerance }
+  tested claim identical(@matrix, old @matrix)
 
   // The factors are replaced only if refinement fell short with them, and the account names the
   // ones that were used.
-  claim if (old self).attempt(bs, tolerance).meets(tolerance) { identical(@stage, old @stage) }
-  claim if succeeds {
+  tested claim if (old self).attempt(bs, tolerance).outcome.meets(tolerance) {
+    identical(@stage, old @stage)
+  }
+
+  tested claim if succeeds {
     (result.method.precision() == :single) == (@stage.tier is :single(_))
   }
 
   if not (0.0 < tolerance < 1.0) { fail :bad_tolerance }
-  if not bs.all(b => all_finite(b)) { fail :not_finite }
+  if not is_finite(bs) { fail :not_finite }
 
   var attempt = @attempt(bs, tolerance)
-  if not attempt.meets(tolerance) and @stage.tier is :single(_) {
-    @stage = double_stage(@matrix, :stalled(attempt.backward_error(), attempt.corrections))
+  if not attempt.outcome.meets(tolerance) and @stage.tier is :single(_) {
+    reason = Fallback.stalled(attempt.outcome.backward_error, attempt.outcome.corrections)
+    @stage = double_stage(@matrix, reason)
     attempt = @attempt(bs, tolerance)
   }
 
-  backward_error = attempt.backward_error()
-  if not attempt.meets(tolerance) {
+  Attempt { xs, outcome } = take attempt
+  backward_error = outcome.backward_error
+  if not outcome.meets(tolerance) {
     fail if backward_error.is_finite() { :stalled(backward_error) } else { :overflow }
   }
 
@@ -125,18 +120,27 @@ fn Solver.solve_vectors(edit self, bs: [Vector], tolerance: F64) -> Solution<Lis
   method = Method {
     has_scaled_rows: @matrix.is_badly_balanced,
     fallback,
-    corrections: attempt.corrections,
+    corrections: outcome.corrections,
   }
 
   condition = @stage.condition
-  error_estimate = attempt.error_estimate(condition)
-  Solution { x: attempt.xs, backward_error, error_estimate, condition, method }
+  error_estimate = outcome.error_estimate(condition)
+  Solution { x: xs, backward_error, error_estimate, condition, method }
 }
 
-fn Solver.attempt(self, bs: [Vector], tolerance: F64) -> Attempt {
+fn is_finite(view: View<F64>) -> Bool {
+  if view.layout.is_empty() { return true }
+  for number in 0..view.layout.line_count() {
+    if not all_finite(view.line(number)) { return false }
+  }
+
+  true
+}
+
+fn Solver.attempt(self, bs: View<F64>, tolerance: F64) -> Attempt {
   match @stage.tier {
-    :single(factors) => refine(@matrix, factors, bs, tolerance)
-    :double(factors, _) => refine(@matrix, factors, bs, tolerance)
+    :single(factors) => refine_columns(@matrix, factors, bs, tolerance)
+    :double(factors, _) => refine_columns(@matrix, factors, bs, tolerance)
   }
 }
 
@@ -163,8 +167,8 @@ fn factor<T: Float + Ordered, lanes>(matrix: ScaledMatrix) -> Factors<T, lanes> 
   Factors.of(matrix.original, matrix.scales[..matrix.size()])
 }
 
-// Whether each x, measured afresh against the matrix and its b, meets the tolerance.
-fn all_within(matrix: ScaledMatrix, xs: [Vector], bs: [Vector], tolerance: F64) -> Bool {
-  xs.size == bs.size
-    and measure(matrix, xs, bs).all(residual => residual.backward_error <= tolerance)
+// Whether each column of x, measured afresh against the matrix and its b, meets the tolerance.
+fn all_within(matrix: ScaledMatrix, x: [F64], bs: View<F64>, tolerance: F64) -> Bool {
+  layout = Layout.row_major(bs.rows(), bs.columns())
+  x.size == bs.rows() * bs.columns() and measure(matrix, View.over(x, layout), bs) <= tolerance
 }
