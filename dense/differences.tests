@@ -1,6 +1,7 @@
 import math
 import random
 import ./layout { Layout, Order }
+import ./tiled_differences
 import ./views { View }
 
 // b is the rounded product, so the whole residual is below what a plain sum could see.
@@ -30,7 +31,12 @@ fn expect_exact_rests(size: Size, count: Size, order: Order, spread: Int, seed: 
     }
   }
 
-  subtract_products(matrix, xs, edit rests)
+  if tiled_differences.is_suited(matrix, count) {
+    tiled_differences.subtract_products(matrix, xs, edit rests)
+  } else {
+    subtract_products(matrix, xs, edit rests)
+  }
+
   rounding = F64(size + 8) * F64.epsilon()
   for at, rest in rests {
     expect rest.is_near(expected[at], 2.0 * rounding * rounding * matrix.row_sums[at % stride])
@@ -52,6 +58,12 @@ test "a residual is as good as one in twice the precision" (
 test "and so is one of a matrix that's too large to copy" {
   set_time_limit(120s)
   expect_exact_rests(each(264, 267, 515), 2, each(Order.all), 0, 1)
+}
+
+test "and so are many at once" {
+  set_time_limit(120s)
+  (size, count) = each((259, 8), (260, 35), (515, 9))
+  expect_exact_rests(size, count, each(Order.all), 0, 1)
 }
 
 test "and so is one in which huge entries of x meet tiny columns" {

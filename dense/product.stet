@@ -164,15 +164,17 @@ fn add_band(
   right: Strips,
   scale: F64,
 ) {
-  is_copied = left.layout.order == :by_columns
-  copied = if is_copied { left.list() } else { [] }
-  rows = if is_copied {
-    View.over(copied, Layout.row_major(left.rows(), left.columns()))
-  } else {
-    left
-  }
-
-  for first in 0..columns by cached_columns {
-    add_tiles(edit target, stride, rows, right, first, min(first + cached_columns, columns), scale)
-  }
+  left.with_rows(rows => {
+    for first in 0..columns by cached_columns {
+      add_tiles(
+        edit target,
+        stride,
+        rows,
+        right,
+        first,
+        min(first + cached_columns, columns),
+        scale,
+      )
+    }
+  })
 }

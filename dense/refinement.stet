@@ -5,6 +5,7 @@ import ./differences { subtract_products }
 import ./factoring { Factors }
 import ./residuals { RightSides }
 import ./scaling { ScaledMatrix }
+import ./tiled_differences
 import ./vectors { largest }
 import ./views { View }
 
@@ -113,6 +114,10 @@ pub simd fn refine<T: Float + Ordered, lanes>(
   stride = matrix.stride()
   var rests = List.filled(bs.columns() * stride, 0.0), steps = List.filled(rests.size, 0.0)
   var refinement = Refinement.start(matrix, bs, tolerance, edit rests)
+  if tiled_differences.is_suited(matrix, bs.columns()) {
+    refine_by_tiles(matrix, factors, edit refinement, edit steps, edit rests)
+    return refinement.finish(factors, stride, edit steps, edit rests)
+  }
 
   // allow(may-not-terminate): Each pass halves an error that has a floor.
   loop {
@@ -123,6 +128,46 @@ pub simd fn refine<T: Float + Ordered, lanes>(
   }
 
   refinement.finish(factors, stride, edit steps, edit rests)
+}
+
+// The residuals are rough until the one that's expected to meet the tolerance. A rough one never
+// ends refinement.
+simd fn refine_by_tiles<T: Float + Ordered, lanes>(
+  matrix: ScaledMatrix,
+  factors: Factors<T, lanes>,
+  edit refinement: Refinement,
+  edit steps: [F64],
+  edit rests: [F64],
+) {
+  simd512.enable()
+  stride = matrix.stride()
+  var expected = F64(T.epsilon()), previous = 1.0
+  factors.solve(rests, edit steps)
+  refinement.advance(stride, edit steps, edit rests)
+
+  // allow(may-not-terminate): Each pass halves an error that has a floor.
+  while expected > refinement.tolerance {
+    tiled_differences.subtract_roughly(matrix, steps, edit rests)
+    if refinement.judge(matrix, rests) {
+      refinement.bs.prepare(refinement.xs, stride, edit steps, edit rests)
+      break
+    }
+
+    expected = refinement.error * refinement.error / previous
+    previous = refinement.error
+    factors.solve(rests, edit steps)
+    refinement.advance(stride, edit steps, edit rests)
+  }
+
+  refinement.error = F64.infinity()
+
+  // allow(may-not-terminate): Each pass halves an error that has a floor.
+  loop {
+    tiled_differences.subtract_products(matrix, steps, edit rests)
+    if refinement.judge(matrix, rests) { return }
+    factors.solve(rests, edit steps)
+    refinement.advance(stride, edit steps, edit rests)
+  }
 }
 
 // The backward error of answers that are the columns of `xs`, measured afresh.

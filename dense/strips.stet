@@ -198,6 +198,8 @@ simd fn subtract_tiles<T: Float + Ordered, lanes>(
         column = Step(step)
         at = column / width * strip_size + column % width
         weights = band[at..at + (tile_rows - 1) * width + 1]
+
+        // Over a strip's worth of steps, that strip's part of the next tile's rows is fetched.
         band.prefetch(at + tile_rows * width + (tile_rows - 1) * (column % width))
         group = groups.chunk(column - first, width)[offset..offset + lanes]
         var next = tile

@@ -52,7 +52,7 @@ internal simd fn add_tiles(
   require left.layout.order == :by_rows, first % strip_columns == 0
 
   simd512.enable()
-  depth = left.columns()
+  (depth, left_stride) = (left.columns(), left.layout.stride)
   zeros = [[0.0; lanes]; tile_rows]
   for top in 0..left.rows() by tile_rows {
     // At the bottom edge, the last row stands in for those that are missing.
@@ -62,6 +62,9 @@ internal simd fn add_tiles(
       (left.line(top + min(2, rows - 1))[..depth], left.line(top + min(3, rows - 1))[..depth])
     (e, f) =
       (left.line(top + min(4, rows - 1))[..depth], left.line(top + min(5, rows - 1))[..depth])
+
+    // Over each vector's worth of steps, that much of the next tile's rows is fetched.
+    later = left.extent()[min(top + tile_rows, left.rows() - 1) * left_stride..]
     for column in first..end by strip_columns {
       count = min(strip_columns, end - column)
       strip = right.entries[column / strip_columns * right.gap..]
@@ -77,6 +80,7 @@ internal simd fn add_tiles(
         _ => (0, depth),
         (source, step, tile) => {
           weights = [a[step], b[step], c[step], d[step], e[step], f[step]]
+          later.prefetch(step % lanes * left_stride + step)
           group = source[step * right.stride..][..lanes]
           var next = tile
           for i in 0..tile_rows {

@@ -92,6 +92,13 @@ pub fn View.list(self) -> List<T> {
   out
 }
 
+// Calls `visit` with the view if it's stored by rows, and otherwise with a copy that is.
+internal inline fn View.with_rows(self, visit: fn(View<T>)) {
+  is_copied = @layout.order == :by_columns
+  copied = if is_copied { @list() } else { [] }
+  visit(if is_copied { View.over(copied, Layout.row_major(@rows(), @columns())) } else { self })
+}
+
 // The list from the view's first entry to its last, with whatever lies between its lines.
 internal inline fn View.extent(self) -> [T] {
   require not @layout.is_empty()

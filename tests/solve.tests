@@ -135,3 +135,33 @@ test "many columns get the same care when the tolerance is near rounding, or sin
     expect error <= solution.backward_error <= 1.2e-16
   }
 }
+
+fn expect_columns(matrix: Matrix, b: Matrix, tolerance: F64, precision: Precision) {
+  solution = solve_many(matrix, b, tolerance)
+  expect solution.method.precision() == precision
+  for column in 0..b.columns() {
+    x = solution.x.block(0, column, b.rows(), 1).list()
+    error = exact_backward_error(matrix, x, b.block(0, column, b.rows(), 1).list())
+    expect error <= solution.backward_error <= tolerance
+  }
+}
+
+test "columns are solved in several batches" {
+  var rng = random.new(4)
+  expect_columns(
+    random_matrix(edit rng, 5, 5),
+    random_matrix(edit rng, 5, each(65, 1100)),
+    1e-15,
+    :single,
+  )
+}
+
+test "many columns of a large system are each checked, whatever its rows' units are" {
+  set_time_limit(120s)
+  (tolerance, unit) = each((1e-4, 1.0), (1e-15, 1e200), (1.2e-16, 1.0), (1e-15, 1e290))
+  var rng = random.new(5)
+  units = List.filled_by(260, row => unit.powi(row % 3 - 1))
+  matrix = Matrix.filled_by(260, 260, (row, _) => rng.normal() * units[row])
+  b = Matrix.filled_by(260, 9, (row, column) => rng.normal() * units[row] * F64(column))
+  expect_columns(matrix, b, tolerance, :single)
+}
