@@ -63,8 +63,7 @@ pub fn solve(
   b: [F64],
   tolerance: F64 = default_tolerance,
 ) -> Solution<List<F64>> fails ShapeError | NumericError {
-  var solver = Solver.new(matrix)
-  solver.solve(b, tolerance)
+  solvers.solve_once(matrix.view(), b, tolerance)
 }
 
 // The same for each column of `b`, with one factoring.

@@ -10,10 +10,11 @@ import cpu/simd512
 import ./differences { subtract_products }
 import ./factoring { Factors }
 import ./magnitudes { larger }
-import ./refinement { least_progress }
+import ./refinement { Attempt, Refinement, least_progress }
 import ./scaling { ScaledMatrix }
 import ./squares { join_lanes }
 import ./vectors { largest, vector_lanes }
+import ./views { View }
 
 // The search nearly always settles in two or three rounds. This is LAPACK's limit too.
 const most_rounds = 5
@@ -25,34 +26,68 @@ const probe_accuracy = 1e-9
 // Rounding a first residual that's larger than this could wipe out what's left of the probe.
 const largest_first_residual = 1e5
 
+// There are two probes. Their vectors come first in the lists that are worked on.
+const probe_count = 2
+
+// The condition, and what refinement made of the caller's right-hand side if there was one.
+pub data Estimate { condition: F64, attempt: Attempt? }
+
 // Returns none if refinement stalls on a probe.
 //
 // The caller's own right-hand side can't show that. Rounding makes the factors of a singular matrix
 // look like those of a regular one, and if b happens to be in its range, refinement converges to
 // one of many answers, which those factors would call accurate.
+//
+// `b` has one column or none. It's refined beside the probes, since a pass over the factors or the
+// matrix takes little longer for three vectors than for two. It gets the answer that `refine`
+// gives.
 pub simd fn estimate<T: Float + Ordered, lanes>(
   matrix: ScaledMatrix,
   factors: Factors<T, lanes>,
-) -> F64? {
+  b: View<F64>,
+  tolerance: F64,
+) -> Estimate? {
+  require b.columns() <= 1
+
   simd512.enable()
-  if matrix.size() == 0 { return 1.0 }
+  if matrix.size() == 0 { return Estimate { condition: 1.0, attempt: none } }
 
   stride = matrix.stride()
-  var rests = List.filled(2 * stride, 0.0), steps = List.filled(2 * stride, 0.0)
-  set_irregular(matrix, edit rests[stride..])
+  cut = probe_count * stride
+  var rests = List.filled(cut + b.columns() * stride, 0.0), steps = List.filled(rests.size, 0.0)
+  var refinement = Refinement.start(matrix, b, tolerance, edit rests[cut..])
+  set_irregular(matrix, edit rests[stride..cut])
   factors.solve(rests[stride..], edit steps[stride..])
   find_worst(matrix, factors, steps[stride..], edit rests[..stride], edit steps[..stride])
-  var probes = Probes { ys: List.filled(2 * stride, 0.0) }
 
-  // allow(may-not-terminate): Each pass halves the limit, so it soon falls below the accuracy.
+  // Only the vectors from `first` up to `end` are still being refined.
+  var probes = Probes { ys: List.filled(cut, 0.0) }, condition = 0.0
+  var first = 0, end = rests.size
+
+  // allow(may-not-terminate): Each pass halves the probes' limit and the answer's error.
   loop {
-    subtract_products(matrix, steps, edit rests)
-    match probes.judge(matrix, steps, rests) {
-      :solved(condition) => return condition
-      :stalled => return none
-      :unfinished => factors.solve(rests, edit steps)
+    if end > cut {
+      refinement.advance(stride, edit steps[cut..], edit rests[cut..])
     }
+
+    subtract_products(matrix, steps[first..end], edit rests[first..end])
+    if end > cut and refinement.judge(matrix, rests[cut..]) { end = cut }
+    if first < cut {
+      match probes.judge(matrix, steps[..cut], rests[..cut]) {
+        :solved(found) => (first, condition) = (cut, found)
+        :stalled => return none
+        :unfinished => {}
+      }
+    }
+
+    if first == end { break }
+    factors.solve(rests[first..end], edit steps[first..end])
   }
+
+  if b.columns() == 0 { return Estimate { condition, attempt: none } }
+  var attempt = refinement.finish(factors, stride, edit steps[cut..], edit rests[cut..])
+  attempt.xs.truncate(matrix.size())
+  Estimate { condition, attempt }
 }
 
 // The seed is fixed, so that results repeat. No pattern in a real matrix matches these numbers.
@@ -63,14 +98,15 @@ inline fn set_irregular(matrix: ScaledMatrix, edit probe: [F64]) {
 
 // Hager's search. It finds the largest entry of an answer, and then chooses the signs that make
 // that entry as large as it can be. It leaves the probe that it ends with, and its answer `y`.
+// It starts from the first of `later_ys`.
 inline fn find_worst<T: Float + Ordered, lanes>(
   matrix: ScaledMatrix,
   factors: Factors<T, lanes>,
-  first_y: [F64],
+  later_ys: [F64],
   edit probe: [F64],
   edit y: [F64],
 ) {
-  var tried = [-1; most_rounds], at = place_of_largest(first_y)
+  var tried = [-1; most_rounds], at = place_of_largest(later_ys[..y.size])
   for i, sum in matrix.row_sums { probe[i] = sum }
   for round in 0..most_rounds {
     tried[round] = at

@@ -30,15 +30,23 @@ pub simd fn subtract_products(matrix: ScaledMatrix, xs: [F64], edit rests: [F64]
   simd512.enable()
   stride = matrix.stride()
   rounding = F64(stride) * F64.epsilon()
-  bound = largest(xs)
-  if bound * rounding * rounding > largest_error {
-    dot2.subtract_products(matrix, xs, edit rests)
-  } else if matrix.panels.size == stride * stride {
-    for first in 0..xs.size by max(stride, 1) {
-      subtract_panels(matrix, xs[first..first + stride], edit rests[first..first + stride])
-    }
-  } else {
+  most = largest_error / (rounding * rounding)
+  if matrix.panels.is_empty() and not xs.is_empty() and largest(xs) <= most {
     subtract_bands(matrix, xs, edit rests)
+    return
+  }
+
+  for first in 0..xs.size by max(stride, 1) {
+    x = xs[first..first + stride]
+    edit rest = rests[first..first + stride]
+    bound = largest(x)
+    if bound > most {
+      dot2.subtract_product(matrix, x, edit rest)
+    } else if matrix.panels.is_empty() {
+      subtract_bands(matrix, x, edit rest)
+    } else {
+      subtract_panels(matrix, x, bound, edit rest)
+    }
   }
 }
 
@@ -57,8 +65,7 @@ inline fn anchors_at(matrix: ScaledMatrix, top: Size, bound: F64) -> Lanes {
   anchors
 }
 
-inline fn subtract_panels(matrix: ScaledMatrix, x: [F64], edit rest: [F64]) {
-  bound = largest(x)
+inline fn subtract_panels(matrix: ScaledMatrix, x: [F64], bound: F64, edit rest: [F64]) {
   for top in 0..x.size by vector_lanes {
     anchors = anchors_at(matrix, top, bound)
     panel = matrix.panels[top * x.size..][..x.size * vector_lanes]

@@ -1,7 +1,6 @@
 // Ogita, Rump and Oishi's Dot2. It takes ten operations for each product, and its error depends on
 // the products themselves, however much their factors differ in size.
 
-import parallel
 import ./scaling { ScaledMatrix }
 
 const lanes = 16
@@ -9,28 +8,17 @@ const lanes = 16
 // Rows are read this many at a time, whichever order they're stored in.
 const band_rows = 16
 
-// Subtracts `A x` from each of `rests`, where x is the vector at the same place in `xs`.
-pub fn subtract_products(matrix: ScaledMatrix, xs: [F64], edit rests: [F64]) {
-  (size, stride) = (matrix.size(), matrix.stride())
-  bands = parallel.filled_by(size.ceil_div(band_rows), band => {
-    top = band * band_rows
-    count = min(band_rows, size - top)
-    var rows = matrix.original.block(top, 0, count, size).list()
-    for i, scale in matrix.scales[top..top + count] {
-      for edit entry in rows.chunk(i, size) { entry *= scale }
+// Subtracts `A x` from `rest`.
+pub fn subtract_product(matrix: ScaledMatrix, x: [F64], edit rest: [F64]) {
+  size = matrix.size()
+  rest[..size].parallel_chunks(band_rows, (top, edit band) => {
+    var rows = matrix.original.block(top, 0, band.size, size).list()
+    for i, edit start in band {
+      edit row = rows.chunk(i, size)
+      for edit entry in row { entry *= matrix.scales[top + i] }
+      start = subtract_dot(start, row, x[..size])
     }
-
-    List.filled_by(xs.size / stride, k => {
-      x = xs.chunk(k, stride)[..size]
-      List.filled_by(count, i => subtract_dot(rests[k * stride + top + i], rows.chunk(i, size), x))
-    })
   })
-
-  for band, vectors in bands {
-    for k, rest in vectors {
-      rests[k * stride + band * band_rows..][..rest.size].copy_from(rest)
-    }
-  }
 }
 
 // Returns `start - row * x`, as if it were computed in twice the precision and then rounded.

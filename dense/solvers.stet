@@ -1,7 +1,7 @@
 // Solves square systems, starting in single precision and moving to double only if it must.
 
 import ./batches { refine_columns }
-import ./condition { estimate }
+import ./condition { Estimate, estimate }
 import ./factoring { Factors }
 import ./failures { NumericError }
 import ./layout { Layout }
@@ -40,15 +40,35 @@ pub type Solver { matrix: ScaledMatrix, stage: Stage }
 
 pub fn Solver.new(matrix: any Dense of F64) -> Solver fails ShapeError | NumericError {
   view = matrix.view()
-  if view.rows() != view.columns() { fail ShapeError.not_square(view.shape()) }
+  start(view, View.over([], Layout.column_major(view.rows(), 0)), default_tolerance).0
+}
 
-  scaled = ScaledMatrix.of(view)
-  stage = match single_stage(scaled) {
-    :ready(single) => single
-    :given_up(reason) => double_stage(scaled, reason)
+// The same as making a Solver and solving with it, in fewer passes over the matrix.
+pub fn solve_once(matrix: View<F64>, b: [F64], tolerance: F64) -> Solution<List<F64>>
+    fails ShapeError | NumericError {
+  // A fault in the matrix is reported before one in the other arguments.
+  if b.size != matrix.rows() or not is_tolerance(tolerance) or not all_finite(b) {
+    var solver = Solver.new(matrix)
+    return solver.solve(b, tolerance)
   }
 
-  Solver { matrix: scaled, stage }
+  var (solver, attempt) = start(matrix, column(b), tolerance)
+  first = attempt else solver.attempt(column(b), tolerance)
+  solver.settle(first, column(b), tolerance)
+}
+
+// Factors the matrix, and makes a first attempt at `b` if that has a column.
+fn start(view: View<F64>, b: View<F64>, tolerance: F64) -> (Solver, Attempt?)
+    fails ShapeError | NumericError {
+  if view.rows() != view.columns() { fail ShapeError.not_square(view.shape()) }
+
+  matrix = ScaledMatrix.of(view)
+  (stage, attempt) = match single_stage(matrix, b, tolerance) {
+    :ready(stage, attempt) => (stage, attempt)
+    :given_up(reason) => double_stage(matrix, reason, b, tolerance)
+  }
+
+  (Solver { matrix, stage }, attempt)
 }
 
 // Returns the x with `A x = b`. If single precision stalls, this call and all later ones use
@@ -83,7 +103,9 @@ fn Solver.check_rows(self, rows: Size) fails ShapeError {
   if rows != @matrix.size() { fail :wrong_right_side(@matrix.size(), rows) }
 }
 
-// This is the only way to an answer. Its entries are one row after another.
+fn is_tolerance(tolerance: F64) -> Bool { 0.0 < tolerance < 1.0 }
+
+// The answer's entries are one row after another.
 fn Solver.solve_columns(edit self, bs: View<F64>, tolerance: F64) -> Solution<List<F64>>
     fails NumericError {
   tested claim if succeeds { all_within(@matrix, result.x, bs, tolerance) }
@@ -100,13 +122,23 @@ fn Solver.solve_columns(edit self, bs: View<F64>, tolerance: F64) -> Solution<Li
     (result.method.precision() == :single) == (@stage.tier is :single(_))
   }
 
-  if not (0.0 < tolerance < 1.0) { fail :bad_tolerance }
+  if not is_tolerance(tolerance) { fail :bad_tolerance }
   if not is_finite(bs) { fail :not_finite }
+  @settle(@attempt(bs, tolerance), bs, tolerance)
+}
 
-  var attempt = @attempt(bs, tolerance)
+// This is the only way to an answer. If the first attempt fell short in single precision, it makes
+// another in double.
+fn Solver.settle(
+  edit self,
+  take first: Attempt,
+  bs: View<F64>,
+  tolerance: F64,
+) -> Solution<List<F64>> fails NumericError {
+  var attempt = first
   if not attempt.outcome.meets(tolerance) and @stage.tier is :single(_) {
     reason = Fallback.stalled(attempt.outcome.backward_error, attempt.outcome.corrections)
-    @stage = double_stage(@matrix, reason)
+    @stage = double_stage(@matrix, reason, bs.block(0, 0, bs.rows(), 0), tolerance).0
     attempt = @attempt(bs, tolerance)
   }
 
@@ -144,20 +176,26 @@ fn Solver.attempt(self, bs: View<F64>, tolerance: F64) -> Attempt {
   }
 }
 
-type SingleOutcome = ready(Stage) | given_up(Fallback)
+type SingleOutcome = ready(Stage, Attempt?) | given_up(Fallback)
 
-fn single_stage(matrix: ScaledMatrix) -> SingleOutcome {
+fn single_stage(matrix: ScaledMatrix, b: View<F64>, tolerance: F64) -> SingleOutcome {
   factors = factor<F32, 16>(matrix)
   if factors.has_zero_pivot() { return :given_up(:zero_pivot) }
 
-  condition = estimate(matrix, factors) else return :given_up(:probe_stalled)
-  :ready(Stage { tier: :single(factors), condition })
+  found = estimate(matrix, factors, b, tolerance) else return :given_up(:probe_stalled)
+  Estimate { condition, attempt } = take found
+  :ready(Stage { tier: :single(factors), condition }, attempt)
 }
 
-fn double_stage(matrix: ScaledMatrix, reason: Fallback) -> Stage fails NumericError {
+fn double_stage(
+  matrix: ScaledMatrix,
+  reason: Fallback,
+  b: View<F64>,
+  tolerance: F64,
+) -> (Stage, Attempt?) fails NumericError {
   factors = factor<F64, 8>(matrix)
-  if not factors.has_zero_pivot() and estimate(matrix, factors) is some(condition) {
-    return Stage { tier: :double(factors, reason), condition }
+  if not factors.has_zero_pivot() and estimate(matrix, factors, b, tolerance) is some(found) {
+    return (Stage { tier: :double(factors, reason), condition: found.condition }, found.attempt)
   }
 
   fail if factors.largest_entry() > harmful_growth { :pivot_growth } else { :singular }

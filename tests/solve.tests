@@ -165,3 +165,32 @@ test "many columns of a large system are each checked, whatever its rows' units 
   b = Matrix.filled_by(260, 9, (row, column) => rng.normal() * units[row] * F64(column))
   expect_columns(matrix, b, tolerance, :single)
 }
+
+fn outcome(matrix: Matrix, b: [F64], tolerance: F64, is_kept: Bool) -> Text {
+  {
+    if not is_kept { return "{solve(matrix, b, tolerance)}" }
+    var solver = Solver.new(matrix)
+    "{solver.solve(b, tolerance)}"
+  } catch e {
+    "{e}"
+  }
+}
+
+type Power = Int where 0 <= it <= 18
+
+test "a single solve gives just what a kept solver does" (
+  size: Side,
+  digits: Power,
+  nearness: Power,
+  seed: Int,
+) {
+  var rng = random.new(seed)
+  var matrix = random_matrix(edit rng, size, size)
+  for column in 0..size {
+    matrix.at(0, column) = matrix.at(size / 2, column) + rng.normal() * F64(10).powi(-nearness)
+  }
+
+  (b, tolerance) = (random_vector(edit rng, size), F64(10).powi(-digits))
+  expect outcome(matrix, b, tolerance, is_kept: false)
+    == outcome(matrix, b, tolerance, is_kept: true)
+}
