@@ -20,13 +20,14 @@ const copied_rows = 256
 pub fn refine_columns<T: Float + Ordered, lanes>(
   matrix: ScaledMatrix,
   factors: Factors<T, lanes>,
+  condition: F64,
   bs: View<F64>,
   tolerance: F64,
 ) -> Attempt {
   (rows, columns) = (bs.rows(), bs.columns())
   if bs.layout.is_empty() { return Attempt { xs: [], outcome: Outcome {} } }
   if columns == 1 {
-    var attempt = refine(matrix, factors, bs, tolerance)
+    var attempt = refine(matrix, factors, condition, bs, tolerance)
     attempt.xs.truncate(rows)
     return attempt
   }
@@ -36,12 +37,8 @@ pub fn refine_columns<T: Float + Ordered, lanes>(
     count = min(batches_at_once, (columns - first).ceil_div(batch_columns))
     attempts = parallel.filled_by(count, batch => {
       left = first + batch * batch_columns
-      refine(
-        matrix,
-        factors,
-        bs.block(0, left, rows, min(batch_columns, columns - left)),
-        tolerance,
-      )
+      part = bs.block(0, left, rows, min(batch_columns, columns - left))
+      refine(matrix, factors, condition, part, tolerance)
     })
 
     for attempt in attempts { outcome = worse(outcome, attempt.outcome) }

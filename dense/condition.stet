@@ -85,7 +85,7 @@ pub simd fn estimate<T: Float + Ordered, lanes>(
   }
 
   if b.columns() == 0 { return Estimate { condition, attempt: none } }
-  var attempt = refinement.finish(factors, stride, edit steps[cut..], edit rests[cut..])
+  var attempt = refinement.finish(factors, condition, stride, edit steps[cut..], edit rests[cut..])
   attempt.xs.truncate(matrix.size())
   Estimate { condition, attempt }
 }

@@ -3,6 +3,7 @@
 import cpu/simd512
 import ./differences { subtract_products }
 import ./factoring { Factors }
+import ./magnitudes { larger }
 import ./residuals { RightSides }
 import ./scaling { ScaledMatrix }
 import ./tiled_differences
@@ -13,12 +14,16 @@ import ./views { View }
 // ends it with no limit on the steps, since an error can only be halved so often.
 pub const least_progress = 0.5
 
+// The condition needs no second opinion if it's this many times what any residual was magnified by.
+const ample_margin = 16.0
+
 // How far refinement got, whether or not that's good enough.
 pub data Outcome {
   backward_error: F64 = 0.0,
   // How often the first answers were corrected.
   corrections: Int = 0,
-  // The largest correction that would have come next, as a part of its answer.
+  // The largest correction that would have come next, as a part of its answer. It's 0 if the
+  // corrections that were made show that it wouldn't count.
   next_change: F64 = 0.0,
 }
 
@@ -46,6 +51,8 @@ pub type Refinement {
   tolerance: F64,
   steps_taken: Int = 0,
   error: F64 = F64.infinity(),
+  // The largest ratio so far of a correction, as a part of its answer, to the error before it.
+  magnification: F64 = 0.0,
 }
 
 // Starts from answers of zero, whose residuals it puts in `rests`.
@@ -65,8 +72,13 @@ pub inline fn Refinement.start(
 // Adds the steps to the answers. Then `rests - A steps` will be their new residuals.
 pub inline fn Refinement.advance(edit self, stride: Size, edit steps: [F64], edit rests: [F64]) {
   for number in 0..@bs.count() {
+    step = steps.chunk(number, stride)
+    if @steps_taken > 0 {
+      @magnification = larger(@magnification, largest(step) / (@bs.x_size(number) * @error))
+    }
+
     edit change = rests.chunk(number, stride)
-    @bs.unshift(number, steps.chunk(number, stride), edit change)
+    @bs.unshift(number, step, edit change)
     for i, edit entry in @xs.chunk(number, stride) { entry += change[i] }
   }
 
@@ -84,18 +96,21 @@ pub inline fn Refinement.judge(edit self, matrix: ScaledMatrix, rests: [F64]) ->
 pub inline fn Refinement.finish<T: Float + Ordered, lanes>(
   take self,
   factors: Factors<T, lanes>,
+  condition: F64,
   stride: Size,
   edit steps: [F64],
   edit rests: [F64],
 ) -> Attempt {
-  factors.solve(rests, edit steps)
   var next_change = 0.0
-  for number in 0..@bs.count() {
-    edit change = rests.chunk(number, stride)
-    @bs.unshift(number, steps.chunk(number, stride), edit change)
-    size = largest(change)
-    if size > 0.0 {
-      next_change = max(next_change, size / largest(@xs.chunk(number, stride)))
+  if @steps_taken == 1 or not (@magnification * ample_margin <= condition) {
+    factors.solve(rests, edit steps)
+    for number in 0..@bs.count() {
+      edit change = rests.chunk(number, stride)
+      @bs.unshift(number, steps.chunk(number, stride), edit change)
+      size = largest(change)
+      if size > 0.0 {
+        next_change = max(next_change, size / largest(@xs.chunk(number, stride)))
+      }
     }
   }
 
@@ -107,6 +122,7 @@ pub inline fn Refinement.finish<T: Float + Ordered, lanes>(
 pub simd fn refine<T: Float + Ordered, lanes>(
   matrix: ScaledMatrix,
   factors: Factors<T, lanes>,
+  condition: F64,
   bs: View<F64>,
   tolerance: F64,
 ) -> Attempt {
@@ -116,7 +132,7 @@ pub simd fn refine<T: Float + Ordered, lanes>(
   var refinement = Refinement.start(matrix, bs, tolerance, edit rests)
   if tiled_differences.is_suited(matrix, bs.columns()) {
     refine_by_tiles(matrix, factors, edit refinement, edit steps, edit rests)
-    return refinement.finish(factors, stride, edit steps, edit rests)
+    return refinement.finish(factors, condition, stride, edit steps, edit rests)
   }
 
   // allow(may-not-terminate): Each pass halves an error that has a floor.
@@ -127,7 +143,7 @@ pub simd fn refine<T: Float + Ordered, lanes>(
     if refinement.judge(matrix, rests) { break }
   }
 
-  refinement.finish(factors, stride, edit steps, edit rests)
+  refinement.finish(factors, condition, stride, edit steps, edit rests)
 }
 
 // The residuals are rough until the one that's expected to meet the tolerance. A rough one never

@@ -85,6 +85,9 @@ fn shift_far(entries: [F64], shift: Int, edit out: [F64]) {
 
 pub inline fn RightSides.count(self) -> Size { @units.size }
 
+// The largest entry of an answer, in the units of its residual.
+pub inline fn RightSides.x_size(self, number: Size) -> F64 { @units[number].x_size }
+
 // Turns steps that were solved for from the residuals into the answers' own units.
 pub inline fn RightSides.unshift(self, number: Size, step: [F64], edit out: [F64]) {
   shift_by(step, -@units[number].shift, edit out)

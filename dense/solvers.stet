@@ -171,8 +171,8 @@ fn is_finite(view: View<F64>) -> Bool {
 
 fn Solver.attempt(self, bs: View<F64>, tolerance: F64) -> Attempt {
   match @stage.tier {
-    :single(factors) => refine_columns(@matrix, factors, bs, tolerance)
-    :double(factors, _) => refine_columns(@matrix, factors, bs, tolerance)
+    :single(factors) => refine_columns(@matrix, factors, @stage.condition, bs, tolerance)
+    :double(factors, _) => refine_columns(@matrix, factors, @stage.condition, bs, tolerance)
   }
 }
 
