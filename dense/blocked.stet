@@ -11,7 +11,7 @@ import ./strips { Factored, Span, block_columns, eliminate_down, strip_vectors, 
 import ./views { View }
 
 // A block is about this part of the strips that are left, so that nobody has to wait for it.
-const blocks_ahead = 10
+const blocks_ahead = 7
 
 // Rows and columns are padded with zeros, to whole squares and whole strips.
 pub type Blocked<T: Float + Ordered, lanes> {

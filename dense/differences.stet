@@ -17,7 +17,7 @@ import ./vectors { Lanes, largest, part, vector_lanes }
 const largest_error = 1e-10
 
 // A core takes this many rows at a time, of a matrix that's stored by rows or by columns.
-const band_rows = 64
+const band_rows = vector_lanes
 const long_band_rows = 512
 
 // This many sums are kept side by side, so that none waits for its last step.

@@ -17,7 +17,7 @@ type Step = Int where 0 <= it <= block_columns
 type Vector = Int where 0 <= it < strip_vectors
 
 // A core takes this many rows of a strip at a time, if others have nothing to do.
-const shared_rows = 64 * tile_rows
+const shared_rows = 128 * tile_rows
 
 // The rows or columns from `first` up to `end`.
 pub data Span { first: Size, end: Size } where first <= end
@@ -187,7 +187,7 @@ simd fn subtract_tiles<T: Float + Ordered, lanes>(
     skipped = max(0, top + row + tile_rows - factored.height)
     count = min(tile_rows, rows - row)
     band = factored.entries[(top + row - skipped) * width..]
-    for i in 0..tile_rows { prefetch_row<T, lanes>(target, row + i) }
+    for i in 0..tile_rows { prefetch_row<T, lanes>(target, row + tile_rows + i) }
 
     parallel.interleave_folds(
       min(vectors, strip_vectors),

@@ -8,8 +8,10 @@ import ./strips { Factored, Span, strip_vectors }
 
 pub type Half = lower | upper
 
-// A core takes this many rows at a time, once there are more than twice as many.
+// A large triangle is solved this many rows at a time, on one core. All cores then eliminate those
+// from the other rows, and each takes a few at a time.
 const band_rows = 256
+const shared_rows = 32
 
 // The factors of a square matrix. `corners` has a copy of each square on the diagonal, stored by
 // columns, in which the entries above the diagonal are divided by their column's pivot. So the
@@ -72,27 +74,24 @@ pub fn Triangles.solve(self, edit vectors: [T], count: Size) {
     return
   }
 
-  // The core that brings the next band up to date goes on to solve it.
-  band = band_rows * count
-  @solve_band(:lower, 0, edit vectors[..band], count)
-  for end in band_rows..height by band_rows {
-    vectors.edit_split(end * count, (edit above, edit below) => {
-      known = above.last_items(band)
-      below.parallel_chunks(band, (at, edit part) => {
-        @subtract_band(end + at / count, end - band_rows, known, edit part, count)
-        if at == 0 { @solve_band(:lower, end, edit part, count) }
+  (band, shared) = (band_rows * count, shared_rows * count)
+  for top in 0..height by band_rows {
+    vectors.edit_split(min(top + band_rows, height) * count, (edit above, edit below) => {
+      @solve_band(:lower, top, edit above[top * count..], count)
+      known = above[top * count..]
+      below.parallel_chunks(shared, (at, edit part) => {
+        @subtract_band(top + band_rows + at / count, top, known, edit part, count)
       })
     })
   }
 
-  last = (height - 1) / band_rows
-  @solve_band(:upper, last * band_rows, edit vectors[last * band..], count)
-  for number in reverse 1..last + 1 {
-    vectors.edit_split(number * band, (edit above, edit below) => {
+  for number in reverse 0..height.ceil_div(band_rows) {
+    top = number * band_rows
+    vectors.edit_split(top * count, (edit above, edit below) => {
+      @solve_band(:upper, top, edit below.first_items(band), count)
       known = below.first_items(band)
-      above.parallel_chunks(band, (at, edit part) => {
-        @subtract_band(at / count, number * band_rows, known, edit part, count)
-        if at == (number - 1) * band { @solve_band(:upper, at / count, edit part, count) }
+      above.parallel_chunks(shared, (at, edit part) => {
+        @subtract_band(at / count, top, known, edit part, count)
       })
     })
   }
