@@ -190,7 +190,8 @@ fn update<T: Float + Ordered, lanes>(
   edit strip: [T],
   columns: Size,
 ) {
-  swap_rows<T, lanes>(edit strip, factored.left, swaps)
+  vectors = min(strip_vectors, columns.ceil_div(lanes))
+  swap_rows<T, lanes>(edit strip, factored.left, swaps, vectors)
   span = Span { first: factored.left, end: factored.left + swaps.size }
-  eliminate_down(factored, span, rows, edit strip, min(strip_vectors, columns.ceil_div(lanes)))
+  eliminate_down(factored, span, rows, edit strip, vectors)
 }

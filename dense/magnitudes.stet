@@ -29,6 +29,10 @@ pub inline fn larger<T: Float + Ordered>(best: T, number: T) -> T {
   if number > best { number } else { best }
 }
 
+pub inline fn smaller<T: Float + Ordered>(best: T, number: T) -> T {
+  if number < best { number } else { best }
+}
+
 pub simd fn all_finite<T: Float + Ordered>(numbers: [T]) -> Bool {
   numbers.all(number => number.is_finite())
 }

@@ -1,7 +1,7 @@
 // Factors one strip, a vector's width of columns at a time. This is where the pivots are chosen.
 
 import cpu/simd512
-import ./magnitudes { larger }
+import ./magnitudes { larger, smaller }
 import ./squares { Square, join_lanes, load, load_square, store, store_square, transposed }
 import ./strips { strip_vectors, swap_rows }
 
@@ -17,27 +17,33 @@ pub simd fn factor_strip<T: Float + Ordered, lanes>(
   width = strip_vectors * lanes
   height = strip.size / width
 
-  // The search for a pivot runs down a column, so each square is transposed into here.
-  var squares = List<T>.filled((height - top) * lanes, 0)
+  var squares = List<T>.filled((height - top) * (lanes + 1), 0)
   for column in 0..columns by lanes {
     diagonal = min(top + column, height)
     for row in top..diagonal by lanes { solve_square<T, lanes>(edit strip, top, row, column) }
     if column >= swaps.size { continue }
 
-    edit panel = squares[..(height - diagonal) * lanes]
+    // The search for a pivot runs down a column, so each square is transposed into the panel.
+    edit panel = squares[..(height - diagonal) * (lanes + 1)]
+    var places: [T; lanes] = [0; lanes]
+    for k in 0..lanes { places[k] = T(F64(k)) }
     for row in diagonal..height by lanes {
+      edit entries = panel[(row - diagonal) * (lanes + 1)..][..square_size(lanes)]
       square = updated_square<T, lanes>(strip, top, diagonal, row, column)
-      store_square(edit panel, (row - diagonal) * lanes, lanes, transposed(square))
+      store_square(edit entries, 0, lanes, transposed(square))
+      store(edit entries, lanes * lanes, places)
+      for k in 0..lanes { places[k] += T(F64(lanes)) }
     }
 
     edit chosen = swaps[column..min(column + lanes, swaps.size)]
     factor_panel<T, lanes>(edit panel, min(lanes, columns - column), edit chosen)
-    for edit row in chosen { row += diagonal }
-    if columns > lanes { swap_rows<T, lanes>(edit strip, diagonal, chosen) }
     for row in diagonal..height by lanes {
-      square = load_square<T, lanes>(panel, (row - diagonal) * lanes, lanes)
+      square = load_square<T, lanes>(panel, (row - diagonal) * (lanes + 1), lanes)
       store_square(edit strip, row * width + column, width, transposed(square))
     }
+
+    for edit row in chosen { row += diagonal }
+    swap_rows<T, lanes>(edit strip, diagonal, chosen, columns.ceil_div(lanes))
   }
 }
 
@@ -91,31 +97,11 @@ inline fn solve_square<T: Float + Ordered, lanes>(
   store_square(edit strip, row * width + column, width, square)
 }
 
-// The largest magnitude that each lane has seen, and the first square that had it.
-data Best<T: Float + Ordered, lanes> { magnitudes: [T; lanes], squares: [T; lanes] }
+// A panel is a column of squares. Each has its columns, and then its rows' *places*, which say
+// where the exchanges so far would have put them. The rows themselves aren't moved until the end.
+inline fn square_size(lanes: Size) -> Size { (lanes + 1) * lanes }
 
-inline fn Best.consider(edit self, entries: [T; lanes], square: T) {
-  for k in 0..lanes {
-    is_larger = entries[k].abs() > @magnitudes[k]
-    @squares[k] = if is_larger { square } else { @squares[k] }
-    @magnitudes[k] = larger(@magnitudes[k], entries[k].abs())
-  }
-}
-
-// The first row that has the largest magnitude, which is 0 if there were only zeros and NaNs.
-inline fn Best.row(self, numbers: [T; lanes]) -> Int {
-  largest = join_lanes(@magnitudes, larger)
-  var rows = numbers
-  for k in 0..lanes {
-    row = @squares[k].mul_add(T(F64(lanes)), numbers[k])
-    rows[k] = if @magnitudes[k] == largest[k] { row } else { T(F64.infinity()) }
-  }
-
-  F64(join_lanes(rows, (a, b) => if b < a { b } else { a })[0]).to_int_clamped()
-}
-
-// `panel` is a column of squares, each of which is stored by columns. One pass over it eliminates
-// by a pivot, and finds the next.
+// One pass over the panel eliminates by a pivot, and finds how large the next one is.
 inline fn factor_panel<T: Float + Ordered, lanes>(
   edit panel: [T],
   columns: Size,
@@ -123,69 +109,128 @@ inline fn factor_panel<T: Float + Ordered, lanes>(
 ) {
   require swaps.size <= columns <= lanes
 
-  area = lanes * lanes
-  zeros: [T; lanes] = [0; lanes]
-  var numbers = copy zeros
-  for k in 0..lanes { numbers[k] = T(F64(k)) }
-
-  var best = Best { magnitudes: zeros, squares: zeros }
-  for square in 0..panel.size / area {
-    best.consider(load<T, lanes>(panel, square * area), T(F64(square)))
+  count = panel.size / square_size(lanes)
+  var best: [T; lanes] = [0; lanes], here: T = 0
+  for number in 0..count {
+    entries = load<T, lanes>(panel, number * square_size(lanes))
+    for k in 0..lanes { best[k] = larger(best[k], entries[k].abs()) }
   }
 
-  var pivot_row = copy zeros
   for step in 0..swaps.size {
-    // The padding holds only zeros and NaNs, so it's never chosen.
-    other = max(step, best.row(numbers))
-    swaps[step] = other
-    there = other / lanes * area + other % lanes
-    for column in 0..columns {
-      pivot_row[column] = panel[there + column * lanes]
-      panel[there + column * lanes] = panel[step + column * lanes]
-      panel[step + column * lanes] = pivot_row[column]
-    }
+    at = find_pivot<T, lanes>(panel, step, here, join_lanes(best, larger))
+    there = panel[at + lanes * lanes]
+    swaps[step] = F64(there).to_int() else panic("a place is a row's number")
 
     // If the largest is zero then so are the rest, and there's nothing to eliminate.
-    pivot = if pivot_row[step] == 0 { T(1.0) } else { pivot_row[step] }
-    best = Best { magnitudes: zeros, squares: zeros }
-    var done = T(F64(step)), number: T = 0
-    for square in 0..panel.size / area {
-      edit entries = panel.chunk(square, area)
-      var stored = load<T, lanes>(entries, step * lanes), weights = copy zeros
+    pivot = if panel[at + step * lanes] == 0 { T(1.0) } else { panel[at + step * lanes] }
+    best = [0; lanes]
+    for number in 0..count {
+      start = number * square_size(lanes)
+      var places = load<T, lanes>(panel, start + lanes * lanes)
+      for k in 0..lanes {
+        places[k] = if places[k] == there {
+          here
+        } else if places[k] == here {
+          there
+        } else {
+          places[k]
+        }
+      }
+
+      var stored = load<T, lanes>(panel, start + step * lanes), weights: [T; lanes] = [0; lanes]
       for k in 0..lanes {
         quotient = stored[k] / pivot
-        weights[k] = if numbers[k] > done { -quotient } else { 0 }
-        stored[k] = if numbers[k] > done { quotient } else { stored[k] }
+        weights[k] = if places[k] > here { -quotient } else { 0 }
+        stored[k] = if places[k] > here { quotient } else { stored[k] }
       }
 
-      store(edit entries, step * lanes, stored)
+      store(edit panel, start + lanes * lanes, places)
+      store(edit panel, start + step * lanes, stored)
       if step + 1 < columns {
-        var next = eliminate(edit entries, step + 1, weights, pivot_row[step + 1])
+        next = eliminate(edit panel, start, at, step + 1, weights)
         for k in 0..lanes {
-          next[k] = if numbers[k] > done { next[k] } else { 0 }
+          best[k] = larger(best[k], if places[k] > here { next[k].abs() } else { 0 })
         }
-
-        best.consider(next, number)
       }
 
-      for column in step + 2..columns {
-        _ = eliminate(edit entries, column, weights, pivot_row[column])
-      }
-
-      (done, number) = (T(-1.0), number + T(1.0))
+      for column in step + 2..columns { _ = eliminate(edit panel, start, at, column, weights) }
     }
+
+    here += T(1.0)
   }
 }
 
-// Adds a multiple of `weights` to one of a square's columns, and returns that column.
+// Where the row begins that has the largest entry of a column, among those whose places are `first`
+// or later. Every lane of `largest` is that entry's magnitude.
+inline fn find_pivot<T: Float + Ordered, lanes>(
+  panel: [T],
+  column: Size,
+  first: T,
+  largest: [T; lanes],
+) -> Size {
+  var at = 0, matches = 0
+  for number in 0..panel.size / square_size(lanes) {
+    square = panel.chunk(number, square_size(lanes))
+    (entries, places) =
+      (load<T, lanes>(square, column * lanes), load<T, lanes>(square, lanes * lanes))
+    var found: u32 = 0
+    for k in 0..lanes {
+      found |= if (entries[k].abs() == largest[k]) & (places[k] >= first) { u32(1) << k } else { 0 }
+    }
+
+    at += Int(found != 0) * (number * square_size(lanes) + found.trailing_zeros())
+    matches += found.count_ones()
+  }
+
+  if matches == 1 and largest[0] != 0 {
+    at
+  } else {
+    break_tie<T, lanes>(panel, column, first, largest[0])
+  }
+}
+
+// Of equally large entries, the one whose place is first is chosen. If there are only zeros and
+// NaNs, the row stays in its place. So the padding, which has nothing else, is never chosen.
+simd fn break_tie<T: Float + Ordered, lanes>(
+  panel: [T],
+  column: Size,
+  first: T,
+  largest: T,
+) -> Size {
+  simd512.enable()
+  count = panel.size / square_size(lanes)
+  var earliest = [T(F64.infinity()); lanes]
+  for number in 0..count {
+    square = panel.chunk(number, square_size(lanes))
+    (entries, places) =
+      (load<T, lanes>(square, column * lanes), load<T, lanes>(square, lanes * lanes))
+    for k in 0..lanes {
+      is_tied = (entries[k].abs() == largest) & (places[k] >= first)
+      earliest[k] = if is_tied { smaller(earliest[k], places[k]) } else { earliest[k] }
+    }
+  }
+
+  place = if largest == 0 { first } else { join_lanes(earliest, smaller)[0] }
+  for number in 0..count {
+    places = panel.chunk(number, square_size(lanes)).last_items(lanes)
+    if places.find(place) is some(k) { return number * square_size(lanes) + k }
+  }
+
+  panic("some row is in each place")
+}
+
+// Eliminates the row that begins at `pivot` from one column of the square that begins at `start`,
+// and returns that column. The pivot's own row has a weight of zero, so it stays as it is.
 inline fn eliminate<T: Float + Ordered, lanes>(
-  edit square: [T],
+  edit panel: [T],
+  start: Size,
+  pivot: Size,
   column: Size,
   weights: [T; lanes],
-  factor: T,
 ) -> [T; lanes] {
-  var entries = load<T, lanes>(square, column * lanes)
+  factor = panel[pivot + column * lanes]
+  var entries = load<T, lanes>(panel, start + column * lanes)
   for k in 0..lanes { entries[k] = weights[k].mul_add(factor, entries[k]) }
-  store(edit square, column * lanes, entries)
+  store(edit panel, start + column * lanes, entries)
   entries
 }

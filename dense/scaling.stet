@@ -5,7 +5,7 @@ import math
 import parallel
 import cpu/simd512
 import ./failures { NumericError }
-import ./magnitudes { all_finite, larger }
+import ./magnitudes { all_finite, larger, smaller }
 import ./squares { join_lanes, store, store_square, transposed }
 import ./vectors { Lanes, largest, padded, part, vector_lanes }
 import ./views { View }
@@ -109,10 +109,6 @@ inline fn choose_scales(edit magnitudes: [F64]) -> Bool {
   }
 
   is_badly_balanced
-}
-
-inline fn smaller(a: F64, b: F64) -> F64 {
-  if b < a { b } else { a }
 }
 
 // The largest power of two that's no more than the magnitude. A subnormal one is lifted first.

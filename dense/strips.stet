@@ -36,17 +36,25 @@ pub inline fn Factored.from(self, left: Size) -> Factored<T, lanes> {
   Factored { entries: @entries[(left - @left) * @height..], height: @height, left }
 }
 
-// Exchanges row `top + i` with row `swaps[i]`, for each `i` in turn.
-pub simd fn swap_rows<T: Float + Ordered, lanes>(edit strip: [T], top: Size, swaps: [Size]) {
+// Exchanges row `top + i` with row `swaps[i]`, for each `i` in turn. Only the first `vectors` of
+// each row are in use.
+pub simd fn swap_rows<T: Float + Ordered, lanes>(
+  edit strip: [T],
+  top: Size,
+  swaps: [Size],
+  vectors: Size = strip_vectors,
+) {
   simd512.enable()
   width = strip_vectors * lanes
   for i, other in swaps {
     if swaps.get(i + 8) is some(later) { prefetch_row<T, lanes>(strip, later) }
     for vector in 0..strip_vectors {
-      (here, there) = ((top + i) * width + vector * lanes, other * width + vector * lanes)
-      (upper, lower) = (load<T, lanes>(strip, here), load<T, lanes>(strip, there))
-      store(edit strip, here, lower)
-      store(edit strip, there, upper)
+      if vector < vectors {
+        (here, there) = ((top + i) * width + vector * lanes, other * width + vector * lanes)
+        (upper, lower) = (load<T, lanes>(strip, here), load<T, lanes>(strip, there))
+        store(edit strip, here, lower)
+        store(edit strip, there, upper)
+      }
     }
   }
 }
