@@ -62,14 +62,32 @@ simd fn fill_strips<T: Float + Ordered, lanes>(view: View<F64>, scales: [F64], e
   match view.layout.order {
     :by_rows => for row, scale in scales {
       line = view.line(row)
-      if row + 4 < rows {
+      if row + 4 < rows and rows > block_columns {
         later = view.line(row + 4)
         for at in 0..columns by 8 { later.prefetch(at) }
       }
 
-      for left in 0..columns by width {
+      whole = columns - columns % width
+      for left in 0..whole by width {
         edit target = strips[left * height + row * width..][..width]
-        for k, entry in line[left..min(left + width, columns)] { target[k] = T(entry * scale) }
+        source = line[left..left + width]
+        for k in 0..width { target[k] = T(source[k] * scale) }
+      }
+
+      // In the last strip, the last few entries overlap those before them if there's room.
+      rest = line[whole..]
+      edit target = strips[whole * height..].last_items(
+        if rest.is_empty() { 0 } else { (height - row) * width }
+      )
+      if rest.size < 8 {
+        for k, entry in rest { target[k] = T(entry * scale) }
+      } else {
+        for column in 0..rest.size by 8 {
+          left = min(column, rest.size - 8)
+          edit part = target[left..left + 8]
+          source = rest[left..left + 8]
+          for k in 0..8 { part[k] = T(source[k] * scale) }
+        }
       }
     }
     :by_columns => for left in 0..columns by lanes {

@@ -13,7 +13,7 @@ import ./magnitudes { larger }
 import ./refinement { Attempt, Refinement, least_progress }
 import ./scaling { ScaledMatrix }
 import ./squares { join_lanes }
-import ./vectors { largest, vector_lanes }
+import ./vectors { keep_worst, largest, part, update, vector_lanes }
 import ./views { View }
 
 // The search nearly always settles in two or three rounds. This is LAPACK's limit too.
@@ -91,23 +91,36 @@ pub simd fn estimate<T: Float + Ordered, lanes>(
 }
 
 // The seed is fixed, so that results repeat. No pattern in a real matrix matches these numbers.
-inline fn set_irregular(matrix: ScaledMatrix, edit probe: [F64]) {
+fn irregular_numbers(count: Size) -> List<F64> {
   var rng = random.new(0)
-  for i, sum in matrix.row_sums[..matrix.size()] { probe[i] = sum * (2.0 * rng.float() - 1.0) }
+  List.filled_by(count, _ => 2.0 * rng.float() - 1.0)
+}
+
+const first_irregular: List<F64> = irregular_numbers(256)
+
+simd fn set_irregular(matrix: ScaledMatrix, edit probe: [F64]) {
+  simd512.enable()
+  update(edit probe, matrix.row_sums, (_, sum) => sum)
+  if probe.size <= first_irregular.size {
+    update(edit probe, first_irregular[..probe.size], (sum, number) => sum * number)
+  } else {
+    update(edit probe, irregular_numbers(probe.size), (sum, number) => sum * number)
+  }
 }
 
 // Hager's search. It finds the largest entry of an answer, and then chooses the signs that make
 // that entry as large as it can be. It leaves the probe that it ends with, and its answer `y`.
 // It starts from the first of `later_ys`.
-inline fn find_worst<T: Float + Ordered, lanes>(
+simd fn find_worst<T: Float + Ordered, lanes>(
   matrix: ScaledMatrix,
   factors: Factors<T, lanes>,
   later_ys: [F64],
   edit probe: [F64],
   edit y: [F64],
 ) {
+  simd512.enable()
   var tried = [-1; most_rounds], at = place_of_largest(later_ys[..y.size])
-  for i, sum in matrix.row_sums { probe[i] = sum }
+  update(edit probe, matrix.row_sums, (_, sum) => sum)
   for round in 0..most_rounds {
     tried[round] = at
     factors.copy_signs(at, edit probe)
@@ -121,7 +134,17 @@ inline fn find_worst<T: Float + Ordered, lanes>(
 inline fn place_of_largest(vector: [F64]) -> Size {
   size = largest(vector)
   if size == 0.0 { return 0 }
-  vector.find_where(entry => entry.abs() == size) else panic("one of them is the largest")
+  for top in 0..vector.size by vector_lanes {
+    entries = part(vector, top)
+    var found: u32 = 0
+    for k in 0..vector_lanes {
+      found |= if entries[k].abs() == size { u32(1) << k } else { 0 }
+    }
+
+    if found != 0 { return top + found.trailing_zeros() }
+  }
+
+  panic("one of them is the largest")
 }
 
 // The answers to the probes so far, and what their next residuals have to be under.
@@ -132,20 +155,16 @@ type Verdict = solved(F64) | stalled | unfinished
 // Progress is judged by the residual alone. A backward error or a correction is relative to the
 // answer, and so looks small beside the huge answer that a singular matrix gives. Each residual
 // comes from the one before it, so the rounding of the answer doesn't limit how small it gets.
-inline fn Probes.judge(edit self, matrix: ScaledMatrix, steps: [F64], rests: [F64]) -> Verdict {
+simd fn Probes.judge(edit self, matrix: ScaledMatrix, steps: [F64], rests: [F64]) -> Verdict {
   require steps.size == @ys.size
 
-  for i, edit y in @ys { y += steps[i] }
+  simd512.enable()
+  update(edit @ys, steps, (y, step) => y + step)
 
   var ratios = [0.0; vector_lanes]
   for first in [0, matrix.stride()] {
     for top in 0..matrix.stride() by vector_lanes {
-      (rest, sums) =
-        (rests[first + top..][..vector_lanes], matrix.row_sums[top..top + vector_lanes])
-      for k in 0..vector_lanes {
-        ratio = rest[k].abs() / sums[k]
-        ratios[k] = larger(ratios[k], if rest[k].is_nan() { F64.infinity() } else { ratio })
-      }
+      keep_worst(edit ratios, part(rests, first + top), part(matrix.row_sums, top))
     }
   }
 

@@ -8,7 +8,7 @@ import ./permutations { Permutation }
 import ./squares { load_square, transposed }
 import ./strips { Span, block_columns, eliminate_down, eliminate_up, strip_vectors, swap_rows }
 import ./substitution { Triangles }
-import ./vectors { least_for_tiles, padded, vector_lanes }
+import ./vectors { least_for_tiles, padded, vector_lanes, with_zeros }
 import ./views { View }
 
 // `lanes` of T make 64 bytes.
@@ -57,24 +57,25 @@ simd fn Factors.solve_few(self, bs: [F64], edit xs: [F64]) {
   order = @pivots.order
   stride = padded(order.size)
   count = bs.size / stride
-  var work = List<T>.filled(order.size.round_up(lanes) * count, 0)
-  for vector in 0..count {
-    b = bs.chunk(vector, stride)
-    for top in 0..order.size by lanes {
-      edit part = work[top * count + vector * lanes..][..lanes]
-      for k, row in order[top..].first_items(lanes) { part[k] = T(b[row]) }
+  with_zeros<T, 3 * lanes, ()>(order.size.round_up(lanes) * count, (edit work) => {
+    for vector in 0..count {
+      b = bs.chunk(vector, stride)
+      for top in 0..order.size by lanes {
+        edit part = work[top * count + vector * lanes..][..lanes]
+        for k, row in order[top..].first_items(lanes) { part[k] = T(b[row]) }
+      }
     }
-  }
 
-  @triangles.solve(edit work, count)
-  for vector in 0..count {
-    edit x = xs.chunk(vector, stride)
-    for top in 0..stride by vector_lanes {
-      part = work[(top / lanes * count + vector) * lanes + top % lanes..][..vector_lanes]
-      edit target = x[top..top + vector_lanes]
-      for k in 0..vector_lanes { target[k] = F64(part[k]) }
+    @triangles.solve(edit work, count)
+    for vector in 0..count {
+      edit x = xs.chunk(vector, stride)
+      for top in 0..stride by vector_lanes {
+        part = work[(top / lanes * count + vector) * lanes + top % lanes..][..vector_lanes]
+        edit target = x[top..top + vector_lanes]
+        for k in 0..vector_lanes { target[k] = F64(part[k]) }
+      }
     }
-  }
+  })
 }
 
 // The vectors become the columns of one more strip, which the tiled product eliminates from.
@@ -123,7 +124,12 @@ simd fn copy_columns<T: Float + Ordered, lanes>(strip: [T], stride: Size, edit v
 }
 
 // Sets each of `signed` to its magnitude, with the sign that it has in one row of A's inverse.
-pub fn Factors.copy_signs(self, row: Size, edit signed: [F64]) {
-  entries = @triangles.inverse_row(row)
-  for i, column in @pivots.order { signed[column] = signed[column].copysign(F64(entries[i])) }
+pub inline fn Factors.copy_signs(self, row: Size, edit signed: [F64]) {
+  size = @pivots.order.size.round_up(strip_vectors * lanes)
+  with_zeros<T, strip_vectors * lanes, ()>(size, (edit entries) => {
+    @triangles.find_inverse_row(row, edit entries)
+    for i, column in @pivots.order {
+      signed[column] = signed[column].abs() * F64(1 - 2 * Int(entries[i] < 0))
+    }
+  })
 }

@@ -38,6 +38,18 @@ pub simd fn all_finite<T: Float + Ordered>(numbers: [T]) -> Bool {
 }
 
 // The `e` for which the magnitude is at least 2^(e - 1) and below 2^e, or none for zero.
-pub fn exponent_of(number: F64) -> Int? {
-  if number == 0.0 { none } else { number.frexp().1 }
+pub inline fn exponent_of(number: F64) -> Int? {
+  stored = Int((number.bits() >> 52) & 0x7ff)
+  if stored != 0 { stored - 1022 } else if number == 0.0 { none } else { number.frexp().1 }
+}
+
+// Whether 2 to this power is a normal double, so that multiplying by it rounds as `ldexp` does.
+pub inline fn is_normal_power(exponent: Int) -> Bool { -1022 <= exponent <= 1023 }
+
+pub inline fn power_of_two(exponent: Int) -> F64 {
+  if is_normal_power(exponent) {
+    F64.from_bits(u64(exponent + 1023) << 52)
+  } else {
+    F64(1).ldexp(exponent)
+  }
 }

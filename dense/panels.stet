@@ -4,6 +4,7 @@ import cpu/simd512
 import ./magnitudes { larger, smaller }
 import ./squares { Square, join_lanes, load, load_square, store, store_square, transposed }
 import ./strips { strip_vectors, swap_rows }
+import ./vectors { with_zeros }
 
 // Factors the strip's rows from `top` on. Only its first
 // `columns` are in use. Row `top + i` is exchanged with row `swaps[i]`.
@@ -17,34 +18,35 @@ pub simd fn factor_strip<T: Float + Ordered, lanes>(
   width = strip_vectors * lanes
   height = strip.size / width
 
-  var squares = List<T>.filled((height - top) * (lanes + 1), 0)
-  for column in 0..columns by lanes {
-    diagonal = min(top + column, height)
-    for row in top..diagonal by lanes { solve_square<T, lanes>(edit strip, top, row, column) }
-    if column >= swaps.size { continue }
+  with_zeros<T, (lanes + 1) * lanes, ()>((height - top) * (lanes + 1), (edit squares) => {
+    for column in 0..columns by lanes {
+      diagonal = min(top + column, height)
+      for row in top..diagonal by lanes { solve_square<T, lanes>(edit strip, top, row, column) }
+      if column >= swaps.size { continue }
 
-    // The search for a pivot runs down a column, so each square is transposed into the panel.
-    edit panel = squares[..(height - diagonal) * (lanes + 1)]
-    var places: [T; lanes] = [0; lanes]
-    for k in 0..lanes { places[k] = T(F64(k)) }
-    for row in diagonal..height by lanes {
-      edit entries = panel[(row - diagonal) * (lanes + 1)..][..square_size(lanes)]
-      square = updated_square<T, lanes>(strip, top, diagonal, row, column)
-      store_square(edit entries, 0, lanes, transposed(square))
-      store(edit entries, lanes * lanes, places)
-      for k in 0..lanes { places[k] += T(F64(lanes)) }
+      // The search for a pivot runs down a column, so each square is transposed into the panel.
+      edit panel = squares[..(height - diagonal) * (lanes + 1)]
+      var places: [T; lanes] = [0; lanes]
+      for k in 0..lanes { places[k] = T(F64(k)) }
+      for row in diagonal..height by lanes {
+        edit entries = panel[(row - diagonal) * (lanes + 1)..][..square_size(lanes)]
+        square = updated_square<T, lanes>(strip, top, diagonal, row, column)
+        store_square(edit entries, 0, lanes, transposed(square))
+        store(edit entries, lanes * lanes, places)
+        for k in 0..lanes { places[k] += T(F64(lanes)) }
+      }
+
+      edit chosen = swaps[column..min(column + lanes, swaps.size)]
+      factor_panel<T, lanes>(edit panel, min(lanes, columns - column), edit chosen)
+      for row in diagonal..height by lanes {
+        square = load_square<T, lanes>(panel, (row - diagonal) * (lanes + 1), lanes)
+        store_square(edit strip, row * width + column, width, transposed(square))
+      }
+
+      for edit row in chosen { row += diagonal }
+      swap_rows<T, lanes>(edit strip, diagonal, chosen, columns.ceil_div(lanes))
     }
-
-    edit chosen = swaps[column..min(column + lanes, swaps.size)]
-    factor_panel<T, lanes>(edit panel, min(lanes, columns - column), edit chosen)
-    for row in diagonal..height by lanes {
-      square = load_square<T, lanes>(panel, (row - diagonal) * (lanes + 1), lanes)
-      store_square(edit strip, row * width + column, width, transposed(square))
-    }
-
-    for edit row in chosen { row += diagonal }
-    swap_rows<T, lanes>(edit strip, diagonal, chosen, columns.ceil_div(lanes))
-  }
+  })
 }
 
 // The square at `row` and `column`, once U's rows from `top` up to `end` are eliminated from it.

@@ -7,7 +7,7 @@ import ./magnitudes { larger }
 import ./residuals { RightSides }
 import ./scaling { ScaledMatrix }
 import ./tiled_differences
-import ./vectors { largest }
+import ./vectors { largest, update }
 import ./views { View }
 
 // Refinement has stalled if a step doesn't shrink the error to this part of what it was. That also
@@ -70,7 +70,8 @@ pub inline fn Refinement.start(
 }
 
 // Adds the steps to the answers. Then `rests - A steps` will be their new residuals.
-pub inline fn Refinement.advance(edit self, stride: Size, edit steps: [F64], edit rests: [F64]) {
+pub simd fn Refinement.advance(edit self, stride: Size, edit steps: [F64], edit rests: [F64]) {
+  simd512.enable()
   for number in 0..@bs.count() {
     step = steps.chunk(number, stride)
     if @steps_taken > 0 {
@@ -79,7 +80,7 @@ pub inline fn Refinement.advance(edit self, stride: Size, edit steps: [F64], edi
 
     edit change = rests.chunk(number, stride)
     @bs.unshift(number, step, edit change)
-    for i, edit entry in @xs.chunk(number, stride) { entry += change[i] }
+    update(edit @xs.chunk(number, stride), change, (x, more) => x + more)
   }
 
   @steps_taken += 1
@@ -93,7 +94,7 @@ pub inline fn Refinement.judge(edit self, matrix: ScaledMatrix, rests: [F64]) ->
 }
 
 // `steps` is only room to work in.
-pub inline fn Refinement.finish<T: Float + Ordered, lanes>(
+pub simd fn Refinement.finish<T: Float + Ordered, lanes>(
   take self,
   factors: Factors<T, lanes>,
   condition: F64,
@@ -101,6 +102,7 @@ pub inline fn Refinement.finish<T: Float + Ordered, lanes>(
   edit steps: [F64],
   edit rests: [F64],
 ) -> Attempt {
+  simd512.enable()
   var next_change = 0.0
   if @steps_taken == 1 or not (@magnification * ample_margin <= condition) {
     factors.solve(rests, edit steps)

@@ -1,9 +1,11 @@
 // Judges how well answers satisfy the caller's own matrix.
 
-import ./magnitudes { exponent_of, larger }
+import hint
+import cpu/simd512
+import ./magnitudes { exponent_of, is_normal_power, larger, power_of_two }
 import ./scaling { ScaledMatrix }
 import ./squares { join_lanes }
-import ./vectors { largest, vector_lanes }
+import ./vectors { keep_worst, largest, part, update, vector_lanes }
 import ./views { View }
 
 // A scaled b whose largest entry is within this factor of 1 lost nothing that counts to underflow.
@@ -27,17 +29,18 @@ data Units {
 pub type RightSides { entries: List<F64>, units: List<Units> }
 
 // Takes the view's columns, which have to be finite. `rests` gets the residuals of answers of zero.
-pub inline fn RightSides.of(matrix: ScaledMatrix, bs: View<F64>, edit rests: [F64]) -> RightSides {
+pub simd fn RightSides.of(matrix: ScaledMatrix, bs: View<F64>, edit rests: [F64]) -> RightSides {
   require rests.size == bs.columns() * matrix.stride(), bs.rows() == matrix.size()
 
+  simd512.enable()
   stride = matrix.stride()
   var entries = List.filled(rests.size, 0.0)
   if not bs.layout.is_empty() { bs.transposed().copy_to(edit entries, stride) }
   units = List.filled_by(bs.columns(), number => {
     edit b = entries.chunk(number, stride)
     edit rest = rests.chunk(number, stride)
-    scales = matrix.scales[..stride]
-    for i in 0..stride { rest[i] = b[i] * scales[i] }
+    update(edit rest, b, (_, entry) => entry)
+    update(edit rest, matrix.scales, (entry, scale) => entry * scale)
 
     size = largest(rest)
     var b_exponent = exponent_of(size)
@@ -47,7 +50,7 @@ pub inline fn RightSides.of(matrix: ScaledMatrix, bs: View<F64>, edit rests: [F6
       b_exponent = scale_carefully(matrix, edit b)
     }
 
-    for i in 0..stride { rest[i] = b[i] }
+    update(edit rest, b, (_, entry) => entry)
     Units { b_exponent, shift: -(b_exponent else 0) }
   })
 
@@ -56,6 +59,7 @@ pub inline fn RightSides.of(matrix: ScaledMatrix, bs: View<F64>, edit rests: [F6
 
 // Scales b's rows and brings the largest just under 1 in one step, and returns its exponent.
 fn scale_carefully(matrix: ScaledMatrix, edit b: [F64]) -> Int? {
+  hint.no_inline()
   shifts = matrix.scales.map(scale => scale.frexp().1 - 1)
   var exponents = List<Int>()
   for row, entry in b {
@@ -71,15 +75,17 @@ fn scale_carefully(matrix: ScaledMatrix, edit b: [F64]) -> Int? {
 inline fn shift_by(entries: [F64], shift: Int, edit out: [F64]) {
   require out.size == entries.size
 
-  if -1022 <= shift <= 1022 {
-    factor = F64(1).ldexp(shift)
-    for i, entry in entries { out[i] = entry * factor }
+  if is_normal_power(shift) {
+    factor = power_of_two(shift)
+    update(edit out, entries, (_, entry) => entry * factor)
   } else {
     shift_far(entries, shift, edit out)
   }
 }
 
+// A loop of `ldexp` is kept out of its callers, which would otherwise lose their widest vectors.
 fn shift_far(entries: [F64], shift: Int, edit out: [F64]) {
+  hint.no_inline()
   for i, entry in entries { out[i] = entry.ldexp(shift) }
 }
 
@@ -94,13 +100,14 @@ pub inline fn RightSides.unshift(self, number: Size, step: [F64], edit out: [F64
 }
 
 // Sets `shifted` and `rests` to the x and b for which `b - A x` is each answer's residual.
-pub inline fn RightSides.prepare(
+pub simd fn RightSides.prepare(
   edit self,
   xs: [F64],
   stride: Size,
   edit shifted: [F64],
   edit rests: [F64],
 ) {
+  simd512.enable()
   for number, edit units in @units {
     x = xs.chunk(number, stride)
     size = largest(x)
@@ -112,14 +119,14 @@ pub inline fn RightSides.prepare(
 
     units.x_size = size.ldexp(units.shift)
     units.b_factor = if units.b_exponent is some(of_b) {
-      F64(1).ldexp(of_b + units.shift)
+      power_of_two(of_b + units.shift)
     } else {
       0.0
     }
 
     shift_by(x, units.shift, edit shifted.chunk(number, stride))
-    edit rest = rests.chunk(number, stride)
-    for i, entry in @entries.chunk(number, stride) { rest[i] = entry * units.b_factor }
+    factor = units.b_factor
+    update(edit rests.chunk(number, stride), @entries.chunk(number, stride), (_, b) => b * factor)
   }
 }
 
@@ -127,21 +134,22 @@ pub inline fn RightSides.prepare(
 //
 //     |b[i] - (A x)[i]| / (sum of |A[i, j]| * max |x[j]| + |b[i]|)
 //
-// plus a margin for the rounding here. It's infinite if an answer isn't finite.
-pub inline fn RightSides.backward_error(self, matrix: ScaledMatrix, rests: [F64]) -> F64 {
+// plus a margin for the rounding here. It's infinite if an answer isn't finite, which leaves NaNs
+// in its residual.
+pub simd fn RightSides.backward_error(self, matrix: ScaledMatrix, rests: [F64]) -> F64 {
+  simd512.enable()
   stride = matrix.stride()
   var worst = [0.0; vector_lanes], is_trivial = true
   for number, units in @units {
     if units.x_size != 0.0 or units.b_exponent is not none { is_trivial = false }
     for top in 0..stride by vector_lanes {
-      rest = rests[number * stride + top..][..vector_lanes]
-      b = @entries[number * stride + top..][..vector_lanes]
-      sums = matrix.row_sums[top..top + vector_lanes]
+      b = part(@entries, number * stride + top)
+      var sizes = part(matrix.row_sums, top)
       for k in 0..vector_lanes {
-        // Zero over zero is passed over. An answer that isn't finite leaves NaNs in its residual.
-        ratio = rest[k].abs() / (sums[k] * units.x_size + b[k].abs() * units.b_factor)
-        worst[k] = larger(worst[k], if rest[k].is_nan() { F64.infinity() } else { ratio })
+        sizes[k] = sizes[k] * units.x_size + b[k].abs() * units.b_factor
       }
+
+      keep_worst(edit worst, part(rests, number * stride + top), sizes)
     }
   }
 

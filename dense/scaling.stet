@@ -20,6 +20,9 @@ const largest_scale = F64(1).ldexp(1022)
 // A matrix of up to this size is copied, in the order that its residuals are quickest to sum in.
 const largest_copied = 256
 
+// The rows this far ahead of those that are being copied are fetched.
+const rows_ahead = 16
+
 // A core measures this many rows at a time.
 const band_rows = 512
 
@@ -131,12 +134,15 @@ inline fn copy_panels(
     edit panel = panels[top * peaks.size..][..vector_lanes * peaks.size]
     rows = min(vector_lanes, size - top)
     if original.layout.order == :by_rows and size >= vector_lanes {
+      entries = original.extent()
+
       // At the right edge, the last square overlaps the one before it.
       for column in 0..size by vector_lanes {
         left = min(column, size - vector_lanes)
         var square = [[0.0; vector_lanes]; vector_lanes]
         for i in 0..vector_lanes {
           if i < rows { square[i] = part(original.line(top + i), left) }
+          entries.prefetch((top + rows_ahead + i) * original.layout.stride + left)
         }
 
         store_square(edit panel, left * vector_lanes, vector_lanes, transposed(square))

@@ -207,13 +207,12 @@ inline fn step_up<T: Float + Ordered, lanes>(
   x
 }
 
-// One row of the inverse of `L U`, padded to whole strips. It solves with both triangles
-// transposed, a strip at a time.
-pub simd fn Triangles.inverse_row(self, row: Size) -> List<T> {
+// Turns `x`, which is zeros for whole strips, into one row of the inverse of `L U`. It solves with
+// both triangles transposed, a strip at a time.
+pub simd fn Triangles.find_inverse_row(self, row: Size, edit x: [T]) {
   simd512.enable()
   width = strip_vectors * lanes
   (size, height) = (@blocked.rows, @blocked.height())
-  var x = List<T>.filled(size.round_up(width), 0)
   x[row] = T(1.0)
   first = row - row % lanes
   for left in row - row % width..size by width {
@@ -250,8 +249,6 @@ pub simd fn Triangles.inverse_row(self, row: Size) -> List<T> {
       for earlier in left..top by lanes { subtract_square<T, lanes>(strip, top, earlier, edit x) }
     }
   }
-
-  x
 }
 
 // From x's entries for the strip that begins at `left`, subtracts its rows in `span` times theirs.

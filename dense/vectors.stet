@@ -2,7 +2,7 @@
 // so that no loop over one has a few entries left at its end.
 
 import ./magnitudes { larger }
-import ./squares { join_lanes, load }
+import ./squares { join_lanes, load, store }
 
 pub const vector_lanes = 8
 
@@ -25,4 +25,35 @@ pub inline fn largest(vector: [F64]) -> F64 {
   }
 
   join_lanes(best, larger)[0]
+}
+
+// Sets each entry of `out` from its old value and the entry at the same place in `other`.
+pub inline fn update(edit out: [F64], other: [F64], next: fn(F64, F64) -> F64) {
+  require other.size == out.size
+
+  for number in 0..out.size / vector_lanes {
+    var entries = part(out, number * vector_lanes)
+    others = part(other, number * vector_lanes)
+    for k in 0..vector_lanes { entries[k] = next(entries[k], others[k]) }
+    store(edit out, number * vector_lanes, entries)
+  }
+}
+
+// Raises each lane of `worst` to `|rest| / size`. Zero over zero is passed over, and a rest that's
+// NaN counts as infinite.
+pub inline fn keep_worst(edit worst: Lanes, rest: Lanes, sizes: Lanes) {
+  var ratios = copy sizes
+  for k in 0..vector_lanes { ratios[k] = rest[k].abs() / sizes[k] }
+  for k in 0..vector_lanes {
+    ratios[k] = if rest[k] == rest[k] { ratios[k] } else { F64.infinity() }
+  }
+
+  for k in 0..vector_lanes { worst[k] = larger(worst[k], ratios[k]) }
+}
+
+// Lends `size` zeros to `work`. If there are few enough, they needn't be allocated.
+pub inline fn with_zeros<T: Float + Ordered, few, R>(size: Size, work: fn(edit [T]) -> R) -> R {
+  var small: [T; few] = [0; few], large = if size > few { List<T>.filled(size, 0) } else { [] }
+  edit zeros = if size > few { large[..] } else { small[..size] }
+  work(edit zeros)
 }
