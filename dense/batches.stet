@@ -11,7 +11,7 @@ import ./views { View }
 const batch_columns = 64
 
 // The answers of this many batches are held apart from the result at once.
-const batches_at_once = 16
+const batches_at_once = 8
 
 // A core copies this many rows of them into the result at a time.
 const copied_rows = 256

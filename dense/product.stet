@@ -10,7 +10,7 @@ import ./views { Shape, ShapeError, View }
 const block_depth = 384
 
 // This many columns of the right operand stay in the second cache.
-const cached_columns = 128
+const cached_columns = 64
 
 // This many columns of the right operand are packed at once, and shared by all cores.
 const block_columns = 4096

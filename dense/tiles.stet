@@ -52,7 +52,7 @@ internal simd fn add_tiles(
   require left.layout.order == :by_rows, first % strip_columns == 0
 
   simd512.enable()
-  (depth, left_stride) = (left.columns(), left.layout.stride)
+  depth = left.columns()
   zeros = [[0.0; lanes]; tile_rows]
   for top in 0..left.rows() by tile_rows {
     // At the bottom edge, the last row stands in for those that are missing.
@@ -63,12 +63,22 @@ internal simd fn add_tiles(
     (e, f) =
       (left.line(top + min(4, rows - 1))[..depth], left.line(top + min(5, rows - 1))[..depth])
 
-    // Over each vector's worth of steps, that much of the next tile's rows is fetched.
-    later = left.extent()[min(top + tile_rows, left.rows() - 1) * left_stride..]
     for column in first..end by strip_columns {
       count = min(strip_columns, end - column)
       strip = right.entries[column / strip_columns * right.gap..]
       edit corner = target[top * stride + column..]
+
+      // Each step fetches a little of what's needed later, as 8 lines that are `jump` apart. That's
+      // the next tile's rows during the last strip, and otherwise part of the next block of strips.
+      is_last = column + strip_columns >= end
+      next_block = end.ceil_div(strip_columns) * right.gap + top / tile_rows * 8 * depth
+      (later, at, jump) = if is_last {
+        (left.extent(), (top + tile_rows) * left.layout.stride, left.layout.stride)
+      } else {
+        (right.entries, next_block, depth)
+      }
+
+      ahead = later[min(at, later.size)..]
       for i in 0..rows {
         for k in 0..=strip_columns by lanes { corner.prefetch(i * stride + min(k, count - 1)) }
       }
@@ -80,7 +90,7 @@ internal simd fn add_tiles(
         _ => (0, depth),
         (source, step, tile) => {
           weights = [a[step], b[step], c[step], d[step], e[step], f[step]]
-          later.prefetch(step % lanes * left_stride + step)
+          ahead.prefetch(step % 8 * jump + step)
           group = source[step * right.stride..][..lanes]
           var next = tile
           for i in 0..tile_rows {
