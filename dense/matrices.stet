@@ -30,7 +30,12 @@ pub fn Matrix.zeros(rows: Size, columns: Size) -> Matrix {
 
 // `entry` is called with each row and column, one row after another.
 pub fn Matrix.filled_by(rows: Size, columns: Size, entry: fn(Size, Size) -> F64) -> Matrix {
-  entries = List.filled_by(rows * columns, at => entry(at / columns, at % columns))
+  var entries = List.filled(rows * columns, 0.0)
+  for first in 0..entries.size by max(columns, 1) {
+    row = first / columns
+    for column, edit place in entries[first..first + columns] { place = entry(row, column) }
+  }
+
   Matrix { height: rows, width: columns, entries }
 }
 

@@ -32,6 +32,9 @@ const most_parts = 32
 // A result with at most this many rows or columns is computed a vector at a time.
 const most_thin_lines = 2
 
+// Operands with no side longer than this are multiplied before tiles could be set up.
+const largest_tiny_side = 4
+
 pub fn shape(left: View<F64>, right: View<F64>) -> Shape fails ShapeError {
   if left.columns() != right.rows() { fail :cannot_multiply(left.shape(), right.shape()) }
   Shape { rows: left.rows(), columns: right.columns() }
@@ -62,6 +65,8 @@ fn add_to_rows(edit target: [F64], stride: Size, left: View<F64>, right: View<F6
     add_each_row(edit target, stride, left, right, scale)
   } else if right.columns() <= most_thin_lines {
     add_each_column(edit target, stride, left, right, scale)
+  } else if max(left.rows(), max(left.columns(), right.columns())) <= largest_tiny_side {
+    add_directly(edit target, stride, left, right, scale)
   } else if right.rows() > part_depth and left.rows() * right.columns() <= largest_part {
     add_parts(edit target, stride, left, right, scale)
   } else {
@@ -73,6 +78,31 @@ fn band_rows_for(rows: Size, right: View<F64>) -> Size {
   row_work = min(right.rows(), block_depth) * min(right.columns(), block_columns)
   least = least_band_work.ceil_div(row_work)
   max(least, min(rows.ceil_div(least_bands), most_band_rows)).round_up(tile_rows)
+}
+
+simd fn add_directly(
+  edit target: [F64],
+  stride: Size,
+  left: View<F64>,
+  right: View<F64>,
+  scale: F64,
+) {
+  var rows = [[0.0; largest_tiny_side]; largest_tiny_side]
+  for step in 0..right.rows() {
+    for column in 0..right.columns() { rows[step][column] = right.at(step, column) }
+  }
+
+  for row in 0..left.rows() {
+    var sums = [0.0; largest_tiny_side]
+    for step in 0..left.columns() {
+      weight = left.at(row, step)
+      for k in 0..largest_tiny_side { sums[k] = weight.mul_add(rows[step][k], sums[k]) }
+    }
+
+    for k, edit entry in target[row * stride..][..right.columns()] {
+      entry = scale.mul_add(sums[k], entry)
+    }
+  }
 }
 
 fn add_each_row(edit target: [F64], stride: Size, left: View<F64>, right: View<F64>, scale: F64) {

@@ -109,7 +109,7 @@ internal inline fn View.extent(self) -> [T] {
 // A view that's stored by columns is copied in squares of this side.
 const side = 8
 
-// It's read this many columns at a time, which the processor can fetch ahead.
+// It's read this many columns at a time, while the next ones are fetched.
 const columns_at_once = 2 * side
 
 // Copies the rows to places in `out` that begin `stride` apart.
@@ -134,6 +134,10 @@ internal simd fn View.copy_to(self, edit out: [T], stride: Size) {
       for row in 0..rows by side {
         for column in first..min(first + columns_at_once, columns) by side {
           (top, left) = (min(row, rows - side), min(column, columns - side))
+          for j in 0..side {
+            source.prefetch((left + columns_at_once + j) * @layout.stride + top)
+          }
+
           square = load_square<T, side>(source, left * @layout.stride + top, @layout.stride)
           store_square(edit out, top * stride + left, stride, transposed(square))
         }

@@ -35,7 +35,13 @@ test "a product matches a triple loop, and stays inside its views" (
 
 test "shapes on each side of a tile's edge" {
   orders = [each(Order.all), each(Order.all), each(Order.all)]
-  expect_product(each(0, 1, 2, 3, 5, 6, 7), each(0, 1, 9), each(0, 1, 2, 3, 7, 8, 9, 33), orders, 1)
+  expect_product(
+    each(0, 1, 2, 3, 4, 5, 6, 7),
+    each(0, 1, 4, 9),
+    each(0, 1, 2, 3, 4, 7, 8, 9, 33),
+    orders,
+    1,
+  )
 }
 
 test "shapes on each side of a block's edge" {
@@ -72,7 +78,7 @@ test "a scaled product is added to a block of a matrix" {
 }
 
 test "each kind of product is scaled, and added to what was there" {
-  (rows, depth, columns) = each((1, 5, 9), (9, 5, 1), (9, 5, 9), (9, 1100, 9))
+  (rows, depth, columns) = each((1, 5, 9), (9, 5, 1), (3, 4, 3), (9, 5, 9), (9, 1100, 9))
   var rng = random.new(4)
   left = embedded(edit rng, Matrix.filled_by(rows, depth, (_, _) => 2.0), each(Order.all), 0.0)
   right = embedded(edit rng, Matrix.filled_by(depth, columns, (_, _) => 3.0), each(Order.all), 0.0)
