@@ -1,9 +1,14 @@
 // Ogita, Rump and Oishi's Dot2. It takes ten operations for each product, and its error depends on
 // the products themselves, however much their factors differ in size.
 
+import math
 import ./scaling { ScaledMatrix }
 
 const lanes = 16
+
+// If a row's products are this many times its sum, Dot2's own rounding could wipe out what's left
+// of a probe, and make a singular matrix look solved. Such a row is summed exactly.
+const largest_products = 1e18
 
 // Rows are read this many at a time, whichever order they're stored in.
 const band_rows = 16
@@ -16,9 +21,21 @@ pub fn subtract_product(matrix: ScaledMatrix, x: [F64], edit rest: [F64]) {
     for i, edit start in band {
       edit row = rows.chunk(i, size)
       for edit entry in row { entry *= matrix.scales[top + i] }
-      start = subtract_dot(start, row, x[..size])
+      products = math.sum_of_pairs(row, x[..size], (a, b) => (a * b).abs())
+      start = if products.is_finite() and products > largest_products * matrix.row_sums[top + i] {
+        subtract_exactly(start, row, x[..size])
+      } else {
+        subtract_dot(start, row, x[..size])
+      }
     }
   })
+}
+
+fn subtract_exactly(start: F64, row: [F64], x: [F64]) -> F64 {
+  var sum = math.ExactSum.new()
+  sum.add(-start)
+  sum.add_dot(row, x)
+  -sum.value()
 }
 
 // Returns `start - row * x`, as if it were computed in twice the precision and then rounded.

@@ -105,6 +105,18 @@ test "singular matrices whose corrections look tiny beside their answers" {
   expect solve(uneven, [1.0, -4.0, 1.0, -1.0]) fails NumericError.singular
 }
 
+test "a singular matrix whose probes' answers are huge and cancel exactly" {
+  entries = [8, -13, -3, 5, -3, 5, 2, -1, -3, 3, -12, -15, -7, 11, 0, -7]
+  matrix = Matrix.filled_by(4, 4, (row, column) => F64(entries[4 * row + column]))
+  expect solve(matrix, [-35.0, 9.0, 75.0, 43.0]) fails NumericError.singular
+}
+
+test "a regular matrix whose probes' answers do so is still solved" {
+  tiny = F64(1).ldexp(-100)
+  matrix = Matrix.of_rows([[1.0, -1.0, 0.0], [0.0, tiny, 1.0], [0.0, 0.0, 1.0]])
+  expect solve(matrix, [0.0, 2.0, 1.0]).x == [1.0 / tiny, 1.0 / tiny, 1.0]
+}
+
 test "a tiny column isn't mistaken for a singular matrix" {
   tiny = F64(1).ldexp(-each(70, 200))
   solution = solve(Matrix.of_rows([[1.0, tiny], [1.0, -tiny]]), [2.0, 0.0])
