@@ -51,14 +51,15 @@ fn check_factors(edit rng: random.Rng, rows: Size, columns: Size) {
   }
 }
 
-fn check_solve(edit rng: random.Rng, is_hard: Bool) {
+fn check_solve(edit rng: random.Rng, is_hard: Bool, is_transposed: Bool) {
   var matrix = integers(edit rng, size, size)
   if is_hard {
     for column in 0..size { matrix.at(1, column) += matrix.at(0, column).ldexp(28) }
   }
 
   exact = integers(edit rng, size, 1).list()
-  solution = solve(matrix, times(matrix, exact))
+  (b, flipped) = (times(matrix, exact), Matrix.of(matrix.transposed()))
+  solution = if is_transposed { solve(flipped.transposed(), b) } else { solve(matrix, b) }
   check(solution.method.precision() == if is_hard { :double } else { :single }, "the precision")
   largest = solution.x.map(entry => entry.abs()).max() else panic("x isn't empty")
   for i, entry in solution.x {
@@ -68,10 +69,15 @@ fn check_solve(edit rng: random.Rng, is_hard: Bool) {
   check(solution.error_estimate < if is_hard { 1e-1 } else { 1e-8 }, "the estimate's size")
 }
 
-fn check_many(edit rng: random.Rng) {
-  matrix = integers(edit rng, 400, 400)
-  solution = solve_many(matrix, matrix)
-  identity = Matrix.identity(400).list()
+fn check_many(edit rng: random.Rng, is_transposed: Bool) {
+  matrix = integers(edit rng, 700, 700)
+  solution = if is_transposed {
+    solve_many(matrix.transposed(), matrix.transposed())
+  } else {
+    solve_many(matrix, matrix)
+  }
+
+  identity = Matrix.identity(700).list()
   for at, entry in solution.x.list() {
     check(entry.is_near(identity[at], 2.0 * solution.error_estimate), "many right-hand sides")
   }
@@ -84,7 +90,9 @@ fn main() {
     check_factors(edit rng, rows, columns)
   }
 
-  check_solve(edit rng, is_hard: false)
-  check_solve(edit rng, is_hard: true)
-  check_many(edit rng)
+  check_solve(edit rng, is_hard: false, is_transposed: false)
+  check_solve(edit rng, is_hard: true, is_transposed: false)
+  check_solve(edit rng, is_hard: false, is_transposed: true)
+  check_many(edit rng, is_transposed: false)
+  check_many(edit rng, is_transposed: true)
 }

@@ -136,8 +136,16 @@ test "many columns get the same care when the tolerance is near rounding, or sin
   }
 }
 
-fn expect_columns(matrix: Matrix, b: Matrix, tolerance: F64, precision: Precision) {
-  solution = solve_many(matrix, b, tolerance)
+fn expect_columns(
+  matrix: Matrix,
+  b: Matrix,
+  tolerance: F64,
+  precision: Precision,
+  order: Order = :by_rows,
+) {
+  var rng = random.new(0)
+  part = embedded(edit rng, matrix, order, F64.nan())
+  solution = solve_many(part.view(), b, tolerance)
   expect solution.method.precision() == precision
   for column in 0..b.columns() {
     x = solution.x.block(0, column, b.rows(), 1).list()
@@ -164,6 +172,18 @@ test "many columns of a large system are each checked, whatever its rows' units 
   matrix = Matrix.filled_by(260, 260, (row, _) => rng.normal() * units[row])
   b = Matrix.filled_by(260, 9, (row, column) => rng.normal() * units[row] * F64(column))
   expect_columns(matrix, b, tolerance, :single)
+}
+
+test "many columns of a large system that's stored by columns, in either precision" {
+  set_time_limit(120s)
+  (nearness, precision) = each((1.0, Precision.single), (1e-9, Precision.double))
+  var rng = random.new(6)
+  var matrix = random_matrix(edit rng, 259, 259)
+  for column in 0..259 {
+    matrix.at(1, column) = matrix.at(0, column) + nearness * rng.normal()
+  }
+
+  expect_columns(matrix, random_matrix(edit rng, 259, 11), 2e-16, precision, :by_columns)
 }
 
 fn outcome(matrix: Matrix, b: [F64], tolerance: F64, is_kept: Bool) -> Text {
