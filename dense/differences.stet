@@ -4,7 +4,6 @@
 // rounding by the time that it's near a tight tolerance, and could pass an answer that doesn't
 // meet it.
 
-import arrays
 import cpu/simd512
 import ./anchors { add_anchored, anchor_for }
 import ./dot2
@@ -215,10 +214,22 @@ simd fn sum_by_columns(
   }
 }
 
-// A few lines to read side by side. The last line stands in for any that are past it.
+// A few lines to read side by side.
 inline fn lines_from(matrix: ScaledMatrix, first: Size) -> [[F64]; vector_lanes] {
-  size = matrix.size()
-  arrays.filled_by(i => matrix.original.line(min(first + i, size - 1))[..size])
+  [
+    line_or_last(matrix, first),
+    line_or_last(matrix, first + 1),
+    line_or_last(matrix, first + 2),
+    line_or_last(matrix, first + 3),
+    line_or_last(matrix, first + 4),
+    line_or_last(matrix, first + 5),
+    line_or_last(matrix, first + 6),
+    line_or_last(matrix, first + 7),
+  ]
+}
+
+inline fn line_or_last(matrix: ScaledMatrix, number: Size) -> [F64] {
+  matrix.original.line(min(number, matrix.size() - 1))[..matrix.size()]
 }
 
 // The end of a line, padded with zeros.

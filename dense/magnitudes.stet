@@ -43,11 +43,8 @@ pub inline fn exponent_of(number: F64) -> Int? {
   if stored != 0 { stored - 1022 } else if number == 0.0 { none } else { number.frexp().1 }
 }
 
-// Whether 2 to this power is a normal double, so that multiplying by it rounds as `ldexp` does.
-pub inline fn is_normal_power(exponent: Int) -> Bool { -1022 <= exponent <= 1023 }
-
 pub inline fn power_of_two(exponent: Int) -> F64 {
-  if is_normal_power(exponent) {
+  if -1022 <= exponent <= 1023 {
     F64.from_bits(u64(exponent + 1023) << 52)
   } else {
     F64(1).ldexp(exponent)

@@ -1,8 +1,7 @@
 // Judges how well answers satisfy the caller's own matrix.
 
-import hint
 import cpu/simd512
-import ./magnitudes { exponent_of, is_normal_power, larger, power_of_two }
+import ./magnitudes { exponent_of, larger, power_of_two }
 import ./scaling { ScaledMatrix }
 import ./squares { join_lanes }
 import ./vectors { keep_worst, largest, part, update, vector_lanes }
@@ -10,6 +9,9 @@ import ./views { View }
 
 // A scaled b whose largest entry is within this factor of 1 lost nothing that counts to underflow.
 const safe_range = 1e200
+
+// Both 2 to this power and its reciprocal are normal doubles.
+const widest_shift = 1022
 
 // An answer is judged in its own units, unless its b is more than 2 to this power times as large.
 const widest_gap = 60
@@ -59,7 +61,6 @@ pub simd fn RightSides.of(matrix: ScaledMatrix, bs: View<F64>, edit rests: [F64]
 
 // Scales b's rows and brings the largest just under 1 in one step, and returns its exponent.
 fn scale_carefully(matrix: ScaledMatrix, edit b: [F64]) -> Int? {
-  hint.no_inline()
   shifts = matrix.scales.map(scale => scale.frexp().1 - 1)
   var exponents = List<Int>()
   for row, entry in b {
@@ -67,26 +68,31 @@ fn scale_carefully(matrix: ScaledMatrix, edit b: [F64]) -> Int? {
   }
 
   highest = try exponents.max()
-  for row, edit entry in b { entry = entry.ldexp(shifts[row] - highest) }
+  for row, edit entry in b {
+    (fraction, exponent) = entry.frexp()
+    entry = if entry == 0.0 {
+      0.0
+    } else {
+      fraction * power_of_two(exponent + shifts[row] - highest)
+    }
+  }
+
   highest
 }
 
-// Multiplies by `2^shift`, with one rounding.
+// Multiplies by `2^shift`, which is exact unless an entry underflows or overflows.
 inline fn shift_by(entries: [F64], shift: Int, edit out: [F64]) {
   require out.size == entries.size
 
-  if is_normal_power(shift) {
-    factor = power_of_two(shift)
-    update(edit out, entries, (_, entry) => entry * factor)
-  } else {
-    shift_far(entries, shift, edit out)
-  }
-}
+  first = shift.clamp(-widest_shift, widest_shift)
+  factor = power_of_two(first)
+  update(edit out, entries, (_, entry) => entry * factor)
 
-// A loop of `ldexp` is kept out of its callers, which would otherwise lose their widest vectors.
-fn shift_far(entries: [F64], shift: Int, edit out: [F64]) {
-  hint.no_inline()
-  for i, entry in entries { out[i] = entry.ldexp(shift) }
+  // What a double can't hold at once is done in more steps.
+  for done in widest_shift..shift.abs() by widest_shift {
+    more = power_of_two(shift.sign() * min(shift.abs() - done, widest_shift))
+    update(edit out, entries, (entry, _) => entry * more)
+  }
 }
 
 pub inline fn RightSides.count(self) -> Size { @units.size }

@@ -36,6 +36,8 @@ pub type ScaledMatrix {
   pub readonly panels: List<F64>,
   pub readonly is_badly_balanced: Bool,
 }
+  where original.rows() == original.columns(),
+    scales.size == row_sums.size == padded(original.rows())
 
 pub simd fn ScaledMatrix.of(original: View<F64>) -> ScaledMatrix fails NumericError {
   require original.rows() == original.columns()

@@ -46,6 +46,9 @@ pub fn Solver.new(matrix: any Dense of F64) -> Solver fails ShapeError | Numeric
 // The same as making a Solver and solving with it, in fewer passes over the matrix.
 pub fn solve_once(matrix: View<F64>, b: [F64], tolerance: F64) -> Solution<List<F64>>
     fails ShapeError | NumericError {
+  tested claim if succeeds { solves(matrix, result.x, b, tolerance) }
+  claim if succeeds { result.backward_error <= tolerance }
+
   // A fault in the matrix is reported before one in the other arguments.
   if b.size != matrix.rows() or not is_tolerance(tolerance) or not all_finite(b) {
     var solver = Solver.new(matrix)
@@ -76,7 +79,7 @@ fn start(view: View<F64>, b: View<F64>, tolerance: F64) -> (Solver, Attempt?)
 pub fn Solver.solve(edit self, b: [F64], tolerance: F64 = default_tolerance) -> Solution<List<F64>>
     fails ShapeError | NumericError {
   tested claim if succeeds { all_within(@matrix, result.x, column(b), tolerance) }
-  tested claim if succeeds { result.backward_error <= tolerance }
+  claim if succeeds { result.backward_error <= tolerance }
 
   @check_rows(b.size)
   @solve_columns(column(b), tolerance)
@@ -109,16 +112,16 @@ fn is_tolerance(tolerance: F64) -> Bool { 0.0 < tolerance < 1.0 }
 fn Solver.solve_columns(edit self, bs: View<F64>, tolerance: F64) -> Solution<List<F64>>
     fails NumericError {
   tested claim if succeeds { all_within(@matrix, result.x, bs, tolerance) }
-  tested claim if succeeds { result.backward_error <= tolerance }
-  tested claim identical(@matrix, old @matrix)
+  claim if succeeds { result.backward_error <= tolerance }
+  claim identical(@matrix, old @matrix)
 
   // The factors are replaced only if refinement fell short with them, and the account names the
   // ones that were used.
-  tested claim if (old self).attempt(bs, tolerance).outcome.meets(tolerance) {
+  claim if (old self).attempt(bs, tolerance).outcome.meets(tolerance) {
     identical(@stage, old @stage)
   }
 
-  tested claim if succeeds {
+  claim if succeeds {
     (result.method.precision() == :single) == (@stage.tier is :single(_))
   }
 
@@ -135,6 +138,13 @@ fn Solver.settle(
   bs: View<F64>,
   tolerance: F64,
 ) -> Solution<List<F64>> fails NumericError {
+  claim if succeeds { result.backward_error <= tolerance }
+  claim identical(@matrix, old @matrix)
+  claim if first.outcome.meets(tolerance) { identical(@stage, old @stage) }
+  claim if succeeds {
+    (result.method.precision() == :single) == (@stage.tier is :single(_))
+  }
+
   var attempt = first
   if not attempt.outcome.meets(tolerance) and @stage.tier is :single(_) {
     reason = Fallback.stalled(attempt.outcome.backward_error, attempt.outcome.corrections)
@@ -209,4 +219,10 @@ fn factor<T: Float + Ordered, lanes>(matrix: ScaledMatrix) -> Factors<T, lanes> 
 fn all_within(matrix: ScaledMatrix, x: [F64], bs: View<F64>, tolerance: F64) -> Bool {
   layout = Layout.row_major(bs.rows(), bs.columns())
   x.size == bs.rows() * bs.columns() and measure(matrix, View.over(x, layout), bs) <= tolerance
+}
+
+// The same for one x, starting from the caller's own matrix.
+fn solves(matrix: View<F64>, x: [F64], b: [F64], tolerance: F64) -> Bool {
+  scaled = ScaledMatrix.of(matrix) catch _ { return false }
+  all_within(scaled, x, column(b), tolerance)
 }
