@@ -5,13 +5,21 @@
 
 import parallel
 import cpu/simd512
+import ./magnitudes { all_finite }
 import ./panels { factor_strip }
-import ./squares { load, load_square, store, store_square, transposed }
+import ./squares { load_square, store_square, transposed }
 import ./strips { Factored, Span, block_columns, eliminate_down, strip_vectors, swap_rows }
+import ./vectors { vector_lanes }
 import ./views { View }
 
 // A block is about this part of the strips that are left, so that nobody has to wait for it.
 const blocks_ahead = 7
+
+// As a large matrix is copied, the row this far ahead is fetched.
+const rows_ahead = 4
+
+// A core checks this many entries at a time.
+const checked_entries = 1 << 16
 
 // Rows and columns are padded with zeros, to whole squares and whole strips.
 pub type Blocked<T: Float + Ordered, lanes> {
@@ -27,6 +35,12 @@ pub inline fn Blocked.factored(self) -> Factored<T, lanes> {
 }
 
 pub fn Blocked.at(self, row: Size, column: Size) -> T { @entries[@factored().index(row, column)] }
+
+pub fn Blocked.is_finite(self) -> Bool {
+  parallel
+    .map(@entries.chunks(checked_entries).list(), part => all_finite(part))
+    .all(is_it => is_it)
+}
 
 pub fn Blocked.into_entries(take self) -> List<T> { take @entries }
 
@@ -54,57 +68,79 @@ pub fn Blocked.of(view: View<F64>, scales: [F64]) -> Blocked<T, lanes> {
   Blocked { entries, rows: view.rows(), columns: view.columns() }
 }
 
-simd fn fill_strips<T: Float + Ordered, lanes>(view: View<F64>, scales: [F64], edit strips: [T]) {
+fn fill_strips<T: Float + Ordered, lanes>(view: View<F64>, scales: [F64], edit strips: [T]) {
+  match view.layout.order {
+    :by_rows => fill_from_rows<T, lanes>(view, scales, edit strips)
+    :by_columns => fill_from_columns<T, lanes>(view, scales, edit strips)
+  }
+}
+
+simd fn fill_from_rows<T: Float + Ordered, lanes>(
+  view: View<F64>,
+  scales: [F64],
+  edit strips: [T],
+) {
   simd512.enable()
   width = strip_vectors * lanes
   (rows, columns) = (view.rows(), view.columns())
   height = rows.round_up(lanes)
-  match view.layout.order {
-    :by_rows => for row, scale in scales {
-      line = view.line(row)
-      if row + 4 < rows and rows > block_columns {
-        later = view.line(row + 4)
-        for at in 0..columns by 8 { later.prefetch(at) }
-      }
-
-      whole = columns - columns % width
-      for left in 0..whole by width {
-        edit target = strips[left * height + row * width..][..width]
-        source = line[left..left + width]
-        for k in 0..width { target[k] = T(source[k] * scale) }
-      }
-
-      // In the last strip, the last few entries overlap those before them if there's room.
-      rest = line[whole..]
-      edit target = strips[whole * height..].last_items(
-        if rest.is_empty() { 0 } else { (height - row) * width }
-      )
-      if rest.size < 8 {
-        for k, entry in rest { target[k] = T(entry * scale) }
-      } else {
-        for column in 0..rest.size by 8 {
-          left = min(column, rest.size - 8)
-          edit part = target[left..left + 8]
-          source = rest[left..left + 8]
-          for k in 0..8 { part[k] = T(source[k] * scale) }
-        }
-      }
+  whole = columns - columns % width
+  for row, scale in scales {
+    if row + rows_ahead < rows and rows > block_columns {
+      later = view.line(row + rows_ahead)
+      for at in 0..columns by vector_lanes { later.prefetch(at) }
     }
-    :by_columns => for left in 0..columns by lanes {
-      start = left / width * width * height + left % width
-      var square = [T(0.0); lanes * lanes]
-      for top in 0..rows by lanes {
-        count = min(lanes, rows - top)
-        if count < lanes { square.fill(0) }
-        for j in 0..min(lanes, columns - left) {
-          line = view.line(left + j)[top..top + count]
-          edit target = square.chunk(j, lanes)
-          for k, scale in scales[top..top + count] { target[k] = T(line[k] * scale) }
-        }
 
-        turned = transposed(load_square<T, lanes>(square, 0, lanes))
-        store_square(edit strips, start + top * width, width, turned)
+    line = view.line(row)
+    for left in 0..whole by width {
+      edit target = strips[left * height + row * width..][..width]
+      source = line[left..left + width]
+      for k in 0..width { target[k] = T(source[k] * scale) }
+    }
+
+    if whole < columns {
+      copy_scaled(line[whole..], scale, edit strips[whole * height + row * width..])
+    }
+  }
+}
+
+// If there's room, the last vector overlaps the one before it.
+inline fn copy_scaled<T: Float + Ordered>(entries: [F64], scale: F64, edit out: [T]) {
+  if entries.size < vector_lanes {
+    for k, entry in entries { out[k] = T(entry * scale) }
+    return
+  }
+
+  for column in 0..entries.size by vector_lanes {
+    left = min(column, entries.size - vector_lanes)
+    edit target = out[left..left + vector_lanes]
+    source = entries[left..left + vector_lanes]
+    for k in 0..vector_lanes { target[k] = T(source[k] * scale) }
+  }
+}
+
+simd fn fill_from_columns<T: Float + Ordered, lanes>(
+  view: View<F64>,
+  scales: [F64],
+  edit strips: [T],
+) {
+  simd512.enable()
+  width = strip_vectors * lanes
+  (rows, columns) = (view.rows(), view.columns())
+  for left in 0..columns by lanes {
+    start = left / width * width * rows.round_up(lanes) + left % width
+    var square = [T(0.0); lanes * lanes]
+    for top in 0..rows by lanes {
+      count = min(lanes, rows - top)
+      if count < lanes { square.fill(0) }
+      for j in 0..min(lanes, columns - left) {
+        line = view.line(left + j)[top..top + count]
+        edit target = square.chunk(j, lanes)
+        for k, scale in scales[top..top + count] { target[k] = T(line[k] * scale) }
       }
+
+      turned = transposed(load_square<T, lanes>(square, 0, lanes))
+      store_square(edit strips, start + top * width, width, turned)
     }
   }
 }

@@ -32,9 +32,9 @@ pub fn factor(matrix: View<F64>) -> Lu fails NumericError {
   }
 
   var blocked = Blocked<F64, 8>.of(matrix, List.filled(rows, 1.0))
-  if not all_finite(blocked.entries) { fail :not_finite }
+  if not blocked.is_finite() { fail :not_finite }
   row_order = Permutation.of_swaps(rows, blocked.factor())
-  if not all_finite(blocked.entries) { fail :overflow }
+  if not blocked.is_finite() { fail :overflow }
   Lu { rows, columns, entries: :in_strips(blocked), row_order }
 }
 

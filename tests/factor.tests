@@ -70,4 +70,12 @@ test "a singular matrix is factored, with a zero pivot" {
 test "numbers that aren't finite are refused, going in or coming out" {
   expect factor(Matrix.of_rows([[1.0, each(F64.nan(), F64.infinity())]])) fails :not_finite
   expect factor(Matrix.of_rows([[1e308, 1e308], [-1e308, 1e308]])) fails :overflow
+
+  // A matrix that's factored in strips is checked too.
+  var large = Matrix.identity(40)
+  for (row, column) in [(38, 38), (38, 39), (39, 39)] { large.at(row, column) = 1e308 }
+  large.at(39, 38) = -1e308
+  expect factor(large) fails :overflow
+  large.at(39, 0) = each(F64.nan(), F64.infinity())
+  expect factor(large) fails :not_finite
 }
