@@ -57,7 +57,7 @@ pub simd fn estimate<T: Float + Ordered, lanes>(
   var rests = List.filled(cut + b.columns() * stride, 0.0), steps = List.filled(rests.size, 0.0)
   var refinement = Refinement.start(matrix, b, tolerance, edit rests[cut..])
   set_irregular(matrix, edit rests[stride..cut])
-  factors.solve(rests[stride..], edit steps[stride..])
+  factors.solve(rests[stride..], edit steps[stride..], :careful)
   find_worst(matrix, factors, steps[stride..], edit rests[..stride], edit steps[..stride])
 
   // Only the vectors from `first` up to `end` are still being refined.

@@ -7,7 +7,7 @@ import ./magnitudes { largest_magnitude }
 import ./permutations { Permutation }
 import ./squares { load_square, transposed }
 import ./strips { Span, block_columns, eliminate_down, eliminate_up, strip_vectors, swap_rows }
-import ./substitution { Triangles }
+import ./substitution { Pace, Triangles }
 import ./vectors { least_for_tiles, padded, vector_lanes, with_zeros }
 import ./views { View }
 
@@ -34,14 +34,14 @@ pub fn Factors.has_zero_pivot(self) -> Bool { @triangles.has_zero_pivot() }
 
 // Finds the x with `A x = b` for each b, as nearly as these factors can. The vectors are padded,
 // and follow each other.
-pub inline fn Factors.solve(self, bs: [F64], edit xs: [F64]) {
+pub inline fn Factors.solve(self, bs: [F64], edit xs: [F64], pace: Pace = :quick) {
   require xs.size == bs.size
 
   if bs.is_empty() { return }
 
   stride = padded(@pivots.order.size)
   if bs.size < least_for_tiles * stride {
-    @solve_few(bs, edit xs)
+    @solve_few(bs, edit xs, pace)
   } else {
     @solve_many(bs, edit xs)
   }
@@ -52,7 +52,7 @@ fn Factors.solve_many(self, bs: [F64], edit xs: [F64]) {
   xs.parallel_chunks(strip_size, (at, edit part) => @solve_strip(bs[at..at + part.size], edit part))
 }
 
-simd fn Factors.solve_few(self, bs: [F64], edit xs: [F64]) {
+simd fn Factors.solve_few(self, bs: [F64], edit xs: [F64], pace: Pace) {
   simd512.enable()
   order = @pivots.order
   stride = padded(order.size)
@@ -66,7 +66,7 @@ simd fn Factors.solve_few(self, bs: [F64], edit xs: [F64]) {
       }
     }
 
-    @triangles.solve(edit work, count)
+    @triangles.solve(edit work, count, pace)
     for vector in 0..count {
       edit x = xs.chunk(vector, stride)
       for top in 0..stride by vector_lanes {

@@ -37,7 +37,7 @@ fn expect_exact<T: Float + Ordered, lanes>(size: Size, count: Size) {
   }
 
   var xs = List.filled(vectors.size, F64.nan())
-  factors.solve(vectors, edit xs)
+  factors.solve(vectors, edit xs, each(Pace.all))
   expect xs == expected
 }
 

@@ -132,6 +132,8 @@ pub simd fn refine<T: Float + Ordered, lanes>(
   stride = matrix.stride()
   var rests = List.filled(bs.columns() * stride, 0.0), steps = List.filled(rests.size, 0.0)
   var refinement = Refinement.start(matrix, bs, tolerance, edit rests)
+  factors.solve(rests, edit steps, :careful)
+  refinement.advance(stride, edit steps, edit rests)
   if tiled_differences.is_suited(matrix, bs.columns()) {
     refine_by_tiles(matrix, factors, edit refinement, edit steps, edit rests)
     return refinement.finish(factors, condition, stride, edit steps, edit rests)
@@ -139,10 +141,10 @@ pub simd fn refine<T: Float + Ordered, lanes>(
 
   // allow(may-not-terminate): Each pass halves an error that has a floor.
   loop {
-    factors.solve(rests, edit steps)
-    refinement.advance(stride, edit steps, edit rests)
     subtract_products(matrix, steps, edit rests)
     if refinement.judge(matrix, rests) { break }
+    factors.solve(rests, edit steps)
+    refinement.advance(stride, edit steps, edit rests)
   }
 
   refinement.finish(factors, condition, stride, edit steps, edit rests)
@@ -160,8 +162,6 @@ simd fn refine_by_tiles<T: Float + Ordered, lanes>(
   simd512.enable()
   stride = matrix.stride()
   var expected = F64(T.epsilon()), previous = 1.0
-  factors.solve(rests, edit steps)
-  refinement.advance(stride, edit steps, edit rests)
 
   // allow(may-not-terminate): Each pass halves an error that has a floor.
   while expected > refinement.tolerance {

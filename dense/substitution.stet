@@ -6,7 +6,12 @@ import ./blocked { Blocked }
 import ./squares { Square, load, load_square, store, store_square, sum_rows, transposed }
 import ./strips { Factored, Span, strip_vectors }
 
-pub type Half = lower | upper
+// How the steps within a square are taken, which have to wait for each other. A careful step waits
+// for its division too, so that an answer comes out exact if plain substitution's would. That's for
+// a first answer. A correction or a probe has no use for it.
+pub type Pace = careful | quick
+
+type Half = lower | upper(Pace)
 
 // A large triangle is solved this many rows at a time, on one core. All cores then eliminate those
 // from the other rows, and each takes a few at a time.
@@ -14,8 +19,8 @@ const band_rows = 256
 const shared_rows = 32
 
 // The factors of a square matrix. `corners` has a copy of each square on the diagonal, stored by
-// columns, in which the entries above the diagonal are divided by their column's pivot. So the
-// steps within a square, which wait for each other, needn't wait for a division too.
+// columns, in which the entries above the diagonal are divided by their column's pivot. Quick
+// steps use those.
 pub type Triangles<T: Float + Ordered, lanes> {
   pub readonly blocked: Blocked<T, lanes>,
   corners: List<T>,
@@ -66,11 +71,11 @@ pub fn Triangles.has_zero_pivot(self) -> Bool {
 
 // Replaces each vector with the x for which `L U x` is that vector. `vectors` has `lanes` entries
 // of each of `count` vectors, and then the next `lanes` of each, and so on.
-pub fn Triangles.solve(self, edit vectors: [T], count: Size) {
+pub fn Triangles.solve(self, edit vectors: [T], count: Size, pace: Pace) {
   height = @blocked.height()
   if height <= 2 * band_rows {
     @solve_band(:lower, 0, edit vectors, count)
-    @solve_band(:upper, 0, edit vectors, count)
+    @solve_band(:upper(pace), 0, edit vectors, count)
     return
   }
 
@@ -88,7 +93,7 @@ pub fn Triangles.solve(self, edit vectors: [T], count: Size) {
   for number in reverse 0..height.ceil_div(band_rows) {
     top = number * band_rows
     vectors.edit_split(top * count, (edit above, edit below) => {
-      @solve_band(:upper, top, edit below.first_items(band), count)
+      @solve_band(:upper(pace), top, edit below.first_items(band), count)
       known = below.first_items(band)
       above.parallel_chunks(shared, (at, edit part) => {
         @subtract_band(at / count, top, known, edit part, count)
@@ -136,11 +141,19 @@ simd fn Triangles.solve_band(self, half: Half, top: Size, edit band: [T], count:
         for k in 0..lanes { x[k] -= sums[k] }
       }
 
-      if half == :lower {
-        x = step_down(x, used, j => load<T, lanes>(corner, j * lanes))
-      } else {
-        x = step_up(x, used, j => load<T, lanes>(corner, j * lanes))
-        for k in 0..lanes { x[k] /= corner[lanes * lanes + k] }
+      pivots = corner[lanes * lanes..]
+      match half {
+        :lower => x = step_down(x, used, j => load<T, lanes>(corner, j * lanes))
+        :upper(:quick) => x = step_up(x, used, j => load<T, lanes>(corner, j * lanes), (_, y) => y)
+        :upper(:careful) => {
+          at = factored.index(top + row, top + row)
+          columns = transposed(load_square<T, lanes>(factored.entries, at, strip_vectors * lanes))
+          x = step_up(x, used, j => columns[j], (j, y) => y / pivots[j])
+        }
+      }
+
+      if half != :lower {
+        for k in 0..lanes { x[k] /= pivots[k] }
       }
 
       store(edit band, row * count + vector * lanes, x)
@@ -188,16 +201,18 @@ inline fn step_down<T: Float + Ordered, lanes>(
   x
 }
 
+// The same with its upper triangle. Column j is multiplied by what `weigh` makes of entry j.
 inline fn step_up<T: Float + Ordered, lanes>(
   b: [T; lanes],
   used: Size,
   column: fn(Int) -> [T; lanes],
+  weigh: fn(Int, T) -> T,
 ) -> [T; lanes] {
   var x = b
   for step in 0..lanes - 1 {
     j = lanes - 1 - step
     if j < used {
-      (entries, weight) = (column(j), x[j])
+      (entries, weight) = (column(j), weigh(j, x[j]))
       for k in 0..lanes {
         x[k] = if k < j { (-entries[k]).mul_add(weight, x[k]) } else { x[k] }
       }
@@ -245,7 +260,7 @@ pub simd fn Triangles.find_inverse_row(self, row: Size, edit x: [T]) {
     for square in reverse left / lanes..end / lanes {
       top = square * lanes
       rows = transposed(load_square<T, lanes>(@corners, square * corner_size(lanes), lanes))
-      store(edit x, top, step_up(load<T, lanes>(x, top), size - top, i => rows[i]))
+      store(edit x, top, step_up(load<T, lanes>(x, top), size - top, i => rows[i], (_, y) => y))
       for earlier in left..top by lanes { subtract_square<T, lanes>(strip, top, earlier, edit x) }
     }
   }

@@ -1,6 +1,8 @@
 import densolve { Matrix, NumericError, Order, Precision, ShapeError, Solver, solve, solve_many }
 import random
-import ./samples { embedded, exact_backward_error, hilbert, random_matrix, random_vector }
+import ./samples {
+  embedded, exact_backward_error, hilbert, random_matrix, random_vector, triple_loop,
+}
 
 type Side = Int where 0 <= it <= 50
 type Digits = Int where 1 <= it <= 15
@@ -213,4 +215,22 @@ test "a single solve gives just what a kept solver does" (
   (b, tolerance) = (random_vector(edit rng, size), F64(10).powi(-digits))
   expect outcome(matrix, b, tolerance, is_kept: false)
     == outcome(matrix, b, tolerance, is_kept: true)
+}
+
+test "a system whose every step is exact needs no correction" (size: Side, seed: Int) {
+  var rng = random.new(seed)
+  matrix = Matrix.filled_by(size, size, (row, column) => {
+    if row == column {
+      F64(rng.between(21, 31))
+    } else if row < column {
+      F64(rng.between(-3, 3))
+    } else {
+      0.0
+    }
+  })
+
+  x = Matrix.filled_by(size, 1, (_, _) => F64(rng.between(-9, 9)))
+  b = triple_loop(matrix, x)
+  expect solve(matrix, b.list()).x == x.list()
+  expect solve_many(matrix, b).x == x
 }
