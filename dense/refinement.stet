@@ -14,8 +14,10 @@ import ./views { View }
 // ends it with no limit on the steps, since an error can only be halved so often.
 pub const least_progress = 0.5
 
-// The condition needs no second opinion if it's this many times what any residual was magnified by.
-const ample_margin = 16.0
+// The condition needs no second opinion if it's this many times what any residual was magnified by,
+// over at least this many corrections. One or two can all be small by chance.
+const ample_margin = 32.0
+const ample_corrections = 3
 
 // How far refinement got, whether or not that's good enough.
 pub data Outcome {
@@ -103,8 +105,9 @@ pub simd fn Refinement.finish<T: Float + Ordered, lanes>(
   edit rests: [F64],
 ) -> Attempt {
   simd512.enable()
+  corrections = @steps_taken - 1
   var next_change = 0.0
-  if @steps_taken == 1 or not (@magnification * ample_margin <= condition) {
+  if corrections < ample_corrections or not (@magnification * ample_margin <= condition) {
     factors.solve(rests, edit steps)
     for number in 0..@bs.count() {
       edit change = rests.chunk(number, stride)
@@ -116,7 +119,7 @@ pub simd fn Refinement.finish<T: Float + Ordered, lanes>(
     }
   }
 
-  outcome = Outcome { backward_error: @error, corrections: @steps_taken - 1, next_change }
+  outcome = Outcome { backward_error: @error, corrections, next_change }
   Attempt { xs: take @xs, outcome }
 }
 

@@ -48,6 +48,19 @@ test "the estimate covers the true error, from well conditioned to nearly singul
   expect true_error(solution, exact.list()) <= solution.error_estimate
 }
 
+test "the estimate covers the true error when the condition is estimated too low" {
+  matrix = Matrix.of_rows([
+    [-0.00634765625, -0.1875, -0.4375, 0.0078125, 0.0],
+    [-0.0009765625, 0.34375, 0.0, 0.01171875, 4.0],
+    [0.0009765625, -0.875, -0.03125, -0.04296875, 4.0],
+    [-0.001953125, 0.1875, -0.0625, 0.021484375, -8.0],
+    [-0.0029296875, -0.5, -0.25, -0.01171875, -9.0],
+  ])
+
+  solution = solve(matrix, [38.5, 2.5, 3.0, 6.5, 17.5])
+  expect true_error(solution, [-3072.0, -16.0, -32.0, 256.0, 0.5]) <= solution.error_estimate
+}
+
 test "the estimate is small for a well conditioned system" {
   solution = solve(Matrix.of_rows([[4.0, 1.0], [1.0, 3.0]]), [1.0, 2.0])
   expect solution.error_estimate < 1e-14
