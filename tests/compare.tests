@@ -48,9 +48,13 @@ fn expect_same_solution(matrix: Matrix, order: Order, b: [F64]) {
 
   // Between these, rounding decides whether single precision is enough.
   if 1e5 < expected.condition < 1e10 { return }
+  expect solution.condition.is_near(expected.condition, 0.01 * expected.condition)
+
+  // Above them, single precision is enough only if rounding happens to leave the right last pivot.
+  is_lucky = solution.method.precision() == :single or expected.precision == :single
+  if expected.condition >= 1e10 and is_lucky { return }
   expect solution.method.precision() == expected.precision
   expect (solution.method.corrections - expected.corrections).abs() <= 1
-  expect solution.condition.is_near(expected.condition, 0.01 * expected.condition)
 }
 
 fn sample(edit rng: random.Rng, size: Size, kind: Kind) -> Matrix {
@@ -76,4 +80,13 @@ test "a solution is the plain version's" (size: Side, kind: Kind, order: Order, 
 test "Hilbert matrices are solved as the plain version solves them" {
   size = each(1..11)
   expect_same_solution(hilbert(size), :by_rows, List.filled(size, 1.0))
+}
+
+test "a nearly singular matrix that the plain version happens to solve in single precision" {
+  var rng = random.new(21)
+  expect_same_solution(
+    sample(edit rng, 27, :nearly_singular),
+    :by_rows,
+    random_vector(edit rng, 27),
+  )
 }
