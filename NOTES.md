@@ -16,9 +16,10 @@
 ## Other rules
 - Rows are badly balanced if the binary exponents of their largest entries differ by more than 3. They're scaled by powers of two.
 - Refinement has stalled when a step fails to halve the error. It stops as soon as the tolerance is met, and has no limit on its steps.
+- The error estimate is the larger of what the condition allows and twice the correction that would come next. That correction isn't worked out if three or more were made, and each was 32 times smaller than the condition allows.
 - A tolerance has to be above 0 and below 1. One that doubles can't meet fails with `:stalled`, which holds the backward error that was reached.
 - Once a Solver has moved to double precision it stays there, even if the solve that moved it failed.
-- `solve_many` succeeds only if every column does, and reports the errors of the worst.
+- `solve_many` succeeds only if every column does, and reports the errors of the worst. Columns are refined 64 at a time, and the account gives the most corrections that any of those batches took.
 - A singular matrix is refused even if b is zero or in its range. `factor` accepts one, and leaves a zero or tiny pivot.
 - Of equally large pivots, the first is chosen. There's no complete pivoting, so the rare matrix whose factors blow up fails with `:pivot_growth`.
 - Solves and factorings refuse infinities and NaNs. Products pass them on, as a triple loop would.
