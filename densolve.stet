@@ -48,6 +48,17 @@ pub fn add_product(
   right: any Dense of F64,
   scale: F64 = 1.0,
 ) fails ShapeError {
+  claim every at in 0..entries.size {
+    target.covers(at) or identical(entries[at], (old entries)[at])
+  }
+
+  claim if fails { identical(entries, old entries) }
+  claim succeeds
+    == (left.view().columns() == right.view().rows()
+      and target.rows == left.view().rows()
+      and target.columns == right.view().columns()
+      and target.fits(entries.size))
+
   shape = product.shape(left.view(), right.view())
   room = View.of(entries, target).shape()
   if shape != room { fail :wrong_target(shape, room) }

@@ -89,3 +89,18 @@ pub spec fn Layout.covers(self, at: Int) -> Bool {
   (lines, line_size) = if @order == :by_rows { (@rows, @columns) } else { (@columns, @rows) }
   offset >= 0 and @stride > 0 and offset / @stride < lines and offset % @stride < line_size
 }
+
+// A place is covered only if it's an entry's position, so that a claim can't excuse too much.
+pub proof fn covers_only_entries(layout: Layout, at: Int) {
+  claim if layout.covers(at) {
+    any row in 0..layout.rows {
+      any column in 0..layout.columns { layout.position(row, column) == at }
+    }
+  }
+
+  if layout.covers(at) {
+    (line, place) = ((at - layout.start) / layout.stride, (at - layout.start) % layout.stride)
+    (row, column) = if layout.order == :by_rows { (line, place) } else { (place, line) }
+    prove layout.position(row, column) == at
+  }
+}

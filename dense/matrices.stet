@@ -95,6 +95,19 @@ pub fn Matrix.add_product(
   column: Size = 0,
 ) fails ShapeError {
   require row <= @height, column <= @width
+  spec bottom = row + left.view().rows()
+  spec end = column + right.view().columns()
+
+  claim @rows() == (old self).rows() and @columns() == (old self).columns()
+  claim every i in 0..@rows() {
+    every j in 0..@columns() {
+      (row <= i < bottom and column <= j < end) or identical(@at(i, j), (old self).at(i, j))
+    }
+  }
+
+  claim if fails { identical(self, old self) }
+  claim succeeds
+    == (left.view().columns() == right.view().rows() and bottom <= @rows() and end <= @columns())
 
   shape = product.shape(left.view(), right.view())
   room = Shape { rows: @height - row, columns: @width - column }

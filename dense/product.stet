@@ -1,6 +1,7 @@
 // The matrix product, cut into blocks that fit the caches.
 
 import parallel
+import ./gaps { same_gaps }
 import ./layout { Layout }
 import ./thin
 import ./tiles { Strips, add_tiles, is_in_strips, pack, strip_columns, tile_rows }
@@ -44,9 +45,7 @@ pub fn shape(left: View<F64>, right: View<F64>) -> Shape fails ShapeError {
 pub fn add(edit target: [F64], layout: Layout, left: View<F64>, right: View<F64>, scale: F64) {
   require layout.fits(target.size), left.columns() == right.rows()
   require layout.rows == left.rows(), layout.columns == right.columns()
-  tested claim every at in 0..target.size {
-    layout.covers(at) or identical(target[at], (old target)[at])
-  }
+  claim every at in 0..target.size { layout.covers(at) or identical(target[at], (old target)[at]) }
 
   if layout.is_empty() or left.columns() == 0 { return }
 
@@ -61,6 +60,9 @@ pub fn add(edit target: [F64], layout: Layout, left: View<F64>, right: View<F64>
 
 // From here on, nothing is empty, and `target` runs from the result's first entry to its last.
 fn add_to_rows(edit target: [F64], stride: Size, left: View<F64>, right: View<F64>, scale: F64) {
+  proved require 0 < right.columns() <= stride
+  claim same_gaps(target, old target, stride, right.columns())
+
   if left.rows() <= most_thin_lines and left.rows() <= right.columns() {
     add_each_row(edit target, stride, left, right, scale)
   } else if right.columns() <= most_thin_lines {
@@ -87,6 +89,9 @@ simd fn add_directly(
   right: View<F64>,
   scale: F64,
 ) {
+  proved require 0 < right.columns() <= stride
+  claim same_gaps(target, old target, stride, right.columns())
+
   var rows = [[0.0; largest_tiny_side]; largest_tiny_side]
   for step in 0..right.rows() {
     for column in 0..right.columns() { rows[step][column] = right.at(step, column) }
@@ -106,6 +111,9 @@ simd fn add_directly(
 }
 
 fn add_each_row(edit target: [F64], stride: Size, left: View<F64>, right: View<F64>, scale: F64) {
+  proved require 0 < right.columns() <= stride
+  claim same_gaps(target, old target, stride, right.columns())
+
   for row in 0..left.rows() {
     weights = left.block(row, 0, 1, left.columns()).list()
     thin.add(edit target[row * stride..][..right.columns()], weights, right, scale)
@@ -119,6 +127,9 @@ fn add_each_column(
   right: View<F64>,
   scale: F64,
 ) {
+  proved require 0 < right.columns() <= stride
+  claim same_gaps(target, old target, stride, right.columns())
+
   for column in 0..right.columns() {
     weights = right.block(0, column, right.rows(), 1).list()
     var gathered = List.filled_by(left.rows(), row => target[row * stride + column])
@@ -129,6 +140,9 @@ fn add_each_column(
 
 // A small result has too few rows to share, so each core takes a part of the depth.
 fn add_parts(edit target: [F64], stride: Size, left: View<F64>, right: View<F64>, scale: F64) {
+  proved require 0 < right.columns() <= stride
+  claim same_gaps(target, old target, stride, right.columns())
+
   (rows, columns) = (left.rows(), right.columns())
   size = right.rows().ceil_div(min(right.rows().ceil_div(part_depth), most_parts))
   parts = parallel.filled_by(right.rows().ceil_div(size), part => {
@@ -143,6 +157,9 @@ fn add_parts(edit target: [F64], stride: Size, left: View<F64>, right: View<F64>
 }
 
 simd fn add_scaled(edit target: [F64], stride: Size, sums: [F64], columns: Size, scale: F64) {
+  proved require 0 < columns <= stride
+  claim same_gaps(target, old target, stride, columns)
+
   for row in 0..sums.size / columns {
     edit line = target[row * stride..][..columns]
     for k, sum in sums.chunk(row, columns) { line[k] = scale.mul_add(sum, line[k]) }
@@ -158,6 +175,9 @@ fn add_blocks(
   scale: F64,
   band_rows: Size,
 ) {
+  proved require 0 < right.columns() <= stride
+  claim same_gaps(target, old target, stride, right.columns())
+
   // Rows that are far apart compete for the same few places in the cache.
   is_in_place = is_in_strips(right) and right.layout.stride <= widest_in_place
   most_depth = right.rows().ceil_div(right.rows().ceil_div(block_depth))
@@ -194,6 +214,9 @@ fn add_band(
   right: Strips,
   scale: F64,
 ) {
+  proved require 0 < columns <= stride
+  claim same_gaps(target, old target, stride, columns)
+
   left.with_rows(rows => {
     for first in 0..columns by cached_columns {
       add_tiles(

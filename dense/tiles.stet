@@ -2,6 +2,7 @@
 
 import parallel
 import cpu/simd512
+import ./gaps { same_gaps }
 import ./views { View }
 
 // A tile of the result is 6 rows of 64 bytes. That takes 12 of AVX2's 16 registers, and leaves
@@ -50,6 +51,8 @@ internal simd fn add_tiles(
   scale: F64,
 ) {
   require left.layout.order == :by_rows, first % strip_columns == 0
+  proved require 0 < end <= stride
+  claim same_gaps(target, old target, stride, end)
 
   simd512.enable()
   depth = left.columns()
