@@ -11,6 +11,13 @@ pub inline fn load<T: Float + Ordered, lanes>(entries: [T], at: Int) -> [T; lane
 }
 
 pub inline fn store<T: Float + Ordered, lanes>(edit entries: [T], at: Int, row: [T; lanes]) {
+  claim every place in 0..entries.size {
+    identical(
+      entries[place],
+      if at <= place < at + lanes { row[place - at] } else { (old entries)[place] },
+    )
+  }
+
   edit target = entries[at..at + lanes]
   for k in 0..lanes { target[k] = row[k] }
 }
@@ -21,6 +28,10 @@ pub inline fn load_square<T: Float + Ordered, lanes>(
   at: Int,
   stride: Size,
 ) -> Square<T, lanes> {
+  claim every i in 0..lanes {
+    every k in 0..lanes { identical(result[i][k], entries[at + i * stride + k]) }
+  }
+
   source = entries[at..][..(lanes - 1) * stride + lanes]
   var square: Square<T, lanes> = [[0; lanes]; lanes]
   for i in 0..lanes { square[i] = load<T, lanes>(source, i * stride) }
@@ -33,11 +44,23 @@ pub inline fn store_square<T: Float + Ordered, lanes>(
   stride: Size,
   square: Square<T, lanes>,
 ) {
+  claim if lanes <= stride {
+    every place in 0..entries.size {
+      (i, k) = ((place - at) / stride, (place - at) % stride)
+      is_inside = place >= at and i < lanes and k < lanes
+      identical(entries[place], if is_inside { square[i][k] } else { (old entries)[place] })
+    }
+  }
+
   edit target = entries[at..][..(lanes - 1) * stride + lanes]
   for i in 0..lanes { store(edit target, i * stride, square[i]) }
 }
 
 pub inline fn transposed<T: Float + Ordered, lanes>(square: Square<T, lanes>) -> Square<T, lanes> {
+  claim every i in 0..lanes {
+    every k in 0..lanes { identical(result[i][k], square[k][i]) }
+  }
+
   var out = square
   for i in 0..lanes {
     for k in 0..lanes { out[i][k] = square[k][i] }

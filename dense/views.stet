@@ -58,6 +58,7 @@ pub fn View.shape(self) -> Shape { Shape { rows: @rows(), columns: @columns() } 
 
 pub fn View.at(self, row: Size, column: Size) -> T {
   require row < @rows(), column < @columns()
+  claim identical(result, @entry(row, column))
 
   @entries[@layout.index(row, column)]
 }
@@ -85,6 +86,9 @@ internal inline fn View.line(self, number: Size) -> [T] {
 
 // Copies the entries, one row after another.
 pub fn View.list(self) -> List<T> {
+  claim result.size == @rows() * @columns()
+  claim every at, entry in result { identical(entry, @entry(at / @columns(), at % @columns())) }
+
   if @layout.is_empty() { return [] }
 
   var out = List<T>.filled(@rows() * @columns(), 0)
@@ -114,7 +118,9 @@ const columns_at_once = 2 * side
 
 // Copies the rows to places in `out` that begin `stride` apart.
 internal simd fn View.copy_to(self, edit out: [T], stride: Size) {
-  require not @layout.is_empty()
+  require not @layout.is_empty(), @columns() <= stride
+  claim @is_copied(out, stride, @rows(), @columns())
+  claim @keeps_rest(out, old out, stride)
 
   simd512.enable()
   (rows, columns) = (@rows(), @columns())
@@ -125,23 +131,68 @@ internal simd fn View.copy_to(self, edit out: [T], stride: Size) {
     }
   } else if rows < side or columns < side {
     for column in 0..columns {
-      for row, entry in @line(column) { out[row * stride + column] = entry }
+      for row, entry in @line(column) {
+        invariant @is_copied(out, stride, rows, column) and @keeps_rest(out, old out, stride)
+        invariant @is_copied(out, stride, row, column + 1)
+
+        out[row * stride + column] = entry
+      }
     }
   } else {
     // At an edge, the last square overlaps the one before it.
     source = @extent()
     for first in 0..columns by columns_at_once {
       for row in 0..rows by side {
+        invariant @is_copied(out, stride, rows, first) and @keeps_rest(out, old out, stride)
+
         for column in first..min(first + columns_at_once, columns) by side {
+          invariant @is_copied(out, stride, row, first + columns_at_once)
+          invariant @is_copied(out, stride, row + side, column)
+
           (top, left) = (min(row, rows - side), min(column, columns - side))
           for j in 0..side {
             source.prefetch((left + columns_at_once + j) * @layout.stride + top)
           }
 
-          square = load_square<T, side>(source, left * @layout.stride + top, @layout.stride)
-          store_square(edit out, top * stride + left, stride, transposed(square))
+          @copy_square(source, top, left, edit out, stride)
         }
       }
     }
+  }
+}
+
+inline fn View.copy_square(self, source: [T], top: Size, left: Size, edit out: [T], stride: Size) {
+  proved require @layout.order == :by_columns, top + side <= @rows(), left + side <= @columns()
+  proved require identical(source, @extent()), @columns() <= stride
+  claim every at in 0..out.size {
+    (row, column) = (at / stride, at % stride)
+    is_inside = top <= row < top + side and left <= column < left + side
+    identical(out[at], if is_inside { @entry(row, column) } else { (old out)[at] })
+  }
+
+  square = load_square<T, side>(source, left * @layout.stride + top, @layout.stride)
+  store_square(edit out, top * stride + left, stride, transposed(square))
+}
+
+// The claims' own definition of an entry.
+pub spec fn View.entry(self, row: Int, column: Int) -> T {
+  require 0 <= row < @rows(), 0 <= column < @columns()
+
+  @entries[@layout.position(row, column)]
+}
+
+// Whether `out` has the view's entries that are above `bottom` and left of `end`.
+pub spec fn View.is_copied(self, out: [T], stride: Int, bottom: Int, end: Int) -> Bool {
+  stride > 0 and every at in 0..out.size {
+    if at / stride < min(bottom, @rows()) and at % stride < min(end, @columns()) {
+      identical(out[at], @entry(at / stride, at % stride))
+    }
+  }
+}
+
+// Whether two lists agree wherever a copy of the view doesn't go.
+pub spec fn View.keeps_rest(self, a: [T], b: [T], stride: Int) -> Bool {
+  a.size == b.size and stride > 0 and every at in 0..a.size {
+    (at / stride < @rows() and at % stride < @columns()) or identical(a[at], b[at])
   }
 }
