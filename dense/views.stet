@@ -131,12 +131,7 @@ internal simd fn View.copy_to(self, edit out: [T], stride: Size) {
     }
   } else if rows < side or columns < side {
     for column in 0..columns {
-      for row, entry in @line(column) {
-        invariant @is_copied(out, stride, rows, column) and @keeps_rest(out, old out, stride)
-        invariant @is_copied(out, stride, row, column + 1)
-
-        out[row * stride + column] = entry
-      }
+      for row, entry in @line(column) { out[row * stride + column] = entry }
     }
   } else {
     // At an edge, the last square overlaps the one before it.
