@@ -66,12 +66,18 @@ pub simd fn estimate<T: Float + Ordered, lanes>(
 
   // allow(may-not-terminate): Each pass halves the probes' limit and the answer's error.
   loop {
+    invariant refinement.is_for(matrix, b)
+    invariant end > cut
+      or b.columns() == 0
+      or (refinement.is_padded(matrix) and refinement.is_measured(matrix))
+
     if end > cut {
-      refinement.advance(stride, edit steps[cut..], edit rests[cut..])
+      refinement.advance(matrix, steps[cut..], edit rests[cut..])
+      if refinement.check(matrix, edit steps[first..], edit rests[first..]) { end = cut }
+    } else {
+      subtract_products(matrix, steps[..cut], edit rests[..cut])
     }
 
-    subtract_products(matrix, steps[first..end], edit rests[first..end])
-    if end > cut and refinement.judge(matrix, rests[cut..]) { end = cut }
     if first < cut {
       match probes.judge(matrix, steps[..cut], rests[..cut]) {
         :solved(found) => (first, condition) = (cut, found)

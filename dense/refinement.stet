@@ -1,13 +1,13 @@
 // Iterative refinement. The factors propose a correction, and the residual decides.
 
 import cpu/simd512
-import ./differences { subtract_products }
 import ./factoring { Factors }
 import ./magnitudes { larger }
+import ./measures { measure, measure_again, measure_against, sides_of }
 import ./residuals { RightSides }
 import ./scaling { ScaledMatrix }
 import ./tiled_differences
-import ./vectors { largest, update }
+import ./vectors { clear_padding, is_padded, largest, update }
 import ./views { View }
 
 // Refinement has stalled if a step doesn't shrink the error to this part of what it was. That also
@@ -49,12 +49,38 @@ pub fn Outcome.error_estimate(self, condition: F64) -> F64 {
 // Its caller holds their residuals, and solves for their steps.
 pub type Refinement {
   bs: RightSides,
+  // The right-hand sides as they were at the start.
+  pub readonly given: ProofOnly<RightSides>,
   xs: List<F64>,
   tolerance: F64,
   steps_taken: Int = 0,
   error: F64 = F64.infinity(),
   // The largest ratio so far of a correction, as a part of its answer, to the error before it.
   magnification: F64 = 0.0,
+}
+  claim @bs.is_like(@given)
+
+// Whether these are the right-hand sides that it's solving for.
+pub spec fn Refinement.is_for(self, matrix: ScaledMatrix, bs: View<F64>) -> Bool {
+  @xs.size == bs.columns() * matrix.stride()
+    and if sides_of(matrix, bs) returns sides { identical(@given, sides) }
+}
+
+// Whether the answers are padded with zeros, as they are once they've been advanced.
+pub spec fn Refinement.is_padded(self, matrix: ScaledMatrix) -> Bool {
+  is_padded(@xs, matrix.size(), matrix.stride())
+}
+
+// Whether its error is what the answers that it has now would measure afresh.
+pub spec fn Refinement.is_measured(self, matrix: ScaledMatrix) -> Bool {
+  if measure_against(matrix, @xs, @given) returns error { identical(@error, error) }
+}
+
+// The same for an attempt that has its answers as padded vectors.
+pub spec fn Attempt.is_measured(self, matrix: ScaledMatrix, bs: View<F64>) -> Bool {
+  @xs.size == bs.columns() * matrix.stride()
+    and is_padded(@xs, matrix.size(), matrix.stride())
+    and if measure(matrix, @xs, bs) returns error { identical(@outcome.backward_error, error) }
 }
 
 // Starts from answers of zero, whose residuals it puts in `rests`.
@@ -64,17 +90,27 @@ pub inline fn Refinement.start(
   tolerance: F64,
   edit rests: [F64],
 ) -> Refinement {
-  Refinement {
-    bs: RightSides.of(matrix, bs, edit rests),
-    xs: List.filled(rests.size, 0.0),
-    tolerance,
-  }
+  proved require every rest in rests { identical(rest, 0.0) }
+  claim result.is_for(matrix, bs)
+
+  prove identical(rests, List.filled(rests.size, 0.0))
+  sides = RightSides.of(matrix, bs, edit rests)
+  Refinement { given: proof_only(sides), bs: sides, xs: List.filled(rests.size, 0.0), tolerance }
 }
 
-// Adds the steps to the answers. Then `rests - A steps` will be their new residuals.
-pub simd fn Refinement.advance(edit self, stride: Size, edit steps: [F64], edit rests: [F64]) {
+// Adds the steps to the answers. `rests` is only room to work in.
+pub simd fn Refinement.advance(edit self, matrix: ScaledMatrix, steps: [F64], edit rests: [F64]) {
+  require matrix.size() > 0, @xs.size == @bs.count() * matrix.stride()
+  claim @is_padded(matrix)
+  claim identical(@given, old @given) and @xs.size == old @xs.size
+
   simd512.enable()
+  stride = matrix.stride()
   for number in 0..@bs.count() {
+    invariant every at in 0..number * stride {
+      at % stride < matrix.size() or identical(@xs[at], 0.0)
+    }
+
     step = steps.chunk(number, stride)
     if @steps_taken > 0 {
       @magnification = larger(@magnification, largest(step) / (@bs.x_size(number) * @error))
@@ -82,16 +118,31 @@ pub simd fn Refinement.advance(edit self, stride: Size, edit steps: [F64], edit 
 
     edit change = rests.chunk(number, stride)
     @bs.unshift(number, step, edit change)
-    update(edit @xs.chunk(number, stride), change, (x, more) => x + more)
+    edit answer = @xs.chunk(number, stride)
+    update(edit answer, change, (x, more) => x + more)
+    clear_padding(edit answer, matrix.size())
   }
 
   @steps_taken += 1
-  @bs.prepare(@xs, stride, edit steps, edit rests)
 }
 
-// Takes note of the new residuals, and returns whether refinement is over.
-pub inline fn Refinement.judge(edit self, matrix: ScaledMatrix, rests: [F64]) -> Bool {
-  previous = replace(edit @error, @bs.backward_error(matrix, rests))
+// Measures the answers, leaves their residuals in `rests`, and returns whether refinement is over.
+// The lists may begin with other vectors, whose products are subtracted in the same pass.
+pub inline fn Refinement.check(
+  edit self,
+  matrix: ScaledMatrix,
+  edit steps: [F64],
+  edit rests: [F64],
+) -> Bool {
+  claim @is_measured(matrix)
+  claim identical(@given, old @given) and identical(@xs, old @xs)
+
+  @judge(measure_again(matrix, @xs, @given, edit @bs, edit steps, edit rests))
+}
+
+// Takes note of a new error, and returns whether refinement is over.
+inline fn Refinement.judge(edit self, error: F64) -> Bool {
+  previous = replace(edit @error, error)
   @error <= @tolerance or not (@error < least_progress * previous)
 }
 
@@ -104,6 +155,9 @@ pub simd fn Refinement.finish<T: Float + Ordered, lanes>(
   edit steps: [F64],
   edit rests: [F64],
 ) -> Attempt {
+  claim identical(result.xs, (old self).xs)
+    and identical(result.outcome.backward_error, (old self).error)
+
   simd512.enable()
   corrections = @steps_taken - 1
   var next_change = 0.0
@@ -131,74 +185,57 @@ pub simd fn refine<T: Float + Ordered, lanes>(
   bs: View<F64>,
   tolerance: F64,
 ) -> Attempt {
+  claim result.is_measured(matrix, bs)
+
   simd512.enable()
   stride = matrix.stride()
   var rests = List.filled(bs.columns() * stride, 0.0), steps = List.filled(rests.size, 0.0)
   var refinement = Refinement.start(matrix, bs, tolerance, edit rests)
   factors.solve(rests, edit steps, :careful)
-  refinement.advance(stride, edit steps, edit rests)
+  refinement.advance(matrix, steps, edit rests)
   if tiled_differences.is_suited(matrix, bs.columns()) {
-    refine_by_tiles(matrix, factors, edit refinement, edit steps, edit rests)
-    return refinement.finish(factors, condition, stride, edit steps, edit rests)
+    refine_roughly(matrix, factors, edit refinement, edit steps, edit rests)
   }
 
   // allow(may-not-terminate): Each pass halves an error that has a floor.
   loop {
-    subtract_products(matrix, steps, edit rests)
-    if refinement.judge(matrix, rests) { break }
+    invariant refinement.is_for(matrix, bs) and refinement.is_padded(matrix)
+
+    if refinement.check(matrix, edit steps, edit rests) { break }
     factors.solve(rests, edit steps)
-    refinement.advance(stride, edit steps, edit rests)
+    refinement.advance(matrix, steps, edit rests)
   }
 
   refinement.finish(factors, condition, stride, edit steps, edit rests)
 }
 
-// The residuals are rough until the one that's expected to meet the tolerance. A rough one never
-// ends refinement.
-simd fn refine_by_tiles<T: Float + Ordered, lanes>(
+// Corrects the answers by rough residuals, until the next is expected to meet the tolerance.
+simd fn refine_roughly<T: Float + Ordered, lanes>(
   matrix: ScaledMatrix,
   factors: Factors<T, lanes>,
   edit refinement: Refinement,
   edit steps: [F64],
   edit rests: [F64],
 ) {
+  proved require refinement.is_padded(matrix)
+  claim refinement.is_padded(matrix)
+  claim identical(refinement.given, old refinement.given)
+    and refinement.xs.size == old refinement.xs.size
+
   simd512.enable()
-  stride = matrix.stride()
   var expected = F64(T.epsilon()), previous = 1.0
 
   // allow(may-not-terminate): Each pass halves an error that has a floor.
   while expected > refinement.tolerance {
+    refinement.bs.prepare(refinement.xs, matrix.stride(), edit steps, edit rests)
     tiled_differences.subtract_roughly(matrix, steps, edit rests)
-    if refinement.judge(matrix, rests) {
-      refinement.bs.prepare(refinement.xs, stride, edit steps, edit rests)
-      break
-    }
+    if refinement.judge(refinement.bs.backward_error(matrix, rests)) { break }
 
     expected = refinement.error * refinement.error / previous
     previous = refinement.error
     factors.solve(rests, edit steps)
-    refinement.advance(stride, edit steps, edit rests)
+    refinement.advance(matrix, steps, edit rests)
   }
 
   refinement.error = F64.infinity()
-
-  // allow(may-not-terminate): Each pass halves an error that has a floor.
-  loop {
-    tiled_differences.subtract_products(matrix, steps, edit rests)
-    if refinement.judge(matrix, rests) { return }
-    factors.solve(rests, edit steps)
-    refinement.advance(stride, edit steps, edit rests)
-  }
-}
-
-// The backward error of answers that are the columns of `xs`, measured afresh.
-pub fn measure(matrix: ScaledMatrix, xs: View<F64>, bs: View<F64>) -> F64 {
-  stride = matrix.stride()
-  var rests = List.filled(bs.columns() * stride, 0.0), shifted = List.filled(rests.size, 0.0)
-  var vectors = List.filled(rests.size, 0.0)
-  if not xs.layout.is_empty() { xs.transposed().copy_to(edit vectors, stride) }
-  var sides = RightSides.of(matrix, bs, edit rests)
-  sides.prepare(vectors, stride, edit shifted, edit rests)
-  subtract_products(matrix, shifted, edit rests)
-  sides.backward_error(matrix, rests)
 }

@@ -83,16 +83,25 @@ fn scale_carefully(matrix: ScaledMatrix, edit b: [F64]) -> Int? {
 // Multiplies by `2^shift`, which is exact unless an entry underflows or overflows.
 inline fn shift_by(entries: [F64], shift: Int, edit out: [F64]) {
   require out.size == entries.size
-
-  first = shift.clamp(-widest_shift, widest_shift)
-  factor = power_of_two(first)
-  update(edit out, entries, (_, entry) => entry * factor)
-
-  // What a double can't hold at once is done in more steps.
-  for done in widest_shift..shift.abs() by widest_shift {
-    more = power_of_two(shift.sign() * min(shift.abs() - done, widest_shift))
-    update(edit out, entries, (entry, _) => entry * more)
+  claim if out.size % vector_lanes == 0 {
+    every i, entry in out { identical(entry, times_power(entries[i], shift)) }
   }
+
+  if shift.abs() <= widest_shift {
+    factor = power_of_two(shift)
+    update(edit out, entries, (_, entry) => entry * factor)
+  } else {
+    shift_far(entries, shift, edit out)
+  }
+}
+
+fn shift_far(entries: [F64], shift: Int, edit out: [F64]) {
+  for i, edit entry in out { entry = entries[i].ldexp(shift) }
+}
+
+// The plain version, for one entry.
+fn times_power(entry: F64, shift: Int) -> F64 {
+  if shift.abs() <= widest_shift { entry * power_of_two(shift) } else { entry.ldexp(shift) }
 }
 
 pub inline fn RightSides.count(self) -> Size { @units.size }
@@ -105,6 +114,20 @@ pub inline fn RightSides.unshift(self, number: Size, step: [F64], edit out: [F64
   shift_by(step, -@units[number].shift, edit out)
 }
 
+// The units in which to judge an answer whose largest entry has this size.
+inline fn units_for(size: F64, b_exponent: Int?) -> Units {
+  claim result.b_exponent == b_exponent
+
+  shift = match (exponent_of(size), b_exponent) {
+    (some(of_x), some(of_b)) => -max(of_x, of_b - widest_gap)
+    (some(exponent), none) | (none, some(exponent)) => -exponent
+    (none, none) => 0
+  }
+
+  b_factor = if b_exponent is some(of_b) { power_of_two(of_b + shift) } else { 0.0 }
+  Units { b_exponent, shift, b_factor, x_size: size.ldexp(shift) }
+}
+
 // Sets `shifted` and `rests` to the x and b for which `b - A x` is each answer's residual.
 pub simd fn RightSides.prepare(
   edit self,
@@ -113,27 +136,56 @@ pub simd fn RightSides.prepare(
   edit shifted: [F64],
   edit rests: [F64],
 ) {
+  require stride > 0, stride % vector_lanes == 0
+  require xs.size == shifted.size == rests.size == @entries.size == @units.size * stride
+  claim @is_like(old self)
+  claim @is_prepared(xs, stride, shifted, rests, @units.size)
+
   simd512.enable()
-  for number, edit units in @units {
+  for number in 0..@units.size {
+    invariant @is_like(old self)
+    invariant @is_prepared(xs, stride, shifted, rests, number)
+
     x = xs.chunk(number, stride)
-    size = largest(x)
-    units.shift = match (exponent_of(size), units.b_exponent) {
-      (some(of_x), some(of_b)) => -max(of_x, of_b - widest_gap)
-      (some(exponent), none) | (none, some(exponent)) => -exponent
-      (none, none) => 0
-    }
-
-    units.x_size = size.ldexp(units.shift)
-    units.b_factor = if units.b_exponent is some(of_b) {
-      power_of_two(of_b + units.shift)
-    } else {
-      0.0
-    }
-
+    units = units_for(largest(x), @units[number].b_exponent)
+    @units[number] = units
     shift_by(x, units.shift, edit shifted.chunk(number, stride))
     factor = units.b_factor
     update(edit rests.chunk(number, stride), @entries.chunk(number, stride), (_, b) => b * factor)
   }
+}
+
+// Whether these are the same right-hand sides, whatever answers each was last used to judge.
+pub spec fn RightSides.is_like(self, other: RightSides) -> Bool {
+  identical(@entries, other.entries)
+    and @units.size == other.units.size
+    and every number, units in @units { units.b_exponent == other.units[number].b_exponent }
+}
+
+// Whether the first `count` answers are ready to be judged. It leaves nothing open, so what the
+// lists held before can't affect the judgment.
+pub spec fn RightSides.is_prepared(
+  self,
+  xs: [F64],
+  stride: Size,
+  shifted: [F64],
+  rests: [F64],
+  count: Int,
+) -> Bool {
+  stride > 0
+    and count <= @units.size
+    and xs.size == shifted.size == rests.size == @entries.size == @units.size * stride
+    and (every number in 0..count {
+      identical(
+        @units[number],
+        units_for(largest(xs.chunk(number, stride)), @units[number].b_exponent),
+      )
+    })
+    and every at in 0..count * stride {
+      units = @units[at / stride]
+      identical(shifted[at], times_power(xs[at], units.shift))
+        and identical(rests[at], @entries[at] * units.b_factor)
+    }
 }
 
 // The largest, over the answers and their rows, of
@@ -164,4 +216,24 @@ pub simd fn RightSides.backward_error(self, matrix: ScaledMatrix, rests: [F64]) 
   rounding = F64(matrix.size() + 32) * F64.epsilon()
   margin = if is_trivial { 0.0 } else { rounding * rounding }
   join_lanes(worst, larger)[0] * (1.0 + rounding) + margin
+}
+
+pub proof fn prepared_alike(
+  xs: [F64],
+  stride: Size,
+  sides: RightSides,
+  shifted: [F64],
+  rests: [F64],
+  other: RightSides,
+  other_shifted: [F64],
+  other_rests: [F64],
+) {
+  require sides.is_like(other)
+  require sides.is_prepared(xs, stride, shifted, rests, sides.count())
+  require other.is_prepared(xs, stride, other_shifted, other_rests, other.count())
+  claim identical(sides, other)
+    and identical(shifted, other_shifted)
+    and identical(rests, other_rests)
+
+  prove identical(sides.units, other.units)
 }

@@ -7,8 +7,9 @@ import ./failures { NumericError }
 import ./layout { Layout }
 import ./magnitudes { all_finite }
 import ./matrices { Dense, Matrix }
+import ./measures { measure }
 import ./methods { Fallback, Method }
-import ./refinement { Attempt, measure }
+import ./refinement { Attempt }
 import ./scaling { ScaledMatrix }
 import ./views { Shape, ShapeError, View }
 
@@ -218,7 +219,12 @@ fn factor<T: Float + Ordered, lanes>(matrix: ScaledMatrix) -> Factors<T, lanes> 
 // Whether each column of x, measured afresh against the matrix and its b, meets the tolerance.
 fn all_within(matrix: ScaledMatrix, x: [F64], bs: View<F64>, tolerance: F64) -> Bool {
   layout = Layout.row_major(bs.rows(), bs.columns())
-  x.size == bs.rows() * bs.columns() and measure(matrix, View.over(x, layout), bs) <= tolerance
+  if x.size != bs.rows() * bs.columns() { return false }
+  if x.is_empty() { return true }
+
+  var vectors = List.filled(bs.columns() * matrix.stride(), 0.0)
+  View.over(x, layout).transposed().copy_to(edit vectors, matrix.stride())
+  measure(matrix, vectors, bs) <= tolerance
 }
 
 // The same for one x, starting from the caller's own matrix.

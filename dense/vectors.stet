@@ -14,6 +14,28 @@ pub const least_for_tiles = 8
 
 pub inline fn padded(size: Size) -> Size { size.round_up(vector_lanes) }
 
+// Whether the vectors, which begin `stride` apart, have only zeros after their first `size`
+// entries.
+pub spec fn is_padded(vectors: [F64], size: Int, stride: Int) -> Bool {
+  stride > 0 and every at, entry in vectors { at % stride < size or identical(entry, 0.0) }
+}
+
+// Sets the entries from `size` on to zero.
+pub inline fn clear_padding(edit vector: [F64], size: Size) {
+  require vector.size == padded(size) > 0
+  claim every i, entry in vector {
+    identical(entry, if i < size { (old vector)[i] } else { 0.0 })
+  }
+
+  top = vector.size - vector_lanes
+  var last = part(vector, top)
+  for k in 0..vector_lanes {
+    last[k] = if top + k < size { last[k] } else { 0.0 }
+  }
+
+  store(edit vector, top, last)
+}
+
 pub inline fn part(vector: [F64], at: Int) -> Lanes { load<F64, vector_lanes>(vector, at) }
 
 // The largest magnitude. It passes over NaNs, and is 0 if there's nothing else.
@@ -30,8 +52,18 @@ pub inline fn largest(vector: [F64]) -> F64 {
 // Sets each entry of `out` from its old value and the entry at the same place in `other`.
 pub inline fn update(edit out: [F64], other: [F64], next: fn(F64, F64) -> F64) {
   require other.size == out.size
+  claim every i in 0..out.size / vector_lanes * vector_lanes {
+    identical(out[i], next((old out)[i], other[i]))
+  }
 
   for number in 0..out.size / vector_lanes {
+    invariant every i, entry in out {
+      identical(
+        entry,
+        if i < number * vector_lanes { next((old out)[i], other[i]) } else { (old out)[i] },
+      )
+    }
+
     var entries = part(out, number * vector_lanes)
     others = part(other, number * vector_lanes)
     for k in 0..vector_lanes { entries[k] = next(entries[k], others[k]) }

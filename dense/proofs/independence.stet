@@ -130,3 +130,28 @@ spec fn has_column_sums(
     )
   }
 }
+
+// The last of several vectors gets the residual that it gets alone.
+pub proof fn last_is_alone(
+  matrix: ScaledMatrix,
+  xs: [F64],
+  before: [F64],
+  after: [F64],
+  alone: [F64],
+) {
+  spec cut = xs.size - matrix.stride()
+
+  require cut >= 0, has_differences(matrix, xs, before, after, xs.size)
+  require has_differences(matrix, xs[cut..], before[cut..], alone, alone.size)
+
+  claim identical(after[cut..], alone)
+
+  stride = matrix.stride()
+  prove identical(xs.chunk(cut / stride, stride), xs[cut..].chunk(0, stride))
+  prove identical(before.chunk(cut / stride, stride), before[cut..].chunk(0, stride))
+  prove every row in 0..stride {
+    (cut + row) / stride == cut / stride and (cut + row) % stride == row
+  }
+
+  prove every row in 0..stride { identical(after[cut + row], alone[row]) }
+}

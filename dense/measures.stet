@@ -1,0 +1,78 @@
+// Says what it means for answers to meet a tolerance. Refinement is proved to decide by the number
+// that `measure` gives, though it reuses its lists and never calls that.
+
+import ./differences
+import ./residuals { RightSides, prepared_alike }
+import ./scaling { ScaledMatrix }
+import ./tiled_differences
+import ./views { View }
+
+// The backward error of answers to the view's columns, measured afresh. They're padded vectors.
+pub fn measure(matrix: ScaledMatrix, xs: [F64], bs: View<F64>) -> F64 {
+  measure_against(matrix, xs, sides_of(matrix, bs))
+}
+
+pub fn sides_of(matrix: ScaledMatrix, bs: View<F64>) -> RightSides {
+  var rests = List.filled(bs.columns() * matrix.stride(), 0.0)
+  RightSides.of(matrix, bs, edit rests)
+}
+
+pub fn measure_against(matrix: ScaledMatrix, xs: [F64], given: RightSides) -> F64 {
+  (sides, shifted, rests) = prepared(xs, given, matrix.stride())
+  sides.backward_error(matrix, subtracted(matrix, sides.count(), shifted, rests))
+}
+
+fn prepared(xs: [F64], given: RightSides, stride: Size) -> (RightSides, List<F64>, List<F64>) {
+  var sides = given
+  var shifted = List.filled(xs.size, 0.0), rests = List.filled(xs.size, 0.0)
+  sides.prepare(xs, stride, edit shifted, edit rests)
+  (sides, shifted, rests)
+}
+
+fn subtracted(matrix: ScaledMatrix, count: Size, xs: [F64], bs: [F64]) -> List<F64> {
+  var rests = copy bs
+  subtract(matrix, count, xs, edit rests)
+  rests
+}
+
+inline fn subtract(matrix: ScaledMatrix, count: Size, xs: [F64], edit rests: [F64]) {
+  if tiled_differences.is_suited(matrix, count) {
+    tiled_differences.subtract_products(matrix, xs, edit rests)
+  } else {
+    differences.subtract_products(matrix, xs, edit rests)
+  }
+}
+
+// Gives the same number in lists that have been used before, and leaves the answers' residuals at
+// the end of `rests`. A single answer can share its pass over the matrix with other vectors, which
+// come first in both lists.
+pub inline fn measure_again(
+  matrix: ScaledMatrix,
+  xs: [F64],
+  given: ProofOnly<RightSides>,
+  edit sides: RightSides,
+  edit shifted: [F64],
+  edit rests: [F64],
+) -> F64 {
+  require rests.size == xs.size or sides.count() == 1
+  proved require sides.is_like(given)
+  claim sides.is_like(given)
+  claim if measure_against(matrix, xs, given) returns error { identical(result, error) }
+
+  (stride, cut) = (matrix.stride(), rests.size - xs.size)
+  sides.prepare(xs, stride, edit shifted[cut..], edit rests[cut..])
+  spec before = rests
+  subtract(matrix, sides.count(), shifted, edit rests)
+  proof if prepared(xs, given, stride) returns (fresh, fresh_xs, fresh_bs) {
+    prepared_alike(xs, stride, sides, shifted[cut..], before[cut..], fresh, fresh_xs, fresh_bs)
+    if subtracted(matrix, sides.count(), fresh_xs, fresh_bs) returns alone {
+      if cut > 0 {
+        differences.last_is_alone(matrix, shifted, before, rests, alone)
+      }
+
+      prove identical(rests[cut..], alone)
+    }
+  }
+
+  sides.backward_error(matrix, rests[cut..])
+}
