@@ -1,14 +1,14 @@
 // Solves for any number of right-hand sides, in batches that are each refined on one core.
 
+part proofs/copying
+
 import parallel
 import ./factoring { Factors }
 import ./layout { Layout }
+import ./measures { batch_columns, batch_of, batch_vectors, measure_batch }
 import ./refinement { Attempt, Outcome, refine }
 import ./scaling { ScaledMatrix }
 import ./views { View }
-
-// A batch is one strip of single precision.
-const batch_columns = 64
 
 // The answers of this many batches are held apart from the result at once.
 const batches_at_once = 8
@@ -24,38 +24,93 @@ pub fn refine_columns<T: Float + Ordered, lanes>(
   bs: View<F64>,
   tolerance: F64,
 ) -> Attempt {
+  require bs.rows() == matrix.size()
+  claim result.is_honest(matrix, bs)
+
   (rows, columns) = (bs.rows(), bs.columns())
   if bs.layout.is_empty() { return Attempt { xs: [], outcome: Outcome {} } }
   if columns == 1 {
-    var attempt = refine(matrix, factors, condition, bs, tolerance)
-    attempt.xs.truncate(rows)
-    return attempt
+    return refine(matrix, factors, condition, bs, tolerance).unpadded(matrix, proof_only(bs))
   }
 
   var xs = List.filled(rows * columns, 0.0), outcome = Outcome {}
-  for first in 0..columns by batches_at_once * batch_columns {
-    count = min(batches_at_once, (columns - first).ceil_div(batch_columns))
-    attempts = parallel.filled_by(count, batch => {
-      left = first + batch * batch_columns
-      part = bs.block(0, left, rows, min(batch_columns, columns - left))
-      refine(matrix, factors, condition, part, tolerance)
+  spec var done = List<Attempt>()
+  batches = columns.ceil_div(batch_columns)
+  for round in 0..batches.ceil_div(batches_at_once) {
+    invariant done.size == min(round * batches_at_once, batches)
+    invariant has_batches(xs, columns, done, 0, matrix.stride())
+    invariant every batch, attempt in done {
+      attempt.is_measured(matrix, batch_of(bs, batch)) and outcome.is_no_better(attempt.outcome)
+    }
+
+    first = round * batches_at_once
+    attempts = parallel.filled_by(min(batches_at_once, batches - first), number => {
+      refine(matrix, factors, condition, batch_of(bs, first + number), tolerance)
     })
 
-    for attempt in attempts { outcome = worse(outcome, attempt.outcome) }
-    xs.parallel_chunks(copied_rows * columns, (at, edit band) => {
-      for batch, attempt in attempts {
-        layout = Layout.column_major(matrix.stride(), attempt.xs.size / matrix.stride())
-        part =
-          View.over(attempt.xs, layout).block(at / columns, 0, band.size / columns, layout.columns)
-        part.copy_to(edit band[first + batch * batch_columns..], columns)
-      }
-    })
+    outcome = worst(outcome, attempts)
+    copy_batches(attempts, matrix.stride(), first, edit xs, columns)
+    spec done = done + attempts
+  }
+
+  prove every batch, attempt in done {
+    if measure_batch(matrix, xs, bs, batch) returns error {
+      identical(error, attempt.outcome.backward_error)
+    }
+  } by {
+    measures_alike(matrix, xs, bs, batch, attempt)
   }
 
   Attempt { xs, outcome }
 }
 
+// Copies the answers of the batches from `first` on into `xs`, which is stored by rows.
+fn copy_batches(attempts: [Attempt], stride: Size, first: Size, edit xs: [F64], columns: Size) {
+  proved require columns > 0, xs.size % columns == 0, stride > 0
+  proved require are_batches(attempts, first, columns, stride)
+  claim has_batches(xs, columns, attempts, first, stride)
+  claim every at, entry in xs {
+    at % columns >= first * batch_columns or identical(entry, (old xs)[at])
+  }
+
+  xs.parallel_chunks(copied_rows * columns, (at, edit band) => {
+    copy_band(attempts, stride, first, at / columns, edit band, columns)
+  })
+}
+
+fn copy_band(
+  attempts: [Attempt],
+  stride: Size,
+  first: Size,
+  top: Size,
+  edit band: [F64],
+  columns: Size,
+) {
+  proved require columns > 0, band.size % columns == 0, stride > 0
+  proved require are_batches(attempts, first, columns, stride)
+  claim is_copied(band, old band, columns, attempts, first, top, stride)
+
+  for number, attempt in attempts {
+    invariant is_copied(band, old band, columns, attempts[..number], first, top, stride)
+
+    layout = Layout.column_major(stride, attempt.xs.size / stride)
+    part = View.over(attempt.xs, layout).block(top, 0, band.size / columns, layout.columns)
+    part.copy_to(edit band[(first + number) * batch_columns..], columns)
+  }
+}
+
+fn worst(so_far: Outcome, attempts: [Attempt]) -> Outcome {
+  claim result.is_no_better(so_far)
+  claim every attempt in attempts { result.is_no_better(attempt.outcome) }
+
+  var outcome = so_far
+  for attempt in attempts { outcome = worse(outcome, attempt.outcome) }
+  outcome
+}
+
 fn worse(a: Outcome, b: Outcome) -> Outcome {
+  claim result.is_no_better(a) and result.is_no_better(b)
+
   Outcome {
     backward_error: max(a.backward_error, b.backward_error),
     corrections: max(a.corrections, b.corrections),

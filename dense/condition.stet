@@ -48,6 +48,7 @@ pub simd fn estimate<T: Float + Ordered, lanes>(
   tolerance: F64,
 ) -> Estimate? {
   require b.columns() <= 1
+  claim if result is some(found) and found.attempt is some(attempt) { attempt.is_honest(matrix, b) }
 
   simd512.enable()
   if matrix.size() == 0 { return Estimate { condition: 1.0, attempt: none } }
@@ -66,7 +67,6 @@ pub simd fn estimate<T: Float + Ordered, lanes>(
 
   // allow(may-not-terminate): Each pass halves the probes' limit and the answer's error.
   loop {
-    invariant refinement.is_for(matrix, b)
     invariant end > cut
       or b.columns() == 0
       or (refinement.is_padded(matrix) and refinement.is_measured(matrix))
@@ -91,9 +91,8 @@ pub simd fn estimate<T: Float + Ordered, lanes>(
   }
 
   if b.columns() == 0 { return Estimate { condition, attempt: none } }
-  var attempt = refinement.finish(factors, condition, stride, edit steps[cut..], edit rests[cut..])
-  attempt.xs.truncate(matrix.size())
-  Estimate { condition, attempt }
+  attempt = refinement.finish(factors, condition, stride, edit steps[cut..], edit rests[cut..])
+  Estimate { condition, attempt: attempt.unpadded(matrix, proof_only(b)) }
 }
 
 // The seed is fixed, so that results repeat. No pattern in a real matrix matches these numbers.

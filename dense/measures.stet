@@ -7,6 +7,40 @@ import ./scaling { ScaledMatrix }
 import ./tiled_differences
 import ./views { View }
 
+// Columns are refined and measured this many at a time, which is one strip of single precision.
+pub const batch_columns = 64
+
+// Whether x, which is stored by rows, solves `a x = b` with a backward error of at most `limit`.
+// It starts from nothing but the caller's own values.
+pub spec fn solves(a: View<F64>, x: [F64], b: View<F64>, limit: F64) -> Bool {
+  ScaledMatrix.of(a) returns matrix and is_within(matrix, x, b, limit)
+}
+
+pub spec fn is_within(matrix: ScaledMatrix, x: [F64], bs: View<F64>, limit: F64) -> Bool {
+  bs.rows() == matrix.size()
+    and x.size == bs.rows() * bs.columns()
+    and (x.is_empty() or every batch in 0..bs.columns().ceil_div(batch_columns) {
+      if measure_batch(matrix, x, bs, batch) returns error { error <= limit }
+    })
+}
+
+pub fn measure_batch(matrix: ScaledMatrix, x: [F64], bs: View<F64>, batch: Size) -> F64 {
+  measure(matrix, batch_vectors(x, bs, batch, matrix.stride()), batch_of(bs, batch))
+}
+
+pub inline fn batch_of(bs: View<F64>, batch: Size) -> View<F64> {
+  left = batch * batch_columns
+  bs.block(0, left, bs.rows(), min(batch_columns, bs.columns() - left))
+}
+
+// A batch of x's columns, as padded vectors.
+pub fn batch_vectors(x: [F64], bs: View<F64>, batch: Size, stride: Size) -> List<F64> {
+  List.filled_by(batch_of(bs, batch).columns() * stride, at => {
+    (row, column) = (at % stride, batch * batch_columns + at / stride)
+    if row < bs.rows() { x[row * bs.columns() + column] } else { 0.0 }
+  })
+}
+
 // The backward error of answers to the view's columns, measured afresh. They're padded vectors.
 pub fn measure(matrix: ScaledMatrix, xs: [F64], bs: View<F64>) -> F64 {
   measure_against(matrix, xs, sides_of(matrix, bs))

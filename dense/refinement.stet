@@ -3,7 +3,7 @@
 import cpu/simd512
 import ./factoring { Factors }
 import ./magnitudes { larger }
-import ./measures { measure, measure_again, measure_against, sides_of }
+import ./measures { batch_vectors, is_within, measure, measure_again, measure_against, sides_of }
 import ./residuals { RightSides }
 import ./scaling { ScaledMatrix }
 import ./tiled_differences
@@ -33,6 +33,14 @@ pub data Outcome {
 pub data Attempt { xs: List<F64>, outcome: Outcome }
 
 pub fn Outcome.meets(self, tolerance: F64) -> Bool { @backward_error <= tolerance }
+
+// Whether this reports at least the other's errors and work. A NaN meets no tolerance, and so
+// counts as the largest.
+pub spec fn Outcome.is_no_better(self, other: Outcome) -> Bool {
+  (@backward_error.is_nan() or @backward_error >= other.backward_error)
+    and (@next_change.is_nan() or @next_change >= other.next_change)
+    and @corrections >= other.corrections
+}
 
 // Estimates the largest `max |x - exact x| / max |x|`, for answers that meet some tolerance.
 //
@@ -83,6 +91,29 @@ pub spec fn Attempt.is_measured(self, matrix: ScaledMatrix, bs: View<F64>) -> Bo
     and if measure(matrix, @xs, bs) returns error { identical(@outcome.backward_error, error) }
 }
 
+// Whether an attempt that has its answers by rows claims no smaller an error than they have.
+pub spec fn Attempt.is_honest(self, matrix: ScaledMatrix, bs: View<F64>) -> Bool {
+  @outcome.backward_error.is_nan() or is_within(matrix, @xs, bs, @outcome.backward_error)
+}
+
+// Drops the padding of a single answer.
+pub inline fn Attempt.unpadded(
+  take self,
+  matrix: ScaledMatrix,
+  b: ProofOnly<View<F64>>,
+) -> Attempt {
+  proved require b.columns() == 1, b.rows() == matrix.size(), @is_measured(matrix, b)
+  claim result.is_honest(matrix, b) and identical(result.outcome, (old self).outcome)
+
+  var attempt = self
+  attempt.xs.truncate(matrix.size())
+  prove if batch_vectors(attempt.xs, b, 0, matrix.stride()) returns xs {
+    identical(xs, (old self).xs)
+  }
+
+  attempt
+}
+
 // Starts from answers of zero, whose residuals it puts in `rests`.
 pub inline fn Refinement.start(
   matrix: ScaledMatrix,
@@ -91,9 +122,8 @@ pub inline fn Refinement.start(
   edit rests: [F64],
 ) -> Refinement {
   proved require every rest in rests { identical(rest, 0.0) }
-  claim result.is_for(matrix, bs)
+  claim result.is_for(matrix, bs) and bs.rows() == matrix.size()
 
-  prove identical(rests, List.filled(rests.size, 0.0))
   sides = RightSides.of(matrix, bs, edit rests)
   Refinement { given: proof_only(sides), bs: sides, xs: List.filled(rests.size, 0.0), tolerance }
 }
@@ -185,7 +215,7 @@ pub simd fn refine<T: Float + Ordered, lanes>(
   bs: View<F64>,
   tolerance: F64,
 ) -> Attempt {
-  claim result.is_measured(matrix, bs)
+  claim result.is_measured(matrix, bs) and bs.rows() == matrix.size()
 
   simd512.enable()
   stride = matrix.stride()
@@ -199,8 +229,6 @@ pub simd fn refine<T: Float + Ordered, lanes>(
 
   // allow(may-not-terminate): Each pass halves an error that has a floor.
   loop {
-    invariant refinement.is_for(matrix, bs) and refinement.is_padded(matrix)
-
     if refinement.check(matrix, edit steps, edit rests) { break }
     factors.solve(rests, edit steps)
     refinement.advance(matrix, steps, edit rests)

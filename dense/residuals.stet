@@ -143,7 +143,6 @@ pub simd fn RightSides.prepare(
 
   simd512.enable()
   for number in 0..@units.size {
-    invariant @is_like(old self)
     invariant @is_prepared(xs, stride, shifted, rests, number)
 
     x = xs.chunk(number, stride)
@@ -234,6 +233,4 @@ pub proof fn prepared_alike(
   claim identical(sides, other)
     and identical(shifted, other_shifted)
     and identical(rests, other_rests)
-
-  prove identical(sides.units, other.units)
 }

@@ -145,13 +145,4 @@ pub proof fn last_is_alone(
   require has_differences(matrix, xs[cut..], before[cut..], alone, alone.size)
 
   claim identical(after[cut..], alone)
-
-  stride = matrix.stride()
-  prove identical(xs.chunk(cut / stride, stride), xs[cut..].chunk(0, stride))
-  prove identical(before.chunk(cut / stride, stride), before[cut..].chunk(0, stride))
-  prove every row in 0..stride {
-    (cut + row) / stride == cut / stride and (cut + row) % stride == row
-  }
-
-  prove every row in 0..stride { identical(after[cut + row], alone[row]) }
 }
