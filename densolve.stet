@@ -6,6 +6,7 @@ import ./dense/failures
 import ./dense/layout
 import ./dense/lu
 import ./dense/matrices
+import ./dense/measures { column, solves }
 import ./dense/methods
 import ./dense/permutations
 import ./dense/product
@@ -74,6 +75,12 @@ pub fn solve(
   b: [F64],
   tolerance: F64 = default_tolerance,
 ) -> Solution<List<F64>> fails ShapeError | NumericError {
+  claim if succeeds {
+    solves(matrix.view(), result.x, column(b), result.backward_error)
+  }
+
+  claim if succeeds { result.backward_error <= tolerance }
+
   solvers.solve_once(matrix.view(), b, tolerance)
 }
 
@@ -83,6 +90,13 @@ pub fn solve_many(
   b: any Dense of F64,
   tolerance: F64 = default_tolerance,
 ) -> Solution<Matrix> fails ShapeError | NumericError {
+  claim if succeeds { result.x.view().shape() == b.view().shape() }
+  claim if succeeds {
+    solves(matrix.view(), result.x.list(), b.view(), result.backward_error)
+  }
+
+  claim if succeeds { result.backward_error <= tolerance }
+
   var solver = Solver.new(matrix)
   solver.solve_many(b, tolerance)
 }

@@ -2,6 +2,7 @@
 // that `measure` gives, though it reuses its lists and never calls that.
 
 import ./differences
+import ./layout { Layout }
 import ./residuals { RightSides, prepared_alike }
 import ./scaling { ScaledMatrix }
 import ./tiled_differences
@@ -24,6 +25,8 @@ pub spec fn is_within(matrix: ScaledMatrix, x: [F64], bs: View<F64>, limit: F64)
     })
 }
 
+pub fn column(b: [F64]) -> View<F64> { View.over(b, Layout.column_major(b.size, 1)) }
+
 pub fn measure_batch(matrix: ScaledMatrix, x: [F64], bs: View<F64>, batch: Size) -> F64 {
   measure(matrix, batch_vectors(x, bs, batch, matrix.stride()), batch_of(bs, batch))
 }
@@ -36,8 +39,8 @@ pub inline fn batch_of(bs: View<F64>, batch: Size) -> View<F64> {
 // A batch of x's columns, as padded vectors.
 pub fn batch_vectors(x: [F64], bs: View<F64>, batch: Size, stride: Size) -> List<F64> {
   List.filled_by(batch_of(bs, batch).columns() * stride, at => {
-    (row, column) = (at % stride, batch * batch_columns + at / stride)
-    if row < bs.rows() { x[row * bs.columns() + column] } else { 0.0 }
+    (row, number) = (at % stride, batch * batch_columns + at / stride)
+    if row < bs.rows() { x[row * bs.columns() + number] } else { 0.0 }
   })
 }
 

@@ -41,6 +41,7 @@ pub type ScaledMatrix {
 
 pub simd fn ScaledMatrix.of(original: View<F64>) -> ScaledMatrix fails NumericError {
   require original.rows() == original.columns()
+  claim if succeeds { identical(result.original, original) }
 
   simd512.enable()
   size = original.rows()

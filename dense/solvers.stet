@@ -7,7 +7,7 @@ import ./failures { NumericError }
 import ./layout { Layout }
 import ./magnitudes { all_finite }
 import ./matrices { Dense, Matrix }
-import ./measures { measure }
+import ./measures { column, is_within, solves }
 import ./methods { Fallback, Method }
 import ./refinement { Attempt }
 import ./scaling { ScaledMatrix }
@@ -38,8 +38,15 @@ data Stage { tier: Tier, condition: F64 }
 // Keeps a matrix's factors, to solve for one right-hand side after another. It borrows the matrix,
 // which therefore can't change under them.
 pub type Solver { matrix: ScaledMatrix, stage: Stage }
+  // It measures answers against the matrix that it was made with, for as long as it lives.
+  claim ScaledMatrix.of(@original()) returns scaled and identical(@matrix, scaled)
+  claim every method { identical(@original(), (old self).original()) }
+
+pub spec fn Solver.original(self) -> View<F64> { @matrix.original }
 
 pub fn Solver.new(matrix: any Dense of F64) -> Solver fails ShapeError | NumericError {
+  claim if succeeds { identical(result.original(), matrix.view()) }
+
   view = matrix.view()
   start(view, View.over([], Layout.column_major(view.rows(), 0)), default_tolerance).0
 }
@@ -47,7 +54,7 @@ pub fn Solver.new(matrix: any Dense of F64) -> Solver fails ShapeError | Numeric
 // The same as making a Solver and solving with it, in fewer passes over the matrix.
 pub fn solve_once(matrix: View<F64>, b: [F64], tolerance: F64) -> Solution<List<F64>>
     fails ShapeError | NumericError {
-  tested claim if succeeds { solves(matrix, result.x, b, tolerance) }
+  claim if succeeds { solves(matrix, result.x, column(b), result.backward_error) }
   claim if succeeds { result.backward_error <= tolerance }
 
   // A fault in the matrix is reported before one in the other arguments.
@@ -64,6 +71,9 @@ pub fn solve_once(matrix: View<F64>, b: [F64], tolerance: F64) -> Solution<List<
 // Factors the matrix, and makes a first attempt at `b` if that has a column.
 fn start(view: View<F64>, b: View<F64>, tolerance: F64) -> (Solver, Attempt?)
     fails ShapeError | NumericError {
+  claim if succeeds { identical(result.0.original(), view) }
+  claim if succeeds and result.1 is some(attempt) { attempt.is_honest(result.0.matrix, b) }
+
   if view.rows() != view.columns() { fail ShapeError.not_square(view.shape()) }
 
   matrix = ScaledMatrix.of(view)
@@ -79,7 +89,10 @@ fn start(view: View<F64>, b: View<F64>, tolerance: F64) -> (Solver, Attempt?)
 // double.
 pub fn Solver.solve(edit self, b: [F64], tolerance: F64 = default_tolerance) -> Solution<List<F64>>
     fails ShapeError | NumericError {
-  tested claim if succeeds { all_within(@matrix, result.x, column(b), tolerance) }
+  claim if succeeds {
+    solves(@original(), result.x, column(b), result.backward_error)
+  }
+
   claim if succeeds { result.backward_error <= tolerance }
 
   @check_rows(b.size)
@@ -93,6 +106,13 @@ pub fn Solver.solve_many(
   b: any Dense of F64,
   tolerance: F64 = default_tolerance,
 ) -> Solution<Matrix> fails ShapeError | NumericError {
+  claim if succeeds { result.x.view().shape() == b.view().shape() }
+  claim if succeeds {
+    solves(@original(), result.x.list(), b.view(), result.backward_error)
+  }
+
+  claim if succeeds { result.backward_error <= tolerance }
+
   view = b.view()
   @check_rows(view.rows())
   Solution { x, backward_error, error_estimate, condition, method } =
@@ -100,8 +120,6 @@ pub fn Solver.solve_many(
   columns = Matrix.over(view.rows(), view.columns(), x)
   Solution { x: columns, backward_error, error_estimate, condition, method }
 }
-
-fn column(b: [F64]) -> View<F64> { View.over(b, Layout.column_major(b.size, 1)) }
 
 fn Solver.check_rows(self, rows: Size) fails ShapeError {
   if rows != @matrix.size() { fail :wrong_right_side(@matrix.size(), rows) }
@@ -112,7 +130,8 @@ fn is_tolerance(tolerance: F64) -> Bool { 0.0 < tolerance < 1.0 }
 // The answer's entries are one row after another.
 fn Solver.solve_columns(edit self, bs: View<F64>, tolerance: F64) -> Solution<List<F64>>
     fails NumericError {
-  tested claim if succeeds { all_within(@matrix, result.x, bs, tolerance) }
+  require bs.rows() == @matrix.size()
+  claim if succeeds { is_within(@matrix, result.x, bs, result.backward_error) }
   claim if succeeds { result.backward_error <= tolerance }
   claim identical(@matrix, old @matrix)
 
@@ -139,6 +158,8 @@ fn Solver.settle(
   bs: View<F64>,
   tolerance: F64,
 ) -> Solution<List<F64>> fails NumericError {
+  proved require first.is_honest(@matrix, bs)
+  claim if succeeds { is_within(@matrix, result.x, bs, result.backward_error) }
   claim if succeeds { result.backward_error <= tolerance }
   claim identical(@matrix, old @matrix)
   claim if first.outcome.meets(tolerance) { identical(@stage, old @stage) }
@@ -214,21 +235,4 @@ fn double_stage(
 
 fn factor<T: Float + Ordered, lanes>(matrix: ScaledMatrix) -> Factors<T, lanes> {
   Factors.of(matrix.original, matrix.scales[..matrix.size()])
-}
-
-// Whether each column of x, measured afresh against the matrix and its b, meets the tolerance.
-fn all_within(matrix: ScaledMatrix, x: [F64], bs: View<F64>, tolerance: F64) -> Bool {
-  layout = Layout.row_major(bs.rows(), bs.columns())
-  if x.size != bs.rows() * bs.columns() { return false }
-  if x.is_empty() { return true }
-
-  var vectors = List.filled(bs.columns() * matrix.stride(), 0.0)
-  View.over(x, layout).transposed().copy_to(edit vectors, matrix.stride())
-  measure(matrix, vectors, bs) <= tolerance
-}
-
-// The same for one x, starting from the caller's own matrix.
-fn solves(matrix: View<F64>, x: [F64], b: [F64], tolerance: F64) -> Bool {
-  scaled = ScaledMatrix.of(matrix) catch _ { return false }
-  all_within(scaled, x, column(b), tolerance)
 }

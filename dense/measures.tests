@@ -1,0 +1,64 @@
+// The solver's claims say nothing where `measure_batch` panics, and little if it's wrong.
+
+import math
+import random
+import ./layout { Order }
+import ./matrices { Matrix }
+import ./solvers { Solver }
+
+type Side = Int where 1 <= it <= 20
+type Count = Int where 1 <= it <= 140
+
+fn measure_all(a: View<F64>, x: Matrix, b: Matrix) -> F64 {
+  matrix = ScaledMatrix.of(a)
+  errors = List.filled_by(b.columns().ceil_div(batch_columns), batch => {
+    measure_batch(matrix, x.list(), b.view(), batch)
+  })
+
+  errors.max() else panic("there's a column")
+}
+
+fn exact_error(a: View<F64>, x: [F64], b: [F64]) -> F64 {
+  largest = x.map(entry => entry.abs()).max() else 0.0
+  errors = List.filled_by(b.size, row => {
+    line = List.filled_by(x.size, at => a.at(row, at))
+    residual = math.exact_dot(line + [-1.0], x.list() + [b[row]])
+    residual.abs() / (line.sum(entry => entry.abs()) * largest + b[row].abs())
+  })
+
+  errors.max() else 0.0
+}
+
+fn expect_measured(size: Size, count: Size, order: Order, seed: Int) {
+  var rng = random.new(seed)
+  stored = Matrix.filled_by(size, size, (_, _) => rng.normal())
+  a = if order == :by_rows { stored.view() } else { stored.transposed() }
+  var b = Matrix.filled_by(size, count, (_, _) => rng.normal())
+  var solver = Solver.new(a)
+  solution = solver.solve_many(b)
+  expect measure_all(a, solution.x, b) == solution.backward_error
+
+  // One equation of one column is now a little wrong.
+  for (row, number) in [(rng.below(size), rng.below(count)), (size - 1, count - 1)] {
+    x = solution.x.block(0, number, size, 1).list()
+    kept = b.at(row, number)
+    b.at(row, number) += 1e-6 * (1.0 + x.sum(entry => entry.abs()))
+    exact = exact_error(a, x, b.block(0, number, size, 1).list())
+    expect 1e-12 < exact <= measure_all(a, solution.x, b) <= exact * 1.000001
+    b.at(row, number) = kept
+  }
+}
+
+test "the measure gives a solution's own error, and finds one wrong equation" (
+  size: Side,
+  count: Count,
+  order: Order,
+  seed: Int,
+) {
+  expect_measured(size, count, order, seed)
+}
+
+test "and so it does for a matrix that's too large to copy, by bands and by tiles" {
+  set_time_limit(120s)
+  expect_measured(259, each(1, 3, 9), each(Order.all), 1)
+}
