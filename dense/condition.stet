@@ -49,6 +49,9 @@ pub simd fn estimate<T: Float + Ordered, lanes>(
 ) -> Estimate? {
   require b.columns() <= 1
   claim if result is some(found) and found.attempt is some(attempt) { attempt.is_honest(matrix, b) }
+  claim if result is some(found) and found.attempt is not none {
+    last Refinement.check returned true
+  }
 
   simd512.enable()
   if matrix.size() == 0 { return Estimate { condition: 1.0, attempt: none } }

@@ -165,6 +165,7 @@ pub inline fn Refinement.check(
   edit rests: [F64],
 ) -> Bool {
   claim @is_measured(matrix)
+  claim result == (@error <= @tolerance or not (@error < 0.5 * old @error))
   claim identical(@given, old @given) and identical(@xs, old @xs)
 
   @judge(measure_again(matrix, @xs, @given, edit @bs, edit steps, edit rests))
@@ -216,6 +217,7 @@ pub simd fn refine<T: Float + Ordered, lanes>(
   tolerance: F64,
 ) -> Attempt {
   claim result.is_measured(matrix, bs) and bs.rows() == matrix.size()
+  claim last Refinement.check returned true
 
   simd512.enable()
   stride = matrix.stride()

@@ -41,21 +41,48 @@ pub type Solver { matrix: ScaledMatrix, stage: Stage }
   // It measures answers against the matrix that it was made with, for as long as it lives.
   claim ScaledMatrix.of(@original()) returns scaled and identical(@matrix, scaled)
   claim every method { identical(@original(), (old self).original()) }
+  // Once it has moved to double precision it keeps those factors, even if a solve fails.
+  claim every method {
+    if (old self).is_double() { identical(@stage, old @stage) }
+  }
+
+pub spec fn Solver.is_double(self) -> Bool { @stage.tier is :double(_, _) }
 
 pub spec fn Solver.original(self) -> View<F64> { @matrix.original }
 
 pub fn Solver.new(matrix: any Dense of F64) -> Solver fails ShapeError | NumericError {
   claim if succeeds { identical(result.original(), matrix.view()) }
 
+  // It starts in double precision only if single was tried and given up.
+  claim if succeeds
+      and single_stage(result.matrix, no_columns(matrix.view()), default_tolerance) returns single {
+    result.is_double() == (single is :given_up(_))
+  }
+
   view = matrix.view()
-  start(view, View.over([], Layout.column_major(view.rows(), 0)), default_tolerance).0
+  start(view, no_columns(view), default_tolerance).0
 }
+
+fn no_columns(view: View<F64>) -> View<F64> { View.over([], Layout.column_major(view.rows(), 0)) }
 
 // The same as making a Solver and solving with it, in fewer passes over the matrix.
 pub fn solve_once(matrix: View<F64>, b: [F64], tolerance: F64) -> Solution<List<F64>>
     fails ShapeError | NumericError {
   claim if succeeds { solves(matrix, result.x, column(b), result.backward_error) }
   claim if succeeds { result.backward_error <= tolerance }
+
+  // It factors in single precision first, and again only if that was given up or fell short.
+  claim before double_stage(_, reason, _, _) {
+    single_stage returned :given_up(_)
+      or (single_stage returned :ready(_, _)
+        and reason is :stalled(error, _)
+        and not (error <= tolerance))
+  }
+
+  claim if succeeds and result.method.precision() == :single { Factors.of.calls.size == 1 }
+  claim if succeeds {
+    (result.method.precision() == :double) == (double_stage called)
+  }
 
   // A fault in the matrix is reported before one in the other arguments.
   if b.size != matrix.rows() or not is_tolerance(tolerance) or not all_finite(b) {
@@ -73,6 +100,10 @@ fn start(view: View<F64>, b: View<F64>, tolerance: F64) -> (Solver, Attempt?)
     fails ShapeError | NumericError {
   claim if succeeds { identical(result.0.original(), view) }
   claim if succeeds and result.1 is some(attempt) { attempt.is_honest(result.0.matrix, b) }
+
+  // It factors in single precision first, and again only if those factors were given up.
+  claim before double_stage(_, _, _, _) { single_stage returned :given_up(_) }
+  claim if succeeds and not result.0.is_double() { Factors.of.calls.size == 1 }
 
   if view.rows() != view.columns() { fail ShapeError.not_square(view.shape()) }
 
@@ -94,6 +125,7 @@ pub fn Solver.solve(edit self, b: [F64], tolerance: F64 = default_tolerance) -> 
   }
 
   claim if succeeds { result.backward_error <= tolerance }
+  claim if succeeds { (result.method.precision() == :double) == @is_double() }
 
   @check_rows(b.size)
   @solve_columns(column(b), tolerance)
@@ -112,6 +144,7 @@ pub fn Solver.solve_many(
   }
 
   claim if succeeds { result.backward_error <= tolerance }
+  claim if succeeds { (result.method.precision() == :double) == @is_double() }
 
   view = b.view()
   @check_rows(view.rows())
@@ -163,6 +196,8 @@ fn Solver.settle(
   claim if succeeds { result.backward_error <= tolerance }
   claim identical(@matrix, old @matrix)
   claim if first.outcome.meets(tolerance) { identical(@stage, old @stage) }
+  claim if first.outcome.meets(tolerance) { succeeds }
+  claim if first.outcome.meets(tolerance) or (old self).is_double() { Factors.of never called }
   claim if succeeds {
     (result.method.precision() == :single) == (@stage.tier is :single(_))
   }
@@ -170,7 +205,7 @@ fn Solver.settle(
   var attempt = first
   if not attempt.outcome.meets(tolerance) and @stage.tier is :single(_) {
     reason = Fallback.stalled(attempt.outcome.backward_error, attempt.outcome.corrections)
-    @stage = double_stage(@matrix, reason, bs.block(0, 0, bs.rows(), 0), tolerance).0
+    @stage = double_stage(@matrix, reason, no_columns(bs), tolerance).0
     attempt = @attempt(bs, tolerance)
   }
 
@@ -211,6 +246,13 @@ fn Solver.attempt(self, bs: View<F64>, tolerance: F64) -> Attempt {
 type SingleOutcome = ready(Stage, Attempt?) | given_up(Fallback)
 
 fn single_stage(matrix: ScaledMatrix, b: View<F64>, tolerance: F64) -> SingleOutcome {
+  claim match result {
+    :ready(stage, _) => stage.tier is :single(_)
+    :given_up(:zero_pivot) => Factors.has_zero_pivot returned true
+    :given_up(:probe_stalled) => estimate returned none
+    :given_up(:stalled(_, _)) => false
+  }
+
   factors = factor<F32, 16>(matrix)
   if factors.has_zero_pivot() { return :given_up(:zero_pivot) }
 

@@ -234,3 +234,22 @@ test "a system whose every step is exact needs no correction" (size: Side, seed:
   expect solve(matrix, b.list()).x == x.list()
   expect solve_many(matrix, b).x == x
 }
+
+test "a solver starts in single precision, and stays in double once it has moved there" {
+  var rng = random.new(7)
+  (matrix, b) = (random_matrix(edit rng, 30, 30), random_matrix(edit rng, 30, 3))
+  var solver = Solver.new(matrix)
+  expect solver.solve_many(b).method.precision() == :single
+
+  // Refusing its arguments isn't a reason to move.
+  expect solver.solve([F64.nan(); 30]) fails NumericError.not_finite
+  expect solver.solve([1.0; 30], tolerance: 0.0) fails NumericError.bad_tolerance
+  expect solver.solve([1.0; 30]).method.precision() == :single
+
+  expect solver.solve_many(b, tolerance: 1e-25) fails NumericError.stalled(_)
+  moved = solver.solve([1.0; 30], tolerance: 0.1).method
+  expect moved.precision() == :double
+
+  expect solver.solve([1.0; 30], tolerance: 1e-25) fails NumericError.stalled(_)
+  expect solver.solve_many(b).method.fallback == moved.fallback
+}
