@@ -26,6 +26,13 @@ pub fn refine_columns<T: Float + Ordered, lanes>(
 ) -> Attempt {
   require bs.rows() == matrix.size()
   claim result.is_honest(matrix, bs)
+  claim if bs.rows() > 0 {
+    every batch in 0..bs.columns().ceil_div(batch_columns) {
+      if refine(matrix, factors, condition, batch_of(bs, batch), tolerance) returns attempt {
+        result.outcome.is_no_better(attempt.outcome)
+      }
+    }
+  }
 
   (rows, columns) = (bs.rows(), bs.columns())
   if bs.layout.is_empty() { return Attempt { xs: [], outcome: Outcome {} } }
@@ -41,6 +48,10 @@ pub fn refine_columns<T: Float + Ordered, lanes>(
     invariant has_batches(xs, columns, done, 0, matrix.stride())
     invariant every batch, attempt in done {
       attempt.is_measured(matrix, batch_of(bs, batch)) and outcome.is_no_better(attempt.outcome)
+    }
+
+    invariant every batch, attempt in done {
+      identical(attempt, refine(matrix, factors, condition, batch_of(bs, batch), tolerance))
     }
 
     first = round * batches_at_once

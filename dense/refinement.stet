@@ -49,6 +49,9 @@ pub spec fn Outcome.is_no_better(self, other: Outcome) -> Bool {
 // from below. The next correction is at least half of the real error, if refinement is converging,
 // so it serves as a second opinion.
 pub fn Outcome.error_estimate(self, condition: F64) -> F64 {
+  claim result.is_nan() or result >= @next_change / 0.5
+  claim result.is_nan() or result >= condition * 2.0 * @backward_error / (1.0 - @backward_error)
+
   error = @backward_error
   max(condition * 2.0 * error / (1.0 - error), @next_change / (1.0 - least_progress))
 }
@@ -188,6 +191,10 @@ pub simd fn Refinement.finish<T: Float + Ordered, lanes>(
 ) -> Attempt {
   claim identical(result.xs, (old self).xs)
     and identical(result.outcome.backward_error, (old self).error)
+
+  // The next correction is skipped only after three that were each 32 times smaller than allowed.
+  claim (Factors.solve called)
+    or (result.outcome.corrections >= 3 and (old self).magnification * 32.0 <= condition)
 
   simd512.enable()
   corrections = @steps_taken - 1

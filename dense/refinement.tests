@@ -20,3 +20,41 @@ test "the next correction is found if the condition is in doubt" (size: Side, se
   expect doubted.xs == trusted.xs and doubted.outcome.next_change > 0.0
   expect (trusted.outcome.next_change == 0.0) == (trusted.outcome.corrections >= 3)
 }
+
+// A tolerance just under one answer's error asks for the next, so each step can be seen.
+fn magnification_seen(matrix: ScaledMatrix, factors: Factors<F32, 16>, b: View<F64>) -> F64 {
+  var most = 0.0, attempt = refine(matrix, factors, 1.0, b, 0.5)
+  while not attempt.outcome.meets(1e-15) {
+    error = attempt.outcome.backward_error
+    next = refine(matrix, factors, 1.0, b, 0.99 * error)
+    expect next.outcome.corrections == attempt.outcome.corrections + 1
+
+    change = largest(List.filled_by(next.xs.size, i => next.xs[i] - attempt.xs[i]))
+    most = max(most, change / (largest(attempt.xs) * error))
+    attempt = next
+  }
+
+  most
+}
+
+// Returns whether the system took enough corrections for the margin to count.
+fn expect_margin(seed: Int) -> Bool {
+  var rng = random.new(seed)
+  var entries = List.filled_by(30 * 30, _ => rng.normal())
+  for j in 0..30 { entries[j] = entries[30 + j] + 1e-4 * entries[j] }
+
+  matrix = ScaledMatrix.of(View.over(entries, Layout.row_major(30, 30)))
+  factors = Factors<F32, 16>.of(matrix.original, matrix.scales[..30])
+  b = List.filled_by(30, _ => rng.normal())
+  column = View.over(b, Layout.column_major(30, 1))
+  seen = magnification_seen(matrix, factors, column)
+  doubted = refine(matrix, factors, 31.0 * seen, column, 1e-15).outcome
+  trusted = refine(matrix, factors, 33.0 * seen, column, 1e-15).outcome
+  expect doubted.next_change > 0.0
+  expect (trusted.next_change == 0.0) == (trusted.corrections >= 3)
+  trusted.corrections >= 3
+}
+
+test "the next correction is skipped just when the condition is 32 times what was seen" {
+  expect List.filled_by(12, seed => expect_margin(seed)).count(is_counted => is_counted) >= 8
+}

@@ -2,25 +2,10 @@
 // instructions.
 
 import densolve { Layout, Matrix, View, add_product, factor, solve, solve_many }
-import math
 import random
+import ./checks { check, integers, times }
 
 const size = 1500
-
-data Wrong { what: Text }
-
-fn check(is_right: Bool, what: Str) {
-  if not is_right { fail Wrong { what } }
-}
-
-// Small integers make every product exact, so the true answers are known.
-fn integers(edit rng: random.Rng, rows: Size, columns: Size) -> Matrix {
-  Matrix.filled_by(rows, columns, (_, _) => F64(rng.between(-9, 9)))
-}
-
-fn times(matrix: Matrix, x: [F64]) -> List<F64> {
-  List.filled_by(matrix.rows(), row => math.exact_dot(matrix.block(row, 0, 1, x.size).list(), x))
-}
 
 fn check_product(edit rng: random.Rng) {
   (rows, depth, columns) = (1001, 515, 4203)

@@ -1,4 +1,4 @@
-import densolve { Matrix, NumericError, Solution, solve }
+import densolve { Matrix, NumericError, solve, solve_many }
 import random
 import ./samples { hilbert, triple_loop }
 
@@ -14,9 +14,9 @@ fn singular_matrix(edit rng: random.Rng, size: Size, rank: Size) -> Matrix {
   triple_loop(integers(edit rng, size, rank, 3), integers(edit rng, rank, size, 3))
 }
 
-fn true_error(solution: Solution<List<F64>>, exact: [F64]) -> F64 {
+fn true_error(x: [F64], exact: [F64]) -> F64 {
   var error = 0.0, largest = 0.0
-  for i, entry in solution.x {
+  for i, entry in x {
     error = max(error, (entry - exact[i]).abs())
     largest = max(largest, entry.abs())
   }
@@ -45,20 +45,41 @@ test "the estimate covers the true error, from well conditioned to nearly singul
     return
   }
 
-  expect true_error(solution, exact.list()) <= solution.error_estimate
+  expect true_error(solution.x, exact.list()) <= solution.error_estimate
 }
 
-test "the estimate covers the true error when the condition is estimated too low" {
-  matrix = Matrix.of_rows([
+// The search for this matrix's condition stops too low, so only the next correction shows the
+// error.
+fn misleading() -> Matrix {
+  Matrix.of_rows([
     [-0.00634765625, -0.1875, -0.4375, 0.0078125, 0.0],
     [-0.0009765625, 0.34375, 0.0, 0.01171875, 4.0],
     [0.0009765625, -0.875, -0.03125, -0.04296875, 4.0],
     [-0.001953125, 0.1875, -0.0625, 0.021484375, -8.0],
     [-0.0029296875, -0.5, -0.25, -0.01171875, -9.0],
   ])
+}
 
-  solution = solve(matrix, [38.5, 2.5, 3.0, 6.5, 17.5])
-  expect true_error(solution, [-3072.0, -16.0, -32.0, 256.0, 0.5]) <= solution.error_estimate
+const misleading_b = [38.5, 2.5, 3.0, 6.5, 17.5]
+const misleading_x = [-3072.0, -16.0, -32.0, 256.0, 0.5]
+
+test "the estimate covers the true error when the condition is estimated too low" {
+  solution = solve(misleading(), misleading_b)
+  expect true_error(solution.x, misleading_x) <= solution.error_estimate
+  expect true_error(solution.x, misleading_x) > 2.0 * solution.condition * solution.backward_error
+}
+
+test "and so it does when that column comes after batches of others" {
+  place = each(1, 64, 512)
+  b = Matrix.filled_by(5, place + 1, (row, column) => if column == place {
+    misleading_b[row]
+  } else {
+    0.0
+  })
+
+  solution = solve_many(misleading(), b)
+  expect true_error(solution.x.block(0, place, 5, 1).list(), misleading_x)
+    <= solution.error_estimate
 }
 
 test "the estimate is small for a well conditioned system" {
