@@ -62,14 +62,13 @@ fn check_pattern(edit rng: random.Rng, pattern: Pattern, size: Size) -> Int {
   skips
 }
 
-fn main() {
-  var rng = random.new(1), skipping = Set<Pattern>()
+pub fn check_all(edit rng: random.Rng) {
+  var skipping = Set<Pattern>()
   for pattern in Pattern.all {
     for size in [130, 517, 1100] {
       if check_pattern(edit rng, pattern, size) > 0 { skipping.add(pattern) }
     }
   }
 
-  Console.print("The last correction was skipped for {skipping.keys()}.")
   check(skipping.size >= 3, "the number of patterns that reach the rule")
 }

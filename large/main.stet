@@ -1,9 +1,10 @@
 // Runs large inputs through a built program, since ordinary tests use one core and no vector
-// instructions.
+// instructions. test/large.sh builds and runs it.
 
 import densolve { Layout, Matrix, View, add_product, factor, solve, solve_many }
 import random
 import ./checks { check, integers, times }
+import ./estimates
 
 const size = 1500
 
@@ -80,4 +81,5 @@ fn main() {
   check_solve(edit rng, is_hard: false, is_transposed: true)
   check_many(edit rng, is_transposed: false)
   check_many(edit rng, is_transposed: true)
+  estimates.check_all(edit rng)
 }
