@@ -1,6 +1,6 @@
 // What the scripts share. None of it uses the package's arithmetic.
 
-import densolve { Matrix }
+import densolve { Layout, Matrix, Order, View }
 import math
 import random
 
@@ -20,3 +20,21 @@ pub fn times(matrix: Matrix, x: [F64]) -> List<F64> {
 }
 
 pub fn largest(x: [F64]) -> F64 { x.map(entry => entry.abs()).max() else 0.0 }
+
+// A matrix in the middle of a larger list.
+pub data Embedded { entries: List<F64>, layout: Layout }
+
+pub fn Embedded.view(self) -> View { View.of(@entries, @layout) }
+
+// Surrounds a matrix with `filler`, which also lies between its lines.
+pub fn embedded(matrix: Matrix, order: Order, filler: F64) -> Embedded {
+  (rows, columns) = (matrix.rows(), matrix.columns())
+  (lines, line_size) = if order == :by_rows { (rows, columns) } else { (columns, rows) }
+  layout = Layout { rows, columns, stride: line_size + 3, start: 5, order }
+  var entries = List.filled(5 + (lines + 6) * layout.stride, filler)
+  for row in 0..rows {
+    for column in 0..columns { entries[layout.index(row, column)] = matrix.at(row, column) }
+  }
+
+  Embedded { entries, layout }
+}

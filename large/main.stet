@@ -1,28 +1,13 @@
 // Runs large inputs through a built program, since ordinary tests use one core and no vector
 // instructions. test/large.sh builds and runs it.
 
-import densolve { Layout, Matrix, View, add_product, factor, solve, solve_many }
+import densolve { Matrix, factor, solve, solve_many }
 import random
 import ./checks { check, integers, times }
 import ./estimates
+import ./products
 
 const size = 1500
-
-fn check_product(edit rng: random.Rng) {
-  (rows, depth, columns) = (1001, 515, 4203)
-  (left, right) = (integers(edit rng, rows, depth), integers(edit rng, depth, columns))
-  layout = Layout { rows, columns, stride: columns + 3, start: 5 }
-  var entries = List.filled(5 + (rows + 6) * layout.stride, -0.0)
-  add_product(edit entries, layout, left, right)
-
-  weights = integers(edit rng, columns, 1).list()
-  product = Matrix.of(View.of(entries, layout))
-  check(times(product, weights) == times(left, times(right, weights)), "the product")
-  for at, entry in entries {
-    is_inside = at >= 5 and (at - 5) / layout.stride < rows and (at - 5) % layout.stride < columns
-    check(is_inside or entry.bits() == (-0.0).bits(), "an entry outside the view")
-  }
-}
 
 fn check_factors(edit rng: random.Rng, rows: Size, columns: Size) {
   matrix = integers(edit rng, rows, columns)
@@ -71,7 +56,7 @@ fn check_many(edit rng: random.Rng, is_transposed: Bool) {
 
 fn main() {
   var rng = random.new(1)
-  check_product(edit rng)
+  products.check_all(edit rng)
   for (rows, columns) in [(size, size), (2001, 903), (903, 2001), (20_000, 17), (17, 20_000)] {
     check_factors(edit rng, rows, columns)
   }
