@@ -6,12 +6,15 @@ import random
 import ./checks { check, integers, times }
 import ./estimates
 import ./products
+import ./solves
 
 const size = 1500
 
 fn check_factors(edit rng: random.Rng, rows: Size, columns: Size) {
   matrix = integers(edit rng, rows, columns)
   lu = factor(matrix)
+  check(lu.pivots().order.sorted() == List.filled_by(rows, row => row), "the pivot record")
+
   lower = lu.lower()
   check(lower.list().all(entry => entry.abs() <= 1.0), "the choice of pivots")
 
@@ -67,4 +70,10 @@ fn main() {
   check_many(edit rng, is_transposed: false)
   check_many(edit rng, is_transposed: true)
   estimates.check_all(edit rng)
+  solves.check_all(edit rng)
+
+  // Small and narrow matrices have vector code of their own.
+  for rows in [1, 7, 16, 17, 31, 33, 65, 257] {
+    for columns in [1, 9, 16, 17, 32, 70, 300] { check_factors(edit rng, rows, columns) }
+  }
 }

@@ -1,0 +1,147 @@
+// Solves of each kind, whose answers are measured against the tolerance by exact sums.
+
+import densolve {
+  Matrix, NumericError, Order, Precision, Solution, Solver, View, solve, solve_many,
+}
+import math
+import random
+import ./checks { check, embedded, integers, largest, times }
+
+table Kind   | precision: Precision {
+  ordinary   | :single
+  unbalanced | :single
+  hard       | :double
+}
+
+// `units` is the size of each row.
+data System { matrix: Matrix, units: List<F64>, kind: Kind }
+
+pub fn check_all(edit rng: random.Rng) {
+  for order in Order.all {
+    // A matrix of up to 256 rows is copied, and one of more than 512 is measured in several bands.
+    for size in [5, 8, 13, 16, 33, 100, 256, 257, 519, 1500] {
+      for kind in Kind.all { check_single(edit rng, size, kind, order) }
+      check_singular(edit rng, size, order)
+    }
+
+    // Eight columns or more are measured by tiles, and more than 512 take two rounds of batches.
+    for (size, count) in [(37, 70), (263, 7), (263, 583), (1030, 9)] {
+      for kind in Kind.all { check_many(edit rng, size, count, kind, order) }
+    }
+
+    for size in [50, 1100] { check_kept(edit rng, size, order) }
+  }
+}
+
+fn system(edit rng: random.Rng, size: Size, kind: Kind) -> System {
+  spread = if kind == :unbalanced { 100 } else { 0 }
+  units = List.filled_by(size, row => F64(10).powi(spread * (row % 5 - 2)))
+  var matrix = Matrix.filled_by(size, size, (row, _) => rng.normal() * units[row])
+  if kind == :hard {
+    for column in 0..size {
+      matrix.at(1, column) = matrix.at(0, column) + 1e-10 * rng.normal()
+    }
+  }
+
+  System { matrix, units, kind }
+}
+
+fn System.right_side(self, edit rng: random.Rng) -> List<F64> {
+  @units.map(unit => rng.normal() * unit)
+}
+
+fn System.check_answer<X>(self, solution: Solution<X>, x: [F64], b: [F64], tolerance: F64) {
+  name = "a system of size {b.size} that's {@kind}, to {tolerance}"
+  check(solution.backward_error <= tolerance, "the backward error of {name}")
+  check(solution.method.has_scaled_rows == (@kind == :unbalanced), "the scaling of {name}")
+  check(x.size == b.size and x.all(entry => entry.is_finite()), "the answer to {name}")
+
+  (extended, x_size) = (x.list() + [-1.0], largest(x))
+  for row, entry in b {
+    line = List.filled_by(x.size, column => @matrix.at(row, column))
+    residual = math.exact_dot(line + [entry], extended).abs()
+    size = line.sum(each => each.abs()) * x_size + entry.abs()
+    check(residual <= solution.backward_error * size, "the residual in row {row} of {name}")
+  }
+}
+
+fn check_single(edit rng: random.Rng, size: Size, kind: Kind, order: Order) {
+  given = system(edit rng, size, kind)
+  part = embedded(given.matrix, order, F64.nan())
+  var solver = Solver.new(part.view())
+  for tolerance in [1e-4, 1e-15, 1.2e-16] {
+    b = given.right_side(edit rng)
+    solution = solve(part.view(), b, tolerance)
+    given.check_answer(solution, solution.x, b, tolerance)
+    check(solution.method.precision() == kind.precision, "the precision for size {size}, {kind}")
+    check(solver.solve(b, tolerance) == solution, "a kept solver's answer for size {size}, {kind}")
+  }
+}
+
+fn check_many(edit rng: random.Rng, size: Size, count: Size, kind: Kind, order: Order) {
+  given = system(edit rng, size, kind)
+  bs = List.filled_by(count, number => {
+    given.right_side(edit rng).map(entry => entry * [1.0, 1e50, 0.0, 1e-50][number % 4])
+  })
+
+  part = embedded(given.matrix, order, F64.nan())
+  sides = embedded(Matrix.filled_by(size, count, (row, k) => bs[k][row]), order, F64.nan())
+  for tolerance in [1e-5, 1.2e-16] {
+    solution = solve_many(part.view(), sides.view(), tolerance)
+    check(solution.method.precision() == kind.precision, "the precision for {count} columns")
+    for number, b in bs {
+      x = List.filled_by(size, row => solution.x.at(row, number))
+      given.check_answer(solution, x, b, tolerance)
+    }
+  }
+}
+
+// A tolerance that no doubles can meet moves a solver to double precision, where it stays.
+fn check_kept(edit rng: random.Rng, size: Size, order: Order) {
+  given = system(edit rng, size, :unbalanced)
+  part = embedded(given.matrix, order, F64.nan())
+  var solver = Solver.new(part.view())
+  for precision in [Precision.single, :double, :double] {
+    for _ in 0..3 {
+      b = given.right_side(edit rng)
+      solution = solver.solve(b)
+      given.check_answer(solution, solution.x, b, 1e-15)
+      check(solution.method.precision() == precision, "a kept solver's precision")
+    }
+
+    check(stalls(edit solver, given.right_side(edit rng)), "a tolerance that can't be met")
+  }
+}
+
+fn stalls(edit solver: Solver, b: [F64]) -> Bool {
+  _ = solver.solve(b, tolerance: 1e-25) catch NumericError.stalled(_) { return true }
+  false
+}
+
+type Defect = equal_rows | summed_rows | summed_columns | zero_column
+
+fn check_singular(edit rng: random.Rng, size: Size, order: Order) {
+  for defect in Defect.all {
+    var matrix = integers(edit rng, size, size)
+    (middle, last) = (size / 2, size - 1)
+    for k in 0..size {
+      match defect {
+        :equal_rows => matrix.at(last, k) = matrix.at(0, k)
+        :summed_rows => matrix.at(middle, k) = 3.0 * matrix.at(0, k) - matrix.at(last, k)
+        :summed_columns => matrix.at(k, middle) = 3.0 * matrix.at(k, 0) - matrix.at(k, last)
+        :zero_column => matrix.at(k, middle) = 0.0
+      }
+    }
+
+    part = embedded(matrix, order, F64.nan())
+    column = integers(edit rng, size, 1).list()
+    for b in [times(matrix, column), column] {
+      check(is_refused(part.view(), b), "a matrix of size {size} with {defect}")
+    }
+  }
+}
+
+fn is_refused(matrix: View, b: [F64]) -> Bool {
+  _ = solve(matrix, b) catch NumericError.singular { return true }
+  false
+}
