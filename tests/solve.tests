@@ -253,3 +253,35 @@ test "a solver starts in single precision, and stays in double once it has moved
   expect solver.solve([1.0; 30], tolerance: 1e-25) fails NumericError.stalled(_)
   expect solver.solve_many(b).method.fallback == moved.fallback
 }
+
+type Exponent = Int where -1070 <= it <= 1020
+
+// The system is stored in extreme units, and then brought back near 1 to be measured. That way is
+// exact, even if storing it lost digits.
+test "a solve that succeeds meets the tolerance, anywhere in a double's range" (
+  size: Count,
+  exponents: [Exponent; 2],
+  of_x: Exponent,
+  digits: Digits,
+  seed: Int,
+) {
+  var rng = random.new(seed)
+  shift = List.filled_by(size, row => exponents[row % 2])
+  matrix = Matrix.filled_by(size, size, (row, _) => rng.normal().ldexp(shift[row]))
+  b = shift.map(of_row => rng.normal().ldexp(min(of_row + of_x, 1020)))
+  tolerance = F64(10).powi(-digits)
+  solution = solve(matrix, b, tolerance) catch NumericError(e) {
+    // Only subnormal entries can make the matrix singular, and only x's range can stall it.
+    expect if e is :singular { shift.any(of_row => of_row < -1022) } else { of_x.abs() > 900 }
+    return
+  }
+
+  of_answer = (solution.x.map(entry => entry.abs()).max() else 0.0).frexp().1
+  error = exact_backward_error(
+    Matrix.filled_by(size, size, (row, column) => matrix.at(row, column).ldexp(-shift[row])),
+    solution.x.map(entry => entry.ldexp(-of_answer)),
+    List.filled_by(size, row => b[row].ldexp(-shift[row] - of_answer)),
+  )
+
+  expect error <= solution.backward_error <= tolerance
+}
