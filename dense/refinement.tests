@@ -58,3 +58,24 @@ fn expect_margin(seed: Int) -> Bool {
 test "the next correction is skipped just when the condition is 32 times what was seen" {
   expect List.filled_by(12, seed => expect_margin(seed)).count(is_counted => is_counted) >= 8
 }
+
+// The shifts are powers of two, which change no digits.
+test "a batch's outcome doesn't depend on the order of its columns, or on their units" (
+  size: Side,
+  is_trusted: Bool,
+  seed: Int,
+) {
+  var rng = random.new(seed)
+  var entries = List.filled_by(size * size, _ => rng.normal())
+  for j in 0..size { entries[j] = entries[size + j] + 1e-3 * entries[j] }
+
+  matrix = ScaledMatrix.of(View.over(entries, Layout.row_major(size, size)))
+  factors = Factors<F32, 16>.of(matrix.original, matrix.scales[..size])
+  (one, other) = (List.filled_by(size, _ => rng.normal()), List.filled_by(size, _ => rng.normal()))
+  zeros = List.filled(size, 0.0)
+  forward = one + other + zeros
+  backward = zeros + other.map(entry => entry.ldexp(200)) + one.map(entry => entry.ldexp(-200))
+  (layout, condition) = (Layout.column_major(size, 3), if is_trusted { 1e30 } else { 1.0 })
+  expect refine(matrix, factors, condition, View.over(forward, layout), 1e-15).outcome
+    == refine(matrix, factors, condition, View.over(backward, layout), 1e-15).outcome
+}

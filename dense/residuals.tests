@@ -44,3 +44,7 @@ test "an answer that isn't finite is infinitely wrong" {
   x: List<F64> = [each(F64.nan(), F64.infinity()), 0.0]
   expect backward_error([1.0, 0.0, 0.0, 1.0], x, [0.0, 0.0]) == F64.infinity()
 }
+
+test "an answer that's far too small is wrong, even where b would overflow in its units" {
+  expect 1.0 <= backward_error([1.0], [each(1e-300, 5e-324)], [1e300]) < 1.001
+}

@@ -285,3 +285,30 @@ test "a solve that succeeds meets the tolerance, anywhere in a double's range" (
 
   expect error <= solution.backward_error <= tolerance
 }
+
+test "a number that isn't finite is refused in any column" {
+  var b = Matrix.zeros(3, 3)
+  b.at(each(0..3), each(0..3)) = each(F64.nan(), F64.infinity())
+  expect solve_many(Matrix.identity(3), b) fails NumericError.not_finite
+  expect solve_many(Matrix.identity(3), b.transposed()) fails NumericError.not_finite
+}
+
+// Tiles scale a row after they've summed it, so they mustn't be given rows like these.
+test "many columns of a large system whose rows are at the ends of a double's range" {
+  set_time_limit(120s)
+  shift = each(-1015, 1018)
+  var rng = random.new(8)
+  (matrix, b) = (random_matrix(edit rng, 260, 260), random_matrix(edit rng, 260, 8))
+  (far_matrix, far_b) = (shifted(matrix, shift), shifted(b, shift))
+  solution = solve_many(far_matrix, far_b, 1.2e-16)
+  (near_matrix, near_b) = (shifted(far_matrix, -shift), shifted(far_b, -shift))
+  for column in 0..8 {
+    x = solution.x.block(0, column, 260, 1).list()
+    error = exact_backward_error(near_matrix, x, near_b.block(0, column, 260, 1).list())
+    expect error <= solution.backward_error <= 1.2e-16
+  }
+}
+
+fn shifted(matrix: Matrix, shift: Int) -> Matrix {
+  Matrix.filled_by(matrix.rows(), matrix.columns(), (i, j) => matrix.at(i, j).ldexp(shift))
+}
