@@ -17,6 +17,7 @@ pub spec fn solves(a: View<F64>, x: [F64], b: View<F64>, limit: F64) -> Bool {
   ScaledMatrix.of(a) returns matrix and is_within(matrix, x, b, limit)
 }
 
+// The same for a matrix that has been scaled. measures.tests shows that `measure_batch` returns.
 pub spec fn is_within(matrix: ScaledMatrix, x: [F64], bs: View<F64>, limit: F64) -> Bool {
   bs.rows() == matrix.size()
     and x.size == bs.rows() * bs.columns()
@@ -27,6 +28,7 @@ pub spec fn is_within(matrix: ScaledMatrix, x: [F64], bs: View<F64>, limit: F64)
 
 pub fn column(b: [F64]) -> View<F64> { View.over(b, Layout.column_major(b.size, 1)) }
 
+// The backward error of the worst of a batch of x's columns.
 pub fn measure_batch(matrix: ScaledMatrix, x: [F64], bs: View<F64>, batch: Size) -> F64 {
   measure(matrix, batch_vectors(x, bs, batch, matrix.stride()), batch_of(bs, batch))
 }

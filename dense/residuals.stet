@@ -217,6 +217,7 @@ pub simd fn RightSides.backward_error(self, matrix: ScaledMatrix, rests: [F64]) 
   join_lanes(worst, larger)[0] * (1.0 + rounding) + margin
 }
 
+// Two preparations of the same answers and right-hand sides are the same.
 pub proof fn prepared_alike(
   xs: [F64],
   stride: Size,

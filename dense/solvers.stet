@@ -48,6 +48,7 @@ pub type Solver { matrix: ScaledMatrix, stage: Stage }
 
 pub spec fn Solver.is_double(self) -> Bool { @stage.tier is :double(_, _) }
 
+// The matrix that it was made with.
 pub spec fn Solver.original(self) -> View<F64> { @matrix.original }
 
 pub fn Solver.new(matrix: any Dense of F64) -> Solver fails ShapeError | NumericError {

@@ -177,7 +177,7 @@ pub spec fn View.entry(self, row: Int, column: Int) -> T {
 }
 
 // Whether `out` has the view's entries that are above `bottom` and left of `end`.
-pub spec fn View.is_copied(self, out: [T], stride: Int, bottom: Int, end: Int) -> Bool {
+internal spec fn View.is_copied(self, out: [T], stride: Int, bottom: Int, end: Int) -> Bool {
   stride > 0 and every at in 0..out.size {
     if at / stride < min(bottom, @rows()) and at % stride < min(end, @columns()) {
       identical(out[at], @entry(at / stride, at % stride))
@@ -186,7 +186,7 @@ pub spec fn View.is_copied(self, out: [T], stride: Int, bottom: Int, end: Int) -
 }
 
 // Whether two lists agree wherever a copy of the view doesn't go.
-pub spec fn View.keeps_rest(self, a: [T], b: [T], stride: Int) -> Bool {
+internal spec fn View.keeps_rest(self, a: [T], b: [T], stride: Int) -> Bool {
   a.size == b.size and stride > 0 and every at in 0..a.size {
     (at / stride < @rows() and at % stride < @columns()) or identical(a[at], b[at])
   }
