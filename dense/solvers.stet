@@ -127,6 +127,10 @@ pub fn Solver.solve(edit self, b: [F64], tolerance: F64 = default_tolerance) -> 
 
   claim if succeeds { result.backward_error <= tolerance }
   claim if succeeds { (result.method.precision() == :double) == @is_double() }
+  claim if (old self).attempt(column(b), tolerance) returns first
+      and first.outcome.meets(tolerance) {
+    identical(@stage, old @stage)
+  }
 
   @check_rows(b.size)
   @solve_columns(column(b), tolerance)
@@ -146,6 +150,10 @@ pub fn Solver.solve_many(
 
   claim if succeeds { result.backward_error <= tolerance }
   claim if succeeds { (result.method.precision() == :double) == @is_double() }
+  claim if (old self).attempt(b.view(), tolerance) returns first
+      and first.outcome.meets(tolerance) {
+    identical(@stage, old @stage)
+  }
 
   view = b.view()
   @check_rows(view.rows())
