@@ -26,12 +26,17 @@ pub spec fn has_differences(
 pub spec fn difference(matrix: ScaledMatrix, x: [F64], rest: [F64], row: Int) -> F64 {
   require 0 <= row < rest.size
 
+  if not is_list(x) or not is_list(rest) { return 0.0 }
   if is_for_bands(matrix, x) {
     band_sum(matrix, x, row / vector_lanes).taken_from(rest[row], row % vector_lanes)
   } else {
     difference_alone(matrix, x, rest)?.get(row) else 0.0
   }
 }
+
+// A proof's lists and numbers can be larger than any that code can be given.
+spec fn is_list(entries: [F64]) -> Bool { entries.size <= Size.max_items() }
+spec fn is_size(number: Int) -> Bool { 0 <= number <= 1 << 56 }
 
 fn difference_alone(matrix: ScaledMatrix, x: [F64], rest: [F64]) -> List<F64>? {
   var out = copy rest
@@ -72,6 +77,7 @@ spec fn band_sum(matrix: ScaledMatrix, x: [F64], number: Int) -> Sum {
 }
 
 spec fn row_sum(matrix: ScaledMatrix, x: [F64], number: Int) -> Sum {
+  if not is_list(x) or not is_size(number) { return no_sum }
   row_step(matrix, x, largest(x), number) else no_sum
 }
 
@@ -89,7 +95,7 @@ fn row_step(matrix: ScaledMatrix, x: [F64], bound: F64, number: Int) -> Sum? {
 
 // The same over the first `groups` times `vector_lanes` columns.
 spec fn column_sum(matrix: ScaledMatrix, x: [F64], number: Int, groups: Int) -> Sum {
-  if groups <= 0 { return no_sum }
+  if not is_size(groups - 1) or not is_list(x) or not is_size(number) { return no_sum }
   before = column_sum(matrix, x, number, groups - 1)
   column_step(matrix, x, largest(x), number, groups - 1, before) else no_sum
 }
