@@ -77,11 +77,13 @@ pub fn refine_columns<T: Float + Ordered, lanes>(
 
 // Copies the answers of the batches from `first` on into `xs`, which is stored by rows.
 fn copy_batches(attempts: [Attempt], stride: Size, first: Size, edit xs: [F64], columns: Size) {
-  proved require columns > 0, xs.size % columns == 0, stride > 0
-  proved require are_batches(attempts, first, columns, stride)
-  claim has_batches(xs, columns, attempts, first, stride)
-  claim every at, entry in xs {
-    at % columns >= first * batch_columns or identical(entry, (old xs)[at])
+  require columns > 0, xs.size % columns == 0, stride > 0
+  spec is_sized = are_batches(attempts, first, columns, stride)
+  claim if is_sized { has_batches(xs, columns, attempts, first, stride) }
+  claim if is_sized {
+    every at, entry in xs {
+      at % columns >= first * batch_columns or identical(entry, (old xs)[at])
+    }
   }
 
   xs.parallel_chunks(copied_rows * columns, (at, edit band) => {
@@ -97,12 +99,16 @@ fn copy_band(
   edit band: [F64],
   columns: Size,
 ) {
-  proved require columns > 0, band.size % columns == 0, stride > 0
-  proved require are_batches(attempts, first, columns, stride)
-  claim is_copied(band, old band, columns, attempts, first, top, stride)
+  require columns > 0, band.size % columns == 0, stride > 0
+  spec is_sized = are_batches(attempts, first, columns, stride)
+  claim if is_sized {
+    is_copied(band, old band, columns, attempts, first, top, stride)
+  }
 
   for number, attempt in attempts {
-    invariant is_copied(band, old band, columns, attempts[..number], first, top, stride)
+    invariant if is_sized {
+      is_copied(band, old band, columns, attempts[..number], first, top, stride)
+    }
 
     layout = Layout.column_major(stride, attempt.xs.size / stride)
     part = View.over(attempt.xs, layout).block(top, 0, band.size / columns, layout.columns)

@@ -134,7 +134,7 @@ inline fn subtract_panels(matrix: ScaledMatrix, x: [F64], bound: F64, edit rest:
 const no_sum = Sum { high: [0.0; vector_lanes], low: [0.0; vector_lanes] }
 
 fn subtract_bands(matrix: ScaledMatrix, xs: [F64], edit rests: [F64]) {
-  proved require xs.size == rests.size > 0, matrix.stride() > 0, xs.size % matrix.stride() == 0
+  require xs.size == rests.size > 0, matrix.stride() > 0, xs.size % matrix.stride() == 0
   claim every at, rest in rests {
     (x, row) = (xs.chunk(at / matrix.stride(), matrix.stride()), at % matrix.stride())
     identical(
@@ -167,7 +167,7 @@ fn subtract_bands(matrix: ScaledMatrix, xs: [F64], edit rests: [F64]) {
 }
 
 simd fn subtract_sums(sums: [Sum], stride: Size, edit rests: [F64]) {
-  proved require stride > 0,
+  require stride > 0,
     stride % vector_lanes == 0,
     rests.size % stride == 0,
     rests.size == sums.size * vector_lanes
@@ -189,12 +189,13 @@ simd fn subtract_sums(sums: [Sum], stride: Size, edit rests: [F64]) {
 
 // The band begins `first` times `vector_lanes` rows down.
 simd fn sum_by_rows(matrix: ScaledMatrix, first: Size, xs: [F64], bounds: [F64], edit band: [Sum]) {
-  proved require has_bounds(xs, bounds, matrix.stride()), band.size % bounds.size == 0
-  claim has_row_sums(matrix, first, xs, band)
+  require band.size % bounds.size == 0
+  spec is_bounded = has_bounds(xs, bounds, matrix.stride())
+  claim if is_bounded { has_row_sums(matrix, first, xs, band) }
 
   simd512.enable()
   for i, edit sum in band {
-    invariant has_row_sums(matrix, first, xs, band[..i])
+    invariant if is_bounded { has_row_sums(matrix, first, xs, band[..i]) }
 
     (number, vector) = (i / bounds.size, i % bounds.size)
     x = xs.chunk(vector, matrix.stride())
@@ -242,27 +243,33 @@ simd fn sum_by_columns(
   bounds: [F64],
   edit band: [Sum],
 ) {
-  proved require has_bounds(xs, bounds, matrix.stride()), band.size % bounds.size == 0
-  claim has_column_sums(matrix, first, xs, band, matrix.stride() / vector_lanes, 0)
+  require band.size % bounds.size == 0
+  spec is_bounded = has_bounds(xs, bounds, matrix.stride())
+  claim if is_bounded {
+    has_column_sums(matrix, first, xs, band, matrix.stride() / vector_lanes, 0)
+  }
 
   simd512.enable()
   (stride, count) = (matrix.stride(), bounds.size)
   band.fill(no_sum)
   for group in 0..stride / vector_lanes {
-    // At the right edge, the last column stands in for the padding, where x has zeros.
     left = group * vector_lanes
-    lines = lines_from(matrix, left)
     for number in 0..band.size / count {
-      invariant has_column_sums(matrix, first, xs, band, group, number * count)
+      invariant if is_bounded {
+        has_column_sums(matrix, first, xs, band, group, number * count)
+      }
 
       top = (first + number) * vector_lanes
-      columns = scaled_columns(matrix, lines, top)
+      columns = scaled_columns(matrix, top, left)
       for vector, bound in bounds {
-        invariant has_column_sums(matrix, first, xs, band, group, number * count + vector)
+        invariant if is_bounded {
+          has_column_sums(matrix, first, xs, band, group, number * count + vector)
+        }
 
         weights = part(xs.chunk(vector, stride), left)
         at = number * count + vector
         prove at / count == number and at % count == vector
+        prove top < matrix.size() and left < matrix.size()
         spec before = band[at]
         band[at] = band[at].with_columns(columns, weights, anchors_at(matrix, top, bound))
         prove identical(
@@ -274,15 +281,12 @@ simd fn sum_by_columns(
   }
 }
 
-inline fn scaled_columns(
-  matrix: ScaledMatrix,
-  lines: [[F64]; vector_lanes],
-  top: Size,
-) -> [Lanes; vector_lanes] {
-  require top < matrix.size(), top % vector_lanes == 0
-  proved require every line in lines { line.size == matrix.size() }
+// At the right edge, the last column stands in for the padding, where x has zeros.
+inline fn scaled_columns(matrix: ScaledMatrix, top: Size, left: Size) -> [Lanes; vector_lanes] {
+  require top < matrix.size(), top % vector_lanes == 0, left < matrix.size()
   claim never panics
 
+  lines = lines_from(matrix, left)
   scales = part(matrix.scales, top)
   var columns = [[0.0; vector_lanes]; vector_lanes]
   for j in 0..vector_lanes {

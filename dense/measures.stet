@@ -94,15 +94,17 @@ pub inline fn measure_again(
   edit rests: [F64],
 ) -> F64 {
   require rests.size == xs.size or sides.count() == 1
-  proved require sides.is_like(given)
-  claim sides.is_like(given)
-  claim if measure_against(matrix, xs, given) returns error { identical(result, error) }
+  spec is_given = (old sides).is_like(given)
+  claim if is_given { sides.is_like(given) }
+  claim if is_given and measure_against(matrix, xs, given) returns error {
+    identical(result, error)
+  }
 
   (stride, cut) = (matrix.stride(), rests.size - xs.size)
   sides.prepare(xs, stride, edit shifted[cut..], edit rests[cut..])
   spec before = rests
   subtract(matrix, sides.count(), shifted, edit rests)
-  proof if prepared(xs, given, stride) returns (fresh, fresh_xs, fresh_bs) {
+  proof if is_given and prepared(xs, given, stride) returns (fresh, fresh_xs, fresh_bs) {
     prepared_alike(xs, stride, sides, shifted[cut..], before[cut..], fresh, fresh_xs, fresh_bs)
     if subtracted(matrix, sides.count(), fresh_xs, fresh_bs) returns alone {
       if cut > 0 {

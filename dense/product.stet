@@ -60,7 +60,7 @@ pub fn add(edit target: [F64], layout: Layout, left: View<F64>, right: View<F64>
 
 // From here on, nothing is empty, and `target` runs from the result's first entry to its last.
 fn add_to_rows(edit target: [F64], stride: Size, left: View<F64>, right: View<F64>, scale: F64) {
-  proved require 0 < right.columns() <= stride
+  require 0 < right.columns() <= stride
   claim same_gaps(target, old target, stride, right.columns())
 
   if left.rows() <= most_thin_lines and left.rows() <= right.columns() {
@@ -89,7 +89,7 @@ simd fn add_directly(
   right: View<F64>,
   scale: F64,
 ) {
-  proved require 0 < right.columns() <= stride
+  require 0 < right.columns() <= stride
   claim same_gaps(target, old target, stride, right.columns())
 
   var rows = [[0.0; largest_tiny_side]; largest_tiny_side]
@@ -111,7 +111,7 @@ simd fn add_directly(
 }
 
 fn add_each_row(edit target: [F64], stride: Size, left: View<F64>, right: View<F64>, scale: F64) {
-  proved require 0 < right.columns() <= stride
+  require 0 < right.columns() <= stride
   claim same_gaps(target, old target, stride, right.columns())
 
   for row in 0..left.rows() {
@@ -127,7 +127,7 @@ fn add_each_column(
   right: View<F64>,
   scale: F64,
 ) {
-  proved require 0 < right.columns() <= stride
+  require 0 < right.columns() <= stride
   claim same_gaps(target, old target, stride, right.columns())
 
   for column in 0..right.columns() {
@@ -140,7 +140,7 @@ fn add_each_column(
 
 // A small result has too few rows to share, so each core takes a part of the depth.
 fn add_parts(edit target: [F64], stride: Size, left: View<F64>, right: View<F64>, scale: F64) {
-  proved require 0 < right.columns() <= stride
+  require 0 < right.columns() <= stride
   claim same_gaps(target, old target, stride, right.columns())
 
   (rows, columns) = (left.rows(), right.columns())
@@ -157,7 +157,7 @@ fn add_parts(edit target: [F64], stride: Size, left: View<F64>, right: View<F64>
 }
 
 simd fn add_scaled(edit target: [F64], stride: Size, sums: [F64], columns: Size, scale: F64) {
-  proved require 0 < columns <= stride
+  require 0 < columns <= stride
   claim same_gaps(target, old target, stride, columns)
 
   for row in 0..sums.size / columns {
@@ -175,7 +175,7 @@ fn add_blocks(
   scale: F64,
   band_rows: Size,
 ) {
-  proved require 0 < right.columns() <= stride
+  require 0 < right.columns() <= stride
   claim same_gaps(target, old target, stride, right.columns())
 
   // Rows that are far apart compete for the same few places in the cache.
@@ -214,7 +214,7 @@ fn add_band(
   right: Strips,
   scale: F64,
 ) {
-  proved require 0 < columns <= stride
+  require 0 < columns <= stride
   claim same_gaps(target, old target, stride, columns)
 
   left.with_rows(rows => {

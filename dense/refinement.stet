@@ -105,12 +105,14 @@ pub inline fn Attempt.unpadded(
   matrix: ScaledMatrix,
   b: ProofOnly<View<F64>>,
 ) -> Attempt {
-  proved require b.columns() == 1, b.rows() == matrix.size(), @is_measured(matrix, b)
-  claim result.is_honest(matrix, b) and identical(result.outcome, (old self).outcome)
+  spec is_single =
+    b.columns() == 1 and b.rows() == matrix.size() and (old self).is_measured(matrix, b)
+  claim if is_single { result.is_honest(matrix, b) }
+  claim identical(result.outcome, (old self).outcome)
 
   var attempt = self
   attempt.xs.truncate(matrix.size())
-  prove if batch_vectors(attempt.xs, b, 0, matrix.stride()) returns xs {
+  prove if is_single and batch_vectors(attempt.xs, b, 0, matrix.stride()) returns xs {
     identical(xs, (old self).xs)
   }
 
@@ -124,8 +126,8 @@ pub inline fn Refinement.start(
   tolerance: F64,
   edit rests: [F64],
 ) -> Refinement {
-  proved require every rest in rests { identical(rest, 0.0) }
-  claim result.is_for(matrix, bs) and bs.rows() == matrix.size()
+  claim if every rest in old rests { identical(rest, 0.0) } { result.is_for(matrix, bs) }
+  claim bs.rows() == matrix.size()
 
   sides = RightSides.of(matrix, bs, edit rests)
   Refinement { given: proof_only(sides), bs: sides, xs: List.filled(rests.size, 0.0), tolerance }
@@ -254,8 +256,7 @@ simd fn refine_roughly<T: Float + Ordered, lanes>(
   edit steps: [F64],
   edit rests: [F64],
 ) {
-  proved require refinement.is_padded(matrix)
-  claim refinement.is_padded(matrix)
+  claim if (old refinement).is_padded(matrix) { refinement.is_padded(matrix) }
   claim identical(refinement.given, old refinement.given)
     and refinement.xs.size == old refinement.xs.size
 

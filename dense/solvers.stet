@@ -200,8 +200,10 @@ fn Solver.settle(
   bs: View<F64>,
   tolerance: F64,
 ) -> Solution<List<F64>> fails NumericError {
-  proved require first.is_honest(@matrix, bs)
-  claim if succeeds { is_within(@matrix, result.x, bs, result.backward_error) }
+  claim if succeeds and first.is_honest(@matrix, bs) {
+    is_within(@matrix, result.x, bs, result.backward_error)
+  }
+
   claim if succeeds { result.backward_error <= tolerance }
   claim identical(@matrix, old @matrix)
   claim if first.outcome.meets(tolerance) { identical(@stage, old @stage) }

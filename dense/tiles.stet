@@ -51,7 +51,7 @@ internal simd fn add_tiles(
   scale: F64,
 ) {
   require left.layout.order == :by_rows, first % strip_columns == 0
-  proved require 0 < end <= stride
+  require 0 < end <= stride
   claim same_gaps(target, old target, stride, end)
 
   simd512.enable()

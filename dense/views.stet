@@ -157,12 +157,14 @@ internal simd fn View.copy_to(self, edit out: [T], stride: Size) {
 }
 
 inline fn View.copy_square(self, source: [T], top: Size, left: Size, edit out: [T], stride: Size) {
-  proved require @layout.order == :by_columns, top + side <= @rows(), left + side <= @columns()
-  proved require identical(source, @extent()), @columns() <= stride
-  claim every at in 0..out.size {
-    (row, column) = (at / stride, at % stride)
-    is_inside = top <= row < top + side and left <= column < left + side
-    identical(out[at], if is_inside { @entry(row, column) } else { (old out)[at] })
+  require @layout.order == :by_columns, top + side <= @rows(), left + side <= @columns()
+  require @columns() <= stride
+  claim if identical(source, @extent()) {
+    every at in 0..out.size {
+      (row, column) = (at / stride, at % stride)
+      is_inside = top <= row < top + side and left <= column < left + side
+      identical(out[at], if is_inside { @entry(row, column) } else { (old out)[at] })
+    }
   }
 
   square = load_square<T, side>(source, left * @layout.stride + top, @layout.stride)

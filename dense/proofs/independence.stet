@@ -108,13 +108,16 @@ fn column_step(
   group: Int,
   sum: Sum,
 ) -> Sum? {
-  (top, left) = (number * vector_lanes, group * vector_lanes)
-  columns = try columns_at(matrix, number, group)
-  sum.with_columns(columns, part(x, left), anchors_at(matrix, top, bound))
-}
+  claim never panics
 
-fn columns_at(matrix: ScaledMatrix, number: Int, group: Int) -> [Lanes; vector_lanes]? {
-  scaled_columns(matrix, lines_from(matrix, group * vector_lanes), number * vector_lanes)
+  groups = matrix.stride() / vector_lanes
+  if not (0 <= number < groups and 0 <= group < groups and x.size == matrix.stride()) {
+    return none
+  }
+
+  (top, left) = (number * vector_lanes, group * vector_lanes)
+  columns = scaled_columns(matrix, top, left)
+  sum.with_columns(columns, part(x, left), anchors_at(matrix, top, bound))
 }
 
 // Whether each sum covers `groups` groups of columns, and those before `end` cover one more.
