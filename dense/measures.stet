@@ -14,7 +14,7 @@ pub const batch_columns = 64
 // Whether x, which is stored by rows, solves `a x = b` with a backward error of at most `limit`.
 // It starts from nothing but the caller's own values.
 pub spec fn solves(a: View<F64>, x: [F64], b: View<F64>, limit: F64) -> Bool {
-  ScaledMatrix.of(a) returns matrix and is_within(matrix, x, b, limit)
+  a.rows() == a.columns() and ScaledMatrix.of(a) returns matrix and is_within(matrix, x, b, limit)
 }
 
 // The same for a matrix that has been scaled. measures.tests shows that `measure_batch` returns.
