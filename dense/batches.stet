@@ -87,6 +87,13 @@ fn copy_batches(attempts: [Attempt], stride: Size, first: Size, edit xs: [F64], 
   }
 
   xs.parallel_chunks(copied_rows * columns, (at, edit band) => {
+    // The rows above this band are done, and the others are as they were.
+    invariant if is_sized {
+      done = min(at, xs.size)
+      is_copied(xs[..done], (old xs)[..done], columns, attempts, first, 0, stride)
+        and identical(xs[done..], (old xs)[done..])
+    }
+
     copy_band(attempts, stride, first, at / columns, edit band, columns)
   })
 }

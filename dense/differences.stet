@@ -38,11 +38,11 @@ pub simd fn subtract_products(matrix: ScaledMatrix, xs: [F64], edit rests: [F64]
   }
 
   for number in 0..xs.size / stride {
+    // The earlier vectors are done, and the others are as they were.
     invariant has_differences(matrix, xs, old rests, rests, number * stride)
 
     x = xs.chunk(number, stride)
     edit rest = rests.chunk(number, stride)
-    prove identical(rest, (old rests).chunk(number, stride))
     if is_for_bands(matrix, x) {
       subtract_bands(matrix, x, edit rest)
     } else {
@@ -269,7 +269,6 @@ simd fn sum_by_columns(
         weights = part(xs.chunk(vector, stride), left)
         at = number * count + vector
         prove at / count == number and at % count == vector
-        prove top < matrix.size() and left < matrix.size()
         spec before = band[at]
         band[at] = band[at].with_columns(columns, weights, anchors_at(matrix, top, bound))
         prove identical(
