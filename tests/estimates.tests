@@ -177,3 +177,27 @@ test "growth in the factors is mended by refinement, or else reported as what it
     List.filled_by(150, i => F64(i).sin()),
   ) fails NumericError.pivot_growth
 }
+
+test "growth that stalls refinement isn't blamed on the tolerance" {
+  expect solve(wilkinson(76), List.filled_by(76, i => F64(i).sin())) fails NumericError.pivot_growth
+}
+
+// The last two columns both double at each step. They're about `2^-bits` apart, and the condition
+// is a few times `size * 2^bits`.
+fn growing(edit rng: random.Rng, size: Size, bits: Int) -> Matrix {
+  var matrix = wilkinson(size)
+  for row in 0..size - 1 {
+    entry = 0.5 + 0.5 * rng.float()
+    matrix.at(row, size - 2) = entry
+    matrix.at(row, size - 1) = entry + rng.float().ldexp(-bits)
+  }
+
+  matrix.at(size - 1, size - 2) = matrix.at(size - 2, size - 2)
+  matrix.at(size - 1, size - 1) = matrix.at(size - 2, size - 1) + F64(1).ldexp(-bits)
+  matrix
+}
+
+test "growth isn't blamed on a matrix whose condition is only about 2e11" {
+  var rng = random.new(2)
+  expect solve(growing(edit rng, 28, 32), [1.0; 28]) fails NumericError.pivot_growth
+}
