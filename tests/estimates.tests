@@ -1,6 +1,6 @@
 import densolve { Matrix, NumericError, solve, solve_many }
 import random
-import ./samples { hilbert, triple_loop }
+import ./samples { hilbert, random_matrix, triple_loop }
 
 type Side = Int where 2 <= it <= 24
 type Bits = Int where 0 <= it <= 40
@@ -200,4 +200,33 @@ fn growing(edit rng: random.Rng, size: Size, bits: Int) -> Matrix {
 test "growth isn't blamed on a matrix whose condition is only about 2e11" {
   var rng = random.new(2)
   expect solve(growing(edit rng, 28, 32), [1.0; 28]) fails NumericError.pivot_growth
+}
+
+// No condition here is over about 1e12, and doubles can meet both tolerances. Each way of going
+// wrong spans only a few sizes, so all are tried.
+test "a regular system is solved, unless growth is given as the reason" {
+  size = each(2..=90)
+  (columns, bits) = each((1, 0), (2, 0), (2, 16), (2, 24), (2, 28), (2, 32))
+  (count, tolerance) = (each(1, 9), each(1e-15, 1e-10))
+  var rng = random.new(size)
+  matrix = if columns == 1 { wilkinson(size) } else { growing(edit rng, size, bits) }
+  b = random_matrix(edit rng, size, count)
+  {
+    if count == 1 {
+      _ = solve(matrix, b.list(), tolerance)
+    } else {
+      _ = solve_many(matrix, b, tolerance)
+    }
+  } catch NumericError(e) {
+    expect e == :pivot_growth
+
+    // Entries can only double at each step, which leaves a smaller system digits to spare.
+    expect size + bits > 40
+  }
+}
+
+test "growth that refinement mends isn't blamed for a tolerance that doubles can't meet" {
+  size = each(10, 30, 45)
+  b = List.filled_by(size, i => F64(i).sin())
+  expect solve(wilkinson(size), b, tolerance: 1e-25) fails NumericError.stalled(_)
 }
