@@ -21,6 +21,7 @@
 - Once a Solver has moved to double precision it stays there, even if the solve that moved it failed.
 - `solve_many` succeeds only if every column does, and reports the errors of the worst. Columns are refined 64 at a time, and the account gives the most corrections that any of those batches took.
 - A singular matrix is refused even if b is zero or in its range. `factor` accepts one, and leaves a zero or tiny pivot.
-- Of equally large pivots, the first is chosen. There's no complete pivoting, so the rare matrix whose factors blow up fails with `:pivot_growth`.
+- Of equally large pivots, the first is chosen.
+- A solve that fails with factors more than 16 times the matrix's size, where its scaled entries are about 1, gives `:pivot_growth` in place of `:singular` or `:stalled`. It's still `:stalled` if refinement got down to 2.2e-16.
 - Solves and factorings refuse infinities and NaNs. Products pass them on, as a triple loop would.
 - Empty matrices are allowed everywhere.

@@ -16,8 +16,9 @@ import ./views { Shape, ShapeError, View }
 // The exact answer, rounded to doubles, has a backward error of at most about 1.1e-16.
 pub const default_tolerance = 1e-15
 
-// The scaled entries are about 1 at most, so factors this large have lost half of their digits.
-const harmful_growth = 1e8
+// The scaled entries are about 1 at most, and ordinary factors stay below the matrix's size. Those
+// that are this many times larger have lost digits that the matrix itself wouldn't cost.
+const harmful_growth = 16.0
 
 pub data Solution<X> {
   x: X,
@@ -222,9 +223,7 @@ fn Solver.settle(
 
   Attempt { xs, outcome } = take attempt
   backward_error = outcome.backward_error
-  if not outcome.meets(tolerance) {
-    fail if backward_error.is_finite() { :stalled(backward_error) } else { :overflow }
-  }
+  if not outcome.meets(tolerance) { fail @shortfall(backward_error) }
 
   fallback = if @stage.tier is :double(_, reason) { some(reason) } else { none }
   method = Method {
@@ -236,6 +235,14 @@ fn Solver.settle(
   condition = @stage.condition
   error_estimate = outcome.error_estimate(condition)
   Solution { x: xs, backward_error, error_estimate, condition, method }
+}
+
+// Why refinement got no further than this. Rounding x to doubles explains an error up to epsilon.
+fn Solver.shortfall(self, backward_error: F64) -> NumericError {
+  if not backward_error.is_finite() { return :overflow }
+
+  is_grown = @stage.tier is :double(factors, _) and has_grown(@matrix, factors)
+  if is_grown and backward_error > F64.epsilon() { :pivot_growth } else { :stalled(backward_error) }
 }
 
 fn is_finite(view: View<F64>) -> Bool {
@@ -283,7 +290,11 @@ fn double_stage(
     return (Stage { tier: :double(factors, reason), condition: found.condition }, found.attempt)
   }
 
-  fail if factors.largest_entry() > harmful_growth { :pivot_growth } else { :singular }
+  fail if has_grown(matrix, factors) { :pivot_growth } else { :singular }
+}
+
+fn has_grown(matrix: ScaledMatrix, factors: Factors<F64, 8>) -> Bool {
+  factors.largest_entry() > harmful_growth * F64(matrix.size())
 }
 
 fn factor<T: Float + Ordered, lanes>(matrix: ScaledMatrix) -> Factors<T, lanes> {
