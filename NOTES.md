@@ -2,6 +2,7 @@
 
 ## Open questions about the spec
 - **What does the tolerance measure?** The spec says "the residual against the original matrix", and gives no norm. Here every row has to pass by itself: `|b[i] - (A x)[i]| <= tolerance * (sum of |A[i, j]| * max |x[j]| + |b[i]|)`. One norm over all rows would let a large row hide a small row's error, and the spec cares about badly balanced rows.
+- **Should columns be scaled too?** The spec only asks for rows, so they aren't. But the measure above pairs a row's largest entries with x's largest, so if columns differ in units it passes answers that plain LU in doubles would far outdo. With one column of 20 in units of 1e-9, x gets 6 digits where that gets 15. README.md's cubic gets 1 where that gets 14, and its residual is 6e-4 of b. The estimate does warn. The alternative is to scale columns as well, and measure in those units, which changes what `backward_error` and `condition` mean. It should also end the refusal of regular matrices whose columns are 1e20 or more apart.
 - **Is a small residual enough for success?** The spec makes it necessary. Here it isn't sufficient: a matrix that's singular to double precision is refused, since a huge and meaningless answer can have a small residual.
 - **Whose refinement has to stall?** The spec moves to double "only when refinement stalls". Here that includes refinement on two probe right-hand sides, which are solved once for each factoring, and a zero pivot, with which it can't start. Factors that fail the probes can't give an honest error estimate, so double is used even if the caller's own b would have passed. The account says which it was.
 

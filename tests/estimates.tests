@@ -48,6 +48,35 @@ test "the estimate covers the true error, from well conditioned to nearly singul
   expect true_error(solution.x, exact.list()) <= solution.error_estimate
 }
 
+// Such a system can meet the tolerance with few correct digits, and only the estimate says so.
+test "and so it does when the columns are in different units" (size: Side, bits: Bits, seed: Int) {
+  // The 0.5 keeps the matrix regular, and tripling it makes the answers thirds.
+  var rng = random.new(seed)
+  base = Matrix.filled_by(size, size, (row, column) => {
+    F64(rng.between(-9, 9)) + if row == column { 0.5 } else { 0.0 }
+  })
+
+  shifts = List.filled_by(size, _ => rng.between(0, bits))
+  matrix = Matrix.filled_by(size, size, (row, column) => {
+    3.0 * base.at(row, column).ldexp(-shifts[column])
+  })
+
+  thirds = integers(edit rng, size, 1, 999)
+  solution = solve(matrix, triple_loop(base, thirds).list())
+  largest = solution.x.map(entry => entry.abs()).max() else panic("x isn't empty")
+  for i, entry in solution.x {
+    error = entry.mul_add(3.0, -thirds.at(i, 0).ldexp(shifts[i])).abs() / 3.0
+    expect error <= solution.error_estimate * largest
+  }
+}
+
+test "a cubic through four years has an estimate that covers its error" {
+  matrix = Matrix.filled_by(4, 4, (row, power) => F64(1990 + 10 * row).powi(power))
+  solution = solve(matrix, [5.3, 6.1, 6.9, 7.8])
+  exact = [-133483.89999999714, 200.07833333332906, -0.09999999999999787, 1.6666666666666312e-5]
+  expect true_error(solution.x, exact) <= solution.error_estimate
+}
+
 // The search for this matrix's condition stops too low, so only the next correction shows the
 // error.
 fn misleading() -> Matrix {
