@@ -191,71 +191,3 @@ test "Hilbert matrices go from single precision, to double, to being refused" {
   expect solve(hilbert(11), [1.0; 11]).method.fallback == :probe_stalled
   expect solve(hilbert(20), [1.0; 20]) fails NumericError.singular
 }
-
-// Partial pivoting doubles this well conditioned matrix's last column at each step.
-fn wilkinson(size: Size) -> Matrix {
-  Matrix.filled_by(size, size, (row, column) => {
-    if row == column or column == size - 1 { 1.0 } else if row > column { -1.0 } else { 0.0 }
-  })
-}
-
-test "growth in the factors is mended by refinement, or else reported as what it is" {
-  expect solve(wilkinson(60), List.filled_by(60, i => F64(i).sin())).error_estimate < 1e-12
-  expect solve(
-    wilkinson(150),
-    List.filled_by(150, i => F64(i).sin()),
-  ) fails NumericError.pivot_growth
-}
-
-test "growth that stalls refinement isn't blamed on the tolerance" {
-  expect solve(wilkinson(76), List.filled_by(76, i => F64(i).sin())) fails NumericError.pivot_growth
-}
-
-// The last two columns both double at each step. They're about `2^-bits` apart, and the condition
-// is a few times `size * 2^bits`.
-fn growing(edit rng: random.Rng, size: Size, bits: Int) -> Matrix {
-  var matrix = wilkinson(size)
-  for row in 0..size - 1 {
-    entry = 0.5 + 0.5 * rng.float()
-    matrix.at(row, size - 2) = entry
-    matrix.at(row, size - 1) = entry + rng.float().ldexp(-bits)
-  }
-
-  matrix.at(size - 1, size - 2) = matrix.at(size - 2, size - 2)
-  matrix.at(size - 1, size - 1) = matrix.at(size - 2, size - 1) + F64(1).ldexp(-bits)
-  matrix
-}
-
-test "growth isn't blamed on a matrix whose condition is only about 2e11" {
-  var rng = random.new(2)
-  expect solve(growing(edit rng, 28, 32), [1.0; 28]) fails NumericError.pivot_growth
-}
-
-// No condition here is over about 1e12, and doubles can meet both tolerances. Each way of going
-// wrong spans only a few sizes, so all are tried.
-test "a regular system is solved, unless growth is given as the reason" {
-  size = each(2..=90)
-  (columns, bits) = each((1, 0), (2, 0), (2, 16), (2, 24), (2, 28), (2, 32))
-  (count, tolerance) = (each(1, 9), each(1e-15, 1e-10))
-  var rng = random.new(size)
-  matrix = if columns == 1 { wilkinson(size) } else { growing(edit rng, size, bits) }
-  b = random_matrix(edit rng, size, count)
-  {
-    if count == 1 {
-      _ = solve(matrix, b.list(), tolerance)
-    } else {
-      _ = solve_many(matrix, b, tolerance)
-    }
-  } catch NumericError(e) {
-    expect e == :pivot_growth
-
-    // Entries can only double at each step, which leaves a smaller system digits to spare.
-    expect size + bits > 40
-  }
-}
-
-test "growth that refinement mends isn't blamed for a tolerance that doubles can't meet" {
-  size = each(10, 30, 45)
-  b = List.filled_by(size, i => F64(i).sin())
-  expect solve(wilkinson(size), b, tolerance: 1e-25) fails NumericError.stalled(_)
-}

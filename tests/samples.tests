@@ -80,3 +80,31 @@ pub fn exact_backward_error(matrix: Matrix, x: [F64], b: [F64]) -> F64 {
 
   worst
 }
+
+// Partial pivoting doubles this well conditioned matrix's last column at each step.
+pub fn wilkinson(size: Size) -> Matrix {
+  Matrix.filled_by(size, size, (row, column) => {
+    if row == column or column == size - 1 { 1.0 } else if row > column { -1.0 } else { 0.0 }
+  })
+}
+
+// Wright's boundary value problem, of an even size. Its condition is about 16, but its last two
+// columns grow at each step.
+pub fn wright(size: Size) -> Matrix {
+  var matrix = Matrix.identity(size)
+  for k in 0..2 { matrix.at(k, size - 2 + k) = 1.0 }
+  for row in 2..size {
+    matrix.at(row, row - 2) = -0.994
+    matrix.at(row, (row ^ 1) - 2) = -0.29
+  }
+
+  matrix
+}
+
+pub fn times(matrix: Matrix, x: [F64]) -> List<F64> {
+  List.filled_by(matrix.rows(), row => math.exact_dot(matrix.block(row, 0, 1, x.size).list(), x))
+}
+
+pub fn is_within(x: [F64], expected: [F64], distance: F64) -> Bool {
+  x.size == expected.size and every i, entry in x { entry.is_near(expected[i], distance) }
+}

@@ -1,0 +1,87 @@
+// Matrices whose factors blow up under partial pivoting.
+
+import densolve { Matrix, NumericError, Solver, solve, solve_many }
+import random
+import ./samples { exact_backward_error, is_within, random_matrix, times, wilkinson, wright }
+
+fn sines(size: Size) -> List<F64> { List.filled_by(size, i => F64(i + 1).sin()) }
+
+test "a boundary value problem is solved, however many steps it has" {
+  set_time_limit(120s)
+  size = each(100, 200, 300)
+  matrix = wright(size)
+  solution = solve(matrix, times(matrix, sines(size)))
+  expect is_within(solution.x, sines(size), 1e-13) and solution.error_estimate < 1e-12
+  expect solution.method.precision() == if size == 100 { :single } else { :double }
+}
+
+test "Wilkinson's matrix is solved" {
+  size = each(60, 76, 150)
+  matrix = wilkinson(size)
+  solution = solve(matrix, times(matrix, sines(size)))
+  expect is_within(solution.x, sines(size), 1e-11) and solution.error_estimate < 1e-12
+}
+
+test "a kept solver solves one such system after another" {
+  matrix = wilkinson(150)
+  var solver = Solver.new(matrix)
+  for x in [sines(150), sines(150).reversed(), sines(300).last_items(150).list()] {
+    expect is_within(solver.solve(times(matrix, x)).x, x, 1e-11)
+  }
+}
+
+test "a singular matrix isn't blamed on growth" {
+  var matrix = wilkinson(100)
+  for column in 0..100 { matrix.at(99, column) = matrix.at(98, column) }
+  expect solve(matrix, [1.0; 100]) fails NumericError.singular
+}
+
+// The last two columns both double at each step. They're about `2^-bits` apart, and the condition
+// is a few times `size * 2^bits`.
+fn growing(edit rng: random.Rng, size: Size, bits: Int) -> Matrix {
+  var matrix = wilkinson(size)
+  for row in 0..size - 1 {
+    entry = 0.5 + 0.5 * rng.float()
+    matrix.at(row, size - 2) = entry
+    matrix.at(row, size - 1) = entry + rng.float().ldexp(-bits)
+  }
+
+  matrix.at(size - 1, size - 2) = matrix.at(size - 2, size - 2)
+  matrix.at(size - 1, size - 1) = matrix.at(size - 2, size - 1) + F64(1).ldexp(-bits)
+  matrix
+}
+
+test "a matrix whose factors grow and whose condition is about 2e11 is solved" {
+  var rng = random.new(2)
+  matrix = growing(edit rng, 28, 32)
+  expect exact_backward_error(matrix, solve(matrix, [1.0; 28]).x, [1.0; 28]) <= 1e-15
+}
+
+// No condition here is over about 1e12, and doubles can meet both tolerances. Each way of going
+// wrong spans only a few sizes, so all are tried.
+test "a regular system is solved, unless growth is given as the reason" {
+  size = each(2..=90)
+  (columns, bits) = each((1, 0), (2, 0), (2, 16), (2, 24), (2, 28), (2, 32))
+  (count, tolerance) = (each(1, 9), each(1e-15, 1e-10))
+  var rng = random.new(size)
+  matrix = if columns == 1 { wilkinson(size) } else { growing(edit rng, size, bits) }
+  b = random_matrix(edit rng, size, count)
+  {
+    if count == 1 {
+      _ = solve(matrix, b.list(), tolerance)
+    } else {
+      _ = solve_many(matrix, b, tolerance)
+    }
+  } catch NumericError(e) {
+    expect e == :pivot_growth
+
+    // Entries can only double at each step, which leaves a smaller system digits to spare.
+    expect size + bits > 40
+  }
+}
+
+test "growth that refinement mends isn't blamed for a tolerance that doubles can't meet" {
+  size = each(10, 30, 45)
+  b = List.filled_by(size, i => F64(i).sin())
+  expect solve(wilkinson(size), b, tolerance: 1e-25) fails NumericError.stalled(_)
+}
