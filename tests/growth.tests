@@ -1,8 +1,11 @@
 // Matrices whose factors blow up under partial pivoting.
 
-import densolve { Matrix, NumericError, Solver, solve, solve_many }
+import densolve { Matrix, NumericError, Order, Solver, solve, solve_many }
 import random
-import ./samples { exact_backward_error, is_within, random_matrix, times, wilkinson, wright }
+import ./plain { largest }
+import ./samples {
+  embedded, exact_backward_error, is_within, random_matrix, times, wilkinson, wright,
+}
 
 fn sines(size: Size) -> List<F64> { List.filled_by(size, i => F64(i + 1).sin()) }
 
@@ -59,25 +62,63 @@ test "a matrix whose factors grow and whose condition is about 2e11 is solved" {
 
 // No condition here is over about 1e12, and doubles can meet both tolerances. Each way of going
 // wrong spans only a few sizes, so all are tried.
-test "a regular system is solved, unless growth is given as the reason" {
+test "a regular system is solved, however its factors grow" {
+  set_time_limit(120s)
   size = each(2..=90)
   (columns, bits) = each((1, 0), (2, 0), (2, 16), (2, 24), (2, 28), (2, 32))
   (count, tolerance) = (each(1, 9), each(1e-15, 1e-10))
   var rng = random.new(size)
   matrix = if columns == 1 { wilkinson(size) } else { growing(edit rng, size, bits) }
   b = random_matrix(edit rng, size, count)
-  {
-    if count == 1 {
-      _ = solve(matrix, b.list(), tolerance)
-    } else {
-      _ = solve_many(matrix, b, tolerance)
-    }
-  } catch NumericError(e) {
-    expect e == :pivot_growth
-
-    // Entries can only double at each step, which leaves a smaller system digits to spare.
-    expect size + bits > 40
+  x = if count == 1 {
+    solve(matrix, b.list(), tolerance).x
+  } else {
+    solve_many(matrix, b, tolerance).x.block(0, count - 1, size, 1).list()
   }
+
+  expect exact_backward_error(matrix, x, b.block(0, count - 1, size, 1).list()) <= tolerance
+}
+
+type Side = Int where 40 <= it <= 130
+
+// The entries are sixteenths, so b is exact, and tripling the matrix makes the answers thirds.
+test "and so is one with other multipliers, units and layouts, within its estimate" (
+  size: Side,
+  order: Order,
+  is_kept: Bool,
+  seed: Int,
+) {
+  set_time_limit(120s)
+  var rng = random.new(seed)
+  shifts = List.filled_by(size, _ => 100 * rng.between(-1, 1))
+  base = Matrix.filled_by(size, size, (row, column) => {
+    sixteenths = if row == column {
+      16
+    } else if column == size - 1 {
+      rng.between(8, 16)
+    } else if row > column {
+      -rng.between(13, 15)
+    } else {
+      0
+    }
+
+    F64(sixteenths).ldexp(shifts[row] - 4)
+  })
+
+  matrix = Matrix.filled_by(size, size, (row, column) => 3.0 * base.at(row, column))
+  part = embedded(edit rng, matrix, order, F64.nan())
+  thirds = List.filled_by(size, _ => F64(rng.between(-999, 999)))
+  b = times(base, thirds)
+  solution = if is_kept {
+    var solver = Solver.new(part.view())
+    solver.solve(b)
+  } else {
+    solve(part.view(), b)
+  }
+
+  expect exact_backward_error(matrix, solution.x, b) <= solution.backward_error <= 1e-15
+  errors = List.filled_by(size, i => solution.x[i].mul_add(3.0, -thirds[i]) / 3.0)
+  expect largest(errors) / largest(solution.x) <= solution.error_estimate < 1e-11
 }
 
 test "growth that refinement mends isn't blamed for a tolerance that doubles can't meet" {
