@@ -2,6 +2,7 @@
 
 import cpu/simd512
 import ./blocked { Blocked }
+import ./complete
 import ./layout { Layout }
 import ./magnitudes { largest_magnitude }
 import ./permutations { Permutation }
@@ -16,6 +17,8 @@ pub type Factors<T: Float + Ordered, lanes> {
   triangles: Triangles<T, lanes>,
   swaps: List<Size>,
   pivots: Permutation,
+  // Only complete pivoting exchanges columns.
+  column_pivots: Permutation? = none,
 }
 
 // Factors the matrix whose rows are the view's, each multiplied by its scale and rounded to T.
@@ -27,6 +30,30 @@ pub fn Factors.of(view: View<F64>, scales: [F64]) -> Factors<T, lanes> {
   pivots = Permutation.of_swaps(view.rows(), swaps)
   Factors { triangles: Triangles.of(blocked), swaps, pivots }
 }
+
+// The same with complete pivoting, which is far slower.
+pub fn factor_completely(view: View<F64>, scales: [F64]) -> Factors<F64, 8> {
+  require view.rows() == view.columns() == scales.size
+  claim result.is_complete()
+
+  size = view.rows()
+  var entries = view.list()
+  for row, scale in scales {
+    for edit entry in entries.chunk(row, size) { entry *= scale }
+  }
+
+  swaps = complete.factor(edit entries, size)
+  factored = View.over(entries, Layout.row_major(size, size))
+  Factors {
+    triangles: Triangles.of(Blocked<F64, 8>.of(factored, List.filled(size, 1.0))),
+    swaps: swaps.rows,
+    pivots: Permutation.of_swaps(size, swaps.rows),
+    column_pivots: Permutation.of_swaps(size, swaps.columns),
+  }
+}
+
+// Whether they were found by complete pivoting.
+pub fn Factors.is_complete(self) -> Bool { @column_pivots is not none }
 
 pub fn Factors.largest_entry(self) -> T { largest_magnitude(@triangles.blocked.entries) }
 
@@ -44,6 +71,17 @@ pub inline fn Factors.solve(self, bs: [F64], edit xs: [F64], pace: Pace = :quick
     @solve_few(bs, edit xs, pace)
   } else {
     @solve_many(bs, edit xs)
+  }
+
+  if @column_pivots is some(columns) { restore_order(columns, edit xs) }
+}
+
+// Returns each answer's entries to the order of the matrix's own columns.
+fn restore_order(columns: Permutation, edit xs: [F64]) {
+  size = columns.order.size
+  for first in 0..xs.size by padded(size) {
+    edit x = xs[first..first + size]
+    x.copy_from(columns.undo(x))
   }
 }
 
@@ -126,8 +164,14 @@ simd fn copy_columns<T: Float + Ordered, lanes>(strip: [T], stride: Size, edit v
 // Sets each of `signed` to its magnitude, with the sign that it has in one row of A's inverse.
 pub inline fn Factors.copy_signs(self, row: Size, edit signed: [F64]) {
   size = @pivots.order.size.round_up(strip_vectors * lanes)
+  place = if @column_pivots is some(columns) {
+    columns.order.find(row) else panic("the record names every column")
+  } else {
+    row
+  }
+
   with_zeros<T, strip_vectors * lanes, ()>(size, (edit entries) => {
-    @triangles.find_inverse_row(row, edit entries)
+    @triangles.find_inverse_row(place, edit entries)
     for i, column in @pivots.order {
       signed[column] = signed[column].abs() * F64(1 - 2 * Int(entries[i] < 0))
     }

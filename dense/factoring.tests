@@ -55,11 +55,19 @@ test "triangles that take several bands are solved exactly" {
 
 type Side = Int where 1 <= it <= 80
 
-test "the signs of a row of the inverse are those that solving finds" (size: Side, seed: Int) {
+test "the signs of a row of the inverse are those that solving finds" (
+  size: Side,
+  is_complete: Bool,
+  seed: Int,
+) {
   var rng = random.new(seed)
   entries = List.filled_by(size * size, _ => rng.normal())
-  view = View.over(entries, Layout.row_major(size, size))
-  factors = Factors<F64, 8>.of(view, List.filled(size, 1.0))
+  (view, scales) = (View.over(entries, Layout.row_major(size, size)), List.filled(size, 1.0))
+  factors = if is_complete {
+    factor_completely(view, scales)
+  } else {
+    Factors<F64, 8>.of(view, scales)
+  }
 
   stride = padded(size)
   identity = List.filled_by(size * stride, at => F64(Int(at / stride == at % stride)))
@@ -69,4 +77,22 @@ test "the signs of a row of the inverse are those that solving finds" (size: Sid
   var signed = List.filled(size, -2.0)
   factors.copy_signs(row, edit signed)
   expect signed == List.filled_by(size, column => F64(2).copysign(inverse[column * stride + row]))
+}
+
+test "complete pivoting gives the answers that partial pivoting does" (size: Side, seed: Int) {
+  var rng = random.new(seed)
+  entries = List.filled_by(size * size, _ => rng.normal())
+  view = View.over(entries, Layout.column_major(size, size))
+  scales = List.filled_by(size, _ => F64(1).ldexp(rng.between(-2, 2)))
+
+  stride = padded(size)
+  bs = List.filled_by(rng.between(1, 12) * stride, at => {
+    if at % stride < size { rng.normal() } else { 0.0 }
+  })
+
+  var expected = List.filled(bs.size, 0.0), xs = List.filled(bs.size, F64.nan())
+  Factors<F64, 8>.of(view, scales).solve(bs, edit expected)
+  factor_completely(view, scales).solve(bs, edit xs)
+  allowed = 1e-7 * largest_magnitude(expected)
+  for at, entry in xs { expect entry.is_near(expected[at], allowed) }
 }

@@ -1,4 +1,4 @@
-// The record of which row went where during pivoting.
+// The record of which row went where during pivoting. Columns that are exchanged have one too.
 
 // `order[i]` is the original number of the row that's now at `i`.
 pub type Permutation { pub readonly order: List<Size> }
