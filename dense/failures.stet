@@ -5,7 +5,8 @@ pub type NumericError =
   | bad_tolerance
   | overflow
   | singular
-  // Partial pivoting let the factors grow until they were useless. The matrix may well be regular.
+  // The factors grew until they were useless, though the matrix may well be regular. A solve then
+  // makes its last try, so a caller only sees this if complete pivoting's factors grew too.
   | pivot_growth
   // Even with factors in double precision, refinement ended at this backward error.
   | stalled(F64)

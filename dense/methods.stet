@@ -16,6 +16,9 @@ pub data Method {
   has_scaled_rows: Bool,
   // This is none if the answer came from the factors in single precision.
   fallback: Fallback?,
+  // Whether the ordinary factors in double precision grew too large, so that the answer came from
+  // the last try.
+  has_complete_pivoting: Bool = false,
   // How often the first answer from those factors was corrected.
   corrections: Int,
 }
@@ -39,7 +42,8 @@ Method is Shown {
   fn text(self) -> Text {
     scaling = if @has_scaled_rows { "scaled rows, " } else { "" }
     reason = if @fallback is some(fallback) { " (single {fallback})" } else { "" }
-    "{scaling}factors in {@precision()} precision{reason}, {counted(@corrections)}"
+    pivoting = if @has_complete_pivoting { ", complete pivoting as a last try" } else { "" }
+    "{scaling}factors in {@precision()} precision{reason}{pivoting}, {counted(@corrections)}"
   }
 }
 

@@ -1,8 +1,9 @@
-// Solves square systems, starting in single precision and moving to double only if it must.
+// Solves square systems, starting in single precision and moving to double only if it must. If
+// those factors grow too large, it makes a last try with complete pivoting.
 
 import ./batches { refine_columns }
 import ./condition { Estimate, estimate }
-import ./factoring { Factors }
+import ./factoring { Factors, factor_completely }
 import ./failures { NumericError }
 import ./layout { Layout }
 import ./magnitudes { all_finite }
@@ -42,12 +43,25 @@ pub type Solver { matrix: ScaledMatrix, stage: Stage }
   // It measures answers against the matrix that it was made with, for as long as it lives.
   claim ScaledMatrix.of(@original()) returns scaled and identical(@matrix, scaled)
   claim every method { identical(@original(), (old self).original()) }
-  // Once it has moved to double precision it keeps those factors, even if a solve fails.
+  // Once it has moved to double precision it keeps those factors, even if a solve fails. Only the
+  // last try replaces them, if they have grown, and nothing replaces its own.
   claim every method {
-    if (old self).is_double() { identical(@stage, old @stage) }
+    if (old self).is_double() {
+      identical(@stage, old @stage)
+        or ((old self).is_grown() and not (old self).is_complete() and @is_complete())
+    }
   }
 
 pub spec fn Solver.is_double(self) -> Bool { @stage.tier is :double(_, _) }
+
+// Whether its factors are those of the last try.
+internal fn Solver.is_complete(self) -> Bool {
+  @stage.tier is :double(factors, _) and factors.is_complete()
+}
+
+internal fn Solver.is_grown(self) -> Bool {
+  @stage.tier is :double(factors, _) and has_grown(@matrix, factors)
+}
 
 // The matrix that it was made with.
 pub spec fn Solver.original(self) -> View<F64> { @matrix.original }
@@ -118,8 +132,7 @@ fn start(view: View<F64>, b: View<F64>, tolerance: F64) -> (Solver, Attempt?)
   (Solver { matrix, stage }, attempt)
 }
 
-// Returns the x with `A x = b`. If single precision stalls, this call and all later ones use
-// double.
+// Returns the x with `A x = b`. If it has to move on to other factors, later calls use those too.
 pub fn Solver.solve(edit self, b: [F64], tolerance: F64 = default_tolerance) -> Solution<List<F64>>
     fails ShapeError | NumericError {
   claim if succeeds {
@@ -128,6 +141,7 @@ pub fn Solver.solve(edit self, b: [F64], tolerance: F64 = default_tolerance) -> 
 
   claim if succeeds { result.backward_error <= tolerance }
   claim if succeeds { (result.method.precision() == :double) == @is_double() }
+  claim if succeeds { result.method.has_complete_pivoting == @is_complete() }
   claim if (old self).attempt(column(b), tolerance) returns first
       and first.outcome.meets(tolerance) {
     identical(@stage, old @stage)
@@ -151,6 +165,7 @@ pub fn Solver.solve_many(
 
   claim if succeeds { result.backward_error <= tolerance }
   claim if succeeds { (result.method.precision() == :double) == @is_double() }
+  claim if succeeds { result.method.has_complete_pivoting == @is_complete() }
   claim if (old self).attempt(b.view(), tolerance) returns first
       and first.outcome.meets(tolerance) {
     identical(@stage, old @stage)
@@ -188,13 +203,15 @@ fn Solver.solve_columns(edit self, bs: View<F64>, tolerance: F64) -> Solution<Li
     (result.method.precision() == :single) == (@stage.tier is :single(_))
   }
 
+  claim if succeeds { result.method.has_complete_pivoting == @is_complete() }
+
   if not is_tolerance(tolerance) { fail :bad_tolerance }
   if not is_finite(bs) { fail :not_finite }
   @settle(@attempt(bs, tolerance), bs, tolerance)
 }
 
 // This is the only way to an answer. If the first attempt fell short in single precision, it makes
-// another in double.
+// another in double, and if growth spoils that, a last one.
 fn Solver.settle(
   edit self,
   take first: Attempt,
@@ -210,6 +227,13 @@ fn Solver.settle(
   claim if first.outcome.meets(tolerance) { identical(@stage, old @stage) }
   claim if first.outcome.meets(tolerance) { succeeds }
   claim if first.outcome.meets(tolerance) or (old self).is_double() { Factors.of never called }
+  claim if first.outcome.meets(tolerance) or (old self).is_complete() {
+    factor_completely never called
+  }
+
+  claim before factor_completely(_, _) { last has_grown returned true }
+  claim factor_completely.calls.size <= 1
+  claim if succeeds { result.method.has_complete_pivoting == @is_complete() }
   claim if succeeds {
     (result.method.precision() == :single) == (@stage.tier is :single(_))
   }
@@ -221,6 +245,14 @@ fn Solver.settle(
     attempt = @attempt(bs, tolerance)
   }
 
+  if not attempt.outcome.meets(tolerance)
+      and @stage.tier is :double(_, reason)
+      and not @is_complete()
+      and @shortfall(attempt.outcome.backward_error) is :pivot_growth {
+    @stage = last_stage(@matrix, reason, no_columns(bs), tolerance).0
+    attempt = @attempt(bs, tolerance)
+  }
+
   Attempt { xs, outcome } = take attempt
   backward_error = outcome.backward_error
   if not outcome.meets(tolerance) { fail @shortfall(backward_error) }
@@ -229,6 +261,7 @@ fn Solver.settle(
   method = Method {
     has_scaled_rows: @matrix.is_badly_balanced,
     fallback,
+    has_complete_pivoting: @is_complete(),
     corrections: outcome.corrections,
   }
 
@@ -241,8 +274,8 @@ fn Solver.settle(
 fn Solver.shortfall(self, backward_error: F64) -> NumericError {
   if not backward_error.is_finite() { return :overflow }
 
-  is_grown = @stage.tier is :double(factors, _) and has_grown(@matrix, factors)
-  if is_grown and backward_error > F64.epsilon() { :pivot_growth } else { :stalled(backward_error) }
+  if backward_error > F64.epsilon() and @is_grown() { return :pivot_growth }
+  :stalled(backward_error)
 }
 
 fn is_finite(view: View<F64>) -> Bool {
@@ -285,7 +318,31 @@ fn double_stage(
   b: View<F64>,
   tolerance: F64,
 ) -> (Stage, Attempt?) fails NumericError {
-  factors = factor<F64, 8>(matrix)
+  claim before factor_completely(_, _) { last has_grown returned true }
+
+  probed_stage(matrix, factor<F64, 8>(matrix), reason, b, tolerance) catch :pivot_growth {
+    last_stage(matrix, reason, b, tolerance)
+  }
+}
+
+fn last_stage(
+  matrix: ScaledMatrix,
+  reason: Fallback,
+  b: View<F64>,
+  tolerance: F64,
+) -> (Stage, Attempt?) fails NumericError {
+  factors = factor_completely(matrix.original, matrix.scales[..matrix.size()])
+  probed_stage(matrix, factors, reason, b, tolerance)
+}
+
+// Accepts factors in double precision if they can solve the probes.
+fn probed_stage(
+  matrix: ScaledMatrix,
+  take factors: Factors<F64, 8>,
+  reason: Fallback,
+  b: View<F64>,
+  tolerance: F64,
+) -> (Stage, Attempt?) fails NumericError {
   if not factors.has_zero_pivot() and estimate(matrix, factors, b, tolerance) is some(found) {
     return (Stage { tier: :double(factors, reason), condition: found.condition }, found.attempt)
   }

@@ -16,6 +16,8 @@ test "a boundary value problem is solved, however many steps it has" {
   solution = solve(matrix, times(matrix, sines(size)))
   expect is_within(solution.x, sines(size), 1e-13) and solution.error_estimate < 1e-12
   expect solution.method.precision() == if size == 100 { :single } else { :double }
+  expect solution.method.has_complete_pivoting == (size == 300)
+  expect "{solution.method}".contains("complete pivoting as a last try") == (size == 300)
 }
 
 test "Wilkinson's matrix is solved" {
@@ -29,8 +31,21 @@ test "a kept solver solves one such system after another" {
   matrix = wilkinson(150)
   var solver = Solver.new(matrix)
   for x in [sines(150), sines(150).reversed(), sines(300).last_items(150).list()] {
-    expect is_within(solver.solve(times(matrix, x)).x, x, 1e-11)
+    solution = solver.solve(times(matrix, x))
+    expect is_within(solution.x, x, 1e-11) and solution.method.has_complete_pivoting
   }
+}
+
+// At this size the ordinary factors solve the probes, and only a tight tolerance is beyond them.
+test "a kept solver can make its last try in a later solve, and then keeps those factors" {
+  matrix = wilkinson(76)
+  b = times(matrix, sines(76))
+  var solver = Solver.new(matrix)
+  expect not solver.solve(b, tolerance: 1e-3).method.has_complete_pivoting
+  expect solver.solve(b).method.has_complete_pivoting
+
+  expect solver.solve(b, tolerance: 1e-25) fails NumericError.stalled(_)
+  expect solver.solve(b, tolerance: 1e-3).method.has_complete_pivoting
 }
 
 test "a singular matrix isn't blamed on growth" {
@@ -121,8 +136,8 @@ test "and so is one with other multipliers, units and layouts, within its estima
   expect largest(errors) / largest(solution.x) <= solution.error_estimate < 1e-11
 }
 
-test "growth that refinement mends isn't blamed for a tolerance that doubles can't meet" {
-  size = each(10, 30, 45)
+test "growth isn't blamed for a tolerance that doubles can't meet" {
+  size = each(10, 30, 45, 76, 150)
   b = List.filled_by(size, i => F64(i).sin())
   expect solve(wilkinson(size), b, tolerance: 1e-25) fails NumericError.stalled(_)
 }
