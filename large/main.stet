@@ -5,6 +5,7 @@ import densolve { Matrix, factor, solve, solve_many }
 import random
 import ./checks { check, integers, times }
 import ./estimates
+import ./growth
 import ./products
 import ./solves
 
@@ -71,6 +72,7 @@ fn main() {
   check_many(edit rng, is_transposed: true)
   estimates.check_all(edit rng)
   solves.check_all(edit rng)
+  growth.check_all(edit rng)
 
   // Small and narrow matrices have vector code of their own.
   for rows in [1, 7, 16, 17, 31, 33, 65, 257] {
