@@ -1,8 +1,9 @@
 // Systems whose unknowns are in very different units.
 
-import densolve { Matrix, NumericError, Solution, Solver, solve, solve_many }
+import densolve { Matrix, NumericError, Order, Solution, Solver, solve, solve_many }
+import random
 import ./plain { largest }
-import ./samples { is_within }
+import ./samples { embedded, exact_backward_error, is_within, times }
 
 fn has_digits(x: [F64], exact: [F64], part: F64) -> Bool {
   x.size == exact.size and every i, entry in x { entry.is_near(exact[i], part * exact[i].abs()) }
@@ -80,4 +81,46 @@ test "a balanced system is left as it is" {
   expect solution.backward_error == 6.039716305598372e-29
   expect solution.error_estimate == 4.160693454967767e-28
   expect "{solution.method}" == "factors in single precision, 0 corrections"
+}
+
+type Side = Int where 1 <= it <= 24
+type Digits = Int where 3 <= it <= 15
+
+// How many bits the rows' units and the columns' may be from 1. Together they span a double's
+// range.
+const spreads = [(0, 5), (0, 30), (0, 1000), (5, 5), (30, 30), (500, 500), (990, 10), (10, 990)]
+
+test "a change of units costs no digits, and doesn't fool the estimate" (
+  size: Side,
+  digits: Digits,
+  order: Order,
+  seed: Int,
+) {
+  // The 0.5 keeps the matrix regular, and tripling it makes the answers thirds.
+  var rng = random.new(seed)
+  base = Matrix.filled_by(size, size, (row, column) => {
+    F64(rng.between(4, 8)).copysign(rng.normal()) + if row == column { 0.5 } else { 0.0 }
+  })
+
+  original = Matrix.filled_by(size, size, (row, column) => 3.0 * base.at(row, column))
+  thirds = List.filled_by(size, i => F64(rng.between(1, 999) * Int(i == 0 or rng.chance(0.7))))
+  (b, tolerance) = (times(base, thirds), F64(10).powi(-digits))
+  condition = solve(original, b, tolerance).condition
+
+  (row_bits, column_bits) = spreads[rng.below(spreads.size)]
+  rows = List.filled_by(size, _ => rng.between(-row_bits, row_bits))
+  columns = List.filled_by(size, _ => rng.between(-column_bits, column_bits))
+  matrix = Matrix.filled_by(size, size, (i, j) => original.at(i, j).ldexp(rows[i] + columns[j]))
+  new_b = List.filled_by(size, i => b[i].ldexp(rows[i]))
+  part = embedded(edit rng, matrix, order, F64.nan())
+  solution = solve(part.view(), new_b, tolerance)
+  expect exact_backward_error(matrix, solution.x, new_b) <= solution.backward_error <= tolerance
+
+  // Columns that are within 16 times each other aren't scaled.
+  back = List.filled_by(size, j => solution.x[j].ldexp(columns[j]))
+  errors = List.filled_by(size, j => back[j].mul_add(3.0, -thirds[j]) / 3.0)
+  expect largest(errors) <= 16.0 * condition * tolerance * largest(back)
+
+  new_errors = List.filled_by(size, j => errors[j].ldexp(-columns[j]))
+  expect largest(new_errors) / largest(solution.x) <= solution.error_estimate
 }
