@@ -2,6 +2,9 @@
 
 const lanes = 16
 
+// Both 2 to this power and its reciprocal are normal doubles.
+pub const widest_shift = 1022
+
 // Passes over NaNs, and returns 0 if there's nothing else.
 pub simd fn largest_magnitude<T: Float + Ordered>(numbers: [T]) -> T {
   var best: [T; lanes] = [0; lanes]
@@ -49,4 +52,9 @@ pub inline fn power_of_two(exponent: Int) -> F64 {
   } else {
     F64(1).ldexp(exponent)
   }
+}
+
+// Multiplies by `2^shift`, which is exact unless the result underflows or overflows.
+pub fn times_power(entry: F64, shift: Int) -> F64 {
+  if shift.abs() <= widest_shift { entry * power_of_two(shift) } else { entry.ldexp(shift) }
 }

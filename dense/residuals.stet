@@ -1,7 +1,7 @@
 // Judges how well answers satisfy the caller's own matrix.
 
 import cpu/simd512
-import ./magnitudes { exponent_of, larger, power_of_two }
+import ./magnitudes { exponent_of, larger, power_of_two, times_power, widest_shift }
 import ./scaling { ScaledMatrix }
 import ./squares { join_lanes }
 import ./vectors { keep_worst, largest, part, update, vector_lanes }
@@ -9,9 +9,6 @@ import ./views { View }
 
 // A scaled b whose largest entry is within this factor of 1 lost nothing that counts to underflow.
 const safe_range = 1e200
-
-// Both 2 to this power and its reciprocal are normal doubles.
-const widest_shift = 1022
 
 // An answer is judged in its own units, unless its b is more than 2 to this power times as large.
 const widest_gap = 60
@@ -97,11 +94,6 @@ inline fn shift_by(entries: [F64], shift: Int, edit out: [F64]) {
 
 fn shift_far(entries: [F64], shift: Int, edit out: [F64]) {
   for i, edit entry in out { entry = entries[i].ldexp(shift) }
-}
-
-// The plain version, for one entry.
-fn times_power(entry: F64, shift: Int) -> F64 {
-  if shift.abs() <= widest_shift { entry * power_of_two(shift) } else { entry.ldexp(shift) }
 }
 
 pub inline fn RightSides.count(self) -> Size { @units.size }

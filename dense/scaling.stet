@@ -84,6 +84,11 @@ pub fn ScaledMatrix.size(self) -> Size { @original.rows() }
 // How far apart its vectors begin.
 pub fn ScaledMatrix.stride(self) -> Size { @scales.size }
 
+// The row's scale is 2 to this power.
+pub inline fn ScaledMatrix.row_shift(self, row: Size) -> Int {
+  Int(@scales[row].bits() >> 52) - 1023
+}
+
 fn scaled_sum(row: View<F64>, scale: F64) -> F64 fails NumericError {
   entries = row.list()
   if not all_finite(entries) { fail :not_finite }
