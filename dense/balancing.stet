@@ -59,6 +59,13 @@ pub fn Balanced.view(self) -> View<F64> {
   View.over(@entries, Layout.row_major(@row_shifts.size, @column_shifts.size))
 }
 
+// It borrows the copy, and so is made again by each call that needs it.
+pub fn Balanced.matrix(self) -> ScaledMatrix {
+  claim result.size() == @row_shifts.size
+
+  ScaledMatrix.of(@view()) catch _ { panic("no balanced entry is over 1") }
+}
+
 // The exponents of the columns' sizes, if they're badly balanced. They're measured with the rows
 // scaled, unless it's the columns that make the rows look unbalanced.
 fn unbalanced_columns(matrix: ScaledMatrix) -> List<Int>? {

@@ -3,10 +3,11 @@
 part proofs/copying
 
 import parallel
+import ./balanced_refinement { refine_batch }
 import ./factoring { Factors }
 import ./layout { Layout }
 import ./measures { batch_columns, batch_of, batch_vectors, measure_batch }
-import ./refinement { Attempt, Outcome, refine }
+import ./refinement { Attempt, Outcome }
 import ./scaling { ScaledMatrix }
 import ./views { View }
 
@@ -28,7 +29,7 @@ pub fn refine_columns<T: Float + Ordered, lanes>(
   claim result.is_honest(matrix, bs)
   claim if bs.rows() > 0 {
     every batch in 0..bs.columns().ceil_div(batch_columns) {
-      if refine(matrix, factors, condition, batch_of(bs, batch), tolerance) returns attempt {
+      if refine_batch(matrix, factors, condition, batch_of(bs, batch), tolerance) returns attempt {
         result.outcome.is_no_better(attempt.outcome)
       }
     }
@@ -37,7 +38,7 @@ pub fn refine_columns<T: Float + Ordered, lanes>(
   (rows, columns) = (bs.rows(), bs.columns())
   if bs.layout.is_empty() { return Attempt { xs: [], outcome: Outcome {} } }
   if columns == 1 {
-    return refine(matrix, factors, condition, bs, tolerance).unpadded(matrix, proof_only(bs))
+    return refine_batch(matrix, factors, condition, bs, tolerance).unpadded(matrix, proof_only(bs))
   }
 
   var xs = List.filled(rows * columns, 0.0), outcome = Outcome {}
@@ -51,12 +52,12 @@ pub fn refine_columns<T: Float + Ordered, lanes>(
     }
 
     invariant every batch, attempt in done {
-      identical(attempt, refine(matrix, factors, condition, batch_of(bs, batch), tolerance))
+      identical(attempt, refine_batch(matrix, factors, condition, batch_of(bs, batch), tolerance))
     }
 
     first = round * batches_at_once
     attempts = parallel.filled_by(min(batches_at_once, batches - first), number => {
-      refine(matrix, factors, condition, batch_of(bs, first + number), tolerance)
+      refine_batch(matrix, factors, condition, batch_of(bs, first + number), tolerance)
     })
 
     outcome = worst(outcome, attempts)
@@ -139,5 +140,6 @@ fn worse(a: Outcome, b: Outcome) -> Outcome {
     backward_error: max(a.backward_error, b.backward_error),
     corrections: max(a.corrections, b.corrections),
     next_change: max(a.next_change, b.next_change),
+    stretch: max(a.stretch, b.stretch),
   }
 }

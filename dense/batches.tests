@@ -10,7 +10,7 @@ test "the outcome is that of the worst batch, wherever it comes" {
   sides = List.filled_by(5 * 600, at => if at / 5 / 64 == batch { rng.normal() } else { 0.0 })
   bs = View.over(sides, Layout.column_major(5, 600))
 
-  expected = refine(matrix, factors, 1.0, batch_of(bs, batch), 1e-15).outcome
+  expected = refine_batch(matrix, factors, 1.0, batch_of(bs, batch), 1e-15).outcome
   expect expected.backward_error > 0.0 and expected.corrections > 0 and expected.next_change > 0.0
   expect refine_columns(matrix, factors, 1.0, bs, 1e-15).outcome == expected
 }

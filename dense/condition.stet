@@ -47,7 +47,7 @@ pub simd fn estimate<T: Float + Ordered, lanes>(
   b: View<F64>,
   tolerance: F64,
 ) -> Estimate? {
-  require b.columns() <= 1
+  require b.columns() <= 1, matrix.balanced is none
   claim if result is some(found) and found.attempt is some(attempt) { attempt.is_honest(matrix, b) }
   claim if result is some(found) and found.attempt is not none {
     last Refinement.check returned true

@@ -1,8 +1,10 @@
 // Says what it means for answers to meet a tolerance. Refinement is proved to decide by the number
 // that `measure` gives, though it reuses its lists and never calls that.
 
+import ./balanced_systems { BalancedSystem }
 import ./differences
 import ./layout { Layout }
+import ./magnitudes { times_power }
 import ./residuals { RightSides, prepared_alike }
 import ./scaling { ScaledMatrix }
 import ./tiled_differences
@@ -14,7 +16,9 @@ pub const batch_columns = 64
 // Whether x, which is stored by rows, solves `a x = b` with a backward error of at most `limit`.
 // It starts from nothing but the caller's own values.
 pub spec fn solves(a: View<F64>, x: [F64], b: View<F64>, limit: F64) -> Bool {
-  a.rows() == a.columns() and ScaledMatrix.of(a) returns matrix and is_within(matrix, x, b, limit)
+  a.rows() == a.columns()
+    and ScaledMatrix.balancing(a) returns matrix
+    and is_within(matrix, x, b, limit)
 }
 
 // The same for a matrix that has been scaled. measures.tests shows that `measure_batch` returns.
@@ -47,8 +51,46 @@ pub fn batch_vectors(x: [F64], bs: View<F64>, batch: Size, stride: Size) -> List
 }
 
 // The backward error of answers to the view's columns, measured afresh. They're padded vectors.
+// If columns are scaled, it's the larger of that in the caller's units and that in the balanced
+// ones.
 pub fn measure(matrix: ScaledMatrix, xs: [F64], bs: View<F64>) -> F64 {
-  measure_against(matrix, xs, sides_of(matrix, bs))
+  balanced = matrix.balanced else return measure_against(matrix, xs, sides_of(matrix, bs))
+  system = BalancedSystem.of(balanced, bs)
+  max(
+    residuals_of(matrix, xs, bs).error,
+    residuals_of(system.matrix, system.unknowns(xs), system.sides()).error,
+  )
+}
+
+// Answers' residuals as padded vectors, in the units that `sides` gives, and their backward error.
+pub data Residuals { sides: RightSides, rests: List<F64>, error: F64 }
+
+// Measures answers in the matrix's own units.
+pub fn residuals_of(matrix: ScaledMatrix, xs: [F64], bs: View<F64>) -> Residuals {
+  claim if measure_against(matrix, xs, sides_of(matrix, bs)) returns error {
+    identical(result.error, error)
+  }
+
+  (sides, shifted, starts) = prepared(xs, sides_of(matrix, bs), matrix.stride())
+  rests = subtracted(matrix, sides.count(), shifted, starts)
+  error = sides.backward_error(matrix, rests)
+  Residuals { sides, rests, error }
+}
+
+pub fn Residuals.row_error(self, matrix: ScaledMatrix, number: Size, row: Size) -> F64 {
+  @sides.row_error(matrix, number, row, @rests[number * matrix.stride() + row])
+}
+
+// One entry of `b - A x`, with no scale but `2^shift`.
+pub fn Residuals.shifted_rest(
+  self,
+  matrix: ScaledMatrix,
+  number: Size,
+  row: Size,
+  shift: Int,
+) -> F64 {
+  rest = @rests[number * matrix.stride() + row]
+  times_power(rest, shift - @sides.shift(number) - matrix.row_shift(row))
 }
 
 pub fn sides_of(matrix: ScaledMatrix, bs: View<F64>) -> RightSides {

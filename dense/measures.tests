@@ -10,7 +10,7 @@ type Side = Int where 1 <= it <= 20
 type Count = Int where 1 <= it <= 140
 
 fn measure_all(a: View<F64>, x: Matrix, b: Matrix) -> F64 {
-  matrix = ScaledMatrix.of(a)
+  matrix = ScaledMatrix.balancing(a)
   errors = List.filled_by(b.columns().ceil_div(batch_columns), batch => {
     measure_batch(matrix, x.list(), b.view(), batch)
   })

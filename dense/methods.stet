@@ -14,6 +14,8 @@ pub type Fallback =
 pub data Method {
   // Whether the rows were badly balanced, and so were each scaled before pivoting.
   has_scaled_rows: Bool,
+  // Whether the columns were, so that the condition and the tolerance are in balanced units.
+  has_scaled_columns: Bool = false,
   // This is none if the answer came from the factors in single precision.
   fallback: Fallback?,
   // Whether the ordinary factors in double precision grew too large, so that the answer came from
@@ -40,7 +42,13 @@ Fallback is Shown {
 
 Method is Shown {
   fn text(self) -> Text {
-    scaling = if @has_scaled_rows { "scaled rows, " } else { "" }
+    scaling = match (@has_scaled_rows, @has_scaled_columns) {
+      (true, true) => "scaled rows and columns, "
+      (true, false) => "scaled rows, "
+      (false, true) => "scaled columns, "
+      (false, false) => ""
+    }
+
     reason = if @fallback is some(fallback) { " (single {fallback})" } else { "" }
     pivoting = if @has_complete_pivoting { ", complete pivoting as a last try" } else { "" }
     "{scaling}factors in {@precision()} precision{reason}{pivoting}, {counted(@corrections)}"

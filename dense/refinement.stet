@@ -27,6 +27,8 @@ pub data Outcome {
   // The largest correction that would have come next, as a part of its answer. It's 0 if the
   // corrections that were made show that it wouldn't count.
   next_change: F64 = 0.0,
+  // How many times larger an error can look in the caller's units than in those of the condition.
+  stretch: F64 = 1.0,
 }
 
 // The last answers that refinement tried.
@@ -39,6 +41,7 @@ pub fn Outcome.meets(self, tolerance: F64) -> Bool { @backward_error <= toleranc
 pub spec fn Outcome.is_no_better(self, other: Outcome) -> Bool {
   (@backward_error.is_nan() or @backward_error >= other.backward_error)
     and (@next_change.is_nan() or @next_change >= other.next_change)
+    and (@stretch.is_nan() or @stretch >= other.stretch)
     and @corrections >= other.corrections
 }
 
@@ -50,10 +53,11 @@ pub spec fn Outcome.is_no_better(self, other: Outcome) -> Bool {
 // so it serves as a second opinion.
 pub fn Outcome.error_estimate(self, condition: F64) -> F64 {
   claim result.is_nan() or result >= @next_change / 0.5
-  claim result.is_nan() or result >= condition * 2.0 * @backward_error / (1.0 - @backward_error)
+  claim result.is_nan()
+    or result >= condition * 2.0 * @backward_error / (1.0 - @backward_error) * @stretch
 
   error = @backward_error
-  max(condition * 2.0 * error / (1.0 - error), @next_change / (1.0 - least_progress))
+  max(condition * 2.0 * error / (1.0 - error) * @stretch, @next_change / (1.0 - least_progress))
 }
 
 // Answers that are corrected together, until they all meet the tolerance or the worst one stalls.
@@ -225,6 +229,7 @@ pub simd fn refine<T: Float + Ordered, lanes>(
   bs: View<F64>,
   tolerance: F64,
 ) -> Attempt {
+  require matrix.balanced is none
   claim result.is_measured(matrix, bs) and bs.rows() == matrix.size()
   claim last Refinement.check returned true
 

@@ -101,6 +101,9 @@ pub inline fn RightSides.count(self) -> Size { @units.size }
 // The largest entry of an answer, in the units of its residual.
 pub inline fn RightSides.x_size(self, number: Size) -> F64 { @units[number].x_size }
 
+// An answer's residual is multiplied by 2 to this power, as well as by its rows' scales.
+pub inline fn RightSides.shift(self, number: Size) -> Int { @units[number].shift }
+
 // Turns steps that were solved for from the residuals into the answers' own units.
 pub inline fn RightSides.unshift(self, number: Size, step: [F64], edit out: [F64]) {
   shift_by(step, -@units[number].shift, edit out)
@@ -177,6 +180,13 @@ pub spec fn RightSides.is_prepared(
       identical(shifted[at], times_power(xs[at], units.shift))
         and identical(rests[at], @entries[at] * units.b_factor)
     }
+}
+
+// One row's part of the backward error below, with no margin. It's NaN for zero over zero.
+pub fn RightSides.row_error(self, matrix: ScaledMatrix, number: Size, row: Size, rest: F64) -> F64 {
+  units = @units[number]
+  b = @entries[number * matrix.stride() + row]
+  rest.abs() / (matrix.row_sums[row] * units.x_size + b.abs() * units.b_factor)
 }
 
 // The largest, over the answers and their rows, of

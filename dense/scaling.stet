@@ -4,6 +4,7 @@
 import math
 import parallel
 import cpu/simd512
+import ./balancing { Balanced }
 import ./failures { NumericError }
 import ./magnitudes { all_finite, larger, smaller }
 import ./squares { join_lanes, store, store_square, transposed }
@@ -35,13 +36,28 @@ pub type ScaledMatrix {
   // A small matrix's scaled entries, padded. Each panel is `vector_lanes` rows, stored by columns.
   pub readonly panels: List<F64>,
   pub readonly is_badly_balanced: Bool,
+  // A copy with its columns scaled, which is then the matrix that's factored.
+  pub readonly balanced: Balanced? = none,
 }
   where original.rows() == original.columns(),
     scales.size == row_sums.size == padded(original.rows())
 
-pub simd fn ScaledMatrix.of(original: View<F64>) -> ScaledMatrix fails NumericError {
+// Scales the rows, and makes a balanced copy if the columns need it.
+pub fn ScaledMatrix.balancing(original: View<F64>) -> ScaledMatrix fails NumericError {
   require original.rows() == original.columns()
   claim if succeeds { identical(result.original, original) }
+
+  var matrix = ScaledMatrix.of(original)
+  matrix.balanced = Balanced.of(matrix)
+  matrix
+}
+
+// Scales only the rows.
+pub simd fn ScaledMatrix.of(original: View<F64>) -> ScaledMatrix fails NumericError {
+  require original.rows() == original.columns()
+  claim if succeeds {
+    identical(result.original, original) and result.balanced is none
+  }
 
   simd512.enable()
   size = original.rows()

@@ -23,11 +23,12 @@ const harmful_growth = 16.0
 
 pub data Solution<X> {
   x: X,
-  // No row's residual is more than this part of `sum of |A[i, j]| * max |x[j]| + |b[i]|`.
+  // No row's residual is more than this part of `sum of |A[i, j]| * max |x[j]| + |b[i]|`. If
+  // columns were scaled, that also holds in the balanced units.
   backward_error: F64,
   // An estimate of `max |x - exact x| / max |x|`, which is meant to be too high and not too low.
   error_estimate: F64,
-  // An estimate of how much the matrix can magnify a backward error.
+  // An estimate of how much the matrix can magnify a backward error, once its columns are balanced.
   condition: F64,
   method: Method,
 }
@@ -41,7 +42,7 @@ data Stage { tier: Tier, condition: F64 }
 // which therefore can't change under them.
 pub type Solver { matrix: ScaledMatrix, stage: Stage }
   // It measures answers against the matrix that it was made with, for as long as it lives.
-  claim ScaledMatrix.of(@original()) returns scaled and identical(@matrix, scaled)
+  claim ScaledMatrix.balancing(@original()) returns scaled and identical(@matrix, scaled)
   claim every method { identical(@original(), (old self).original()) }
   // Once it has moved to double precision it keeps those factors, even if a solve fails. Only the
   // last try replaces them, if they have grown, and nothing replaces its own.
@@ -123,7 +124,7 @@ fn start(view: View<F64>, b: View<F64>, tolerance: F64) -> (Solver, Attempt?)
 
   if view.rows() != view.columns() { fail ShapeError.not_square(view.shape()) }
 
-  matrix = ScaledMatrix.of(view)
+  matrix = ScaledMatrix.balancing(view)
   (stage, attempt) = match single_stage(matrix, b, tolerance) {
     :ready(stage, attempt) => (stage, attempt)
     :given_up(reason) => double_stage(matrix, reason, b, tolerance)
@@ -259,7 +260,8 @@ fn Solver.settle(
 
   fallback = if @stage.tier is :double(_, reason) { some(reason) } else { none }
   method = Method {
-    has_scaled_rows: @matrix.is_badly_balanced,
+    has_scaled_rows: @matrix.balanced?.has_scaled_rows else @matrix.is_badly_balanced,
+    has_scaled_columns: @matrix.balanced is not none,
     fallback,
     has_complete_pivoting: @is_complete(),
     corrections: outcome.corrections,
@@ -307,7 +309,7 @@ fn single_stage(matrix: ScaledMatrix, b: View<F64>, tolerance: F64) -> SingleOut
   factors = factor<F32, 16>(matrix)
   if factors.has_zero_pivot() { return :given_up(:zero_pivot) }
 
-  found = estimate(matrix, factors, b, tolerance) else return :given_up(:probe_stalled)
+  found = probe(matrix, factors, b, tolerance) else return :given_up(:probe_stalled)
   Estimate { condition, attempt } = take found
   :ready(Stage { tier: :single(factors), condition }, attempt)
 }
@@ -331,7 +333,7 @@ fn last_stage(
   b: View<F64>,
   tolerance: F64,
 ) -> (Stage, Attempt?) fails NumericError {
-  factors = factor_completely(matrix.original, matrix.scales[..matrix.size()])
+  factors = factor_by(matrix, (view, scales) => factor_completely(view, scales))
   probed_stage(matrix, factors, reason, b, tolerance)
 }
 
@@ -343,7 +345,7 @@ fn probed_stage(
   b: View<F64>,
   tolerance: F64,
 ) -> (Stage, Attempt?) fails NumericError {
-  if not factors.has_zero_pivot() and estimate(matrix, factors, b, tolerance) is some(found) {
+  if not factors.has_zero_pivot() and probe(matrix, factors, b, tolerance) is some(found) {
     return (Stage { tier: :double(factors, reason), condition: found.condition }, found.attempt)
   }
 
@@ -355,5 +357,24 @@ fn has_grown(matrix: ScaledMatrix, factors: Factors<F64, 8>) -> Bool {
 }
 
 fn factor<T: Float + Ordered, lanes>(matrix: ScaledMatrix) -> Factors<T, lanes> {
-  Factors.of(matrix.original, matrix.scales[..matrix.size()])
+  factor_by(matrix, (view, scales) => Factors<T, lanes>.of(view, scales))
+}
+
+// Gives `work` the view to factor, which is the balanced copy if there is one, and its rows'
+// scales.
+inline fn factor_by<F: Owned>(matrix: ScaledMatrix, work: fn(View<F64>, [F64]) -> F) -> F {
+  balanced = matrix.balanced else return work(matrix.original, matrix.scales[..matrix.size()])
+  work(balanced.view(), balanced.matrix().scales[..matrix.size()])
+}
+
+// If columns are scaled, `b` isn't tried beside the probes, since it's in other units.
+inline fn probe<T: Float + Ordered, lanes>(
+  matrix: ScaledMatrix,
+  factors: Factors<T, lanes>,
+  b: View<F64>,
+  tolerance: F64,
+) -> Estimate? {
+  balanced = matrix.balanced else return estimate(matrix, factors, b, tolerance)
+  found = try estimate(balanced.matrix(), factors, no_columns(b), tolerance)
+  Estimate { condition: found.condition, attempt: none }
 }

@@ -48,7 +48,6 @@ test "the estimate covers the true error, from well conditioned to nearly singul
   expect true_error(solution.x, exact.list()) <= solution.error_estimate
 }
 
-// Such a system can meet the tolerance with few correct digits, and only the estimate says so.
 test "and so it does when the columns are in different units" (size: Side, bits: Bits, seed: Int) {
   // The 0.5 keeps the matrix regular, and tripling it makes the answers thirds.
   var rng = random.new(seed)
@@ -78,37 +77,54 @@ test "a cubic through four years has an estimate that covers its error" {
 }
 
 // The search for this matrix's condition stops too low, so only the next correction shows the
-// error.
-fn misleading() -> Matrix {
-  Matrix.of_rows([
-    [-0.00634765625, -0.1875, -0.4375, 0.0078125, 0.0],
-    [-0.0009765625, 0.34375, 0.0, 0.01171875, 4.0],
-    [0.0009765625, -0.875, -0.03125, -0.04296875, 4.0],
-    [-0.001953125, 0.1875, -0.0625, 0.021484375, -8.0],
-    [-0.0029296875, -0.5, -0.25, -0.01171875, -9.0],
-  ])
+// error. Its middle column is divided by `2^shift`.
+fn misleading(shift: Int) -> Matrix {
+  entries = [
+    [6, -4, -1, -2, -3],
+    [7, -3, -2, -6, -2],
+    [2, -5, 1, 7, -5],
+    [0, 6, 4, 5, -2],
+    [2, -7, -4, -5, 2],
+  ]
+
+  Matrix.filled_by(5, 5, (i, j) => F64(entries[i][j]).ldexp(if j == 2 { -shift } else { 0 }))
 }
 
-const misleading_b = [38.5, 2.5, 3.0, 6.5, 17.5]
-const misleading_x = [-3072.0, -16.0, -32.0, 256.0, 0.5]
+const misleading_b = [75.0, 90.0, 16.0, -44.0, 69.0]
+
+fn misleading_x(shift: Int) -> List<F64> { [9.0, -7.0, F64(6).ldexp(shift), -4.0, 3.0] }
 
 test "the estimate covers the true error when the condition is estimated too low" {
-  solution = solve(misleading(), misleading_b)
-  expect true_error(solution.x, misleading_x) <= solution.error_estimate
-  expect true_error(solution.x, misleading_x) > 2.0 * solution.condition * solution.backward_error
+  shift = each(0, 30)
+  solution = solve(misleading(shift), misleading_b)
+  error = true_error(solution.x, misleading_x(shift))
+  expect 2.0 * solution.condition * solution.backward_error < error <= solution.error_estimate
 }
 
 test "and so it does when that column comes after batches of others" {
-  place = each(1, 64, 512)
+  (shift, place) = (each(0, 30), each(1, 64, 512))
   b = Matrix.filled_by(5, place + 1, (row, column) => if column == place {
     misleading_b[row]
   } else {
     0.0
   })
 
-  solution = solve_many(misleading(), b)
-  expect true_error(solution.x.block(0, place, 5, 1).list(), misleading_x)
+  solution = solve_many(misleading(shift), b)
+  expect true_error(solution.x.block(0, place, 5, 1).list(), misleading_x(shift))
     <= solution.error_estimate
+}
+
+test "and for a matrix that would mislead the search if its columns weren't scaled" {
+  matrix = Matrix.of_rows([
+    [-0.00634765625, -0.1875, -0.4375, 0.0078125, 0.0],
+    [-0.0009765625, 0.34375, 0.0, 0.01171875, 4.0],
+    [0.0009765625, -0.875, -0.03125, -0.04296875, 4.0],
+    [-0.001953125, 0.1875, -0.0625, 0.021484375, -8.0],
+    [-0.0029296875, -0.5, -0.25, -0.01171875, -9.0],
+  ])
+
+  solution = solve(matrix, [38.5, 2.5, 3.0, 6.5, 17.5])
+  expect true_error(solution.x, [-3072.0, -16.0, -32.0, 256.0, 0.5]) <= solution.error_estimate
 }
 
 test "the estimate is small for a well conditioned system" {

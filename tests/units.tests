@@ -3,7 +3,7 @@
 import densolve { Matrix, NumericError, Order, Solution, Solver, solve, solve_many }
 import random
 import ./plain { largest }
-import ./samples { embedded, exact_backward_error, is_within, times }
+import ./samples { embedded, exact_backward_error, is_within, random_vector, times }
 
 fn has_digits(x: [F64], exact: [F64], part: F64) -> Bool {
   x.size == exact.size and every i, entry in x { entry.is_near(exact[i], part * exact[i].abs()) }
@@ -30,6 +30,7 @@ test "a cubic through four years, by every kind of solve" {
   expect has_digits(solution.x, exact, 1e-6)
   expect is_within(solution.x, exact, solution.error_estimate * largest(solution.x))
   expect solution.error_estimate < 1e-4
+  expect solution.method.has_scaled_columns and "{solution.method}".starts_with("scaled columns, ")
 }
 
 fn listed(solution: Solution<Matrix>) -> Solution<List<F64>> {
@@ -84,6 +85,7 @@ test "a balanced system is left as it is" {
 }
 
 type Side = Int where 1 <= it <= 24
+type Count = Int where 1 <= it <= 10
 type Digits = Int where 3 <= it <= 15
 
 // How many bits the rows' units and the columns' may be from 1. Together they span a double's
@@ -123,4 +125,28 @@ test "a change of units costs no digits, and doesn't fool the estimate" (
 
   new_errors = List.filled_by(size, j => errors[j].ldexp(-columns[j]))
   expect largest(new_errors) / largest(solution.x) <= solution.error_estimate
+}
+
+// Here the small columns add almost nothing to b, so their unknowns are lost in its rounding. A row
+// that has only those columns still has to meet the tolerance, which takes far more than it does in
+// the balanced units.
+test "the tolerance is met in the caller's units too, even in rows with only small columns" (
+  size: Side,
+  count: Count,
+  seed: Int,
+) {
+  var rng = random.new(seed)
+  (cut, unit) = (rng.below(size), F64(1).ldexp(-[4, 30, 80, 800][rng.below(4)]))
+  matrix = Matrix.filled_by(size, size, (row, column) => {
+    entry = [4.0, 1.0, 0.0][min((row - column).abs(), 2)] * (1.0 + rng.float())
+    if column > cut { entry * unit } else { entry }
+  })
+
+  bs = List.filled_by(count, _ => times(matrix, random_vector(edit rng, size)))
+  solution = solve_many(matrix, Matrix.filled_by(size, count, (row, number) => bs[number][row]))
+  expect solution.method.precision() == :single
+  for number, b in bs {
+    x = solution.x.block(0, number, size, 1).list()
+    expect exact_backward_error(matrix, x, b) <= solution.backward_error <= 1e-15
+  }
 }

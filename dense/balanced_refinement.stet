@@ -1,0 +1,112 @@
+// Refinement for a matrix whose columns are scaled. The balanced system is solved as any other is,
+// and its answers are then measured in the caller's units as well, and corrected if they need it.
+
+import ./balanced_systems { BalancedSystem }
+import ./factoring { Factors }
+import ./measures { Residuals, residuals_of }
+import ./refinement { Attempt, Outcome, least_progress, refine }
+import ./scaling { ScaledMatrix }
+import ./vectors { is_padded, largest }
+import ./views { View }
+
+// Solves for the view's columns, with factors of the balanced matrix if there is one. The attempt
+// has the answers as padded vectors.
+pub fn refine_batch<T: Float + Ordered, lanes>(
+  matrix: ScaledMatrix,
+  factors: Factors<T, lanes>,
+  condition: F64,
+  bs: View<F64>,
+  tolerance: F64,
+) -> Attempt {
+  require bs.rows() == matrix.size() > 0
+  claim result.is_measured(matrix, bs)
+
+  balanced = matrix.balanced else return refine(matrix, factors, condition, bs, tolerance)
+  system = BalancedSystem.of(balanced, bs)
+  first = refine(system.matrix, factors, condition, system.sides(), tolerance)
+  var xs = List.filled(first.xs.size, 0.0)
+  system.add_steps(first.xs, edit xs)
+  var corrections = first.outcome.corrections, previous = F64.infinity()
+
+  // allow(may-not-terminate): Each pass halves a residual that has a floor.
+  loop {
+    invariant is_padded(xs, matrix.size(), matrix.stride())
+
+    given = residuals_of(matrix, xs, bs)
+    scaled = residuals_of(system.matrix, system.unknowns(xs), system.sides())
+    error = max(given.error, scaled.error)
+    if error.is_finite() and error > tolerance {
+      rests = unmet_rests(matrix, system, given, scaled, tolerance)
+      if largest(rests) < least_progress * previous {
+        // A correction only has to make progress.
+        step = refine(system.matrix, factors, condition, system.columns(rests), least_progress)
+        system.add_steps(step.xs, edit xs)
+        corrections += 1 + step.outcome.corrections
+        previous = largest(rests)
+        continue
+      }
+    }
+
+    outcome =
+      with_estimates(Outcome { backward_error: error, corrections }, system, factors, scaled, xs)
+    return Attempt { xs, outcome }
+  }
+}
+
+// The residuals to correct next, in the balanced units.
+//
+// Where a matrix has zeros, the caller's units can ask far more of a row than the balanced ones do.
+// So each row's residual comes from the measure that asks more, which also sums it more finely. A
+// row that's well within the tolerance is left alone, since correcting its last bits would drown
+// the others in rounding.
+fn unmet_rests(
+  matrix: ScaledMatrix,
+  system: BalancedSystem,
+  given: Residuals,
+  scaled: Residuals,
+  tolerance: F64,
+) -> List<F64> {
+  // Rounding x again can add half an epsilon to any row's error.
+  settled = (tolerance - F64.epsilon() / 2.0) / 2.0
+  stride = matrix.stride()
+  var rests = List.filled(given.rests.size, 0.0)
+  for number in 0..rests.size / stride {
+    for row, edit rest in rests.chunk(number, stride)[..matrix.size()] {
+      of_given = given.row_error(matrix, number, row)
+      of_scaled = scaled.row_error(system.matrix, number, row)
+      if of_given > max(of_scaled, settled) {
+        rest = given.shifted_rest(matrix, number, row, system.side_shift(number, row))
+      } else if of_scaled > settled {
+        rest = scaled.shifted_rest(system.matrix, number, row, 0)
+      }
+    }
+  }
+
+  rests
+}
+
+// Adds what the error estimate needs. The condition and the next correction both speak of the
+// balanced unknowns, any of which could hold the error, so each is stretched for the worst.
+fn with_estimates<T: Float + Ordered, lanes>(
+  take outcome: Outcome,
+  system: BalancedSystem,
+  factors: Factors<T, lanes>,
+  scaled: Residuals,
+  xs: [F64],
+) -> Outcome {
+  claim identical(result.backward_error, (old outcome).backward_error)
+
+  stride = system.matrix.stride()
+  var steps = List.filled(xs.size, 0.0)
+  factors.solve(scaled.rests, edit steps)
+  for number in 0..xs.size / stride {
+    stretch = system.stretch(xs.chunk(number, stride))
+    outcome.stretch = max(outcome.stretch, stretch)
+    size = largest(steps.chunk(number, stride))
+    if size > 0.0 {
+      outcome.next_change = max(outcome.next_change, size / scaled.sides.x_size(number) * stretch)
+    }
+  }
+
+  outcome
+}

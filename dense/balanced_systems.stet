@@ -1,0 +1,103 @@
+// Converts right-hand sides and answers between the caller's units and the balanced ones.
+
+import ./balancing { Balanced }
+import ./layout { Layout }
+import ./magnitudes { exponent_of, times_power }
+import ./scaling { ScaledMatrix }
+import ./vectors { is_padded, largest }
+import ./views { View }
+
+// A balanced matrix, and some right-hand sides in its units. Each of those is also multiplied by 2
+// to its own shift, which brings its largest entry just under 1. All vectors here are padded.
+pub type BalancedSystem {
+  pub readonly matrix: ScaledMatrix,
+  balanced: read Balanced,
+  bs: List<F64>,
+  shifts: List<Int>,
+}
+
+pub fn BalancedSystem.of(balanced: Balanced, bs: View<F64>) -> BalancedSystem {
+  require bs.rows() == balanced.row_shifts.size
+  claim result.matrix.size() == bs.rows()
+
+  matrix = balanced.matrix()
+  stride = matrix.stride()
+  var entries = List.filled(bs.columns() * stride, 0.0)
+  if not bs.layout.is_empty() { bs.transposed().copy_to(edit entries, stride) }
+  shifts = List.filled_by(bs.columns(), number => {
+    edit b = entries.chunk(number, stride)[..matrix.size()]
+    shift = -(highest_exponent(b, balanced.row_shifts) else 0)
+    for row, edit entry in b { entry = times_power(entry, balanced.row_shifts[row] + shift) }
+    shift
+  })
+
+  BalancedSystem { matrix, balanced, bs: entries, shifts }
+}
+
+// The exponent of the largest entry, once each is multiplied by 2 to its shift.
+fn highest_exponent(entries: [F64], shifts: [Int]) -> Int? {
+  var highest: Int? = none
+  for i, entry in entries {
+    if exponent_of(entry) is some(exponent) {
+      highest = max(highest else exponent + shifts[i], exponent + shifts[i])
+    }
+  }
+
+  highest
+}
+
+pub fn BalancedSystem.sides(self) -> View<F64> { @columns(@bs) }
+
+// Sees vectors as the columns of a matrix.
+pub fn BalancedSystem.columns(self, vectors: [F64]) -> View<F64> {
+  View.over(vectors, Layout.column_major(@matrix.stride(), @shifts.size))
+    .block(0, 0, @matrix.size(), @shifts.size)
+}
+
+// An entry of one of the caller's right-hand sides is multiplied by 2 to this power.
+pub fn BalancedSystem.side_shift(self, number: Size, row: Size) -> Int {
+  @balanced.row_shifts[row] + @shifts[number]
+}
+
+// The caller's answers in the balanced units.
+pub fn BalancedSystem.unknowns(self, xs: [F64]) -> List<F64> {
+  var ys = copy xs
+  for number, shift in @shifts {
+    for j, edit y in ys.chunk(number, @matrix.stride())[..@matrix.size()] {
+      y = times_power(y, shift - @balanced.column_shifts[j])
+    }
+  }
+
+  ys
+}
+
+// Adds steps in the balanced units to the caller's answers.
+pub fn BalancedSystem.add_steps(self, steps: [F64], edit xs: [F64]) {
+  claim if is_padded(old xs, @matrix.size(), @matrix.stride()) {
+    is_padded(xs, @matrix.size(), @matrix.stride())
+  }
+
+  stride = @matrix.stride()
+  for number, shift in @shifts {
+    for j in 0..@matrix.size() {
+      at = number * stride + j
+      xs[at] += times_power(steps[at], @balanced.column_shifts[j] - shift)
+    }
+  }
+}
+
+// An error that's some part of the largest balanced unknown is at most this many times that part of
+// x's largest entry. It's large if the unknown of the smallest column is a small one once balanced.
+pub fn BalancedSystem.stretch(self, x: [F64]) -> F64 {
+  shifts = @balanced.column_shifts
+  highest = shifts.max() else panic("a column is scaled")
+  (fraction, exponent) = largest(x).frexp()
+  var stretch = 1.0
+  for j, shift in shifts {
+    if x[j] != 0.0 {
+      stretch = max(stretch, times_power(x[j].abs(), highest - shift - exponent) / fraction)
+    }
+  }
+
+  stretch
+}
