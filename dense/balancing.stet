@@ -5,7 +5,7 @@
 
 import cpu/simd512
 import ./layout { Layout }
-import ./magnitudes { times_power }
+import ./magnitudes { power_of_two, times_power }
 import ./scaling { ScaledMatrix }
 import ./views { View }
 
@@ -15,11 +15,11 @@ const balanced_gap = 3
 // A gap of up to this many bits between columns and rows could be chance, and costs few digits.
 const harmless_gap = 8
 
-// This many entries of each column are looked at, before all of them are.
-const glanced_rows = 16
+// About this many entries of each column are looked at, before all of them are.
+const looks_per_column = 8
 
 // A core takes this many rows or columns at a time.
-const band_lines = 512
+const band_lines = 256
 
 // This stands for the exponent of a line of zeros, and is below any other.
 const of_zeros = -10_000
@@ -69,7 +69,7 @@ pub fn Balanced.matrix(self) -> ScaledMatrix {
 // The exponents of the columns' sizes, if they're badly balanced. They're measured with the rows
 // scaled, unless it's the columns that make the rows look unbalanced.
 fn unbalanced_columns(matrix: ScaledMatrix) -> List<Int>? {
-  if matrix.is_badly_balanced and not has_large_diagonal(matrix) {
+  if matrix.is_badly_balanced and not are_rows_plainly_first(matrix) {
     columns = column_exponents(matrix.original, List.filled(matrix.size(), 0))
     if are_columns_first(scale_exponents(matrix).map(shift => -shift), columns) { return columns }
   }
@@ -94,34 +94,39 @@ fn are_columns_first(take rows: List<Int>, columns: [Int]) -> Bool {
   of_columns > max(of_rows, harmless_gap)
 }
 
-// If this is true, each column has a row of its own that's within `harmless_gap` of it, so rows go
-// first. It only saves a pass over the matrix.
-fn has_large_diagonal(matrix: ScaledMatrix) -> Bool {
-  for i in 0..matrix.size() {
-    if not is_within(matrix, i, i, harmless_gap) { return false }
-  }
-
-  true
-}
-
-// Whether each column has a large entry on its diagonal or soon after. Nearly every balanced matrix
-// does, which saves another pass.
-fn is_plainly_balanced(matrix: ScaledMatrix) -> Bool {
-  size = matrix.size()
-  for column in 0..size {
-    var row = column, looks = 1
-    while not is_within(matrix, row, column, balanced_gap) {
-      if looks == glanced_rows { return false }
-      (row, looks) = (if row + 1 == size { 0 } else { row + 1 }, looks + 1)
+// Whether it's quick to give each column a row of its own, in which its entry isn't tiny. No column
+// is then far below the row at its place, which saves a pass over the matrix.
+fn are_rows_plainly_first(matrix: ScaledMatrix) -> Bool {
+  var spare_row = 0
+  for column in 0..matrix.size() {
+    next_row = column + 1
+    if is_within(matrix, spare_row, column, harmless_gap) {
+      spare_row = next_row
+    } else if next_row == matrix.size() or not is_within(matrix, next_row, column, harmless_gap) {
+      return false
     }
   }
 
   true
 }
 
+// Whether a short walk finds a large entry in each column, which saves another pass. It goes
+// diagonally from each one that it finds, so it follows a band wherever that lies.
+inline fn is_plainly_balanced(matrix: ScaledMatrix) -> Bool {
+  size = matrix.size()
+  var row = 0, column = 0
+  for _ in 0..looks_per_column * size {
+    column += Int(is_within(matrix, row, column, balanced_gap))
+    if column == size { break }
+    row = if row + 1 == size { 0 } else { row + 1 }
+  }
+
+  column == size
+}
+
 // Whether an entry's exponent is at least `-gap`, once its row is scaled.
 inline fn is_within(matrix: ScaledMatrix, row: Size, column: Size, gap: Int) -> Bool {
-  matrix.original.at(row, column).abs() * matrix.scales[row] >= times_power(0.5, -gap)
+  matrix.original.at(row, column).abs() * matrix.scales[row] >= power_of_two(-gap - 1)
 }
 
 fn scale_exponents(matrix: ScaledMatrix) -> List<Int> {
