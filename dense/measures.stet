@@ -54,6 +54,11 @@ pub fn batch_vectors(x: [F64], bs: View<F64>, batch: Size, stride: Size) -> List
 // If columns are scaled, it's the larger of that in the caller's units and that in the balanced
 // ones.
 pub fn measure(matrix: ScaledMatrix, xs: [F64], bs: View<F64>) -> F64 {
+  // Whatever was scaled, it's never less than the error against the caller's own matrix.
+  claim if measure_against(matrix, xs, sides_of(matrix, bs)) returns error {
+    result.is_nan() or result >= error
+  }
+
   balanced = matrix.balanced else return measure_against(matrix, xs, sides_of(matrix, bs))
   system = BalancedSystem.of(balanced, bs)
   max(

@@ -1,10 +1,10 @@
 import densolve { Matrix, Order, factor, solve }
 import random
 import ./plain { largest }
-import ./samples { embedded, hilbert, random_matrix, random_vector }
+import ./samples { embedded, hilbert, random_matrix, random_vector, times }
 
 type Side = Int where 1 <= it <= 70
-type Kind = ordinary | uneven_rows | nearly_singular
+type Kind = ordinary | uneven_rows | uneven_columns | uneven_both | nearly_singular
 
 fn expect_same_factors(matrix: Matrix) {
   (lu, expected) = (factor(matrix), plain.factor<F64>(matrix))
@@ -41,6 +41,7 @@ fn expect_same_solution(matrix: Matrix, order: Order, b: [F64]) {
   solution = solve(part.view(), b)
   expected = plain.solve(matrix, b, 1e-15) else panic("the plain version has an answer")
   expect solution.method.has_scaled_rows == expected.has_scaled_rows
+  expect solution.method.has_scaled_columns == (plain.column_scales(matrix) is not none)
 
   // The plain version's error can be as large as its tolerance allows.
   allowed = (solution.error_estimate + 2e-15 * expected.condition) * largest(expected.x)
@@ -62,7 +63,8 @@ fn sample(edit rng: random.Rng, size: Size, kind: Kind) -> Matrix {
   for row in 0..size {
     unit = F64(10).pow(12.0 * rng.float())
     for column in 0..size {
-      if kind == :uneven_rows { matrix.at(row, column) *= unit }
+      if kind is :uneven_columns | :uneven_both { matrix.at(column, row) /= unit.powi(2) }
+      if kind is :uneven_rows | :uneven_both { matrix.at(row, column) *= unit }
       if kind == :nearly_singular and row == 1 {
         matrix.at(1, column) = matrix.at(0, column) + 1e-9 * matrix.at(1, column)
       }
@@ -89,4 +91,43 @@ test "a nearly singular matrix that the plain version happens to solve in single
     :by_rows,
     random_vector(edit rng, 27),
   )
+}
+
+type SmallSide = Int where 2 <= it <= 12
+type Bits = Int where 0 <= it <= 16
+type Digits = Int where 2 <= it <= 15
+
+// Zeros put the rule for scaling to the test. The diagonal keeps the matrix regular.
+test "the scaling and the backward error are the plain version's, wherever the zeros are" (
+  size: SmallSide,
+  bits: [Bits; 2],
+  digits: Digits,
+  order: Order,
+  seed: Int,
+) {
+  var rng = random.new(seed)
+  rows = List.filled_by(size, _ => rng.between(0, bits[0]))
+  columns = List.filled_by(size, _ => rng.between(-bits[1], bits[1]))
+  (zeros, turn) = (rng.float(), rng.below(size))
+  matrix = Matrix.filled_by(size, size, (i, j) => {
+    entry = if (i + turn) % size == j {
+      1.0 + rng.float()
+    } else if rng.chance(zeros) {
+      0.0
+    } else {
+      rng.normal()
+    }
+
+    entry.ldexp(rows[i] + columns[j])
+  })
+
+  b = times(matrix, random_vector(edit rng, size))
+  part = embedded(edit rng, matrix, order, F64.nan())
+  tolerance = F64(10).powi(-digits)
+  solution = solve(part.view(), b, tolerance)
+  scales = plain.column_scales(matrix)
+  expect solution.method.has_scaled_columns == (scales is not none)
+
+  exact = plain.backward_error(matrix, scales else List.filled(size, 1.0), solution.x, b)
+  expect exact <= solution.backward_error <= min(tolerance, exact * 1.000001 + 1e-26)
 }

@@ -71,35 +71,74 @@ pub data Answer {
   corrections: Int,
 }
 
-// Returns none if neither precision meets the tolerance.
+// Returns none if neither precision meets the tolerance. It makes no last try.
 pub fn solve(matrix: Matrix, b: [F64], tolerance: F64) -> Answer? {
-  exponents = List.filled_by(b.size, row => largest(line(matrix, row)).frexp().1)
-  highest = exponents.max() else 0
-  has_scaled_rows = exponents.any(exponent => highest - exponent > 3)
-  shifts = exponents.map(exponent => if has_scaled_rows { -exponent } else { -highest })
-  a = Matrix.filled_by(b.size, b.size, (row, column) => matrix.at(row, column).ldexp(shifts[row]))
-  c = List.filled_by(b.size, row => b[row].ldexp(shifts[row]))
-  answer = try (attempt<F32>(a, c, tolerance, :single) else attempt<F64>(a, c, tolerance, :double))
+  columns = column_scales(matrix) else List.filled(b.size, 1.0)
+  (rows, has_scaled_rows) = row_scales(with_columns(matrix, columns))
+  system = System { matrix: with_rows(matrix, rows), b: times_each(b, rows), columns }
+  answer =
+    try (attempt<F32>(system, tolerance, :single) else attempt<F64>(system, tolerance, :double))
   Answer { ..answer, has_scaled_rows }
 }
 
-fn attempt<T: Float + Ordered>(
-  a: Matrix,
-  b: [F64],
-  tolerance: F64,
-  precision: Precision,
-) -> Answer? {
+fn row_sizes(matrix: Matrix) -> List<Int> {
+  List.filled_by(matrix.rows(), row => largest(line(matrix, row)).frexp().1)
+}
+
+fn column_sizes(matrix: Matrix) -> List<Int> { row_sizes(Matrix.of(matrix.transposed())) }
+
+fn row_scales(matrix: Matrix) -> (List<F64>, Bool) {
+  sizes = row_sizes(matrix)
+  highest = sizes.max() else 0
+  is_unbalanced = sizes.any(size => highest - size > 3)
+  (sizes.map(size => F64(1).ldexp(if is_unbalanced { -size } else { -highest })), is_unbalanced)
+}
+
+// Returns none if the columns aren't scaled.
+pub fn column_scales(matrix: Matrix) -> List<F64>? {
+  (rows, columns) = (row_sizes(matrix).sorted(), column_sizes(matrix).sorted())
+  gaps = List.filled_by(rows.size, k => rows[k] - columns[k])
+  are_first = gaps.any(gap => gap > 8 and gaps.all(other => -other < gap))
+  sizes = column_sizes(if are_first { matrix } else { with_rows(matrix, row_scales(matrix).0) })
+  if not are_first and sizes.all(size => size >= -3) { return none }
+  sizes.map(size => F64(1).ldexp(-size))
+}
+
+fn with_rows(matrix: Matrix, scales: [F64]) -> Matrix {
+  Matrix.filled_by(scales.size, scales.size, (row, column) => matrix.at(row, column) * scales[row])
+}
+
+fn with_columns(matrix: Matrix, scales: [F64]) -> Matrix {
+  Matrix.filled_by(
+    scales.size,
+    scales.size,
+    (row, column) => matrix.at(row, column) * scales[column],
+  )
+}
+
+// The larger of the errors in the caller's units and in the balanced ones.
+pub fn backward_error(matrix: Matrix, columns: [F64], x: [F64], b: [F64]) -> F64 {
+  y = List.filled_by(x.size, j => x[j] / columns[j])
+  max(exact_backward_error(matrix, x, b), exact_backward_error(with_columns(matrix, columns), y, b))
+}
+
+// Its rows have been scaled, and its columns are still to be.
+data System { matrix: Matrix, b: List<F64>, columns: List<F64> }
+
+fn attempt<T: Float + Ordered>(system: System, tolerance: F64, precision: Precision) -> Answer? {
+  (a, b) = (with_columns(system.matrix, system.columns), system.b)
   factors = factor<T>(a)
   condition = try estimate(a, factors)
-  var x = factors.solve(b), previous = F64.infinity()
+  var y = factors.solve(b), previous = F64.infinity()
   for corrections in 0..100 {
-    error = exact_backward_error(a, x, b)
+    x = times_each(y, system.columns)
+    error = backward_error(system.matrix, system.columns, x, b)
     if error <= tolerance {
       return Answer { x, condition, has_scaled_rows: false, precision, corrections }
     }
 
     if not (error < previous / 2.0) { break }
-    x = plus(x, factors.solve(residual(a, x, b)))
+    y = plus(y, factors.solve(residual(a, y, b)))
     previous = error
   }
 
@@ -149,5 +188,7 @@ fn line(matrix: Matrix, row: Size) -> List<F64> {
 }
 
 fn plus(x: [F64], y: [F64]) -> List<F64> { List.filled_by(x.size, i => x[i] + y[i]) }
+
+fn times_each(x: [F64], y: [F64]) -> List<F64> { List.filled_by(x.size, i => x[i] * y[i]) }
 
 pub fn largest(x: [F64]) -> F64 { x.map(entry => entry.abs()).max() else 0.0 }
