@@ -9,6 +9,11 @@ import ./scaling { ScaledMatrix }
 import ./vectors { is_padded, largest }
 import ./views { View }
 
+// The first correction leaves a row alone if its error is within this part of the tolerance. Later
+// ones allow more, so that a row which the first one nudged doesn't look like a lack of progress.
+const settled_at_first = 0.25
+const settled_later = 0.75
+
 // Solves for the view's columns, with factors of the balanced matrix if there is one. The attempt
 // has the answers as padded vectors.
 pub fn refine_batch<T: Float + Ordered, lanes>(
@@ -36,7 +41,8 @@ pub fn refine_batch<T: Float + Ordered, lanes>(
     scaled = residuals_of(system.matrix, system.unknowns(xs), system.sides())
     error = max(given.error, scaled.error)
     if error.is_finite() and error > tolerance {
-      rests = unmet_rests(matrix, system, given, scaled, tolerance)
+      part = if previous.is_finite() { settled_later } else { settled_at_first }
+      rests = unmet_rests(matrix, system, given, scaled, settled: part * tolerance)
       if largest(rests) < least_progress * previous {
         // A correction only has to make progress.
         step = refine(system.matrix, factors, condition, system.columns(rests), least_progress)
@@ -57,17 +63,15 @@ pub fn refine_batch<T: Float + Ordered, lanes>(
 //
 // Where a matrix has zeros, the caller's units can ask far more of a row than the balanced ones do.
 // So each row's residual comes from the measure that asks more, which also sums it more finely. A
-// row that's well within the tolerance is left alone, since correcting its last bits would drown
+// row whose error is down to `settled` is left alone, since correcting its last bits would drown
 // the others in rounding.
 fn unmet_rests(
   matrix: ScaledMatrix,
   system: BalancedSystem,
   given: Residuals,
   scaled: Residuals,
-  tolerance: F64,
+  settled: F64,
 ) -> List<F64> {
-  // Rounding x again can add half an epsilon to any row's error.
-  settled = (tolerance - F64.epsilon() / 2.0) / 2.0
   stride = matrix.stride()
   var rests = List.filled(given.rests.size, 0.0)
   for number in 0..rests.size / stride {

@@ -130,11 +130,7 @@ test "a change of units costs no digits, and doesn't fool the estimate" (
 // Here the small columns add almost nothing to b, so their unknowns are lost in its rounding. A row
 // that has only those columns still has to meet the tolerance, which takes far more than it does in
 // the balanced units.
-test "the tolerance is met in the caller's units too, even in rows with only small columns" (
-  size: Side,
-  count: Count,
-  seed: Int,
-) {
+fn expect_small_rows(size: Size, count: Size, seed: Int) {
   var rng = random.new(seed)
   (cut, unit) = (rng.below(size), F64(1).ldexp(-[4, 30, 80, 800][rng.below(4)]))
   matrix = Matrix.filled_by(size, size, (row, column) => {
@@ -149,4 +145,16 @@ test "the tolerance is met in the caller's units too, even in rows with only sma
     x = solution.x.block(0, number, size, 1).list()
     expect exact_backward_error(matrix, x, b) <= solution.backward_error <= 1e-15
   }
+}
+
+test "the tolerance is met in the caller's units too, even in rows with only small columns" (
+  size: Side,
+  count: Count,
+  seed: Int,
+) {
+  expect_small_rows(size, count, seed)
+}
+
+test "and a row that a correction nudges doesn't cost a factoring in double precision" {
+  expect_small_rows(12, 1, 1)
 }
