@@ -43,9 +43,14 @@ fn expect_same_solution(matrix: Matrix, order: Order, b: [F64]) {
   expect solution.method.has_scaled_rows == expected.has_scaled_rows
   expect solution.method.has_scaled_columns == (plain.column_scales(matrix) is not none)
 
-  // The plain version's error can be as large as its tolerance allows.
-  allowed = (solution.error_estimate + 2e-15 * expected.condition) * largest(expected.x)
-  for i, entry in solution.x { expect entry.is_near(expected.x[i], allowed) }
+  // The plain version's error can be as large as its tolerance allows, in the balanced units.
+  scales = plain.column_scales(matrix) else List.filled(b.size, 1.0)
+  of_plain =
+    2e-15 * expected.condition * largest(List.filled_by(b.size, j => expected.x[j] / scales[j]))
+  for i, entry in solution.x {
+    allowed = solution.error_estimate * largest(expected.x) + of_plain * scales[i]
+    expect entry.is_near(expected.x[i], allowed)
+  }
 
   // Between these, rounding decides whether single precision is enough.
   if 1e5 < expected.condition < 1e10 { return }
@@ -130,4 +135,9 @@ test "the scaling and the backward error are the plain version's, wherever the z
 
   exact = plain.backward_error(matrix, scales else List.filled(size, 1.0), solution.x, b)
   expect exact <= solution.backward_error <= min(tolerance, exact * 1.000001 + 1e-26)
+}
+
+test "an answer whose largest entry is a small one in the balanced units" {
+  var rng = random.new(65535)
+  expect_same_solution(sample(edit rng, 3, :uneven_columns), :by_rows, random_vector(edit rng, 3))
 }
