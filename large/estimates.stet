@@ -3,9 +3,9 @@
 
 import densolve { Dense, Matrix, Solver }
 import random
+import ../dense/balanced_refinement { refine_batch }
 import ../dense/factoring { Factors }
 import ../dense/measures { column }
-import ../dense/refinement { refine }
 import ../dense/scaling { ScaledMatrix }
 import ./checks { check, largest, times }
 import ./structured { Pattern, structured }
@@ -29,8 +29,13 @@ fn answers(edit rng: random.Rng, size: Size) -> List<List<F64>> {
 fn check_pattern(edit rng: random.Rng, pattern: Pattern, size: Size) -> Int {
   base = structured(edit rng, pattern, size)
   matrix = Matrix.filled_by(size, size, (i, j) => 3.0 * base.at(i, j))
-  scaled = ScaledMatrix.of(matrix.view())
-  factors = Factors<F32, 16>.of(matrix.view(), scaled.scales[..size])
+  scaled = ScaledMatrix.balancing(matrix.view())
+  factors = if scaled.balanced is some(balanced) {
+    Factors<F32, 16>.of(balanced.view(), balanced.matrix().scales[..size])
+  } else {
+    Factors<F32, 16>.of(matrix.view(), scaled.scales[..size])
+  }
+
   var solver = Solver.new(matrix), skips = 0
   for thirds in answers(edit rng, size) {
     b = times(base, thirds)
@@ -45,14 +50,14 @@ fn check_pattern(edit rng: random.Rng, pattern: Pattern, size: Size) -> Int {
       check(solution.method.precision() == :single, "the precision for {name}")
 
       // No correction is small beside a condition of zero, so this one is never skipped.
-      full = refine(scaled, factors, 0.0, column(b), tolerance).outcome
+      full = refine_batch(scaled, factors, 0.0, column(b), tolerance).outcome
       check(full.next_change > 0.0, "the last correction for {name}")
       check(full.error_estimate(solution.condition) == solution.error_estimate, "a skip in {name}")
 
       // The last correction is there in case the condition is too low, so that's tried too.
       for power in 0..24 by 3 {
         condition = solution.condition.ldexp(-power)
-        outcome = refine(scaled, factors, condition, column(b), tolerance).outcome
+        outcome = refine_batch(scaled, factors, condition, column(b), tolerance).outcome
         check(error <= outcome.error_estimate(condition), "a condition that's too low for {name}")
         if power == 0 and outcome.next_change == 0.0 { skips += 1 }
       }

@@ -7,14 +7,16 @@ import math
 import random
 import ./checks { check, embedded, integers, largest, times }
 
-table Kind   | precision: Precision {
-  ordinary   | :single
-  unbalanced | :single
-  hard       | :double
+table Kind    | precision: Precision | has_rows: Bool | has_columns: Bool {
+  ordinary    | :single              | false          | false
+  unbalanced  | :single              | true           | false
+  hard        | :double              | false          | false
+  uneven      | :single              | true           | true
+  hard_uneven | :double              | false          | true
 }
 
-// `units` is the size of each row.
-data System { matrix: Matrix, units: List<F64>, kind: Kind }
+// `units` is the size of each row, and `column_units` of each column.
+data System { matrix: Matrix, units: List<F64>, column_units: List<F64>, kind: Kind }
 
 pub fn check_all(edit rng: random.Rng) {
   for order in Order.all {
@@ -34,16 +36,22 @@ pub fn check_all(edit rng: random.Rng) {
 }
 
 fn system(edit rng: random.Rng, size: Size, kind: Kind) -> System {
-  spread = if kind == :unbalanced { 100 } else { 0 }
+  spread = if kind.has_rows { 100 } else { 0 }
   units = List.filled_by(size, row => F64(10).powi(spread * (row % 5 - 2)))
   var matrix = Matrix.filled_by(size, size, (row, _) => rng.normal() * units[row])
-  if kind == :hard {
+  if kind.precision == :double {
     for column in 0..size {
       matrix.at(1, column) = matrix.at(0, column) + 1e-10 * rng.normal()
     }
   }
 
-  System { matrix, units, kind }
+  column_units =
+    List.filled_by(size, column => F64(1).ldexp(40 * (column % 3) * Int(kind.has_columns)))
+  for row in 0..size {
+    for column, unit in column_units { matrix.at(row, column) *= unit }
+  }
+
+  System { matrix, units, column_units, kind }
 }
 
 fn System.right_side(self, edit rng: random.Rng) -> List<F64> {
@@ -53,15 +61,24 @@ fn System.right_side(self, edit rng: random.Rng) -> List<F64> {
 fn System.check_answer<X>(self, solution: Solution<X>, x: [F64], b: [F64], tolerance: F64) {
   name = "a system of size {b.size} that's {@kind}, to {tolerance}"
   check(solution.backward_error <= tolerance, "the backward error of {name}")
-  check(solution.method.has_scaled_rows == (@kind == :unbalanced), "the scaling of {name}")
+  check(solution.method.has_scaled_rows == @kind.has_rows, "the scaling of {name}")
+  check(solution.method.has_scaled_columns == @kind.has_columns, "the columns of {name}")
   check(x.size == b.size and x.all(entry => entry.is_finite()), "the answer to {name}")
 
   (extended, x_size) = (x.list() + [-1.0], largest(x))
+  y_size = largest(List.filled_by(x.size, j => x[j] * @column_units[j]))
   for row, entry in b {
     line = List.filled_by(x.size, column => @matrix.at(row, column))
     residual = math.exact_dot(line + [entry], extended).abs()
     size = line.sum(each => each.abs()) * x_size + entry.abs()
     check(residual <= solution.backward_error * size, "the residual in row {row} of {name}")
+
+    // The package's balanced units are only near those that the matrix was made in.
+    balanced = math.sum_of_pairs(line, @column_units, (each, unit) => each.abs() / unit) * y_size
+    check(
+      residual <= 16.0 * tolerance * (balanced + entry.abs()),
+      "the balanced row {row} of {name}",
+    )
   }
 }
 

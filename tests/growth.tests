@@ -48,6 +48,18 @@ test "a kept solver can make its last try in a later solve, and then keeps those
   expect solver.solve(b, tolerance: 1e-3).method.has_complete_pivoting
 }
 
+test "the last try works on scaled columns too" {
+  units = List.filled_by(150, column => F64(10).powi(if column % 7 == 3 { -40 } else { 0 }))
+  base = wilkinson(150)
+  matrix = Matrix.filled_by(150, 150, (row, column) => base.at(row, column) * units[column])
+  b = times(base, sines(150))
+  solution = solve(matrix, b)
+  expect solution.method.has_scaled_columns and solution.method.has_complete_pivoting
+  expect is_within(List.filled_by(150, j => solution.x[j] * units[j]), sines(150), 1e-11)
+  expect exact_backward_error(matrix, solution.x, b) <= solution.backward_error <= 1e-15
+  expect solution.error_estimate < 1e-11
+}
+
 test "a singular matrix isn't blamed on growth" {
   var matrix = wilkinson(100)
   for column in 0..100 { matrix.at(99, column) = matrix.at(98, column) }

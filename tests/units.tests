@@ -158,3 +158,34 @@ test "the tolerance is met in the caller's units too, even in rows with only sma
 test "and a row that a correction nudges doesn't cost a factoring in double precision" {
   expect_small_rows(12, 1, 1)
 }
+
+test "the estimate is that of the worst column, in the caller's units" {
+  // That column's small unknown is truly 0, so all that it gets is magnified rounding.
+  (u, place) = (F64(1).ldexp(-40), each(0, 1, 64, 512))
+  matrix = Matrix.of_rows([[3.0, 5.0 * u], [6.0, -7.0 * u]])
+  b = Matrix.filled_by(2, 513, (row, number) => F64(row + 1) * F64(Int(number == place)))
+  solution = solve_many(matrix, b)
+  x = solution.x.block(0, place, 2, 1).list()
+  expect is_within(x, [1.0 / 3.0, 0.0], solution.error_estimate * largest(x))
+  expect 1e-6 < solution.error_estimate < 0.1
+}
+
+test "scaled columns fail for the reasons that others do" {
+  matrix = Matrix.of_rows([[3.0, 1e-200], [3.0, -1e-200]])
+  expect solve(matrix, [1e200, -1e200]) fails NumericError.overflow
+  expect solve(matrix, [1.0, F64.nan()]) fails NumericError.not_finite
+  expect solve(Matrix.of_rows([[1.0, 0.0], [2.0, 0.0]]), [1.0, 2.0]) fails NumericError.singular
+
+  // The rounded answer would meet this tolerance in the caller's units alone.
+  expect solve(matrix, [1.0, 0.1], tolerance: 1e-20) fails NumericError.stalled(_)
+
+  nothing = solve(matrix, [0.0, 0.0])
+  expect nothing.x == [0.0, 0.0] and nothing.error_estimate == 0.0
+  expect solve_many(matrix, Matrix.zeros(2, 0)).x.columns() == 0
+}
+
+test "columns that are further apart than a double can say" {
+  (large, small) = (F64(1).ldexp(1022), F64(1).ldexp(-1022))
+  matrix = Matrix.of_rows([[large, small], [3.0 * large, -small]])
+  expect has_digits(solve(matrix, [2.0, 2.0]).x, [small, large], 1e-14)
+}
