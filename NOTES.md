@@ -22,6 +22,7 @@ There are none.
 - Where columns are scaled, the balanced system is refined first. If either measure is then still short, only the rows that aren't well within the tolerance are corrected, for as long as each step halves their largest residual. The account counts both kinds of correction.
 - The error estimate is the larger of what the condition allows and twice the correction that would come next. That correction isn't worked out if three or more were made, and each was 32 times smaller than the condition allows.
 - Where columns are scaled, that correction is always worked out. Both parts are found for y, and multiplied by `max c[j] * max |y[j]| / max |x[j]|`, since any unknown could hold the error. So the estimate can be infinite.
+- Where columns are scaled, an unknown that's too small for a double fails with `:stalled`, if it counts in the balanced units. One whose rounding error is too large for a double fails with `:overflow`, even if it's truly 0.
 - A tolerance has to be above 0 and below 1. One that doubles can't meet fails with `:stalled`, which holds the backward error that was reached.
 - Once a Solver has moved to double precision it stays there, even if the solve that moved it failed. It keeps the last try's factors in the same way. Factors that fail the probes are never kept.
 - `solve_many` succeeds only if every column does, and reports the errors of the worst. Columns are refined 64 at a time, and the account gives the most corrections that any of those batches took.

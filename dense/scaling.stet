@@ -1,5 +1,6 @@
 // Multiplies each row of a square matrix by a power of two, which changes no digits. That keeps a
 // row's units from deciding the pivots, and brings any matrix into the range of single precision.
+// Columns are scaled by balancing.stet.
 
 import math
 import parallel
