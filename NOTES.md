@@ -10,6 +10,9 @@ There are none.
 4. I'm told that a solve succeeded only if the x that I got meets my tolerance against the matrix that I gave, whatever was scaled and whichever factors were used.
 5. I pay for a factoring in double precision only if single precision got nowhere, and the account says which one I got.
 6. The error estimate doesn't tell me that a bad answer is good, in any units. The package doesn't defend this against a matrix that's built to match its probes, which stay fixed so that results repeat.
+7. I'm told that a fit succeeded only if the x that I got meets my tolerance for my own rows and weights, whatever was scaled inside.
+8. A fit's estimate doesn't call a bad fit good, however far the points lie from it.
+9. Nothing in a row of weight 0, or in its b, affects my fit.
 
 ## Other rules
 - Each row has to meet the tolerance by itself. An answer's error against a matrix A is the largest, over the rows, of `|b[i] - (A x)[i]| / (sum of |A[i, j]| * max |x[j]| + |b[i]|)`, plus a margin for rounding. If no columns are scaled, that's `backward_error`, and `condition` estimates the largest row sum of `|inverse of A| * |A|`.
@@ -31,3 +34,16 @@ There are none.
 - Factors have grown if an entry is more than 16 times the matrix's size, where its scaled entries are about 1. If grown factors in double precision have a zero pivot, fail a probe, or stall above 2.2e-16, the solve makes one last try, with complete pivoting. No other solve does. If that fails too, the reason is its own.
 - Solves and factorings refuse infinities and NaNs. Products pass them on, as a triple loop would. But they add in another order, so terms near 1e308 that cancel in a triple loop can overflow, and give an infinity or a NaN.
 - Empty matrices are allowed everywhere.
+
+## Other rules of fits
+Here the rows of weight 0 are left out, and each other row and its b are multiplied by the square root of its weight.
+- A fit's `backward_error` is the largest, over the columns, of `|column · residual| / (column's length * s)`, plus a margin for rounding. s is b's length, plus each column's length times the magnitude of its unknown. A b of zeros has an error of 0, and so does a matrix with no columns.
+- The balanced matrix has each column divided by its length. `condition` estimates its largest singular value over its smallest, and is 1 if there are no columns. Columns are always balanced and rows never are, and the account says so.
+- A fit is `:singular` if fewer rows count than there are columns, or if its factors in double precision have a zero pivot, give a condition over 1e15, or fail a probe. Single precision is given up for the same three reasons, or after a stall, and the account calls too high a condition a failed probe.
+- A fit's probes are two wrong answers for a b of zeros. Each correction has to leave at most a quarter of their error, until 1e-9 of it is left.
+- Meeting the tolerance doesn't end a fit's refinement. It ends when a correction changes x by no more than the tolerance, with each unknown weighed by its column's length, or fails to halve the distance from `A x` to the best fit's. It has stalled if the x that it ends with doesn't meet the tolerance.
+- The error estimate comes from that distance, measured for the x that's returned, plus what rounding could hide in it, which grows with the residual and the condition's square. If x is all zeros, it's 0 where that's exactly the best fit, and otherwise infinite.
+- Each b is refined by itself, so it gets the same answer alone as among others, from the same factors. If one stalls in single precision, they all move to double. The account gives the most corrections that any took.
+- A Fitter that has moved to double precision stays there, even if the fit that moved it failed. Asking for standard errors doesn't move it.
+- The residual's length is that of the x that's returned. If it, an unknown or a standard error that was asked for is too large for a double, the fit fails with `:overflow`. An unknown that's too small for a double fails with `:stalled`, if the tolerance can't be met without it.
+- A weight of -0.0 is 0. Faults are reported in this order: the matrix's shape, the number of weights, a bad weight, the matrix's entries and its rank, b's rows, the tolerance, and b's entries.
