@@ -1,8 +1,9 @@
-// Why a factoring or a solve has no answer, when its arguments have the right shapes.
+// Why a factoring, a solve or a fit has no answer, when its arguments have the right shapes.
 
 pub type NumericError =
   | not_finite
   | bad_tolerance
+  | bad_weight
   | overflow
   | singular
   // The factors grew until they were useless, though the matrix may well be regular. A solve then
@@ -16,6 +17,7 @@ NumericError is Shown {
     match self {
       :not_finite => "an input is infinite or not a number"
       :bad_tolerance => "the tolerance has to be above 0 and below 1"
+      :bad_weight => "a weight is negative, infinite or not a number"
       :overflow => "a result is too large for a double"
       :singular => "the matrix is singular, or too near it for double precision"
       :pivot_growth => "the factors grew too large to give an answer"

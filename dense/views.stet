@@ -22,6 +22,8 @@ pub type ShapeError =
   | wrong_target(Shape, Shape)
   | not_square(Shape)
   | wrong_right_side(Size, Size)
+  | too_few_rows(Shape)
+  | wrong_weights(Size, Size)
 
 ShapeError is Shown {
   fn text(self) -> Text {
@@ -32,6 +34,8 @@ ShapeError is Shown {
       :wrong_target(product, target) => "a product of {product} can't be added to {target}"
       :not_square(shape) => "a matrix of {shape} isn't square"
       :wrong_right_side(needed, given) => "the right-hand side needs {needed} rows, and has {given}"
+      :too_few_rows(shape) => "a matrix of {shape} has too few rows for a fit"
+      :wrong_weights(needed, given) => "the fit needs {needed} weights, and has {given}"
     }
   }
 }
