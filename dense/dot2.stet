@@ -69,14 +69,14 @@ simd fn subtract_dot(start: F64, row: [F64], x: [F64]) -> F64 {
 }
 
 // Returns the rounded `sum + a * b`, and what the two roundings lost.
-inline fn add_product(sum: F64, a: F64, b: F64) -> (F64, F64) {
+pub inline fn add_product(sum: F64, a: F64, b: F64) -> (F64, F64) {
   product = a * b
   (next, lost) = add_exactly(sum, product)
   (next, lost + a.mul_add(b, -product))
 }
 
 // Knuth's two-sum. The two results add up to exactly `a + b`.
-inline fn add_exactly(a: F64, b: F64) -> (F64, F64) {
+pub inline fn add_exactly(a: F64, b: F64) -> (F64, F64) {
   sum = a + b
   from_b = sum - a
   (sum, (a - (sum - from_b)) + (b - from_b))

@@ -1,5 +1,7 @@
 // The sizes of lists of floats.
 
+import math
+
 const lanes = 16
 
 // Both 2 to this power and its reciprocal are normal doubles.
@@ -17,6 +19,12 @@ pub simd fn largest_magnitude<T: Float + Ordered>(numbers: [T]) -> T {
   for number in best { largest = larger(largest, number) }
   for number in numbers.last_items(numbers.size % lanes) { largest = larger(largest, number.abs()) }
   largest
+}
+
+// The square root of the sum of squares, none of which overflows or underflows if it counts.
+pub simd fn length_of(numbers: [F64]) -> F64 {
+  scale = power_of_two(min(-(exponent_of(largest_magnitude(numbers)) else 0), widest_shift))
+  math.sum_of(numbers, number => (number * scale) * (number * scale)).sqrt() / scale
 }
 
 // The position of the first number whose magnitude is the largest. NaNs are passed over.
