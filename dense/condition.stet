@@ -99,7 +99,7 @@ pub simd fn estimate<T: Float + Ordered, lanes>(
 }
 
 // The seed is fixed, so that results repeat. No pattern in a real matrix matches these numbers.
-fn irregular_numbers(count: Size) -> List<F64> {
+pub fn irregular_numbers(count: Size) -> List<F64> {
   var rng = random.new(0)
   List.filled_by(count, _ => 2.0 * rng.float() - 1.0)
 }
