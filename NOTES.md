@@ -41,7 +41,7 @@ Here the rows of weight 0 are left out, and each other row and its b are multipl
 - The balanced matrix has each column divided by its length. `condition` estimates its largest singular value over its smallest, and is 1 if there are no columns. Columns are always balanced and rows never are, and the account says so.
 - A fit is `:singular` if fewer rows count than there are columns, or if its factors in double precision have a zero pivot, give a condition over 1e15, or fail a probe. Single precision is given up for the same three reasons, or after a stall, and the account calls too high a condition a failed probe.
 - A fit's probes are two wrong answers for a b of zeros. Each correction has to leave at most a quarter of their error, until 1e-9 of it is left.
-- Meeting the tolerance doesn't end a fit's refinement. It ends when a correction changes x by no more than the tolerance, with each unknown weighed by its column's length, or fails to halve the distance from `A x` to the best fit's. It has stalled if the x that it ends with doesn't meet the tolerance.
+- Meeting the tolerance doesn't end a fit's refinement. It ends when a correction changes x by no more than the tolerance, both in your units and with each unknown weighed by its column's length. It also ends when a step halves neither that change in your units nor the distance from `A x` to the best fit's. It has stalled if the x that it ends with doesn't meet the tolerance.
 - The error estimate comes from that distance, measured for the x that's returned, plus what rounding could hide in it, which grows with the residual and the condition's square. If x is all zeros, it's 0 where that's exactly the best fit, and otherwise infinite.
 - Each b is refined by itself, so it gets the same answer alone as among others, from the same factors. If one stalls in single precision, they all move to double. The account gives the most corrections that any took.
 - A Fitter that has moved to double precision stays there, even if the fit that moved it failed. Asking for standard errors doesn't move it.

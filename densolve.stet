@@ -1,8 +1,10 @@
-// Dense linear algebra: products, pivoted factoring, and solves that check their own answers.
+// Dense linear algebra: products, pivoted factoring, and solves and fits that check their own
+// answers.
 
 pub module
 
 import ./dense/failures
+import ./dense/fitters
 import ./dense/layout
 import ./dense/lu
 import ./dense/matrices
@@ -26,6 +28,8 @@ pub type Permutation = permutations.Permutation
 pub type Lu = lu.Lu
 pub type Solver = solvers.Solver
 pub type Solution<X> = solvers.Solution<X>
+pub type Fitter = fitters.Fitter
+pub type Fit<X, Length> = fitters.Fit<X, Length>
 pub type Method = methods.Method
 pub type Precision = methods.Precision
 pub type Fallback = methods.Fallback
@@ -99,4 +103,17 @@ pub fn solve_many(
 
   var solver = Solver.new(matrix)
   solver.solve_many(b, tolerance)
+}
+
+// Returns the x that minimizes the sum of `weights[i] * (b[i] - (matrix * x)[i])^2`, if it finds
+// one whose backward error meets the tolerance. With no weights, each is 1. A row of weight 0 is
+// left out, whatever it or its b holds.
+pub fn fit(
+  matrix: any Dense of F64,
+  b: [F64],
+  weights: [F64]? = none,
+  tolerance: F64 = default_tolerance,
+) -> Fit<List<F64>, F64> fails ShapeError | NumericError {
+  var fitter = Fitter.new(matrix, weights)
+  fitter.fit(b, tolerance)
 }

@@ -184,7 +184,7 @@ fn Solver.check_rows(self, rows: Size) fails ShapeError {
   if rows != @matrix.size() { fail :wrong_right_side(@matrix.size(), rows) }
 }
 
-fn is_tolerance(tolerance: F64) -> Bool { 0.0 < tolerance < 1.0 }
+pub fn is_tolerance(tolerance: F64) -> Bool { 0.0 < tolerance < 1.0 }
 
 // The answer's entries are one row after another.
 fn Solver.solve_columns(edit self, bs: View<F64>, tolerance: F64) -> Solution<List<F64>>

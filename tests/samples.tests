@@ -108,3 +108,7 @@ pub fn times(matrix: Matrix, x: [F64]) -> List<F64> {
 pub fn is_within(x: [F64], expected: [F64], distance: F64) -> Bool {
   x.size == expected.size and every i, entry in x { entry.is_near(expected[i], distance) }
 }
+
+pub fn has_digits(x: [F64], exact: [F64], part: F64) -> Bool {
+  x.size == exact.size and every i, entry in x { entry.is_near(exact[i], part * exact[i].abs()) }
+}

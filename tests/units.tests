@@ -3,11 +3,7 @@
 import densolve { Matrix, NumericError, Order, Solution, Solver, solve, solve_many }
 import random
 import ./plain { largest }
-import ./samples { embedded, exact_backward_error, is_within, random_vector, times }
-
-fn has_digits(x: [F64], exact: [F64], part: F64) -> Bool {
-  x.size == exact.size and every i, entry in x { entry.is_near(exact[i], part * exact[i].abs()) }
-}
+import ./samples { embedded, exact_backward_error, has_digits, is_within, random_vector, times }
 
 fn powers(points: [F64]) -> Matrix {
   Matrix.filled_by(points.size, points.size, (row, power) => points[row].powi(power))

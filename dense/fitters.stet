@@ -1,0 +1,113 @@
+// Fits by weighted least squares, starting in single precision and moving to double only if it
+// must.
+
+import parallel
+import ./failures { NumericError }
+import ./fit_refinement { Trial, fit_column }
+import ./inverses { Inverse, invert }
+import ./matrices { Dense }
+import ./measures { column }
+import ./methods { Fallback, Method }
+import ./solvers { default_tolerance, is_tolerance }
+import ./views { ShapeError, View }
+import ./weighting { WeightedMatrix }
+
+// Each row and its b count as if they were multiplied by the square root of their weight.
+pub data Fit<X, Length> {
+  x: X,
+  // The length of `b - A x`.
+  residual_length: Length,
+  // No column's product with the residual is more than this part of the column's length times
+  // `b's length + sum of column j's length * |x[j]|`.
+  backward_error: F64,
+  // An estimate of the largest singular value over the smallest, once each column has length 1.
+  condition: F64,
+  method: Method,
+}
+
+// Keeps a matrix's factors and a copy of its weights, to fit one b after another. It borrows the
+// matrix, which therefore can't change under them.
+pub type Fitter {
+  matrix: WeightedMatrix,
+  inverse: Inverse,
+  // This is none while the factors are from single precision.
+  fallback: Fallback?,
+}
+
+// With no weights, each is 1.
+pub fn Fitter.new(matrix: any Dense of F64, weights: [F64]? = none) -> Fitter
+    fails ShapeError | NumericError {
+  weighted = WeightedMatrix.of(matrix.view(), weights)
+  if weighted.height() < weighted.width() { fail NumericError.singular }
+
+  inverse = invert<F32, 16>(weighted) catch reason {
+    return Fitter { inverse: invert_in_double(weighted), matrix: weighted, fallback: reason }
+  }
+
+  Fitter { matrix: weighted, inverse, fallback: none }
+}
+
+fn invert_in_double(matrix: WeightedMatrix) -> Inverse fails NumericError {
+  invert<F64, 8>(matrix) catch _ { fail NumericError.singular }
+}
+
+// Returns the x that minimizes the sum of `weights[i] * (b[i] - (A x)[i])^2`. If it has to move to
+// double precision, later calls stay there.
+pub fn Fitter.fit(edit self, b: [F64], tolerance: F64 = default_tolerance) -> Fit<List<F64>, F64>
+    fails ShapeError | NumericError {
+  trials = @settle(column(b), tolerance)
+  @fit_of(trials, trials[0].x, trials[0].residual_length)
+}
+
+// This is the only way to an answer. If any b falls short in single precision, all are fitted again
+// in double.
+fn Fitter.settle(edit self, bs: View<F64>, tolerance: F64) -> List<Trial>
+    fails ShapeError | NumericError {
+  rows = @matrix.original.rows()
+  if bs.rows() != rows { fail ShapeError.wrong_right_side(rows, bs.rows()) }
+  if not is_tolerance(tolerance) { fail NumericError.bad_tolerance }
+
+  var trials = @attempt(bs, tolerance)
+  if not (worst_error(trials) <= tolerance) and @fallback is none {
+    @inverse = invert_in_double(@matrix)
+    @fallback = Fallback.stalled(worst_error(trials), most_corrections(trials))
+    trials = @attempt(bs, tolerance)
+  }
+
+  if not (worst_error(trials) <= tolerance) { fail NumericError.stalled(worst_error(trials)) }
+  trials
+}
+
+fn Fitter.attempt(self, bs: View<F64>, tolerance: F64) -> List<Trial> fails NumericError {
+  parallel.filled_by(bs.columns(), number => fit_column(@matrix, @inverse, bs, number, tolerance))
+}
+
+fn Fitter.fit_of<X: Owned, Length: Owned>(
+  self,
+  trials: [Trial],
+  take x: X,
+  take residual_length: Length,
+) -> Fit<X, Length> {
+  method = Method {
+    has_scaled_rows: false,
+    has_scaled_columns: true,
+    fallback: @fallback,
+    corrections: most_corrections(trials),
+  }
+
+  Fit {
+    x,
+    residual_length,
+    backward_error: worst_error(trials),
+    condition: @inverse.condition,
+    method,
+  }
+}
+
+fn worst_error(trials: [Trial]) -> F64 {
+  var worst = 0.0
+  for trial in trials { worst = max(worst, trial.backward_error) }
+  worst
+}
+
+fn most_corrections(trials: [Trial]) -> Int { trials.map(trial => trial.corrections).max() else 0 }

@@ -1,0 +1,146 @@
+// Fits whose answers are known.
+
+import densolve { Fitter, Matrix, NumericError, ShapeError, fit, solve }
+import math { pi }
+import ./samples { has_digits, is_within }
+
+fn powers(first: Int, last: Int, columns: Size) -> Matrix {
+  Matrix.filled_by(last - first + 1, columns, (row, power) => F64((first + row).pow(power)))
+}
+
+fn line() -> Matrix { powers(0, 3, 2) }
+
+const readings: List<F64> = [1.0, 3.0, 4.0, 8.0]
+const zigzag: List<F64> = [1.0, -1.0, -1.0, 1.0]
+
+test "a line through four points" {
+  found = fit(line(), readings)
+  expect has_digits(found.x, [0.7, 2.2], 1e-12)
+  expect has_digits([found.residual_length], [1.3416407864998738], 1e-12)
+  expect found.backward_error <= 1e-15
+  expect "{found.method}".starts_with("scaled columns, factors in single precision, ")
+}
+
+test "points that no line explains" {
+  found = fit(line(), zigzag)
+  expect is_within(found.x, [0.0, 0.0], 1e-14) and has_digits([found.residual_length], [2.0], 1e-12)
+}
+
+test "the line in extreme units" {
+  matrix = Matrix.filled_by(4, 2, (t, j) => if j == 0 { 1.0 } else { F64(t) * 1e-200 })
+  found = fit(matrix, readings.map(entry => entry * 1e100), [1e200; 4])
+  expect has_digits(found.x, [7e99, 2.2e300], 1e-12)
+  expect has_digits([found.residual_length], [1.3416407864998738e200], 1e-12)
+}
+
+test "a large row counts for more, unless the weights say otherwise" {
+  (matrix, b) = (Matrix.of_rows([[1.0], [1000.0]]), [1.0, 2000.0])
+  plain = fit(matrix, b)
+  expect has_digits(plain.x + [plain.residual_length], [1.999999000001, 0.999999500000375], 1e-12)
+
+  weighted = fit(matrix, b, [1e6, 1.0])
+  expect has_digits(weighted.x + [weighted.residual_length], [1.5, 707.1067811865476], 1e-12)
+}
+
+test "a missing reading has a weight of 0" {
+  b = [1.0, 3.0, F64.nan(), 8.0]
+  found = fit(line(), b, [1.0, 2.0, 0.0, 3.0])
+  expect has_digits(found.x, [41.0 / 53.0, 127.0 / 53.0], 1e-12)
+  expect has_digits([found.residual_length], [0.33646329245522655], 1e-12)
+
+  two_rows = fit(line(), b, [1.0, 2.0, 0.0, 0.0])
+  expect has_digits(two_rows.x, [1.0, 2.0], 1e-12)
+  expect fit(line(), b, [1.0, 0.0, 0.0, 0.0]) fails NumericError.singular
+  expect fit(line(), b) fails NumericError.not_finite
+  expect fit(line(), readings, [1.0, 2.0, -1.0, 3.0]) fails NumericError.bad_weight
+}
+
+test "a cubic through 31 years" {
+  b = List.filled_by(31, row => F64((1990 + row).pow(2) % 17) + F64(row) / 4.0)
+  found = fit(powers(1990, 2020, 4), b)
+  exact = [-18361193.119577307, 27487.40794696127, -13.716553746587117, 0.0022815754879158662]
+  expect has_digits(found.x, exact, 1e-6)
+  expect found.residual_length.is_near(29.567043206723763, 1e-7)
+}
+
+test "meeting the tolerance isn't enough" {
+  u = F64(1).ldexp(-30)
+  found = fit(Matrix.of_rows([[1.0, 1.0], [u, 0.0], [0.0, u]]), [3.0, u, 2.0 * u])
+  expect is_within(found.x, [1.0, 2.0], 1e-5)
+}
+
+test "a quintic far from its points" {
+  matrix = powers(0, 20, 6)
+  var b = List.filled_by(21, row => matrix.block(row, 0, 1, 6).list().sum())
+  for row, weight in [1, -6, 15, -20, 15, -6, 1] { b[row] += 1e6 * F64(weight) }
+  found = fit(matrix, b)
+  expect is_within(found.x, [1.0; 6], 1e-4)
+  expect has_digits([found.residual_length], [30397368.307141326], 1e-12)
+}
+
+test "dependent columns are refused, even if b is in their range" {
+  matrix = Matrix.of_rows([[1.0, 1.0, 0.0], [1.0, 1.0, 0.0], [1.0, 0.0, 1.0], [1.0, 0.0, 1.0]])
+  expect fit(matrix, each([1.0, 1.0, 2.0, 2.0], [0.0; 4])) fails NumericError.singular
+}
+
+test "a fit needs as many rows as columns, and a solve still needs no more" {
+  expect fit(Matrix.zeros(2, 3), [1.0, 2.0]) fails ShapeError.too_few_rows(_)
+  expect fit(line(), [1.0, 2.0]) fails ShapeError.wrong_right_side(4, 2)
+  expect fit(line(), readings, []) fails ShapeError.wrong_weights(4, 0)
+  expect solve(line(), readings) fails ShapeError.not_square(_)
+  expect has_digits(fit(powers(1, 2, 2), [3.0, 5.0]).x, [1.0, 2.0], 1e-15)
+}
+
+test "with no columns, the residual is b" {
+  found = fit(Matrix.zeros(2, 0), [3.0, 4.0])
+  expect found.x.is_empty() and found.residual_length == 5.0
+  expect found.backward_error == 0.0 and found.condition == 1.0
+  expect fit(Matrix.zeros(0, 0), []).residual_length == 0.0
+  expect fit(Matrix.zeros(2, 0), [3.0, F64.nan()], [0.0, 0.0]).residual_length == 0.0
+}
+
+// large/fits.stet has this at its full sizes.
+test "cosines, and one that they leave out" {
+  (rows, columns) = each((3000, 20), (200, 70))
+  cosines = Matrix.filled_by(rows, columns + 1, (i, j) => {
+    (F64(j) * pi * (F64(i) + 0.5) / F64(rows)).cos()
+  })
+
+  b = List.filled_by(rows, row => cosines.block(row, 0, 1, columns + 1).list().sum())
+  found = fit(cosines.block(0, 0, rows, columns), b)
+  expect is_within(found.x, List.filled(columns, 1.0), 1e-10) and found.method.fallback is none
+  expect has_digits([found.residual_length], [(F64(rows) / 2.0).sqrt()], 1e-9)
+}
+
+test "a tolerance has a solve's range" {
+  expect fit(
+    line(),
+    readings,
+    tolerance: each(0.0, 1.0, -1.0, F64.nan()),
+  ) fails NumericError.bad_tolerance
+}
+
+test "a loose tolerance takes fewer corrections" {
+  loose = fit(line(), readings, tolerance: 1e-3)
+  expect loose.method.corrections < fit(line(), readings).method.corrections
+  expect loose.backward_error <= 1e-3
+}
+
+test "kept factors move to double precision after a stall, and stay there" {
+  matrix = line()
+  var fitter = Fitter.new(matrix)
+  expect fitter.fit(readings).method.precision() == :single
+  expect fitter.fit([F64.nan(); 4]) fails NumericError.not_finite
+  expect fitter.fit(readings).method.precision() == :single
+  expect fitter.fit(readings, 1e-20) fails NumericError.stalled(_)
+
+  later = fitter.fit(readings)
+  expect later.method.fallback is some(:stalled(_, _)) and has_digits(later.x, [0.7, 2.2], 1e-15)
+}
+
+test "an answer that a double can't hold is refused" {
+  (tiny, huge) = (Matrix.of_rows([[1e-200], [1e-200]]), Matrix.of_rows([[1e200], [1e200]]))
+  expect fit(tiny, [1e200, 1e200]) fails NumericError.overflow
+  expect fit(huge, [1e-200, 1e-200]) fails NumericError.stalled(_)
+  expect fit(huge, [1e200, -1e200], [1e300, 1e300]) fails NumericError.overflow
+}
