@@ -1,6 +1,7 @@
 // Fits one b. Refinement proposes an x, which is then measured just as the caller will get it.
 
 import ./failures { NumericError }
+import ./fit_estimates { estimate_error }
 import ./inverses { Inverse }
 import ./magnitudes { length_of, times_power }
 import ./misfits { measure, misfit_of, weighed_size }
@@ -9,7 +10,13 @@ import ./views { View }
 import ./weighting { Column, WeightedMatrix }
 
 // An answer in the caller's units, whether or not it's good enough.
-pub data Trial { x: List<F64>, residual_length: F64, backward_error: F64, corrections: Int }
+pub data Trial {
+  x: List<F64>,
+  residual_length: F64,
+  backward_error: F64,
+  error_estimate: F64,
+  corrections: Int,
+}
 
 // Fits one of the view's columns.
 pub fn fit_column(
@@ -26,7 +33,8 @@ pub fn fit_column(
   residual_length = times_power(misfit.residual_length, b.exponent)
   if not misfit.backward_error.is_finite() or not residual_length.is_finite() { fail :overflow }
 
-  Trial { x, residual_length, backward_error: misfit.backward_error, corrections }
+  error_estimate = estimate_error(matrix, inverse, b, x, misfit)
+  Trial { x, residual_length, backward_error: misfit.backward_error, error_estimate, corrections }
 }
 
 // Returns an answer in the copies' units, and how often it was corrected.

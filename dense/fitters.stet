@@ -20,6 +20,9 @@ pub data Fit<X, Length> {
   // No column's product with the residual is more than this part of the column's length times
   // `b's length + sum of column j's length * |x[j]|`.
   backward_error: F64,
+  // An estimate of `max |x - exact best fit| / max |x|`, which is meant to be too high and not too
+  // low.
+  error_estimate: F64,
   // An estimate of the largest singular value over the smallest, once each column has length 1.
   condition: F64,
   method: Method,
@@ -99,6 +102,7 @@ fn Fitter.fit_of<X: Owned, Length: Owned>(
     x,
     residual_length,
     backward_error: worst_error(trials),
+    error_estimate: trials.map(trial => trial.error_estimate).max() else 0.0,
     condition: @inverse.condition,
     method,
   }

@@ -48,6 +48,9 @@ pub data Column {
   // They're divided by 2 to the power of `exponent`, and don't have their rows' fractions.
   entries: List<F64>,
   exponent: Int,
+  // The smallest entry that isn't 0 was 2 to about this power below the largest, before any
+  // underflow.
+  spread: Int = 0,
   // This is in the units of the entries, but it does count the fractions.
   length: F64,
 }
@@ -58,17 +61,17 @@ pub fn Rows.column(self, view: View<F64>, number: Size) -> Column fails NumericE
   for i, row in @numbers { entries[i] = view.at(row, number) }
   if not all_finite(entries) { fail :not_finite }
 
-  var highest: Int? = none
+  var exponents: (Int, Int)? = none
   for i, shift in @shifts {
-    if exponent_of(entries[i]) is some(own) {
-      highest = max(own + shift, highest else (own + shift))
-    }
+    own = (exponent_of(entries[i]) else continue) + shift
+    (low, high) = exponents else (own, own)
+    exponents = (min(low, own), max(high, own))
   }
 
-  exponent = highest else 0
+  (lowest, exponent) = exponents else (0, 0)
   for i, shift in @shifts { entries[i] = times_power(entries[i], shift - exponent) }
   squares = math.sum_of_pairs(entries, @fractions, (entry, fraction) => entry * entry * fraction)
-  Column { entries, exponent, length: squares.sqrt() }
+  Column { entries, exponent, spread: exponent - lowest, length: squares.sqrt() }
 }
 
 // It borrows the caller's matrix.

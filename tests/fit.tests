@@ -1,7 +1,8 @@
 // Fits whose answers are known.
 
-import densolve { Fitter, Matrix, NumericError, ShapeError, fit, solve }
+import densolve { Fit, Fitter, Matrix, NumericError, ShapeError, fit, solve }
 import math { pi }
+import ./exact { Problem }
 import ./samples { has_digits, is_within }
 
 fn powers(first: Int, last: Int, columns: Size) -> Matrix {
@@ -13,42 +14,51 @@ fn line() -> Matrix { powers(0, 3, 2) }
 const readings: List<F64> = [1.0, 3.0, 4.0, 8.0]
 const zigzag: List<F64> = [1.0, -1.0, -1.0, 1.0]
 
+// Every case's estimate has to cover its true error.
+fn checked_fit(matrix: Matrix, b: [F64], weights: [F64]? = none) -> Fit<List<F64>, F64> {
+  found = fit(matrix, b, weights)
+  ones = List.filled(b.size, 1.0)
+  best = Problem.of(matrix, b, weights else ones).best() else panic("it wasn't refused")
+  expect best.error(found.x) <= found.error_estimate
+  found
+}
+
 test "a line through four points" {
-  found = fit(line(), readings)
+  found = checked_fit(line(), readings)
   expect has_digits(found.x, [0.7, 2.2], 1e-12)
   expect has_digits([found.residual_length], [1.3416407864998738], 1e-12)
-  expect found.backward_error <= 1e-15
+  expect found.backward_error <= 1e-15 and found.error_estimate < 1e-12
   expect "{found.method}".starts_with("scaled columns, factors in single precision, ")
 }
 
 test "points that no line explains" {
-  found = fit(line(), zigzag)
+  found = checked_fit(line(), zigzag)
   expect is_within(found.x, [0.0, 0.0], 1e-14) and has_digits([found.residual_length], [2.0], 1e-12)
 }
 
 test "the line in extreme units" {
   matrix = Matrix.filled_by(4, 2, (t, j) => if j == 0 { 1.0 } else { F64(t) * 1e-200 })
-  found = fit(matrix, readings.map(entry => entry * 1e100), [1e200; 4])
-  expect has_digits(found.x, [7e99, 2.2e300], 1e-12)
+  found = checked_fit(matrix, readings.map(entry => entry * 1e100), [1e200; 4])
+  expect has_digits(found.x, [7e99, 2.2e300], 1e-12) and found.error_estimate < 1e-12
   expect has_digits([found.residual_length], [1.3416407864998738e200], 1e-12)
 }
 
 test "a large row counts for more, unless the weights say otherwise" {
   (matrix, b) = (Matrix.of_rows([[1.0], [1000.0]]), [1.0, 2000.0])
-  plain = fit(matrix, b)
+  plain = checked_fit(matrix, b)
   expect has_digits(plain.x + [plain.residual_length], [1.999999000001, 0.999999500000375], 1e-12)
 
-  weighted = fit(matrix, b, [1e6, 1.0])
+  weighted = checked_fit(matrix, b, [1e6, 1.0])
   expect has_digits(weighted.x + [weighted.residual_length], [1.5, 707.1067811865476], 1e-12)
 }
 
 test "a missing reading has a weight of 0" {
   b = [1.0, 3.0, F64.nan(), 8.0]
-  found = fit(line(), b, [1.0, 2.0, 0.0, 3.0])
+  found = checked_fit(line(), b, [1.0, 2.0, 0.0, 3.0])
   expect has_digits(found.x, [41.0 / 53.0, 127.0 / 53.0], 1e-12)
   expect has_digits([found.residual_length], [0.33646329245522655], 1e-12)
 
-  two_rows = fit(line(), b, [1.0, 2.0, 0.0, 0.0])
+  two_rows = checked_fit(line(), b, [1.0, 2.0, 0.0, 0.0])
   expect has_digits(two_rows.x, [1.0, 2.0], 1e-12)
   expect fit(line(), b, [1.0, 0.0, 0.0, 0.0]) fails NumericError.singular
   expect fit(line(), b) fails NumericError.not_finite
@@ -57,15 +67,15 @@ test "a missing reading has a weight of 0" {
 
 test "a cubic through 31 years" {
   b = List.filled_by(31, row => F64((1990 + row).pow(2) % 17) + F64(row) / 4.0)
-  found = fit(powers(1990, 2020, 4), b)
+  found = checked_fit(powers(1990, 2020, 4), b)
   exact = [-18361193.119577307, 27487.40794696127, -13.716553746587117, 0.0022815754879158662]
-  expect has_digits(found.x, exact, 1e-6)
+  expect has_digits(found.x, exact, 1e-6) and found.error_estimate < 1e-4
   expect found.residual_length.is_near(29.567043206723763, 1e-7)
 }
 
 test "meeting the tolerance isn't enough" {
   u = F64(1).ldexp(-30)
-  found = fit(Matrix.of_rows([[1.0, 1.0], [u, 0.0], [0.0, u]]), [3.0, u, 2.0 * u])
+  found = checked_fit(Matrix.of_rows([[1.0, 1.0], [u, 0.0], [0.0, u]]), [3.0, u, 2.0 * u])
   expect is_within(found.x, [1.0, 2.0], 1e-5)
 }
 
@@ -73,7 +83,7 @@ test "a quintic far from its points" {
   matrix = powers(0, 20, 6)
   var b = List.filled_by(21, row => matrix.block(row, 0, 1, 6).list().sum())
   for row, weight in [1, -6, 15, -20, 15, -6, 1] { b[row] += 1e6 * F64(weight) }
-  found = fit(matrix, b)
+  found = checked_fit(matrix, b)
   expect is_within(found.x, [1.0; 6], 1e-4)
   expect has_digits([found.residual_length], [30397368.307141326], 1e-12)
 }
@@ -92,9 +102,9 @@ test "a fit needs as many rows as columns, and a solve still needs no more" {
 }
 
 test "with no columns, the residual is b" {
-  found = fit(Matrix.zeros(2, 0), [3.0, 4.0])
+  found = checked_fit(Matrix.zeros(2, 0), [3.0, 4.0])
   expect found.x.is_empty() and found.residual_length == 5.0
-  expect found.backward_error == 0.0 and found.condition == 1.0
+  expect found.backward_error == 0.0 and found.error_estimate == 0.0 and found.condition == 1.0
   expect fit(Matrix.zeros(0, 0), []).residual_length == 0.0
   expect fit(Matrix.zeros(2, 0), [3.0, F64.nan()], [0.0, 0.0]).residual_length == 0.0
 }
@@ -143,4 +153,28 @@ test "an answer that a double can't hold is refused" {
   expect fit(tiny, [1e200, 1e200]) fails NumericError.overflow
   expect fit(huge, [1e-200, 1e-200]) fails NumericError.stalled(_)
   expect fit(huge, [1e200, -1e200], [1e300, 1e300]) fails NumericError.overflow
+}
+
+test "an x of zeros is exact, or else infinitely wrong" {
+  expect checked_fit(line(), each(zigzag, [0.0; 4])).error_estimate == 0.0
+
+  // The only reading that counts is lost beside the other.
+  lost = checked_fit(Matrix.of_rows([[1.0], [0.0]]), [1e-200, 1e200])
+  expect lost.x == [0.0] and lost.error_estimate == F64.infinity()
+}
+
+test "a small fit among large residuals has its digits, or says that it hasn't" {
+  far = each(1e8, 1e16, 1e24, 1e32, 1e40, 1e300)
+  matrix = Matrix.of_rows([[0.1], [0.7], [0.1]])
+  found = checked_fit(matrix, [far / 3.0, 1.0, -far / 3.0], [0.3, 1.0, 0.3])
+  if far <= 1e16 { expect found.error_estimate < 1e-9 }
+}
+
+test "a heavy row doesn't end refinement before the light ones have their digits" {
+  var matrix = Matrix.zeros(13, 6)
+  matrix.at(12, 5) = 1.0
+  matrix.add_product(powers(10, 21, 5), Matrix.identity(5))
+  b = List.filled_by(13, row => matrix.block(row, 0, 1, 6).list().sum())
+  found = checked_fit(matrix, b, List.filled(12, 1.0) + [each(1e20, 1e60)])
+  expect found.method.precision() == :single and is_within(found.x, [1.0; 6], 1e-12)
 }

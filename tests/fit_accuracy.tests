@@ -58,6 +58,7 @@ fn Sample.expect_honest(self, found: Fit<List<F64>, F64>, tolerance: F64) -> F64
   problem = Problem.of(@matrix, @b, @weights)
   best = problem.best() else panic("dependent columns are refused")
   expect problem.backward_error(found.x) <= found.backward_error <= tolerance
+  expect best.error(found.x) <= found.error_estimate
 
   length = problem.residual_length(found.x)
   expect found.residual_length.is_near(length, 1e-12 * length)
@@ -80,6 +81,10 @@ test "a fit near its points loses digits with the condition, in any units" (
   }
 
   expect given.expect_honest(found, 1e-15) <= found.condition * F64.epsilon()
+  if not has_units {
+    expect found.error_estimate <= 1e3 * found.condition * F64.epsilon()
+  }
+
   if found.condition < 1e4 { expect found.method.precision() == :single }
 }
 
