@@ -117,3 +117,14 @@ pub fn fit(
   var fitter = Fitter.new(matrix, weights)
   fitter.fit(b, tolerance)
 }
+
+// The same for each column of `b`, with one factoring.
+pub fn fit_many(
+  matrix: any Dense of F64,
+  b: any Dense of F64,
+  weights: [F64]? = none,
+  tolerance: F64 = default_tolerance,
+) -> Fit<Matrix, List<F64>> fails ShapeError | NumericError {
+  var fitter = Fitter.new(matrix, weights)
+  fitter.fit_many(b, tolerance)
+}

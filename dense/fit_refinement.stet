@@ -18,6 +18,10 @@ pub data Trial {
   corrections: Int,
 }
 
+pub fn Trial.is_finite(self) -> Bool {
+  @backward_error.is_finite() and @residual_length.is_finite()
+}
+
 // Fits one of the view's columns.
 pub fn fit_column(
   matrix: WeightedMatrix,
@@ -31,8 +35,6 @@ pub fn fit_column(
   x = List.filled_by(y.size, j => times_power(y[j], matrix.shift(j, b)))
   misfit = measure(matrix, b, x)
   residual_length = times_power(misfit.residual_length, b.exponent)
-  if not misfit.backward_error.is_finite() or not residual_length.is_finite() { fail :overflow }
-
   error_estimate = estimate_error(matrix, inverse, b, x, misfit)
   Trial { x, residual_length, backward_error: misfit.backward_error, error_estimate, corrections }
 }

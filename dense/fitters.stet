@@ -5,7 +5,7 @@ import parallel
 import ./failures { NumericError }
 import ./fit_refinement { Trial, fit_column }
 import ./inverses { Inverse, invert }
-import ./matrices { Dense }
+import ./matrices { Dense, Matrix }
 import ./measures { column }
 import ./methods { Fallback, Method }
 import ./solvers { default_tolerance, is_tolerance }
@@ -15,7 +15,7 @@ import ./weighting { WeightedMatrix }
 // Each row and its b count as if they were multiplied by the square root of their weight.
 pub data Fit<X, Length> {
   x: X,
-  // The length of `b - A x`.
+  // The length of `b - A x`. With many b's, x has a column for each, and this is a list.
   residual_length: Length,
   // No column's product with the residual is more than this part of the column's length times
   // `b's length + sum of column j's length * |x[j]|`.
@@ -40,6 +40,8 @@ pub type Fitter {
 // With no weights, each is 1.
 pub fn Fitter.new(matrix: any Dense of F64, weights: [F64]? = none) -> Fitter
     fails ShapeError | NumericError {
+  from matrix
+
   weighted = WeightedMatrix.of(matrix.view(), weights)
   if weighted.height() < weighted.width() { fail NumericError.singular }
 
@@ -62,6 +64,18 @@ pub fn Fitter.fit(edit self, b: [F64], tolerance: F64 = default_tolerance) -> Fi
   @fit_of(trials, trials[0].x, trials[0].residual_length)
 }
 
+// The same for each column of `b`. Each has to meet the tolerance, and the fit's errors are those
+// of the worst columns.
+pub fn Fitter.fit_many(
+  edit self,
+  b: any Dense of F64,
+  tolerance: F64 = default_tolerance,
+) -> Fit<Matrix, List<F64>> fails ShapeError | NumericError {
+  trials = @settle(b.view(), tolerance)
+  x = Matrix.filled_by(@matrix.width(), trials.size, (row, number) => trials[number].x[row])
+  @fit_of(trials, x, trials.map(trial => trial.residual_length))
+}
+
 // This is the only way to an answer. If any b falls short in single precision, all are fitted again
 // in double.
 fn Fitter.settle(edit self, bs: View<F64>, tolerance: F64) -> List<Trial>
@@ -82,7 +96,10 @@ fn Fitter.settle(edit self, bs: View<F64>, tolerance: F64) -> List<Trial>
 }
 
 fn Fitter.attempt(self, bs: View<F64>, tolerance: F64) -> List<Trial> fails NumericError {
-  parallel.filled_by(bs.columns(), number => fit_column(@matrix, @inverse, bs, number, tolerance))
+  trials =
+    parallel.filled_by(bs.columns(), number => fit_column(@matrix, @inverse, bs, number, tolerance))
+  if not trials.all(trial => trial.is_finite()) { fail :overflow }
+  trials
 }
 
 fn Fitter.fit_of<X: Owned, Length: Owned>(

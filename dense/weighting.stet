@@ -83,6 +83,8 @@ pub type WeightedMatrix {
 
 pub fn WeightedMatrix.of(original: View<F64>, weights: [F64]?) -> WeightedMatrix
     fails ShapeError | NumericError {
+  from original
+
   if original.rows() < original.columns() { fail ShapeError.too_few_rows(original.shape()) }
 
   rows = Rows.of(original.rows(), weights)
