@@ -113,9 +113,10 @@ pub fn fit(
   b: [F64],
   weights: [F64]? = none,
   tolerance: F64 = default_tolerance,
+  with_standard_errors: Bool = false,
 ) -> Fit<List<F64>, F64> fails ShapeError | NumericError {
   var fitter = Fitter.new(matrix, weights)
-  fitter.fit(b, tolerance)
+  fitter.fit(b, tolerance, with_standard_errors)
 }
 
 // The same for each column of `b`, with one factoring.
@@ -124,7 +125,8 @@ pub fn fit_many(
   b: any Dense of F64,
   weights: [F64]? = none,
   tolerance: F64 = default_tolerance,
+  with_standard_errors: Bool = false,
 ) -> Fit<Matrix, List<F64>> fails ShapeError | NumericError {
   var fitter = Fitter.new(matrix, weights)
-  fitter.fit_many(b, tolerance)
+  fitter.fit_many(b, tolerance, with_standard_errors)
 }

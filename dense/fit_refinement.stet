@@ -3,7 +3,7 @@
 import ./failures { NumericError }
 import ./fit_estimates { estimate_error }
 import ./inverses { Inverse }
-import ./magnitudes { length_of, times_power }
+import ./magnitudes { all_finite, length_of, times_power }
 import ./misfits { measure, misfit_of, weighed_size }
 import ./refinement { least_progress }
 import ./views { View }
@@ -13,19 +13,22 @@ import ./weighting { Column, WeightedMatrix }
 pub data Trial {
   x: List<F64>,
   residual_length: F64,
+  // It's empty if they weren't worked out.
+  standard_errors: List<F64>,
   backward_error: F64,
   error_estimate: F64,
   corrections: Int,
 }
 
 pub fn Trial.is_finite(self) -> Bool {
-  @backward_error.is_finite() and @residual_length.is_finite()
+  @backward_error.is_finite() and @residual_length.is_finite() and all_finite(@standard_errors)
 }
 
-// Fits one of the view's columns.
+// Fits one of the view's columns. It has a standard error for each of `deviations`.
 pub fn fit_column(
   matrix: WeightedMatrix,
   inverse: Inverse,
+  deviations: [F64],
   bs: View<F64>,
   number: Size,
   tolerance: F64,
@@ -35,8 +38,20 @@ pub fn fit_column(
   x = List.filled_by(y.size, j => times_power(y[j], matrix.shift(j, b)))
   misfit = measure(matrix, b, x)
   residual_length = times_power(misfit.residual_length, b.exponent)
+  standard_errors = List.filled_by(deviations.size, j => {
+    scatter = misfit.residual_length / F64(matrix.spare_rows()).sqrt()
+    times_power(scatter * deviations[j], matrix.shift(j, b))
+  })
+
   error_estimate = estimate_error(matrix, inverse, b, x, misfit)
-  Trial { x, residual_length, backward_error: misfit.backward_error, error_estimate, corrections }
+  Trial {
+    x,
+    residual_length,
+    standard_errors,
+    backward_error: misfit.backward_error,
+    error_estimate,
+    corrections,
+  }
 }
 
 // Returns an answer in the copies' units, and how often it was corrected.

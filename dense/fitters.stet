@@ -2,6 +2,7 @@
 // must.
 
 import parallel
+import ./deviations { deviations_of }
 import ./failures { NumericError }
 import ./fit_refinement { Trial, fit_column }
 import ./inverses { Inverse, invert }
@@ -17,6 +18,9 @@ pub data Fit<X, Length> {
   x: X,
   // The length of `b - A x`. With many b's, x has a column for each, and this is a list.
   residual_length: Length,
+  // How far each unknown is likely to be moved by the scatter in b. It's none unless it was asked
+  // for, and more rows count than there are columns.
+  standard_errors: X?,
   // No column's product with the residual is more than this part of the column's length times
   // `b's length + sum of column j's length * |x[j]|`.
   backward_error: F64,
@@ -35,6 +39,8 @@ pub type Fitter {
   inverse: Inverse,
   // This is none while the factors are from single precision.
   fallback: Fallback?,
+  // It's empty until standard errors are first asked for.
+  deviations: List<F64> = [],
 }
 
 // With no weights, each is 1.
@@ -58,10 +64,16 @@ fn invert_in_double(matrix: WeightedMatrix) -> Inverse fails NumericError {
 
 // Returns the x that minimizes the sum of `weights[i] * (b[i] - (A x)[i])^2`. If it has to move to
 // double precision, later calls stay there.
-pub fn Fitter.fit(edit self, b: [F64], tolerance: F64 = default_tolerance) -> Fit<List<F64>, F64>
-    fails ShapeError | NumericError {
-  trials = @settle(column(b), tolerance)
-  @fit_of(trials, trials[0].x, trials[0].residual_length)
+pub fn Fitter.fit(
+  edit self,
+  b: [F64],
+  tolerance: F64 = default_tolerance,
+  with_standard_errors: Bool = false,
+) -> Fit<List<F64>, F64> fails ShapeError | NumericError {
+  has_errors = with_standard_errors and @matrix.spare_rows() > 0
+  trials = @settle(column(b), tolerance, has_errors)
+  standard_errors = if has_errors { some(trials[0].standard_errors) } else { none }
+  @fit_of(trials, trials[0].x, trials[0].residual_length, standard_errors)
 }
 
 // The same for each column of `b`. Each has to meet the tolerance, and the fit's errors are those
@@ -70,34 +82,49 @@ pub fn Fitter.fit_many(
   edit self,
   b: any Dense of F64,
   tolerance: F64 = default_tolerance,
+  with_standard_errors: Bool = false,
 ) -> Fit<Matrix, List<F64>> fails ShapeError | NumericError {
-  trials = @settle(b.view(), tolerance)
+  has_errors = with_standard_errors and @matrix.spare_rows() > 0
+  trials = @settle(b.view(), tolerance, has_errors)
   x = Matrix.filled_by(@matrix.width(), trials.size, (row, number) => trials[number].x[row])
-  @fit_of(trials, x, trials.map(trial => trial.residual_length))
+  standard_errors = if has_errors {
+    some(
+      Matrix.filled_by(x.rows(), x.columns(), (row, number) => trials[number].standard_errors[row])
+    )
+  } else {
+    none
+  }
+
+  @fit_of(trials, x, trials.map(trial => trial.residual_length), standard_errors)
 }
 
 // This is the only way to an answer. If any b falls short in single precision, all are fitted again
 // in double.
-fn Fitter.settle(edit self, bs: View<F64>, tolerance: F64) -> List<Trial>
+fn Fitter.settle(edit self, bs: View<F64>, tolerance: F64, has_errors: Bool) -> List<Trial>
     fails ShapeError | NumericError {
   rows = @matrix.original.rows()
   if bs.rows() != rows { fail ShapeError.wrong_right_side(rows, bs.rows()) }
   if not is_tolerance(tolerance) { fail NumericError.bad_tolerance }
+  if has_errors and @deviations.is_empty() { @deviations = deviations_of(@matrix, @inverse) }
 
-  var trials = @attempt(bs, tolerance)
+  var trials = @attempt(bs, tolerance, has_errors)
   if not (worst_error(trials) <= tolerance) and @fallback is none {
     @inverse = invert_in_double(@matrix)
     @fallback = Fallback.stalled(worst_error(trials), most_corrections(trials))
-    trials = @attempt(bs, tolerance)
+    trials = @attempt(bs, tolerance, has_errors)
   }
 
   if not (worst_error(trials) <= tolerance) { fail NumericError.stalled(worst_error(trials)) }
   trials
 }
 
-fn Fitter.attempt(self, bs: View<F64>, tolerance: F64) -> List<Trial> fails NumericError {
-  trials =
-    parallel.filled_by(bs.columns(), number => fit_column(@matrix, @inverse, bs, number, tolerance))
+fn Fitter.attempt(self, bs: View<F64>, tolerance: F64, has_errors: Bool) -> List<Trial>
+    fails NumericError {
+  deviations = if has_errors { @deviations[..] } else { [] }
+  trials = parallel.filled_by(bs.columns(), number => {
+    fit_column(@matrix, @inverse, deviations, bs, number, tolerance)
+  })
+
   if not trials.all(trial => trial.is_finite()) { fail :overflow }
   trials
 }
@@ -107,6 +134,7 @@ fn Fitter.fit_of<X: Owned, Length: Owned>(
   trials: [Trial],
   take x: X,
   take residual_length: Length,
+  take standard_errors: X?,
 ) -> Fit<X, Length> {
   method = Method {
     has_scaled_rows: false,
@@ -118,6 +146,7 @@ fn Fitter.fit_of<X: Owned, Length: Owned>(
   Fit {
     x,
     residual_length,
+    standard_errors,
     backward_error: worst_error(trials),
     error_estimate: trials.map(trial => trial.error_estimate).max() else 0.0,
     condition: @inverse.condition,

@@ -63,7 +63,7 @@ fn Triangle.zeros(size: Size) -> Triangle<T, lanes> {
 fn Triangle.add_rows(edit self, matrix: WeightedMatrix, top: Size) {
   width = strip_vectors * lanes
   rows = min(block_rows, matrix.height() - top)
-  roots = matrix.rows.fractions[top..top + rows].map(fraction => fraction.sqrt())
+  roots = matrix.rows.roots(top, rows)
   @strips.parallel_each((_, edit strip) => {
     strip.block.clear()
     strip.block.grow_to(rows * width, 0)

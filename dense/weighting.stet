@@ -43,6 +43,11 @@ fn Rows.of(height: Size, weights: [F64]?) -> Rows fails ShapeError | NumericErro
   Rows { numbers, shifts, fractions }
 }
 
+// The square roots of some rows' fractions, for work that can bear their rounding.
+pub fn Rows.roots(self, top: Size, count: Size) -> List<F64> {
+  @fractions[top..top + count].map(fraction => fraction.sqrt())
+}
+
 // A column of the matrix, or a b, as a padded vector whose largest entry is just under 1.
 pub data Column {
   // They're divided by 2 to the power of `exponent`, and don't have their rows' fractions.
@@ -96,6 +101,8 @@ pub fn WeightedMatrix.of(original: View<F64>, weights: [F64]?) -> WeightedMatrix
 pub fn WeightedMatrix.height(self) -> Size { @rows.numbers.size }
 
 pub fn WeightedMatrix.width(self) -> Size { @columns.size }
+
+pub fn WeightedMatrix.spare_rows(self) -> Int { @height() - @width() }
 
 // An unknown is 2 to this power times as large in the caller's units as in those of the copies.
 pub fn WeightedMatrix.shift(self, column: Size, b: Column) -> Int {

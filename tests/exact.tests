@@ -137,6 +137,14 @@ pub fn Best.error(self, x: [F64]) -> F64 {
   errors.max() else 0.0
 }
 
+pub fn Problem.standard_errors(self, best: Best, x: [F64]) -> List<F64>? {
+  spare = @b.size - x.size
+  if spare == 0 { return none }
+
+  length = @length(@residual(x))
+  best.diagonal.map(entry => length.times(entry.over(exact(F64(spare))).root()).rounded())
+}
+
 // The largest error of an unknown times its column's length, over the backward error's s.
 pub fn Problem.balanced_error(self, best: Best, x: [F64]) -> F64 {
   size = @size(x)

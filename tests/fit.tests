@@ -16,17 +16,22 @@ const zigzag: List<F64> = [1.0, -1.0, -1.0, 1.0]
 
 // Every case's estimate has to cover its true error.
 fn checked_fit(matrix: Matrix, b: [F64], weights: [F64]? = none) -> Fit<List<F64>, F64> {
-  found = fit(matrix, b, weights)
+  found = fit(matrix, b, weights, with_standard_errors: true)
   ones = List.filled(b.size, 1.0)
   best = Problem.of(matrix, b, weights else ones).best() else panic("it wasn't refused")
   expect best.error(found.x) <= found.error_estimate
   found
 }
 
+fn has_errors(found: Fit<List<F64>, F64>, exact: [F64]) -> Bool {
+  found.standard_errors is some(errors) and has_digits(errors, exact, 1e-4)
+}
+
 test "a line through four points" {
   found = checked_fit(line(), readings)
   expect has_digits(found.x, [0.7, 2.2], 1e-12)
   expect has_digits([found.residual_length], [1.3416407864998738], 1e-12)
+  expect has_errors(found, [0.7937253933193772, 0.4242640687119285])
   expect found.backward_error <= 1e-15 and found.error_estimate < 1e-12
   expect "{found.method}".starts_with("scaled columns, factors in single precision, ")
 }
@@ -34,6 +39,7 @@ test "a line through four points" {
 test "points that no line explains" {
   found = checked_fit(line(), zigzag)
   expect is_within(found.x, [0.0, 0.0], 1e-14) and has_digits([found.residual_length], [2.0], 1e-12)
+  expect has_errors(found, [1.1832159566199232, 0.6324555320336759])
 }
 
 test "the line in extreme units" {
@@ -41,6 +47,7 @@ test "the line in extreme units" {
   found = checked_fit(matrix, readings.map(entry => entry * 1e100), [1e200; 4])
   expect has_digits(found.x, [7e99, 2.2e300], 1e-12) and found.error_estimate < 1e-12
   expect has_digits([found.residual_length], [1.3416407864998738e200], 1e-12)
+  expect has_errors(found, [0.7937253933193772e100, 0.4242640687119285e300])
 }
 
 test "a large row counts for more, unless the weights say otherwise" {
@@ -50,6 +57,7 @@ test "a large row counts for more, unless the weights say otherwise" {
 
   weighted = checked_fit(matrix, b, [1e6, 1.0])
   expect has_digits(weighted.x + [weighted.residual_length], [1.5, 707.1067811865476], 1e-12)
+  expect has_errors(weighted, [0.5])
 }
 
 test "a missing reading has a weight of 0" {
@@ -57,9 +65,10 @@ test "a missing reading has a weight of 0" {
   found = checked_fit(line(), b, [1.0, 2.0, 0.0, 3.0])
   expect has_digits(found.x, [41.0 / 53.0, 127.0 / 53.0], 1e-12)
   expect has_digits([found.residual_length], [0.33646329245522655], 1e-12)
+  expect has_errors(found, [0.2488850180806211, 0.11320754716981132])
 
   two_rows = checked_fit(line(), b, [1.0, 2.0, 0.0, 0.0])
-  expect has_digits(two_rows.x, [1.0, 2.0], 1e-12)
+  expect has_digits(two_rows.x, [1.0, 2.0], 1e-12) and two_rows.standard_errors is none
   expect fit(line(), b, [1.0, 0.0, 0.0, 0.0]) fails NumericError.singular
   expect fit(line(), b) fails NumericError.not_finite
   expect fit(line(), readings, [1.0, 2.0, -1.0, 3.0]) fails NumericError.bad_weight
@@ -71,6 +80,9 @@ test "a cubic through 31 years" {
   exact = [-18361193.119577307, 27487.40794696127, -13.716553746587117, 0.0022815754879158662]
   expect has_digits(found.x, exact, 1e-6) and found.error_estimate < 1e-4
   expect found.residual_length.is_near(29.567043206723763, 1e-7)
+
+  errors = [14738219.64040467, 22052.63160509453, 10.998921994692457, 0.0018285806637059468]
+  expect has_errors(found, errors)
 }
 
 test "meeting the tolerance isn't enough" {
@@ -103,7 +115,7 @@ test "a fit needs as many rows as columns, and a solve still needs no more" {
 
 test "with no columns, the residual is b" {
   found = checked_fit(Matrix.zeros(2, 0), [3.0, 4.0])
-  expect found.x.is_empty() and found.residual_length == 5.0
+  expect found.x.is_empty() and found.residual_length == 5.0 and has_errors(found, [])
   expect found.backward_error == 0.0 and found.error_estimate == 0.0 and found.condition == 1.0
   expect fit(Matrix.zeros(0, 0), []).residual_length == 0.0
   expect fit(Matrix.zeros(2, 0), [3.0, F64.nan()], [0.0, 0.0]).residual_length == 0.0
@@ -177,4 +189,12 @@ test "a heavy row doesn't end refinement before the light ones have their digits
   b = List.filled_by(13, row => matrix.block(row, 0, 1, 6).list().sum())
   found = checked_fit(matrix, b, List.filled(12, 1.0) + [each(1e20, 1e60)])
   expect found.method.precision() == :single and is_within(found.x, [1.0; 6], 1e-12)
+}
+
+test "only a fit that asks has standard errors, or fails because of them" {
+  matrix = Matrix.of_rows([[1e-200], [1e-200]])
+  var fitter = Fitter.new(matrix)
+  expect fitter.fit([1e200, -1e200], with_standard_errors: true) fails NumericError.overflow
+  expect fitter.fit([1e200, -1e200]).standard_errors is none
+  expect has_errors(fitter.fit([1.0, -1.0], with_standard_errors: true), [1e200])
 }

@@ -3,7 +3,7 @@
 import densolve { Fit, Matrix, NumericError, fit }
 import random
 import ./exact { Problem }
-import ./samples { random_matrix, random_vector, times, triple_loop }
+import ./samples { has_digits, random_matrix, random_vector, times, triple_loop }
 
 type Side = Int where 1 <= it <= 6
 type Spare = Int where 0 <= it <= 12
@@ -53,6 +53,10 @@ fn Sample.in_other_units(self, edit rng: random.Rng) -> Sample {
   }
 }
 
+fn Sample.fitted(self, tolerance: F64) -> Fit<List<F64>, F64> {
+  fit(@matrix, @b, @weights, tolerance, with_standard_errors: true)
+}
+
 // Checks what holds of every fit, and returns its error in the balanced units.
 fn Sample.expect_honest(self, found: Fit<List<F64>, F64>, tolerance: F64) -> F64 {
   problem = Problem.of(@matrix, @b, @weights)
@@ -62,6 +66,13 @@ fn Sample.expect_honest(self, found: Fit<List<F64>, F64>, tolerance: F64) -> F64
 
   length = problem.residual_length(found.x)
   expect found.residual_length.is_near(length, 1e-12 * length)
+
+  errors = problem.standard_errors(best, found.x)
+  expect (found.standard_errors is none) == (errors is none)
+  if found.condition < 1e10 {
+    expect has_digits(found.standard_errors else [], errors else [], 1e-5)
+  }
+
   problem.balanced_error(best, found.x)
 }
 
@@ -75,7 +86,7 @@ test "a fit near its points loses digits with the condition, in any units" (
   var rng = random.new(seed)
   plain = sample(edit rng, columns, spare, digits)
   given = if has_units { plain.in_other_units(edit rng) } else { plain }
-  found = fit(given.matrix, given.b, given.weights) catch NumericError.singular {
+  found = given.fitted(1e-15) catch NumericError.singular {
     expect digits >= 10
     return
   }
@@ -99,7 +110,7 @@ test "a fit is honest at any tolerance, however far its points are" (
   plain = sample(edit rng, columns, spare, digits).scattered(edit rng, ten_to(F64(distance)))
   given = if rng.below(2) == 0 { plain.in_other_units(edit rng) } else { plain }
   tolerance = [1e-15, 1e-15, 1e-8, 0.5][rng.below(4)]
-  found = fit(given.matrix, given.b, given.weights, tolerance) catch NumericError.singular {
+  found = given.fitted(tolerance) catch NumericError.singular {
     expect digits >= 10
     return
   }
@@ -120,7 +131,7 @@ test "rows and weights that are far apart give an honest fit or none" (
     if rng.below(4) == 0 { given.weights[row] *= ten_to(F64(2 * digits)) }
   }
 
-  found = fit(given.matrix, given.b, given.weights) catch NumericError.singular {
+  found = given.fitted(1e-15) catch NumericError.singular {
     expect digits >= 10
     return
   }

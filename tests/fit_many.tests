@@ -19,15 +19,19 @@ test "two lines at once, by every kind of fit" {
   var fitter = Fitter.new(matrix), rng = random.new(1)
   flipped = embedded(edit rng, Matrix.of(matrix.transposed()), :by_rows, F64.nan())
   found = match each(Call.all) {
-    :plain => fit_many(matrix, b)
-    :kept => fitter.fit_many(b)
-    :transposed => fit_many(flipped.view().transposed(), b)
+    :plain => fit_many(matrix, b, with_standard_errors: true)
+    :kept => fitter.fit_many(b, with_standard_errors: true)
+    :transposed => fit_many(flipped.view().transposed(), b, with_standard_errors: true)
   }
 
   expect has_digits(column_of(found.x, 0), [0.7, 2.2], 1e-12)
   expect is_within(column_of(found.x, 1), [0.0, 0.0], 1e-14)
   expect has_digits(found.residual_length, [1.3416407864998738, 2.0], 1e-12)
   expect found.method.precision() == :single and found.error_estimate < 1e-12
+
+  errors = found.standard_errors else panic("there are rows to spare")
+  expect has_digits(column_of(errors, 0), [0.7937253933193772, 0.4242640687119285], 1e-4)
+  expect has_digits(column_of(errors, 1), [1.1832159566199232, 0.6324555320336759], 1e-4)
 }
 
 type Side = Int where 0 <= it <= 10
@@ -81,7 +85,9 @@ test "nothing around a view, or in a row of weight 0, changes a digit" (
   with_junk = embedded(edit rng, spread_out(matrix, sources, junk), orders.0, junk)
   b_with_junk = embedded(edit rng, spread_out(b, sources, junk), orders.1, junk)
   all_weights = sources.map(source => if source is some(row) { weights[row] } else { 0.0 })
-  expect fit_many(with_junk.view(), b_with_junk.view(), all_weights) == fit_many(matrix, b, weights)
+  found = fit_many(with_junk.view(), b_with_junk.view(), all_weights, with_standard_errors: true)
+  expect found == fit_many(matrix, b, weights, with_standard_errors: true)
+  expect (found.standard_errors is none) == (spare == 0)
 }
 
 fn spread_out(matrix: Matrix, sources: [Size?], junk: F64) -> Matrix {
