@@ -2,23 +2,12 @@
 
 import densolve { Matrix, factor, multiply, solve, solve_many }
 import random
+import ./timing { time }
 
 type NotASize { argument: Text }
 
 NotASize is Shown {
   fn text(self) -> Text { "{@argument} isn't a size of 2 or more" }
-}
-
-// Prints the best of three times, beside what the work says about itself.
-fn time<E>(name: Str, work: fn() -> Text fails E) fails E {
-  var best = F64.infinity(), remark = ""
-  for _ in 0..3 {
-    start = Clock.monotonic()
-    remark = work()
-    best = min(best, (Clock.monotonic() - start).float_seconds())
-  }
-
-  Console.print("  {name.pad_end(24)}{(best * 1e3).to_fixed(2).pad_start(9)} ms  {remark}")
 }
 
 fn time_size(size: Size) {
