@@ -32,8 +32,7 @@ pub data Fit<X, Length> {
   method: Method,
 }
 
-// Keeps a matrix's factors and a copy of its weights, to fit one b after another. It borrows the
-// matrix, which therefore can't change under them.
+// Keeps a matrix's factors, and copies of it and its weights, to fit one b after another.
 pub type Fitter {
   matrix: WeightedMatrix,
   inverse: Inverse,
@@ -46,8 +45,6 @@ pub type Fitter {
 // With no weights, each is 1.
 pub fn Fitter.new(matrix: any Dense of F64, weights: [F64]? = none) -> Fitter
     fails ShapeError | NumericError {
-  from matrix
-
   weighted = WeightedMatrix.of(matrix.view(), weights)
   if weighted.height() < weighted.width() { fail NumericError.singular }
 
@@ -102,7 +99,7 @@ pub fn Fitter.fit_many(
 // in double.
 fn Fitter.settle(edit self, bs: View<F64>, tolerance: F64, has_errors: Bool) -> List<Trial>
     fails ShapeError | NumericError {
-  rows = @matrix.original.rows()
+  rows = @matrix.given_rows
   if bs.rows() != rows { fail ShapeError.wrong_right_side(rows, bs.rows()) }
   if not is_tolerance(tolerance) { fail NumericError.bad_tolerance }
   if has_errors and @deviations.is_empty() { @deviations = deviations_of(@matrix, @inverse) }

@@ -79,22 +79,20 @@ pub fn Rows.column(self, view: View<F64>, number: Size) -> Column fails NumericE
   Column { entries, exponent, spread: exponent - lowest, length: squares.sqrt() }
 }
 
-// It borrows the caller's matrix.
 pub type WeightedMatrix {
-  pub readonly original: View<F64>,
+  // How many rows the caller's matrix has, with those that don't count.
+  pub readonly given_rows: Size,
   pub readonly rows: Rows,
   pub readonly columns: List<Column>,
 }
 
 pub fn WeightedMatrix.of(original: View<F64>, weights: [F64]?) -> WeightedMatrix
     fails ShapeError | NumericError {
-  from original
-
   if original.rows() < original.columns() { fail ShapeError.too_few_rows(original.shape()) }
 
   rows = Rows.of(original.rows(), weights)
   columns = parallel.filled_by(original.columns(), number => rows.column(original, number))
-  WeightedMatrix { original, rows, columns }
+  WeightedMatrix { given_rows: original.rows(), rows, columns }
 }
 
 // How many rows count.

@@ -96,11 +96,11 @@ fn spread_out(matrix: Matrix, sources: [Size?], junk: F64) -> Matrix {
   })
 }
 
-test "a Fitter keeps the weights that it was made with" {
-  matrix = line()
+test "a Fitter keeps the matrix and the weights that it was made with" {
+  var matrix = line()
   var weights: List<F64> = [1.0, 2.0, 0.0, 3.0]
   var fitter = Fitter.new(matrix, weights)
-  weights[2] = 5.0
+  (weights[2], matrix.at(0, 0)) = (5.0, 7.0)
   expect has_digits(fitter.fit([1.0, 3.0, F64.nan(), 8.0]).x, [41.0 / 53.0, 127.0 / 53.0], 1e-12)
   expect fit(matrix, [1.0, 3.0, F64.nan(), 8.0], weights) fails NumericError.not_finite
 }
