@@ -10,6 +10,7 @@ import ./dense/lu
 import ./dense/matrices
 import ./dense/measures { column, solves }
 import ./dense/methods
+import ./dense/misfits { fits }
 import ./dense/permutations
 import ./dense/product
 import ./dense/solvers
@@ -115,6 +116,12 @@ pub fn fit(
   tolerance: F64 = default_tolerance,
   with_standard_errors: Bool = false,
 ) -> Fit<List<F64>, F64> fails ShapeError | NumericError {
+  claim if succeeds {
+    fits(matrix.view(), weights, result.x, column(b), 0, result.backward_error)
+  }
+
+  claim if succeeds { result.backward_error <= tolerance }
+
   var fitter = Fitter.new(matrix, weights)
   fitter.fit(b, tolerance, with_standard_errors)
 }
@@ -127,6 +134,16 @@ pub fn fit_many(
   tolerance: F64 = default_tolerance,
   with_standard_errors: Bool = false,
 ) -> Fit<Matrix, List<F64>> fails ShapeError | NumericError {
+  claim if succeeds { result.x.columns() == b.view().columns() }
+  claim if succeeds {
+    every number in 0..result.x.columns() {
+      x = fitters.column_of(result.x, number)
+      fits(matrix.view(), weights, x, b.view(), number, result.backward_error)
+    }
+  }
+
+  claim if succeeds { result.backward_error <= tolerance }
+
   var fitter = Fitter.new(matrix, weights)
   fitter.fit_many(b, tolerance, with_standard_errors)
 }

@@ -1,10 +1,9 @@
 // Fits one b. Refinement proposes an x, which is then measured just as the caller will get it.
 
-import ./failures { NumericError }
 import ./fit_estimates { estimate_error }
 import ./inverses { Inverse }
 import ./magnitudes { all_finite, length_of, times_power }
-import ./misfits { measure, misfit_of, weighed_size }
+import ./misfits { is_fit, measure, misfit_of, weighed_size }
 import ./refinement { least_progress }
 import ./views { View }
 import ./weighting { Column, WeightedMatrix }
@@ -24,7 +23,8 @@ pub fn Trial.is_finite(self) -> Bool {
   @backward_error.is_finite() and @residual_length.is_finite() and all_finite(@standard_errors)
 }
 
-// Fits one of the view's columns. It has a standard error for each of `deviations`.
+// Fits one of the view's columns, unless it isn't finite. It has a standard error for each of
+// `deviations`.
 pub fn fit_column(
   matrix: WeightedMatrix,
   inverse: Inverse,
@@ -32,8 +32,15 @@ pub fn fit_column(
   bs: View<F64>,
   number: Size,
   tolerance: F64,
-) -> Trial fails NumericError {
+) -> Trial? {
+  require bs.rows() == matrix.given_rows
+  claim if result is some(trial) and trial.is_finite() {
+    is_fit(matrix, trial.x, bs, number, trial.backward_error)
+  }
+
   b = matrix.rows.column(bs, number)
+  if not b.is_finite() { return none }
+
   (y, corrections) = refine(matrix, inverse, b, tolerance)
   x = List.filled_by(y.size, j => times_power(y[j], matrix.shift(j, b)))
   misfit = measure(matrix, b, x)

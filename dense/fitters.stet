@@ -9,6 +9,7 @@ import ./inverses { Inverse, invert }
 import ./matrices { Dense, Matrix }
 import ./measures { column }
 import ./methods { Fallback, Method }
+import ./misfits { is_fit }
 import ./solvers { default_tolerance, is_tolerance }
 import ./views { ShapeError, View }
 import ./weighting { WeightedMatrix }
@@ -41,11 +42,42 @@ pub type Fitter {
   // It's empty until standard errors are first asked for.
   deviations: List<F64> = [],
 }
+  // It measures answers against the rows and weights that it was made with, for as long as it
+  // lives.
+  claim every method { identical(@matrix, old @matrix) }
+  // Once it has moved to double precision it keeps those factors, even if a fit fails.
+  claim every method {
+    if (old self).is_double() { @is_double() and identical(@inverse, old @inverse) }
+  }
+
+pub spec fn Fitter.is_double(self) -> Bool { @fallback is not none }
+
+// Whether it was made with this matrix and these weights.
+pub spec fn Fitter.is_for(self, matrix: View<F64>, weights: [F64]?) -> Bool {
+  WeightedMatrix.of(matrix, weights) returns weighted and identical(@matrix, weighted)
+}
+
+// Whether x fits one of the view's columns with a backward error of at most `limit`.
+pub spec fn Fitter.accepts(self, x: [F64], bs: View<F64>, number: Size, limit: F64) -> Bool {
+  is_fit(@matrix, x, bs, number, limit)
+}
 
 // With no weights, each is 1.
 pub fn Fitter.new(matrix: any Dense of F64, weights: [F64]? = none) -> Fitter
     fails ShapeError | NumericError {
-  weighted = WeightedMatrix.of(matrix.view(), weights)
+  claim if succeeds { result.is_for(matrix.view(), weights) }
+
+  start(matrix.view(), weights)
+}
+
+fn start(matrix: View<F64>, weights: [F64]?) -> Fitter fails ShapeError | NumericError {
+  claim if succeeds { result.is_for(matrix, weights) }
+
+  // It factors in double precision only if single was tried and given up.
+  claim before invert_in_double(_) { invert failed _ }
+  claim if succeeds { result.is_double() == (invert_in_double called) }
+
+  weighted = WeightedMatrix.of(matrix, weights)
   if weighted.height() < weighted.width() { fail NumericError.singular }
 
   inverse = invert<F32, 16>(weighted) catch reason {
@@ -67,6 +99,11 @@ pub fn Fitter.fit(
   tolerance: F64 = default_tolerance,
   with_standard_errors: Bool = false,
 ) -> Fit<List<F64>, F64> fails ShapeError | NumericError {
+  claim if succeeds { @accepts(result.x, column(b), 0, result.backward_error) }
+  claim if succeeds { result.backward_error <= tolerance }
+  claim if succeeds { (result.method.precision() == :double) == @is_double() }
+  claim if not with_standard_errors { deviations_of never called }
+
   has_errors = with_standard_errors and @matrix.spare_rows() > 0
   trials = @settle(column(b), tolerance, has_errors)
   standard_errors = if has_errors { some(trials[0].standard_errors) } else { none }
@@ -81,13 +118,21 @@ pub fn Fitter.fit_many(
   tolerance: F64 = default_tolerance,
   with_standard_errors: Bool = false,
 ) -> Fit<Matrix, List<F64>> fails ShapeError | NumericError {
+  claim if succeeds { result.x.columns() == b.view().columns() }
+  claim if succeeds {
+    every number in 0..result.x.columns() {
+      @accepts(column_of(result.x, number), b.view(), number, result.backward_error)
+    }
+  }
+
+  claim if succeeds { result.backward_error <= tolerance }
+  claim if succeeds { (result.method.precision() == :double) == @is_double() }
+
   has_errors = with_standard_errors and @matrix.spare_rows() > 0
   trials = @settle(b.view(), tolerance, has_errors)
-  x = Matrix.filled_by(@matrix.width(), trials.size, (row, number) => trials[number].x[row])
+  x = of_columns(@matrix.width(), trials.map(trial => trial.x))
   standard_errors = if has_errors {
-    some(
-      Matrix.filled_by(x.rows(), x.columns(), (row, number) => trials[number].standard_errors[row])
-    )
+    some(of_columns(x.rows(), trials.map(trial => trial.standard_errors)))
   } else {
     none
   }
@@ -99,6 +144,17 @@ pub fn Fitter.fit_many(
 // in double.
 fn Fitter.settle(edit self, bs: View<F64>, tolerance: F64, has_errors: Bool) -> List<Trial>
     fails ShapeError | NumericError {
+  claim if succeeds {
+    are_measured(@matrix, result, bs) and worst_error(result) <= tolerance
+  }
+
+  claim if not has_errors { deviations_of never called }
+
+  // It factors again only if a b fell short in single precision.
+  claim before invert_in_double(_) {
+    not (old self).is_double() and last worst_error returned error and not (error <= tolerance)
+  }
+
   rows = @matrix.given_rows
   if bs.rows() != rows { fail ShapeError.wrong_right_side(rows, bs.rows()) }
   if not is_tolerance(tolerance) { fail NumericError.bad_tolerance }
@@ -117,11 +173,17 @@ fn Fitter.settle(edit self, bs: View<F64>, tolerance: F64, has_errors: Bool) -> 
 
 fn Fitter.attempt(self, bs: View<F64>, tolerance: F64, has_errors: Bool) -> List<Trial>
     fails NumericError {
+  require bs.rows() == @matrix.given_rows
+  claim if succeeds { are_measured(@matrix, result, bs) }
+
   deviations = if has_errors { @deviations[..] } else { [] }
-  trials = parallel.filled_by(bs.columns(), number => {
+  found = parallel.filled_by(bs.columns(), number => {
     fit_column(@matrix, @inverse, deviations, bs, number, tolerance)
   })
 
+  if found.any(trial => trial is none) { fail :not_finite }
+
+  trials = found.map(trial => trial else panic("none is missing"))
   if not trials.all(trial => trial.is_finite()) { fail :overflow }
   trials
 }
@@ -151,7 +213,33 @@ fn Fitter.fit_of<X: Owned, Length: Owned>(
   }
 }
 
+// Whether there's a trial for each of the view's columns, which claims no smaller an error than it
+// has.
+spec fn are_measured(matrix: WeightedMatrix, trials: [Trial], bs: View<F64>) -> Bool {
+  trials.size == bs.columns()
+    and every number, trial in trials { is_fit(matrix, trial.x, bs, number, trial.backward_error) }
+}
+
+// The claims' way to read one of many answers.
+pub fn column_of(matrix: Matrix, number: Size) -> List<F64> {
+  require number < matrix.columns()
+  claim never panics
+
+  List.filled_by(matrix.rows(), row => matrix.at(row, number))
+}
+
+fn of_columns(rows: Size, columns: [List<F64>]) -> Matrix {
+  require columns.all(entries => entries.size == rows)
+  claim result.rows() == rows and result.columns() == columns.size
+  claim every number, entries in columns { identical(column_of(result, number), entries) }
+
+  count = columns.size
+  Matrix.over(rows, count, List.filled_by(rows * count, at => columns[at % count][at / count]))
+}
+
 fn worst_error(trials: [Trial]) -> F64 {
+  claim result.is_nan() or every trial in trials { trial.backward_error <= result }
+
   var worst = 0.0
   for trial in trials { worst = max(worst, trial.backward_error) }
   worst

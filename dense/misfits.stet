@@ -10,6 +10,7 @@ import cpu/simd512
 import ./dot2 { add_exactly, add_product }
 import ./magnitudes { length_of, times_power }
 import ./vectors { part, vector_lanes }
+import ./views { View }
 import ./weighting { Column, WeightedMatrix }
 
 // This many rows are read twice over, while they're in the cache.
@@ -27,6 +28,36 @@ pub data Misfit {
   // b's length, plus each column's length times the magnitude of its unknown.
   size: F64,
   backward_error: F64,
+}
+
+// Whether x fits one of the view's columns with a backward error of at most `limit`. It starts from
+// nothing but the caller's own values.
+pub spec fn fits(
+  a: View<F64>,
+  weights: [F64]?,
+  x: [F64],
+  bs: View<F64>,
+  number: Size,
+  limit: F64,
+) -> Bool {
+  WeightedMatrix.of(a, weights) returns matrix and is_fit(matrix, x, bs, number, limit)
+}
+
+// The same for a matrix that has been copied. misfits.tests shows that `measure_column` returns.
+pub spec fn is_fit(
+  matrix: WeightedMatrix,
+  x: [F64],
+  bs: View<F64>,
+  number: Size,
+  limit: F64,
+) -> Bool {
+  bs.rows() == matrix.given_rows
+    and x.size == matrix.width()
+    and if measure_column(matrix, x, bs, number) returns error { error <= limit }
+}
+
+pub fn measure_column(matrix: WeightedMatrix, x: [F64], bs: View<F64>, number: Size) -> F64 {
+  measure(matrix, matrix.rows.column(bs, number), x).backward_error
 }
 
 // Measures an x that's in the caller's units.

@@ -4,7 +4,9 @@ import ./measures { column }
 
 fn measured(table: Matrix, weights: [F64]?, b: [F64], x: [F64]) -> Misfit {
   matrix = WeightedMatrix.of(table.view(), weights)
-  measure(matrix, matrix.rows.column(column(b), 0), x)
+  misfit = measure(matrix, matrix.rows.column(column(b), 0), x)
+  expect measure_column(matrix, x, column(b), 0).bits() == misfit.backward_error.bits()
+  misfit
 }
 
 // `column · residual`, with nothing rounded until the end.

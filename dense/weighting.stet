@@ -8,7 +8,7 @@
 import math
 import parallel
 import ./failures { NumericError }
-import ./magnitudes { all_finite, exponent_of, times_power }
+import ./magnitudes { exponent_of, times_power }
 import ./vectors { padded }
 import ./views { ShapeError, View }
 
@@ -20,7 +20,32 @@ pub type Rows {
   pub readonly fractions: List<F64>,
 }
 
+pub spec fn weight_of(weights: [F64]?, row: Int) -> F64 {
+  if weights is some(given) { given.get(row) else 0.0 } else { 1.0 }
+}
+
+pub spec fn are_weights(weights: [F64]?, height: Int) -> Bool {
+  if weights is some(given) {
+    given.size == height and every weight in given { 0.0 <= weight < F64.infinity() }
+  }
+}
+
 fn Rows.of(height: Size, weights: [F64]?) -> Rows fails ShapeError | NumericError {
+  claim succeeds == are_weights(weights, height)
+
+  // The rows that count are just those with a weight, each once.
+  claim if succeeds {
+    every row in result.numbers { row < height and weight_of(weights, row) > 0.0 }
+  }
+
+  claim if succeeds {
+    every row in 0..height { weight_of(weights, row) == 0.0 or result.numbers.has(row) }
+  }
+
+  claim if succeeds {
+    every i in 1..result.numbers.size { result.numbers[i - 1] < result.numbers[i] }
+  }
+
   if weights is some(given) {
     if given.size != height { fail ShapeError.wrong_weights(height, given.size) }
     if not given.all(weight => weight.is_finite() and weight >= 0.0) {
@@ -60,12 +85,27 @@ pub data Column {
   length: F64,
 }
 
+// An infinity or a NaN survives scaling, and nothing else is large enough to spoil the length.
+pub fn Column.is_finite(self) -> Bool { @length.is_finite() }
+
 // One of the view's columns.
-pub fn Rows.column(self, view: View<F64>, number: Size) -> Column fails NumericError {
+pub fn Rows.column(self, view: View<F64>, number: Size) -> Column {
+  @balanced(@gathered(view, number))
+}
+
+fn Rows.gathered(self, view: View<F64>, number: Size) -> List<F64> {
+  claim result.size == @fractions.size
+  claim every i, entry in result {
+    identical(entry, if i < @numbers.size { view.entry(@numbers[i], number) } else { 0.0 })
+  }
+
   var entries = List.filled(@fractions.size, 0.0)
   for i, row in @numbers { entries[i] = view.at(row, number) }
-  if not all_finite(entries) { fail :not_finite }
+  entries
+}
 
+fn Rows.balanced(self, take given: List<F64>) -> Column {
+  var entries = given
   var exponents: (Int, Int)? = none
   for i, shift in @shifts {
     own = (exponent_of(entries[i]) else continue) + shift
@@ -88,10 +128,19 @@ pub type WeightedMatrix {
 
 pub fn WeightedMatrix.of(original: View<F64>, weights: [F64]?) -> WeightedMatrix
     fails ShapeError | NumericError {
+  claim if succeeds {
+    result.given_rows == original.rows() and result.width() == original.columns()
+  }
+
+  claim if succeeds {
+    original.rows() >= original.columns() and are_weights(weights, original.rows())
+  }
+
   if original.rows() < original.columns() { fail ShapeError.too_few_rows(original.shape()) }
 
   rows = Rows.of(original.rows(), weights)
   columns = parallel.filled_by(original.columns(), number => rows.column(original, number))
+  if not columns.all(column => column.is_finite()) { fail NumericError.not_finite }
   WeightedMatrix { given_rows: original.rows(), rows, columns }
 }
 
@@ -105,4 +154,31 @@ pub fn WeightedMatrix.spare_rows(self) -> Int { @height() - @width() }
 // An unknown is 2 to this power times as large in the caller's units as in those of the copies.
 pub fn WeightedMatrix.shift(self, column: Size, b: Column) -> Int {
   b.exponent - @columns[column].exponent
+}
+
+// Whether two views have the same shape, and the same entries in each row that has a weight.
+pub spec fn count_alike(a: View<F64>, b: View<F64>, weights: [F64]?) -> Bool {
+  a.shape() == b.shape() and every row in 0..a.rows() {
+    weight_of(weights, row) == 0.0
+      or every number in 0..a.columns() { identical(a.entry(row, number), b.entry(row, number)) }
+  }
+}
+
+// Nothing outside a view, or in a row of weight 0, gets into the copy of a matrix.
+pub proof fn matrices_alike(a: View<F64>, b: View<F64>, weights: [F64]?) {
+  require count_alike(a, b, weights)
+  claim if WeightedMatrix.of(a, weights) returns one
+      and WeightedMatrix.of(b, weights) returns other {
+    identical(one, other)
+  }
+}
+
+// Nor into the copy of a b.
+pub proof fn columns_alike(a: View<F64>, b: View<F64>, weights: [F64]?, number: Size) {
+  require count_alike(a, b, weights), number < a.columns()
+  claim if Rows.of(a.rows(), weights) returns rows
+      and rows.column(a, number) returns one
+      and rows.column(b, number) returns other {
+    identical(one, other)
+  }
 }
