@@ -45,5 +45,5 @@ Here the rows of weight 0 are left out, and each other row and its b are multipl
 - The error estimate comes from that distance, measured for the x that's returned, plus what rounding could hide in it, which grows with the residual and the condition's square. If x is all zeros, it's 0 where that's exactly the best fit, and otherwise infinite.
 - Each b is refined by itself, so it gets the same answer alone as among others, from the same factors. If one stalls in single precision, they all move to double. The account gives the most corrections that any took.
 - A Fitter that has moved to double precision stays there, even if the fit that moved it failed. Asking for standard errors doesn't move it.
-- The residual's length is that of the x that's returned. If it, an unknown or a standard error that was asked for is too large for a double, the fit fails with `:overflow`. An unknown that's too small for a double fails with `:stalled`, if the tolerance can't be met without it.
+- The residual's length is that of the x that's returned. Below about 1e-26 of s it may be mostly rounding, and so may the standard errors. If it, an unknown or a standard error that was asked for is too large for a double, the fit fails with `:overflow`. An unknown that's too small for a double fails with `:stalled`, if the tolerance can't be met without it.
 - A weight of -0.0 is 0. Faults are reported in this order: the matrix's shape, the number of weights, a bad weight, the matrix's entries and its rank, b's rows, the tolerance, and b's entries.

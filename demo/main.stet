@@ -1,6 +1,7 @@
-// Solves a few systems, from easy to impossible, and prints what the solver says of each.
+// Solves a few systems, from easy to impossible, and prints what the solver says of each. Then it
+// fits a line.
 
-import densolve { Dense, Matrix, solve }
+import densolve { Dense, Matrix, fit, solve }
 
 fn report(name: Str, matrix: any Dense of F64, b: [F64]) {
   Console.print(name)
@@ -31,4 +32,13 @@ fn main() {
 
   singular = Matrix.of_rows([[1.0, 2.0, 3.0], [4.0, 5.0, 6.0], [7.0, 8.0, 9.0]])
   report("A singular matrix", singular, [6.0, 15.0, 24.0])
+
+  // A spring's length in centimeters, under loads of 0 to 5 kilograms. One reading was lost.
+  loads = Matrix.filled_by(6, 2, (load, power) => F64(load).powi(power))
+  lengths = [10.1, 12.4, 15.1, F64.nan(), 19.8, 22.6]
+  weights = lengths.map(length => if length.is_nan() { 0.0 } else { 1.0 })
+  spring = fit(loads, lengths, weights, with_standard_errors: true)
+  errors = spring.standard_errors else panic("there are rows to spare")
+  Console.print("A spring, from more readings than unknowns")
+  Console.print("  {spring.x[1].to_fixed(3)} cm for each kg, give or take {errors[1].to_fixed(3)}")
 }
