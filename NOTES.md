@@ -13,6 +13,8 @@ There are none.
 7. I'm told that a fit succeeded only if the x that I got meets my tolerance for my own rows and weights, whatever was scaled inside.
 8. A fit's estimate doesn't call a bad fit good, however far the points lie from it.
 9. Nothing in a row of weight 0, or in its b, affects my fit.
+10. A guess that's good enough comes back untouched.
+11. If I never give a guess, guesses cost me nothing: no answer, refusal or account is different, and no call is slower.
 
 ## Other rules
 - Each row has to meet the tolerance by itself. An answer's error against a matrix A is the largest, over the rows, of `|b[i] - (A x)[i]| / (sum of |A[i, j]| * max |x[j]| + |b[i]|)`, plus a margin for rounding. If no columns are scaled, that's `backward_error`, and `condition` estimates the largest row sum of `|inverse of A| * |A|`.
@@ -34,6 +36,12 @@ There are none.
 - Factors have grown if an entry is more than 16 times the matrix's size, where its scaled entries are about 1. If grown factors in double precision have a zero pivot, fail a probe, or stall above 2.2e-16, the solve makes one last try, with complete pivoting. No other solve does. If that fails too, the reason is its own.
 - Solves and factorings refuse infinities and NaNs. Products pass them on, as a triple loop would. But they add in another order, so terms near 1e308 that cancel in a triple loop can overflow, and give an infinity or a NaN.
 - Empty matrices are allowed everywhere.
+
+## Other rules of guesses
+- A guess is good enough if its `backward_error` meets the tolerance, margin and all, and in both sets of units if columns are scaled. The account then names the factors that the estimate came from.
+- A guess is dropped if a correction leaves x's largest entry under half of the guess's, in the balanced units if columns are scaled. It's also dropped if refinement from it stalls. The solve then goes just as it would with no guess, so a guess is never the reason for a stall, an overflow or another factoring.
+- Replacing a dropped guess counts as one correction, whatever was tried on it. So the account gives 0 corrections only if x is the guess.
+- Faults are reported in this order: the matrix's shape, its entries and its rank, b's rows, the tolerance, b's entries, the number of entries in the guess, and those entries.
 
 ## Other rules of fits
 Here the rows of weight 0 are left out, and each other row and its b are multiplied by the square root of its weight.
