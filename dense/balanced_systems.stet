@@ -2,10 +2,15 @@
 
 import ./balancing { Balanced }
 import ./layout { Layout }
-import ./magnitudes { exponent_of, times_power }
+import ./magnitudes { exponent_of, power_of_two, times_power }
 import ./scaling { ScaledMatrix }
 import ./vectors { is_padded, largest }
 import ./views { View }
+
+// If an answer's largest balanced unknown has an exponent in this range, none of them overflows,
+// and any that underflows is too small to count.
+const lowest_unknown = -960
+const highest_unknown = 1024
 
 // A balanced matrix, and some right-hand sides in its units. Each of those is also multiplied by 2
 // to its own shift, which brings its largest entry just under 1. All vectors here are padded.
@@ -59,16 +64,30 @@ pub fn BalancedSystem.side_shift(self, number: Size, row: Size) -> Int {
   @balanced.row_shifts[row] + @shifts[number]
 }
 
-// The caller's answers in the balanced units.
+// The caller's answers in the balanced units. A guess can be out of range there, and is then moved
+// to the nearer end of the range. That leaves its error as it was, since its b is either zeros, or
+// so far from it that only one of the two counts.
 pub fn BalancedSystem.unknowns(self, xs: [F64]) -> List<F64> {
+  stride = @matrix.stride()
   var ys = copy xs
   for number, shift in @shifts {
-    for j, edit y in ys.chunk(number, @matrix.stride())[..@matrix.size()] {
-      y = times_power(y, shift - @balanced.column_shifts[j])
-    }
+    x = xs.chunk(number, stride)[..@matrix.size()]
+    edit y = ys.chunk(number, stride)
+    @balance(x, shift, edit y)
+    if power_of_two(lowest_unknown) <= largest(y) < F64.infinity() { continue }
+
+    exponent =
+      highest_exponent(x, @balanced.column_shifts.map(of_column => -of_column)) else continue
+    @balance(x, (exponent + shift).clamp(lowest_unknown, highest_unknown) - exponent, edit y)
   }
 
   ys
+}
+
+inline fn BalancedSystem.balance(self, x: [F64], shift: Int, edit y: [F64]) {
+  for j, entry in x {
+    y[j] = times_power(entry, shift - @balanced.column_shifts[j])
+  }
 }
 
 // Adds steps in the balanced units to the caller's answers.

@@ -62,3 +62,15 @@ test "and so it does for a matrix that's too large to copy, by bands and by tile
   set_time_limit(120s)
   expect_measured(259, each(1, 3, 9), each(Order.all), 1)
 }
+
+// Scaling x and b together changes no error, and beside such an x this b counts for nothing.
+test "an answer is measured in the balanced units even if it's out of range there" {
+  (of_columns, of_x, b) = each((-600, -1000, 0.0), (-600, -460, 0.0), (600, 1000, 1e-300))
+  unit = F64(1).ldexp(of_columns)
+  stored = Matrix.of_rows([[1.0, unit, unit], [1.0, -unit, unit], [1.0, unit, -2.0 * unit]])
+  matrix = ScaledMatrix.balancing(stored.view())
+  x = [0.0, 0.7, 0.3]
+  expected = measure_batch(matrix, x, column([0.0; 3]), 0)
+  expect 0.1 < expected < 1.0
+  expect measure_batch(matrix, x.map(entry => entry.ldexp(of_x)), column([b; 3]), 0) == expected
+}
