@@ -75,10 +75,12 @@ pub fn add_product(
 pub fn factor(matrix: any Dense of F64) -> Lu fails NumericError { lu.factor(matrix.view()) }
 
 // Returns the x with `matrix * x = b`, if it finds one whose backward error meets the tolerance.
+// A guess that meets it comes back as it is, and any other is a start for corrections.
 pub fn solve(
   matrix: any Dense of F64,
   b: [F64],
   tolerance: F64 = default_tolerance,
+  guess: [F64]? = none,
 ) -> Solution<List<F64>> fails ShapeError | NumericError {
   claim if succeeds {
     solves(matrix.view(), result.x, column(b), result.backward_error)
@@ -86,7 +88,7 @@ pub fn solve(
 
   claim if succeeds { result.backward_error <= tolerance }
 
-  solvers.solve_once(matrix.view(), b, tolerance)
+  solvers.solve_once(matrix.view(), b, tolerance, guess)
 }
 
 // The same for each column of `b`, with one factoring.

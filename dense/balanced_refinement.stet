@@ -4,7 +4,7 @@
 import ./balanced_systems { BalancedSystem }
 import ./factoring { Factors }
 import ./measures { Residuals, residuals_of }
-import ./refinement { Attempt, Outcome, least_progress, refine }
+import ./refinement { Attempt, Outcome, least_progress, refine, refine_from }
 import ./scaling { ScaledMatrix }
 import ./vectors { is_padded, largest }
 import ./views { View }
@@ -31,7 +31,52 @@ pub fn refine_batch<T: Float + Ordered, lanes>(
   first = refine(system.matrix, factors, condition, system.sides(), tolerance)
   var xs = List.filled(first.xs.size, 0.0)
   system.add_steps(first.xs, edit xs)
-  var corrections = first.outcome.corrections, previous = F64.infinity()
+  refine_in_both(matrix, system, factors, condition, bs, tolerance, xs, first.outcome.corrections)
+}
+
+// The same for one right-hand side, from a guess. Returns none if that doesn't lead to an answer
+// that meets the tolerance.
+pub fn refine_guess<T: Float + Ordered, lanes>(
+  matrix: ScaledMatrix,
+  factors: Factors<T, lanes>,
+  condition: F64,
+  b: View<F64>,
+  tolerance: F64,
+  guess: [F64],
+) -> Attempt? {
+  require b.rows() == matrix.size() > 0, b.columns() == 1, guess.size == matrix.size()
+
+  var xs = copy guess
+  xs.grow_to(matrix.stride(), 0.0)
+  balanced = matrix.balanced else return refine_from(matrix, factors, condition, b, tolerance, xs)
+  system = BalancedSystem.of(balanced, b)
+  ys = system.unknowns(xs)
+  first = try refine_from(system.matrix, factors, condition, system.sides(), tolerance, ys)
+
+  // A guess that needed no correction isn't converted back, which could lose its smallest entries.
+  corrections = first.outcome.corrections
+  if corrections > 0 {
+    xs = List.filled(xs.size, 0.0)
+    system.add_steps(first.xs, edit xs)
+  }
+
+  attempt = refine_in_both(matrix, system, factors, condition, b, tolerance, xs, corrections)
+  if attempt.outcome.meets(tolerance) { attempt } else { none }
+}
+
+// Measures the caller's answers in both sets of units, and corrects them while either falls short.
+// `corrections` is how many they've had already.
+fn refine_in_both<T: Float + Ordered, lanes>(
+  matrix: ScaledMatrix,
+  system: BalancedSystem,
+  factors: Factors<T, lanes>,
+  condition: F64,
+  bs: View<F64>,
+  tolerance: F64,
+  take xs: List<F64>,
+  take corrections: Int,
+) -> Attempt {
+  var previous = F64.infinity()
 
   // allow(may-not-terminate): Each pass halves a residual that has a floor.
   loop {

@@ -21,7 +21,7 @@ pub data Method {
   // Whether the ordinary factors in double precision grew too large, so that the answer came from
   // the last try.
   has_complete_pivoting: Bool = false,
-  // How often the first answer from those factors was corrected.
+  // How often the first answer from those factors was corrected, or the guess if there was one.
   corrections: Int,
 }
 

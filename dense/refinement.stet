@@ -19,6 +19,10 @@ pub const least_progress = 0.5
 const ample_margin = 32.0
 const ample_corrections = 3
 
+// If corrections leave less than this part of a guess, it was further from the answer than zeros
+// are. What's left of it can swamp the answer, and still meet a loose tolerance.
+const least_of_guess = 0.5
+
 // How far refinement got, whether or not that's good enough.
 pub data Outcome {
   backward_error: F64 = 0.0,
@@ -251,6 +255,37 @@ pub simd fn refine<T: Float + Ordered, lanes>(
   }
 
   refinement.finish(factors, condition, stride, edit steps, edit rests)
+}
+
+// Solves for one right-hand side, from a guess that's a padded vector. Returns none if that doesn't
+// lead to an answer that meets the tolerance.
+pub simd fn refine_from<T: Float + Ordered, lanes>(
+  matrix: ScaledMatrix,
+  factors: Factors<T, lanes>,
+  condition: F64,
+  b: View<F64>,
+  tolerance: F64,
+  guess: [F64],
+) -> Attempt? {
+  require matrix.balanced is none, b.columns() == 1, guess.size == matrix.stride()
+
+  simd512.enable()
+  var rests = List.filled(guess.size, 0.0), steps = List.filled(guess.size, 0.0)
+  var refinement = Refinement.start(matrix, b, tolerance, edit rests)
+
+  // The guess takes the place of the first step, so the next one is a correction.
+  refinement.xs.copy_from(guess)
+  refinement.steps_taken = 1
+
+  // allow(may-not-terminate): Each pass halves an error that has a floor.
+  while not refinement.check(matrix, edit steps, edit rests) {
+    factors.solve(rests, edit steps)
+    refinement.advance(matrix, steps, edit rests)
+    if largest(refinement.xs) < least_of_guess * largest(guess) { return none }
+  }
+
+  if not (refinement.error <= tolerance) { return none }
+  refinement.finish(factors, condition, matrix.stride(), edit steps, edit rests)
 }
 
 // Corrects the answers by rough residuals, until the next is expected to meet the tolerance.

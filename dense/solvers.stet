@@ -1,6 +1,7 @@
 // Solves square systems, starting in single precision and moving to double only if it must. If
 // those factors grow too large, it makes a last try with complete pivoting.
 
+import ./balanced_refinement { refine_guess }
 import ./batches { refine_columns }
 import ./condition { Estimate, estimate }
 import ./factoring { Factors, factor_completely }
@@ -83,7 +84,7 @@ pub fn Solver.new(matrix: any Dense of F64) -> Solver fails ShapeError | Numeric
 fn no_columns(view: View<F64>) -> View<F64> { View.over([], Layout.column_major(view.rows(), 0)) }
 
 // The same as making a Solver and solving with it, in fewer passes over the matrix.
-pub fn solve_once(matrix: View<F64>, b: [F64], tolerance: F64) -> Solution<List<F64>>
+pub fn solve_once(matrix: View<F64>, b: [F64], tolerance: F64, guess: [F64]?) -> Solution<List<F64>>
     fails ShapeError | NumericError {
   claim if succeeds { solves(matrix, result.x, column(b), result.backward_error) }
   claim if succeeds { result.backward_error <= tolerance }
@@ -101,10 +102,14 @@ pub fn solve_once(matrix: View<F64>, b: [F64], tolerance: F64) -> Solution<List<
     (result.method.precision() == :double) == (double_stage called)
   }
 
-  // A fault in the matrix is reported before one in the other arguments.
-  if b.size != matrix.rows() or not is_tolerance(tolerance) or not all_finite(b) {
+  // A fault in the matrix is reported before one in the other arguments, and a guess isn't refined
+  // beside the probes.
+  if guess is not none
+      or b.size != matrix.rows()
+      or not is_tolerance(tolerance)
+      or not all_finite(b) {
     var solver = Solver.new(matrix)
-    return solver.solve(b, tolerance)
+    return solver.solve(b, tolerance, guess)
   }
 
   var (solver, attempt) = start(matrix, column(b), tolerance)
@@ -134,8 +139,13 @@ fn start(view: View<F64>, b: View<F64>, tolerance: F64) -> (Solver, Attempt?)
 }
 
 // Returns the x with `A x = b`. If it has to move on to other factors, later calls use those too.
-pub fn Solver.solve(edit self, b: [F64], tolerance: F64 = default_tolerance) -> Solution<List<F64>>
-    fails ShapeError | NumericError {
+// A guess that meets the tolerance comes back as it is, and any other is a start for corrections.
+pub fn Solver.solve(
+  edit self,
+  b: [F64],
+  tolerance: F64 = default_tolerance,
+  guess: [F64]? = none,
+) -> Solution<List<F64>> fails ShapeError | NumericError {
   claim if succeeds {
     solves(@original(), result.x, column(b), result.backward_error)
   }
@@ -149,7 +159,20 @@ pub fn Solver.solve(edit self, b: [F64], tolerance: F64 = default_tolerance) -> 
   }
 
   @check_rows(b.size)
-  @solve_columns(column(b), tolerance)
+  guessed = guess else return @solve_columns(column(b), tolerance)
+  check_values(column(b), tolerance)
+  if guessed.size != @matrix.size() { fail ShapeError.wrong_guess(@matrix.size(), guessed.size) }
+  if not all_finite(guessed) { fail NumericError.not_finite }
+  if guessed.is_empty() { return @solve_columns(column(b), tolerance) }
+
+  if @attempt_from(guessed, column(b), tolerance) is some(attempt) {
+    return @settle(attempt, column(b), tolerance)
+  }
+
+  // A guess that leads nowhere says nothing against the factors. Replacing it is a correction.
+  var solution = @solve_columns(column(b), tolerance)
+  solution.method.corrections += 1
+  solution
 }
 
 // Returns the X with `A X = B`. Each column has to meet the tolerance, and the solution's errors
@@ -206,9 +229,13 @@ fn Solver.solve_columns(edit self, bs: View<F64>, tolerance: F64) -> Solution<Li
 
   claim if succeeds { result.method.has_complete_pivoting == @is_complete() }
 
+  check_values(bs, tolerance)
+  @settle(@attempt(bs, tolerance), bs, tolerance)
+}
+
+fn check_values(bs: View<F64>, tolerance: F64) fails NumericError {
   if not is_tolerance(tolerance) { fail :bad_tolerance }
   if not is_finite(bs) { fail :not_finite }
-  @settle(@attempt(bs, tolerance), bs, tolerance)
 }
 
 // This is the only way to an answer. If the first attempt fell short in single precision, it makes
@@ -294,6 +321,16 @@ fn Solver.attempt(self, bs: View<F64>, tolerance: F64) -> Attempt {
     :single(factors) => refine_columns(@matrix, factors, @stage.condition, bs, tolerance)
     :double(factors, _) => refine_columns(@matrix, factors, @stage.condition, bs, tolerance)
   }
+}
+
+// Returns none unless the guess leads to an answer that meets the tolerance.
+fn Solver.attempt_from(self, guess: [F64], b: View<F64>, tolerance: F64) -> Attempt? {
+  attempt = try match @stage.tier {
+    :single(factors) => refine_guess(@matrix, factors, @stage.condition, b, tolerance, guess)
+    :double(factors, _) => refine_guess(@matrix, factors, @stage.condition, b, tolerance, guess)
+  }
+
+  attempt.unpadded(@matrix, proof_only(b))
 }
 
 type SingleOutcome = ready(Stage, Attempt?) | given_up(Fallback)

@@ -24,6 +24,7 @@ pub type ShapeError =
   | wrong_right_side(Size, Size)
   | too_few_rows(Shape)
   | wrong_weights(Size, Size)
+  | wrong_guess(Size, Size)
 
 ShapeError is Shown {
   fn text(self) -> Text {
@@ -36,6 +37,7 @@ ShapeError is Shown {
       :wrong_right_side(needed, given) => "the right-hand side needs {needed} rows, and has {given}"
       :too_few_rows(shape) => "a matrix of {shape} has too few rows for a fit"
       :wrong_weights(needed, given) => "the fit needs {needed} weights, and has {given}"
+      :wrong_guess(needed, given) => "the guess needs {needed} entries, and has {given}"
     }
   }
 }
