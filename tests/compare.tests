@@ -98,6 +98,24 @@ test "a nearly singular matrix that the plain version happens to solve in single
   )
 }
 
+type Closeness = Int where 1 <= it <= 18
+
+test "a close guess takes the corrections that it does in the plain version" (
+  size: Side,
+  kind: Kind,
+  closeness: Closeness,
+  seed: Int,
+) {
+  var rng = random.new(seed)
+  (matrix, b) = (sample(edit rng, size, kind), random_vector(edit rng, size))
+  guess = solve(matrix, b).x.map(entry => entry * (1.0 + rng.float() * F64(10).powi(-closeness)))
+  solution = solve(matrix, b, guess: guess)
+  expected = plain.solve(matrix, b, 1e-15, guess) else panic("the plain version has an answer")
+  expect (solution.method.corrections == 0) == (expected.corrections == 0)
+  if expected.condition > 1e5 { return }
+  expect (solution.method.corrections - expected.corrections).abs() <= 1
+}
+
 type SmallSide = Int where 2 <= it <= 12
 type Bits = Int where 0 <= it <= 16
 type Digits = Int where 2 <= it <= 15

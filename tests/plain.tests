@@ -71,13 +71,14 @@ pub data Answer {
   corrections: Int,
 }
 
-// Returns none if neither precision meets the tolerance. It makes no last try.
-pub fn solve(matrix: Matrix, b: [F64], tolerance: F64) -> Answer? {
+// Returns none if neither precision meets the tolerance. It makes no last try, and never drops a
+// guess.
+pub fn solve(matrix: Matrix, b: [F64], tolerance: F64, guess: [F64]? = none) -> Answer? {
   columns = column_scales(matrix) else List.filled(b.size, 1.0)
   (rows, has_scaled_rows) = row_scales(with_columns(matrix, columns))
   system = System { matrix: with_rows(matrix, rows), b: times_each(b, rows), columns }
-  answer =
-    try (attempt<F32>(system, tolerance, :single) else attempt<F64>(system, tolerance, :double))
+  answer = try (attempt<F32>(system, tolerance, guess, :single)
+    else attempt<F64>(system, tolerance, guess, :double))
   Answer { ..answer, has_scaled_rows }
 }
 
@@ -125,11 +126,17 @@ pub fn backward_error(matrix: Matrix, columns: [F64], x: [F64], b: [F64]) -> F64
 // Its rows have been scaled, and its columns are still to be.
 data System { matrix: Matrix, b: List<F64>, columns: List<F64> }
 
-fn attempt<T: Float + Ordered>(system: System, tolerance: F64, precision: Precision) -> Answer? {
+fn attempt<T: Float + Ordered>(
+  system: System,
+  tolerance: F64,
+  guess: [F64]?,
+  precision: Precision,
+) -> Answer? {
   (a, b) = (with_columns(system.matrix, system.columns), system.b)
   factors = factor<T>(a)
   condition = try estimate(a, factors)
   var y = factors.solve(b), previous = F64.infinity()
+  if guess is some(x) { y = List.filled_by(x.size, j => x[j] / system.columns[j]) }
   for corrections in 0..100 {
     x = times_each(y, system.columns)
     error = backward_error(system.matrix, system.columns, x, b)
