@@ -87,6 +87,13 @@ pub fn solve(
   }
 
   claim if succeeds { result.backward_error <= tolerance }
+  claim if succeeds and guess is some(x) and solvers.is_good_guess(matrix.view(), x, b, tolerance) {
+    identical(result.x, x) and result.method.corrections == 0
+  }
+
+  claim if succeeds and guess is some(x) and result.method.corrections == 0 {
+    identical(result.x, x)
+  }
 
   solvers.solve_once(matrix.view(), b, tolerance, guess)
 }

@@ -3,8 +3,8 @@
 
 import ./balanced_systems { BalancedSystem }
 import ./factoring { Factors }
-import ./measures { Residuals, residuals_of }
-import ./refinement { Attempt, Outcome, least_progress, refine, refine_from }
+import ./measures { Residuals, batch_of, batch_vectors, measure, measure_batch, residuals_of }
+import ./refinement { Attempt, Outcome, is_uncorrected, least_progress, refine, refine_from }
 import ./scaling { ScaledMatrix }
 import ./vectors { is_padded, largest }
 import ./views { View }
@@ -45,9 +45,22 @@ pub fn refine_guess<T: Float + Ordered, lanes>(
   guess: [F64],
 ) -> Attempt? {
   require b.rows() == matrix.size() > 0, b.columns() == 1, guess.size == matrix.size()
+  claim if result is some(attempt) {
+    attempt.is_measured(matrix, b) and attempt.outcome.meets(tolerance)
+  }
+
+  claim if measure_batch(matrix, guess, b, 0) returns error {
+    if error <= tolerance { is_uncorrected(result) }
+  }
+
+  claim if result is some(attempt) and is_uncorrected(result) {
+    identical(attempt.xs[..guess.size], guess)
+  }
 
   var xs = copy guess
   xs.grow_to(matrix.stride(), 0.0)
+  prove if batch_vectors(guess, b, 0, matrix.stride()) returns same { identical(xs, same) }
+  prove identical(batch_of(b, 0), b)
   balanced = matrix.balanced else return refine_from(matrix, factors, condition, b, tolerance, xs)
   system = BalancedSystem.of(balanced, b)
   ys = system.unknowns(xs)
@@ -74,13 +87,31 @@ fn refine_in_both<T: Float + Ordered, lanes>(
   bs: View<F64>,
   tolerance: F64,
   take xs: List<F64>,
-  take corrections: Int,
+  take corrections: Size,
 ) -> Attempt {
+  proved require matrix.balanced is some(balanced)
+    and bs.rows() == balanced.row_shifts.size == matrix.size() == system.matrix.size()
+    and if BalancedSystem.of(balanced, bs) returns same { identical(system, same) }
+  proved require xs.size == bs.columns() * matrix.stride(),
+    is_padded(xs, matrix.size(), matrix.stride())
+  claim result.is_measured(matrix, bs)
+  claim result.outcome.corrections >= old corrections
+  claim if result.outcome.corrections == old corrections { identical(result.xs, old xs) }
+  claim if measure(matrix, old xs, bs) returns error {
+    if error <= tolerance { result.outcome.corrections == old corrections }
+  }
+
   var previous = F64.infinity()
 
   // allow(may-not-terminate): Each pass halves a residual that has a floor.
   loop {
     invariant is_padded(xs, matrix.size(), matrix.stride())
+    invariant corrections >= old corrections
+    invariant if corrections == old corrections {
+      identical(xs, old xs)
+    } else {
+      if measure(matrix, old xs, bs) returns error { not (error <= tolerance) }
+    }
 
     given = residuals_of(matrix, xs, bs)
     scaled = residuals_of(system.matrix, system.unknowns(xs), system.sides())
@@ -144,6 +175,7 @@ fn with_estimates<T: Float + Ordered, lanes>(
   xs: [F64],
 ) -> Outcome {
   claim identical(result.backward_error, (old outcome).backward_error)
+  claim result.corrections == (old outcome).corrections
 
   stride = system.matrix.stride()
   var steps = List.filled(xs.size, 0.0)

@@ -27,7 +27,7 @@ const least_of_guess = 0.5
 pub data Outcome {
   backward_error: F64 = 0.0,
   // How often the first answers were corrected.
-  corrections: Int = 0,
+  corrections: Size = 0,
   // The largest correction that would have come next, as a part of its answer. It's 0 if the
   // corrections that were made show that it wouldn't count.
   next_change: F64 = 0.0,
@@ -107,6 +107,11 @@ pub spec fn Attempt.is_honest(self, matrix: ScaledMatrix, bs: View<F64>) -> Bool
   @outcome.backward_error.is_nan() or is_within(matrix, @xs, bs, @outcome.backward_error)
 }
 
+// Whether there's an attempt, and it took no corrections.
+pub spec fn is_uncorrected(found: Attempt?) -> Bool {
+  found is some(attempt) and attempt.outcome.corrections == 0
+}
+
 // Drops the padding of a single answer.
 pub inline fn Attempt.unpadded(
   take self,
@@ -144,7 +149,7 @@ pub inline fn Refinement.start(
 // Adds the steps to the answers. `rests` is only room to work in.
 pub simd fn Refinement.advance(edit self, matrix: ScaledMatrix, steps: [F64], edit rests: [F64]) {
   require matrix.size() > 0, @xs.size == @bs.count() * matrix.stride()
-  claim @is_padded(matrix)
+  claim @is_padded(matrix) and @steps_taken == old @steps_taken + 1
   claim identical(@given, old @given) and @xs.size == old @xs.size
 
   simd512.enable()
@@ -201,6 +206,7 @@ pub simd fn Refinement.finish<T: Float + Ordered, lanes>(
 ) -> Attempt {
   claim identical(result.xs, (old self).xs)
     and identical(result.outcome.backward_error, (old self).error)
+  claim result.outcome.corrections == (old self).steps_taken - 1
 
   // The next correction is skipped only after three that were each 32 times smaller than allowed.
   claim (Factors.solve called)
@@ -268,6 +274,16 @@ pub simd fn refine_from<T: Float + Ordered, lanes>(
   guess: [F64],
 ) -> Attempt? {
   require matrix.balanced is none, b.columns() == 1, guess.size == matrix.stride()
+  claim if result is some(attempt) { attempt.outcome.meets(tolerance) }
+  claim if result is some(attempt) and is_padded(guess, matrix.size(), matrix.stride()) {
+    attempt.is_measured(matrix, b)
+  }
+
+  claim if measure(matrix, guess, b) returns error {
+    if error <= tolerance { is_uncorrected(result) }
+  }
+
+  claim if result is some(attempt) and is_uncorrected(result) { identical(attempt.xs, guess) }
 
   simd512.enable()
   var rests = List.filled(guess.size, 0.0), steps = List.filled(guess.size, 0.0)
@@ -278,7 +294,15 @@ pub simd fn refine_from<T: Float + Ordered, lanes>(
   refinement.steps_taken = 1
 
   // allow(may-not-terminate): Each pass halves an error that has a floor.
-  while not refinement.check(matrix, edit steps, edit rests) {
+  loop {
+    invariant refinement.steps_taken >= 1
+    invariant if refinement.steps_taken == 1 {
+      identical(refinement.xs, guess)
+    } else {
+      if measure(matrix, guess, b) returns error { not (error <= tolerance) }
+    }
+
+    if refinement.check(matrix, edit steps, edit rests) { break }
     factors.solve(rests, edit steps)
     refinement.advance(matrix, steps, edit rests)
     if largest(refinement.xs) < least_of_guess * largest(guess) { return none }

@@ -9,9 +9,9 @@ import ./failures { NumericError }
 import ./layout { Layout }
 import ./magnitudes { all_finite }
 import ./matrices { Dense, Matrix }
-import ./measures { column, is_within, solves }
+import ./measures { column, is_within, measure_batch, solves }
 import ./methods { Fallback, Method }
-import ./refinement { Attempt }
+import ./refinement { Attempt, Outcome, is_uncorrected }
 import ./scaling { ScaledMatrix }
 import ./views { Shape, ShapeError, View }
 
@@ -89,6 +89,14 @@ pub fn solve_once(matrix: View<F64>, b: [F64], tolerance: F64, guess: [F64]?) ->
   claim if succeeds { solves(matrix, result.x, column(b), result.backward_error) }
   claim if succeeds { result.backward_error <= tolerance }
 
+  claim if succeeds and guess is some(x) and is_good_guess(matrix, x, b, tolerance) {
+    identical(result.x, x) and result.method.corrections == 0
+  }
+
+  claim if succeeds and guess is some(x) and result.method.corrections == 0 {
+    identical(result.x, x)
+  }
+
   // It factors in single precision first, and again only if that was given up or fell short.
   claim before double_stage(_, reason, _, _) {
     single_stage returned :given_up(_)
@@ -138,6 +146,21 @@ fn start(view: View<F64>, b: View<F64>, tolerance: F64) -> (Solver, Attempt?)
   (Solver { matrix, stage }, attempt)
 }
 
+// Whether the arguments have no fault, and the guess meets the tolerance as it is.
+pub spec fn is_good_guess(a: View<F64>, guess: [F64], b: [F64], tolerance: F64) -> Bool {
+  guess.size == b.size == a.rows() == a.columns()
+    and is_tolerance(tolerance)
+    and (every entry in b { entry.is_finite() })
+    and (every entry in guess { entry.is_finite() })
+    and ScaledMatrix.balancing(a) returns matrix
+    and is_good(matrix, guess, column(b), tolerance)
+}
+
+spec fn is_good(matrix: ScaledMatrix, guess: [F64], b: View<F64>, tolerance: F64) -> Bool {
+  (guess.is_empty() or measure_batch(matrix, guess, b, 0) returns _)
+    and is_within(matrix, guess, b, tolerance)
+}
+
 // Returns the x with `A x = b`. If it has to move on to other factors, later calls use those too.
 // A guess that meets the tolerance comes back as it is, and any other is a start for corrections.
 pub fn Solver.solve(
@@ -158,12 +181,23 @@ pub fn Solver.solve(
     identical(@stage, old @stage)
   }
 
+  // A guess that's good enough comes back untouched, and no other gets away with 0 corrections.
+  claim if guess is some(x) and is_good_guess(@original(), x, b, tolerance) {
+    succeeds
+      and identical(result.x, x)
+      and result.method.corrections == 0
+      and identical(@stage, old @stage)
+  }
+
+  claim if succeeds and guess is some(x) and result.method.corrections == 0 {
+    identical(result.x, x)
+  }
+
   @check_rows(b.size)
   guessed = guess else return @solve_columns(column(b), tolerance)
   check_values(column(b), tolerance)
   if guessed.size != @matrix.size() { fail ShapeError.wrong_guess(@matrix.size(), guessed.size) }
   if not all_finite(guessed) { fail NumericError.not_finite }
-  if guessed.is_empty() { return @solve_columns(column(b), tolerance) }
 
   if @attempt_from(guessed, column(b), tolerance) is some(attempt) {
     return @settle(attempt, column(b), tolerance)
@@ -217,6 +251,8 @@ fn Solver.solve_columns(edit self, bs: View<F64>, tolerance: F64) -> Solution<Li
   claim if succeeds { result.backward_error <= tolerance }
   claim identical(@matrix, old @matrix)
 
+  claim if succeeds { result.method.corrections >= 0 }
+
   // The factors are replaced only if refinement fell short with them, and the account names the
   // ones that were used.
   claim if (old self).attempt(bs, tolerance).outcome.meets(tolerance) {
@@ -253,7 +289,13 @@ fn Solver.settle(
   claim if succeeds { result.backward_error <= tolerance }
   claim identical(@matrix, old @matrix)
   claim if first.outcome.meets(tolerance) { identical(@stage, old @stage) }
-  claim if first.outcome.meets(tolerance) { succeeds }
+  claim if first.outcome.meets(tolerance) {
+    succeeds
+      and identical(result.x, first.xs)
+      and result.method.corrections == first.outcome.corrections
+  }
+
+  claim if succeeds { result.method.corrections >= 0 }
   claim if first.outcome.meets(tolerance) or (old self).is_double() { Factors.of never called }
   claim if first.outcome.meets(tolerance) or (old self).is_complete() {
     factor_completely never called
@@ -325,6 +367,13 @@ fn Solver.attempt(self, bs: View<F64>, tolerance: F64) -> Attempt {
 
 // Returns none unless the guess leads to an answer that meets the tolerance.
 fn Solver.attempt_from(self, guess: [F64], b: View<F64>, tolerance: F64) -> Attempt? {
+  require b.columns() == 1, b.rows() == guess.size == @matrix.size()
+  claim if result is some(attempt) { attempt.is_honest(@matrix, b) }
+  claim if result is some(attempt) and is_tolerance(tolerance) { attempt.outcome.meets(tolerance) }
+  claim if is_good(@matrix, guess, b, tolerance) { is_uncorrected(result) }
+  claim if result is some(attempt) and is_uncorrected(result) { identical(attempt.xs, guess) }
+
+  if guess.is_empty() { return Attempt { xs: [], outcome: Outcome {} } }
   attempt = try match @stage.tier {
     :single(factors) => refine_guess(@matrix, factors, @stage.condition, b, tolerance, guess)
     :double(factors, _) => refine_guess(@matrix, factors, @stage.condition, b, tolerance, guess)
