@@ -89,15 +89,15 @@ fn refine_in_both<T: Float + Ordered, lanes>(
   take xs: List<F64>,
   take corrections: Size,
 ) -> Attempt {
-  proved require matrix.balanced is some(balanced)
+  spec is_given = matrix.balanced is some(balanced)
     and bs.rows() == balanced.row_shifts.size == matrix.size() == system.matrix.size()
+    and (old xs).size == bs.columns() * matrix.stride()
+    and is_padded(old xs, matrix.size(), matrix.stride())
     and if BalancedSystem.of(balanced, bs) returns same { identical(system, same) }
-  proved require xs.size == bs.columns() * matrix.stride(),
-    is_padded(xs, matrix.size(), matrix.stride())
-  claim result.is_measured(matrix, bs)
+  claim if is_given { result.is_measured(matrix, bs) }
   claim result.outcome.corrections >= old corrections
   claim if result.outcome.corrections == old corrections { identical(result.xs, old xs) }
-  claim if measure(matrix, old xs, bs) returns error {
+  claim if is_given and measure(matrix, old xs, bs) returns error {
     if error <= tolerance { result.outcome.corrections == old corrections }
   }
 
@@ -105,12 +105,12 @@ fn refine_in_both<T: Float + Ordered, lanes>(
 
   // allow(may-not-terminate): Each pass halves a residual that has a floor.
   loop {
-    invariant is_padded(xs, matrix.size(), matrix.stride())
+    invariant if is_given { is_padded(xs, matrix.size(), matrix.stride()) }
     invariant corrections >= old corrections
     invariant if corrections == old corrections {
       identical(xs, old xs)
     } else {
-      if measure(matrix, old xs, bs) returns error { not (error <= tolerance) }
+      if is_given and measure(matrix, old xs, bs) returns error { not (error <= tolerance) }
     }
 
     given = residuals_of(matrix, xs, bs)
