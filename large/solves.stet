@@ -22,7 +22,11 @@ pub fn check_all(edit rng: random.Rng) {
   for order in Order.all {
     // A matrix of up to 256 rows is copied, and one of more than 512 is measured in several bands.
     for size in [5, 8, 13, 16, 33, 100, 256, 257, 519, 1500] {
-      for kind in Kind.all { check_single(edit rng, size, kind, order) }
+      for kind in Kind.all {
+        check_single(edit rng, size, kind, order)
+        check_guesses(size, kind, order)
+      }
+
       check_singular(edit rng, size, order)
     }
 
@@ -92,6 +96,24 @@ fn check_single(edit rng: random.Rng, size: Size, kind: Kind, order: Order) {
     given.check_answer(solution, solution.x, b, tolerance)
     check(solution.method.precision() == kind.precision, "the precision for size {size}, {kind}")
     check(solver.solve(b, tolerance) == solution, "a kept solver's answer for size {size}, {kind}")
+  }
+}
+
+fn check_guesses(size: Size, kind: Kind, order: Order) {
+  var rng = random.new(size)
+  given = system(edit rng, size, kind)
+  (part, b) = (embedded(given.matrix, order, F64.nan()), given.right_side(edit rng))
+  var solver = Solver.new(part.view())
+  first = solver.solve(b)
+  same = solver.solve(b, guess: first.x)
+  check(same.x == first.x and same.method.corrections == 0, "a good guess for size {size}, {kind}")
+
+  near = first.x.map(entry => entry * (1.0 + 1e-11 * rng.normal()))
+  for guess in [near, b.map(_ => 0.0), b.map(_ => F64.max_value() * rng.float())] {
+    solution = solver.solve(b, guess: guess)
+    given.check_answer(solution, solution.x, b, 1e-15)
+    check(solution.method.corrections > 0, "the corrections of a guess for size {size}, {kind}")
+    check(solution.method.precision() == kind.precision, "a guess's precision for size {size}")
   }
 }
 

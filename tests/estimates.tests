@@ -101,6 +101,23 @@ test "the estimate covers the true error when the condition is estimated too low
   expect 2.0 * solution.condition * solution.backward_error < error <= solution.error_estimate
 }
 
+// The search misses the direction in which this guess is wrong.
+test "and so it does for a guess that comes back untouched" {
+  shift = each(0, 30)
+  exact = misleading_x(shift)
+  sums = List.filled_by(5, i => misleading(0).block(i, 0, 1, 5).list().sum(entry => entry.abs()))
+  guesses = List.filled_by(32, signs => {
+    b = List.filled_by(5, i => misleading_b[i] + 1e-9 * sums[i] * F64(((signs >> i) & 1) * 2 - 1))
+    solve(misleading(shift), b).x
+  })
+
+  guess = guesses.max_by(x => true_error(x, exact)) else panic("there are 32")
+  solution = solve(misleading(shift), misleading_b, 1e-6, guess)
+  error = true_error(guess, exact)
+  expect solution.x == guess
+  expect 2.0 * solution.condition * solution.backward_error < error <= solution.error_estimate
+}
+
 test "and so it does when that column comes after batches of others" {
   (shift, place) = (each(0, 30), each(1, 64, 512))
   b = Matrix.filled_by(5, place + 1, (row, column) => if column == place {
