@@ -22,4 +22,5 @@ run_example() {
 }
 
 run_example 1 'x = 1.000000, 2.000000, 3.000000'
-run_example 2 'slope = 2.396, give or take 0.113'
+run_example 2 'factors in single precision, 1 correction'
+run_example 3 'slope = 2.396, give or take 0.113'
