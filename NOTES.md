@@ -39,7 +39,7 @@
 
 ## Other rules of guesses
 - A guess is good enough if its `backward_error` meets the tolerance, margin and all, and in both sets of units if columns are scaled. The account then names the factors that the estimate came from.
-- A guess is dropped if a correction leaves x's largest entry under half of the guess's, in the balanced units if columns are scaled. It's also dropped if refinement from it stalls. The solve then goes just as it would with no guess, so a guess is never the reason for a stall, an overflow or another factoring.
+- A guess that isn't good enough is dropped if refinement from it stalls, or if it's worse than zeros. That's when a residual that's to be corrected has an entry above `2^size` of b, with the rows scaled, or a correction leaves x's largest entry under half of the guess's. Both are in the balanced units if columns are scaled. The solve then goes just as it would with no guess, so a guess is never the reason for a stall, an overflow or another factoring.
 - Replacing a dropped guess counts as one correction, whatever was tried on it. So the account gives 0 corrections only if x is the guess.
 - Faults are reported in this order: the matrix's shape, its entries and its rank, b's rows, the tolerance, b's entries, the number of entries in the guess, and those entries.
 

@@ -20,7 +20,7 @@ const ample_margin = 32.0
 const ample_corrections = 3
 
 // If corrections leave less than this part of a guess, it was further from the answer than zeros
-// are. What's left of it can swamp the answer, and still meet a loose tolerance.
+// are.
 const least_of_guess = 0.5
 
 // How far refinement got, whether or not that's good enough.
@@ -303,6 +303,10 @@ pub simd fn refine_from<T: Float + Ordered, lanes>(
     }
 
     if refinement.check(matrix, edit steps, edit rests) { break }
+
+    // A guess that's worse than zeros, by its residual or by its size, is dropped. What corrections
+    // leave of it could swamp the answer, and still meet a loose tolerance.
+    if largest(rests) > refinement.bs.b_bound(0) { return none }
     factors.solve(rests, edit steps)
     refinement.advance(matrix, steps, edit rests)
     if largest(refinement.xs) < least_of_guess * largest(guess) { return none }

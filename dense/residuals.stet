@@ -101,6 +101,9 @@ pub inline fn RightSides.count(self) -> Size { @units.size }
 // The largest entry of an answer, in the units of its residual.
 pub inline fn RightSides.x_size(self, number: Size) -> F64 { @units[number].x_size }
 
+// The next power of two above its b's largest entry, in the same units. It's 0 for a b of zeros.
+pub inline fn RightSides.b_bound(self, number: Size) -> F64 { @units[number].b_factor }
+
 // An answer's residual is multiplied by 2 to this power, as well as by its rows' scales.
 pub inline fn RightSides.shift(self, number: Size) -> Int { @units[number].shift }
 

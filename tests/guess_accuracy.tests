@@ -110,14 +110,26 @@ test "a guess leaves kept factors as they were, or as a call with none would lea
   expect later == outcome(edit unused, next, 1e-15) or later == outcome(edit unguessed, next, 1e-15)
 }
 
-// The rule for dropping a guess is for this harm. What a correction leaves of such a guess has a
+// The rules for dropping a guess are for this harm. What a correction leaves of such a guess has a
 // tiny residual beside its own size.
-test "a far guess that isn't good enough doesn't swamp the answer" (size: Side, seed: Int) {
+fn expect_not_swamped(size: Size, seed: Int) {
   var rng = random.new(seed)
   given = system(edit rng, size, 8)
   guess = given.shifts.map(shift => rng.normal().ldexp(200 - shift))
   solution = solve(given.matrix, given.b, 1e-4, guess)
   expect solution.x == guess or solution.x == solve(given.matrix, given.b, 1e-4).x
+}
+
+test "a far guess that isn't good enough doesn't swamp the answer" (size: Side, seed: Int) {
+  expect_not_swamped(size, seed)
+}
+
+test "even if a correction would make it larger" { expect_not_swamped(3, 11769141935) }
+
+test "or if its residual is smaller than b" {
+  matrix = Matrix.of_rows([[1.0, 1.0], [1.0, 1.000001]])
+  (b, guess) = ([2.0, 2.000001], [1e4 + 0.5, 0.5 - 1e4])
+  expect solve(matrix, b, 1e-6, guess).x == solve(matrix, b, 1e-6).x
 }
 
 // At this size the ordinary factors solve the probes, and only a tight tolerance is beyond them.
