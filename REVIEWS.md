@@ -56,3 +56,39 @@ README.md or NOTES.md names each of these, at least in part.
 5. **With factors in double precision, a close guess costs time,** 30 to 40% here. This is NOTES.md's open question.
 6. **The estimate can be a little low if all of x is subnormal.** The rows `[1, -0.8609146108889809]` and `[1, 0]`, with b = `[5e-324, 0]` and a tolerance of 0.9999, get 0.10 for an error of 0.16.
 7. **Products near 1e308 depend on the order of storage.** Two rows of 64 entries that alternate between 1e308 and -1e308, times a column of ones, give zeros in one order and NaNs in the other.
+
+## 2027-01-09, a second look, at bdf6caa
+One slow case, which may be Bug 2 over again, and no wrong answer. The code hasn't changed since the review above, so its bugs and gaps stand.
+
+### What I tried
+I looked where that review didn't, through a project that imports the package.
+- 13,100 systems from real problems, such as circuits, decay chains, Markov chains, beams, splines and saddle points, and 240,000 small ones with tiny entries among ordinary ones, against 160-digit arithmetic. No estimate was too low. None was refused whose condition in the caller's own units was under 1e10.
+- 17,500 fits of polynomials, dummies, peaks and ridge rows, with fading, pinning or zero weights. Their digits, estimates, residuals and standard errors held.
+- 400,000 solves with no guess, across a double's range, against the package as it was before guesses (ea9db65). Every answer, refusal and account was the same, and bench/load.stet's time was the same within the noise.
+- 500,000 solves and fits at tolerances from 1.12e-16 to 1e-15. None stalled.
+- Extreme shapes: products and factorings with a side of up to 30 million, 10 million b's at once, a fit of 100 million rows, and empty views and fits.
+- The same calls on one, three and four cores, without AVX-512, and in a development build. The results had the same bits, as did those from copies of a Solver in eight tasks.
+- Misuse: the compiler refuses a product whose target is its own operand, and an edit of a matrix that a Solver still needs. `stet prove deps` passes for an importer.
+- Times for banded, sparse and singular matrices, and for 11 kinds of fit.
+
+### Bug 3: a sparse matrix with a strong diagonal takes 10 to 15 times as long
+Input: start with n = 20,000 and 1.003 on the diagonal. In each row i, subtract 0.001 from the entries in columns `(i + 1) % n`, `(7 i + 1) % n` and `(31 i + 2) % n`. b is random. That's one small implicit time step of diffusion on a network.
+
+**Right answer:** about the time of any other solve of that size, since it needs just one factoring in single precision and 2 corrections. README.md gives 7 s, and a random matrix took 11 s here.
+
+**What it did:** took **119 s**. `factor`, which is in double precision, took 33 s on the same matrix.
+
+It looks like Bug 2, but no entry here is below 0.001 unless it's 0, so try any cure for that one on this input too. These times for `solve` are from four Intel cores with AVX-512.
+
+| Size | Matrix | Time | Random matrix |
+|-:|-|-:|-:|
+| 8,000 | The one above | 11 to 13 s | 0.8 s |
+| 8,000 | The same, with 1.03 and 0.01 | 7.6 s | 0.8 s |
+| 8,000 | The same, with 1.000003 and 0.000001 | 0.9 to 1.3 s | 0.8 s |
+| 3,000 | The identity, plus random entries from 0 to 1e-20 | 5.7 s | 0.07 s |
+
+### More gaps for the owner to decide
+README.md's limits on units name both, at least in part. In each, a caller who reads the estimate would throw a good answer away.
+
+8. **Changing only a row's units can spoil the estimate.** The rows `[1, 0]` and `[1, 0.001]`, with b = `[1, 3]`, give `[1, 2000]` with an estimate of 4e-17. Multiply the second row and its b by 1e-20, and x is the same, but the estimate is **32**, which means no correct digits. The condition is given as 1. README.md warns of entries that are far smaller than their neighbors, and here a factor of 1,000 is enough.
+9. **One zero is enough for the limit on matrices with zeros.** Take a kriging system: `s * exp(-|i - j| / 3)` for i and j below 10, bordered by a row and a column of ones, with 0 in the corner. b is `s * exp(-|i - 4.75| / 3)`, and then 1. s is just the data's variance, so it depends on their units. With s = 1e-12 the estimate is 0.007 for an error of 6e-14, with 1e-17 it's 10 for an error of 8e-16, and with 1e-22 the system is refused as `:singular`. Plain elimination got 15 digits down to 1e-24. Dividing the first ten rows and their b's by s mends it, as README.md says.
