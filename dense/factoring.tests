@@ -96,3 +96,27 @@ test "complete pivoting gives the answers that partial pivoting does" (size: Sid
   allowed = 1e-7 * largest_magnitude(expected)
   for at, entry in xs { expect entry.is_near(expected[at], allowed) }
 }
+
+type Bits = Int where 1 <= it <= 160
+
+// A subnormal number makes an instruction up to a hundred times slower. large/speed.stet has the
+// times themselves.
+test "no product of two entries of the factors in single precision is subnormal" (
+  size: Side,
+  bits: Bits,
+  is_fading: Bool,
+  seed: Int,
+) {
+  var rng = random.new(seed)
+  entries = List.filled_by(size * size, at => {
+    distance = (at / size - at % size).abs()
+    drop = if is_fading { bits * distance / size } else { rng.between(0, bits) }
+    if distance == 0 { 1.0 } else { (rng.float() / F64(size)).ldexp(-drop) }
+  })
+
+  view = View.over(entries, Layout.row_major(size, size))
+  factors = Factors<F32, 16>.of(view, List.filled(size, 1.0))
+  for entry in factors.triangles.blocked.entries {
+    expect entry == 0 or entry * entry >= F32.smallest_normal()
+  }
+}

@@ -1,7 +1,8 @@
 // Matrices with tiny entries, or whose factors have them, are solved about as quickly as any other.
 // test/speed.sh builds and runs it.
 
-import densolve { Matrix, Solver, solve, solve_many }
+import densolve { Matrix, Solver, View, solve, solve_many }
+import random
 import ./checks { check }
 import ./timing { check_time, ordinary }
 
@@ -77,7 +78,66 @@ fn check_inverse() {
   }
 }
 
+type Family = fading | bell | sparse | banded | flat | scattered
+
+// Each is well conditioned, and has entries that reach down to about `10^-digits`, or has factors
+// that do.
+fn drawn(edit rng: random.Rng, family: Family, size: Size, digits: F64) -> Matrix {
+  (least, step) = (F64(10).pow(-digits), F64(10).pow(-2.0 - 10.0 * rng.float()))
+  match family {
+    :fading => by_distance(size, distance => F64(10).pow(-2.0 * digits * distance / F64(size)))
+    :bell => by_distance(size, distance => {
+      F64(10).pow(-digits * (2.0 * distance / F64(size)).powi(2)) + F64(Int(distance == 0.0))
+    })
+    :sparse => network(size, step)
+    :banded => by_distance(size, distance => if distance <= 1.0 { step.pow(distance) } else { 0.0 })
+    :flat => nearly_identity(size, least)
+    :scattered => Matrix.filled_by(size, size, (i, j) => {
+      if i == j { 1.0 } else { F64(10).pow(-3.0 - digits * rng.float()) }
+    })
+  }
+}
+
+// A b with a single 1 has an answer that fades too.
+fn check_calls(name: Str, matrix: View, usual: View) {
+  size = matrix.rows()
+  var kept = Solver.new(matrix), kept_usual = Solver.new(usual)
+  for b in [List.filled(size, 1.0), List.filled_by(size, i => F64(Int(i == size / 3)))] {
+    check_time(name, () => { _ = solve(usual, b) }, () => { _ = solve(matrix, b) })
+    check_time("{name}, kept", () => { _ = kept_usual.solve(b) }, () => { _ = kept.solve(b) })
+  }
+
+  count = min(size, 64)
+  bs = Matrix.filled_by(size, count, (i, number) => F64(Int(i == number * size / count)))
+  check_time(
+    "{name}, with many b's",
+    () => { _ = kept_usual.solve_many(bs) },
+    () => { _ = kept.solve_many(bs) },
+  )
+
+  check(kept.solve_many(bs).method.precision() == :single, "the precision for {name}")
+}
+
+// Products are subnormal from about 19 digits in single precision and 154 in double, and entries
+// from 38 and 308.
+fn check_families() {
+  var rng = random.new(1)
+  for size in [12, 100, 300, 700] {
+    usual = ordinary(size)
+    for family in Family.all {
+      for around in [20, 41, 158, 312] {
+        digits = F64(around) + 2.0 * rng.float()
+        matrix = drawn(edit rng, family, size, digits)
+        name = "a {family} matrix of size {size}, to {digits.to_fixed(0)} digits"
+        check_calls(name, matrix.block(0, 0, size, size), usual.block(0, 0, size, size))
+        check_calls("{name}, by columns", matrix.transposed(), usual.transposed())
+      }
+    }
+  }
+}
+
 fn main() {
+  check_families()
   check_solves()
   check_inverse()
 }
