@@ -29,6 +29,15 @@ fn exact_error(a: View<F64>, x: [F64], b: [F64]) -> F64 {
   errors.max() else 0.0
 }
 
+// If columns are scaled, the error in the balanced units counts too.
+fn exact_measure(a: View<F64>, x: [F64], b: [F64]) -> F64 {
+  matrix = ScaledMatrix.balancing(a)
+  shifts = if matrix.balanced is some(found) { found.column_shifts.list() } else { x.map(_ => 0) }
+  balanced = Matrix.filled_by(x.size, x.size, (i, j) => a.at(i, j).ldexp(shifts[j]))
+  y = List.filled_by(x.size, j => x[j].ldexp(-shifts[j]))
+  max(exact_error(a, x, b), exact_error(balanced.view(), y, b))
+}
+
 fn expect_measured(size: Size, count: Size, order: Order, seed: Int) {
   var rng = random.new(seed)
   stored = Matrix.filled_by(size, size, (_, _) => rng.normal())
@@ -43,7 +52,7 @@ fn expect_measured(size: Size, count: Size, order: Order, seed: Int) {
     x = solution.x.block(0, number, size, 1).list()
     kept = b.at(row, number)
     b.at(row, number) += 1e-6 * (1.0 + x.sum(entry => entry.abs()))
-    exact = exact_error(a, x, b.block(0, number, size, 1).list())
+    exact = exact_measure(a, x, b.block(0, number, size, 1).list())
     expect 1e-12 < exact <= measure_all(a, solution.x, b) <= exact * 1.000001
     b.at(row, number) = kept
   }
@@ -61,6 +70,10 @@ test "the measure gives a solution's own error, and finds one wrong equation" (
 test "and so it does for a matrix that's too large to copy, by bands and by tiles" {
   set_time_limit(120s)
   expect_measured(259, each(1, 3, 9), each(Order.all), 1)
+}
+
+test "and so it does for a random matrix that happens to have a small column" {
+  expect_measured(3, 2, :by_columns, 65285)
 }
 
 // Scaling x and b together changes no error, and beside such an x this b counts for nothing.
