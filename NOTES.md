@@ -22,6 +22,7 @@
 - The size of a row or a column is the e for which its largest magnitude is at least `2^(e - 1)` and below `2^e`. A subnormal counts as -1022, and a row's scale stays between `2^-1022` and `2^1022`.
 - Rows are badly balanced if their sizes differ by more than 3. Each is then multiplied by `2^-size`, and otherwise they all get the largest row's scale.
 - Columns go first if, with the rows' sizes and the columns' each sorted, some column is more than 8 below the row at its place, and no row is as far below its column. Then each `c[j]` is `2^-size`. Otherwise the columns' sizes are taken with the rows scaled, and if any is below -3, each `c[j]` is `2^-size`. Once columns are scaled, the rows are judged afresh, and the account says what was found then.
+- Single precision takes an entry of the scaled matrix or its factors for zero if it's below `2^-52`, and one of an answer or a correction if it's below about `2^-116` of x's largest. So an unknown that's far too small to count may come back as 0. Double precision drops nothing.
 - Single precision is given up after a zero pivot, a failed probe or a stall, and the account says which. The probes are two right-hand sides that are refined once for each factoring. Factors that fail them can't give an honest estimate, so they aren't used even if the caller's b would have passed.
 - Refinement has stalled when a step fails to halve the error. It stops as soon as the tolerance is met, and has no limit on its steps.
 - Where columns are scaled, the balanced system is refined first. If either measure is then still short, only the rows that aren't well within the tolerance are corrected, for as long as each step halves their largest residual. The account counts both kinds of correction.

@@ -9,6 +9,7 @@ import ./magnitudes { all_finite }
 import ./panels { factor_strip }
 import ./squares { load_square, store_square, transposed }
 import ./strips { Factored, Span, block_columns, eliminate_down, strip_vectors, swap_rows }
+import ./underflow { floor_for, narrowed, zero_below }
 import ./vectors { vector_lanes }
 import ./views { View }
 
@@ -44,7 +45,7 @@ pub fn Blocked.is_finite(self) -> Bool {
 
 pub fn Blocked.into_entries(take self) -> List<T> { take @entries }
 
-// Copies a view, with each row multiplied by its scale.
+// Copies a view, with each row multiplied by its scale and flushed.
 pub fn Blocked.of(view: View<F64>, scales: [F64]) -> Blocked<T, lanes> {
   require scales.size == view.rows()
 
@@ -95,7 +96,7 @@ simd fn fill_from_rows<T: Float + Ordered, lanes>(
     for left in 0..whole by width {
       edit target = strips[left * height + row * width..][..width]
       source = line[left..left + width]
-      for k in 0..width { target[k] = T(source[k] * scale) }
+      for k in 0..width { target[k] = narrowed<T>(source[k], scale) }
     }
 
     if whole < columns {
@@ -107,7 +108,7 @@ simd fn fill_from_rows<T: Float + Ordered, lanes>(
 // If there's room, the last vector overlaps the one before it.
 inline fn copy_scaled<T: Float + Ordered>(entries: [F64], scale: F64, edit out: [T]) {
   if entries.size < vector_lanes {
-    for k, entry in entries { out[k] = T(entry * scale) }
+    for k, entry in entries { out[k] = narrowed<T>(entry, scale) }
     return
   }
 
@@ -115,7 +116,7 @@ inline fn copy_scaled<T: Float + Ordered>(entries: [F64], scale: F64, edit out: 
     left = min(column, entries.size - vector_lanes)
     edit target = out[left..left + vector_lanes]
     source = entries[left..left + vector_lanes]
-    for k in 0..vector_lanes { target[k] = T(source[k] * scale) }
+    for k in 0..vector_lanes { target[k] = narrowed<T>(source[k], scale) }
   }
 }
 
@@ -127,16 +128,20 @@ simd fn fill_from_columns<T: Float + Ordered, lanes>(
   simd512.enable()
   width = strip_vectors * lanes
   (rows, columns) = (view.rows(), view.columns())
+  floors = scales.map(scale => floor_for<T>(scale))
   for left in 0..columns by lanes {
     start = left / width * width * rows.round_up(lanes) + left % width
     var square = [T(0.0); lanes * lanes]
     for top in 0..rows by lanes {
       count = min(lanes, rows - top)
+      lows = floors[top..top + count]
       if count < lanes { square.fill(0) }
       for j in 0..min(lanes, columns - left) {
         line = view.line(left + j)[top..top + count]
         edit target = square.chunk(j, lanes)
-        for k, scale in scales[top..top + count] { target[k] = T(line[k] * scale) }
+        for k, scale in scales[top..top + count] {
+          target[k] = T(zero_below(line[k], lows[k]) * scale)
+        }
       }
 
       turned = transposed(load_square<T, lanes>(square, 0, lanes))

@@ -9,6 +9,7 @@ import ./permutations { Permutation }
 import ./squares { load_square, transposed }
 import ./strips { Span, block_columns, eliminate_down, eliminate_up, strip_vectors, swap_rows }
 import ./substitution { Pace, Triangles }
+import ./underflow { lift, narrowed }
 import ./vectors { least_for_tiles, padded, vector_lanes, with_zeros }
 import ./views { View }
 
@@ -60,7 +61,8 @@ pub fn Factors.largest_entry(self) -> T { largest_magnitude(@triangles.blocked.e
 pub fn Factors.has_zero_pivot(self) -> Bool { @triangles.has_zero_pivot() }
 
 // Finds the x with `A x = b` for each b, as nearly as these factors can. The vectors are padded,
-// and follow each other.
+// and follow each other. Single precision takes an entry for zero if it's far too small to count
+// beside 1, so a b has to be in units in which it or its whole answer is near that size.
 pub inline fn Factors.solve(self, bs: [F64], edit xs: [F64], pace: Pace = :quick) {
   require xs.size == bs.size
 
@@ -100,7 +102,7 @@ simd fn Factors.solve_few(self, bs: [F64], edit xs: [F64], pace: Pace) {
       b = bs.chunk(vector, stride)
       for top in 0..order.size by lanes {
         edit part = work[top * count + vector * lanes..][..lanes]
-        for k, row in order[top..].first_items(lanes) { part[k] = T(b[row]) }
+        for k, row in order[top..].first_items(lanes) { part[k] = narrowed<T>(b[row], lift<T>()) }
       }
     }
 
@@ -110,7 +112,7 @@ simd fn Factors.solve_few(self, bs: [F64], edit xs: [F64], pace: Pace) {
       for top in 0..stride by vector_lanes {
         part = work[(top / lanes * count + vector) * lanes + top % lanes..][..vector_lanes]
         edit target = x[top..top + vector_lanes]
-        for k in 0..vector_lanes { target[k] = F64(part[k]) }
+        for k in 0..vector_lanes { target[k] = F64(part[k]) / lift<T>() }
       }
     }
   })
@@ -121,7 +123,8 @@ fn Factors.solve_strip(self, bs: [F64], edit xs: [F64]) {
   size = @pivots.order.size
   count = bs.size / padded(size)
   layout = Layout { rows: size, columns: count, stride: padded(size), order: :by_columns }
-  var strip = Blocked<T, lanes>.of(View.over(bs, layout), List.filled(size, 1.0)).into_entries()
+  var strip =
+    Blocked<T, lanes>.of(View.over(bs, layout), List.filled(size, lift<T>())).into_entries()
   swap_rows<T, lanes>(edit strip, 0, @swaps)
 
   factored = @triangles.blocked.factored()
@@ -153,7 +156,9 @@ simd fn copy_columns<T: Float + Ordered, lanes>(strip: [T], stride: Size, edit v
           row = top + part * vector_lanes
           if first + j < count and row < stride {
             edit target = vectors[(first + j) * stride + row..][..vector_lanes]
-            for k in 0..vector_lanes { target[k] = F64(columns[j][part * vector_lanes + k]) }
+            for k in 0..vector_lanes {
+              target[k] = F64(columns[j][part * vector_lanes + k]) / lift<T>()
+            }
           }
         }
       }

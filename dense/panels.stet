@@ -4,6 +4,7 @@ import cpu/simd512
 import ./magnitudes { larger, smaller }
 import ./squares { Square, join_lanes, load, load_square, store, store_square, transposed }
 import ./strips { strip_vectors, swap_rows }
+import ./underflow { flush, flushed }
 import ./vectors { with_zeros }
 
 // Factors the strip's rows from `top` on. Only its first
@@ -88,6 +89,7 @@ inline fn solve_square<T: Float + Ordered, lanes>(
   var square = updated_square<T, lanes>(strip, top, row, row, column)
   lower = strip[row * width + row - top..][..(lanes - 1) * width + lanes]
   for j in 0..lanes {
+    flush(edit square[j])
     for i in 0..lanes {
       if i > j {
         weight = -lower[i * width + j]
@@ -123,6 +125,12 @@ inline fn factor_panel<T: Float + Ordered, lanes>(
     there = panel[at + lanes * lanes]
     swaps[step] = F64(there).to_int() else panic("a place is a row's number")
 
+    // The pivot's row is now U's. Storing only what changes keeps the loads below from waiting.
+    for column in step + 1..columns {
+      edit entry = panel[at + column * lanes]
+      if flushed(entry) == 0 and entry != 0 { entry = 0 }
+    }
+
     // If the largest is zero then so are the rest, and there's nothing to eliminate.
     pivot = if panel[at + step * lanes] == 0 { T(1.0) } else { panel[at + step * lanes] }
     best = [0; lanes]
@@ -141,7 +149,7 @@ inline fn factor_panel<T: Float + Ordered, lanes>(
 
       var stored = load<T, lanes>(panel, start + step * lanes), weights: [T; lanes] = [0; lanes]
       for k in 0..lanes {
-        quotient = stored[k] / pivot
+        quotient = flushed(stored[k] / pivot)
         weights[k] = if places[k] > here { -quotient } else { 0 }
         stored[k] = if places[k] > here { quotient } else { stored[k] }
       }

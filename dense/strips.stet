@@ -7,6 +7,7 @@ import parallel
 import cpu/simd512
 import ./squares { load, store }
 import ./tiles { tile_rows }
+import ./underflow { flush, flushed }
 
 pub const strip_vectors = 4
 
@@ -91,7 +92,7 @@ simd fn solve_lower<T: Float + Ordered, lanes>(
     (start, cut) = (span.first * width, top * width)
     solved = Span { first: span.first, end: top }
     subtract_tiles(factored, solved, strip[start..cut], edit strip[cut..end * width], top, vectors)
-    for row in top + 1..end {
+    for row in top..end {
       finish_row(factored, row, Span { first: top, end: row }, edit strip)
     }
   }
@@ -127,7 +128,7 @@ simd fn solve_upper<T: Float + Ordered, lanes>(
     for row in reverse top..end {
       finish_row(factored, row, Span { first: row + 1, end }, edit strip)
       pivot = factored.entries[factored.index(row, row)]
-      for edit entry in strip.chunk(row, width) { entry /= pivot }
+      for edit entry in strip.chunk(row, width) { entry = flushed(entry / pivot) }
     }
   }
 }
@@ -147,6 +148,7 @@ inline fn finish_row<T: Float + Ordered, lanes>(
     for k in 0..strip_vectors * lanes { rest[k] = weight.mul_add(known[k], rest[k]) }
   }
 
+  flush(edit rest)
   store(edit strip, row * width, rest)
 }
 

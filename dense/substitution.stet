@@ -5,6 +5,7 @@ import cpu/simd512
 import ./blocked { Blocked }
 import ./squares { Square, load, load_square, store, store_square, sum_rows, transposed }
 import ./strips { Factored, Span, strip_vectors }
+import ./underflow { flush, flushed, lift }
 
 // How the steps within a square are taken, which have to wait for each other. A careful step waits
 // for its division too, so that an answer comes out exact if plain substitution's would. That's for
@@ -138,7 +139,7 @@ simd fn Triangles.solve_band(self, half: Half, top: Size, edit band: [T], count:
       var x = load<T, lanes>(band, row * count + vector * lanes)
       if done > 0 {
         sums = products(factored, top + row, solved, band[first * count + vector * lanes..], count)
-        for k in 0..lanes { x[k] -= sums[k] }
+        for k in 0..lanes { x[k] = flushed(x[k] - sums[k]) }
       }
 
       pivots = corner[lanes * lanes..]
@@ -156,6 +157,7 @@ simd fn Triangles.solve_band(self, half: Half, top: Size, edit band: [T], count:
         for k in 0..lanes { x[k] /= pivots[k] }
       }
 
+      flush(edit x)
       store(edit band, row * count + vector * lanes, x)
     }
   }
@@ -222,13 +224,13 @@ inline fn step_up<T: Float + Ordered, lanes>(
   x
 }
 
-// Turns `x`, which is zeros for whole strips, into one row of the inverse of `L U`. It solves with
-// both triangles transposed, a strip at a time.
+// Turns `x`, which is zeros for whole strips, into a multiple of one row of the inverse of `L U`.
+// It solves with both triangles transposed, a strip at a time.
 pub simd fn Triangles.find_inverse_row(self, row: Size, edit x: [T]) {
   simd512.enable()
   width = strip_vectors * lanes
   (size, height) = (@blocked.rows, @blocked.height())
-  x[row] = T(1.0)
+  x[row] = T(lift<T>())
   first = row - row % lanes
   for left in row - row % width..size by width {
     strip = @blocked.entries[left * height..][..width * height]
@@ -242,7 +244,10 @@ pub simd fn Triangles.find_inverse_row(self, row: Size, edit x: [T]) {
       rows = transposed(load_square<T, lanes>(corner, 0, lanes))
       var part = load<T, lanes>(x, top)
       for k in 0..lanes { part[k] /= corner[lanes * lanes + k] }
-      store(edit x, top, step_down(part, size - top, i => rows[i]))
+      flush(edit part)
+      part = step_down(part, size - top, i => rows[i])
+      flush(edit part)
+      store(edit x, top, part)
       for later in top + lanes..end by lanes {
         subtract_square<T, lanes>(strip, top, later, edit x)
       }
@@ -260,7 +265,11 @@ pub simd fn Triangles.find_inverse_row(self, row: Size, edit x: [T]) {
     for square in reverse left / lanes..end / lanes {
       top = square * lanes
       rows = transposed(load_square<T, lanes>(@corners, square * corner_size(lanes), lanes))
-      store(edit x, top, step_up(load<T, lanes>(x, top), size - top, i => rows[i], (_, y) => y))
+      var part = load<T, lanes>(x, top)
+      flush(edit part)
+      part = step_up(part, size - top, i => rows[i], (_, y) => y)
+      flush(edit part)
+      store(edit x, top, part)
       for earlier in left..top by lanes { subtract_square<T, lanes>(strip, top, earlier, edit x) }
     }
   }

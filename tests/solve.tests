@@ -312,3 +312,19 @@ test "many columns of a large system whose rows are at the ends of a double's ra
 fn shifted(matrix: Matrix, shift: Int) -> Matrix {
   Matrix.filled_by(matrix.rows(), matrix.columns(), (i, j) => matrix.at(i, j).ldexp(shift))
 }
+
+test "tiny entries still count towards the tolerance and the estimate" {
+  tiny = each(1e-17, 1e-20, 1e-24)
+  matrix = Matrix.of_rows([[1.0, 0.0], [tiny, 1.0]])
+  loose = solve(matrix, [1.0, 0.0])
+  expect exact_backward_error(matrix, loose.x, [1.0, 0.0]) <= loose.backward_error
+  expect loose.x[1].is_near(-tiny, loose.error_estimate)
+
+  tight = solve(matrix, [1.0, 0.0], tolerance: 1e-27)
+  expect tight.x[1].is_near(-tiny, 1e-27) and tight.method.precision() == :single
+}
+
+test "a tiny entry of b keeps its digits" {
+  tiny = each(1e-16, 1e-30)
+  expect solve(Matrix.identity(2), [1.0, tiny]).x[1].is_near(tiny, 1e-7 * tiny)
+}
