@@ -221,7 +221,7 @@ inline fn sum_lines(matrix: ScaledMatrix, top: Size, x: [F64], bound: F64) -> Su
     }
 
     for i in 0..vector_lanes {
-      entries = part(lines[i], left)
+      entries = matrix.above_floor(part(lines[i], left))
       for k in 0..vector_lanes {
         entry = entries[k] * scales[i]
         (sums[i][k], lost[i][k]) = add_anchored(sums[i][k], lost[i][k], entry, weights[k])
@@ -289,12 +289,13 @@ inline fn scaled_columns(matrix: ScaledMatrix, top: Size, left: Size) -> [Lanes;
   scales = part(matrix.scales, top)
   var columns = [[0.0; vector_lanes]; vector_lanes]
   for j in 0..vector_lanes {
-    entries = if top + vector_lanes <= matrix.size() {
+    given = if top + vector_lanes <= matrix.size() {
       part(lines[j], top)
     } else {
       last_part(lines[j], top)
     }
 
+    entries = matrix.above_floor(given)
     for k in 0..vector_lanes { columns[j][k] = entries[k] * scales[k] }
   }
 

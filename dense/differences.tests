@@ -4,8 +4,16 @@ import ./layout { Layout, Order }
 import ./tiled_differences
 import ./views { View }
 
-// b is the rounded product, so the whole residual is below what a plain sum could see.
-fn expect_exact_rests(size: Size, count: Size, order: Order, spread: Int, seed: Int) {
+// b is the rounded product, so the whole residual is below what a plain sum could see. A corner
+// of the matrix is `fading` bits below its diagonal.
+fn expect_exact_rests(
+  size: Size,
+  count: Size,
+  order: Order,
+  spread: Int,
+  seed: Int,
+  fading: Int = 0,
+) {
   var rng = random.new(seed)
   layout = Layout { rows: size, columns: size, stride: size + 3, start: 2, order }
   var entries = List.filled(2 + size * layout.stride, F64.nan())
@@ -13,7 +21,8 @@ fn expect_exact_rests(size: Size, count: Size, order: Order, spread: Int, seed: 
   for row in 0..size {
     unit = rng.between(-50, 50)
     for column, shift in shifts {
-      entries[layout.index(row, column)] = rng.normal().ldexp(unit - shift)
+      entries[layout.index(row, column)] =
+        rng.normal().ldexp(unit - shift - fading * (row - column).abs() / size)
     }
   }
 
@@ -68,4 +77,10 @@ test "and so are many at once" {
 
 test "and so is one in which huge entries of x meet tiny columns" {
   expect_exact_rests(each(20, 37), 2, each(Order.all), each(100, 900), 2)
+}
+
+test "and so is one of a matrix whose entries fade to nothing" {
+  set_time_limit(120s)
+  (size, count) = each((37, 2), (259, 2), (259, 8))
+  expect_exact_rests(size, count, each(Order.all), 0, 1, fading: 1200)
 }

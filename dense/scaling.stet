@@ -7,8 +7,9 @@ import parallel
 import cpu/simd512
 import ./balancing { Balanced }
 import ./failures { NumericError }
-import ./magnitudes { all_finite, larger, smaller }
+import ./magnitudes { all_finite, larger, largest_magnitude, smaller }
 import ./squares { join_lanes, store, store_square, transposed }
+import ./underflow { zero_below }
 import ./vectors { Lanes, largest, padded, part, vector_lanes }
 import ./views { View }
 
@@ -18,6 +19,10 @@ const balanced_ratio = 8.0
 
 // Both this and its reciprocal are normal doubles.
 const largest_scale = F64(1).ldexp(1022)
+
+// An entry that's less than this once it's scaled adds far less to a residual than the margin for
+// rounding allows. Its products could be subnormal, which is slow, so residuals leave it out.
+const negligible = F64(1).ldexp(-512)
 
 // A matrix of up to this size is copied, in the order that its residuals are quickest to sum in.
 const largest_copied = 256
@@ -34,8 +39,11 @@ pub type ScaledMatrix {
   pub readonly scales: List<F64>,
   // The sum of the magnitudes in each scaled row.
   pub readonly row_sums: List<F64>,
-  // A small matrix's scaled entries, padded. Each panel is `vector_lanes` rows, stored by columns.
+  // A small matrix's scaled entries, padded, with zeros for negligible ones. Each panel is
+  // `vector_lanes` rows, stored by columns.
   pub readonly panels: List<F64>,
+  // A large matrix's own entries are negligible below this. It's 0 if it has none, to save time.
+  pub readonly floor: F64,
   pub readonly is_badly_balanced: Bool,
   // A copy with its columns scaled, which is then the matrix that's factored.
   pub readonly balanced: Balanced? = none,
@@ -65,10 +73,11 @@ pub simd fn ScaledMatrix.of(original: View<F64>) -> ScaledMatrix fails NumericEr
   stride = padded(size)
   var scales = List.filled(stride, 0.0), row_sums = List.filled(stride, 0.0)
   var panels = List.filled(if size <= largest_copied { stride * stride } else { 0 }, 0.0)
+  var least = F64.infinity()
   if size <= largest_copied {
     copy_panels(original, edit panels, edit scales, edit row_sums)
   } else {
-    measure_bands(original, edit scales[..size], edit row_sums[..size])
+    least = measure_bands(original, edit scales[..size], edit row_sums[..size])
   }
 
   is_badly_balanced = choose_scales(edit scales)
@@ -83,17 +92,28 @@ pub simd fn ScaledMatrix.of(original: View<F64>) -> ScaledMatrix fails NumericEr
     }
   }
 
+  // One floor has to serve every row, so it's that of the smallest.
+  floor = negligible / largest_magnitude(scales[..size])
   if not panels.is_empty() {
     for top in 0..stride by vector_lanes {
       factors = part(scales, top)
       edit panel = panels[top * stride..][..size * vector_lanes]
       for column in 0..size {
-        for k in 0..vector_lanes { panel[column * vector_lanes + k] *= factors[k] }
+        for k, edit entry in panel.chunk(column, vector_lanes) {
+          entry = zero_below(entry, floor) * factors[k]
+        }
       }
     }
   }
 
-  ScaledMatrix { original, scales, row_sums, panels, is_badly_balanced }
+  ScaledMatrix {
+    original,
+    scales,
+    row_sums,
+    panels,
+    floor: if least < floor { floor } else { 0.0 },
+    is_badly_balanced,
+  }
 }
 
 pub fn ScaledMatrix.size(self) -> Size { @original.rows() }
@@ -104,6 +124,16 @@ pub fn ScaledMatrix.stride(self) -> Size { @scales.size }
 // The row's scale is 2 to this power.
 pub inline fn ScaledMatrix.row_shift(self, row: Size) -> Int {
   Int(@scales[row].bits() >> 52) - 1023
+}
+
+// Some of the caller's entries, as the residuals see them.
+pub inline fn ScaledMatrix.above_floor(self, entries: Lanes) -> Lanes {
+  var kept = entries
+  if @floor > 0.0 {
+    for k in 0..vector_lanes { kept[k] = zero_below(kept[k], @floor) }
+  }
+
+  kept
 }
 
 fn scaled_sum(row: View<F64>, scale: F64) -> F64 fails NumericError {
@@ -200,8 +230,10 @@ inline fn Sizes.add(edit self, entries: Lanes) {
   }
 }
 
-fn measure_bands(original: View<F64>, edit peaks: [F64], edit sums: [F64]) {
+// Returns the least magnitude that isn't zero.
+fn measure_bands(original: View<F64>, edit peaks: [F64], edit sums: [F64]) -> F64 {
   size = original.rows()
+  var leasts = List.filled(size, F64.infinity())
   parallel.each_index(size.ceil_div(band_rows), band => {
     top = band * band_rows
     rows = original.block(top, 0, min(band_rows, size - top), size)
@@ -209,26 +241,40 @@ fn measure_bands(original: View<F64>, edit peaks: [F64], edit sums: [F64]) {
       rows,
       edit peaks.chunk_up_to(band, band_rows),
       edit sums.chunk_up_to(band, band_rows),
+      edit leasts.chunk_up_to(band, band_rows),
     )
   })
+
+  leasts.min() else panic("there's a row")
 }
 
-simd fn measure_rows(rows: View<F64>, edit peaks: [F64], edit sums: [F64]) {
-  require peaks.size == sums.size == rows.rows()
+// Passes over an entry of zero.
+inline fn lesser(least: F64, entry: F64) -> F64 {
+  if entry == 0.0 { least } else { smaller(least, entry.abs()) }
+}
+
+simd fn measure_rows(rows: View<F64>, edit peaks: [F64], edit sums: [F64], edit leasts: [F64]) {
+  require peaks.size == sums.size == leasts.size == rows.rows()
 
   simd512.enable()
   match rows.layout.order {
     :by_rows => for row in 0..rows.rows() {
       line = rows.line(row)
-      var sizes = Sizes {}
-      for at in 0..line.size / vector_lanes { sizes.add(part(line, at * vector_lanes)) }
+      var sizes = Sizes {}, lows = [F64.infinity(); vector_lanes]
+      for at in 0..line.size / vector_lanes {
+        entries = part(line, at * vector_lanes)
+        sizes.add(entries)
+        for k in 0..vector_lanes { lows[k] = lesser(lows[k], entries[k]) }
+      }
+
+      var least = join_lanes(lows, smaller)[0]
       var peak = join_lanes(sizes.peaks, larger)[0]
       var sum = join_lanes(sizes.sums, (a, b) => a + b)[0]
       for entry in line.last_items(line.size % vector_lanes) {
-        (peak, sum) = (larger(peak, entry.abs()), sum + entry.abs())
+        (peak, sum, least) = (larger(peak, entry.abs()), sum + entry.abs(), lesser(least, entry))
       }
 
-      (peaks[row], sums[row]) = (peak, sum)
+      (peaks[row], sums[row], leasts[row]) = (peak, sum, least)
     }
     // Four columns are read side by side, so that more of them is on its way from memory.
     :by_columns => for column in 0..rows.columns() by 4 {
@@ -240,11 +286,13 @@ simd fn measure_rows(rows: View<F64>, edit peaks: [F64], edit sums: [F64]) {
           peaks[i] = larger(larger(peaks[i], a[i].abs()), b[i].abs())
           peaks[i] = larger(larger(peaks[i], c[i].abs()), d[i].abs())
           sums[i] += (a[i].abs() + b[i].abs()) + (c[i].abs() + d[i].abs())
+          leasts[i] = lesser(lesser(lesser(lesser(leasts[i], a[i]), b[i]), c[i]), d[i])
         }
       } else {
         for j in column..rows.columns() {
           for i, entry in rows.line(j) {
             (peaks[i], sums[i]) = (larger(peaks[i], entry.abs()), sums[i] + entry.abs())
+            leasts[i] = lesser(leasts[i], entry)
           }
         }
       }

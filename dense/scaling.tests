@@ -54,6 +54,24 @@ test "every row is measured, in a matrix that's copied and in one that isn't" {
     expect scaled.row_sums[row] == sum * scaled.scales[row]
   }
 
+  expect scaled.floor == 0.0
+
   entries[each(0, size * size - 1)] = F64.nan()
   expect ScaledMatrix.of(View.over(entries, layout)) fails :not_finite
+}
+
+test "an entry is negligible only beside the smallest row, wherever it lies" {
+  (size, order) = (largest_copied + 3, each(Order.all))
+  layout = Layout { rows: size, columns: size, stride: size, order }
+  var entries = List.filled(size * size, 0.0)
+  for row in 0..size {
+    entries[layout.index(row, row)] = if row == 7 { 1e-100 } else { 1.0 }
+  }
+
+  at = layout.index(5, each(0, size - 1))
+  entries[at] = 1e-250
+  expect ScaledMatrix.of(View.over(entries, layout)).floor == 0.0
+
+  entries[at] = -1e-260
+  expect 1e-260 < ScaledMatrix.of(View.over(entries, layout)).floor < 1e-250
 }

@@ -7,6 +7,7 @@ import ./layout { Layout }
 import ./product
 import ./scaling { ScaledMatrix }
 import ./squares { load_square, store, transposed }
+import ./underflow { zero_below }
 import ./vectors { least_for_tiles, padded, part, vector_lanes }
 import ./views { View }
 
@@ -34,29 +35,63 @@ pub fn subtract_roughly(matrix: ScaledMatrix, xs: [F64], edit rests: [F64]) {
   weights = by_rows(matrix, xs, width)
   var sums = List.filled(matrix.stride() * width, 0.0)
   layout = Layout.row_major(size, width)
-  product.add(edit sums, layout, matrix.original, View.over(weights, layout), 1.0)
+  right = View.over(weights, layout)
+  if matrix.floor == 0.0 {
+    product.add(edit sums, layout, matrix.original, right, 1.0)
+  } else {
+    each_block(matrix, edit sums, width, (edit band, _, step, left) => {
+      target = Layout.row_major(left.rows(), width)
+      product.add(edit band, target, left, right.block(step, 0, left.columns(), width), 1.0)
+    })
+  }
+
   subtract_columns(matrix, sums, width, edit rests)
 }
 
 // The same with anchored sums. No entry of `xs` may be over 1, and a sum's error is as if one were.
 pub fn subtract_products(matrix: ScaledMatrix, xs: [F64], edit rests: [F64]) {
-  (size, width) = (matrix.size(), padded(xs.size / matrix.stride()))
+  width = padded(xs.size / matrix.stride())
   weights = by_rows(matrix, xs, width)
 
   // Each row has the exact parts of its sums, and then what those lost.
   var sums = List.filled(matrix.stride() * 2 * width, 0.0)
-  sums[..size * 2 * width].parallel_chunks(band_rows * 2 * width, (at, edit band) => {
-    (top, rows) = (at / (2 * width), band.size / (2 * width))
-    anchors =
-      List.filled_by(rows, i => anchor_for(matrix.row_sums[top + i] / matrix.scales[top + i]))
-    for step in 0..size by block_depth {
-      block = matrix.original.block(top, step, rows, min(block_depth, size - step))
-      block.with_rows(left => sum_tiles(left, anchors, weights[step * width..], width, edit band))
-    }
+  anchors = List.filled_by(matrix.size(), i => anchor_for(matrix.row_sums[i] / matrix.scales[i]))
+  each_block(matrix, edit sums, 2 * width, (edit band, top, step, left) => {
+    sum_tiles(left, anchors[top..], weights[step * width..], width, edit band)
   })
 
   subtract_columns(matrix, sums, 2 * width, edit rests)
   subtract_columns(matrix, sums[width..], 2 * width, edit rests)
+}
+
+// Gives `add` a band of `sums`, and each block of the matrix in those rows, after its first row and
+// column. The block is stored by rows, and has zeros for negligible entries.
+inline fn each_block(
+  matrix: ScaledMatrix,
+  edit sums: [F64],
+  row_size: Size,
+  add: pure fn(edit [F64], Size, Size, View<F64>),
+) {
+  size = matrix.size()
+  sums[..size * row_size].parallel_chunks(band_rows * row_size, (at, edit band) => {
+    (top, rows) = (at / row_size, band.size / row_size)
+    for step in 0..size by block_depth {
+      block = matrix.original.block(top, step, rows, min(block_depth, size - step))
+      if matrix.floor == 0.0 {
+        block.with_rows(left => add(edit band, top, step, left))
+      } else {
+        kept = copy_above(block, matrix.floor)
+        add(edit band, top, step, View.over(kept, Layout.row_major(rows, block.columns())))
+      }
+    }
+  })
+}
+
+simd fn copy_above(block: View<F64>, floor: F64) -> List<F64> {
+  simd512.enable()
+  var entries = block.list()
+  for edit entry in entries { entry = zero_below(entry, floor) }
+  entries
 }
 
 // The vectors as columns, in rows of `width` entries.

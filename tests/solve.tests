@@ -328,3 +328,10 @@ test "a tiny entry of b keeps its digits" {
   tiny = each(1e-16, 1e-30)
   expect solve(Matrix.identity(2), [1.0, tiny]).x[1].is_near(tiny, 1e-7 * tiny)
 }
+
+test "many columns of a large system whose entries fade to nothing" {
+  set_time_limit(120s)
+  var rng = random.new(9)
+  matrix = Matrix.filled_by(260, 260, (i, j) => (-3.0 * F64((i - j).abs())).exp())
+  expect_columns(matrix, random_matrix(edit rng, 260, 8), 1e-15, :single, each(Order.all))
+}
