@@ -1,0 +1,67 @@
+// A sound system isn't refused as stalled, however its zeros and its columns' units lie.
+
+import densolve { Matrix, NumericError, Solution, Solver, solve, solve_many }
+import ./exact { Problem }
+import ./samples { exact_backward_error, is_within }
+
+fn true_error(matrix: Matrix, x: [F64], b: [F64]) -> F64 {
+  best = Problem.of(matrix, b, b.map(_ => 1.0)).best() else panic("the matrix is regular")
+  best.error(x)
+}
+
+// Solves plainly and with kept factors, and checks what the answer says of itself.
+fn checked(matrix: Matrix, b: [F64]) -> Solution<List<F64>> {
+  solution = solve(matrix, b)
+  var solver = Solver.new(matrix)
+  expect solver.solve(b) == solution
+  expect exact_backward_error(matrix, solution.x, b) <= solution.backward_error <= 1e-15
+  expect true_error(matrix, solution.x, b) <= solution.error_estimate
+  solution
+}
+
+test "a triangular system whose answer is mostly zeros" {
+  matrix = Matrix.of_rows([
+    [6e-8, 0.0, 0.0, 0.0],
+    [6e-8, 1e-12, 0.0, 0.0],
+    [1e-8, 5e-12, 7e4, 0.0],
+    [-6e-8, -9e-12, -2e4, 5e11],
+  ])
+
+  b = [0.0, 0.0, 0.0, 1.0]
+  expect is_within(checked(matrix, b).x, [0.0, 0.0, 0.0, 2e-12], 1e-20)
+
+  var solver = Solver.new(matrix)
+  expect solve(matrix, b, 1e-30) fails NumericError.stalled(_)
+  expect solver.solve(b, 1e-30) fails NumericError.stalled(_)
+}
+
+test "a triangular system whose b is its rows' sums" {
+  matrix = Matrix.of_rows([
+    [9e-6, 0.0, 0.0, 0.0],
+    [-5e-6, 1e-15, 0.0, 0.0],
+    [-8e-6, -5e-15, 70.0, 0.0],
+    [-1e-6, -7e-15, 20.0, 6e4],
+  ])
+
+  solution = checked(matrix, [9e-6, -4.999999999e-6, 69.99999199999999, 60019.999999])
+  expect is_within(solution.x, [1.0, 1.000000321264849, 1.0, 1.0], 1e-4)
+}
+
+test "the inverse of a triangular matrix" {
+  matrix = Matrix.of_rows([
+    [9e-7, 0.0, 0.0, 0.0],
+    [-7e-7, 5e-11, 0.0, 0.0],
+    [1e-7, 4e-11, 1e6, 0.0],
+    [5e-7, -9e-11, 1e6, 5e20],
+  ])
+
+  identity = Matrix.identity(4)
+  inverse = solve_many(matrix, identity)
+  var solver = Solver.new(matrix)
+  expect solver.solve_many(identity) == inverse
+  expect inverse.x.at(1, 1).is_near(2e10, 1.0) and inverse.x.at(3, 3).is_near(2e-21, 1e-30)
+  for column in 0..4 {
+    (x, b) = (inverse.x.block(0, column, 4, 1).list(), identity.block(0, column, 4, 1).list())
+    expect exact_backward_error(matrix, x, b) <= inverse.backward_error <= 1e-15
+  }
+}
