@@ -125,6 +125,8 @@ pub fn Problem.best(self) -> Best? {
   }
 }
 
+pub fn Best.rounded(self) -> List<F64> { @x.map(entry => entry.rounded()) }
+
 // `max |x - best x| / max |x|`, with 0/0 as 0.
 pub fn Best.error(self, x: [F64]) -> F64 {
   largest = x.map(entry => entry.abs()).max() else 0.0
@@ -159,7 +161,7 @@ test "the exact version gets a weighted line" {
   matrix = Matrix.of_rows([[1.0, 0.0], [1.0, 1.0], [1.0, 2.0], [1.0, 3.0]])
   problem = Problem.of(matrix, [1.0, 3.0, F64.nan(), 8.0], [1.0, 2.0, 0.0, 3.0])
   best = problem.best() else panic("the columns are independent")
-  x = best.x.map(entry => entry.rounded())
+  x = best.rounded()
   expect x == [41.0 / 53.0, 127.0 / 53.0] and 0.0 < best.error(x) < 1.2e-16
   expect best.diagonal.map(entry => entry.rounded()) == [29.0 / 53.0, 6.0 / 53.0]
   expect problem.residual_length(x).is_near(0.33646329245522655, 1e-16)

@@ -1,8 +1,9 @@
 // A sound system isn't refused as stalled, however its zeros and its columns' units lie.
 
 import densolve { Matrix, NumericError, Solution, Solver, solve, solve_many }
+import random
 import ./exact { Problem }
-import ./samples { exact_backward_error, is_within }
+import ./samples { exact_backward_error, is_within, times }
 
 fn true_error(matrix: Matrix, x: [F64], b: [F64]) -> F64 {
   best = Problem.of(matrix, b, b.map(_ => 1.0)).best() else panic("the matrix is regular")
@@ -63,5 +64,57 @@ test "the inverse of a triangular matrix" {
   for column in 0..4 {
     (x, b) = (inverse.x.block(0, column, 4, 1).list(), identity.block(0, column, 4, 1).list())
     expect exact_backward_error(matrix, x, b) <= inverse.backward_error <= 1e-15
+  }
+}
+
+type Side = Int where 3 <= it <= 7
+type Zeros = above | below | scattered
+
+// Its entries have one digit, and each column's unit is up to `digits` powers of ten from 1.
+fn drawn(edit rng: random.Rng, size: Size, zeros: Zeros, digits: Int) -> Matrix {
+  units = List.filled_by(size, _ => F64(10).powi(rng.between(-digits, digits)))
+  Matrix.filled_by(size, size, (i, j) => {
+    is_zero = match zeros {
+      :above => i < j
+      :below => i > j
+      :scattered => i != j and rng.chance(0.6)
+    }
+
+    if is_zero { 0.0 } else { F64(rng.between(1, 9)).copysign(rng.normal()) * units[j] }
+  })
+}
+
+// Whether the balanced matrix is well conditioned, and the exact answer meets the tolerance once
+// it's rounded. A guess that comes back untouched shows that.
+fn is_sound(matrix: Matrix, b: [F64], tolerance: F64) -> Bool {
+  best = Problem.of(matrix, b, b.map(_ => 1.0)).best() else return false
+  solution = solve(matrix, b, tolerance, guess: best.rounded()) catch NumericError(_) {
+    return false
+  }
+
+  solution.method.corrections == 0 and solution.condition < 1e12
+}
+
+// Refusals are rare, so each run draws several systems.
+test "a sound system is solved, alone or with other b's, in any units and to any tolerance" (
+  size: Side,
+  zeros: Zeros,
+  seed: Int,
+) {
+  set_time_limit(120s)
+  var rng = random.new(seed)
+  for digits in [3, 20, 20, 140, 300] {
+    matrix = drawn(edit rng, size, zeros, digits)
+    tolerance = [1e-6, 1e-15, 1e-15, 1.2e-16, 5e-17][rng.below(5)]
+    units = List.filled_by(size, j => List.filled_by(size, i => F64(Int(i == j))))
+    for b in [times(matrix, List.filled(size, 1.0)), units[0], units[size - 1]] {
+      _ = solve(matrix, b, tolerance) catch NumericError(_) {
+        expect not is_sound(matrix, b, tolerance)
+      }
+    }
+
+    _ = solve_many(matrix, Matrix.identity(size), tolerance) catch NumericError(_) {
+      expect not units.all(b => is_sound(matrix, b, tolerance))
+    }
   }
 }
