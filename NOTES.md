@@ -25,7 +25,7 @@
 - Single precision takes an entry of the scaled matrix or its factors for zero if it's below `2^-52`, and one of an answer or a correction if it's below about `2^-116` of x's largest. So an unknown that's far too small to count may come back as 0. Double precision drops nothing.
 - Single precision is given up after a zero pivot, a failed probe or a stall, and the account says which. The probes are two right-hand sides that are refined once for each factoring. Factors that fail them can't give an honest estimate, so they aren't used even if the caller's b would have passed.
 - Refinement has stalled when a step fails to halve the error. It stops as soon as the tolerance is met, and has no limit on its steps.
-- Where columns are scaled, the balanced system is refined first. If either measure is then still short, only the rows that aren't well within the tolerance are corrected, for as long as each step halves their largest residual. The account counts both kinds of correction.
+- Where columns are scaled, the balanced system is refined first. If either measure is then still short, only the rows that aren't well within the tolerance are corrected, for as long as each step halves their largest residual, or the largest entry of some x. The account counts both kinds of correction.
 - The error estimate is the larger of what the condition allows and twice the correction that would come next. That correction isn't worked out if three or more were made, and each was 32 times smaller than the condition allows.
 - Where columns are scaled, that correction is always worked out. Both parts are found for y, and multiplied by `max c[j] * max |y[j]| / max |x[j]|`, since any unknown could hold the error. So the estimate can be infinite.
 - Where columns are scaled, an unknown that's too small for a double fails with `:stalled`, if it counts in the balanced units. One whose rounding error is too large for a double fails with `:overflow`, even if it's truly 0.

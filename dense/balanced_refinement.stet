@@ -101,9 +101,9 @@ fn refine_in_both<T: Float + Ordered, lanes>(
     if error <= tolerance { result.outcome.corrections == old corrections }
   }
 
-  var previous = F64.infinity()
+  var previous = F64.infinity(), least_sizes = List.filled(bs.columns(), F64.infinity())
 
-  // allow(may-not-terminate): Each pass halves a residual that has a floor.
+  // allow(may-not-terminate): Each pass halves a residual or an answer, and both have floors.
   loop {
     invariant if is_given { is_padded(xs, matrix.size(), matrix.stride()) }
     invariant corrections >= old corrections
@@ -119,7 +119,8 @@ fn refine_in_both<T: Float + Ordered, lanes>(
     if error.is_finite() and error > tolerance {
       part = if previous.is_finite() { settled_later } else { settled_at_first }
       rests = unmet_rests(matrix, system, given, scaled, settled: part * tolerance)
-      if largest(rests) < least_progress * previous {
+      has_shrunk = note_sizes(xs, matrix.stride(), edit least_sizes)
+      if has_shrunk or largest(rests) < least_progress * previous {
         // A correction only has to make progress.
         step = refine(system.matrix, factors, condition, system.columns(rests), least_progress)
         system.add_steps(step.xs, edit xs)
@@ -133,6 +134,20 @@ fn refine_in_both<T: Float + Ordered, lanes>(
       with_estimates(Outcome { backward_error: error, corrections }, system, factors, scaled, xs)
     return Attempt { xs, outcome }
   }
+}
+
+// Returns whether some answer is under half of its least size so far, and keeps each that is.
+//
+// An answer's largest entry can be mere noise in a small column's unknown. Correcting that is
+// progress, though rows that looked settled beside it may then have larger residuals to correct.
+fn note_sizes(xs: [F64], stride: Size, edit least_sizes: [F64]) -> Bool {
+  var has_shrunk = false
+  for number, edit least in least_sizes {
+    size = largest(xs.chunk(number, stride))
+    if size < least_progress * least { (least, has_shrunk) = (size, true) }
+  }
+
+  has_shrunk
 }
 
 // The residuals to correct next, in the balanced units.
