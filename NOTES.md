@@ -15,6 +15,7 @@
 9. Nothing in a row of weight 0, or in its b, affects my fit.
 10. A guess that's good enough comes back untouched.
 11. If I never give a guess, guesses cost me nothing: no answer, refusal or account is different, and no call is slower.
+12. If the balanced matrix is well conditioned, and the exact answer meets my tolerance once it's rounded to doubles, I'm not told that the solve stalled.
 
 ## Other rules
 - Each row has to meet the tolerance by itself. An answer's error against a matrix A is the largest, over the rows, of `|b[i] - (A x)[i]| / (sum of |A[i, j]| * max |x[j]| + |b[i]|)`, plus a margin for rounding. If no columns are scaled, that's `backward_error`, and `condition` estimates the largest row sum of `|inverse of A| * |A|`.
@@ -25,10 +26,10 @@
 - Single precision takes an entry of the scaled matrix or its factors for zero if it's below `2^-52`, and one of an answer or a correction if it's below about `2^-116` of x's largest. So an unknown that's far too small to count may come back as 0. Double precision drops nothing.
 - Single precision is given up after a zero pivot, a failed probe or a stall, and the account says which. The probes are two right-hand sides that are refined once for each factoring. Factors that fail them can't give an honest estimate, so they aren't used even if the caller's b would have passed.
 - Refinement has stalled when a step fails to halve the error. It stops as soon as the tolerance is met, and has no limit on its steps.
-- Where columns are scaled, the balanced system is refined first. If either measure is then still short, only the rows that aren't well within the tolerance are corrected, for as long as each step halves their largest residual, or the largest entry of some x. The account counts both kinds of correction.
+- Where columns are scaled, the balanced system is refined first. If either measure is then still short, only the rows that aren't well within the tolerance are corrected, for as long as each step halves their largest residual, or the largest entry of some x. If that falls short with factors in double precision, the answer is worked out with exact sums and rounded once. The account counts all three kinds of correction.
 - The error estimate is the larger of what the condition allows and twice the correction that would come next. That correction isn't worked out if three or more were made, and each was 32 times smaller than the condition allows.
 - Where columns are scaled, that correction is always worked out. Both parts are found for y, and multiplied by `max c[j] * max |y[j]| / max |x[j]|`, since any unknown could hold the error. So the estimate can be infinite.
-- Where columns are scaled, an unknown that's too small for a double fails with `:stalled`, if it counts in the balanced units. One whose rounding error is too large for a double fails with `:overflow`, even if it's truly 0.
+- Where columns are scaled, an unknown that's too small for a double fails with `:stalled`, if it counts in the balanced units.
 - A tolerance has to be above 0 and below 1. One that doubles can't meet fails with `:stalled`, which holds the backward error that was reached.
 - Once a Solver has moved to double precision it stays there, even if the solve that moved it failed. It keeps the last try's factors in the same way. Factors that fail the probes are never kept.
 - `solve_many` succeeds only if every column does, and reports the errors of the worst. Columns are refined 64 at a time, and the account gives the most corrections that any of those batches took.

@@ -2,10 +2,12 @@
 // and its answers are then measured in the caller's units as well, and corrected if they need it.
 
 import ./balanced_systems { BalancedSystem }
+import ./exact_refinement { replace_unmet }
 import ./factoring { Factors }
 import ./measures { Residuals, batch_of, batch_vectors, measure, measure_batch, residuals_of }
 import ./refinement { Attempt, Outcome, is_uncorrected, least_progress, refine, refine_from }
 import ./scaling { ScaledMatrix }
+import ./underflow { is_single }
 import ./vectors { is_padded, largest }
 import ./views { View }
 
@@ -31,7 +33,20 @@ pub fn refine_batch<T: Float + Ordered, lanes>(
   first = refine(system.matrix, factors, condition, system.sides(), tolerance)
   var xs = List.filled(first.xs.size, 0.0)
   system.add_steps(first.xs, edit xs)
-  refine_in_both(matrix, system, factors, condition, bs, tolerance, xs, first.outcome.corrections)
+  attempt =
+    refine_in_both(matrix, system, factors, condition, bs, tolerance, xs, first.outcome.corrections)
+
+  // Exact sums cost more than factors in double precision do, so they come after those. They're no
+  // help to factors that can't solve the balanced system.
+  is_sound = first.outcome.meets(max(tolerance, F64.epsilon()))
+  if attempt.outcome.meets(tolerance) or is_single<T>() or not is_sound { return attempt }
+
+  var exact = attempt.xs
+  steps = replace_unmet(matrix, factors, condition, bs, tolerance, edit exact)
+
+  // With no tolerance to meet, they're only measured.
+  corrections = attempt.outcome.corrections + steps
+  refine_in_both(matrix, system, factors, condition, bs, F64.infinity(), exact, corrections)
 }
 
 // The same for one right-hand side, from a guess. Returns none if that doesn't lead to an answer

@@ -13,7 +13,8 @@ const lowest_unknown = -960
 const highest_unknown = 1024
 
 // A balanced matrix, and some right-hand sides in its units. Each of those is also multiplied by 2
-// to its own shift, which brings its largest entry just under 1. All vectors here are padded.
+// to its own shift, which brings its largest entry just under 1, or another power of two. All
+// vectors here are padded.
 pub type BalancedSystem {
   pub readonly matrix: ScaledMatrix,
   balanced: read Balanced,
@@ -21,7 +22,8 @@ pub type BalancedSystem {
   shifts: List<Int>,
 }
 
-pub fn BalancedSystem.of(balanced: Balanced, bs: View<F64>) -> BalancedSystem {
+// Each b's largest entry ends up just under `2^exponent`.
+pub fn BalancedSystem.of(balanced: Balanced, bs: View<F64>, exponent: Int = 0) -> BalancedSystem {
   require bs.rows() == balanced.row_shifts.size
   claim result.matrix.size() == bs.rows()
 
@@ -31,7 +33,7 @@ pub fn BalancedSystem.of(balanced: Balanced, bs: View<F64>) -> BalancedSystem {
   if not bs.layout.is_empty() { bs.transposed().copy_to(edit entries, stride) }
   shifts = List.filled_by(bs.columns(), number => {
     edit b = entries.chunk(number, stride)[..matrix.size()]
-    shift = -(highest_exponent(b, balanced.row_shifts) else 0)
+    shift = exponent - (highest_exponent(b, balanced.row_shifts) else 0)
     for row, edit entry in b { entry = times_power(entry, balanced.row_shifts[row] + shift) }
     shift
   })

@@ -36,6 +36,7 @@ pub fn check_all(edit rng: random.Rng) {
     }
 
     for size in [50, 1100] { check_kept(edit rng, size, order) }
+    check_exact(edit rng, 600, order)
   }
 }
 
@@ -155,6 +156,25 @@ fn check_kept(edit rng: random.Rng, size: Size, order: Order) {
 fn stalls(edit solver: Solver, b: [F64]) -> Bool {
   _ = solver.solve(b, tolerance: 1e-25) catch NumericError.stalled(_) { return true }
   false
+}
+
+// The small columns' unknowns are truly 0, and any noise in them is too large for a double. So only
+// exact sums find these answers.
+fn check_exact(edit rng: random.Rng, size: Size, order: Order) {
+  whole = integers(edit rng, size, size)
+  matrix = Matrix.filled_by(size, size, (i, j) => whole.at(i, j).ldexp(-900 * (j % 2)))
+  xs = List.filled_by(9, _ => {
+    List.filled_by(size, j => F64(rng.below(1 << 30) * (1 - j % 2)).ldexp(300))
+  })
+
+  bs = xs.map(x => times(matrix, x))
+  part = embedded(matrix, order, F64.nan())
+  solution = solve_many(part.view(), Matrix.filled_by(size, bs.size, (i, number) => bs[number][i]))
+  for number, x in xs {
+    for j, entry in x {
+      check(solution.x.at(j, number).is_near(entry, 1e-15 * largest(x)), "an exact answer")
+    }
+  }
 }
 
 type Defect = equal_rows | summed_rows | summed_columns | zero_column

@@ -118,3 +118,10 @@ test "a sound system is solved, alone or with other b's, in any units and to any
     }
   }
 }
+
+// The small column's unknown is truly 0, and any noise in it is too large for a double.
+test "noise doesn't make an answer overflow" {
+  large = F64((1 << 30) + 1).ldexp(270)
+  matrix = Matrix.of_rows([[5.0, 6e-300], [9.0, -1e-300]])
+  expect checked(matrix, [5.0 * large, 9.0 * large]).x == [large, 0.0]
+}
