@@ -1,5 +1,6 @@
-import densolve { Matrix, NumericError, solve, solve_many }
+import densolve { Matrix, NumericError, Solver, solve, solve_many }
 import random
+import ./exact { solve_error }
 import ./samples { hilbert, random_matrix, triple_loop }
 
 type Side = Int where 2 <= it <= 24
@@ -223,4 +224,17 @@ test "Hilbert matrices go from single precision, to double, to being refused" {
   expect solve(hilbert(5), [1.0; 5]).method.precision() == :single
   expect solve(hilbert(11), [1.0; 11]).method.fallback == :probe_stalled
   expect solve(hilbert(20), [1.0; 20]) fails NumericError.singular
+}
+
+test "the estimate covers the true error when all of x is subnormal" {
+  (matrix, b, tolerance) = each(
+    (Matrix.of_rows([[0.9, -0.5], [1.1, 0.0]]), [-7e-315, -6e-315], 1e-9),
+    (Matrix.of_rows([[1.0, -0.8609146108889809], [1.0, 0.0]]), [5e-324, 0.0], 0.9999),
+  )
+
+  solution = solve(matrix, b, tolerance)
+  expect solve_error(matrix, solution.x, b) <= solution.error_estimate
+
+  var solver = Solver.new(matrix)
+  expect solver.solve(b, tolerance) == solution
 }

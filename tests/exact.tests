@@ -139,6 +139,12 @@ pub fn Best.error(self, x: [F64]) -> F64 {
   errors.max() else 0.0
 }
 
+// The same for a regular square system.
+pub fn solve_error(matrix: Matrix, x: [F64], b: [F64]) -> F64 {
+  best = Problem.of(matrix, b, b.map(_ => 1.0)).best() else panic("the matrix is regular")
+  best.error(x)
+}
+
 pub fn Problem.standard_errors(self, best: Best, x: [F64]) -> List<F64>? {
   spare = @b.size - x.size
   if spare == 0 { return none }

@@ -2,13 +2,8 @@
 
 import densolve { Matrix, NumericError, Solution, Solver, solve, solve_many }
 import random
-import ./exact { Problem }
+import ./exact { Problem, solve_error }
 import ./samples { exact_backward_error, is_within, times }
-
-fn true_error(matrix: Matrix, x: [F64], b: [F64]) -> F64 {
-  best = Problem.of(matrix, b, b.map(_ => 1.0)).best() else panic("the matrix is regular")
-  best.error(x)
-}
 
 // Solves plainly and with kept factors, and checks what the answer says of itself.
 fn checked(matrix: Matrix, b: [F64]) -> Solution<List<F64>> {
@@ -16,7 +11,7 @@ fn checked(matrix: Matrix, b: [F64]) -> Solution<List<F64>> {
   var solver = Solver.new(matrix)
   expect solver.solve(b) == solution
   expect exact_backward_error(matrix, solution.x, b) <= solution.backward_error <= 1e-15
-  expect true_error(matrix, solution.x, b) <= solution.error_estimate
+  expect solve_error(matrix, solution.x, b) <= solution.error_estimate
   solution
 }
 
