@@ -1,4 +1,4 @@
-import densolve { Matrix, NumericError, Solver, solve, solve_many }
+import densolve { Matrix, NumericError, Solver, fit, solve, solve_many }
 import random
 import ./exact { solve_error }
 import ./samples { hilbert, random_matrix, triple_loop }
@@ -237,4 +237,41 @@ test "the estimate covers the true error when all of x is subnormal" {
 
   var solver = Solver.new(matrix)
   expect solver.solve(b, tolerance) == solution
+}
+
+type SmallSide = Int where 2 <= it <= 4
+type Digits = Int where 0 <= it <= 15
+
+// Zeros can mislead the search for the condition, and then only the next correction shows the
+// error.
+test "the estimate covers the true error of an answer of any size, by any call" (
+  size: SmallSide,
+  digits: Digits,
+  seed: Int,
+) {
+  set_time_limit(120s)
+  var rng = random.new(seed)
+  tolerance = 0.9999 * F64(10).powi(-digits)
+  for _ in 0..50 {
+    spread = if rng.chance(0.8) { 0 } else { 20 }
+    units = List.filled_by(size, _ => rng.between(-spread, spread))
+    matrix = Matrix.filled_by(size, size, (_, j) => {
+      if rng.chance(0.3) { 0.0 } else { rng.normal().ldexp(units[j]) }
+    })
+
+    // Most answers are so small that they have few more digits than the tolerance asks for.
+    shift = -1074 + 3 * digits + rng.below(if rng.chance(0.8) { 16 } else { 2000 })
+    b = List.filled_by(size, _ => rng.normal().ldexp(shift))
+    solution = solve(matrix, b, tolerance) catch NumericError(_) { continue }
+    expect solve_error(matrix, solution.x, b) <= solution.error_estimate
+
+    guessed = solve(matrix, b, tolerance, guess: solution.x)
+    expect solve_error(matrix, guessed.x, b) <= guessed.error_estimate
+
+    many = solve_many(matrix, Matrix.filled_by(size, 2, (i, k) => b[i] * F64(k)), tolerance)
+    expect solve_error(matrix, many.x.block(0, 1, size, 1).list(), b) <= many.error_estimate
+
+    fitted = fit(matrix, b, tolerance: tolerance) catch NumericError(_) { continue }
+    expect solve_error(matrix, fitted.x, b) <= fitted.error_estimate
+  }
 }
