@@ -9,7 +9,7 @@
 3. A product of any shape matches a plain triple loop, within rounding.
 4. I'm told that a solve succeeded only if the x that I got meets my tolerance against the matrix that I gave, whatever was scaled and whichever factors were used.
 5. I pay for a factoring in double precision only if single precision got nowhere, and the account says which one I got.
-6. The error estimate doesn't tell me that a bad answer is good, in any units. The package doesn't defend this against a matrix that's built to match its probes, which stay fixed so that results repeat.
+6. The error estimate doesn't tell me that a bad answer is good, in any units, however small the entries or the answer. The package doesn't defend this against a matrix that's built to match its probes, which stay fixed so that results repeat.
 7. I'm told that a fit succeeded only if the x that I got meets my tolerance for my own rows and weights, whatever was scaled inside.
 8. A fit's estimate doesn't call a bad fit good, however far the points lie from it.
 9. Nothing in a row of weight 0, or in its b, affects my fit.

@@ -94,7 +94,7 @@ pub simd fn estimate<T: Float + Ordered, lanes>(
   }
 
   if b.columns() == 0 { return Estimate { condition, attempt: none } }
-  attempt = refinement.finish(factors, condition, stride, edit steps[cut..], edit rests[cut..])
+  attempt = refinement.finish(factors, condition, stride, edit steps[cut..], rests[cut..])
   Estimate { condition, attempt: attempt.unpadded(matrix, proof_only(b)) }
 }
 

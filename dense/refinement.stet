@@ -202,7 +202,7 @@ pub simd fn Refinement.finish<T: Float + Ordered, lanes>(
   condition: F64,
   stride: Size,
   edit steps: [F64],
-  edit rests: [F64],
+  rests: [F64],
 ) -> Attempt {
   claim identical(result.xs, (old self).xs)
     and identical(result.outcome.backward_error, (old self).error)
@@ -217,13 +217,11 @@ pub simd fn Refinement.finish<T: Float + Ordered, lanes>(
   var next_change = 0.0
   if corrections < ample_corrections or not (@magnification * ample_margin <= condition) {
     factors.solve(rests, edit steps)
+
+    // A step is compared in its residual's units, since it could underflow in the answer's own.
     for number in 0..@bs.count() {
-      edit change = rests.chunk(number, stride)
-      @bs.unshift(number, steps.chunk(number, stride), edit change)
-      size = largest(change)
-      if size > 0.0 {
-        next_change = max(next_change, size / largest(@xs.chunk(number, stride)))
-      }
+      size = largest(steps.chunk(number, stride))
+      if size > 0.0 { next_change = max(next_change, size / @bs.x_size(number)) }
     }
   }
 
@@ -260,7 +258,7 @@ pub simd fn refine<T: Float + Ordered, lanes>(
     refinement.advance(matrix, steps, edit rests)
   }
 
-  refinement.finish(factors, condition, stride, edit steps, edit rests)
+  refinement.finish(factors, condition, stride, edit steps, rests)
 }
 
 // Solves for one right-hand side, from a guess that's a padded vector. Returns none if that doesn't
@@ -313,7 +311,7 @@ pub simd fn refine_from<T: Float + Ordered, lanes>(
   }
 
   if not (refinement.error <= tolerance) { return none }
-  refinement.finish(factors, condition, matrix.stride(), edit steps, edit rests)
+  refinement.finish(factors, condition, matrix.stride(), edit steps, rests)
 }
 
 // Corrects the answers by rough residuals, until the next is expected to meet the tolerance.
