@@ -1,4 +1,6 @@
 import densolve { Layout, Matrix, Order, View }
+import sim
+import tasks
 
 fn counting(rows: Size, columns: Size) -> Matrix {
   Matrix.filled_by(rows, columns, (row, column) => F64(10 * row + column))
@@ -28,6 +30,20 @@ test "an empty block may lie on the edge" {
   matrix = counting(2, 2)
   expect Matrix.of(matrix.block(2, 2, 0, 0)) == Matrix.zeros(0, 0)
   expect Matrix.of(matrix.block(1, 2, 1, 0)) == Matrix.zeros(1, 0)
+}
+
+test "and at the far corner of a view with a huge stride" {
+  entries = [1.0, 2.0]
+  view = View.of(entries, Layout { rows: 1, columns: 2, stride: 1 << 56 })
+  expect Matrix.of(view.block(1, 2, 0, 0)) == Matrix.zeros(0, 0)
+  expect Matrix.of(view.transposed().block(2, 1, 0, 0)) == Matrix.zeros(0, 0)
+}
+
+test "an empty block that's out of range panics" {
+  sim.allow_panics(1)
+  entries = [1.0, 2.0]
+  view = View.of(entries, Layout { rows: 1, columns: 2, stride: 1 << 56 })
+  expect tasks.isolated(() => view.block(2, 0, 0, 0).rows()) fails tasks.StopReport(_)
 }
 
 test "a caller's list is seen through a layout" {
