@@ -75,6 +75,7 @@ pub fn Matrix.at(self, row: Size, column: Size) -> edit F64 {
 // A view of `rows` by `columns` entries, whose first is at `row` and `column`.
 pub fn Matrix.block(self, row: Size, column: Size, rows: Size, columns: Size) -> View<F64> {
   require row + rows <= @height, column + columns <= @width
+  claim never panics
 
   @view().block(row, column, rows, columns)
 }

@@ -74,6 +74,7 @@ pub fn View.transposed(self) -> View<T> { View { entries: @entries, layout: @lay
 // The block of `rows` by `columns` entries whose first is at `row` and `column`.
 pub fn View.block(self, row: Size, column: Size, rows: Size, columns: Size) -> View<T> {
   require row + rows <= @rows(), column + columns <= @columns()
+  claim never panics
 
   View { entries: @entries, layout: @layout.block(row, column, rows, columns) }
 }

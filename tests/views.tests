@@ -1,4 +1,4 @@
-import densolve { Layout, Matrix, Order, View }
+import densolve { Layout, Matrix, Order, View, add_product, factor, fit, multiply, solve_many }
 import sim
 import tasks
 
@@ -63,4 +63,27 @@ test "a copy has each entry in its place, in either order" {
   expected = Matrix.filled_by(size, 7, (row, column) => F64(10 * column + row))
   expect Matrix.of(matrix.transposed()) == expected
   expect Matrix.of(matrix) == matrix
+}
+
+// A view of one line can have any stride, since it never takes it.
+test "every call treats a line with a huge stride as it treats any other" {
+  (size, order) = (each(1, 2, 9, 40, 300), each(Order.all))
+  (rows, columns) = if order == :by_rows { (1, size) } else { (size, 1) }
+  layout = Layout { rows, columns, stride: 1 << 56, order }
+  entries = List.filled_by(size, i => F64(i + 1))
+  view = View.of(entries, layout)
+  same = Matrix.of(view)
+  expect same.list() == entries
+  expect multiply(view, view.transposed()) == multiply(same, same.transposed())
+  expect multiply(view.transposed(), view) == multiply(same.transposed(), same)
+  expect factor(view).upper() == factor(same).upper()
+  expect solve_many(Matrix.identity(rows), view).x == same
+
+  corner = view.block(0, 0, 1, 1)
+  expect solve_many(corner, corner).x.list() == [1.0]
+  expect fit(if order == :by_rows { view.transposed() } else { view }, entries).x == [1.0]
+
+  var target = List.filled(size, 0.0)
+  add_product(edit target, layout, Matrix.identity(rows), view)
+  expect target == entries
 }
