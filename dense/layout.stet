@@ -74,7 +74,9 @@ pub fn Layout.block(self, row: Size, column: Size, rows: Size, columns: Size) ->
     every j in 0..columns { result.position(i, j) == @position(row + i, column + j) }
   }
 
-  Layout { ..self, rows, columns, start: @index(row, column) }
+  // An empty block has no first entry, and the place where one would be can be past any Size.
+  start = if rows == 0 or columns == 0 { @start } else { @index(row, column) }
+  Layout { ..self, rows, columns, start }
 }
 
 // The claims' own definition of where an entry lies.
