@@ -4,7 +4,7 @@ import cpu/simd512
 import ./magnitudes { larger, smaller }
 import ./squares { Square, join_lanes, load, load_square, store, store_square, transposed }
 import ./strips { strip_vectors, swap_rows }
-import ./underflow { flush, flushed }
+import ./underflow { flush, flushed, is_tiny }
 import ./vectors { with_zeros }
 
 // Factors the strip's rows from `top` on. Only its first
@@ -125,11 +125,7 @@ inline fn factor_panel<T: Float + Ordered, lanes>(
     there = panel[at + lanes * lanes]
     swaps[step] = F64(there).to_int() else panic("a place is a row's number")
 
-    // The pivot's row is now U's. Storing only what changes keeps the loads below from waiting.
-    for column in step + 1..columns {
-      edit entry = panel[at + column * lanes]
-      if flushed(entry) == 0 and entry != 0 { entry = 0 }
-    }
+    flush_row<T, lanes>(edit panel[at..], step + 1, columns)
 
     // If the largest is zero then so are the rest, and there's nothing to eliminate.
     pivot = if panel[at + step * lanes] == 0 { T(1.0) } else { panel[at + step * lanes] }
@@ -167,6 +163,14 @@ inline fn factor_panel<T: Float + Ordered, lanes>(
     }
 
     here += T(1.0)
+  }
+}
+
+// Flushes the pivot's row, which is now U's, in the columns from `first` up to `end`. Storing only
+// what changes keeps the loads that follow from waiting.
+inline fn flush_row<T: Float + Ordered, lanes>(edit panel: [T], first: Size, end: Size) {
+  for at in first * lanes..end * lanes by lanes {
+    if is_tiny(panel[at]) and panel[at] != 0 { panel[at] = 0 }
   }
 }
 

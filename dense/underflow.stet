@@ -24,8 +24,12 @@ pub inline fn zero_below<T: Float + Ordered>(number: T, floor: T) -> T {
   if number.abs() < floor { 0 } else { number }
 }
 
+pub inline fn is_tiny<T: Float + Ordered>(number: T) -> Bool {
+  is_single<T>() and number.abs() < T(least_single)
+}
+
 pub inline fn flushed<T: Float + Ordered>(number: T) -> T {
-  if is_single<T>() { zero_below(number, T(least_single)) } else { number }
+  if is_tiny(number) { 0 } else { number }
 }
 
 pub inline fn flush<T: Float + Ordered, lanes>(edit row: [T; lanes]) {
