@@ -1,8 +1,5 @@
 # Notes
 
-## Open questions about the spec
-- A close guess is meant to make a solve from kept factors quicker. It can't where the first answer needs no correction anyway, as is usual in double precision, since the guess has to be measured first. There one that isn't good enough costs about 30% more. Is that acceptable? For now it's used like any other, and README.md says what it costs.
-
 ## Rules that must always hold
 1. Every pivot record, of rows or of columns, names each exactly once.
 2. Nothing outside my view is changed, and nothing outside it affects my answer.
