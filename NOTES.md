@@ -27,7 +27,7 @@
 - The error estimate is the larger of what the condition allows and twice the correction that would come next. That correction isn't worked out if three or more were made, and each was 32 times smaller than the condition allows.
 - Where columns are scaled, that correction is always worked out. Both parts are found for y, and multiplied by `max c[j] * max |y[j]| / max |x[j]|`, since any unknown could hold the error. So the estimate can be infinite.
 - Where columns are scaled, an unknown that's too small for a double fails with `:stalled`, if it counts in the balanced units.
-- A tolerance has to be above 0 and below 1. One that doubles can't meet fails with `:stalled`, which holds the backward error that was reached.
+- A tolerance has to be above 0 and below 1. One that doubles can't meet, margin and all, fails with `:stalled`, which holds the backward error that was reached.
 - Once a Solver has moved to double precision it stays there, even if the solve that moved it failed. It keeps the last try's factors in the same way. Factors that fail the probes are never kept.
 - `solve_many` succeeds only if every column does, and reports the errors of the worst. Columns are refined 64 at a time, and the account gives the most corrections that any of those batches took.
 - A small residual isn't enough. A matrix that's singular to double precision, once it's scaled, is refused, even if b is zero or in its range. `factor` accepts one, and leaves a zero or tiny pivot.

@@ -1,4 +1,5 @@
 # Reviews
+Bugs 1 to 3 and gap 6 have since been mended, and the owner has accepted gap 5. The other gaps stand.
 
 ## 2027-01-09, at 93fb0e4
 Two bugs. Neither gives a wrong answer without warning.
