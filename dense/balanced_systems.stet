@@ -2,7 +2,7 @@
 
 import ./balancing { Balanced }
 import ./layout { Layout }
-import ./magnitudes { exponent_of, power_of_two, times_power }
+import ./magnitudes { highest_exponent, normalize, power_of_two, times_power }
 import ./scaling { ScaledMatrix }
 import ./vectors { is_padded, largest }
 import ./views { View }
@@ -33,24 +33,10 @@ pub fn BalancedSystem.of(balanced: Balanced, bs: View<F64>, exponent: Int = 0) -
   if not bs.layout.is_empty() { bs.transposed().copy_to(edit entries, stride) }
   shifts = List.filled_by(bs.columns(), number => {
     edit b = entries.chunk(number, stride)[..matrix.size()]
-    shift = exponent - (highest_exponent(b, balanced.row_shifts) else 0)
-    for row, edit entry in b { entry = times_power(entry, balanced.row_shifts[row] + shift) }
-    shift
+    exponent - (normalize(edit b, balanced.row_shifts, exponent) else 0)
   })
 
   BalancedSystem { matrix, balanced, bs: entries, shifts }
-}
-
-// The exponent of the largest entry, once each is multiplied by 2 to its shift.
-fn highest_exponent(entries: [F64], shifts: [Int]) -> Int? {
-  var highest: Int? = none
-  for i, entry in entries {
-    if exponent_of(entry) is some(exponent) {
-      highest = max(highest else exponent + shifts[i], exponent + shifts[i])
-    }
-  }
-
-  highest
 }
 
 pub fn BalancedSystem.sides(self) -> View<F64> { @columns(@bs) }

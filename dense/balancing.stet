@@ -6,11 +6,8 @@
 import cpu/simd512
 import ./layout { Layout }
 import ./magnitudes { power_of_two, times_power }
-import ./scaling { ScaledMatrix }
+import ./scaling { ScaledMatrix, are_badly_balanced, balanced_gap }
 import ./views { View }
-
-// Exponents that are no further apart than this are well balanced, as in scaling.stet.
-const balanced_gap = 3
 
 // A gap of up to this many bits between columns and rows could be chance, and costs few digits.
 const harmless_gap = 8
@@ -38,7 +35,7 @@ pub fn Balanced.of(matrix: ScaledMatrix) -> Balanced? {
   column_shifts = (try unbalanced_columns(matrix)).map(exponent => -exponent)
   rows = column_exponents(matrix.original.transposed(), column_shifts)
   highest = rows.max() else panic("it has a column, and so a row")
-  has_scaled_rows = rows.any(exponent => highest - exponent > balanced_gap)
+  has_scaled_rows = rows.any(exponent => are_badly_balanced(exponent, highest))
   row_shifts = rows.map(exponent => if has_scaled_rows { -exponent } else { -highest })
 
   size = matrix.size()
@@ -69,14 +66,14 @@ pub fn Balanced.matrix(self) -> ScaledMatrix {
 // The exponents of the columns' sizes, if they're badly balanced. They're measured with the rows
 // scaled, unless it's the columns that make the rows look unbalanced.
 fn unbalanced_columns(matrix: ScaledMatrix) -> List<Int>? {
-  if matrix.is_badly_balanced and not are_rows_plainly_first(matrix) {
+  if matrix.has_scaled_rows and not are_rows_plainly_first(matrix) {
     columns = column_exponents(matrix.original, List.filled(matrix.size(), 0))
-    if are_columns_first(scale_exponents(matrix).map(shift => -shift), columns) { return columns }
+    if are_columns_first(matrix.row_shifts().map(shift => -shift), columns) { return columns }
   }
 
   if is_plainly_balanced(matrix) { return none }
 
-  columns = column_exponents(matrix.original, scale_exponents(matrix))
+  columns = column_exponents(matrix.original, matrix.row_shifts())
   if columns.any(exponent => exponent < -balanced_gap) { columns } else { none }
 }
 
@@ -127,10 +124,6 @@ inline fn is_plainly_balanced(matrix: ScaledMatrix) -> Bool {
 // Whether an entry's exponent is at least `-gap`, once its row is scaled.
 inline fn is_within(matrix: ScaledMatrix, row: Size, column: Size, gap: Int) -> Bool {
   matrix.original.at(row, column).abs() * matrix.scales[row] >= power_of_two(-gap - 1)
-}
-
-fn scale_exponents(matrix: ScaledMatrix) -> List<Int> {
-  List.filled_by(matrix.size(), row => matrix.row_shift(row))
 }
 
 // The exponent of each column's largest entry, once each row is multiplied by 2 to its shift.

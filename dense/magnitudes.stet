@@ -66,3 +66,27 @@ pub inline fn power_of_two(exponent: Int) -> F64 {
 pub fn times_power(entry: F64, shift: Int) -> F64 {
   if shift.abs() <= widest_shift { entry * power_of_two(shift) } else { entry.ldexp(shift) }
 }
+
+// The exponent of the largest entry, once each is multiplied by 2 to its shift.
+pub fn highest_exponent(entries: [F64], shifts: [Int]) -> Int? {
+  var highest: Int? = none
+  for i, entry in entries {
+    if exponent_of(entry) is some(exponent) {
+      highest = max(highest else exponent + shifts[i], exponent + shifts[i])
+    }
+  }
+
+  highest
+}
+
+// Multiplies each entry by 2 to its shift, and all of them by the power of two that then leaves the
+// largest just under `2^exponent`. It's one step, so nothing overflows or underflows on the way. A
+// zero comes out with no sign. Returns what `highest_exponent` was, or none if all are zeros.
+pub fn normalize(edit entries: [F64], shifts: [Int], exponent: Int = 0) -> Int? {
+  highest = try highest_exponent(entries, shifts)
+  for i, edit entry in entries {
+    entry = if entry == 0.0 { 0.0 } else { times_power(entry, shifts[i] + exponent - highest) }
+  }
+
+  highest
+}

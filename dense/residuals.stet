@@ -1,7 +1,7 @@
 // Judges how well answers satisfy the caller's own matrix.
 
 import cpu/simd512
-import ./magnitudes { exponent_of, larger, power_of_two, times_power, widest_shift }
+import ./magnitudes { exponent_of, larger, normalize, power_of_two, times_power, widest_shift }
 import ./scaling { ScaledMatrix }
 import ./squares { join_lanes }
 import ./vectors { keep_worst, largest, part, update, vector_lanes }
@@ -46,7 +46,7 @@ pub simd fn RightSides.of(matrix: ScaledMatrix, bs: View<F64>, edit rests: [F64]
     if 1.0 / safe_range < size < safe_range {
       shift_by(rest, -(b_exponent else 0), edit b)
     } else {
-      b_exponent = scale_carefully(matrix, edit b)
+      b_exponent = normalize(edit b[..matrix.size()], matrix.row_shifts())
     }
 
     update(edit rest, b, (_, entry) => entry)
@@ -54,27 +54,6 @@ pub simd fn RightSides.of(matrix: ScaledMatrix, bs: View<F64>, edit rests: [F64]
   })
 
   RightSides { entries, units }
-}
-
-// Scales b's rows and brings the largest just under 1 in one step, and returns its exponent.
-fn scale_carefully(matrix: ScaledMatrix, edit b: [F64]) -> Int? {
-  shifts = matrix.scales.map(scale => scale.frexp().1 - 1)
-  var exponents = List<Int>()
-  for row, entry in b {
-    if exponent_of(entry) is some(exponent) { exponents.push(exponent + shifts[row]) }
-  }
-
-  highest = try exponents.max()
-  for row, edit entry in b {
-    (fraction, exponent) = entry.frexp()
-    entry = if entry == 0.0 {
-      0.0
-    } else {
-      fraction * power_of_two(exponent + shifts[row] - highest)
-    }
-  }
-
-  highest
 }
 
 // Multiplies by `2^shift`, which is exact unless an entry underflows or overflows.

@@ -7,15 +7,14 @@ import parallel
 import cpu/simd512
 import ./balancing { Balanced }
 import ./failures { NumericError }
-import ./magnitudes { all_finite, larger, largest_magnitude, smaller }
+import ./magnitudes { all_finite, exponent_of, larger, largest_magnitude, smaller }
 import ./squares { join_lanes, store, store_square, transposed }
 import ./underflow { zero_below }
 import ./vectors { Lanes, largest, padded, part, vector_lanes }
 import ./views { View }
 
-// Rows whose largest entries have exponents no more than 3 apart are well balanced. They're all
-// multiplied by the same number, so they get the pivots that they would have had.
-const balanced_ratio = 8.0
+// Lines whose largest entries have exponents no further apart than this are well balanced.
+pub const balanced_gap = 3
 
 // Both this and its reciprocal are normal doubles.
 const largest_scale = F64(1).ldexp(1022)
@@ -44,7 +43,8 @@ pub type ScaledMatrix {
   pub readonly panels: List<F64>,
   // A large matrix's own entries are negligible below this. It's 0 if it has none, to save time.
   pub readonly floor: F64,
-  pub readonly is_badly_balanced: Bool,
+  // Whether the rows are badly balanced, and so each have a scale of their own.
+  pub readonly has_scaled_rows: Bool,
   // A copy with its columns scaled, which is then the matrix that's factored.
   pub readonly balanced: Balanced? = none,
 }
@@ -80,7 +80,7 @@ pub simd fn ScaledMatrix.of(original: View<F64>) -> ScaledMatrix fails NumericEr
     least = measure_bands(original, edit scales[..size], edit row_sums[..size])
   }
 
-  is_badly_balanced = choose_scales(edit scales)
+  has_scaled_rows = choose_scales(edit scales)
   for top in 0..stride by vector_lanes {
     for k in 0..vector_lanes { row_sums[top + k] *= scales[top + k] }
   }
@@ -112,7 +112,7 @@ pub simd fn ScaledMatrix.of(original: View<F64>) -> ScaledMatrix fails NumericEr
     row_sums,
     panels,
     floor: if least < floor { floor } else { 0.0 },
-    is_badly_balanced,
+    has_scaled_rows,
   }
 }
 
@@ -124,6 +124,10 @@ pub fn ScaledMatrix.stride(self) -> Size { @scales.size }
 // The row's scale is 2 to this power.
 pub inline fn ScaledMatrix.row_shift(self, row: Size) -> Int {
   Int(@scales[row].bits() >> 52) - 1023
+}
+
+pub fn ScaledMatrix.row_shifts(self) -> List<Int> {
+  List.filled_by(@size(), row => @row_shift(row))
 }
 
 // Some of the caller's entries, as the residuals see them.
@@ -142,6 +146,12 @@ fn scaled_sum(row: View<F64>, scale: F64) -> F64 fails NumericError {
   math.sum_of(entries, entry => entry.abs() * scale)
 }
 
+// Takes the exponents of the smallest row and the largest. Rows that are well balanced are all
+// multiplied by the same number, so they get the pivots that they would have had.
+pub inline fn are_badly_balanced(lowest: Int, highest: Int) -> Bool {
+  highest - lowest > balanced_gap
+}
+
 // Replaces each row's largest magnitude with the scale that brings it just under 1, or as near as a
 // double's range allows. Returns whether the rows are badly balanced, and so each have their own.
 inline fn choose_scales(edit magnitudes: [F64]) -> Bool {
@@ -157,8 +167,10 @@ inline fn choose_scales(edit magnitudes: [F64]) -> Bool {
   }
 
   highest = largest(magnitudes)
-  is_badly_balanced = join_lanes(lowest, smaller)[0] * balanced_ratio < highest
-  least = if is_badly_balanced { 0.0 } else { highest }
+  has_scaled_rows = exponent_of(join_lanes(lowest, smaller)[0]) is some(low)
+    and exponent_of(highest) is some(high)
+    and are_badly_balanced(low, high)
+  least = if has_scaled_rows { 0.0 } else { highest }
   for top in 0..magnitudes.size by vector_lanes {
     for k in 0..vector_lanes {
       scale = 0.5 / larger(magnitudes[top + k], least)
@@ -166,7 +178,7 @@ inline fn choose_scales(edit magnitudes: [F64]) -> Bool {
     }
   }
 
-  is_badly_balanced
+  has_scaled_rows
 }
 
 // The largest power of two that's no more than the magnitude. A subnormal one is lifted first.

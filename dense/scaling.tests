@@ -10,7 +10,7 @@ fn ScaledMatrix.entries(self) -> List<F64> {
 test "well balanced rows share one factor" {
   entries = [8.0, -4.0, 1.0, 0.5]
   scaled = ScaledMatrix.of(square(entries))
-  expect not scaled.is_badly_balanced
+  expect not scaled.has_scaled_rows
   expect scaled.entries() == [0.5, -0.25, 0.0625, 0.03125]
   expect scaled.row_sums[..2] == [0.75, 0.09375]
 }
@@ -18,7 +18,7 @@ test "well balanced rows share one factor" {
 test "badly balanced rows each get their own" {
   entries = [16.0, -4.0, 1.0, 0.5]
   scaled = ScaledMatrix.of(square(entries))
-  expect scaled.is_badly_balanced
+  expect scaled.has_scaled_rows
   expect scaled.entries() == [0.5, -0.125, 0.5, 0.25]
   expect scaled.row_sums[..2] == [0.625, 0.75]
 }
@@ -32,7 +32,7 @@ test "the largest and smallest doubles come into the range of single precision" 
 
 test "a row of zeros doesn't count as badly balanced" {
   entries = [0.0, 0.0, 1e100, 1.0]
-  expect not ScaledMatrix.of(square(entries)).is_badly_balanced
+  expect not ScaledMatrix.of(square(entries)).has_scaled_rows
 }
 
 test "an entry that isn't finite is refused" {

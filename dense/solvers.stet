@@ -329,7 +329,7 @@ fn Solver.settle(
 
   fallback = if @stage.tier is :double(_, reason) { some(reason) } else { none }
   method = Method {
-    has_scaled_rows: @matrix.balanced?.has_scaled_rows else @matrix.is_badly_balanced,
+    has_scaled_rows: @matrix.balanced?.has_scaled_rows else @matrix.has_scaled_rows,
     has_scaled_columns: @matrix.balanced is not none,
     fallback,
     has_complete_pivoting: @is_complete(),
