@@ -7,6 +7,7 @@ import ./factoring { Factors }
 import ./measures { Residuals, batch_of, batch_vectors, measure, measure_batch, residuals_of }
 import ./refinement { Attempt, Outcome, is_uncorrected, least_progress, refine, refine_from }
 import ./scaling { ScaledMatrix }
+import ./system_matrices { SystemMatrix }
 import ./underflow { is_single }
 import ./vectors { is_padded, largest }
 import ./views { View }
@@ -19,7 +20,7 @@ const settled_later = 0.75
 // Solves for the view's columns, with factors of the balanced matrix if there is one. The attempt
 // has the answers as padded vectors.
 pub fn refine_batch<T: Float + Ordered, lanes>(
-  matrix: ScaledMatrix,
+  matrix: SystemMatrix,
   factors: Factors<T, lanes>,
   condition: F64,
   bs: View<F64>,
@@ -28,7 +29,7 @@ pub fn refine_batch<T: Float + Ordered, lanes>(
   require bs.rows() == matrix.size() > 0
   claim result.is_measured(matrix, bs)
 
-  balanced = matrix.balanced else return refine(matrix, factors, condition, bs, tolerance)
+  balanced = matrix.balanced else return refine(matrix.given, factors, condition, bs, tolerance)
   system = BalancedSystem.of(balanced, bs)
   first = refine(system.matrix, factors, condition, system.sides(), tolerance)
   var xs = List.filled(first.xs.size, 0.0)
@@ -42,7 +43,7 @@ pub fn refine_batch<T: Float + Ordered, lanes>(
   if attempt.outcome.meets(tolerance) or is_single<T>() or not is_sound { return attempt }
 
   var exact = attempt.xs
-  steps = replace_unmet(matrix, factors, condition, bs, tolerance, edit exact)
+  steps = replace_unmet(matrix, balanced, factors, condition, bs, tolerance, edit exact)
 
   // With no tolerance to meet, they're only measured.
   corrections = attempt.outcome.corrections + steps
@@ -52,7 +53,7 @@ pub fn refine_batch<T: Float + Ordered, lanes>(
 // The same for one right-hand side, from a guess. Returns none if that doesn't lead to an answer
 // that meets the tolerance.
 pub fn refine_guess<T: Float + Ordered, lanes>(
-  matrix: ScaledMatrix,
+  matrix: SystemMatrix,
   factors: Factors<T, lanes>,
   condition: F64,
   b: View<F64>,
@@ -76,7 +77,8 @@ pub fn refine_guess<T: Float + Ordered, lanes>(
   xs.grow_to(matrix.stride(), 0.0)
   prove if batch_vectors(guess, b, 0, matrix.stride()) returns same { identical(xs, same) }
   prove identical(batch_of(b, 0), b)
-  balanced = matrix.balanced else return refine_from(matrix, factors, condition, b, tolerance, xs)
+  balanced =
+    matrix.balanced else return refine_from(matrix.given, factors, condition, b, tolerance, xs)
   system = BalancedSystem.of(balanced, b)
   ys = system.unknowns(xs)
   first = try refine_from(system.matrix, factors, condition, system.sides(), tolerance, ys)
@@ -95,7 +97,7 @@ pub fn refine_guess<T: Float + Ordered, lanes>(
 // Measures the caller's answers in both sets of units, and corrects them while either falls short.
 // `corrections` is how many they've had already.
 fn refine_in_both<T: Float + Ordered, lanes>(
-  matrix: ScaledMatrix,
+  matrix: SystemMatrix,
   system: BalancedSystem,
   factors: Factors<T, lanes>,
   condition: F64,
@@ -128,12 +130,12 @@ fn refine_in_both<T: Float + Ordered, lanes>(
       if is_given and measure(matrix, old xs, bs) returns error { not (error <= tolerance) }
     }
 
-    given = residuals_of(matrix, xs, bs)
+    given = residuals_of(matrix.given, xs, bs)
     scaled = residuals_of(system.matrix, system.unknowns(xs), system.sides())
     error = max(given.error, scaled.error)
     if error.is_finite() and error > tolerance {
       part = if previous.is_finite() { settled_later } else { settled_at_first }
-      rests = unmet_rests(matrix, system, given, scaled, settled: part * tolerance)
+      rests = unmet_rests(matrix.given, system, given, scaled, settled: part * tolerance)
       has_shrunk = note_sizes(xs, matrix.stride(), edit least_sizes)
       if has_shrunk or largest(rests) < least_progress * previous {
         // A correction only has to make progress.

@@ -30,7 +30,7 @@ pub type Balanced {
   pub readonly has_scaled_rows: Bool,
 }
 
-// Returns none if the columns need no scaling. `matrix` has only had its rows scaled.
+// Returns none if the columns need no scaling.
 pub fn Balanced.of(matrix: ScaledMatrix) -> Balanced? {
   column_shifts = (try unbalanced_columns(matrix)).map(exponent => -exponent)
   rows = column_exponents(matrix.original.transposed(), column_shifts)

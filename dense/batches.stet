@@ -8,7 +8,7 @@ import ./factoring { Factors }
 import ./layout { Layout }
 import ./measures { batch_columns, batch_of, batch_vectors, measure_batch }
 import ./refinement { Attempt, Outcome }
-import ./scaling { ScaledMatrix }
+import ./system_matrices { SystemMatrix }
 import ./views { View }
 
 // The answers of this many batches are held apart from the result at once.
@@ -19,7 +19,7 @@ const copied_rows = 256
 
 // The attempt has the answers as the columns of a matrix that's stored by rows.
 pub fn refine_columns<T: Float + Ordered, lanes>(
-  matrix: ScaledMatrix,
+  matrix: SystemMatrix,
   factors: Factors<T, lanes>,
   condition: F64,
   bs: View<F64>,

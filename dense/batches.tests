@@ -5,8 +5,8 @@ test "the outcome is that of the worst batch, wherever it comes" {
   batch = each(0, 1, 7, 8, 9)
   var rng = random.new(batch)
   entries = List.filled_by(25, _ => rng.normal())
-  matrix = ScaledMatrix.of(View.over(entries, Layout.row_major(5, 5)))
-  factors = Factors<F32, 16>.of(matrix.original, matrix.scales[..5])
+  matrix = SystemMatrix.of(View.over(entries, Layout.row_major(5, 5)))
+  factors = Factors<F32, 16>.of(matrix.given.original, matrix.given.scales[..5])
   sides = List.filled_by(5 * 600, at => if at / 5 / 64 == batch { rng.normal() } else { 0.0 })
   bs = View.over(sides, Layout.column_major(5, 600))
 

@@ -47,8 +47,11 @@ pub simd fn estimate<T: Float + Ordered, lanes>(
   b: View<F64>,
   tolerance: F64,
 ) -> Estimate? {
-  require b.columns() <= 1, matrix.balanced is none
-  claim if result is some(found) and found.attempt is some(attempt) { attempt.is_honest(matrix, b) }
+  require b.columns() <= 1
+  claim if result is some(found) and found.attempt is some(attempt) {
+    attempt.is_measured_in(matrix, b)
+  }
+
   claim if result is some(found) and found.attempt is not none {
     last Refinement.check returned true
   }
@@ -95,7 +98,7 @@ pub simd fn estimate<T: Float + Ordered, lanes>(
 
   if b.columns() == 0 { return Estimate { condition, attempt: none } }
   attempt = refinement.finish(factors, condition, stride, edit steps[cut..], rests[cut..])
-  Estimate { condition, attempt: attempt.unpadded(matrix, proof_only(b)) }
+  Estimate { condition, attempt }
 }
 
 // The seed is fixed, so that results repeat. No pattern in a real matrix matches these numbers.

@@ -11,7 +11,7 @@ import ./factoring { Factors }
 import ./magnitudes { times_power }
 import ./measures { measure }
 import ./refinement { least_progress, refine }
-import ./scaling { ScaledMatrix }
+import ./system_matrices { SystemMatrix }
 import ./vectors { is_padded, largest }
 import ./views { View }
 
@@ -29,7 +29,8 @@ const unseen_step = F64.epsilon() * F64.epsilon()
 // steps that any took. They're padded vectors. It stops at the first that still falls short, since
 // the whole solve then fails, and exact sums are slow.
 pub fn replace_unmet<T: Float + Ordered, lanes>(
-  matrix: ScaledMatrix,
+  matrix: SystemMatrix,
+  balanced: Balanced,
   factors: Factors<T, lanes>,
   condition: F64,
   bs: View<F64>,
@@ -40,7 +41,6 @@ pub fn replace_unmet<T: Float + Ordered, lanes>(
     is_padded(xs, matrix.size(), matrix.stride())
   }
 
-  balanced = matrix.balanced else panic("its columns are scaled")
   stride = matrix.stride()
   var most: Size = 0
   for number in 0..bs.columns() {

@@ -7,6 +7,7 @@ import ./layout { Layout }
 import ./magnitudes { times_power }
 import ./residuals { RightSides, prepared_alike }
 import ./scaling { ScaledMatrix }
+import ./system_matrices { SystemMatrix }
 import ./tiled_differences
 import ./views { View }
 
@@ -16,13 +17,11 @@ pub const batch_columns = 64
 // Whether x, which is stored by rows, solves `a x = b` with a backward error of at most `limit`.
 // It starts from nothing but the caller's own values.
 pub spec fn solves(a: View<F64>, x: [F64], b: View<F64>, limit: F64) -> Bool {
-  a.rows() == a.columns()
-    and ScaledMatrix.balancing(a) returns matrix
-    and is_within(matrix, x, b, limit)
+  a.rows() == a.columns() and SystemMatrix.of(a) returns matrix and is_within(matrix, x, b, limit)
 }
 
 // The same for a matrix that has been scaled. measures.tests shows that `measure_batch` returns.
-pub spec fn is_within(matrix: ScaledMatrix, x: [F64], bs: View<F64>, limit: F64) -> Bool {
+pub spec fn is_within(matrix: SystemMatrix, x: [F64], bs: View<F64>, limit: F64) -> Bool {
   bs.rows() == matrix.size()
     and x.size == bs.rows() * bs.columns()
     and (x.is_empty() or every batch in 0..bs.columns().ceil_div(batch_columns) {
@@ -33,7 +32,7 @@ pub spec fn is_within(matrix: ScaledMatrix, x: [F64], bs: View<F64>, limit: F64)
 pub fn column(b: [F64]) -> View<F64> { View.over(b, Layout.column_major(b.size, 1)) }
 
 // The backward error of the worst of a batch of x's columns.
-pub fn measure_batch(matrix: ScaledMatrix, x: [F64], bs: View<F64>, batch: Size) -> F64 {
+pub fn measure_batch(matrix: SystemMatrix, x: [F64], bs: View<F64>, batch: Size) -> F64 {
   measure(matrix, batch_vectors(x, bs, batch, matrix.stride()), batch_of(bs, batch))
 }
 
@@ -53,18 +52,21 @@ pub fn batch_vectors(x: [F64], bs: View<F64>, batch: Size, stride: Size) -> List
 // The backward error of answers to the view's columns, measured afresh. They're padded vectors.
 // If columns are scaled, it's the larger of that in the caller's units and that in the balanced
 // ones.
-pub fn measure(matrix: ScaledMatrix, xs: [F64], bs: View<F64>) -> F64 {
+pub fn measure(matrix: SystemMatrix, xs: [F64], bs: View<F64>) -> F64 {
   // Whatever was scaled, it's never less than the error against the caller's own matrix.
-  claim if measure_against(matrix, xs, sides_of(matrix, bs)) returns error {
-    result.is_nan() or result >= error
-  }
+  claim if measure_in(matrix.given, xs, bs) returns error { result.is_nan() or result >= error }
 
-  balanced = matrix.balanced else return measure_against(matrix, xs, sides_of(matrix, bs))
+  balanced = matrix.balanced else return measure_in(matrix.given, xs, bs)
   system = BalancedSystem.of(balanced, bs)
   max(
-    residuals_of(matrix, xs, bs).error,
+    residuals_of(matrix.given, xs, bs).error,
     residuals_of(system.matrix, system.unknowns(xs), system.sides()).error,
   )
+}
+
+// The same in one matrix's units alone.
+pub fn measure_in(matrix: ScaledMatrix, xs: [F64], bs: View<F64>) -> F64 {
+  measure_against(matrix, xs, sides_of(matrix, bs))
 }
 
 // Answers' residuals as padded vectors, in the units that `sides` gives, and their backward error.
@@ -72,9 +74,7 @@ pub data Residuals { sides: RightSides, rests: List<F64>, error: F64 }
 
 // Measures answers in the matrix's own units.
 pub fn residuals_of(matrix: ScaledMatrix, xs: [F64], bs: View<F64>) -> Residuals {
-  claim if measure_against(matrix, xs, sides_of(matrix, bs)) returns error {
-    identical(result.error, error)
-  }
+  claim if measure_in(matrix, xs, bs) returns error { identical(result.error, error) }
 
   (sides, shifted, starts) = prepared(xs, sides_of(matrix, bs), matrix.stride())
   rests = subtracted(matrix, sides.count(), shifted, starts)

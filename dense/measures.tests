@@ -10,7 +10,7 @@ type Side = Int where 1 <= it <= 20
 type Count = Int where 1 <= it <= 140
 
 fn measure_all(a: View<F64>, x: Matrix, b: Matrix) -> F64 {
-  matrix = ScaledMatrix.balancing(a)
+  matrix = SystemMatrix.of(a)
   errors = List.filled_by(b.columns().ceil_div(batch_columns), batch => {
     measure_batch(matrix, x.list(), b.view(), batch)
   })
@@ -31,7 +31,7 @@ fn exact_error(a: View<F64>, x: [F64], b: [F64]) -> F64 {
 
 // If columns are scaled, the error in the balanced units counts too.
 fn exact_measure(a: View<F64>, x: [F64], b: [F64]) -> F64 {
-  matrix = ScaledMatrix.balancing(a)
+  matrix = SystemMatrix.of(a)
   shifts = if matrix.balanced is some(found) { found.column_shifts.list() } else { x.map(_ => 0) }
   balanced = Matrix.filled_by(x.size, x.size, (i, j) => a.at(i, j).ldexp(shifts[j]))
   y = List.filled_by(x.size, j => x[j].ldexp(-shifts[j]))
@@ -81,7 +81,7 @@ test "an answer is measured in the balanced units even if it's out of range ther
   (of_columns, of_x, b) = each((-600, -1000, 0.0), (-600, -460, 0.0), (600, 1000, 1e-300))
   unit = F64(1).ldexp(of_columns)
   stored = Matrix.of_rows([[1.0, unit, unit], [1.0, -unit, unit], [1.0, unit, -2.0 * unit]])
-  matrix = ScaledMatrix.balancing(stored.view())
+  matrix = SystemMatrix.of(stored.view())
   x = [0.0, 0.7, 0.3]
   expected = measure_batch(matrix, x, column([0.0; 3]), 0)
   expect 0.1 < expected < 1.0

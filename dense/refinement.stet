@@ -3,9 +3,12 @@
 import cpu/simd512
 import ./factoring { Factors }
 import ./magnitudes { larger }
-import ./measures { batch_vectors, is_within, measure, measure_again, measure_against, sides_of }
+import ./measures {
+  batch_vectors, is_within, measure, measure_again, measure_against, measure_in, sides_of,
+}
 import ./residuals { RightSides }
 import ./scaling { ScaledMatrix }
+import ./system_matrices { SystemMatrix }
 import ./tiled_differences
 import ./vectors { clear_padding, is_padded, largest, update }
 import ./views { View }
@@ -96,14 +99,21 @@ pub spec fn Refinement.is_measured(self, matrix: ScaledMatrix) -> Bool {
 }
 
 // The same for an attempt that has its answers as padded vectors.
-pub spec fn Attempt.is_measured(self, matrix: ScaledMatrix, bs: View<F64>) -> Bool {
+pub spec fn Attempt.is_measured(self, matrix: SystemMatrix, bs: View<F64>) -> Bool {
   @xs.size == bs.columns() * matrix.stride()
     and is_padded(@xs, matrix.size(), matrix.stride())
     and if measure(matrix, @xs, bs) returns error { identical(@outcome.backward_error, error) }
 }
 
+// The same in one matrix's units alone.
+pub spec fn Attempt.is_measured_in(self, matrix: ScaledMatrix, bs: View<F64>) -> Bool {
+  @xs.size == bs.columns() * matrix.stride()
+    and is_padded(@xs, matrix.size(), matrix.stride())
+    and if measure_in(matrix, @xs, bs) returns error { identical(@outcome.backward_error, error) }
+}
+
 // Whether an attempt that has its answers by rows claims no smaller an error than they have.
-pub spec fn Attempt.is_honest(self, matrix: ScaledMatrix, bs: View<F64>) -> Bool {
+pub spec fn Attempt.is_honest(self, matrix: SystemMatrix, bs: View<F64>) -> Bool {
   @outcome.backward_error.is_nan() or is_within(matrix, @xs, bs, @outcome.backward_error)
 }
 
@@ -115,7 +125,7 @@ pub spec fn is_uncorrected(found: Attempt?) -> Bool {
 // Drops the padding of a single answer.
 pub inline fn Attempt.unpadded(
   take self,
-  matrix: ScaledMatrix,
+  matrix: SystemMatrix,
   b: ProofOnly<View<F64>>,
 ) -> Attempt {
   spec is_single =
@@ -237,8 +247,7 @@ pub simd fn refine<T: Float + Ordered, lanes>(
   bs: View<F64>,
   tolerance: F64,
 ) -> Attempt {
-  require matrix.balanced is none
-  claim result.is_measured(matrix, bs) and bs.rows() == matrix.size()
+  claim result.is_measured_in(matrix, bs) and bs.rows() == matrix.size()
   claim last Refinement.check returned true
 
   simd512.enable()
@@ -271,13 +280,13 @@ pub simd fn refine_from<T: Float + Ordered, lanes>(
   tolerance: F64,
   guess: [F64],
 ) -> Attempt? {
-  require matrix.balanced is none, b.columns() == 1, guess.size == matrix.stride()
+  require b.columns() == 1, guess.size == matrix.stride()
   claim if result is some(attempt) { attempt.outcome.meets(tolerance) }
   claim if result is some(attempt) and is_padded(guess, matrix.size(), matrix.stride()) {
-    attempt.is_measured(matrix, b)
+    attempt.is_measured_in(matrix, b)
   }
 
-  claim if measure(matrix, guess, b) returns error {
+  claim if measure_in(matrix, guess, b) returns error {
     if error <= tolerance { is_uncorrected(result) }
   }
 
@@ -297,7 +306,7 @@ pub simd fn refine_from<T: Float + Ordered, lanes>(
     invariant if refinement.steps_taken == 1 {
       identical(refinement.xs, guess)
     } else {
-      if measure(matrix, guess, b) returns error { not (error <= tolerance) }
+      if measure_in(matrix, guess, b) returns error { not (error <= tolerance) }
     }
 
     if refinement.check(matrix, edit steps, edit rests) { break }

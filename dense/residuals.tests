@@ -1,14 +1,14 @@
 import math
 import random
 import ./layout { Layout }
-import ./measures { measure }
+import ./measures { measure_in }
 
 type Side = Int where 1 <= it <= 70
 
 fn backward_error(entries: [F64], x: [F64], b: [F64]) -> F64 {
   matrix = ScaledMatrix.of(View.over(entries, Layout.row_major(x.size, x.size)))
   vector = x.list() + List.filled(matrix.stride() - x.size, 0.0)
-  measure(matrix, vector, View.over(b, Layout.column_major(b.size, 1)))
+  measure_in(matrix, vector, View.over(b, Layout.column_major(b.size, 1)))
 }
 
 // b is the rounded product, so the whole residual is below what a plain sum could see.

@@ -1,11 +1,9 @@
 // Multiplies each row of a square matrix by a power of two, which changes no digits. That keeps a
 // row's units from deciding the pivots, and brings any matrix into the range of single precision.
-// Columns are scaled by balancing.stet.
 
 import math
 import parallel
 import cpu/simd512
-import ./balancing { Balanced }
 import ./failures { NumericError }
 import ./magnitudes { all_finite, exponent_of, larger, largest_magnitude, smaller }
 import ./squares { join_lanes, store, store_square, transposed }
@@ -32,7 +30,7 @@ const rows_ahead = 16
 // A core measures this many rows at a time.
 const band_rows = 512
 
-// It borrows the caller's matrix. `scales` and `row_sums` are padded vectors.
+// It borrows the matrix. `scales` and `row_sums` are padded vectors.
 pub type ScaledMatrix {
   pub readonly original: View<F64>,
   pub readonly scales: List<F64>,
@@ -45,28 +43,13 @@ pub type ScaledMatrix {
   pub readonly floor: F64,
   // Whether the rows are badly balanced, and so each have a scale of their own.
   pub readonly has_scaled_rows: Bool,
-  // A copy with its columns scaled, which is then the matrix that's factored.
-  pub readonly balanced: Balanced? = none,
 }
   where original.rows() == original.columns(),
     scales.size == row_sums.size == padded(original.rows())
 
-// Scales the rows, and makes a balanced copy if the columns need it.
-pub fn ScaledMatrix.balancing(original: View<F64>) -> ScaledMatrix fails NumericError {
-  require original.rows() == original.columns()
-  claim if succeeds { identical(result.original, original) }
-
-  var matrix = ScaledMatrix.of(original)
-  matrix.balanced = Balanced.of(matrix)
-  matrix
-}
-
-// Scales only the rows.
 pub simd fn ScaledMatrix.of(original: View<F64>) -> ScaledMatrix fails NumericError {
   require original.rows() == original.columns()
-  claim if succeeds {
-    identical(result.original, original) and result.balanced is none
-  }
+  claim if succeeds { identical(result.original, original) }
 
   simd512.enable()
   size = original.rows()

@@ -13,6 +13,7 @@ import ./measures { column, is_within, measure_batch, solves }
 import ./methods { Fallback, Method }
 import ./refinement { Attempt, Outcome, is_uncorrected }
 import ./scaling { ScaledMatrix }
+import ./system_matrices { SystemMatrix }
 import ./views { Shape, ShapeError, View }
 
 // The exact answer, rounded to doubles, has a backward error of at most about 1.1e-16.
@@ -41,9 +42,9 @@ data Stage { tier: Tier, condition: F64 }
 
 // Keeps a matrix's factors, to solve for one right-hand side after another. It borrows the matrix,
 // which therefore can't change under them.
-pub type Solver { matrix: ScaledMatrix, stage: Stage }
+pub type Solver { matrix: SystemMatrix, stage: Stage }
   // It measures answers against the matrix that it was made with, for as long as it lives.
-  claim ScaledMatrix.balancing(@original()) returns scaled and identical(@matrix, scaled)
+  claim SystemMatrix.of(@original()) returns scaled and identical(@matrix, scaled)
   claim every method { identical(@original(), (old self).original()) }
   // Once it has moved to double precision it keeps those factors, even if a solve fails. Only the
   // last try replaces them, if they have grown, and nothing replaces its own.
@@ -62,18 +63,20 @@ internal fn Solver.is_complete(self) -> Bool {
 }
 
 internal fn Solver.is_grown(self) -> Bool {
-  @stage.tier is :double(factors, _) and has_grown(@matrix, factors)
+  @stage.tier is :double(factors, _) and has_grown(factors, @matrix.size())
 }
 
 // The matrix that it was made with.
-pub spec fn Solver.original(self) -> View<F64> { @matrix.original }
+pub spec fn Solver.original(self) -> View<F64> { @matrix.given.original }
 
 pub fn Solver.new(matrix: any Dense of F64) -> Solver fails ShapeError | NumericError {
   claim if succeeds { identical(result.original(), matrix.view()) }
 
   // It starts in double precision only if single was tried and given up.
   claim if succeeds
-      and single_stage(result.matrix, no_columns(matrix.view()), default_tolerance) returns single {
+      and result.matrix.with_factored(
+        factored => single_stage(factored, no_columns(matrix.view()), default_tolerance)
+      ) returns single {
     result.is_double() == (single is :given_up(_))
   }
 
@@ -137,13 +140,24 @@ fn start(view: View<F64>, b: View<F64>, tolerance: F64) -> (Solver, Attempt?)
 
   if view.rows() != view.columns() { fail ShapeError.not_square(view.shape()) }
 
-  matrix = ScaledMatrix.balancing(view)
-  (stage, attempt) = match single_stage(matrix, b, tolerance) {
-    :ready(stage, attempt) => (stage, attempt)
-    :given_up(reason) => double_stage(matrix, reason, b, tolerance)
+  matrix = SystemMatrix.of(view)
+
+  // If columns are scaled, b isn't tried beside the probes, since it's in other units.
+  beside = if matrix.has_scaled_columns() { no_columns(b) } else { b }
+  (stage, padded) = matrix.with_factored(
+    factored => match single_stage(factored, beside, tolerance) {
+      :ready(ready, attempt) => (ready, attempt)
+      :given_up(reason) => double_stage(factored, reason, beside, tolerance)
+    }
+  )
+
+  first = if take padded is some(found) {
+    some(found.unpadded(matrix, proof_only(b)))
+  } else {
+    none
   }
 
-  (Solver { matrix, stage }, attempt)
+  (Solver { matrix, stage }, first)
 }
 
 // Whether the arguments have no fault, and the guess meets the tolerance as it is.
@@ -152,11 +166,11 @@ pub spec fn is_good_guess(a: View<F64>, guess: [F64], b: [F64], tolerance: F64) 
     and is_tolerance(tolerance)
     and (every entry in b { entry.is_finite() })
     and (every entry in guess { entry.is_finite() })
-    and ScaledMatrix.balancing(a) returns matrix
+    and SystemMatrix.of(a) returns matrix
     and is_good(matrix, guess, column(b), tolerance)
 }
 
-spec fn is_good(matrix: ScaledMatrix, guess: [F64], b: View<F64>, tolerance: F64) -> Bool {
+spec fn is_good(matrix: SystemMatrix, guess: [F64], b: View<F64>, tolerance: F64) -> Bool {
   (guess.is_empty() or measure_batch(matrix, guess, b, 0) returns _)
     and is_within(matrix, guess, b, tolerance)
 }
@@ -311,7 +325,8 @@ fn Solver.settle(
   var attempt = first
   if not attempt.outcome.meets(tolerance) and @stage.tier is :single(_) {
     reason = Fallback.stalled(attempt.outcome.backward_error, attempt.outcome.corrections)
-    @stage = double_stage(@matrix, reason, no_columns(bs), tolerance).0
+    @stage =
+      @matrix.with_factored(factored => double_stage(factored, reason, no_columns(bs), tolerance).0)
     attempt = @attempt(bs, tolerance)
   }
 
@@ -319,7 +334,8 @@ fn Solver.settle(
       and @stage.tier is :double(_, reason)
       and not @is_complete()
       and @shortfall(attempt.outcome.backward_error) is :pivot_growth {
-    @stage = last_stage(@matrix, reason, no_columns(bs), tolerance).0
+    @stage =
+      @matrix.with_factored(factored => last_stage(factored, reason, no_columns(bs), tolerance).0)
     attempt = @attempt(bs, tolerance)
   }
 
@@ -329,8 +345,8 @@ fn Solver.settle(
 
   fallback = if @stage.tier is :double(_, reason) { some(reason) } else { none }
   method = Method {
-    has_scaled_rows: @matrix.balanced?.has_scaled_rows else @matrix.has_scaled_rows,
-    has_scaled_columns: @matrix.balanced is not none,
+    has_scaled_rows: @matrix.has_scaled_rows,
+    has_scaled_columns: @matrix.has_scaled_columns(),
     fallback,
     has_complete_pivoting: @is_complete(),
     corrections: outcome.corrections,
@@ -395,7 +411,7 @@ fn single_stage(matrix: ScaledMatrix, b: View<F64>, tolerance: F64) -> SingleOut
   factors = factor<F32, 16>(matrix)
   if factors.has_zero_pivot() { return :given_up(:zero_pivot) }
 
-  found = probe(matrix, factors, b, tolerance) else return :given_up(:probe_stalled)
+  found = estimate(matrix, factors, b, tolerance) else return :given_up(:probe_stalled)
   Estimate { condition, attempt } = take found
   :ready(Stage { tier: :single(factors), condition }, attempt)
 }
@@ -419,7 +435,7 @@ fn last_stage(
   b: View<F64>,
   tolerance: F64,
 ) -> (Stage, Attempt?) fails NumericError {
-  factors = factor_by(matrix, (view, scales) => factor_completely(view, scales))
+  factors = factor_completely(matrix.original, matrix.scales[..matrix.size()])
   probed_stage(matrix, factors, reason, b, tolerance)
 }
 
@@ -431,36 +447,17 @@ fn probed_stage(
   b: View<F64>,
   tolerance: F64,
 ) -> (Stage, Attempt?) fails NumericError {
-  if not factors.has_zero_pivot() and probe(matrix, factors, b, tolerance) is some(found) {
+  if not factors.has_zero_pivot() and estimate(matrix, factors, b, tolerance) is some(found) {
     return (Stage { tier: :double(factors, reason), condition: found.condition }, found.attempt)
   }
 
-  fail if has_grown(matrix, factors) { :pivot_growth } else { :singular }
+  fail if has_grown(factors, matrix.size()) { :pivot_growth } else { :singular }
 }
 
-fn has_grown(matrix: ScaledMatrix, factors: Factors<F64, 8>) -> Bool {
-  factors.largest_entry() > harmful_growth * F64(matrix.size())
+fn has_grown(factors: Factors<F64, 8>, size: Size) -> Bool {
+  factors.largest_entry() > harmful_growth * F64(size)
 }
 
 fn factor<T: Float + Ordered, lanes>(matrix: ScaledMatrix) -> Factors<T, lanes> {
-  factor_by(matrix, (view, scales) => Factors<T, lanes>.of(view, scales))
-}
-
-// Gives `work` the view to factor, which is the balanced copy if there is one, and its rows'
-// scales.
-inline fn factor_by<F: Owned>(matrix: ScaledMatrix, work: fn(View<F64>, [F64]) -> F) -> F {
-  balanced = matrix.balanced else return work(matrix.original, matrix.scales[..matrix.size()])
-  work(balanced.view(), balanced.matrix().scales[..matrix.size()])
-}
-
-// If columns are scaled, `b` isn't tried beside the probes, since it's in other units.
-inline fn probe<T: Float + Ordered, lanes>(
-  matrix: ScaledMatrix,
-  factors: Factors<T, lanes>,
-  b: View<F64>,
-  tolerance: F64,
-) -> Estimate? {
-  balanced = matrix.balanced else return estimate(matrix, factors, b, tolerance)
-  found = try estimate(balanced.matrix(), factors, no_columns(b), tolerance)
-  Estimate { condition: found.condition, attempt: none }
+  Factors<T, lanes>.of(matrix.original, matrix.scales[..matrix.size()])
 }

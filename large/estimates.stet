@@ -6,7 +6,7 @@ import random
 import ../dense/balanced_refinement { refine_batch }
 import ../dense/factoring { Factors }
 import ../dense/measures { column }
-import ../dense/scaling { ScaledMatrix }
+import ../dense/system_matrices { SystemMatrix }
 import ./checks { check, largest, times }
 import ./structured { Pattern, structured }
 
@@ -29,13 +29,10 @@ fn answers(edit rng: random.Rng, size: Size) -> List<List<F64>> {
 fn check_pattern(edit rng: random.Rng, pattern: Pattern, size: Size) -> Int {
   base = structured(edit rng, pattern, size)
   matrix = Matrix.filled_by(size, size, (i, j) => 3.0 * base.at(i, j))
-  scaled = ScaledMatrix.balancing(matrix.view())
-  factors = if scaled.balanced is some(balanced) {
-    Factors<F32, 16>.of(balanced.view(), balanced.matrix().scales[..size])
-  } else {
-    Factors<F32, 16>.of(matrix.view(), scaled.scales[..size])
-  }
-
+  scaled = SystemMatrix.of(matrix.view())
+  factors = scaled.with_factored(
+    factored => Factors<F32, 16>.of(factored.original, factored.scales[..size])
+  )
   var solver = Solver.new(matrix), skips = 0
   for thirds in answers(edit rng, size) {
     b = times(base, thirds)

@@ -46,7 +46,7 @@ spec fn is_copied(
 
 // A batch of the result measures just what the attempt that it was copied from does.
 proof fn measures_alike(
-  matrix: ScaledMatrix,
+  matrix: SystemMatrix,
   xs: [F64],
   bs: View<F64>,
   batch: Size,
