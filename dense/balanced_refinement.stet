@@ -1,11 +1,12 @@
 // Refinement for a matrix whose columns are scaled. The balanced system is solved as any other is,
 // and its answers are then measured in the caller's units as well, and corrected if they need it.
 
+import ./attempts { Outcome, PaddedAttempt, is_uncorrected, least_progress }
 import ./balanced_systems { BalancedSystem }
 import ./exact_refinement { replace_unmet }
 import ./factoring { Factors }
 import ./measures { Residuals, batch_of, batch_vectors, measure, measure_batch, residuals_of }
-import ./refinement { Attempt, Outcome, is_uncorrected, least_progress, refine, refine_from }
+import ./refinement { refine, refine_from }
 import ./scaling { ScaledMatrix }
 import ./system_matrices { SystemMatrix }
 import ./underflow { is_single }
@@ -17,23 +18,22 @@ import ./views { View }
 const settled_at_first = 0.25
 const settled_later = 0.75
 
-// Solves for the view's columns, with factors of the balanced matrix if there is one. The attempt
-// has the answers as padded vectors.
+// Solves for the view's columns, with factors of the balanced matrix if there is one.
 pub fn refine_batch<T: Float + Ordered, lanes>(
   matrix: SystemMatrix,
   factors: Factors<T, lanes>,
   condition: F64,
   bs: View<F64>,
   tolerance: F64,
-) -> Attempt {
+) -> PaddedAttempt {
   require bs.rows() == matrix.size() > 0
   claim result.is_measured(matrix, bs)
 
   balanced = matrix.balanced else return refine(matrix.given, factors, condition, bs, tolerance)
   system = BalancedSystem.of(balanced, bs)
   first = refine(system.matrix, factors, condition, system.sides(), tolerance)
-  var xs = List.filled(first.xs.size, 0.0)
-  system.add_steps(first.xs, edit xs)
+  var xs = List.filled(first.vectors.size, 0.0)
+  system.add_steps(first.vectors, edit xs)
   attempt =
     refine_in_both(matrix, system, factors, condition, bs, tolerance, xs, first.outcome.corrections)
 
@@ -42,7 +42,7 @@ pub fn refine_batch<T: Float + Ordered, lanes>(
   is_sound = first.outcome.meets(max(tolerance, F64.epsilon()))
   if attempt.outcome.meets(tolerance) or is_single<T>() or not is_sound { return attempt }
 
-  var exact = attempt.xs
+  var exact = attempt.vectors
   steps = replace_unmet(matrix, balanced, factors, condition, bs, tolerance, edit exact)
 
   // With no tolerance to meet, they're only measured.
@@ -59,7 +59,7 @@ pub fn refine_guess<T: Float + Ordered, lanes>(
   b: View<F64>,
   tolerance: F64,
   guess: [F64],
-) -> Attempt? {
+) -> PaddedAttempt? {
   require b.rows() == matrix.size() > 0, b.columns() == 1, guess.size == matrix.size()
   claim if result is some(attempt) {
     attempt.is_measured(matrix, b) and attempt.outcome.meets(tolerance)
@@ -70,7 +70,7 @@ pub fn refine_guess<T: Float + Ordered, lanes>(
   }
 
   claim if result is some(attempt) and is_uncorrected(result) {
-    identical(attempt.xs[..guess.size], guess)
+    identical(attempt.vectors[..guess.size], guess)
   }
 
   var xs = copy guess
@@ -87,7 +87,7 @@ pub fn refine_guess<T: Float + Ordered, lanes>(
   corrections = first.outcome.corrections
   if corrections > 0 {
     xs = List.filled(xs.size, 0.0)
-    system.add_steps(first.xs, edit xs)
+    system.add_steps(first.vectors, edit xs)
   }
 
   attempt = refine_in_both(matrix, system, factors, condition, b, tolerance, xs, corrections)
@@ -105,7 +105,7 @@ fn refine_in_both<T: Float + Ordered, lanes>(
   tolerance: F64,
   take xs: List<F64>,
   take corrections: Size,
-) -> Attempt {
+) -> PaddedAttempt {
   spec is_given = matrix.balanced is some(balanced)
     and bs.rows() == balanced.row_shifts.size == matrix.size() == system.matrix.size()
     and (old xs).size == bs.columns() * matrix.stride()
@@ -113,7 +113,7 @@ fn refine_in_both<T: Float + Ordered, lanes>(
     and if BalancedSystem.of(balanced, bs) returns same { identical(system, same) }
   claim if is_given { result.is_measured(matrix, bs) }
   claim result.outcome.corrections >= old corrections
-  claim if result.outcome.corrections == old corrections { identical(result.xs, old xs) }
+  claim if result.outcome.corrections == old corrections { identical(result.vectors, old xs) }
   claim if is_given and measure(matrix, old xs, bs) returns error {
     if error <= tolerance { result.outcome.corrections == old corrections }
   }
@@ -140,7 +140,7 @@ fn refine_in_both<T: Float + Ordered, lanes>(
       if has_shrunk or largest(rests) < least_progress * previous {
         // A correction only has to make progress.
         step = refine(system.matrix, factors, condition, system.columns(rests), least_progress)
-        system.add_steps(step.xs, edit xs)
+        system.add_steps(step.vectors, edit xs)
         corrections += 1 + step.outcome.corrections
         previous = largest(rests)
         continue
@@ -149,7 +149,7 @@ fn refine_in_both<T: Float + Ordered, lanes>(
 
     outcome =
       with_estimates(Outcome { backward_error: error, corrections }, system, factors, scaled, xs)
-    return Attempt { xs, outcome }
+    return PaddedAttempt { vectors: xs, outcome }
   }
 }
 

@@ -3,11 +3,11 @@
 part proofs/copying
 
 import parallel
+import ./attempts { Attempt, Outcome, PaddedAttempt }
 import ./balanced_refinement { refine_batch }
 import ./factoring { Factors }
 import ./layout { Layout }
 import ./measures { batch_columns, batch_of, batch_vectors, measure_batch }
-import ./refinement { Attempt, Outcome }
 import ./system_matrices { SystemMatrix }
 import ./views { View }
 
@@ -17,7 +17,7 @@ const batches_at_once = 8
 // A core copies this many rows of them into the result at a time.
 const copied_rows = 256
 
-// The attempt has the answers as the columns of a matrix that's stored by rows.
+// The attempt's outcome is that of the worst batches.
 pub fn refine_columns<T: Float + Ordered, lanes>(
   matrix: SystemMatrix,
   factors: Factors<T, lanes>,
@@ -36,13 +36,13 @@ pub fn refine_columns<T: Float + Ordered, lanes>(
   }
 
   (rows, columns) = (bs.rows(), bs.columns())
-  if bs.layout.is_empty() { return Attempt { xs: [], outcome: Outcome {} } }
+  if bs.layout.is_empty() { return Attempt { by_rows: [], outcome: Outcome {} } }
   if columns == 1 {
     return refine_batch(matrix, factors, condition, bs, tolerance).unpadded(matrix, proof_only(bs))
   }
 
   var xs = List.filled(rows * columns, 0.0), outcome = Outcome {}
-  spec var done = List<Attempt>()
+  spec var done = List<PaddedAttempt>()
   batches = columns.ceil_div(batch_columns)
   for round in 0..batches.ceil_div(batches_at_once) {
     invariant done.size == min(round * batches_at_once, batches)
@@ -73,11 +73,17 @@ pub fn refine_columns<T: Float + Ordered, lanes>(
     measures_alike(matrix, xs, bs, batch, attempt)
   }
 
-  Attempt { xs, outcome }
+  Attempt { by_rows: xs, outcome }
 }
 
 // Copies the answers of the batches from `first` on into `xs`, which is stored by rows.
-fn copy_batches(attempts: [Attempt], stride: Size, first: Size, edit xs: [F64], columns: Size) {
+fn copy_batches(
+  attempts: [PaddedAttempt],
+  stride: Size,
+  first: Size,
+  edit xs: [F64],
+  columns: Size,
+) {
   require columns > 0, xs.size % columns == 0, stride > 0
   spec is_sized = are_batches(attempts, first, columns, stride)
   claim if is_sized { has_batches(xs, columns, attempts, first, stride) }
@@ -100,7 +106,7 @@ fn copy_batches(attempts: [Attempt], stride: Size, first: Size, edit xs: [F64], 
 }
 
 fn copy_band(
-  attempts: [Attempt],
+  attempts: [PaddedAttempt],
   stride: Size,
   first: Size,
   top: Size,
@@ -118,13 +124,13 @@ fn copy_band(
       is_copied(band, old band, columns, attempts[..number], first, top, stride)
     }
 
-    layout = Layout.column_major(stride, attempt.xs.size / stride)
-    part = View.over(attempt.xs, layout).block(top, 0, band.size / columns, layout.columns)
+    layout = Layout.column_major(stride, attempt.vectors.size / stride)
+    part = View.over(attempt.vectors, layout).block(top, 0, band.size / columns, layout.columns)
     part.copy_to(edit band[(first + number) * batch_columns..], columns)
   }
 }
 
-fn worst(so_far: Outcome, attempts: [Attempt]) -> Outcome {
+fn worst(so_far: Outcome, attempts: [PaddedAttempt]) -> Outcome {
   claim result.is_no_better(so_far)
   claim every attempt in attempts { result.is_no_better(attempt.outcome) }
 

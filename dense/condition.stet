@@ -7,10 +7,11 @@
 
 import random
 import cpu/simd512
+import ./attempts { PaddedAttempt, least_progress }
 import ./differences { subtract_products }
 import ./factoring { Factors }
 import ./magnitudes { larger }
-import ./refinement { Attempt, Refinement, least_progress }
+import ./refinement { Refinement }
 import ./scaling { ScaledMatrix }
 import ./squares { join_lanes }
 import ./vectors { keep_worst, largest, part, update, vector_lanes }
@@ -30,7 +31,7 @@ const largest_first_residual = 1e5
 const probe_count = 2
 
 // The condition, and what refinement made of the caller's right-hand side if there was one.
-pub data Estimate { condition: F64, attempt: Attempt? }
+pub data Estimate { condition: F64, attempt: PaddedAttempt? }
 
 // Returns none if refinement stalls on a probe.
 //

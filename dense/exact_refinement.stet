@@ -5,12 +5,13 @@
 // are exact sums, so nothing is rounded along the way, and the noise shrinks with each step.
 
 import math { ExactSum }
+import ./attempts { least_progress }
 import ./balanced_systems { BalancedSystem }
 import ./balancing { Balanced }
 import ./factoring { Factors }
 import ./magnitudes { times_power }
 import ./measures { measure }
-import ./refinement { least_progress, refine }
+import ./refinement { refine }
 import ./system_matrices { SystemMatrix }
 import ./vectors { is_padded, largest }
 import ./views { View }
@@ -77,7 +78,7 @@ fn solve_exactly<T: Float + Ordered, lanes>(
   // allow(may-not-terminate): Each pass halves a step that has a floor.
   loop {
     rest = rests.map(sum => sum.value())
-    step = refine(system.matrix, factors, condition, system.columns(rest), step_tolerance).xs
+    step = refine(system.matrix, factors, condition, system.columns(rest), step_tolerance).vectors
     for j, more in step { ys[j].add(more) }
     steps += 1
 

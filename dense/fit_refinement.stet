@@ -1,10 +1,10 @@
 // Fits one b. Refinement proposes an x, which is then measured just as the caller will get it.
 
+import ./attempts { least_progress }
 import ./fit_estimates { estimate_error }
 import ./inverses { Inverse }
 import ./magnitudes { all_finite, length_of, times_power }
 import ./misfits { is_fit, measure, misfit_of, weighed_size }
-import ./refinement { least_progress }
 import ./views { View }
 import ./weighting { Column, WeightedMatrix }
 

@@ -1,21 +1,15 @@
 // Iterative refinement. The factors propose a correction, and the residual decides.
 
 import cpu/simd512
+import ./attempts { Outcome, PaddedAttempt, is_uncorrected, least_progress }
 import ./factoring { Factors }
 import ./magnitudes { larger }
-import ./measures {
-  batch_vectors, is_within, measure, measure_again, measure_against, measure_in, sides_of,
-}
+import ./measures { measure_again, measure_against, measure_in, sides_of }
 import ./residuals { RightSides }
 import ./scaling { ScaledMatrix }
-import ./system_matrices { SystemMatrix }
 import ./tiled_differences
 import ./vectors { clear_padding, is_padded, largest, update }
 import ./views { View }
-
-// Refinement has stalled if a step doesn't shrink the error to this part of what it was. That also
-// ends it with no limit on the steps, since an error can only be halved so often.
-pub const least_progress = 0.5
 
 // The condition needs no second opinion if it's this many times what any residual was magnified by,
 // over at least this many corrections. One or two can all be small by chance.
@@ -25,47 +19,6 @@ const ample_corrections = 3
 // If corrections leave less than this part of a guess, it was further from the answer than zeros
 // are.
 const least_of_guess = 0.5
-
-// How far refinement got, whether or not that's good enough.
-pub data Outcome {
-  backward_error: F64 = 0.0,
-  // How often the first answers were corrected.
-  corrections: Size = 0,
-  // The largest correction that would have come next, as a part of its answer. It's 0 if the
-  // corrections that were made show that it wouldn't count.
-  next_change: F64 = 0.0,
-  // How many times larger an error can look in the caller's units than in those of the condition.
-  stretch: F64 = 1.0,
-}
-
-// The last answers that refinement tried.
-pub data Attempt { xs: List<F64>, outcome: Outcome }
-
-pub fn Outcome.meets(self, tolerance: F64) -> Bool { @backward_error <= tolerance }
-
-// Whether this reports at least the other's errors and work. A NaN meets no tolerance, and so
-// counts as the largest.
-pub spec fn Outcome.is_no_better(self, other: Outcome) -> Bool {
-  (@backward_error.is_nan() or @backward_error >= other.backward_error)
-    and (@next_change.is_nan() or @next_change >= other.next_change)
-    and (@stretch.is_nan() or @stretch >= other.stretch)
-    and @corrections >= other.corrections
-}
-
-// Estimates the largest `max |x - exact x| / max |x|`, for answers that meet some tolerance.
-//
-// No row's residual is more than `2 e / (1 - e)` of its row sum times `max |x|`, where e is the
-// backward error, and the condition bounds what that can do to x. But the condition is estimated
-// from below. The next correction is at least half of the real error, if refinement is converging,
-// so it serves as a second opinion.
-pub fn Outcome.error_estimate(self, condition: F64) -> F64 {
-  claim result.is_nan() or result >= @next_change / 0.5
-  claim result.is_nan()
-    or result >= condition * 2.0 * @backward_error / (1.0 - @backward_error) * @stretch
-
-  error = @backward_error
-  max(condition * 2.0 * error / (1.0 - error) * @stretch, @next_change / (1.0 - least_progress))
-}
 
 // Answers that are corrected together, until they all meet the tolerance or the worst one stalls.
 // Its caller holds their residuals, and solves for their steps.
@@ -96,50 +49,6 @@ pub spec fn Refinement.is_padded(self, matrix: ScaledMatrix) -> Bool {
 // Whether its error is what the answers that it has now would measure afresh.
 pub spec fn Refinement.is_measured(self, matrix: ScaledMatrix) -> Bool {
   if measure_against(matrix, @xs, @given) returns error { identical(@error, error) }
-}
-
-// The same for an attempt that has its answers as padded vectors.
-pub spec fn Attempt.is_measured(self, matrix: SystemMatrix, bs: View<F64>) -> Bool {
-  @xs.size == bs.columns() * matrix.stride()
-    and is_padded(@xs, matrix.size(), matrix.stride())
-    and if measure(matrix, @xs, bs) returns error { identical(@outcome.backward_error, error) }
-}
-
-// The same in one matrix's units alone.
-pub spec fn Attempt.is_measured_in(self, matrix: ScaledMatrix, bs: View<F64>) -> Bool {
-  @xs.size == bs.columns() * matrix.stride()
-    and is_padded(@xs, matrix.size(), matrix.stride())
-    and if measure_in(matrix, @xs, bs) returns error { identical(@outcome.backward_error, error) }
-}
-
-// Whether an attempt that has its answers by rows claims no smaller an error than they have.
-pub spec fn Attempt.is_honest(self, matrix: SystemMatrix, bs: View<F64>) -> Bool {
-  @outcome.backward_error.is_nan() or is_within(matrix, @xs, bs, @outcome.backward_error)
-}
-
-// Whether there's an attempt, and it took no corrections.
-pub spec fn is_uncorrected(found: Attempt?) -> Bool {
-  found is some(attempt) and attempt.outcome.corrections == 0
-}
-
-// Drops the padding of a single answer.
-pub inline fn Attempt.unpadded(
-  take self,
-  matrix: SystemMatrix,
-  b: ProofOnly<View<F64>>,
-) -> Attempt {
-  spec is_single =
-    b.columns() == 1 and b.rows() == matrix.size() and (old self).is_measured(matrix, b)
-  claim if is_single { result.is_honest(matrix, b) }
-  claim identical(result.outcome, (old self).outcome)
-
-  var attempt = self
-  attempt.xs.truncate(matrix.size())
-  prove if is_single and batch_vectors(attempt.xs, b, 0, matrix.stride()) returns xs {
-    identical(xs, (old self).xs)
-  }
-
-  attempt
 }
 
 // Starts from answers of zero, whose residuals it puts in `rests`.
@@ -213,8 +122,8 @@ pub simd fn Refinement.finish<T: Float + Ordered, lanes>(
   stride: Size,
   edit steps: [F64],
   rests: [F64],
-) -> Attempt {
-  claim identical(result.xs, (old self).xs)
+) -> PaddedAttempt {
+  claim identical(result.vectors, (old self).xs)
     and identical(result.outcome.backward_error, (old self).error)
   claim result.outcome.corrections == (old self).steps_taken - 1
 
@@ -236,17 +145,17 @@ pub simd fn Refinement.finish<T: Float + Ordered, lanes>(
   }
 
   outcome = Outcome { backward_error: @error, corrections, next_change }
-  Attempt { xs: take @xs, outcome }
+  PaddedAttempt { vectors: take @xs, outcome }
 }
 
-// Solves for the view's columns. The attempt has the answers as padded vectors.
+// Solves for the view's columns.
 pub simd fn refine<T: Float + Ordered, lanes>(
   matrix: ScaledMatrix,
   factors: Factors<T, lanes>,
   condition: F64,
   bs: View<F64>,
   tolerance: F64,
-) -> Attempt {
+) -> PaddedAttempt {
   claim result.is_measured_in(matrix, bs) and bs.rows() == matrix.size()
   claim last Refinement.check returned true
 
@@ -279,7 +188,7 @@ pub simd fn refine_from<T: Float + Ordered, lanes>(
   b: View<F64>,
   tolerance: F64,
   guess: [F64],
-) -> Attempt? {
+) -> PaddedAttempt? {
   require b.columns() == 1, guess.size == matrix.stride()
   claim if result is some(attempt) { attempt.outcome.meets(tolerance) }
   claim if result is some(attempt) and is_padded(guess, matrix.size(), matrix.stride()) {
@@ -290,7 +199,7 @@ pub simd fn refine_from<T: Float + Ordered, lanes>(
     if error <= tolerance { is_uncorrected(result) }
   }
 
-  claim if result is some(attempt) and is_uncorrected(result) { identical(attempt.xs, guess) }
+  claim if result is some(attempt) and is_uncorrected(result) { identical(attempt.vectors, guess) }
 
   simd512.enable()
   var rests = List.filled(guess.size, 0.0), steps = List.filled(guess.size, 0.0)

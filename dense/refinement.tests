@@ -17,7 +17,7 @@ test "the next correction is found if the condition is in doubt" (size: Side, se
   column = View.over(b, Layout.column_major(size, 1))
   doubted = refine(matrix, factors, 1.0, column, 1e-15)
   trusted = refine(matrix, factors, 1e30, column, 1e-15)
-  expect doubted.xs == trusted.xs and doubted.outcome.next_change > 0.0
+  expect doubted.vectors == trusted.vectors and doubted.outcome.next_change > 0.0
   expect (trusted.outcome.next_change == 0.0) == (trusted.outcome.corrections >= 3)
 }
 
@@ -29,8 +29,8 @@ fn magnification_seen(matrix: ScaledMatrix, factors: Factors<F32, 16>, b: View<F
     next = refine(matrix, factors, 1.0, b, 0.99 * error)
     expect next.outcome.corrections == attempt.outcome.corrections + 1
 
-    change = largest(List.filled_by(next.xs.size, i => next.xs[i] - attempt.xs[i]))
-    most = max(most, change / (largest(attempt.xs) * error))
+    change = largest(List.filled_by(next.vectors.size, i => next.vectors[i] - attempt.vectors[i]))
+    most = max(most, change / (largest(attempt.vectors) * error))
     attempt = next
   }
 

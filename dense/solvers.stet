@@ -1,6 +1,7 @@
 // Solves square systems, starting in single precision and moving to double only if it must. If
 // those factors grow too large, it makes a last try with complete pivoting.
 
+import ./attempts { Attempt, Outcome, PaddedAttempt }
 import ./balanced_refinement { refine_guess }
 import ./batches { refine_columns }
 import ./condition { Estimate, estimate }
@@ -11,7 +12,6 @@ import ./magnitudes { all_finite }
 import ./matrices { Dense, Matrix }
 import ./measures { column, is_within, measure_batch, solves }
 import ./methods { Fallback, Method }
-import ./refinement { Attempt, Outcome, is_uncorrected }
 import ./scaling { ScaledMatrix }
 import ./system_matrices { SystemMatrix }
 import ./views { Shape, ShapeError, View }
@@ -305,7 +305,7 @@ fn Solver.settle(
   claim if first.outcome.meets(tolerance) { identical(@stage, old @stage) }
   claim if first.outcome.meets(tolerance) {
     succeeds
-      and identical(result.x, first.xs)
+      and identical(result.x, first.by_rows)
       and result.method.corrections == first.outcome.corrections
   }
 
@@ -339,7 +339,7 @@ fn Solver.settle(
     attempt = @attempt(bs, tolerance)
   }
 
-  Attempt { xs, outcome } = take attempt
+  Attempt { by_rows, outcome } = take attempt
   backward_error = outcome.backward_error
   if not outcome.meets(tolerance) { fail @shortfall(backward_error) }
 
@@ -354,7 +354,7 @@ fn Solver.settle(
 
   condition = @stage.condition
   error_estimate = outcome.error_estimate(condition)
-  Solution { x: xs, backward_error, error_estimate, condition, method }
+  Solution { x: by_rows, backward_error, error_estimate, condition, method }
 }
 
 // Why refinement got no further than this. Rounding x to doubles explains an error up to epsilon.
@@ -386,10 +386,15 @@ fn Solver.attempt_from(self, guess: [F64], b: View<F64>, tolerance: F64) -> Atte
   require b.columns() == 1, b.rows() == guess.size == @matrix.size()
   claim if result is some(attempt) { attempt.is_honest(@matrix, b) }
   claim if result is some(attempt) and is_tolerance(tolerance) { attempt.outcome.meets(tolerance) }
-  claim if is_good(@matrix, guess, b, tolerance) { is_uncorrected(result) }
-  claim if result is some(attempt) and is_uncorrected(result) { identical(attempt.xs, guess) }
+  claim if is_good(@matrix, guess, b, tolerance) {
+    result is some(attempt) and attempt.outcome.corrections == 0
+  }
 
-  if guess.is_empty() { return Attempt { xs: [], outcome: Outcome {} } }
+  claim if result is some(attempt) and attempt.outcome.corrections == 0 {
+    identical(attempt.by_rows, guess)
+  }
+
+  if guess.is_empty() { return Attempt { by_rows: [], outcome: Outcome {} } }
   attempt = try match @stage.tier {
     :single(factors) => refine_guess(@matrix, factors, @stage.condition, b, tolerance, guess)
     :double(factors, _) => refine_guess(@matrix, factors, @stage.condition, b, tolerance, guess)
@@ -398,7 +403,7 @@ fn Solver.attempt_from(self, guess: [F64], b: View<F64>, tolerance: F64) -> Atte
   attempt.unpadded(@matrix, proof_only(b))
 }
 
-type SingleOutcome = ready(Stage, Attempt?) | given_up(Fallback)
+type SingleOutcome = ready(Stage, PaddedAttempt?) | given_up(Fallback)
 
 fn single_stage(matrix: ScaledMatrix, b: View<F64>, tolerance: F64) -> SingleOutcome {
   claim match result {
@@ -421,7 +426,7 @@ fn double_stage(
   reason: Fallback,
   b: View<F64>,
   tolerance: F64,
-) -> (Stage, Attempt?) fails NumericError {
+) -> (Stage, PaddedAttempt?) fails NumericError {
   claim before factor_completely(_, _) { last has_grown returned true }
 
   probed_stage(matrix, factor<F64, 8>(matrix), reason, b, tolerance) catch :pivot_growth {
@@ -434,7 +439,7 @@ fn last_stage(
   reason: Fallback,
   b: View<F64>,
   tolerance: F64,
-) -> (Stage, Attempt?) fails NumericError {
+) -> (Stage, PaddedAttempt?) fails NumericError {
   factors = factor_completely(matrix.original, matrix.scales[..matrix.size()])
   probed_stage(matrix, factors, reason, b, tolerance)
 }
@@ -446,7 +451,7 @@ fn probed_stage(
   reason: Fallback,
   b: View<F64>,
   tolerance: F64,
-) -> (Stage, Attempt?) fails NumericError {
+) -> (Stage, PaddedAttempt?) fails NumericError {
   if not factors.has_zero_pivot() and estimate(matrix, factors, b, tolerance) is some(found) {
     return (Stage { tier: :double(factors, reason), condition: found.condition }, found.attempt)
   }

@@ -3,23 +3,35 @@
 part of batches
 
 // Whether the attempts have the sizes of the batches from `first` on.
-spec fn are_batches(attempts: [Attempt], first: Int, columns: Int, stride: Int) -> Bool {
+spec fn are_batches(attempts: [PaddedAttempt], first: Int, columns: Int, stride: Int) -> Bool {
   every number, attempt in attempts {
-    attempt.xs.size == min(batch_columns, columns - (first + number) * batch_columns) * stride
+    attempt.vectors.size == min(batch_columns, columns - (first + number) * batch_columns) * stride
   }
 }
 
 // Whether the batch's columns of `xs`, which is stored by rows, are the attempt's answers.
-spec fn has_batch(xs: [F64], columns: Int, attempt: Attempt, batch: Int, stride: Int) -> Bool {
+spec fn has_batch(
+  xs: [F64],
+  columns: Int,
+  attempt: PaddedAttempt,
+  batch: Int,
+  stride: Int,
+) -> Bool {
   columns > 0 and every at, entry in xs {
     (row, column) = (at / columns, at % columns - batch * batch_columns)
     if 0 <= column < batch_columns {
-      identical(some(entry), attempt.xs.get(column * stride + row))
+      identical(some(entry), attempt.vectors.get(column * stride + row))
     }
   }
 }
 
-spec fn has_batches(xs: [F64], columns: Int, attempts: [Attempt], first: Int, stride: Int) -> Bool {
+spec fn has_batches(
+  xs: [F64],
+  columns: Int,
+  attempts: [PaddedAttempt],
+  first: Int,
+  stride: Int,
+) -> Bool {
   every number, attempt in attempts { has_batch(xs, columns, attempt, first + number, stride) }
 }
 
@@ -28,7 +40,7 @@ spec fn is_copied(
   band: [F64],
   before: [F64],
   columns: Int,
-  attempts: [Attempt],
+  attempts: [PaddedAttempt],
   first: Int,
   top: Int,
   stride: Int,
@@ -37,7 +49,7 @@ spec fn is_copied(
     (row, column) = (top + at / columns, at % columns)
     number = column / batch_columns - first
     if 0 <= number < attempts.size {
-      identical(some(entry), attempts[number].xs.get(column % batch_columns * stride + row))
+      identical(some(entry), attempts[number].vectors.get(column % batch_columns * stride + row))
     } else {
       identical(entry, before[at])
     }
@@ -50,7 +62,7 @@ proof fn measures_alike(
   xs: [F64],
   bs: View<F64>,
   batch: Size,
-  attempt: Attempt,
+  attempt: PaddedAttempt,
 ) {
   require bs.rows() == matrix.size() > 0,
     xs.size == bs.rows() * bs.columns(),
@@ -62,6 +74,6 @@ proof fn measures_alike(
   }
 
   if batch_vectors(xs, bs, batch, matrix.stride()) returns vectors {
-    prove identical(vectors, attempt.xs)
+    prove identical(vectors, attempt.vectors)
   }
 }
