@@ -6,7 +6,7 @@ import ./balanced_systems { BalancedSystem }
 import ./exact_refinement { replace_unmet }
 import ./factoring { Factors }
 import ./measures { Residuals, batch_of, batch_vectors, measure, measure_batch, residuals_of }
-import ./refinement { refine, refine_from }
+import ./refinement { refine, refine_from, size_next_change }
 import ./scaling { ScaledMatrix }
 import ./system_matrices { SystemMatrix }
 import ./underflow { is_single }
@@ -210,16 +210,16 @@ fn with_estimates<T: Float + Ordered, lanes>(
   claim result.corrections == (old outcome).corrections
 
   stride = system.matrix.stride()
+  stretches = xs.chunks(stride).map(x => system.stretch(x))
   var steps = List.filled(xs.size, 0.0)
-  factors.solve(scaled.rests, edit steps)
-  for number in 0..xs.size / stride {
-    stretch = system.stretch(xs.chunk(number, stride))
-    outcome.stretch = max(outcome.stretch, stretch)
-    size = largest(steps.chunk(number, stride))
-    if size > 0.0 {
-      outcome.next_change = max(outcome.next_change, size / scaled.sides.x_size(number) * stretch)
-    }
-  }
-
+  outcome.next_change = size_next_change(
+    factors,
+    scaled.sides,
+    scaled.rests,
+    stride,
+    edit steps,
+    number => stretches[number],
+  )
+  outcome.stretch = stretches.max() else panic("there's an answer")
   outcome
 }

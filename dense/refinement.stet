@@ -65,6 +65,19 @@ pub inline fn Refinement.start(
   Refinement { given: proof_only(sides), bs: sides, xs: List.filled(rests.size, 0.0), tolerance }
 }
 
+// Starts from one answer that's a padded vector. That takes the place of the first step, so the
+// next one is a correction. `rests` is only room to work in.
+inline fn Refinement.start_from(
+  matrix: ScaledMatrix,
+  b: View<F64>,
+  tolerance: F64,
+  guess: [F64],
+  edit rests: [F64],
+) -> Refinement {
+  sides = RightSides.of(matrix, b, edit rests)
+  Refinement { given: proof_only(sides), bs: sides, xs: copy guess, tolerance, steps_taken: 1 }
+}
+
 // Adds the steps to the answers. `rests` is only room to work in.
 pub simd fn Refinement.advance(edit self, matrix: ScaledMatrix, steps: [F64], edit rests: [F64]) {
   require matrix.size() > 0, @xs.size == @bs.count() * matrix.stride()
@@ -133,19 +146,39 @@ pub simd fn Refinement.finish<T: Float + Ordered, lanes>(
 
   simd512.enable()
   corrections = @steps_taken - 1
-  var next_change = 0.0
-  if corrections < ample_corrections or not (@magnification * ample_margin <= condition) {
-    factors.solve(rests, edit steps)
-
-    // A step is compared in its residual's units, since it could underflow in the answer's own.
-    for number in 0..@bs.count() {
-      size = largest(steps.chunk(number, stride))
-      if size > 0.0 { next_change = max(next_change, size / @bs.x_size(number)) }
-    }
+  is_ample = corrections >= ample_corrections and @magnification * ample_margin <= condition
+  next_change = if is_ample {
+    0.0
+  } else {
+    size_next_change(factors, @bs, rests, stride, edit steps, _ => 1.0)
   }
 
   outcome = Outcome { backward_error: @error, corrections, next_change }
   PaddedAttempt { vectors: take @xs, outcome }
+}
+
+// The largest correction that would come next, as a part of its answer, once each answer's is
+// multiplied by its stretch. `steps` is only room to work in.
+pub inline fn size_next_change<T: Float + Ordered, lanes>(
+  factors: Factors<T, lanes>,
+  sides: RightSides,
+  rests: [F64],
+  stride: Size,
+  edit steps: [F64],
+  stretch: fn(Size) -> F64,
+) -> F64 {
+  factors.solve(rests, edit steps)
+
+  // A step is compared in its residual's units, since it could underflow in the answer's own.
+  var change = 0.0
+  for number in 0..sides.count() {
+    size = largest(steps.chunk(number, stride))
+    if size > 0.0 {
+      change = max(change, size / sides.x_size(number) * stretch(number))
+    }
+  }
+
+  change
 }
 
 // Solves for the view's columns.
@@ -203,11 +236,7 @@ pub simd fn refine_from<T: Float + Ordered, lanes>(
 
   simd512.enable()
   var rests = List.filled(guess.size, 0.0), steps = List.filled(guess.size, 0.0)
-  var refinement = Refinement.start(matrix, b, tolerance, edit rests)
-
-  // The guess takes the place of the first step, so the next one is a correction.
-  refinement.xs.copy_from(guess)
-  refinement.steps_taken = 1
+  var refinement = Refinement.start_from(matrix, b, tolerance, guess, edit rests)
 
   // allow(may-not-terminate): Each pass halves an error that has a floor.
   loop {
