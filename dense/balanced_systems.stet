@@ -78,6 +78,13 @@ inline fn BalancedSystem.balance(self, x: [F64], shift: Int, edit y: [F64]) {
   }
 }
 
+// Balanced answers in the caller's units.
+pub fn BalancedSystem.answers(self, ys: [F64]) -> List<F64> {
+  var xs = List.filled(ys.size, 0.0)
+  @add_steps(ys, edit xs)
+  xs
+}
+
 // Adds steps in the balanced units to the caller's answers.
 pub fn BalancedSystem.add_steps(self, steps: [F64], edit xs: [F64]) {
   claim if is_padded(old xs, @matrix.size(), @matrix.stride()) {

@@ -4,10 +4,10 @@ part proofs/copying
 
 import parallel
 import ./attempts { Attempt, Outcome, PaddedAttempt }
-import ./balanced_refinement { refine_batch }
 import ./factoring { Factors }
 import ./layout { Layout }
 import ./measures { batch_columns, batch_of, batch_vectors, measure_batch }
+import ./stages { refine_batch }
 import ./system_matrices { SystemMatrix }
 import ./views { View }
 

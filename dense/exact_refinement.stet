@@ -6,11 +6,11 @@
 
 import math { ExactSum }
 import ./attempts { least_progress }
+import ./balanced_refinement { BothResiduals }
 import ./balanced_systems { BalancedSystem }
 import ./balancing { Balanced }
 import ./factoring { Factors }
 import ./magnitudes { times_power }
-import ./measures { measure }
 import ./refinement { refine }
 import ./system_matrices { SystemMatrix }
 import ./vectors { is_padded, largest }
@@ -46,11 +46,12 @@ pub fn replace_unmet<T: Float + Ordered, lanes>(
   var most: Size = 0
   for number in 0..bs.columns() {
     b = bs.block(0, number, bs.rows(), 1)
-    error = measure(matrix, xs.chunk(number, stride), b)
+    system = BalancedSystem.of(balanced, b)
+    error = BothResiduals.of(matrix, system, xs.chunk(number, stride), b).backward_error()
     if error <= tolerance { continue }
 
     (x, steps) = solve_exactly(balanced, factors, condition, b)
-    of_exact = measure(matrix, x, b)
+    of_exact = BothResiduals.of(matrix, system, x, b).backward_error()
     if of_exact < error {
       for j in 0..matrix.size() { xs[number * stride + j] = x[j] }
       most = max(most, steps)
@@ -84,9 +85,7 @@ fn solve_exactly<T: Float + Ordered, lanes>(
 
     (y, change) = (ys.map(sum => sum.value()), largest(step))
     if not (unseen_step * own_size(balanced, y) < change < least_progress * previous) {
-      var x = List.filled(stride, 0.0)
-      system.add_steps(y, edit x)
-      return (x, steps)
+      return (system.answers(y), steps)
     }
 
     previous = change

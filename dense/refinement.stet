@@ -1,4 +1,5 @@
-// Iterative refinement. The factors propose a correction, and the residual decides.
+// Iterative refinement against the matrix that was factored. The factors propose a correction, and
+// the residual decides. stages.stet lists what can follow.
 
 import cpu/simd512
 import ./attempts { Outcome, PaddedAttempt, is_uncorrected, least_progress }

@@ -2,7 +2,6 @@
 // those factors grow too large, it makes a last try with complete pivoting.
 
 import ./attempts { Attempt, Outcome, PaddedAttempt }
-import ./balanced_refinement { refine_guess }
 import ./batches { refine_columns }
 import ./condition { Estimate, estimate }
 import ./factoring { Factors, factor_completely }
@@ -13,6 +12,7 @@ import ./matrices { Dense, Matrix }
 import ./measures { column, is_within, measure_batch, solves }
 import ./methods { Fallback, Method }
 import ./scaling { ScaledMatrix }
+import ./stages { refine_guess }
 import ./system_matrices { SystemMatrix }
 import ./views { Shape, ShapeError, View }
 

@@ -3,9 +3,9 @@
 
 import densolve { Dense, Matrix, Solver }
 import random
-import ../dense/balanced_refinement { refine_batch }
 import ../dense/factoring { Factors }
 import ../dense/measures { column }
+import ../dense/stages { refine_batch }
 import ../dense/system_matrices { SystemMatrix }
 import ./checks { check, largest, times }
 import ./structured { Pattern, structured }
