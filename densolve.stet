@@ -3,6 +3,7 @@
 
 pub module
 
+import ./dense/arguments
 import ./dense/failures
 import ./dense/fitters
 import ./dense/layout
@@ -35,7 +36,7 @@ pub type Method = methods.Method
 pub type Precision = methods.Precision
 pub type Fallback = methods.Fallback
 
-pub const default_tolerance = solvers.default_tolerance
+pub const default_tolerance = arguments.default_tolerance
 
 // Returns `left * right`.
 pub fn multiply(left: any Dense of F64, right: any Dense of F64) -> Matrix fails ShapeError {

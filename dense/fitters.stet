@@ -2,6 +2,7 @@
 // must.
 
 import parallel
+import ./arguments { check_rows_and_tolerance, default_tolerance }
 import ./deviations { deviations_of }
 import ./failures { NumericError }
 import ./fit_refinement { Trial, fit_column }
@@ -10,7 +11,6 @@ import ./matrices { Dense, Matrix }
 import ./measures { column }
 import ./methods { Fallback, Method }
 import ./misfits { is_fit }
-import ./solvers { default_tolerance, is_tolerance }
 import ./views { ShapeError, View }
 import ./weighting { WeightedMatrix }
 
@@ -155,9 +155,7 @@ fn Fitter.settle(edit self, bs: View<F64>, tolerance: F64, has_errors: Bool) -> 
     not (old self).is_double() and last worst_error returned error and not (error <= tolerance)
   }
 
-  rows = @matrix.given_rows
-  if bs.rows() != rows { fail ShapeError.wrong_right_side(rows, bs.rows()) }
-  if not is_tolerance(tolerance) { fail NumericError.bad_tolerance }
+  check_rows_and_tolerance(@matrix.given_rows, bs, tolerance)
   if has_errors and @deviations.is_empty() { @deviations = deviations_of(@matrix, @inverse) }
 
   var trials = @attempt(bs, tolerance, has_errors)

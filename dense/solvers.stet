@@ -1,13 +1,13 @@
 // Solves square systems, starting in single precision and moving to double only if it must. If
 // those factors grow too large, it makes a last try with complete pivoting.
 
+import ./arguments { check_guess, check_sides, default_tolerance, is_tolerance }
 import ./attempts { Attempt, Outcome, PaddedAttempt }
 import ./batches { refine_columns }
 import ./condition { Estimate, estimate }
 import ./factoring { Factors, factor_completely }
 import ./failures { NumericError }
 import ./layout { Layout }
-import ./magnitudes { all_finite }
 import ./matrices { Dense, Matrix }
 import ./measures { column, is_within, measure_batch, solves }
 import ./methods { Fallback, Method }
@@ -15,9 +15,6 @@ import ./scaling { ScaledMatrix }
 import ./stages { refine_guess }
 import ./system_matrices { SystemMatrix }
 import ./views { Shape, ShapeError, View }
-
-// The exact answer, rounded to doubles, has a backward error of at most about 1.1e-16.
-pub const default_tolerance = 1e-15
 
 // The scaled entries are about 1 at most, and ordinary factors stay below the matrix's size. Those
 // that are this many times larger have lost digits that the matrix itself wouldn't cost.
@@ -113,14 +110,16 @@ pub fn solve_once(matrix: View<F64>, b: [F64], tolerance: F64, guess: [F64]?) ->
     (result.method.precision() == :double) == (double_stage called)
   }
 
-  // A fault in the matrix is reported before one in the other arguments, and a guess isn't refined
-  // beside the probes.
-  if guess is not none
-      or b.size != matrix.rows()
-      or not is_tolerance(tolerance)
-      or not all_finite(b) {
+  // A guess isn't refined beside the probes.
+  if guess is not none {
     var solver = Solver.new(matrix)
     return solver.solve(b, tolerance, guess)
+  }
+
+  // A fault in the matrix is reported before one in the other arguments.
+  check_sides(matrix.rows(), column(b), tolerance) catch fault {
+    _ = Solver.new(matrix)
+    fail fault
   }
 
   var (solver, attempt) = start(matrix, column(b), tolerance)
@@ -207,12 +206,9 @@ pub fn Solver.solve(
     identical(result.x, x)
   }
 
-  @check_rows(b.size)
+  check_sides(@matrix.size(), column(b), tolerance)
   guessed = guess else return @solve_columns(column(b), tolerance)
-  check_values(column(b), tolerance)
-  if guessed.size != @matrix.size() { fail ShapeError.wrong_guess(@matrix.size(), guessed.size) }
-  if not all_finite(guessed) { fail NumericError.not_finite }
-
+  check_guess(@matrix.size(), guessed)
   if @attempt_from(guessed, column(b), tolerance) is some(attempt) {
     return @settle(attempt, column(b), tolerance)
   }
@@ -244,18 +240,12 @@ pub fn Solver.solve_many(
   }
 
   view = b.view()
-  @check_rows(view.rows())
+  check_sides(@matrix.size(), view, tolerance)
   Solution { x, backward_error, error_estimate, condition, method } =
     @solve_columns(view, tolerance)
   columns = Matrix.over(view.rows(), view.columns(), x)
   Solution { x: columns, backward_error, error_estimate, condition, method }
 }
-
-fn Solver.check_rows(self, rows: Size) fails ShapeError {
-  if rows != @matrix.size() { fail :wrong_right_side(@matrix.size(), rows) }
-}
-
-pub fn is_tolerance(tolerance: F64) -> Bool { 0.0 < tolerance < 1.0 }
 
 // The answer's entries are one row after another.
 fn Solver.solve_columns(edit self, bs: View<F64>, tolerance: F64) -> Solution<List<F64>>
@@ -279,13 +269,7 @@ fn Solver.solve_columns(edit self, bs: View<F64>, tolerance: F64) -> Solution<Li
 
   claim if succeeds { result.method.has_complete_pivoting == @is_complete() }
 
-  check_values(bs, tolerance)
   @settle(@attempt(bs, tolerance), bs, tolerance)
-}
-
-fn check_values(bs: View<F64>, tolerance: F64) fails NumericError {
-  if not is_tolerance(tolerance) { fail :bad_tolerance }
-  if not is_finite(bs) { fail :not_finite }
 }
 
 // This is the only way to an answer. If the first attempt fell short in single precision, it makes
@@ -363,15 +347,6 @@ fn Solver.shortfall(self, backward_error: F64) -> NumericError {
 
   if backward_error > F64.epsilon() and @is_grown() { return :pivot_growth }
   :stalled(backward_error)
-}
-
-fn is_finite(view: View<F64>) -> Bool {
-  if view.layout.is_empty() { return true }
-  for number in 0..view.layout.line_count() {
-    if not all_finite(view.line(number)) { return false }
-  }
-
-  true
 }
 
 fn Solver.attempt(self, bs: View<F64>, tolerance: F64) -> Attempt {
