@@ -30,7 +30,10 @@ const largest_first_residual = 1e5
 // There are two probes. Their vectors come first in the lists that are worked on.
 const probe_count = 2
 
-// The condition, and what refinement made of the caller's right-hand side if there was one.
+// A right-hand side of the caller's, in the units of the matrix that's factored.
+pub data Request { b: View<F64>, tolerance: F64 } where b.columns() == 1
+
+// The condition, and what refinement made of the request if there was one.
 pub data Estimate { condition: F64, attempt: PaddedAttempt? }
 
 // Returns none if refinement stalls on a probe.
@@ -39,18 +42,15 @@ pub data Estimate { condition: F64, attempt: PaddedAttempt? }
 // look like those of a regular one, and if b happens to be in its range, refinement converges to
 // one of many answers, which those factors would call accurate.
 //
-// `b` has one column or none. It's refined beside the probes, since a pass over the factors or the
-// matrix takes little longer for three vectors than for two. It gets the answer that `refine`
-// gives.
+// A request is refined beside the probes, since a pass over the factors or the matrix takes little
+// longer for three vectors than for two. It gets the answer that `refine` gives.
 pub simd fn estimate<T: Float + Ordered, lanes>(
   matrix: ScaledMatrix,
   factors: Factors<T, lanes>,
-  b: View<F64>,
-  tolerance: F64,
+  request: Request?,
 ) -> Estimate? {
-  require b.columns() <= 1
   claim if result is some(found) and found.attempt is some(attempt) {
-    attempt.is_measured_in(matrix, b)
+    request is some(asked) and attempt.is_measured_in(matrix, asked.b)
   }
 
   claim if result is some(found) and found.attempt is not none {
@@ -62,8 +62,14 @@ pub simd fn estimate<T: Float + Ordered, lanes>(
 
   stride = matrix.stride()
   cut = probe_count * stride
-  var rests = List.filled(cut + b.columns() * stride, 0.0), steps = List.filled(rests.size, 0.0)
-  var refinement = Refinement.start(matrix, b, tolerance, edit rests[cut..])
+  var rests = List.filled(cut + Int(request is not none) * stride, 0.0)
+  var steps = List.filled(rests.size, 0.0)
+  var beside = if request is some(asked) {
+    some(Refinement.start(matrix, asked.b, asked.tolerance, edit rests[cut..]))
+  } else {
+    none
+  }
+
   set_irregular(matrix, edit rests[stride..cut])
   factors.solve(rests[stride..], edit steps[stride..], :careful)
   find_worst(matrix, factors, steps[stride..], edit rests[..stride], edit steps[..stride])
@@ -74,11 +80,11 @@ pub simd fn estimate<T: Float + Ordered, lanes>(
 
   // allow(may-not-terminate): Each pass halves the probes' limit and the answer's error.
   loop {
-    invariant end > cut
-      or b.columns() == 0
-      or (refinement.is_padded(matrix) and refinement.is_measured(matrix))
+    invariant if end <= cut and beside is some(refinement) {
+      refinement.is_padded(matrix) and refinement.is_measured(matrix)
+    }
 
-    if end > cut {
+    if end > cut and edit beside is some(refinement) {
       refinement.advance(matrix, steps[cut..], edit rests[cut..])
       if refinement.check(matrix, edit steps[first..], edit rests[first..]) { end = cut }
     } else {
@@ -97,7 +103,7 @@ pub simd fn estimate<T: Float + Ordered, lanes>(
     factors.solve(rests[first..end], edit steps[first..end])
   }
 
-  if b.columns() == 0 { return Estimate { condition, attempt: none } }
+  refinement = take beside else return Estimate { condition, attempt: none }
   attempt = refinement.finish(factors, condition, stride, edit steps[cut..], rests[cut..])
   Estimate { condition, attempt }
 }

@@ -18,7 +18,7 @@ test "an answer that's refined beside the probes has the outcome that it has alo
   b = List.filled_by(size, _ => rng.normal())
 
   // A matrix that's too much for single precision has no estimate.
-  found = estimate(matrix, factors, column(b), 1e-15) else return
+  found = estimate(matrix, factors, Request { b: column(b), tolerance: 1e-15 }) else return
   alone = refine(matrix, factors, found.condition, column(b), 1e-15)
   expect found.attempt?.outcome == alone.outcome
 }

@@ -4,10 +4,9 @@
 import ./arguments { check_guess, check_sides, default_tolerance, is_tolerance }
 import ./attempts { Attempt, Outcome, PaddedAttempt }
 import ./batches { refine_columns }
-import ./condition { Estimate, estimate }
+import ./condition { Estimate, Request, estimate }
 import ./factoring { Factors, factor_completely }
 import ./failures { NumericError }
-import ./layout { Layout }
 import ./matrices { Dense, Matrix }
 import ./measures { column, is_within, measure_batch, solves }
 import ./methods { Fallback, Method }
@@ -71,17 +70,12 @@ pub fn Solver.new(matrix: any Dense of F64) -> Solver fails ShapeError | Numeric
 
   // It starts in double precision only if single was tried and given up.
   claim if succeeds
-      and result.matrix.with_factored(
-        factored => single_stage(factored, no_columns(matrix.view()), default_tolerance)
-      ) returns single {
+      and result.matrix.with_factored(factored => single_stage(factored, none)) returns single {
     result.is_double() == (single is :given_up(_))
   }
 
-  view = matrix.view()
-  start(view, no_columns(view), default_tolerance).0
+  start(matrix.view(), none).0
 }
-
-fn no_columns(view: View<F64>) -> View<F64> { View.over([], Layout.column_major(view.rows(), 0)) }
 
 // The same as making a Solver and solving with it, in fewer passes over the matrix.
 pub fn solve_once(matrix: View<F64>, b: [F64], tolerance: F64, guess: [F64]?) -> Solution<List<F64>>
@@ -98,7 +92,7 @@ pub fn solve_once(matrix: View<F64>, b: [F64], tolerance: F64, guess: [F64]?) ->
   }
 
   // It factors in single precision first, and again only if that was given up or fell short.
-  claim before double_stage(_, reason, _, _) {
+  claim before double_stage(_, reason, _) {
     single_stage returned :given_up(_)
       or (single_stage returned :ready(_, _)
         and reason is :stalled(error, _)
@@ -122,19 +116,20 @@ pub fn solve_once(matrix: View<F64>, b: [F64], tolerance: F64, guess: [F64]?) ->
     fail fault
   }
 
-  var (solver, attempt) = start(matrix, column(b), tolerance)
+  var (solver, attempt) = start(matrix, Request { b: column(b), tolerance })
   first = attempt else solver.attempt(column(b), tolerance)
   solver.settle(first, column(b), tolerance)
 }
 
-// Factors the matrix, and makes a first attempt at `b` if that has a column.
-fn start(view: View<F64>, b: View<F64>, tolerance: F64) -> (Solver, Attempt?)
-    fails ShapeError | NumericError {
+// Factors the matrix, and makes a first attempt at the request if it can.
+fn start(view: View<F64>, request: Request?) -> (Solver, Attempt?) fails ShapeError | NumericError {
   claim if succeeds { identical(result.0.original(), view) }
-  claim if succeeds and result.1 is some(attempt) { attempt.is_honest(result.0.matrix, b) }
+  claim if succeeds and result.1 is some(attempt) {
+    request is some(asked) and attempt.is_honest(result.0.matrix, asked.b)
+  }
 
   // It factors in single precision first, and again only if those factors were given up.
-  claim before double_stage(_, _, _, _) { single_stage returned :given_up(_) }
+  claim before double_stage(_, _, _) { single_stage returned :given_up(_) }
   claim if succeeds and not result.0.is_double() { Factors.of.calls.size == 1 }
 
   if view.rows() != view.columns() { fail ShapeError.not_square(view.shape()) }
@@ -142,16 +137,14 @@ fn start(view: View<F64>, b: View<F64>, tolerance: F64) -> (Solver, Attempt?)
   matrix = SystemMatrix.of(view)
 
   // If columns are scaled, b isn't tried beside the probes, since it's in other units.
-  beside = if matrix.has_scaled_columns() { no_columns(b) } else { b }
-  (stage, padded) = matrix.with_factored(
-    factored => match single_stage(factored, beside, tolerance) {
-      :ready(ready, attempt) => (ready, attempt)
-      :given_up(reason) => double_stage(factored, reason, beside, tolerance)
-    }
-  )
+  beside = if matrix.has_scaled_columns() { none } else { request }
+  (stage, padded) = matrix.with_factored(factored => match single_stage(factored, beside) {
+    :ready(ready, attempt) => (ready, attempt)
+    :given_up(reason) => double_stage(factored, reason, beside)
+  })
 
-  first = if take padded is some(found) {
-    some(found.unpadded(matrix, proof_only(b)))
+  first = if request is some(asked) and take padded is some(found) {
+    some(found.unpadded(matrix, proof_only(asked.b)))
   } else {
     none
   }
@@ -309,8 +302,7 @@ fn Solver.settle(
   var attempt = first
   if not attempt.outcome.meets(tolerance) and @stage.tier is :single(_) {
     reason = Fallback.stalled(attempt.outcome.backward_error, attempt.outcome.corrections)
-    @stage =
-      @matrix.with_factored(factored => double_stage(factored, reason, no_columns(bs), tolerance).0)
+    @stage = @matrix.with_factored(factored => double_stage(factored, reason, none).0)
     attempt = @attempt(bs, tolerance)
   }
 
@@ -318,8 +310,7 @@ fn Solver.settle(
       and @stage.tier is :double(_, reason)
       and not @is_complete()
       and @shortfall(attempt.outcome.backward_error) is :pivot_growth {
-    @stage =
-      @matrix.with_factored(factored => last_stage(factored, reason, no_columns(bs), tolerance).0)
+    @stage = @matrix.with_factored(factored => last_stage(factored, reason, none).0)
     attempt = @attempt(bs, tolerance)
   }
 
@@ -380,7 +371,7 @@ fn Solver.attempt_from(self, guess: [F64], b: View<F64>, tolerance: F64) -> Atte
 
 type SingleOutcome = ready(Stage, PaddedAttempt?) | given_up(Fallback)
 
-fn single_stage(matrix: ScaledMatrix, b: View<F64>, tolerance: F64) -> SingleOutcome {
+fn single_stage(matrix: ScaledMatrix, request: Request?) -> SingleOutcome {
   claim match result {
     :ready(stage, _) => stage.tier is :single(_)
     :given_up(:zero_pivot) => Factors.has_zero_pivot returned true
@@ -391,7 +382,7 @@ fn single_stage(matrix: ScaledMatrix, b: View<F64>, tolerance: F64) -> SingleOut
   factors = factor<F32, 16>(matrix)
   if factors.has_zero_pivot() { return :given_up(:zero_pivot) }
 
-  found = estimate(matrix, factors, b, tolerance) else return :given_up(:probe_stalled)
+  found = estimate(matrix, factors, request) else return :given_up(:probe_stalled)
   Estimate { condition, attempt } = take found
   :ready(Stage { tier: :single(factors), condition }, attempt)
 }
@@ -399,24 +390,19 @@ fn single_stage(matrix: ScaledMatrix, b: View<F64>, tolerance: F64) -> SingleOut
 fn double_stage(
   matrix: ScaledMatrix,
   reason: Fallback,
-  b: View<F64>,
-  tolerance: F64,
+  request: Request?,
 ) -> (Stage, PaddedAttempt?) fails NumericError {
   claim before factor_completely(_, _) { last has_grown returned true }
 
-  probed_stage(matrix, factor<F64, 8>(matrix), reason, b, tolerance) catch :pivot_growth {
-    last_stage(matrix, reason, b, tolerance)
+  probed_stage(matrix, factor<F64, 8>(matrix), reason, request) catch :pivot_growth {
+    last_stage(matrix, reason, request)
   }
 }
 
-fn last_stage(
-  matrix: ScaledMatrix,
-  reason: Fallback,
-  b: View<F64>,
-  tolerance: F64,
-) -> (Stage, PaddedAttempt?) fails NumericError {
+fn last_stage(matrix: ScaledMatrix, reason: Fallback, request: Request?) -> (Stage, PaddedAttempt?)
+    fails NumericError {
   factors = factor_completely(matrix.original, matrix.scales[..matrix.size()])
-  probed_stage(matrix, factors, reason, b, tolerance)
+  probed_stage(matrix, factors, reason, request)
 }
 
 // Accepts factors in double precision if they can solve the probes.
@@ -424,10 +410,9 @@ fn probed_stage(
   matrix: ScaledMatrix,
   take factors: Factors<F64, 8>,
   reason: Fallback,
-  b: View<F64>,
-  tolerance: F64,
+  request: Request?,
 ) -> (Stage, PaddedAttempt?) fails NumericError {
-  if not factors.has_zero_pivot() and estimate(matrix, factors, b, tolerance) is some(found) {
+  if not factors.has_zero_pivot() and estimate(matrix, factors, request) is some(found) {
     return (Stage { tier: :double(factors, reason), condition: found.condition }, found.attempt)
   }
 
