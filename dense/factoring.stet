@@ -53,6 +53,8 @@ pub fn factor_completely(view: View<F64>, scales: [F64]) -> Factors<F64, 8> {
   }
 }
 
+pub fn Factors.size(self) -> Size { @pivots.order.size }
+
 // Whether they were found by complete pivoting.
 pub fn Factors.is_complete(self) -> Bool { @column_pivots is not none }
 
@@ -68,7 +70,7 @@ pub inline fn Factors.solve(self, bs: [F64], edit xs: [F64], pace: Pace = :quick
 
   if bs.is_empty() { return }
 
-  stride = padded(@pivots.order.size)
+  stride = padded(@size())
   if bs.size < least_for_tiles * stride {
     @solve_few(bs, edit xs, pace)
   } else {
@@ -88,7 +90,7 @@ fn restore_order(columns: Permutation, edit xs: [F64]) {
 }
 
 fn Factors.solve_many(self, bs: [F64], edit xs: [F64]) {
-  strip_size = strip_vectors * lanes * padded(@pivots.order.size)
+  strip_size = strip_vectors * lanes * padded(@size())
   xs.parallel_chunks(strip_size, (at, edit part) => @solve_strip(bs[at..at + part.size], edit part))
 }
 
@@ -120,7 +122,7 @@ simd fn Factors.solve_few(self, bs: [F64], edit xs: [F64], pace: Pace) {
 
 // The vectors become the columns of one more strip, which the tiled product eliminates from.
 fn Factors.solve_strip(self, bs: [F64], edit xs: [F64]) {
-  size = @pivots.order.size
+  size = @size()
   count = bs.size / padded(size)
   layout = Layout { rows: size, columns: count, stride: padded(size), order: :by_columns }
   var strip =
@@ -168,7 +170,7 @@ simd fn copy_columns<T: Float + Ordered, lanes>(strip: [T], stride: Size, edit v
 
 // Sets each of `signed` to its magnitude, with the sign that it has in one row of A's inverse.
 pub inline fn Factors.copy_signs(self, row: Size, edit signed: [F64]) {
-  size = @pivots.order.size.round_up(strip_vectors * lanes)
+  size = @size().round_up(strip_vectors * lanes)
   place = if @column_pivots is some(columns) {
     columns.order.find(row) else panic("the record names every column")
   } else {

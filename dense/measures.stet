@@ -29,6 +29,12 @@ pub spec fn is_within(matrix: SystemMatrix, x: [F64], bs: View<F64>, limit: F64)
     })
 }
 
+// Whether a guess meets the tolerance as it is.
+pub spec fn is_good(matrix: SystemMatrix, guess: [F64], b: View<F64>, tolerance: F64) -> Bool {
+  (guess.is_empty() or measure_batch(matrix, guess, b, 0) returns _)
+    and is_within(matrix, guess, b, tolerance)
+}
+
 pub fn column(b: [F64]) -> View<F64> { View.over(b, Layout.column_major(b.size, 1)) }
 
 // The backward error of the worst of a batch of x's columns.

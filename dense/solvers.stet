@@ -1,23 +1,16 @@
-// Solves square systems, starting in single precision and moving to double only if it must. If
-// those factors grow too large, it makes a last try with complete pivoting.
+// Solves square systems, and says how good the answers are. tiers.stet chooses the factors.
 
 import ./arguments { check_guess, check_sides, default_tolerance, is_tolerance }
-import ./attempts { Attempt, Outcome, PaddedAttempt }
-import ./batches { refine_columns }
-import ./condition { Estimate, Request, estimate }
-import ./factoring { Factors, factor_completely }
+import ./attempts { Attempt }
+import ./condition { Request }
+import ./factoring { Factors }
 import ./failures { NumericError }
 import ./matrices { Dense, Matrix }
-import ./measures { column, is_within, measure_batch, solves }
-import ./methods { Fallback, Method }
-import ./scaling { ScaledMatrix }
-import ./stages { refine_guess }
+import ./measures { column, is_good, is_within, solves }
+import ./methods { Method }
 import ./system_matrices { SystemMatrix }
-import ./views { Shape, ShapeError, View }
-
-// The scaled entries are about 1 at most, and ordinary factors stay below the matrix's size. Those
-// that are this many times larger have lost digits that the matrix itself wouldn't cost.
-const harmful_growth = 16.0
+import ./tiers { ProbedFactors, first_factors }
+import ./views { ShapeError, View }
 
 pub data Solution<X> {
   x: X,
@@ -31,14 +24,9 @@ pub data Solution<X> {
   method: Method,
 }
 
-type Tier = single(Factors<F32, 16>) | double(Factors<F64, 8>, Fallback)
-
-// Factors with which refinement has been seen to converge, and the condition that they gave.
-data Stage { tier: Tier, condition: F64 }
-
 // Keeps a matrix's factors, to solve for one right-hand side after another. It borrows the matrix,
 // which therefore can't change under them.
-pub type Solver { matrix: SystemMatrix, stage: Stage }
+pub type Solver { matrix: SystemMatrix, factors: ProbedFactors }
   // It measures answers against the matrix that it was made with, for as long as it lives.
   claim SystemMatrix.of(@original()) returns scaled and identical(@matrix, scaled)
   claim every method { identical(@original(), (old self).original()) }
@@ -46,21 +34,17 @@ pub type Solver { matrix: SystemMatrix, stage: Stage }
   // last try replaces them, if they have grown, and nothing replaces its own.
   claim every method {
     if (old self).is_double() {
-      identical(@stage, old @stage)
+      identical(@factors, old @factors)
         or ((old self).is_grown() and not (old self).is_complete() and @is_complete())
     }
   }
 
-pub spec fn Solver.is_double(self) -> Bool { @stage.tier is :double(_, _) }
+pub spec fn Solver.is_double(self) -> Bool { @factors.is_double() }
 
 // Whether its factors are those of the last try.
-internal fn Solver.is_complete(self) -> Bool {
-  @stage.tier is :double(factors, _) and factors.is_complete()
-}
+internal fn Solver.is_complete(self) -> Bool { @factors.is_complete() }
 
-internal fn Solver.is_grown(self) -> Bool {
-  @stage.tier is :double(factors, _) and has_grown(factors, @matrix.size())
-}
+internal fn Solver.is_grown(self) -> Bool { @factors.is_grown() }
 
 // The matrix that it was made with.
 pub spec fn Solver.original(self) -> View<F64> { @matrix.given.original }
@@ -69,9 +53,8 @@ pub fn Solver.new(matrix: any Dense of F64) -> Solver fails ShapeError | Numeric
   claim if succeeds { identical(result.original(), matrix.view()) }
 
   // It starts in double precision only if single was tried and given up.
-  claim if succeeds
-      and result.matrix.with_factored(factored => single_stage(factored, none)) returns single {
-    result.is_double() == (single is :given_up(_))
+  claim if succeeds {
+    result.is_double() == (tiers.try_single returned :given_up(_))
   }
 
   start(matrix.view(), none).0
@@ -92,16 +75,16 @@ pub fn solve_once(matrix: View<F64>, b: [F64], tolerance: F64, guess: [F64]?) ->
   }
 
   // It factors in single precision first, and again only if that was given up or fell short.
-  claim before double_stage(_, reason, _) {
-    single_stage returned :given_up(_)
-      or (single_stage returned :ready(_, _)
+  claim before tiers.try_double(_, reason, _) {
+    tiers.try_single returned :given_up(_)
+      or (tiers.try_single returned :ready(_, _)
         and reason is :stalled(error, _)
         and not (error <= tolerance))
   }
 
   claim if succeeds and result.method.precision() == :single { Factors.of.calls.size == 1 }
   claim if succeeds {
-    (result.method.precision() == :double) == (double_stage called)
+    (result.method.precision() == :double) == (tiers.try_double called)
   }
 
   // A guess isn't refined beside the probes.
@@ -129,27 +112,14 @@ fn start(view: View<F64>, request: Request?) -> (Solver, Attempt?) fails ShapeEr
   }
 
   // It factors in single precision first, and again only if those factors were given up.
-  claim before double_stage(_, _, _) { single_stage returned :given_up(_) }
+  claim before tiers.try_double(_, _, _) { tiers.try_single returned :given_up(_) }
   claim if succeeds and not result.0.is_double() { Factors.of.calls.size == 1 }
 
   if view.rows() != view.columns() { fail ShapeError.not_square(view.shape()) }
 
   matrix = SystemMatrix.of(view)
-
-  // If columns are scaled, b isn't tried beside the probes, since it's in other units.
-  beside = if matrix.has_scaled_columns() { none } else { request }
-  (stage, padded) = matrix.with_factored(factored => match single_stage(factored, beside) {
-    :ready(ready, attempt) => (ready, attempt)
-    :given_up(reason) => double_stage(factored, reason, beside)
-  })
-
-  first = if request is some(asked) and take padded is some(found) {
-    some(found.unpadded(matrix, proof_only(asked.b)))
-  } else {
-    none
-  }
-
-  (Solver { matrix, stage }, first)
+  (factors, first) = first_factors(matrix, request)
+  (Solver { matrix, factors }, first)
 }
 
 // Whether the arguments have no fault, and the guess meets the tolerance as it is.
@@ -160,11 +130,6 @@ pub spec fn is_good_guess(a: View<F64>, guess: [F64], b: [F64], tolerance: F64) 
     and (every entry in guess { entry.is_finite() })
     and SystemMatrix.of(a) returns matrix
     and is_good(matrix, guess, column(b), tolerance)
-}
-
-spec fn is_good(matrix: SystemMatrix, guess: [F64], b: View<F64>, tolerance: F64) -> Bool {
-  (guess.is_empty() or measure_batch(matrix, guess, b, 0) returns _)
-    and is_within(matrix, guess, b, tolerance)
 }
 
 // Returns the x with `A x = b`. If it has to move on to other factors, later calls use those too.
@@ -184,7 +149,7 @@ pub fn Solver.solve(
   claim if succeeds { result.method.has_complete_pivoting == @is_complete() }
   claim if (old self).attempt(column(b), tolerance) returns first
       and first.outcome.meets(tolerance) {
-    identical(@stage, old @stage)
+    identical(@factors, old @factors)
   }
 
   // A guess that's good enough comes back untouched, and no other gets away with 0 corrections.
@@ -192,7 +157,7 @@ pub fn Solver.solve(
     succeeds
       and identical(result.x, x)
       and result.method.corrections == 0
-      and identical(@stage, old @stage)
+      and identical(@factors, old @factors)
   }
 
   claim if succeeds and guess is some(x) and result.method.corrections == 0 {
@@ -202,7 +167,7 @@ pub fn Solver.solve(
   check_sides(@matrix.size(), column(b), tolerance)
   guessed = guess else return @solve_columns(column(b), tolerance)
   check_guess(@matrix.size(), guessed)
-  if @attempt_from(guessed, column(b), tolerance) is some(attempt) {
+  if @factors.attempt_from(@matrix, guessed, column(b), tolerance) is some(attempt) {
     return @settle(attempt, column(b), tolerance)
   }
 
@@ -229,7 +194,7 @@ pub fn Solver.solve_many(
   claim if succeeds { result.method.has_complete_pivoting == @is_complete() }
   claim if (old self).attempt(b.view(), tolerance) returns first
       and first.outcome.meets(tolerance) {
-    identical(@stage, old @stage)
+    identical(@factors, old @factors)
   }
 
   view = b.view()
@@ -253,20 +218,16 @@ fn Solver.solve_columns(edit self, bs: View<F64>, tolerance: F64) -> Solution<Li
   // The factors are replaced only if refinement fell short with them, and the account names the
   // ones that were used.
   claim if (old self).attempt(bs, tolerance).outcome.meets(tolerance) {
-    identical(@stage, old @stage)
+    identical(@factors, old @factors)
   }
 
-  claim if succeeds {
-    (result.method.precision() == :single) == (@stage.tier is :single(_))
-  }
-
+  claim if succeeds { (result.method.precision() == :double) == @is_double() }
   claim if succeeds { result.method.has_complete_pivoting == @is_complete() }
 
   @settle(@attempt(bs, tolerance), bs, tolerance)
 }
 
-// This is the only way to an answer. If the first attempt fell short in single precision, it makes
-// another in double, and if growth spoils that, a last one.
+// Turns a first attempt into a solution, moving on to other factors if it fell short.
 fn Solver.settle(
   edit self,
   take first: Attempt,
@@ -279,7 +240,7 @@ fn Solver.settle(
 
   claim if succeeds { result.backward_error <= tolerance }
   claim identical(@matrix, old @matrix)
-  claim if first.outcome.meets(tolerance) { identical(@stage, old @stage) }
+  claim if first.outcome.meets(tolerance) { identical(@factors, old @factors) }
   claim if first.outcome.meets(tolerance) {
     succeeds
       and identical(result.x, first.by_rows)
@@ -287,142 +248,24 @@ fn Solver.settle(
   }
 
   claim if succeeds { result.method.corrections >= 0 }
-  claim if first.outcome.meets(tolerance) or (old self).is_double() { Factors.of never called }
-  claim if first.outcome.meets(tolerance) or (old self).is_complete() {
-    factor_completely never called
-  }
-
-  claim before factor_completely(_, _) { last has_grown returned true }
-  claim factor_completely.calls.size <= 1
   claim if succeeds { result.method.has_complete_pivoting == @is_complete() }
-  claim if succeeds {
-    (result.method.precision() == :single) == (@stage.tier is :single(_))
-  }
+  claim if succeeds { (result.method.precision() == :double) == @is_double() }
 
-  var attempt = first
-  if not attempt.outcome.meets(tolerance) and @stage.tier is :single(_) {
-    reason = Fallback.stalled(attempt.outcome.backward_error, attempt.outcome.corrections)
-    @stage = @matrix.with_factored(factored => double_stage(factored, reason, none).0)
-    attempt = @attempt(bs, tolerance)
-  }
-
-  if not attempt.outcome.meets(tolerance)
-      and @stage.tier is :double(_, reason)
-      and not @is_complete()
-      and @shortfall(attempt.outcome.backward_error) is :pivot_growth {
-    @stage = @matrix.with_factored(factored => last_stage(factored, reason, none).0)
-    attempt = @attempt(bs, tolerance)
-  }
-
+  attempt = @factors.settle(@matrix, first, bs, tolerance)
   Attempt { by_rows, outcome } = take attempt
-  backward_error = outcome.backward_error
-  if not outcome.meets(tolerance) { fail @shortfall(backward_error) }
-
-  fallback = if @stage.tier is :double(_, reason) { some(reason) } else { none }
   method = Method {
     has_scaled_rows: @matrix.has_scaled_rows,
     has_scaled_columns: @matrix.has_scaled_columns(),
-    fallback,
+    fallback: @factors.fallback(),
     has_complete_pivoting: @is_complete(),
     corrections: outcome.corrections,
   }
 
-  condition = @stage.condition
+  (backward_error, condition) = (outcome.backward_error, @factors.condition)
   error_estimate = outcome.error_estimate(condition)
   Solution { x: by_rows, backward_error, error_estimate, condition, method }
 }
 
-// Why refinement got no further than this. Rounding x to doubles explains an error up to epsilon.
-fn Solver.shortfall(self, backward_error: F64) -> NumericError {
-  if not backward_error.is_finite() { return :overflow }
-
-  if backward_error > F64.epsilon() and @is_grown() { return :pivot_growth }
-  :stalled(backward_error)
-}
-
 fn Solver.attempt(self, bs: View<F64>, tolerance: F64) -> Attempt {
-  match @stage.tier {
-    :single(factors) => refine_columns(@matrix, factors, @stage.condition, bs, tolerance)
-    :double(factors, _) => refine_columns(@matrix, factors, @stage.condition, bs, tolerance)
-  }
-}
-
-// Returns none unless the guess leads to an answer that meets the tolerance.
-fn Solver.attempt_from(self, guess: [F64], b: View<F64>, tolerance: F64) -> Attempt? {
-  require b.columns() == 1, b.rows() == guess.size == @matrix.size()
-  claim if result is some(attempt) { attempt.is_honest(@matrix, b) }
-  claim if result is some(attempt) and is_tolerance(tolerance) { attempt.outcome.meets(tolerance) }
-  claim if is_good(@matrix, guess, b, tolerance) {
-    result is some(attempt) and attempt.outcome.corrections == 0
-  }
-
-  claim if result is some(attempt) and attempt.outcome.corrections == 0 {
-    identical(attempt.by_rows, guess)
-  }
-
-  if guess.is_empty() { return Attempt { by_rows: [], outcome: Outcome {} } }
-  attempt = try match @stage.tier {
-    :single(factors) => refine_guess(@matrix, factors, @stage.condition, b, tolerance, guess)
-    :double(factors, _) => refine_guess(@matrix, factors, @stage.condition, b, tolerance, guess)
-  }
-
-  attempt.unpadded(@matrix, proof_only(b))
-}
-
-type SingleOutcome = ready(Stage, PaddedAttempt?) | given_up(Fallback)
-
-fn single_stage(matrix: ScaledMatrix, request: Request?) -> SingleOutcome {
-  claim match result {
-    :ready(stage, _) => stage.tier is :single(_)
-    :given_up(:zero_pivot) => Factors.has_zero_pivot returned true
-    :given_up(:probe_stalled) => estimate returned none
-    :given_up(:stalled(_, _)) => false
-  }
-
-  factors = factor<F32, 16>(matrix)
-  if factors.has_zero_pivot() { return :given_up(:zero_pivot) }
-
-  found = estimate(matrix, factors, request) else return :given_up(:probe_stalled)
-  Estimate { condition, attempt } = take found
-  :ready(Stage { tier: :single(factors), condition }, attempt)
-}
-
-fn double_stage(
-  matrix: ScaledMatrix,
-  reason: Fallback,
-  request: Request?,
-) -> (Stage, PaddedAttempt?) fails NumericError {
-  claim before factor_completely(_, _) { last has_grown returned true }
-
-  probed_stage(matrix, factor<F64, 8>(matrix), reason, request) catch :pivot_growth {
-    last_stage(matrix, reason, request)
-  }
-}
-
-fn last_stage(matrix: ScaledMatrix, reason: Fallback, request: Request?) -> (Stage, PaddedAttempt?)
-    fails NumericError {
-  factors = factor_completely(matrix.original, matrix.scales[..matrix.size()])
-  probed_stage(matrix, factors, reason, request)
-}
-
-// Accepts factors in double precision if they can solve the probes.
-fn probed_stage(
-  matrix: ScaledMatrix,
-  take factors: Factors<F64, 8>,
-  reason: Fallback,
-  request: Request?,
-) -> (Stage, PaddedAttempt?) fails NumericError {
-  if not factors.has_zero_pivot() and estimate(matrix, factors, request) is some(found) {
-    return (Stage { tier: :double(factors, reason), condition: found.condition }, found.attempt)
-  }
-
-  fail if has_grown(factors, matrix.size()) { :pivot_growth } else { :singular }
-}
-
-fn has_grown(factors: Factors<F64, 8>, size: Size) -> Bool {
-  factors.largest_entry() > harmful_growth * F64(size)
-}
-
-fn factor<T: Float + Ordered, lanes>(matrix: ScaledMatrix) -> Factors<T, lanes> {
-  Factors<T, lanes>.of(matrix.original, matrix.scales[..matrix.size()])
+  @factors.attempt(@matrix, bs, tolerance)
 }
