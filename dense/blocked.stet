@@ -9,7 +9,7 @@ import ./magnitudes { all_finite }
 import ./panels { factor_strip }
 import ./squares { load_square, store_square, transposed }
 import ./strips { Factored, Span, block_columns, eliminate_down, strip_vectors, swap_rows }
-import ./underflow { floor_for, narrowed, zero_below }
+import ./underflow { Floor, lift }
 import ./vectors { vector_lanes }
 import ./views { View }
 
@@ -69,6 +69,12 @@ pub fn Blocked.of(view: View<F64>, scales: [F64]) -> Blocked<T, lanes> {
   Blocked { entries, rows: view.rows(), columns: view.columns() }
 }
 
+// Copies a view whose columns are vectors to solve for. Their rows have been scaled already, so
+// every row is just lifted, which keeps their small entries from being flushed.
+pub fn Blocked.of_vectors(view: View<F64>) -> Blocked<T, lanes> {
+  Blocked<T, lanes>.of(view, List.filled(view.rows(), lift<T>()))
+}
+
 fn fill_strips<T: Float + Ordered, lanes>(view: View<F64>, scales: [F64], edit strips: [T]) {
   match view.layout.order {
     :by_rows => fill_from_rows<T, lanes>(view, scales, edit strips)
@@ -92,23 +98,23 @@ simd fn fill_from_rows<T: Float + Ordered, lanes>(
       for at in 0..columns by vector_lanes { later.prefetch(at) }
     }
 
-    line = view.line(row)
+    (line, floor) = (view.line(row), Floor.of_factors<T>(scale))
     for left in 0..whole by width {
       edit target = strips[left * height + row * width..][..width]
       source = line[left..left + width]
-      for k in 0..width { target[k] = narrowed<T>(source[k], scale) }
+      for k in 0..width { target[k] = floor.narrow<T>(source[k], scale) }
     }
 
     if whole < columns {
-      copy_scaled(line[whole..], scale, edit strips[whole * height + row * width..])
+      copy_scaled(line[whole..], scale, floor, edit strips[whole * height + row * width..])
     }
   }
 }
 
 // If there's room, the last vector overlaps the one before it.
-inline fn copy_scaled<T: Float + Ordered>(entries: [F64], scale: F64, edit out: [T]) {
+inline fn copy_scaled<T: Float + Ordered>(entries: [F64], scale: F64, floor: Floor, edit out: [T]) {
   if entries.size < vector_lanes {
-    for k, entry in entries { out[k] = narrowed<T>(entry, scale) }
+    for k, entry in entries { out[k] = floor.narrow<T>(entry, scale) }
     return
   }
 
@@ -116,7 +122,7 @@ inline fn copy_scaled<T: Float + Ordered>(entries: [F64], scale: F64, edit out: 
     left = min(column, entries.size - vector_lanes)
     edit target = out[left..left + vector_lanes]
     source = entries[left..left + vector_lanes]
-    for k in 0..vector_lanes { target[k] = narrowed<T>(source[k], scale) }
+    for k in 0..vector_lanes { target[k] = floor.narrow<T>(source[k], scale) }
   }
 }
 
@@ -128,7 +134,7 @@ simd fn fill_from_columns<T: Float + Ordered, lanes>(
   simd512.enable()
   width = strip_vectors * lanes
   (rows, columns) = (view.rows(), view.columns())
-  floors = scales.map(scale => floor_for<T>(scale))
+  floors = scales.map(scale => Floor.of_factors<T>(scale))
   for left in 0..columns by lanes {
     start = left / width * width * rows.round_up(lanes) + left % width
     var square = [T(0.0); lanes * lanes]
@@ -139,9 +145,7 @@ simd fn fill_from_columns<T: Float + Ordered, lanes>(
       for j in 0..min(lanes, columns - left) {
         line = view.line(left + j)[top..top + count]
         edit target = square.chunk(j, lanes)
-        for k, scale in scales[top..top + count] {
-          target[k] = T(zero_below(line[k], lows[k]) * scale)
-        }
+        for k, scale in scales[top..top + count] { target[k] = lows[k].narrow<T>(line[k], scale) }
       }
 
       turned = transposed(load_square<T, lanes>(square, 0, lanes))

@@ -221,7 +221,7 @@ inline fn sum_lines(matrix: ScaledMatrix, top: Size, x: [F64], bound: F64) -> Su
     }
 
     for i in 0..vector_lanes {
-      entries = matrix.above_floor(part(lines[i], left))
+      entries = matrix.without_negligible(part(lines[i], left))
       for k in 0..vector_lanes {
         entry = entries[k] * scales[i]
         (sums[i][k], lost[i][k]) = add_anchored(sums[i][k], lost[i][k], entry, weights[k])
@@ -295,7 +295,7 @@ inline fn scaled_columns(matrix: ScaledMatrix, top: Size, left: Size) -> [Lanes;
       last_part(lines[j], top)
     }
 
-    entries = matrix.above_floor(given)
+    entries = matrix.without_negligible(given)
     for k in 0..vector_lanes { columns[j][k] = entries[k] * scales[k] }
   }
 

@@ -9,7 +9,7 @@ import ./permutations { Permutation }
 import ./squares { load_square, transposed }
 import ./strips { Span, block_columns, eliminate_down, eliminate_up, strip_vectors, swap_rows }
 import ./substitution { Pace, Triangles }
-import ./underflow { lift, narrowed }
+import ./underflow { Floor, lift }
 import ./vectors { least_for_tiles, padded, vector_lanes, with_zeros }
 import ./views { View }
 
@@ -98,13 +98,15 @@ simd fn Factors.solve_few(self, bs: [F64], edit xs: [F64], pace: Pace) {
   simd512.enable()
   order = @pivots.order
   stride = padded(order.size)
-  count = bs.size / stride
+  (count, floor) = (bs.size / stride, Floor.of_factors<T>(lift<T>()))
   with_zeros<T, 3 * lanes, ()>(order.size.round_up(lanes) * count, (edit work) => {
     for vector in 0..count {
       b = bs.chunk(vector, stride)
       for top in 0..order.size by lanes {
         edit part = work[top * count + vector * lanes..][..lanes]
-        for k, row in order[top..].first_items(lanes) { part[k] = narrowed<T>(b[row], lift<T>()) }
+        for k, row in order[top..].first_items(lanes) {
+          part[k] = floor.narrow<T>(b[row], lift<T>())
+        }
       }
     }
 
@@ -125,8 +127,7 @@ fn Factors.solve_strip(self, bs: [F64], edit xs: [F64]) {
   size = @size()
   count = bs.size / padded(size)
   layout = Layout { rows: size, columns: count, stride: padded(size), order: :by_columns }
-  var strip =
-    Blocked<T, lanes>.of(View.over(bs, layout), List.filled(size, lift<T>())).into_entries()
+  var strip = Blocked<T, lanes>.of_vectors(View.over(bs, layout)).into_entries()
   swap_rows<T, lanes>(edit strip, 0, @swaps)
 
   factored = @triangles.blocked.factored()

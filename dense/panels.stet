@@ -4,7 +4,7 @@ import cpu/simd512
 import ./magnitudes { larger, smaller }
 import ./squares { Square, join_lanes, load, load_square, store, store_square, transposed }
 import ./strips { strip_vectors, swap_rows }
-import ./underflow { flush, flushed, is_tiny }
+import ./underflow { flush, flushed, is_flushed }
 import ./vectors { with_zeros }
 
 // Factors the strip's rows from `top` on. Only its first
@@ -170,7 +170,7 @@ inline fn factor_panel<T: Float + Ordered, lanes>(
 // what changes keeps the loads that follow from waiting.
 inline fn flush_row<T: Float + Ordered, lanes>(edit panel: [T], first: Size, end: Size) {
   for at in first * lanes..end * lanes by lanes {
-    if is_tiny(panel[at]) and panel[at] != 0 { panel[at] = 0 }
+    if is_flushed(panel[at]) and panel[at] != 0 { panel[at] = 0 }
   }
 }
 

@@ -5,9 +5,9 @@ import math
 import parallel
 import cpu/simd512
 import ./failures { NumericError }
-import ./magnitudes { all_finite, exponent_of, larger, largest_magnitude, smaller }
+import ./magnitudes { all_finite, exponent_of, larger, smaller }
 import ./squares { join_lanes, store, store_square, transposed }
-import ./underflow { zero_below }
+import ./underflow { Floor }
 import ./vectors { Lanes, largest, padded, part, vector_lanes }
 import ./views { View }
 
@@ -16,10 +16,6 @@ pub const balanced_gap = 3
 
 // Both this and its reciprocal are normal doubles.
 const largest_scale = F64(1).ldexp(1022)
-
-// An entry that's less than this once it's scaled adds far less to a residual than the margin for
-// rounding allows. Its products could be subnormal, which is slow, so residuals leave it out.
-const negligible = F64(1).ldexp(-512)
 
 // A matrix of up to this size is copied, in the order that its residuals are quickest to sum in.
 const largest_copied = 256
@@ -39,8 +35,8 @@ pub type ScaledMatrix {
   // A small matrix's scaled entries, padded, with zeros for negligible ones. Each panel is
   // `vector_lanes` rows, stored by columns.
   pub readonly panels: List<F64>,
-  // A large matrix's own entries are negligible below this. It's 0 if it has none, to save time.
-  pub readonly floor: F64,
+  // Where a large matrix's own entries become negligible. It's none if none are, to save time.
+  pub readonly floor: Floor?,
   // Whether the rows are badly balanced, and so each have a scale of their own.
   pub readonly has_scaled_rows: Bool,
 }
@@ -75,15 +71,14 @@ pub simd fn ScaledMatrix.of(original: View<F64>) -> ScaledMatrix fails NumericEr
     }
   }
 
-  // One floor has to serve every row, so it's that of the smallest.
-  floor = negligible / largest_magnitude(scales[..size])
+  floor = Floor.of_residuals(scales[..size])
   if not panels.is_empty() {
     for top in 0..stride by vector_lanes {
       factors = part(scales, top)
       edit panel = panels[top * stride..][..size * vector_lanes]
       for column in 0..size {
         for k, edit entry in panel.chunk(column, vector_lanes) {
-          entry = zero_below(entry, floor) * factors[k]
+          entry = floor.keep(entry) * factors[k]
         }
       }
     }
@@ -94,7 +89,7 @@ pub simd fn ScaledMatrix.of(original: View<F64>) -> ScaledMatrix fails NumericEr
     scales,
     row_sums,
     panels,
-    floor: if least < floor { floor } else { 0.0 },
+    floor: if least < floor.least { floor } else { none },
     has_scaled_rows,
   }
 }
@@ -114,13 +109,8 @@ pub fn ScaledMatrix.row_shifts(self) -> List<Int> {
 }
 
 // Some of the caller's entries, as the residuals see them.
-pub inline fn ScaledMatrix.above_floor(self, entries: Lanes) -> Lanes {
-  var kept = entries
-  if @floor > 0.0 {
-    for k in 0..vector_lanes { kept[k] = zero_below(kept[k], @floor) }
-  }
-
-  kept
+pub inline fn ScaledMatrix.without_negligible(self, entries: Lanes) -> Lanes {
+  if @floor is some(floor) { floor.keep_lanes(entries) } else { entries }
 }
 
 fn scaled_sum(row: View<F64>, scale: F64) -> F64 fails NumericError {
@@ -166,10 +156,10 @@ inline fn choose_scales(edit magnitudes: [F64]) -> Bool {
 
 // The largest power of two that's no more than the magnitude. A subnormal one is lifted first.
 inline fn power_below(magnitude: F64) -> F64 {
-  is_tiny = magnitude < F64.smallest_normal()
-  lifted = magnitude * if is_tiny { largest_scale } else { 1.0 }
+  is_subnormal = magnitude < F64.smallest_normal()
+  lifted = magnitude * if is_subnormal { largest_scale } else { 1.0 }
   F64.from_bits(lifted.bits() & 0x7ff0_0000_0000_0000)
-    * if is_tiny { 1.0 / largest_scale } else { 1.0 }
+    * if is_subnormal { 1.0 / largest_scale } else { 1.0 }
 }
 
 // Copies the matrix into panels, and finds each row's largest magnitude and sum of magnitudes.

@@ -54,7 +54,7 @@ test "every row is measured, in a matrix that's copied and in one that isn't" {
     expect scaled.row_sums[row] == sum * scaled.scales[row]
   }
 
-  expect scaled.floor == 0.0
+  expect scaled.floor is none
 
   entries[each(0, size * size - 1)] = F64.nan()
   expect ScaledMatrix.of(View.over(entries, layout)) fails :not_finite
@@ -70,8 +70,9 @@ test "an entry is negligible only beside the smallest row, wherever it lies" {
 
   at = layout.index(5, each(0, size - 1))
   entries[at] = 1e-250
-  expect ScaledMatrix.of(View.over(entries, layout)).floor == 0.0
+  expect ScaledMatrix.of(View.over(entries, layout)).floor is none
 
   entries[at] = -1e-260
-  expect 1e-260 < ScaledMatrix.of(View.over(entries, layout)).floor < 1e-250
+  expect ScaledMatrix.of(View.over(entries, layout)).floor is some(floor)
+    and 1e-260 < floor.least < 1e-250
 }

@@ -7,7 +7,6 @@ import ./layout { Layout }
 import ./product
 import ./scaling { ScaledMatrix }
 import ./squares { load_square, store, transposed }
-import ./underflow { zero_below }
 import ./vectors { least_for_tiles, padded, part, vector_lanes }
 import ./views { View }
 
@@ -36,7 +35,7 @@ pub fn subtract_roughly(matrix: ScaledMatrix, xs: [F64], edit rests: [F64]) {
   var sums = List.filled(matrix.stride() * width, 0.0)
   layout = Layout.row_major(size, width)
   right = View.over(weights, layout)
-  if matrix.floor == 0.0 {
+  if matrix.floor is none {
     product.add(edit sums, layout, matrix.original, right, 1.0)
   } else {
     each_block(matrix, edit sums, width, (edit band, _, step, left) => {
@@ -77,21 +76,14 @@ inline fn each_block(
     (top, rows) = (at / row_size, band.size / row_size)
     for step in 0..size by block_depth {
       block = matrix.original.block(top, step, rows, min(block_depth, size - step))
-      if matrix.floor == 0.0 {
-        block.with_rows(left => add(edit band, top, step, left))
-      } else {
-        kept = copy_above(block, matrix.floor)
+      if matrix.floor is some(floor) {
+        kept = floor.keep_view(block)
         add(edit band, top, step, View.over(kept, Layout.row_major(rows, block.columns())))
+      } else {
+        block.with_rows(left => add(edit band, top, step, left))
       }
     }
   })
-}
-
-simd fn copy_above(block: View<F64>, floor: F64) -> List<F64> {
-  simd512.enable()
-  var entries = block.list()
-  for edit entry in entries { entry = zero_below(entry, floor) }
-  entries
 }
 
 // The vectors as columns, in rows of `width` entries.
