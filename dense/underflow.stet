@@ -55,6 +55,11 @@ pub inline fn Floor.of_residuals(scales: [F64]) -> Floor {
   Floor { least: negligible / largest_magnitude(scales) }
 }
 
+// It's none if the least magnitude that isn't zero is kept anyway.
+pub inline fn Floor.if_above(self, least: F64) -> Floor? {
+  if @least > least { self } else { none }
+}
+
 pub inline fn Floor.keep(self, entry: F64) -> F64 {
   if entry.abs() < @least { 0.0 } else { entry }
 }
