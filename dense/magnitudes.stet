@@ -80,13 +80,11 @@ pub fn highest_exponent(entries: [F64], shifts: [Int]) -> Int? {
 }
 
 // Multiplies each entry by 2 to its shift, and all of them by the power of two that then leaves the
-// largest just under `2^exponent`. It's one step, so nothing overflows or underflows on the way. A
-// zero comes out with no sign. Returns what `highest_exponent` was, or none if all are zeros.
-pub fn normalize(edit entries: [F64], shifts: [Int], exponent: Int = 0) -> Int? {
+// largest just under `2^exponent`. It's one step, so nothing overflows or underflows on the way.
+// Returns what `highest_exponent` was, or none if all are zeros.
+pub inline fn normalize(edit entries: [F64], shifts: [Int], exponent: Int = 0) -> Int? {
   highest = try highest_exponent(entries, shifts)
-  for i, edit entry in entries {
-    entry = if entry == 0.0 { 0.0 } else { times_power(entry, shifts[i] + exponent - highest) }
-  }
-
+  shift = exponent - highest
+  for i, edit entry in entries { entry = times_power(entry, shifts[i] + shift) }
   highest
 }

@@ -46,7 +46,7 @@ pub simd fn RightSides.of(matrix: ScaledMatrix, bs: View<F64>, edit rests: [F64]
     if 1.0 / safe_range < size < safe_range {
       shift_by(rest, -(b_exponent else 0), edit b)
     } else {
-      b_exponent = normalize(edit b[..matrix.size()], matrix.row_shifts())
+      b_exponent = scale_far(matrix, edit b)
     }
 
     update(edit rest, b, (_, entry) => entry)
@@ -54,6 +54,13 @@ pub simd fn RightSides.of(matrix: ScaledMatrix, bs: View<F64>, edit rests: [F64]
   })
 
   RightSides { entries, units }
+}
+
+// Scales a b that's near the end of a double's range, and returns its exponent. Adding zero drops
+// the sign of any -0.0, which a guess's own could otherwise keep through its corrections.
+fn scale_far(matrix: ScaledMatrix, edit b: [F64]) -> Int? {
+  for edit entry in b { entry += 0.0 }
+  normalize(edit b[..matrix.size()], matrix.row_shifts())
 }
 
 // Multiplies by `2^shift`, which is exact unless an entry underflows or overflows.

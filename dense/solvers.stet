@@ -3,7 +3,7 @@
 import ./arguments { check_guess, check_sides, default_tolerance, is_tolerance }
 import ./attempts { Attempt }
 import ./condition { Request }
-import ./factoring { Factors }
+import ./factoring { Factors, factor_completely }
 import ./failures { NumericError }
 import ./matrices { Dense, Matrix }
 import ./measures { column, is_good, is_within, solves }
@@ -227,7 +227,7 @@ fn Solver.solve_columns(edit self, bs: View<F64>, tolerance: F64) -> Solution<Li
   @settle(@attempt(bs, tolerance), bs, tolerance)
 }
 
-// Turns a first attempt into a solution, moving on to other factors if it fell short.
+// This is the only way to an answer.
 fn Solver.settle(
   edit self,
   take first: Attempt,
@@ -247,11 +247,16 @@ fn Solver.settle(
       and result.method.corrections == first.outcome.corrections
   }
 
+  claim if first.outcome.meets(tolerance) {
+    Factors.of never called and factor_completely never called
+  }
+
   claim if succeeds { result.method.corrections >= 0 }
   claim if succeeds { result.method.has_complete_pivoting == @is_complete() }
   claim if succeeds { (result.method.precision() == :double) == @is_double() }
 
-  attempt = @factors.settle(@matrix, first, bs, tolerance)
+  var attempt = first
+  if not attempt.outcome.meets(tolerance) { @factors.move_on(@matrix, edit attempt, bs, tolerance) }
   Attempt { by_rows, outcome } = take attempt
   method = Method {
     has_scaled_rows: @matrix.has_scaled_rows,

@@ -54,31 +54,26 @@ pub fn first_factors(matrix: SystemMatrix, request: Request?) -> (ProbedFactors,
   }
 }
 
-// This is the only way to an answer. If the first attempt fell short in single precision, it makes
-// another in double, and if growth spoils that, a last one. It keeps the factors that it ends with.
-pub fn ProbedFactors.settle(
+// Replaces an attempt that fell short. If it was made in single precision, this makes another in
+// double, and if growth spoils that, a last one. The factors are replaced along with it.
+pub fn ProbedFactors.move_on(
   edit self,
   matrix: SystemMatrix,
-  take first: Attempt,
+  edit attempt: Attempt,
   bs: View<F64>,
   tolerance: F64,
-) -> Attempt fails NumericError {
-  claim if succeeds and first.is_honest(matrix, bs) { result.is_honest(matrix, bs) }
-  claim if succeeds { result.outcome.meets(tolerance) }
-  claim if first.outcome.meets(tolerance) {
-    succeeds and identical(result, first) and identical(self, old self)
+) fails NumericError {
+  require not attempt.outcome.meets(tolerance)
+  claim if succeeds {
+    attempt.is_honest(matrix, bs) and attempt.outcome.meets(tolerance)
   }
 
-  claim if first.outcome.meets(tolerance) or (old self).is_double() { Factors.of never called }
-  claim if first.outcome.meets(tolerance) or (old self).is_complete() {
-    factor_completely never called
-  }
-
+  claim if (old self).is_double() { Factors.of never called }
+  claim if (old self).is_complete() { factor_completely never called }
   claim before factor_completely(_, _) { last has_grown returned true }
   claim factor_completely.calls.size <= 1
 
-  var attempt = first
-  if not attempt.outcome.meets(tolerance) and @tier is :single(_) {
+  if @tier is :single(_) {
     reason = Fallback.stalled(attempt.outcome.backward_error, attempt.outcome.corrections)
     self = matrix.with_factored(factored => try_double(factored, reason, none).0)
     attempt = @attempt(matrix, bs, tolerance)
@@ -93,7 +88,6 @@ pub fn ProbedFactors.settle(
   }
 
   if not attempt.outcome.meets(tolerance) { fail @shortfall(attempt.outcome.backward_error) }
-  attempt
 }
 
 // Why refinement got no further than this. Rounding x to doubles explains an error up to epsilon.
