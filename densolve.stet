@@ -23,8 +23,8 @@ pub type Matrix = matrices.Matrix
 pub type View = views.View<F64>
 pub type Layout = layout.Layout
 pub type Order = layout.Order
-pub type Shape = views.Shape
-pub type ShapeError = views.ShapeError
+pub type Shape = layout.Shape
+pub type ShapeError = failures.ShapeError
 pub type NumericError = failures.NumericError
 pub type Permutation = permutations.Permutation
 pub type Lu = lu.Lu

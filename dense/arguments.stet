@@ -1,8 +1,8 @@
 // Checks what a solve or a fit is given beside its matrix.
 
-import ./failures { NumericError }
+import ./failures { NumericError, ShapeError }
 import ./magnitudes { all_finite }
-import ./views { ShapeError, View }
+import ./views { View }
 
 // The exact answer, rounded to doubles, has a backward error of at most about 1.1e-16.
 pub const default_tolerance = 1e-15

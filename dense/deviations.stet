@@ -6,12 +6,12 @@
 // so forming it squares no condition, and only the rounding of `A X` in double precision is left.
 
 import math
-import ./failures { NumericError }
+import ./failures { NumericError, ShapeError }
 import ./inverses { Inverse }
 import ./layout { Layout }
 import ./matrices { Matrix }
 import ./solvers { Solver }
-import ./views { ShapeError, View }
+import ./views { View }
 import ./weighting { WeightedMatrix }
 
 // This many rows of A, or of X, are worked on at a time.

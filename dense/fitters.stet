@@ -4,14 +4,14 @@
 import parallel
 import ./arguments { check_rows_and_tolerance, default_tolerance }
 import ./deviations { deviations_of }
-import ./failures { NumericError }
+import ./failures { NumericError, ShapeError }
 import ./fit_refinement { Trial, fit_column }
 import ./inverses { Inverse, invert }
 import ./matrices { Dense, Matrix }
 import ./measures { column }
 import ./methods { Fallback, Method }
 import ./misfits { is_fit }
-import ./views { ShapeError, View }
+import ./views { View }
 import ./weighting { WeightedMatrix }
 
 // Each row and its b count as if they were multiplied by the square root of their weight.

@@ -1,5 +1,11 @@
 // Says where a matrix's entries lie in a flat list of numbers.
 
+pub data Shape { rows: Size, columns: Size }
+
+Shape is Shown {
+  fn text(self) -> Text { "{@rows} by {@columns}" }
+}
+
 // Whether the entries of a row, or those of a column, are next to each other.
 pub type Order = by_rows | by_columns
 

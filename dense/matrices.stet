@@ -1,8 +1,9 @@
 // A matrix that owns its entries.
 
-import ./layout { Layout }
+import ./failures { ShapeError }
+import ./layout { Layout, Shape }
 import ./product
-import ./views { Shape, ShapeError, View }
+import ./views { View }
 
 // The entries are stored one row after another.
 pub type Matrix { height: Size, width: Size, entries: List<F64> }

@@ -1,11 +1,12 @@
 // The matrix product, cut into blocks that fit the caches.
 
 import parallel
+import ./failures { ShapeError }
 import ./gaps { same_gaps }
-import ./layout { Layout }
+import ./layout { Layout, Shape }
 import ./thin
 import ./tiles { Strips, add_tiles, is_in_strips, pack, strip_columns, tile_rows }
-import ./views { Shape, ShapeError, View }
+import ./views { View }
 
 // A tile's rows of the left operand are at most this long, and stay in the first cache.
 const block_depth = 384

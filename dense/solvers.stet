@@ -4,13 +4,13 @@ import ./arguments { check_guess, check_sides, default_tolerance, is_tolerance }
 import ./attempts { Attempt }
 import ./condition { Request }
 import ./factoring { Factors, factor_completely }
-import ./failures { NumericError }
+import ./failures { NumericError, ShapeError }
 import ./matrices { Dense, Matrix }
 import ./measures { column, is_good, is_within, solves }
 import ./methods { Method }
 import ./system_matrices { SystemMatrix }
 import ./tiers { ProbedFactors, first_factors }
-import ./views { ShapeError, View }
+import ./views { View }
 
 pub data Solution<X> {
   x: X,

@@ -7,10 +7,10 @@
 
 import math
 import parallel
-import ./failures { NumericError }
+import ./failures { NumericError, ShapeError }
 import ./magnitudes { exponent_of, times_power }
 import ./vectors { padded }
-import ./views { ShapeError, View }
+import ./views { View }
 
 // The rows that count. The weight of row `numbers[i]` is `fractions[i] * 4^shifts[i]`.
 pub type Rows {
