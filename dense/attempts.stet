@@ -1,6 +1,6 @@
 // What refinement ends with, whether or not that's good enough.
 
-import ./measures { batch_vectors, is_within, measure, measure_in }
+import ./measures { batch_vectors, is_solved, measure, measure_in }
 import ./scaling { ScaledMatrix }
 import ./system_matrices { SystemMatrix }
 import ./vectors { is_padded }
@@ -93,7 +93,7 @@ pub spec fn PaddedAttempt.is_measured_in(self, matrix: ScaledMatrix, bs: View<F6
 
 // Whether it claims no smaller an error than its answers have.
 pub spec fn Attempt.is_honest(self, matrix: SystemMatrix, bs: View<F64>) -> Bool {
-  @outcome.backward_error.is_nan() or is_within(matrix, @by_rows, bs, @outcome.backward_error)
+  @outcome.backward_error.is_nan() or is_solved(matrix, @by_rows, bs, @outcome.backward_error)
 }
 
 // Whether there's an attempt, and it took no corrections.

@@ -97,9 +97,9 @@ fn are_rows_plainly_first(matrix: ScaledMatrix) -> Bool {
   var spare_row = 0
   for column in 0..matrix.size() {
     next_row = column + 1
-    if is_within(matrix, spare_row, column, harmless_gap) {
+    if is_large(matrix, spare_row, column, harmless_gap) {
       spare_row = next_row
-    } else if next_row == matrix.size() or not is_within(matrix, next_row, column, harmless_gap) {
+    } else if next_row == matrix.size() or not is_large(matrix, next_row, column, harmless_gap) {
       return false
     }
   }
@@ -113,7 +113,7 @@ inline fn is_plainly_balanced(matrix: ScaledMatrix) -> Bool {
   size = matrix.size()
   var row = 0, column = 0
   for _ in 0..looks_per_column * size {
-    column += Int(is_within(matrix, row, column, balanced_gap))
+    column += Int(is_large(matrix, row, column, balanced_gap))
     if column == size { break }
     row = if row + 1 == size { 0 } else { row + 1 }
   }
@@ -122,7 +122,7 @@ inline fn is_plainly_balanced(matrix: ScaledMatrix) -> Bool {
 }
 
 // Whether an entry's exponent is at least `-gap`, once its row is scaled.
-inline fn is_within(matrix: ScaledMatrix, row: Size, column: Size, gap: Int) -> Bool {
+inline fn is_large(matrix: ScaledMatrix, row: Size, column: Size, gap: Int) -> Bool {
   matrix.original.at(row, column).abs() * matrix.scales[row] >= power_of_two(-gap - 1)
 }
 

@@ -84,7 +84,7 @@ fn solve_exactly<T: Float + Ordered, lanes>(
     steps += 1
 
     (y, change) = (ys.map(sum => sum.value()), largest(step))
-    if not (unseen_step * own_size(balanced, y) < change < least_progress * previous) {
+    if not (unseen_step * finest_size(balanced, y) < change < least_progress * previous) {
       return (system.answers(y), steps)
     }
 
@@ -96,7 +96,7 @@ fn solve_exactly<T: Float + Ordered, lanes>(
 
 // How large the smallest column's unknown would be in the balanced units, if it were x's largest
 // entry. A change that's small beside this is small in both sets of units, in any unknown.
-fn own_size(balanced: Balanced, y: [F64]) -> F64 {
+fn finest_size(balanced: Balanced, y: [F64]) -> F64 {
   highest = balanced.column_shifts.max() else panic("a column is scaled")
   var size = 0.0
   for j, shift in balanced.column_shifts {

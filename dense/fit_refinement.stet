@@ -76,9 +76,9 @@ fn refine(matrix: WeightedMatrix, inverse: Inverse, b: Column, tolerance: F64) -
     step = inverse.step(matrix, gaps)
     for j, more in step { y[j] += more }
 
-    (distance, change) = (length_of(gaps), own_size(matrix, step))
+    (distance, change) = (length_of(gaps), unscaled_size(matrix, step))
     is_settled = weighed_size(matrix, step) <= tolerance * weighed_size(matrix, y)
-      and change <= tolerance * own_size(matrix, y)
+      and change <= tolerance * unscaled_size(matrix, y)
     is_gaining =
       distance < least_progress * least_distance or change < least_progress * least_change
     if is_settled or not is_gaining { return (y, corrections) }
@@ -89,7 +89,7 @@ fn refine(matrix: WeightedMatrix, inverse: Inverse, b: Column, tolerance: F64) -
 }
 
 // The largest magnitude in the caller's units, over a power of two that keeps it from overflowing.
-fn own_size(matrix: WeightedMatrix, y: [F64]) -> F64 {
+fn unscaled_size(matrix: WeightedMatrix, y: [F64]) -> F64 {
   lowest = matrix.columns.map(column => column.exponent).min() else return 0.0
   var size = 0.0
   for j, column in matrix.columns {

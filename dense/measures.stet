@@ -1,5 +1,6 @@
-// Says what it means for answers to meet a tolerance. Refinement is proved to decide by the number
-// that `measure` gives, though it reuses its lists and never calls that.
+// Says what it means for answers to meet a tolerance. `measure` is the claims' definition, so it's
+// kept plain and apart, and no solve calls it. Refinement takes its steps by `measure_again` and
+// `residuals_of`, and is proved to decide by the number that `measure` would give.
 
 import ./balanced_systems { BalancedSystem }
 import ./differences
@@ -17,11 +18,11 @@ pub const batch_columns = 64
 // Whether x, which is stored by rows, solves `a x = b` with a backward error of at most `limit`.
 // It starts from nothing but the caller's own values.
 pub spec fn solves(a: View<F64>, x: [F64], b: View<F64>, limit: F64) -> Bool {
-  a.rows() == a.columns() and SystemMatrix.of(a) returns matrix and is_within(matrix, x, b, limit)
+  a.rows() == a.columns() and SystemMatrix.of(a) returns matrix and is_solved(matrix, x, b, limit)
 }
 
 // The same for a matrix that has been scaled. measures.tests shows that `measure_batch` returns.
-pub spec fn is_within(matrix: SystemMatrix, x: [F64], bs: View<F64>, limit: F64) -> Bool {
+pub spec fn is_solved(matrix: SystemMatrix, x: [F64], bs: View<F64>, limit: F64) -> Bool {
   bs.rows() == matrix.size()
     and x.size == bs.rows() * bs.columns()
     and (x.is_empty() or every batch in 0..bs.columns().ceil_div(batch_columns) {
@@ -32,7 +33,7 @@ pub spec fn is_within(matrix: SystemMatrix, x: [F64], bs: View<F64>, limit: F64)
 // Whether a guess meets the tolerance as it is.
 pub spec fn is_good(matrix: SystemMatrix, guess: [F64], b: View<F64>, tolerance: F64) -> Bool {
   (guess.is_empty() or measure_batch(matrix, guess, b, 0) returns _)
-    and is_within(matrix, guess, b, tolerance)
+    and is_solved(matrix, guess, b, tolerance)
 }
 
 pub fn column(b: [F64]) -> View<F64> { View.over(b, Layout.column_major(b.size, 1)) }

@@ -8,7 +8,7 @@ import ./vectors { keep_worst, largest, part, update, vector_lanes }
 import ./views { View }
 
 // A scaled b whose largest entry is within this factor of 1 lost nothing that counts to underflow.
-const safe_range = 1e200
+const ordinary_range = 1e200
 
 // An answer is judged in its own units, unless its b is more than 2 to this power times as large.
 const widest_gap = 60
@@ -43,7 +43,7 @@ pub simd fn RightSides.of(matrix: ScaledMatrix, bs: View<F64>, edit rests: [F64]
 
     size = largest(rest)
     var b_exponent = exponent_of(size)
-    if 1.0 / safe_range < size < safe_range {
+    if 1.0 / ordinary_range < size < ordinary_range {
       shift_by(rest, -(b_exponent else 0), edit b)
     } else {
       b_exponent = scale_far(matrix, edit b)

@@ -6,7 +6,7 @@ import ./condition { Request }
 import ./factoring { Factors, factor_completely }
 import ./failures { NumericError, ShapeError }
 import ./matrices { Dense, Matrix }
-import ./measures { column, is_good, is_within, solves }
+import ./measures { column, is_good, is_solved, solves }
 import ./methods { Method }
 import ./system_matrices { SystemMatrix }
 import ./tiers { ProbedFactors, first_factors }
@@ -209,7 +209,7 @@ pub fn Solver.solve_many(
 fn Solver.solve_columns(edit self, bs: View<F64>, tolerance: F64) -> Solution<List<F64>>
     fails NumericError {
   require bs.rows() == @matrix.size()
-  claim if succeeds { is_within(@matrix, result.x, bs, result.backward_error) }
+  claim if succeeds { is_solved(@matrix, result.x, bs, result.backward_error) }
   claim if succeeds { result.backward_error <= tolerance }
   claim identical(@matrix, old @matrix)
 
@@ -235,7 +235,7 @@ fn Solver.settle(
   tolerance: F64,
 ) -> Solution<List<F64>> fails NumericError {
   claim if succeeds and first.is_honest(@matrix, bs) {
-    is_within(@matrix, result.x, bs, result.backward_error)
+    is_solved(@matrix, result.x, bs, result.backward_error)
   }
 
   claim if succeeds { result.backward_error <= tolerance }

@@ -10,8 +10,9 @@ import ./squares { load_square, store, transposed }
 import ./vectors { least_for_tiles, padded, part, vector_lanes }
 import ./views { View }
 
-// The rows are scaled after they're summed, which is only safe if they're this near to 1.
-const safe_range = F64(1).ldexp(800)
+// The rows are scaled after they're summed, which is only safe if their scales are within this
+// factor of 1.
+const widest_scale = F64(1).ldexp(800)
 
 // Each row of a tile takes two registers.
 const tile_rows = 3
@@ -24,7 +25,7 @@ const block_depth = 512
 pub fn is_suited(matrix: ScaledMatrix, count: Size) -> Bool {
   count >= least_for_tiles
     and matrix.panels.is_empty()
-    and matrix.scales[..matrix.size()].all(scale => 1.0 / safe_range < scale < safe_range)
+    and matrix.scales[..matrix.size()].all(scale => 1.0 / widest_scale < scale < widest_scale)
 }
 
 // Subtracts `A x` from each of `rests`, with plain sums. They take half as long as anchored ones,

@@ -1,7 +1,7 @@
 // Cases that each cross several parts of the package, with the very words that a caller sees.
 
 import densolve { Layout, Matrix, NumericError, Order, View, fit, multiply, solve, solve_many }
-import ./samples { is_within }
+import ./samples { are_near }
 
 test "rows are scaled once they're 16 times apart, whether or not the columns are" {
   (k, shift, scaling) = each(
@@ -38,7 +38,7 @@ test "a fading matrix is solved with its odd rows or columns in other units, in 
   (unit, distance) = if lines == :rows { (1.0, 1e-14) } else { (F64(1).ldexp(-40), 1e-26) }
   var exact = List.filled(300, 0.0)
   exact[149..152].copy_from([-16.0 / 255.0 * unit, 257.0 / 255.0, -16.0 / 255.0 * unit])
-  expect is_within(solution.x, exact, 1e-14)
+  expect are_near(solution.x, exact, 1e-14)
   for i in [149, 151] { expect solution.x[i].is_near(exact[i], distance) }
 
   again = solve(matrix, b, guess: solution.x)
@@ -92,8 +92,8 @@ test "a fit reports one fault at a time" {
   expect fit_failure(ones, weights, [nan, 6.0], 1e-15) == "an input is infinite or not a number"
 
   found = fit(Matrix.of_rows([[1.0], [1.0]]), [2.0, 6.0], weights, with_standard_errors: true)
-  expect is_within(found.x + [found.residual_length], [5.0, F64(12).sqrt()], 1e-12)
-  expect is_within(found.standard_errors else [], [F64(3).sqrt()], 1e-12)
+  expect are_near(found.x + [found.residual_length], [5.0, F64(12).sqrt()], 1e-12)
+  expect are_near(found.standard_errors else [], [F64(3).sqrt()], 1e-12)
 }
 
 test "a failure says what was wrong, in words" {

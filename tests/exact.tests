@@ -1,5 +1,5 @@
-// The best fit and its measures, from the ticket's words and the normal equations, with nothing
-// rounded but square roots. It uses nothing of the package's arithmetic.
+// The best fit and its measures, from README.md's definitions and the normal equations, with
+// nothing rounded but square roots. It uses nothing of the package's arithmetic.
 
 import big { Integer }
 import densolve { Matrix }

@@ -3,7 +3,7 @@
 import densolve { Fit, Fitter, Matrix, NumericError, ShapeError, fit, solve }
 import math { pi }
 import ./exact { Problem }
-import ./samples { has_digits, is_within }
+import ./samples { are_near, has_digits }
 
 fn powers(first: Int, last: Int, columns: Size) -> Matrix {
   Matrix.filled_by(last - first + 1, columns, (row, power) => F64((first + row).pow(power)))
@@ -38,7 +38,7 @@ test "a line through four points" {
 
 test "points that no line explains" {
   found = checked_fit(line(), zigzag)
-  expect is_within(found.x, [0.0, 0.0], 1e-14) and has_digits([found.residual_length], [2.0], 1e-12)
+  expect are_near(found.x, [0.0, 0.0], 1e-14) and has_digits([found.residual_length], [2.0], 1e-12)
   expect has_errors(found, [1.1832159566199232, 0.6324555320336759])
 }
 
@@ -88,7 +88,7 @@ test "a cubic through 31 years" {
 test "meeting the tolerance isn't enough" {
   u = F64(1).ldexp(-30)
   found = checked_fit(Matrix.of_rows([[1.0, 1.0], [u, 0.0], [0.0, u]]), [3.0, u, 2.0 * u])
-  expect is_within(found.x, [1.0, 2.0], 1e-5)
+  expect are_near(found.x, [1.0, 2.0], 1e-5)
 }
 
 test "a quintic far from its points" {
@@ -96,7 +96,7 @@ test "a quintic far from its points" {
   var b = List.filled_by(21, row => matrix.block(row, 0, 1, 6).list().sum())
   for row, weight in [1, -6, 15, -20, 15, -6, 1] { b[row] += 1e6 * F64(weight) }
   found = checked_fit(matrix, b)
-  expect is_within(found.x, [1.0; 6], 1e-4)
+  expect are_near(found.x, [1.0; 6], 1e-4)
   expect has_digits([found.residual_length], [30397368.307141326], 1e-12)
 }
 
@@ -130,7 +130,7 @@ test "cosines, and one that they leave out" {
 
   b = List.filled_by(rows, row => cosines.block(row, 0, 1, columns + 1).list().sum())
   found = fit(cosines.block(0, 0, rows, columns), b)
-  expect is_within(found.x, List.filled(columns, 1.0), 1e-10) and found.method.fallback is none
+  expect are_near(found.x, List.filled(columns, 1.0), 1e-10) and found.method.fallback is none
   expect has_digits([found.residual_length], [(F64(rows) / 2.0).sqrt()], 1e-9)
 }
 
@@ -188,7 +188,7 @@ test "a heavy row doesn't end refinement before the light ones have their digits
   matrix.add_product(powers(10, 21, 5), Matrix.identity(5))
   b = List.filled_by(13, row => matrix.block(row, 0, 1, 6).list().sum())
   found = checked_fit(matrix, b, List.filled(12, 1.0) + [each(1e20, 1e60)])
-  expect found.method.precision() == :single and is_within(found.x, [1.0; 6], 1e-12)
+  expect found.method.precision() == :single and are_near(found.x, [1.0; 6], 1e-12)
 }
 
 test "only a fit that asks has standard errors, or fails because of them" {

@@ -2,7 +2,7 @@
 
 import densolve { Fitter, Matrix, NumericError, Order, ShapeError, fit, fit_many }
 import random
-import ./samples { embedded, has_digits, is_within, random_matrix, random_vector }
+import ./samples { are_near, embedded, has_digits, random_matrix, random_vector }
 
 fn line() -> Matrix {
   Matrix.of_rows([[1.0, 0.0], [1.0, 1.0], [1.0, 2.0], [1.0, 3.0]])
@@ -25,7 +25,7 @@ test "two lines at once, by every kind of fit" {
   }
 
   expect has_digits(column_of(found.x, 0), [0.7, 2.2], 1e-12)
-  expect is_within(column_of(found.x, 1), [0.0, 0.0], 1e-14)
+  expect are_near(column_of(found.x, 1), [0.0, 0.0], 1e-14)
   expect has_digits(found.residual_length, [1.3416407864998738, 2.0], 1e-12)
   expect found.method.precision() == :single and found.error_estimate < 1e-12
 

@@ -4,7 +4,7 @@ import densolve { Matrix, NumericError, Order, Solver, solve, solve_many }
 import random
 import ./plain { largest }
 import ./samples {
-  embedded, exact_backward_error, is_within, random_matrix, times, wilkinson, wright,
+  are_near, embedded, exact_backward_error, random_matrix, times, wilkinson, wright,
 }
 
 fn sines(size: Size) -> List<F64> { List.filled_by(size, i => F64(i + 1).sin()) }
@@ -14,7 +14,7 @@ test "a boundary value problem is solved, however many steps it has" {
   size = each(100, 200, 300)
   matrix = wright(size)
   solution = solve(matrix, times(matrix, sines(size)))
-  expect is_within(solution.x, sines(size), 1e-13) and solution.error_estimate < 1e-12
+  expect are_near(solution.x, sines(size), 1e-13) and solution.error_estimate < 1e-12
   expect solution.method.precision() == if size == 100 { :single } else { :double }
   expect solution.method.has_complete_pivoting == (size == 300)
   expect "{solution.method}".contains("complete pivoting as a last try") == (size == 300)
@@ -24,7 +24,7 @@ test "Wilkinson's matrix is solved" {
   size = each(60, 76, 150)
   matrix = wilkinson(size)
   solution = solve(matrix, times(matrix, sines(size)))
-  expect is_within(solution.x, sines(size), 1e-11) and solution.error_estimate < 1e-12
+  expect are_near(solution.x, sines(size), 1e-11) and solution.error_estimate < 1e-12
 }
 
 test "a kept solver solves one such system after another" {
@@ -32,7 +32,7 @@ test "a kept solver solves one such system after another" {
   var solver = Solver.new(matrix)
   for x in [sines(150), sines(150).reversed(), sines(300).last_items(150).list()] {
     solution = solver.solve(times(matrix, x))
-    expect is_within(solution.x, x, 1e-11) and solution.method.has_complete_pivoting
+    expect are_near(solution.x, x, 1e-11) and solution.method.has_complete_pivoting
   }
 }
 
@@ -55,7 +55,7 @@ test "the last try works on scaled columns too" {
   b = times(base, sines(150))
   solution = solve(matrix, b)
   expect solution.method.has_scaled_columns and solution.method.has_complete_pivoting
-  expect is_within(List.filled_by(150, j => solution.x[j] * units[j]), sines(150), 1e-11)
+  expect are_near(List.filled_by(150, j => solution.x[j] * units[j]), sines(150), 1e-11)
   expect exact_backward_error(matrix, solution.x, b) <= solution.backward_error <= 1e-15
   expect solution.error_estimate < 1e-11
 }

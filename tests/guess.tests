@@ -5,7 +5,7 @@ import densolve {
 }
 import random
 import ./plain { largest }
-import ./samples { embedded, hilbert, is_within }
+import ./samples { are_near, embedded, hilbert }
 
 type Call = plain | kept
 
@@ -41,7 +41,7 @@ test "an exact guess comes back, for a matrix or a transposed view among NaNs" {
 
 test "a guess of zeros is corrected" {
   solution = each(Call.all).solve(small(), small_b, [0.0; 3])
-  expect is_within(solution.x, small_x, 1e-13) and solution.method.corrections >= 1
+  expect are_near(solution.x, small_x, 1e-13) and solution.method.corrections >= 1
 }
 
 test "the tolerance decides whether a guess is good enough" {
@@ -51,7 +51,7 @@ test "the tolerance decides whether a guess is good enough" {
   expect loose.backward_error.is_near(1.81652e-7, 1e-11)
 
   tight = call.solve(small(), small_b, guess)
-  expect is_within(tight.x, small_x, 1e-13) and tight.method.corrections >= 1
+  expect are_near(tight.x, small_x, 1e-13) and tight.method.corrections >= 1
 }
 
 test "a guess is in the caller's units" {
@@ -73,7 +73,7 @@ test "the last answer saves a correction, and kept factors don't remember it" {
   }
 
   expect guessed.method.corrections == 1 and afresh.method.corrections == 2
-  expect is_within(guessed.x, afresh.x, 1e-12 * largest(afresh.x))
+  expect are_near(guessed.x, afresh.x, 1e-12 * largest(afresh.x))
   expect afresh == solve(matrix, next)
 }
 

@@ -3,7 +3,7 @@
 import densolve { Matrix, NumericError, Order, Solver, solve }
 import random
 import ./plain { largest }
-import ./samples { embedded, random_vector, is_within, times, wilkinson }
+import ./samples { are_near, embedded, random_vector, times, wilkinson }
 
 type Side = Int where 2 <= it <= 24
 type Bits = Int where 0 <= it <= 36
@@ -145,5 +145,5 @@ test "a guess doesn't stand in the way of the last try, and then works with its 
 
   moved = x.map(entry => entry + 1e-9)
   near = solver.solve(times(matrix, moved), guess: first.x)
-  expect near.method.corrections == 1 and is_within(near.x, moved, 1e-13)
+  expect near.method.corrections == 1 and are_near(near.x, moved, 1e-13)
 }

@@ -105,7 +105,7 @@ pub fn times(matrix: Matrix, x: [F64]) -> List<F64> {
   List.filled_by(matrix.rows(), row => math.exact_dot(matrix.block(row, 0, 1, x.size).list(), x))
 }
 
-pub fn is_within(x: [F64], expected: [F64], distance: F64) -> Bool {
+pub fn are_near(x: [F64], expected: [F64], distance: F64) -> Bool {
   x.size == expected.size and every i, entry in x { entry.is_near(expected[i], distance) }
 }
 

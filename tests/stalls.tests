@@ -3,7 +3,7 @@
 import densolve { Matrix, NumericError, Solution, Solver, solve, solve_many }
 import random
 import ./exact { Problem, solve_error }
-import ./samples { exact_backward_error, is_within, times }
+import ./samples { are_near, exact_backward_error, times }
 
 // Solves plainly and with kept factors, and checks what the answer says of itself.
 fn checked(matrix: Matrix, b: [F64]) -> Solution<List<F64>> {
@@ -24,7 +24,7 @@ test "a triangular system whose answer is mostly zeros" {
   ])
 
   b = [0.0, 0.0, 0.0, 1.0]
-  expect is_within(checked(matrix, b).x, [0.0, 0.0, 0.0, 2e-12], 1e-20)
+  expect are_near(checked(matrix, b).x, [0.0, 0.0, 0.0, 2e-12], 1e-20)
 
   var solver = Solver.new(matrix)
   expect solve(matrix, b, 1e-30) fails NumericError.stalled(_)
@@ -40,7 +40,7 @@ test "a triangular system whose b is its rows' sums" {
   ])
 
   solution = checked(matrix, [9e-6, -4.999999999e-6, 69.99999199999999, 60019.999999])
-  expect is_within(solution.x, [1.0, 1.000000321264849, 1.0, 1.0], 1e-4)
+  expect are_near(solution.x, [1.0, 1.000000321264849, 1.0, 1.0], 1e-4)
 }
 
 test "the inverse of a triangular matrix" {

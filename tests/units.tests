@@ -3,7 +3,7 @@
 import densolve { Matrix, NumericError, Order, Solution, Solver, solve, solve_many }
 import random
 import ./plain { largest }
-import ./samples { embedded, exact_backward_error, has_digits, is_within, random_vector, times }
+import ./samples { are_near, embedded, exact_backward_error, has_digits, random_vector, times }
 
 fn powers(points: [F64]) -> Matrix {
   Matrix.filled_by(points.size, points.size, (row, power) => points[row].powi(power))
@@ -24,7 +24,7 @@ test "a cubic through four years, by every kind of solve" {
 
   exact = [-133483.89999999714, 200.07833333332906, -0.09999999999999787, 1.6666666666666312e-5]
   expect has_digits(solution.x, exact, 1e-6)
-  expect is_within(solution.x, exact, solution.error_estimate * largest(solution.x))
+  expect are_near(solution.x, exact, solution.error_estimate * largest(solution.x))
   expect solution.error_estimate < 1e-4
   expect solution.method.has_scaled_columns and "{solution.method}".starts_with("scaled columns, ")
 }
@@ -59,7 +59,7 @@ test "small columns aren't mistaken for a small row" {
 test "and small rows aren't mistaken for a small column" {
   u = each(1e-25, 1e-250)
   solution = solve(unclear(u).transposed(), [-1.0, 7.0 * u, -11.0 * u])
-  expect is_within(solution.x, [1.0, 2.0, 3.0], 1e-13)
+  expect are_near(solution.x, [1.0, 2.0, 3.0], 1e-13)
 }
 
 test "a singular matrix is singular in any units" {
@@ -162,7 +162,7 @@ test "the estimate is that of the worst column, in the caller's units" {
   b = Matrix.filled_by(2, 513, (row, number) => F64(row + 1) * F64(Int(number == place)))
   solution = solve_many(matrix, b)
   x = solution.x.block(0, place, 2, 1).list()
-  expect is_within(x, [1.0 / 3.0, 0.0], solution.error_estimate * largest(x))
+  expect are_near(x, [1.0 / 3.0, 0.0], solution.error_estimate * largest(x))
   expect 1e-6 < solution.error_estimate < 0.1
 }
 
