@@ -80,6 +80,9 @@ inline fn BalancedSystem.balance(self, x: [F64], shift: Int, edit y: [F64]) {
 
 // Balanced answers in the caller's units.
 pub fn BalancedSystem.answers(self, ys: [F64]) -> List<F64> {
+  claim result.size == ys.size
+  claim if @matrix.size() > 0 { is_padded(result, @matrix.size(), @matrix.stride()) }
+
   var xs = List.filled(ys.size, 0.0)
   @add_steps(ys, edit xs)
   xs

@@ -50,7 +50,9 @@ pub simd fn estimate<T: Float + Ordered, lanes>(
   request: Request?,
 ) -> Estimate? {
   claim if result is some(found) and found.attempt is some(attempt) {
-    request is some(asked) and attempt.is_measured_in(matrix, asked.b)
+    request is some(asked)
+      and asked.b.rows() == matrix.size()
+      and attempt.is_measured_in(matrix, asked.b)
   }
 
   claim if result is some(found) and found.attempt is not none {
@@ -80,6 +82,10 @@ pub simd fn estimate<T: Float + Ordered, lanes>(
 
   // allow(may-not-terminate): Each pass halves the probes' limit and the answer's error.
   loop {
+    invariant if beside is some(refinement) {
+      request is some(asked) and refinement.is_for(matrix, asked.b)
+    }
+
     invariant if end <= cut and beside is some(refinement) {
       refinement.is_padded(matrix) and refinement.is_measured(matrix)
     }

@@ -224,7 +224,10 @@ pub simd fn refine_from<T: Float + Ordered, lanes>(
   guess: [F64],
 ) -> PaddedAttempt? {
   require b.columns() == 1, guess.size == matrix.stride()
-  claim if result is some(attempt) { attempt.outcome.meets(tolerance) }
+  claim if result is some(attempt) {
+    attempt.outcome.meets(tolerance) and attempt.vectors.size == guess.size
+  }
+
   claim if result is some(attempt) and is_padded(guess, matrix.size(), matrix.stride()) {
     attempt.is_measured_in(matrix, b)
   }

@@ -9,7 +9,7 @@ import ./matrices { Dense, Matrix }
 import ./measures { column, is_good, is_solved, solves }
 import ./methods { Method }
 import ./system_matrices { SystemMatrix }
-import ./tiers { ProbedFactors, first_factors }
+import ./tiers { ProbedFactors, first_factors, try_single }
 import ./views { View }
 
 pub data Solution<X> {
@@ -53,8 +53,9 @@ pub fn Solver.new(matrix: any Dense of F64) -> Solver fails ShapeError | Numeric
   claim if succeeds { identical(result.original(), matrix.view()) }
 
   // It starts in double precision only if single was tried and given up.
-  claim if succeeds {
-    result.is_double() == (tiers.try_single returned :given_up(_))
+  claim if succeeds
+      and result.matrix.with_factored(factored => try_single(factored, none)) returns single {
+    result.is_double() == (single is :given_up(_))
   }
 
   start(matrix.view(), none).0
@@ -76,8 +77,8 @@ pub fn solve_once(matrix: View<F64>, b: [F64], tolerance: F64, guess: [F64]?) ->
 
   // It factors in single precision first, and again only if that was given up or fell short.
   claim before tiers.try_double(_, reason, _) {
-    tiers.try_single returned :given_up(_)
-      or (tiers.try_single returned :ready(_, _)
+    try_single returned :given_up(_)
+      or (try_single returned :ready(_, _)
         and reason is :stalled(error, _)
         and not (error <= tolerance))
   }
@@ -89,13 +90,13 @@ pub fn solve_once(matrix: View<F64>, b: [F64], tolerance: F64, guess: [F64]?) ->
 
   // A guess isn't refined beside the probes.
   if guess is not none {
-    var solver = Solver.new(matrix)
+    var solver = start(matrix, none).0
     return solver.solve(b, tolerance, guess)
   }
 
   // A fault in the matrix is reported before one in the other arguments.
   check_sides(matrix.rows(), column(b), tolerance) catch fault {
-    _ = Solver.new(matrix)
+    _ = start(matrix, none)
     fail fault
   }
 
@@ -112,7 +113,7 @@ fn start(view: View<F64>, request: Request?) -> (Solver, Attempt?) fails ShapeEr
   }
 
   // It factors in single precision first, and again only if those factors were given up.
-  claim before tiers.try_double(_, _, _) { tiers.try_single returned :given_up(_) }
+  claim before tiers.try_double(_, _, _) { try_single returned :given_up(_) }
   claim if succeeds and not result.0.is_double() { Factors.of.calls.size == 1 }
 
   if view.rows() != view.columns() { fail ShapeError.not_square(view.shape()) }

@@ -65,7 +65,7 @@ pub fn ProbedFactors.move_on(
 ) fails NumericError {
   require not attempt.outcome.meets(tolerance)
   claim if succeeds {
-    attempt.is_honest(matrix, bs) and attempt.outcome.meets(tolerance)
+    attempt.is_honest(matrix, bs) and attempt.outcome.meets(tolerance) and @is_double()
   }
 
   claim if (old self).is_double() { Factors.of never called }
@@ -136,11 +136,6 @@ pub fn ProbedFactors.attempt_from(
 // From here on, `matrix` is the one that's factored.
 fn single_or_double(matrix: ScaledMatrix, request: Request?) -> (ProbedFactors, PaddedAttempt?)
     fails NumericError {
-  // It ends in double precision just if single was tried and given up.
-  claim if succeeds and try_single(matrix, request) returns single {
-    result.0.is_double() == (single is :given_up(_))
-  }
-
   match try_single(matrix, request) {
     :ready(factors, attempt) => (factors, attempt)
     :given_up(reason) => try_double(matrix, reason, request)
@@ -149,7 +144,7 @@ fn single_or_double(matrix: ScaledMatrix, request: Request?) -> (ProbedFactors, 
 
 pub type SingleOutcome = ready(ProbedFactors, PaddedAttempt?) | given_up(Fallback)
 
-fn try_single(matrix: ScaledMatrix, request: Request?) -> SingleOutcome {
+pub fn try_single(matrix: ScaledMatrix, request: Request?) -> SingleOutcome {
   claim match result {
     :ready(probed, _) => not probed.is_double()
     :given_up(:zero_pivot) => Factors.has_zero_pivot returned true
