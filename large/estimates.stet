@@ -7,7 +7,8 @@ import ../dense/factoring { Factors }
 import ../dense/measures { column }
 import ../dense/stages { refine_batch }
 import ../dense/system_matrices { SystemMatrix }
-import ./checks { check, largest, times }
+import ../tests/samples { largest, times }
+import ./checks { check }
 import ./structured { Pattern, structured }
 
 // The matrices are tripled, so the true answers are thirds, which no double holds exactly.

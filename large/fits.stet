@@ -3,7 +3,8 @@
 import densolve { Matrix, NumericError, fit, fit_many }
 import math { pi }
 import random
-import ./checks { check, embedded, integers, largest, times }
+import ../tests/samples { largest, surrounded, times }
+import ./checks { check, integers }
 
 fn main() {
   var rng = random.new(1)
@@ -60,7 +61,7 @@ fn check_scattered(edit rng: random.Rng, pairs: Size, columns: Size, power: Int)
   })
 
   weights = List.filled_by(pairs, _ => 0.1 + rng.float())
-  found = fit_many(embedded(matrix, :by_columns, F64.nan()).view(), b, weights + weights + [0.0])
+  found = fit_many(surrounded(matrix, :by_columns, F64.nan()).view(), b, weights + weights + [0.0])
   check(found.method.precision() == if power <= 12 { :single } else { :double }, "the precision")
   for number in 0..distances.size {
     x = found.x.block(0, number, columns, 1).list()

@@ -2,7 +2,8 @@
 
 import densolve { Matrix, solve, solve_many }
 import random
-import ./checks { check, largest, times }
+import ../tests/samples { largest, times, wilkinson, wright }
+import ./checks { check }
 
 pub fn check_all(edit rng: random.Rng) {
   for size in [1000, 2000] {
@@ -33,21 +34,4 @@ fn check_last_try(name: Str, matrix: Matrix, most_error: F64, most_estimate: F64
   for x in [solution.x, many.block(0, 8, size, 1).list()] {
     check(largest(List.filled_by(size, i => x[i] - sines[i])) <= most_error, "the answer to {name}")
   }
-}
-
-fn wilkinson(size: Size) -> Matrix {
-  Matrix.filled_by(size, size, (row, column) => {
-    if row == column or column == size - 1 { 1.0 } else if row > column { -1.0 } else { 0.0 }
-  })
-}
-
-fn wright(size: Size) -> Matrix {
-  var matrix = Matrix.identity(size)
-  for k in 0..2 { matrix.at(k, size - 2 + k) = 1.0 }
-  for row in 2..size {
-    matrix.at(row, row - 2) = -0.994
-    matrix.at(row, (row ^ 1) - 2) = -0.29
-  }
-
-  matrix
 }

@@ -3,7 +3,8 @@
 
 import densolve { Matrix, factor, solve, solve_many }
 import random
-import ./checks { check, integers, times }
+import ../tests/samples { largest, times }
+import ./checks { check, integers }
 import ./estimates
 import ./growth
 import ./products
@@ -36,9 +37,9 @@ fn check_solve(edit rng: random.Rng, is_hard: Bool, is_transposed: Bool) {
   (b, flipped) = (times(matrix, exact), Matrix.of(matrix.transposed()))
   solution = if is_transposed { solve(flipped.transposed(), b) } else { solve(matrix, b) }
   check(solution.method.precision() == if is_hard { :double } else { :single }, "the precision")
-  largest = solution.x.map(entry => entry.abs()).max() else panic("x isn't empty")
+  x_size = largest(solution.x)
   for i, entry in solution.x {
-    check(entry.is_near(exact[i], solution.error_estimate * largest), "the error estimate")
+    check(entry.is_near(exact[i], solution.error_estimate * x_size), "the error estimate")
   }
 
   check(solution.error_estimate < if is_hard { 1e-1 } else { 1e-8 }, "the estimate's size")

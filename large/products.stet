@@ -2,7 +2,8 @@
 
 import densolve { Layout, Matrix, Order, View, add_product }
 import random
-import ./checks { check, embedded, integers, times }
+import ../tests/samples { surrounded, times, triple_loop }
+import ./checks { check, integers }
 
 // Rows, depth and columns.
 const shapes = [
@@ -38,26 +39,18 @@ pub fn check_all(edit rng: random.Rng) {
   }
 }
 
-fn triple_loop(left: Matrix, right: Matrix) -> Matrix {
-  Matrix.filled_by(left.rows(), right.columns(), (row, column) => {
-    var sum = 0.0
-    for step in 0..left.columns() { sum += left.at(row, step) * right.at(step, column) }
-    sum
-  })
-}
-
 // The operands are surrounded by NaN, and the target by -0, which even adding a zero would change.
 fn check_shape(edit rng: random.Rng, rows: Size, depth: Size, columns: Size) {
   (left, right) = (integers(edit rng, rows, depth), integers(edit rng, depth, columns))
   (before, product) = (integers(edit rng, rows, columns), triple_loop(left, right))
   after = Matrix.filled_by(rows, columns, (i, j) => before.at(i, j) + 0.5 * product.at(i, j))
   for orders in 0..8 {
-    a = embedded(left, Order.all[orders % 2], F64.nan())
-    b = embedded(right, Order.all[orders / 2 % 2], F64.nan())
-    var target = embedded(before, Order.all[orders / 4], -0.0)
+    a = surrounded(left, Order.all[orders % 2], F64.nan())
+    b = surrounded(right, Order.all[orders / 2 % 2], F64.nan())
+    var target = surrounded(before, Order.all[orders / 4], -0.0)
     add_product(edit target.entries, target.layout, a.view(), b.view(), scale: 0.5)
 
-    expected = embedded(after, Order.all[orders / 4], -0.0)
+    expected = surrounded(after, Order.all[orders / 4], -0.0)
     check(
       target.entries.map(entry => entry.bits()) == expected.entries.map(entry => entry.bits()),
       "the product of {rows} by {depth} by {columns}, in orders {orders}",

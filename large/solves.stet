@@ -5,7 +5,8 @@ import densolve {
 }
 import math
 import random
-import ./checks { check, embedded, integers, largest, times }
+import ../tests/samples { largest, surrounded, times }
+import ./checks { check, integers }
 
 table Kind    | precision: Precision | has_rows: Bool | has_columns: Bool {
   ordinary    | :single              | false          | false
@@ -89,7 +90,7 @@ fn System.check_answer<X>(self, solution: Solution<X>, x: [F64], b: [F64], toler
 
 fn check_single(edit rng: random.Rng, size: Size, kind: Kind, order: Order) {
   given = system(edit rng, size, kind)
-  part = embedded(given.matrix, order, F64.nan())
+  part = surrounded(given.matrix, order, F64.nan())
   var solver = Solver.new(part.view())
   for tolerance in [1e-4, 1e-15, 1.2e-16] {
     b = given.right_side(edit rng)
@@ -103,7 +104,7 @@ fn check_single(edit rng: random.Rng, size: Size, kind: Kind, order: Order) {
 fn check_guesses(size: Size, kind: Kind, order: Order) {
   var rng = random.new(size)
   given = system(edit rng, size, kind)
-  (part, b) = (embedded(given.matrix, order, F64.nan()), given.right_side(edit rng))
+  (part, b) = (surrounded(given.matrix, order, F64.nan()), given.right_side(edit rng))
   var solver = Solver.new(part.view())
   first = solver.solve(b)
   same = solver.solve(b, guess: first.x)
@@ -124,8 +125,8 @@ fn check_many(edit rng: random.Rng, size: Size, count: Size, kind: Kind, order: 
     given.right_side(edit rng).map(entry => entry * [1.0, 1e50, 0.0, 1e-50][number % 4])
   })
 
-  part = embedded(given.matrix, order, F64.nan())
-  sides = embedded(Matrix.filled_by(size, count, (row, k) => bs[k][row]), order, F64.nan())
+  part = surrounded(given.matrix, order, F64.nan())
+  sides = surrounded(Matrix.filled_by(size, count, (row, k) => bs[k][row]), order, F64.nan())
   for tolerance in [1e-5, 1.2e-16] {
     solution = solve_many(part.view(), sides.view(), tolerance)
     check(solution.method.precision() == kind.precision, "the precision for {count} columns")
@@ -139,7 +140,7 @@ fn check_many(edit rng: random.Rng, size: Size, count: Size, kind: Kind, order: 
 // A tolerance that no doubles can meet moves a solver to double precision, where it stays.
 fn check_kept(edit rng: random.Rng, size: Size, order: Order) {
   given = system(edit rng, size, :unbalanced)
-  part = embedded(given.matrix, order, F64.nan())
+  part = surrounded(given.matrix, order, F64.nan())
   var solver = Solver.new(part.view())
   for precision in [Precision.single, :double, :double] {
     for _ in 0..3 {
@@ -168,7 +169,7 @@ fn check_exact(edit rng: random.Rng, size: Size, order: Order) {
   })
 
   bs = xs.map(x => times(matrix, x))
-  part = embedded(matrix, order, F64.nan())
+  part = surrounded(matrix, order, F64.nan())
   solution = solve_many(part.view(), Matrix.filled_by(size, bs.size, (i, number) => bs[number][i]))
   for number, x in xs {
     for j, entry in x {
@@ -192,7 +193,7 @@ fn check_singular(edit rng: random.Rng, size: Size, order: Order) {
       }
     }
 
-    part = embedded(matrix, order, F64.nan())
+    part = surrounded(matrix, order, F64.nan())
     column = integers(edit rng, size, 1).list()
     for b in [times(matrix, column), column] {
       check(is_refused(part.view(), b), "a matrix of size {size} with {defect}")

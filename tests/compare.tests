@@ -1,7 +1,7 @@
 import densolve { Matrix, Order, factor, solve }
 import random
-import ./plain { largest }
-import ./samples { embedded, hilbert, random_matrix, random_vector, times }
+import ./plain
+import ./samples { embedded, hilbert, largest, random_matrix, random_vector, times }
 
 type Side = Int where 1 <= it <= 70
 type Kind = ordinary | uneven_rows | uneven_columns | uneven_both | nearly_singular

@@ -2,9 +2,8 @@
 
 import densolve { Matrix, NumericError, Order, Solver, solve, solve_many }
 import random
-import ./plain { largest }
 import ./samples {
-  are_near, embedded, exact_backward_error, random_matrix, times, wilkinson, wright,
+  are_near, embedded, exact_backward_error, largest, random_matrix, times, wilkinson, wright,
 }
 
 fn sines(size: Size) -> List<F64> { List.filled_by(size, i => F64(i + 1).sin()) }

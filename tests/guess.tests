@@ -4,8 +4,7 @@ import densolve {
   Dense, Matrix, NumericError, ShapeError, Solution, Solver, default_tolerance, solve,
 }
 import random
-import ./plain { largest }
-import ./samples { are_near, embedded, hilbert }
+import ./samples { are_near, embedded, hilbert, largest }
 
 type Call = plain | kept
 

@@ -2,8 +2,8 @@
 
 import densolve { Matrix, NumericError, Order, Solver, solve }
 import random
-import ./plain { largest }
-import ./samples { are_near, embedded, random_vector, times, wilkinson }
+import ./plain
+import ./samples { are_near, embedded, largest, random_vector, times, wilkinson }
 
 type Side = Int where 2 <= it <= 24
 type Bits = Int where 0 <= it <= 36

@@ -4,7 +4,7 @@
 import densolve { Matrix, Precision }
 import math
 import random
-import ./samples { exact_backward_error }
+import ./samples { exact_backward_error, largest }
 
 // U is on and above the diagonal, and L is below.
 pub data Factors<T: Float + Ordered> { rows: List<List<T>>, order: List<Size> }
@@ -197,5 +197,3 @@ fn line(matrix: Matrix, row: Size) -> List<F64> {
 fn plus(x: [F64], y: [F64]) -> List<F64> { List.filled_by(x.size, i => x[i] + y[i]) }
 
 fn times_each(x: [F64], y: [F64]) -> List<F64> { List.filled_by(x.size, i => x[i] * y[i]) }
-
-pub fn largest(x: [F64]) -> F64 { x.map(entry => entry.abs()).max() else 0.0 }

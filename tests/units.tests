@@ -2,8 +2,9 @@
 
 import densolve { Matrix, NumericError, Order, Solution, Solver, solve, solve_many }
 import random
-import ./plain { largest }
-import ./samples { are_near, embedded, exact_backward_error, has_digits, random_vector, times }
+import ./samples {
+  are_near, embedded, exact_backward_error, has_digits, largest, random_vector, times,
+}
 
 fn powers(points: [F64]) -> Matrix {
   Matrix.filled_by(points.size, points.size, (row, power) => points[row].powi(power))

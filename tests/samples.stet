@@ -1,4 +1,5 @@
 // Inputs and plain versions that the tests share. They use nothing of the package's arithmetic.
+// This isn't a .tests file, so that the programs in large/ can import it too.
 
 import densolve { Layout, Matrix, Order, View }
 import math
@@ -17,10 +18,16 @@ pub fn Embedded.view(self) -> View {
 
 // Surrounds a matrix with `filler`, which also lies between its lines. A filler of NaN spoils any
 // answer that reads it.
-pub fn embedded(edit rng: random.Rng, matrix: Matrix, order: Order, filler: F64) -> Embedded {
+pub fn surrounded(
+  matrix: Matrix,
+  order: Order,
+  filler: F64,
+  start: Size = 5,
+  gap: Size = 3,
+) -> Embedded {
   (rows, columns) = (matrix.rows(), matrix.columns())
   (lines, line_size) = if order == :by_rows { (rows, columns) } else { (columns, rows) }
-  (start, stride) = (rng.below(20), line_size + rng.below(20))
+  stride = line_size + gap
   var entries = List.filled(start + (lines + 6) * stride + 20, filler)
   for row in 0..rows {
     for column in 0..columns {
@@ -30,6 +37,12 @@ pub fn embedded(edit rng: random.Rng, matrix: Matrix, order: Order, filler: F64)
   }
 
   Embedded { entries, layout: Layout { rows, columns, stride, start, order } }
+}
+
+// The same at a random place.
+pub fn embedded(edit rng: random.Rng, matrix: Matrix, order: Order, filler: F64) -> Embedded {
+  (start, gap) = (rng.below(20), rng.below(20))
+  surrounded(matrix, order, filler, start, gap)
 }
 
 pub fn triple_loop(left: Matrix, right: Matrix) -> Matrix {
@@ -69,12 +82,12 @@ pub fn hilbert(size: Size) -> Matrix {
 
 // The largest ratio that the tolerance limits, with each residual summed exactly.
 pub fn exact_backward_error(matrix: Matrix, x: [F64], b: [F64]) -> F64 {
-  largest = x.map(entry => entry.abs()).max() else 0.0
+  x_size = largest(x)
   var worst = 0.0
   for row in 0..b.size {
     line = matrix.block(row, 0, 1, x.size).list()
     residual = math.exact_dot(line + [-1.0], x.list() + [b[row]]).abs()
-    size = line.sum(entry => entry.abs()) * largest + b[row].abs()
+    size = line.sum(entry => entry.abs()) * x_size + b[row].abs()
     if residual != 0.0 { worst = max(worst, residual / size) }
   }
 
@@ -104,6 +117,8 @@ pub fn wright(size: Size) -> Matrix {
 pub fn times(matrix: Matrix, x: [F64]) -> List<F64> {
   List.filled_by(matrix.rows(), row => math.exact_dot(matrix.block(row, 0, 1, x.size).list(), x))
 }
+
+pub fn largest(x: [F64]) -> F64 { x.map(entry => entry.abs()).max() else 0.0 }
 
 pub fn are_near(x: [F64], expected: [F64], distance: F64) -> Bool {
   x.size == expected.size and every i, entry in x { entry.is_near(expected[i], distance) }
