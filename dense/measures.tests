@@ -1,7 +1,7 @@
 // The solver's claims say nothing where `measure_batch` panics, and little if it's wrong.
 
-import math
 import random
+import ../tests/samples { column_of, exact_backward_error }
 import ./layout { Order }
 import ./matrices { Matrix }
 import ./solvers { Solver }
@@ -18,24 +18,13 @@ fn measure_all(a: View<F64>, x: Matrix, b: Matrix) -> F64 {
   errors.max() else panic("there's a column")
 }
 
-fn exact_error(a: View<F64>, x: [F64], b: [F64]) -> F64 {
-  largest = x.map(entry => entry.abs()).max() else 0.0
-  errors = List.filled_by(b.size, row => {
-    line = List.filled_by(x.size, at => a.at(row, at))
-    residual = math.exact_dot(line + [-1.0], x.list() + [b[row]])
-    residual.abs() / (line.sum(entry => entry.abs()) * largest + b[row].abs())
-  })
-
-  errors.max() else 0.0
-}
-
 // If columns are scaled, the error in the balanced units counts too.
 fn exact_measure(a: View<F64>, x: [F64], b: [F64]) -> F64 {
   matrix = SystemMatrix.of(a)
   shifts = if matrix.balanced is some(found) { found.column_shifts.list() } else { x.map(_ => 0) }
   balanced = Matrix.filled_by(x.size, x.size, (i, j) => a.at(i, j).ldexp(shifts[j]))
   y = List.filled_by(x.size, j => x[j].ldexp(-shifts[j]))
-  max(exact_error(a, x, b), exact_error(balanced.view(), y, b))
+  max(exact_backward_error(Matrix.of(a), x, b), exact_backward_error(balanced, y, b))
 }
 
 fn expect_measured(size: Size, count: Size, order: Order, seed: Int) {
@@ -49,10 +38,10 @@ fn expect_measured(size: Size, count: Size, order: Order, seed: Int) {
 
   // One equation of one column is now a little wrong.
   for (row, number) in [(rng.below(size), rng.below(count)), (size - 1, count - 1)] {
-    x = solution.x.block(0, number, size, 1).list()
+    x = column_of(solution.x, number)
     kept = b.at(row, number)
     b.at(row, number) += 1e-6 * (1.0 + x.sum(entry => entry.abs()))
-    exact = exact_measure(a, x, b.block(0, number, size, 1).list())
+    exact = exact_measure(a, x, column_of(b, number))
     expect 1e-12 < exact <= measure_all(a, solution.x, b) <= exact * 1.000001
     b.at(row, number) = kept
   }

@@ -1,6 +1,8 @@
 import math
 import random
+import ../tests/samples { exact_backward_error }
 import ./layout { Layout }
+import ./matrices { Matrix }
 import ./measures { measure_in }
 
 type Side = Int where 1 <= it <= 70
@@ -17,14 +19,7 @@ test "the backward error is just above the exact one" (size: Side, seed: Int) {
   entries = List.filled_by(size * size, at => rng.normal().ldexp(7 * (at / size)))
   x = List.filled_by(size, _ => rng.normal())
   b = List.filled_by(size, row => math.exact_dot(entries.chunk(row, size), x))
-  var exact = 0.0
-  for row in 0..size {
-    line = entries.chunk(row, size)
-    difference = math.exact_dot(line.list() + [-1.0], x + [b[row]])
-    largest = x.map(entry => entry.abs()).max() else 0.0
-    exact = max(exact, difference.abs() / (line.sum(entry => entry.abs()) * largest + b[row].abs()))
-  }
-
+  exact = exact_backward_error(Matrix.over(size, size, entries), x, b)
   expect exact <= backward_error(entries, x, b) <= exact * 1.000001 + 1e-26
 }
 

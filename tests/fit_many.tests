@@ -2,14 +2,10 @@
 
 import densolve { Fitter, Matrix, NumericError, Order, ShapeError, fit, fit_many }
 import random
-import ./samples { are_near, embedded, has_digits, random_matrix, random_vector }
+import ./samples { are_near, column_of, embedded, has_digits, random_matrix, random_vector }
 
 fn line() -> Matrix {
   Matrix.of_rows([[1.0, 0.0], [1.0, 1.0], [1.0, 2.0], [1.0, 3.0]])
-}
-
-fn column_of(matrix: Matrix, number: Size) -> List<F64> {
-  matrix.block(0, number, matrix.rows(), 1).list()
 }
 
 type Call = plain | kept | transposed

@@ -118,6 +118,10 @@ pub fn times(matrix: Matrix, x: [F64]) -> List<F64> {
   List.filled_by(matrix.rows(), row => math.exact_dot(matrix.block(row, 0, 1, x.size).list(), x))
 }
 
+pub fn column_of(matrix: Matrix, number: Size) -> List<F64> {
+  matrix.block(0, number, matrix.rows(), 1).list()
+}
+
 pub fn largest(x: [F64]) -> F64 { x.map(entry => entry.abs()).max() else 0.0 }
 
 pub fn are_near(x: [F64], expected: [F64], distance: F64) -> Bool {

@@ -1,5 +1,6 @@
 import densolve { Matrix, NumericError, Order, Precision, ShapeError, Solver, solve, solve_many }
 import random
+import ./columns { expect_columns }
 import ./samples {
   embedded, exact_backward_error, hilbert, random_matrix, random_vector, triple_loop,
 }
@@ -108,14 +109,7 @@ test "each column meets the tolerance, however their sizes differ" (
   sizes = List.filled_by(count, _ => [0.0, 1e-200, 1.0, 1e200][rng.below(4)])
   b = Matrix.filled_by(size, count, (_, column) => rng.normal() * sizes[column])
   part = embedded(edit rng, b, order, F64.nan())
-  solution = solve_many(matrix, part.view())
-  expect solution.x.rows() == size and solution.x.columns() == count
-  expect solution.backward_error <= 1e-15
-  for column in 0..count {
-    x = solution.x.block(0, column, size, 1).list()
-    error = exact_backward_error(matrix, x, b.block(0, column, size, 1).list())
-    expect error <= solution.backward_error
-  }
+  expect_columns(matrix, b, solve_many(matrix, part.view()), 1e-15)
 }
 
 test "one column that can't be solved fails the whole call" {
@@ -127,18 +121,13 @@ test "one column that can't be solved fails the whole call" {
 test "many columns get the same care when the tolerance is near rounding, or single stalls" {
   (matrix, precision) = each((hilbert(4), Precision.single), (hilbert(10), Precision.double))
   var rng = random.new(3)
-  size = matrix.rows()
-  b = random_matrix(edit rng, size, 30)
+  b = random_matrix(edit rng, matrix.rows(), 30)
   solution = solve_many(matrix, b, tolerance: 1.2e-16)
   expect solution.method.precision() == precision
-  for column in 0..30 {
-    x = solution.x.block(0, column, size, 1).list()
-    error = exact_backward_error(matrix, x, b.block(0, column, size, 1).list())
-    expect error <= solution.backward_error <= 1.2e-16
-  }
+  expect_columns(matrix, b, solution, 1.2e-16)
 }
 
-fn expect_columns(
+fn expect_solved(
   matrix: Matrix,
   b: Matrix,
   tolerance: F64,
@@ -149,16 +138,12 @@ fn expect_columns(
   part = embedded(edit rng, matrix, order, F64.nan())
   solution = solve_many(part.view(), b, tolerance)
   expect solution.method.precision() == precision
-  for column in 0..b.columns() {
-    x = solution.x.block(0, column, b.rows(), 1).list()
-    error = exact_backward_error(matrix, x, b.block(0, column, b.rows(), 1).list())
-    expect error <= solution.backward_error <= tolerance
-  }
+  expect_columns(matrix, b, solution, tolerance)
 }
 
 test "columns are solved in several batches" {
   var rng = random.new(4)
-  expect_columns(
+  expect_solved(
     random_matrix(edit rng, 5, 5),
     random_matrix(edit rng, 5, each(65, 1100)),
     1e-15,
@@ -173,7 +158,7 @@ test "many columns of a large system are each checked, whatever its rows' units 
   units = List.filled_by(260, row => unit.powi(row % 3 - 1))
   matrix = Matrix.filled_by(260, 260, (row, _) => rng.normal() * units[row])
   b = Matrix.filled_by(260, 9, (row, column) => rng.normal() * units[row] * F64(column))
-  expect_columns(matrix, b, tolerance, :single)
+  expect_solved(matrix, b, tolerance, :single)
 }
 
 test "many columns of a large system that's stored by columns, in either precision" {
@@ -185,7 +170,7 @@ test "many columns of a large system that's stored by columns, in either precisi
     matrix.at(1, column) = matrix.at(0, column) + nearness * rng.normal()
   }
 
-  expect_columns(matrix, random_matrix(edit rng, 259, 11), 2e-16, precision, :by_columns)
+  expect_solved(matrix, random_matrix(edit rng, 259, 11), 2e-16, precision, :by_columns)
 }
 
 fn outcome(matrix: Matrix, b: [F64], tolerance: F64, is_kept: Bool) -> Text {
@@ -301,12 +286,7 @@ test "many columns of a large system whose rows are at the ends of a double's ra
   (matrix, b) = (random_matrix(edit rng, 260, 260), random_matrix(edit rng, 260, 8))
   (far_matrix, far_b) = (shifted(matrix, shift), shifted(b, shift))
   solution = solve_many(far_matrix, far_b, 1.2e-16)
-  (near_matrix, near_b) = (shifted(far_matrix, -shift), shifted(far_b, -shift))
-  for column in 0..8 {
-    x = solution.x.block(0, column, 260, 1).list()
-    error = exact_backward_error(near_matrix, x, near_b.block(0, column, 260, 1).list())
-    expect error <= solution.backward_error <= 1.2e-16
-  }
+  expect_columns(shifted(far_matrix, -shift), shifted(far_b, -shift), solution, 1.2e-16)
 }
 
 fn shifted(matrix: Matrix, shift: Int) -> Matrix {
@@ -333,5 +313,5 @@ test "many columns of a large system whose entries fade to nothing" {
   set_time_limit(120s)
   var rng = random.new(9)
   matrix = Matrix.filled_by(260, 260, (i, j) => (-3.0 * F64((i - j).abs())).exp())
-  expect_columns(matrix, random_matrix(edit rng, 260, 8), 1e-15, :single, each(Order.all))
+  expect_solved(matrix, random_matrix(edit rng, 260, 8), 1e-15, :single, each(Order.all))
 }

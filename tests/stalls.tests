@@ -2,6 +2,7 @@
 
 import densolve { Matrix, NumericError, Solution, Solver, solve, solve_many }
 import random
+import ./columns { expect_columns }
 import ./exact { Problem, solve_error }
 import ./samples { are_near, exact_backward_error, times }
 
@@ -56,10 +57,7 @@ test "the inverse of a triangular matrix" {
   var solver = Solver.new(matrix)
   expect solver.solve_many(identity) == inverse
   expect inverse.x.at(1, 1).is_near(2e10, 1.0) and inverse.x.at(3, 3).is_near(2e-21, 1e-30)
-  for column in 0..4 {
-    (x, b) = (inverse.x.block(0, column, 4, 1).list(), identity.block(0, column, 4, 1).list())
-    expect exact_backward_error(matrix, x, b) <= inverse.backward_error <= 1e-15
-  }
+  expect_columns(matrix, identity, inverse, 1e-15)
 }
 
 type Side = Int where 3 <= it <= 7

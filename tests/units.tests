@@ -2,6 +2,7 @@
 
 import densolve { Matrix, NumericError, Order, Solution, Solver, solve, solve_many }
 import random
+import ./columns { expect_columns }
 import ./samples {
   are_near, embedded, exact_backward_error, has_digits, largest, random_vector, times,
 }
@@ -136,12 +137,10 @@ fn expect_small_rows(size: Size, count: Size, seed: Int) {
   })
 
   bs = List.filled_by(count, _ => times(matrix, random_vector(edit rng, size)))
-  solution = solve_many(matrix, Matrix.filled_by(size, count, (row, number) => bs[number][row]))
+  b = Matrix.filled_by(size, count, (row, number) => bs[number][row])
+  solution = solve_many(matrix, b)
   expect solution.method.precision() == :single
-  for number, b in bs {
-    x = solution.x.block(0, number, size, 1).list()
-    expect exact_backward_error(matrix, x, b) <= solution.backward_error <= 1e-15
-  }
+  expect_columns(matrix, b, solution, 1e-15)
 }
 
 test "the tolerance is met in the caller's units too, even in rows with only small columns" (
