@@ -1,5 +1,6 @@
 import random
 import ./layout { Layout }
+import ./near_rows { factored, near_rows }
 
 type Side = Int where 2 <= it <= 60
 
@@ -7,12 +8,9 @@ type Side = Int where 2 <= it <= 60
 // of them to take several corrections.
 test "the next correction is found if the condition is in doubt" (size: Side, seed: Int) {
   var rng = random.new(seed)
-  var entries = List.filled_by(size * size, _ => rng.normal())
   nearness = F64(10).powi(-rng.below(5))
-  for j in 0..size { entries[j] = entries[size + j] + nearness * entries[j] }
-
-  matrix = ScaledMatrix.of(View.over(entries, Layout.row_major(size, size)))
-  factors = Factors<F32, 16>.of(matrix.original, matrix.scales[..size])
+  table = near_rows(edit rng, size, nearness)
+  (matrix, factors) = factored(table)
   b = List.filled_by(size, _ => rng.normal())
   column = View.over(b, Layout.column_major(size, 1))
   doubted = refine(matrix, factors, 1.0, column, 1e-15)
@@ -40,11 +38,8 @@ fn magnification_seen(matrix: ScaledMatrix, factors: Factors<F32, 16>, b: View<F
 // Returns whether the system took enough corrections for the margin to count.
 fn expect_margin(seed: Int) -> Bool {
   var rng = random.new(seed)
-  var entries = List.filled_by(30 * 30, _ => rng.normal())
-  for j in 0..30 { entries[j] = entries[30 + j] + 1e-4 * entries[j] }
-
-  matrix = ScaledMatrix.of(View.over(entries, Layout.row_major(30, 30)))
-  factors = Factors<F32, 16>.of(matrix.original, matrix.scales[..30])
+  table = near_rows(edit rng, 30, 1e-4)
+  (matrix, factors) = factored(table)
   b = List.filled_by(30, _ => rng.normal())
   column = View.over(b, Layout.column_major(30, 1))
   seen = magnification_seen(matrix, factors, column)
@@ -66,11 +61,8 @@ test "a batch's outcome doesn't depend on the order of its columns, or on their 
   seed: Int,
 ) {
   var rng = random.new(seed)
-  var entries = List.filled_by(size * size, _ => rng.normal())
-  for j in 0..size { entries[j] = entries[size + j] + 1e-3 * entries[j] }
-
-  matrix = ScaledMatrix.of(View.over(entries, Layout.row_major(size, size)))
-  factors = Factors<F32, 16>.of(matrix.original, matrix.scales[..size])
+  table = near_rows(edit rng, size, 1e-3)
+  (matrix, factors) = factored(table)
   (one, other) = (List.filled_by(size, _ => rng.normal()), List.filled_by(size, _ => rng.normal()))
   zeros = List.filled(size, 0.0)
   forward = one + other + zeros
