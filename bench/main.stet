@@ -2,13 +2,7 @@
 
 import densolve { Matrix, factor, multiply, solve, solve_many }
 import random
-import ./timing { time }
-
-type NotASize { argument: Text }
-
-NotASize is Shown {
-  fn text(self) -> Text { "{@argument} isn't a size of 2 or more" }
-}
+import ./timing { parse_size, time }
 
 fn time_size(size: Size) {
   var rng = random.new(1)
@@ -31,9 +25,5 @@ fn time_size(size: Size) {
 }
 
 fn main() {
-  for argument in Env.args() {
-    size = argument.to_int() else fail NotASize { argument: "{argument}" }
-    if size < 2 { fail NotASize { argument: "{argument}" } }
-    time_size(size)
-  }
+  for argument in Env.args() { time_size(parse_size("{argument}")) }
 }

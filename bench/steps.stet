@@ -3,15 +3,9 @@
 
 import densolve { Matrix, Solver }
 import random
-import ./timing { time }
+import ./timing { parse_size, time }
 
 const steps = 200
-
-type NotASize { argument: Text }
-
-NotASize is Shown {
-  fn text(self) -> Text { "{@argument} isn't a size of 2 or more" }
-}
 
 // Each entry of b moves by up to `drift` at each step.
 fn time_steps(name: Str, matrix: Matrix, drift: F64) {
@@ -51,9 +45,5 @@ fn time_size(size: Size) {
 }
 
 fn main() {
-  for argument in Env.args() {
-    size = argument.to_int() else fail NotASize { argument: "{argument}" }
-    if size < 2 { fail NotASize { argument: "{argument}" } }
-    time_size(size)
-  }
+  for argument in Env.args() { time_size(parse_size("{argument}")) }
 }

@@ -11,3 +11,13 @@ pub fn time<E>(name: Str, work: fn() -> Text fails E) fails E {
 
   Console.print("  {name.pad_end(24)}{(best * 1e3).to_fixed(2).pad_start(9)} ms  {remark}")
 }
+
+pub type NotASize { argument: Text }
+
+pub NotASize is Shown {
+  fn text(self) -> Text { "{@argument} isn't a size of 2 or more" }
+}
+
+pub fn parse_size(argument: Str) -> Size fails NotASize {
+  if argument.to_int() is some(size) and size >= 2 { size } else { fail NotASize { argument } }
+}
