@@ -50,7 +50,7 @@ test "entries of like size are brought back to like sizes, from any units" (
   for bits in [(0, 3), (3, 3), (0, 1020), (500, 500)] { expect_balanced(size, order, bits, seed) }
 }
 
-test "and so they are in a matrix that takes several bands" {
+test "entries are brought back to like sizes in a matrix that takes several bands" {
   set_time_limit(120s)
   expect_balanced(band_lines + 3, each(Order.all), (200, 200), 1)
 }

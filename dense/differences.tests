@@ -64,22 +64,22 @@ test "a residual is as good as one in twice the precision" (
   expect_exact_rests(size, count, order, 0, seed)
 }
 
-test "and so is one of a matrix that's too large to copy" {
+test "a residual has twice the precision, for a matrix that's too large to copy" {
   set_time_limit(120s)
   expect_exact_rests(each(264, 267, 515), 2, each(Order.all), 0, 1)
 }
 
-test "and so are many at once" {
+test "residuals have twice the precision when many are summed at once" {
   set_time_limit(120s)
   (size, count) = each((259, 8), (260, 35), (515, 9))
   expect_exact_rests(size, count, each(Order.all), 0, 1)
 }
 
-test "and so is one in which huge entries of x meet tiny columns" {
+test "a residual has twice the precision where huge entries of x meet tiny columns" {
   expect_exact_rests(each(20, 37), 2, each(Order.all), each(100, 900), 2)
 }
 
-test "and so is one of a matrix whose entries fade to nothing" {
+test "a residual has twice the precision, for a matrix whose entries fade to nothing" {
   set_time_limit(120s)
   (size, count) = each((37, 2), (259, 2), (259, 8))
   expect_exact_rests(size, count, each(Order.all), 0, 1, fading: 1200)

@@ -28,7 +28,7 @@ test "the triangle matches the matrix, in both precisions" (size: Side, spare: S
   expect_triangle<F64, 8>(size + spare, size, seed)
 }
 
-test "and so it does at the edges of strips and blocks, and when triangles are merged" {
+test "the triangle matches the matrix at the edges of strips and blocks, and after merging" {
   set_time_limit(120s)
   (rows, size) = each((128, 64), (129, 65), (257, 129), (6200, 3), (4100, 131))
   expect_triangle<F32, 16>(rows, size, 1)

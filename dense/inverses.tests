@@ -29,7 +29,9 @@ test "the inverse makes the columns orthonormal" (size: Side, spare: Side, seed:
   expect_orthonormal(size + spare, size, seed)
 }
 
-test "and so it does at the edges of bands" { expect_orthonormal(120, each(48, 49, 97), 1) }
+test "the inverse makes the columns orthonormal at the edges of bands" {
+  expect_orthonormal(120, each(48, 49, 97), 1)
+}
 
 // Its singular values are `sqrt(2 + u^2)` and u.
 fn nearly_dependent(u: F64) -> Matrix { Matrix.of_rows([[1.0, 1e100], [u, 0.0], [0.0, u * 1e100]]) }

@@ -56,12 +56,12 @@ test "the measure gives a solution's own error, and finds one wrong equation" (
   expect_measured(size, count, order, seed)
 }
 
-test "and so it does for a matrix that's too large to copy, by bands and by tiles" {
+test "the measure is right for a matrix that's too large to copy, by bands and by tiles" {
   set_time_limit(120s)
   expect_measured(259, each(1, 3, 9), each(Order.all), 1)
 }
 
-test "and so it does for a random matrix that happens to have a small column" {
+test "the measure is right for a random matrix that happens to have a small column" {
   expect_measured(3, 2, :by_columns, 65285)
 }
 

@@ -61,7 +61,7 @@ test "the error is the exact one or slightly more, even if it's all rounding" (
   expect_exact(columns + spare, columns, if is_noisy { 1.0 } else { 0.0 }, seed)
 }
 
-test "and so it is when cores share the rows" {
+test "a fit's error is the exact one or slightly more when cores share the rows" {
   set_time_limit(120s)
   expect_exact(70_001, 2, each(0.0, 1.0), 1)
 }

@@ -5,4 +5,4 @@ test "swaps are made in turn" {
   expect permutation.undo([12, 10, 13, 11]) == [10, 11, 12, 13]
 }
 
-test "there may be no rows" { expect Permutation.of_swaps(0, []).order.is_empty() }
+test "a permutation may have no rows" { expect Permutation.of_swaps(0, []).order.is_empty() }

@@ -49,7 +49,11 @@ test "the estimate covers the true error, from well conditioned to nearly singul
   expect true_error(solution.x, exact.list()) <= solution.error_estimate
 }
 
-test "and so it does when the columns are in different units" (size: Side, bits: Bits, seed: Int) {
+test "the estimate covers the true error when the columns are in different units" (
+  size: Side,
+  bits: Bits,
+  seed: Int,
+) {
   // The 0.5 keeps the matrix regular, and tripling it makes the answers thirds.
   var rng = random.new(seed)
   base = Matrix.filled_by(size, size, (row, column) => {
@@ -103,7 +107,7 @@ test "the estimate covers the true error when the condition is estimated too low
 }
 
 // The search misses the direction in which this guess is wrong.
-test "and so it does for a guess that comes back untouched" {
+test "the estimate covers the true error of a guess that comes back untouched" {
   shift = each(0, 30)
   exact = misleading_x(shift)
   sums = List.filled_by(5, i => misleading(0).block(i, 0, 1, 5).list().sum(entry => entry.abs()))
@@ -119,7 +123,7 @@ test "and so it does for a guess that comes back untouched" {
   expect 2.0 * solution.condition * solution.backward_error < error <= solution.error_estimate
 }
 
-test "and so it does when that column comes after batches of others" {
+test "the estimate covers the true error of a column that comes after batches of others" {
   (shift, place) = (each(0, 30), each(1, 64, 512))
   b = Matrix.filled_by(5, place + 1, (row, column) => if column == place {
     misleading_b[row]
@@ -132,7 +136,7 @@ test "and so it does when that column comes after batches of others" {
     <= solution.error_estimate
 }
 
-test "and for a matrix that would mislead the search if its columns weren't scaled" {
+test "the estimate covers the true error where unscaled columns would mislead the search" {
   matrix = Matrix.of_rows([
     [-0.00634765625, -0.1875, -0.4375, 0.0078125, 0.0],
     [-0.0009765625, 0.34375, 0.0, 0.01171875, 4.0],

@@ -85,7 +85,7 @@ test "a cubic through 31 years" {
   expect has_errors(found, errors)
 }
 
-test "meeting the tolerance isn't enough" {
+test "a fit goes on past the tolerance until it has its digits" {
   u = F64(1).ldexp(-30)
   found = checked_fit(Matrix.of_rows([[1.0, 1.0], [u, 0.0], [0.0, u]]), [3.0, u, 2.0 * u])
   expect are_near(found.x, [1.0, 2.0], 1e-5)

@@ -101,7 +101,7 @@ test "a Fitter keeps the matrix and the weights that it was made with" {
   expect fit(matrix, [1.0, 3.0, F64.nan(), 8.0], weights) fails NumericError.not_finite
 }
 
-test "one bad b fails them all" {
+test "one bad b fails a fit of many" {
   huge = Matrix.of_rows([[1e200], [1e200]])
   expect fit_many(huge, Matrix.of_rows([[1.0, 1e-200], [1.0, 1e-200]])) fails NumericError.stalled(
     _

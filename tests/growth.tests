@@ -108,7 +108,7 @@ test "a regular system is solved, however its factors grow" {
 type Side = Int where 40 <= it <= 130
 
 // The entries are sixteenths, so b is exact, and tripling the matrix makes the answers thirds.
-test "and so is one with other multipliers, units and layouts, within its estimate" (
+test "a system whose factors grow is solved within its estimate, in any units and layout" (
   size: Side,
   order: Order,
   is_kept: Bool,

@@ -76,7 +76,7 @@ test "the last answer saves a correction, and kept factors don't remember it" {
   expect afresh == solve(matrix, next)
 }
 
-test "an answer from double precision comes back too" {
+test "an answer from double precision comes back untouched as a guess" {
   call = each(Call.all)
   first = call.solve(hilbert(8), [1.0; 8], none)
   second = call.solve(hilbert(8), [1.0; 8], first.x)
@@ -95,7 +95,7 @@ test "a bad guess is refused" {
   expect "{ShapeError.wrong_guess(3, 2)}" == "the guess needs 3 entries, and has 2"
 }
 
-test "but only if nothing else is at fault" {
+test "any other fault is reported before a bad guess" {
   (call, guess) = (each(Call.all), [1.0, 2.0])
   expect call.solve(small(), small_b, guess, 0.0) fails NumericError.bad_tolerance
   expect call.solve(small(), [1.0], guess) fails ShapeError.wrong_right_side(3, 1)

@@ -124,9 +124,11 @@ test "a far guess that isn't good enough doesn't swamp the answer" (size: Side, 
   expect_not_swamped(size, seed)
 }
 
-test "even if a correction would make it larger" { expect_not_swamped(3, 11769141935) }
+test "a far guess that a correction would enlarge doesn't swamp the answer" {
+  expect_not_swamped(3, 11769141935)
+}
 
-test "or if its residual is smaller than b" {
+test "a far guess whose residual is smaller than b doesn't swamp the answer" {
   matrix = Matrix.of_rows([[1.0, 1.0], [1.0, 1.000001]])
   (b, guess) = ([2.0, 2.000001], [1e4 + 0.5, 0.5 - 1e4])
   expect solve(matrix, b, 1e-6, guess).x == solve(matrix, b, 1e-6).x

@@ -81,7 +81,7 @@ test "answers at the ends of a double's range" {
   expect solve(Matrix.of_rows([[1e300]]), [1e-300]) fails NumericError.stalled(_)
 }
 
-test "nothing to solve" {
+test "an empty system has an empty answer, and a b of zeros has zeros" {
   expect solve(Matrix.zeros(0, 0), []).x.is_empty()
   expect solve(hilbert(3), [0.0; 3]).x == [0.0, 0.0, 0.0]
 }

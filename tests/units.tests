@@ -58,7 +58,7 @@ test "small columns aren't mistaken for a small row" {
   expect solution.error_estimate < 1e-12
 }
 
-test "and small rows aren't mistaken for a small column" {
+test "small rows aren't mistaken for a small column" {
   u = each(1e-25, 1e-250)
   solution = solve(unclear(u).transposed(), [-1.0, 7.0 * u, -11.0 * u])
   expect are_near(solution.x, [1.0, 2.0, 3.0], 1e-13)
@@ -151,7 +151,7 @@ test "the tolerance is met in the caller's units too, even in rows with only sma
   expect_small_rows(size, count, seed)
 }
 
-test "and a row that a correction nudges doesn't cost a factoring in double precision" {
+test "a row that a correction nudges doesn't cost a factoring in double precision" {
   expect_small_rows(12, 1, 1)
 }
 

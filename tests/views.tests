@@ -32,7 +32,7 @@ test "an empty block may lie on the edge" {
   expect Matrix.of(matrix.block(1, 2, 1, 0)) == Matrix.zeros(1, 0)
 }
 
-test "and at the far corner of a view with a huge stride" {
+test "an empty block may lie at the far corner of a view with a huge stride" {
   entries = [1.0, 2.0]
   view = View.of(entries, Layout { rows: 1, columns: 2, stride: 1 << 56 })
   expect Matrix.of(view.block(1, 2, 0, 0)) == Matrix.zeros(0, 0)
