@@ -12,15 +12,17 @@ cd "$folder/user"
 rm -f src/*.tests
 stet add "$package" local/densolve
 
-# Takes the example's number, and a line that it has to print.
-run_example() {
-  awk -v wanted="$1" '/^```/ { on = /stet/ && ++seen == wanted; next } on' "$package/README.md" \
-    > src/main.stet
-  stet prove
-  stet run src/main.stet > output.txt
-  grep -qx "$2" output.txt
+# Takes the language that follows a block's opening fence, and the block's number among those.
+block() {
+  awk -v fence='```'"$1" -v wanted="$2" \
+    '/^```/ { on = $0 == fence && ++seen == wanted; next } on' "$package/README.md"
 }
 
-run_example 1 'x = 1.000000, 2.000000, 3.000000'
-run_example 2 'factors in single precision, 1 correction'
-run_example 3 'slope = 2.396, give or take 0.113'
+# Each example has to print just what the README shows after it.
+examples=$(grep -c '^```stet$' "$package/README.md")
+for number in $(seq "$examples"); do
+  block stet "$number" > src/main.stet
+  stet prove
+  stet run src/main.stet > output.txt
+  block text "$number" | diff - output.txt
+done
