@@ -123,7 +123,8 @@ fn start(view: View<F64>, request: Request?) -> (Solver, Attempt?) fails ShapeEr
   (Solver { matrix, factors }, first)
 }
 
-// Whether the arguments have no fault, and the guess meets the tolerance as it is.
+// Whether the arguments have no fault, and the guess meets the tolerance as it is. It says again
+// what arguments.stet checks, so that a claim would catch a check that refused too much.
 pub spec fn is_good_guess(a: View<F64>, guess: [F64], b: [F64], tolerance: F64) -> Bool {
   guess.size == b.size == a.rows() == a.columns()
     and is_tolerance(tolerance)
@@ -248,9 +249,13 @@ fn Solver.settle(
       and result.method.corrections == first.outcome.corrections
   }
 
-  claim if first.outcome.meets(tolerance) {
-    Factors.of never called and factor_completely never called
+  claim if first.outcome.meets(tolerance) or (old self).is_double() { Factors.of never called }
+  claim if first.outcome.meets(tolerance) or (old self).is_complete() {
+    factor_completely never called
   }
+
+  claim before factor_completely(_, _) { last tiers.has_grown returned true }
+  claim factor_completely.calls.size <= 1
 
   claim if succeeds { result.method.corrections >= 0 }
   claim if succeeds { result.method.has_complete_pivoting == @is_complete() }

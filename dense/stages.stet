@@ -1,7 +1,8 @@
 // Takes a batch of right-hand sides through the stages of refinement, with one set of factors.
 //
 // 1. The first answers come from the factors, or from a guess.
-// 2. They're corrected against the matrix that was factored (refinement.stet).
+// 2. They're corrected against the matrix that was factored (refinement.stet). A large batch of a
+//    large matrix gets its first corrections from rough residuals.
 // 3. If columns are scaled, they're converted to the caller's units, and corrected until they meet
 //    the tolerance in both (balanced_refinement.stet).
 // 4. If that falls short with factors in double precision, they're worked out again with exact sums

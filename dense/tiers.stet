@@ -68,11 +68,6 @@ pub fn ProbedFactors.move_on(
     attempt.is_honest(matrix, bs) and attempt.outcome.meets(tolerance) and @is_double()
   }
 
-  claim if (old self).is_double() { Factors.of never called }
-  claim if (old self).is_complete() { factor_completely never called }
-  claim before factor_completely(_, _) { last has_grown returned true }
-  claim factor_completely.calls.size <= 1
-
   if @tier is :single(_) {
     reason = Fallback.stalled(attempt.outcome.backward_error, attempt.outcome.corrections)
     self = matrix.with_factored(factored => try_double(factored, reason, none).0)
