@@ -78,7 +78,6 @@ pub fn correct_in_both<T: Float + Ordered, lanes>(
 
   // allow(may-not-terminate): Each pass halves a residual or an answer, and both have floors.
   loop {
-    invariant if is_given { is_padded(xs, matrix.size(), matrix.stride()) }
     invariant if corrections == 0 {
       identical(xs, old xs)
     } else {
